@@ -1,0 +1,3 @@
+# Mixed Version Form Sync
+
+A server that syncs survey records among tablets that run different editions of a form.

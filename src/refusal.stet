@@ -1,0 +1,6 @@
+// Why a request was turned down. A refusal never changes anything.
+pub type Reason = bad_request | bad_revision | wrong_edition | too_large
+
+pub data Refusal { reason: Reason, message: Text }
+
+pub fn Refusal.new(reason: Reason, take message: Text) -> Refusal { Refusal { reason, message } }

@@ -1,0 +1,64 @@
+// Handles one connection. A write gets its reply only once it's safely on disk.
+import error
+import net
+import server/listener { Connection }
+import server/rules
+import ./refusal { Refusal }
+import ./reply { Published, Reply }
+import ./request { Request }
+import ./state { database }
+
+const max_line_bytes = 4 << 20
+
+// Tablets call over slow links, so the time limits are generous.
+pub const options: listener.Options = listener.Options {
+  idle_timeout: 5m,
+  request_read_timeout: 15m,
+  shutdown_timeout: 4s,
+}
+
+pub fn handle_connection(edit connection: Connection) {
+  loop {
+    connection.mark_idle()
+    line = connection.read_line(max_line_bytes)
+    respond(edit connection, request.parse(line)) catch e {
+      match e {
+        Refusal(refusal) => {
+          send(edit connection, :error(refusal))
+
+          // The client may be speaking another protocol, so its later lines mustn't run.
+          if refusal.reason is :bad_request { return }
+        }
+        error.Error(failure) => {
+          Log.line("the store failed: {failure}")
+          return send(edit connection, :unavailable)
+        }
+        listener.EndReason(reason) => fail reason
+      }
+    }
+  }
+}
+
+pub fn send_goodbye(socket: net.Conn, reason: listener.EndReason) {
+  reply: Reply = match reason {
+    :too_long => :error(Refusal(:too_large, "the line is too long"))
+    :full => :unavailable
+    :draining | :idle | :stopped(_) | :closed | :aborted => return
+  }
+
+  _ = Net.write(socket, reply.line())
+}
+
+fn send(edit connection: Connection, reply: Reply) { connection.send(reply.line()) }
+
+fn respond(edit connection: Connection, request: Request) {
+  match request {
+    :publish(publish) => {
+      database.change(
+        rules.no_caller(),
+        (state, _) => state.publish(publish.edition, publish.steps),
+      )
+      send(edit connection, :published(Published { edition: publish.edition }))
+    }
+  }
+}
