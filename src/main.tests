@@ -1,6 +1,7 @@
 // These tests run the real main on a simulated network, disk and clock.
 import tasks
 import server/scenarios { power_loss, start, write_bytes }
+import ./samples { double_quoted, single_quoted }
 
 with scenarios
 
@@ -11,8 +12,8 @@ fn with_server(scenario: fn()) {
 // Sends a line on the named connection, which stays open. Returns what comes back, which is empty
 // if nothing does. Both are written with ' for ", so that a test can put values in them.
 fn send(connection: Str, line: Str) -> Text {
-  reply = write_bytes(connection, "{line.replace("'", `"`)}\n", 10s)
-  reply.bytes().utf8_lossy().trim_end().replace(`"`, "'")
+  reply = write_bytes(connection, "{double_quoted(line)}\n", 10s)
+  single_quoted(reply.bytes().utf8_lossy().trim_end())
 }
 
 fn publish(connection: Str, edition: Int, steps: [Str]) -> Text {
@@ -42,10 +43,22 @@ test "editions are published in order, survive a power failure, and can't be rep
   })
 }
 
+test "an edition's questions can be looked up" {
+  with_server(() => {
+    add_roof = `{'step':'add_question','question':'roof','kind':'choice','choices':['tin','grass']}`
+    expect publish("office", 1, [add_size, add_roof]) == published(1)
+    expect send("office", `{'op':'form','edition':1}`)
+      == `{'reply':'form','edition':1,'questions':[{'question':'size','kind':'integer','list':false},`
+        + `{'question':'roof','kind':'choice','list':false,'choices':['grass','tin']}]}`
+    expect send("office", `{'op':'form','edition':2}`)
+      == refusal("unknown_edition", "edition 2 is not published")
+  })
+}
+
 test "a revision with a bad step changes nothing" {
   with_server(() => {
     expect publish("office", 1, [add_head, add_head])
-      == refusal("bad_revision", "step 2: there's already a question head")
+      == refusal("bad_revision", "step 2: there is already a question head")
     expect publish("office", 1, [add_head]) == published(1)
   })
 }

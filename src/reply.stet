@@ -1,12 +1,26 @@
 // What the server sends. Each reply is one line of JSON.
 import json { Json }
+import ./form { Layout }
 import ./refusal { Refusal }
-import ./revision { Edition }
+import ./revision { Edition, Kind, Name }
 
-pub type Reply = published(Published) | error(Refusal) | unavailable
+pub type Reply = published(Published) | form(Description) | error(Refusal) | unavailable
 
 pub Reply is Json { tag = :member("reply") }
 
 pub data Published { edition: Edition }
+pub data Description { edition: Edition, questions: List<Asked> }
+pub data Asked { question: Name, kind: Kind, list: Bool, choices: List<Name>? }
 
 pub fn Reply.line(self) -> Text { "{json.encode(self)}\n" }
+
+pub fn describe(layout: Layout) -> Reply {
+  questions = layout.fields.map((name, field) => Asked {
+    question: name,
+    kind: field.kind,
+    list: field.is_list,
+    choices: if field.kind is :choice { field.choices.keys().sorted() } else { none },
+  })
+
+  :form(Description { edition: layout.edition, questions })
+}

@@ -9,8 +9,22 @@ pub type Name = Text where 1 <= it.size <= 100
 
 pub type Kind = text | integer | choice
 
-pub type Step = add_question(AddQuestion)
+pub type Step =
+  | add_question(AddQuestion)
+  | rename_question(RenameQuestion)
+  | remove_question(Target)
+  | make_list(Target)
+  | add_choices(AddChoices)
+  | rename_choice(RenameChoice)
+  | split_choice(SplitChoice)
+  | merge_choices(MergeChoices)
 
 pub Step is Json { tag = :member("step") }
 
 pub data AddQuestion { question: Name, kind: Kind, list: Bool = false, choices: List<Name> = [] }
+pub data RenameQuestion { question: Name, to: Name }
+pub data Target { question: Name }
+pub data AddChoices { question: Name, choices: List<Name> }
+pub data RenameChoice { question: Name, choice: Name, to: Name }
+pub data SplitChoice { question: Name, choice: Name, into: List<Name> }
+pub data MergeChoices { question: Name, choices: List<Name>, into: Name }

@@ -60,5 +60,9 @@ fn respond(edit connection: Connection, request: Request) {
       )
       send(edit connection, :published(Published { edition: publish.edition }))
     }
+    :form(describe) => {
+      layout = database.state().form.layout(describe.edition)
+      send(edit connection, reply.describe(layout))
+    }
   }
 }
