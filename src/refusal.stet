@@ -1,5 +1,12 @@
 // Why a request was turned down. A refusal never changes anything.
-pub type Reason = bad_request | bad_revision | wrong_edition | unknown_edition | too_large
+pub type Reason =
+  | bad_request
+  | unauthorized
+  | forbidden
+  | bad_revision
+  | wrong_edition
+  | unknown_edition
+  | too_large
 
 pub data Refusal { reason: Reason, message: Text }
 

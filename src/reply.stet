@@ -4,10 +4,16 @@ import ./form { Layout }
 import ./refusal { Refusal }
 import ./revision { Edition, Kind, Name }
 
-pub type Reply = published(Published) | form(Description) | error(Refusal) | unavailable
+pub type Reply =
+  | welcome(Welcome)
+  | published(Published)
+  | form(Description)
+  | error(Refusal)
+  | unavailable
 
 pub Reply is Json { tag = :member("reply") }
 
+pub data Welcome { device: Text, newest_edition: Size }
 pub data Published { edition: Edition }
 pub data Description { edition: Edition, questions: List<Asked> }
 pub data Asked { question: Name, kind: Kind, list: Bool, choices: List<Name>? }

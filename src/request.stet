@@ -3,12 +3,30 @@ import json { Json }
 import ./refusal { Refusal }
 import ./revision { Edition, Step }
 
+// The first line of a connection.
+type Greeting = hello(Hello)
+
+Greeting is Json { tag = :member("op") }
+
+data Hello { token: Text }
+
 pub type Request = publish(Publish) | form(Describe)
 
 pub Request is Json { tag = :member("op") }
 
 pub data Publish { edition: Edition, steps: List<Step> }
 pub data Describe { edition: Edition }
+
+// Returns the token.
+pub fn parse_hello(line: [u8]) -> Text {
+  greeting = json.decode_strict<Greeting>(line) catch _ {
+    fail Refusal(:unauthorized, "the first line has to be a hello with a token")
+  }
+
+  match greeting {
+    :hello(hello) => hello.token
+  }
+}
 
 // Unknown members are refused, since a misspelled one would otherwise be dropped in silence.
 pub fn parse(line: [u8]) -> Request {

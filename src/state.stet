@@ -1,6 +1,7 @@
 // The stored data, and the rules that every change to it has to follow.
 import server/saved_state
 import server/store
+import ./access { Office }
 import ./form { Form }
 import ./refusal { Refusal }
 import ./revision { Edition, Step }
@@ -24,7 +25,7 @@ pub State is saved_state.Stored {
 }
 
 // Publishing the same revision again does nothing, so it's safe to retry.
-pub fn State.publish(edit self, edition: Edition, steps: [Step]) {
+pub fn State.publish(edit self, _office: Office, edition: Edition, steps: [Step]) {
   revision = Revision { steps }
   if @revisions.get(edition) == revision { return }
   if edition != @form.newest + 1 {

@@ -1,13 +1,16 @@
 // Handles one connection. A write gets its reply only once it's safely on disk.
 import error
 import net
+import server/config
 import server/listener { Connection }
 import server/rules
+import ./access { Device }
 import ./refusal { Refusal }
-import ./reply { Published, Reply }
+import ./reply { Published, Reply, Welcome }
 import ./request { Request }
 import ./state { database }
 
+const max_hello_bytes = 1 << 10
 const max_line_bytes = 4 << 20
 
 // Tablets call over slow links, so the time limits are generous.
@@ -17,11 +20,18 @@ pub const options: listener.Options = listener.Options {
   shutdown_timeout: 4s,
 }
 
-pub fn handle_connection(edit connection: Connection) {
+pub fn handle_connection(edit connection: Connection, tokens: config.Tokens) {
+  hello = connection.read_line(max_hello_bytes)
+  device = access.sign_in(connection.socket, request.parse_hello(hello), tokens) catch refusal {
+    return send(edit connection, :error(refusal))
+  }
+
+  welcome = Welcome { device: device.name, newest_edition: database.state().form.newest }
+  send(edit connection, :welcome(welcome))
   loop {
     connection.mark_idle()
     line = connection.read_line(max_line_bytes)
-    respond(edit connection, request.parse(line)) catch e {
+    respond(edit connection, device, request.parse(line)) catch e {
       match e {
         Refusal(refusal) => {
           send(edit connection, :error(refusal))
@@ -51,12 +61,12 @@ pub fn send_goodbye(socket: net.Conn, reason: listener.EndReason) {
 
 fn send(edit connection: Connection, reply: Reply) { connection.send(reply.line()) }
 
-fn respond(edit connection: Connection, request: Request) {
+fn respond(edit connection: Connection, device: Device, request: Request) {
   match request {
     :publish(publish) => {
       database.change(
         rules.no_caller(),
-        (state, _) => state.publish(publish.edition, publish.steps),
+        (state, _) => state.publish(device.as_office(), publish.edition, publish.steps),
       )
       send(edit connection, :published(Published { edition: publish.edition }))
     }
