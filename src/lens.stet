@@ -1,0 +1,46 @@
+// How one edition sees the stored answer to one question.
+import ./choices
+import ./question { Question }
+import ./record { Item, Value }
+import ./revision { Edition, Name }
+
+pub data Lens { question: read Question, edition: Edition }
+
+pub type Reading =
+  | clear(Value)
+  | one_of(Set<Name>)  // It could be any of these choices.
+  | missing            // It may be a choice that the edition doesn't have.
+
+pub fn Lens.is_list(self) -> Bool { @question.is_list_in(@edition) }
+
+pub fn Lens.reading(self, item: Item) -> Reading {
+  match item {
+    :text(text) => :clear(:text(text))
+    :integer(number) => :clear(:integer(number))
+    :choice(choice, given_in) => {
+      meanings = @meanings(choice, given_in) else return :missing
+      if meanings.size == 1 { :clear(:choice(meanings.key_at(0))) } else { :one_of(meanings) }
+    }
+  }
+}
+
+fn Lens.meanings(self, choice: Name, given_in: Edition) -> Set<Name>? {
+  if given_in <= @edition {
+    choices.forward(@question.recodings, given_in, @edition, choice)
+  } else {
+    choices.backward(@question.recodings, @edition, given_in, choice)
+  }
+}
+
+// Returns none if the item has no clear translation.
+pub fn Lens.value(self, item: Item) -> Value? {
+  if @reading(item) is :clear(value) { value } else { none }
+}
+
+// What the edition displays. Where it takes one answer, that's the first with a clear translation.
+// In a list of choices, two items that it can't tell apart are displayed as one.
+pub fn Lens.shown(self, items: [Item]) -> List<Value> {
+  values = items.filter_map(item => @value(item))
+  if not @is_list() { return values.first_items(1) }
+  if @question.kind is :choice { Set.of(values).into_list() } else { values }
+}

@@ -1,0 +1,21 @@
+// A record as it's stored. It belongs to no one edition: each choice stays as it was given, with
+// the edition that it was given in, and is translated whenever it's read. So there's never a guess
+// to store, and a revision rewrites no record.
+import json { Json }
+import ./revision { Edition, Name }
+
+// One value of an answer, as an edition words it.
+pub type Value = text(Text) | integer(Int) | choice(Name)
+
+// One value of an answer, as it's stored.
+pub type Item = text(Text) | integer(Int) | choice(Name, Edition)
+
+pub Item is Json
+
+pub fn Value.given_in(self, edition: Edition) -> Item {
+  match self {
+    :text(text) => :text(text)
+    :integer(number) => :integer(number)
+    :choice(choice) => :choice(choice, edition)
+  }
+}
