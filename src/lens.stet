@@ -44,3 +44,8 @@ pub fn Lens.shown(self, items: [Item]) -> List<Value> {
   if not @is_list() { return values.first_items(1) }
   if @question.kind is :choice { Set.of(values).into_list() } else { values }
 }
+
+// A list of choices is a set of ticked boxes, so its order doesn't count.
+pub fn Lens.are_same(self, first: [Value], second: [Value]) -> Bool {
+  first == second or (@question.kind is :choice and Set.of(first) == Set.of(second))
+}

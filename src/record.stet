@@ -10,7 +10,13 @@ pub type Value = text(Text) | integer(Int) | choice(Name)
 // One value of an answer, as it's stored.
 pub type Item = text(Text) | integer(Int) | choice(Name, Edition)
 
-pub Item is Json
+// An edit that couldn't be applied without losing something, kept just as it was sent. It has no
+// values if the edit cleared the answer.
+pub data Rival { device: Text, edition: Edition, values: List<Value> }
+
+pub data Answer { items: List<Item> = [], rivals: List<Rival> = [] }
+
+pub Answer is Json
 
 pub fn Value.given_in(self, edition: Edition) -> Item {
   match self {

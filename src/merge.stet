@@ -1,0 +1,72 @@
+// Merges a tablet's edit of one answer into the stored answer.
+import ./lens { Lens }
+import ./record { Answer, Item, Rival, Value }
+
+// The tablet fetched `base`, and sent back `sent`. The answer is now `current`.
+pub fn merge(lens: Lens, device: Str, base: Answer, current: Answer, sent: [Value]) -> Answer {
+  seen = lens.shown(base.items)
+  shown = lens.shown(current.items)
+  if lens.are_same(sent, seen) or lens.are_same(sent, shown) { return current }
+
+  // Someone may also have changed the answer in a way that this edition doesn't show, as from one
+  // half of a split choice to the other. That mustn't be overwritten either.
+  if lens.are_same(seen, shown)
+      and rewritten(lens, current.items, sent) is some(items)
+      and drops_only(base.items, current.items, items) {
+    return Answer { items, rivals: current.rivals }
+  }
+
+  var rivals = copy current.rivals
+  rivals.push_unique(Rival { device, edition: lens.edition, values: sent })
+  Answer { items: current.items, rivals }
+}
+
+fn drops_only(droppable: [Item], before: [Item], after: [Item]) -> Bool {
+  accounted_for = Set.of(droppable).union(Set.of(after))
+  before.all(item => accounted_for.has(item))
+}
+
+// Puts `sent` in place of the items that the edition displays, and keeps the others. Returns none
+// if the edition takes one answer, and one that it can't display is in the way.
+fn rewritten(lens: Lens, items: [Item], sent: [Value]) -> List<Item>? {
+  if not lens.is_list() { return with_one_replaced(lens, items, sent) }
+  if lens.question.kind is :choice { with_ticks(lens, items, sent) } else { given(lens, sent) }
+}
+
+fn with_one_replaced(lens: Lens, items: [Item], sent: [Value]) -> List<Item>? {
+  if items.find_where(item => lens.value(item) is not none) is some(at) {
+    return items[..at] + given(lens, sent) + items[at + 1..]
+  }
+
+  picked = Set.of(sent)
+  kept = items.filter(item => not is_clarified(lens, item, picked))
+  if not items.is_empty() and kept.size == items.size { return none }
+  kept + given(lens, sent)
+}
+
+// A box that stays ticked keeps its stored items, which may say more than this edition can.
+fn with_ticks(lens: Lens, items: [Item], sent: [Value]) -> List<Item> {
+  was_ticked = Set.of(lens.shown(items))
+  ticked = Set.of(sent)
+  added = sent.filter(value => not was_ticked.has(value))
+  picked = Set.of(added)
+  kept = items.filter(item => match lens.value(item) {
+    some(value) => ticked.has(value)
+    none => not is_clarified(lens, item, picked)
+  })
+
+  kept + given(lens, added)
+}
+
+// Whether this is an older edition's unclear choice, and one of its meanings has just been picked.
+// An older edition can't clarify a newer one's choice, which may hold detail that it doesn't see.
+fn is_clarified(lens: Lens, item: Item, picked: Set<Value>) -> Bool {
+  item is :choice(_, given_in)
+    and given_in < lens.edition
+    and lens.reading(item) is :one_of(meanings)
+    and meanings.any(meaning => picked.has(:choice(meaning)))
+}
+
+fn given(lens: Lens, values: [Value]) -> List<Item> {
+  values.map(value => value.given_in(lens.edition))
+}
