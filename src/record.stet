@@ -2,6 +2,7 @@
 // the edition that it was given in, and is translated whenever it's read. So there's never a guess
 // to store, and a revision rewrites no record.
 import json { Json }
+import ./form { QuestionId }
 import ./revision { Edition, Name }
 
 // One value of an answer, as an edition words it.
@@ -16,7 +17,12 @@ pub data Rival { device: Text, edition: Edition, values: List<Value> }
 
 pub data Answer { items: List<Item> = [], rivals: List<Rival> = [] }
 
-pub Answer is Json
+// A blank answer has no entry.
+pub data Record { answers: Map<QuestionId, Answer> = Map() }
+
+pub Record is Json
+
+pub fn Record.answer(self, id: QuestionId) -> Answer { @answers.get(id) else Answer {} }
 
 pub fn Value.given_in(self, edition: Edition) -> Item {
   match self {
