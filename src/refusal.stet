@@ -6,6 +6,7 @@ pub type Reason =
   | bad_revision
   | wrong_edition
   | unknown_edition
+  | bad_answer
   | too_large
 
 pub data Refusal { reason: Reason, message: Text }

@@ -2,7 +2,8 @@
 // ", so that a test can put values in it.
 import json
 import ./form { Form }
-import ./revision { Step }
+import ./revision { Edition, Name, Step }
+import ./sheet { Sheet }
 
 pub const revisions: List<Text> = [
   """
@@ -43,4 +44,8 @@ pub fn survey(newest: Size = 4) -> Form {
   var form = Form {}
   for steps in revisions[..newest] { form = revise(form, steps) }
   form
+}
+
+pub fn sheet_of(edition: Edition, answers: Str) -> Sheet {
+  sheet.read(survey().layout(edition), json.decode<Map<Name, json.Tree>>(double_quoted(answers)))
 }
