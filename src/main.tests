@@ -1,7 +1,7 @@
 // These tests run the real main on a simulated network, disk and clock.
 import tasks
 import server/scenarios { close, power_loss, start, write_bytes }
-import ./samples { double_quoted, single_quoted }
+import ./samples { double_quoted, revisions, single_quoted }
 
 with scenarios
 
@@ -30,7 +30,8 @@ fn call(device: Str, request: Str) -> List<Text> {
 }
 
 fn publish(edition: Int, steps: [Str], by: Str = "office") -> Text {
-  call(by, "\{'op':'publish','edition':{edition},'steps':[{steps.join(",")}]}").join("\n")
+  on_one_line = steps.join(",").replace("\n", "")
+  call(by, "\{'op':'publish','edition':{edition},'steps':[{on_one_line}]}").join("\n")
 }
 
 fn published(edition: Int) -> Text { "\{'reply':'published','edition':{edition}}" }
@@ -119,5 +120,133 @@ test "a line that isn't a request closes the connection, and the lines after it 
     reply = exchange([hello(token_of("office")), `{'op':'eat'}`, publish_nothing])
     expect reply.size == 2 and reply[1].starts_with(`{'reply':'error','reason':'bad_request'`)
     expect publish(1, [add_head]) == published(1)
+  })
+}
+
+// ## Syncing
+
+// Starts the server, and publishes the sample survey up to this edition.
+fn with_survey(newest: Size, scenario: fn()) {
+  with_server(() => {
+    for edition in 1..=newest {
+      expect publish(edition, [revisions[edition - 1]]) == published(edition)
+    }
+
+    scenario()
+  })
+}
+
+// The base is empty for a new record.
+fn submission(id: Str, base: Str, answers: Str) -> Text {
+  base_member = if base.is_empty() { "" } else { "'base':'{base}'," }
+  "\{'id':'{id}',{base_member}'answers':\{{answers}}}"
+}
+
+fn sync(device: Str, edition: Int, records: [Str]) -> List<Text> {
+  call(device, "\{'op':'sync','edition':{edition},'records':[{records.join(",")}]}")
+}
+
+// Syncs the record h1, and returns the reply to that.
+fn submit(device: Str, edition: Int, base: Str, answers: Str) -> Text {
+  sync(device, edition, [submission("h1", base, answers)]).first() else "no reply"
+}
+
+fn fetch(edition: Int, id: Str = "h1") -> Text {
+  call("cy", "\{'op':'fetch','edition':{edition},'id':'{id}'}").join("\n")
+}
+
+fn record_line(reply: Str, id: Str, version: Str, answers: Str, flags: Str = "") -> Text {
+  "\{'reply':'{reply}','id':'{id}','version':'{version}','answers':\{{answers}},'flags':[{flags}]}"
+}
+
+fn merged(version: Str, answers: Str, flags: Str = "") -> Text {
+  record_line("merged", "h1", version, answers, flags)
+}
+
+fn fetched(version: Str, answers: Str, flags: Str = "") -> Text {
+  record_line("record", "h1", version, answers, flags)
+}
+
+fn refused(id: Str, reason: Str, message: Str) -> Text {
+  "\{'reply':'refused','id':'{id}','reason':'{reason}','message':'{message}'}"
+}
+
+const hidden_phone = `{'flag':'hidden','question':'phone','count':1}`
+
+test "an old tablet returns and edits a new record without erasing anything" {
+  with_survey(2, () => {
+    answers = `'respondent':'Amina','phone':['1','2'],'water':'tap','ages':[4,4]`
+    expect submit("ann", 2, "", answers) == merged("1@2", answers)
+
+    in_old_words = `'head':'Amina','phone':'1','water':'piped'`
+    expect fetch(1) == fetched("1@1", in_old_words, hidden_phone)
+    expect submit("bo", 1, "1@1", in_old_words) == merged("1@1", in_old_words, hidden_phone)
+
+    edited = `'head':'Amina','phone':'3','water':'piped'`
+    expect submit("bo", 1, "1@1", edited) == merged("2@1", edited, hidden_phone)
+    expect fetch(2)
+      == fetched("2@2", `'respondent':'Amina','phone':['3','2'],'water':'tap','ages':[4,4]`)
+  })
+}
+
+test "a split flags the records that have the old choice, until someone picks a new one" {
+  with_survey(1, () => {
+    expect submit("bo", 1, "", `'water':'piped'`) == merged("1@1", `'water':'piped'`)
+    expect publish(2, [revisions[1]]) == published(2)
+
+    flag = `{'flag':'ambiguous','question':'water','given':['piped'],'edition':2,'could_be':['standpipe','tap']}`
+    expect fetch(2) == fetched("1@2", "", flag)
+    expect submit("ann", 2, "1@2", `'size':3`) == merged("2@2", `'size':3`, flag)
+    expect submit("ann", 2, "2@2", `'size':3,'water':'tap'`)
+      == merged("3@2", `'size':3,'water':'tap'`)
+    expect fetch(1) == fetched("3@1", `'size':3,'water':'piped'`)
+  })
+}
+
+test "a record that's refused changes nothing, and doesn't hold up the others" {
+  with_survey(2, () => {
+    expect submit("ann", 2, "", `'ages':[4]`) == merged("1@2", `'ages':[4]`)
+    replies = sync("bo", 2, [
+      submission("h1", "1@1", ""),
+      submission("h1", "9@2", ""),
+      submission("h2", "1@2", ""),
+      submission("h1", "1@2", `'size':2,'water':'piped'`),
+      submission("h3", "", ""),
+    ])
+
+    expect replies[..5] == [
+      refused("h1", "bad_base", "it was fetched in edition 1, so send it in that one"),
+      refused("h1", "bad_base", "h1 has no version 9@2"),
+      refused("h2", "bad_base", "h2 has no version 1@2"),
+      refused("h1", "bad_answer", "water takes one of its choices"),
+      record_line("merged", "h3", "2@2", ""),
+    ]
+    expect fetch(2) == fetched("1@2", `'ages':[4]`)
+    expect fetch(2, "h2") == refusal("unknown_record", "there is no record h2")
+    expect fetch(3) == refusal("unknown_edition", "edition 3 is not published")
+    expect sync("bo", 3, []) == [refusal("unknown_edition", "edition 3 is not published")]
+  })
+}
+
+test "tablets that edit one record at once lose nothing" {
+  with_survey(2, () => {
+    expect submit("ann", 1, "", `'size':1`) == merged("1@1", `'size':1`)
+    _ = simulate(
+      only: [],
+      () => tasks.all(
+        () => submit("ann", 1, "1@1", `'head':'Amina','size':2`),
+        () => submit("bo", 2, "1@2", `'size':3,'ages':[9]`),
+      ),
+    )
+
+    outcomes = [(2, "bo", 2, 3), (3, "ann", 1, 2)].map(
+      ((kept, device, edition, sent)) => fetched(
+        "3@2",
+        "'respondent':'Amina','size':{kept},'ages':[9]",
+        "\{'flag':'conflict','question':'size','device':'{device}','edition':{edition},'sent':{sent},'answer':{sent}}",
+      )
+    )
+
+    expect outcomes.has(fetch(2))
   })
 }

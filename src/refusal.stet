@@ -6,6 +6,8 @@ pub type Reason =
   | bad_revision
   | wrong_edition
   | unknown_edition
+  | unknown_record
+  | bad_base
   | bad_answer
   | too_large
 

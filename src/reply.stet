@@ -1,13 +1,21 @@
 // What the server sends. Each reply is one line of JSON.
+import format { Flat }
 import json { Json }
+import server/listener { Connection }
 import ./form { Layout }
 import ./refusal { Refusal }
 import ./revision { Edition, Kind, Name }
+import ./stamp { Stamp }
+import ./view { View }
 
 pub type Reply =
   | welcome(Welcome)
   | published(Published)
   | form(Description)
+  | record(Versioned)
+  | merged(Versioned)
+  | refused(Refused)
+  | synced
   | error(Refusal)
   | unavailable
 
@@ -17,6 +25,8 @@ pub data Welcome { device: Text, newest_edition: Size }
 pub data Published { edition: Edition }
 pub data Description { edition: Edition, questions: List<Asked> }
 pub data Asked { question: Name, kind: Kind, list: Bool, choices: List<Name>? }
+pub data Versioned { id: Name, version: Stamp, view: Flat<View> }
+pub data Refused { id: Name, refusal: Flat<Refusal> }
 
 pub fn Reply.line(self) -> Text { "{json.encode(self)}\n" }
 
@@ -30,3 +40,5 @@ pub fn describe(layout: Layout) -> Reply {
 
   :form(Description { edition: layout.edition, questions })
 }
+
+pub fn send(edit connection: Connection, reply: Reply) { connection.send(reply.line()) }

@@ -1,7 +1,8 @@
 // What a client may send. Each request is one line of JSON.
 import json { Json }
 import ./refusal { Refusal }
-import ./revision { Edition, Step }
+import ./revision { Edition, Name, Step }
+import ./stamp { Stamp }
 
 // The first line of a connection.
 type Greeting = hello(Hello)
@@ -10,12 +11,15 @@ Greeting is Json { tag = :member("op") }
 
 data Hello { token: Text }
 
-pub type Request = publish(Publish) | form(Describe)
+pub type Request = publish(Publish) | form(Describe) | fetch(Fetch) | sync(Sync)
 
 pub Request is Json { tag = :member("op") }
 
 pub data Publish { edition: Edition, steps: List<Step> }
 pub data Describe { edition: Edition }
+pub data Fetch { edition: Edition, id: Name }
+pub data Sync { edition: Edition, records: List<Submission> = [] }
+pub data Submission { id: Name, base: Stamp?, answers: Map<Name, json.Tree> }
 
 // Returns the token.
 pub fn parse_hello(line: [u8]) -> Text {

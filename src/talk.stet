@@ -5,8 +5,9 @@ import server/config
 import server/listener { Connection }
 import server/rules
 import ./access { Device }
+import ./records
 import ./refusal { Refusal }
-import ./reply { Published, Reply, Welcome }
+import ./reply { Published, Reply, Welcome, send }
 import ./request { Request }
 import ./state { database }
 
@@ -59,8 +60,6 @@ pub fn send_goodbye(socket: net.Conn, reason: listener.EndReason) {
   _ = Net.write(socket, reply.line())
 }
 
-fn send(edit connection: Connection, reply: Reply) { connection.send(reply.line()) }
-
 fn respond(edit connection: Connection, device: Device, request: Request) {
   match request {
     :publish(publish) => {
@@ -74,5 +73,7 @@ fn respond(edit connection: Connection, device: Device, request: Request) {
       layout = database.state().form.layout(describe.edition)
       send(edit connection, reply.describe(layout))
     }
+    :fetch(fetch) => send(edit connection, :record(records.fetch(fetch.id, fetch.edition)))
+    :sync(sync) => records.sync(edit connection, device, sync)
   }
 }
