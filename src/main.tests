@@ -1,4 +1,5 @@
 // These tests run the real main on a simulated network, disk and clock.
+import json
 import tasks
 import server/scenarios { close, power_loss, start, write_bytes }
 import ./samples { double_quoted, revisions, single_quoted }
@@ -248,5 +249,69 @@ test "tablets that edit one record at once lose nothing" {
     )
 
     expect outcomes.has(fetch(2))
+  })
+}
+
+// ## Catching up
+
+fn pull(edition: Int, cursor: Str, limit: Int = 100) -> List<Text> {
+  call("cy", "\{'op':'sync','edition':{edition},'cursor':'{cursor}','limit':{limit}}")
+}
+
+fn synced(cursor: Str, more: Bool = false) -> Text {
+  "\{'reply':'synced','cursor':'{cursor}','more':{more}}"
+}
+
+fn blank_record(id: Str, version: Str) -> Text { record_line("record", id, version, "") }
+
+fn add_blank_records(ids: [Str]) {
+  records = ids.map(id => submission(id, "", ""))
+  _ = sync("ann", 1, records.map(record => record[..]))
+}
+
+test "a tablet catches up in pages, and gets only the latest version of each record" {
+  with_survey(1, () => {
+    expect sync("cy", 1, []) == [synced("0@1")]
+    add_blank_records(["h1", "h2", "h3"])
+    expect pull(1, "0@1", limit: 0) == [synced("0@1", more: true)]
+    expect pull(1, "0@1", limit: 1) == [blank_record("h1", "1@1"), synced("1@1", more: true)]
+
+    _ = submit("ann", 1, "1@1", `'size':1`)
+    _ = submit("ann", 1, "4@1", `'size':2`)
+    expect pull(1, "1@1", limit: 3) == [
+      blank_record("h2", "2@1"),
+      blank_record("h3", "3@1"),
+      fetched("5@1", `'size':2`),
+      synced("5@1"),
+    ]
+    expect pull(1, "5@1") == [synced("5@1")]
+  })
+}
+
+test "a sync returns a tablet's own records once, and then the others" {
+  with_survey(1, () => {
+    add_blank_records(["h2"])
+    expect sync("bo", 1, [submission("h1", "", "")])
+      == [merged("2@1", ""), blank_record("h2", "1@1"), synced("2@1")]
+  })
+}
+
+test "a cursor from another edition or from the future starts again" {
+  with_survey(2, () => {
+    add_blank_records(["h1"])
+    expect pull(2, each("1@1", "2@2")) == [blank_record("h1", "1@2"), synced("1@2")]
+  })
+}
+
+test "a record that's edited during a sync isn't missed" {
+  with_survey(1, () => {
+    add_blank_records(["h1", "h2"])
+    (first, _) = simulate(only: [], () => {
+      tasks.all(() => pull(1, "0@1"), () => submit("bo", 1, "1@1", `'size':1`))
+    })
+
+    cursor = json.parse(double_quoted(first[first.size - 1])).at("cursor").text()
+    lines = first + pull(1, cursor)
+    expect lines.has(blank_record("h2", "2@1")) and lines.has(fetched("3@1", `'size':1`))
   })
 }

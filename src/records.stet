@@ -6,7 +6,7 @@ import server/store
 import ./access { Device }
 import ./form { Layout }
 import ./refusal { Refusal }
-import ./reply { Refused, Reply, Versioned, send }
+import ./reply { Refused, Reply, Synced, Versioned, send }
 import ./request { Submission, Sync }
 import ./revision { Edition, Name }
 import ./sheet
@@ -34,9 +34,42 @@ fn show(state: State, version: Version, edition: Edition) -> Versioned {
 // Each record is saved and answered by itself, so a call that's cut off keeps its progress.
 pub fn sync(edit connection: Connection, device: Device, request: Sync) {
   layout = database.state().form.layout(request.edition)
-  for submission in request.records { send(edit connection, submit(device, layout, submission)) }
+  var returned = Set<Version>()
+  for submission in request.records {
+    reply = submit(device, layout, submission)
+    if reply is :merged(record) { returned.add(record.version.version) }
+    send(edit connection, reply)
+  }
 
-  send(edit connection, :synced)
+  send_changes(edit connection, request, returned)
+}
+
+// Each step reads the state afresh. A record that changes meanwhile moves to the end, where this
+// call or the next one finds it.
+fn send_changes(edit connection: Connection, request: Sync, returned: Set<Version>) {
+  edition = request.edition
+  var position = start_of(request), count = 0, more = false
+  while database.state().next_change(position) is some(version) {
+    if not returned.has(version) {
+      more = count == request.limit
+      if more { break }
+      record = store.read_state(database.state(), state => show(state, version, edition))
+      send(edit connection, :record(record))
+      count += 1
+    }
+
+    position = version
+  }
+
+  send(edit connection, :synced(Synced { cursor: Stamp { version: position, edition }, more }))
+}
+
+// An upgraded tablet needs every record again, in its new edition. So does one whose cursor is
+// ahead of the server, as after a backup has been restored.
+fn start_of(request: Sync) -> Version {
+  cursor = request.cursor else return 0
+  is_usable = cursor.edition == request.edition and cursor.version <= database.state().last_version
+  if is_usable { cursor.version } else { 0 }
 }
 
 fn submit(device: Device, layout: Layout, submission: Submission) -> Reply {

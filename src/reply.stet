@@ -15,7 +15,7 @@ pub type Reply =
   | record(Versioned)
   | merged(Versioned)
   | refused(Refused)
-  | synced
+  | synced(Synced)
   | error(Refusal)
   | unavailable
 
@@ -27,6 +27,7 @@ pub data Description { edition: Edition, questions: List<Asked> }
 pub data Asked { question: Name, kind: Kind, list: Bool, choices: List<Name>? }
 pub data Versioned { id: Name, version: Stamp, view: Flat<View> }
 pub data Refused { id: Name, refusal: Flat<Refusal> }
+pub data Synced { cursor: Stamp, more: Bool }
 
 pub fn Reply.line(self) -> Text { "{json.encode(self)}\n" }
 

@@ -18,8 +18,16 @@ pub Request is Json { tag = :member("op") }
 pub data Publish { edition: Edition, steps: List<Step> }
 pub data Describe { edition: Edition }
 pub data Fetch { edition: Edition, id: Name }
-pub data Sync { edition: Edition, records: List<Submission> = [] }
 pub data Submission { id: Name, base: Stamp?, answers: Map<Name, json.Tree> }
+
+pub data Sync {
+  edition: Edition,
+  records: List<Submission> = [],
+  cursor: Stamp?,
+  limit: Limit = 100,  // how many of the changes since the cursor to send
+}
+
+pub type Limit = Int where 0 <= it <= 10_000
 
 // Returns the token.
 pub fn parse_hello(line: [u8]) -> Text {

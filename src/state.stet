@@ -19,13 +19,18 @@ data Revision { steps: List<Step> }
 pub data Saved { id: Name, record: Record }
 
 data Latest { version: Version }
+data LatestIndexes { version: store.Index<Version> }
+
+LatestIndexes is store.Indexes<Name, Latest> {
+  fn add_keys(edit self, _id: Name, latest: Latest) { @version.add_unique(latest.version) }
+}
 
 pub type State {
   revisions: store.Table<Edition, Revision> = store.Table(),
   pub readonly form: Frozen<Form> = Frozen.of(Form {}),  // what the revisions add up to
   versions: store.Table<Version, Saved, store.OnDisk> = store.Table(),
-  latest: store.Table<Name, Latest> = store.Table(),
-  last_version: Version = 0,
+  latest: store.Table<Name, Latest, store.InMemory, LatestIndexes> = store.Table(),
+  pub readonly last_version: Version = 0,
 }
 
 pub State is store.Tables
@@ -59,6 +64,11 @@ pub fn State.publish(edit self, _office: Office, edition: Edition, steps: [Step]
 // ## Records
 
 pub fn State.latest_version(self, id: Name) -> Version? { @latest.get(id)?.version }
+
+// Returns the first version after this one that's still the latest of its record.
+pub fn State.next_change(self, after: Version) -> Version? {
+  @latest.all_by(it => it.version).after(after).limit(1).values().first()?.version
+}
 
 pub fn State.saved(self, version: Version) -> Saved {
   @versions.get(version) else panic("every version is kept")
