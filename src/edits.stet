@@ -1,4 +1,5 @@
 // Finds what a tablet changed in a record, and merges just that into the stored one.
+import json { Json }
 import ./form { Form, QuestionId }
 import ./lens { Lens }
 import ./merge { merge }
@@ -7,6 +8,8 @@ import ./revision { Edition }
 import ./sheet { Sheet }
 
 pub data Edit { edition: Edition, changed: Map<QuestionId, List<Value>> }
+
+pub Edit is Json
 
 // Compares a sheet with `base`, which is the record as it was when the tablet fetched it.
 pub fn find(form: Form, base: Record, sheet: Sheet) -> Edit {

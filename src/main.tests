@@ -1,7 +1,7 @@
 // These tests run the real main on a simulated network, disk and clock.
 import json
 import tasks
-import server/scenarios { close, power_loss, start, write_bytes }
+import server/scenarios { close, power_loss, set_disk_fault, start, write_bytes }
 import ./samples { double_quoted, revisions, single_quoted }
 
 with scenarios
@@ -313,5 +313,71 @@ test "a record that's edited during a sync isn't missed" {
     cursor = json.parse(double_quoted(first[first.size - 1])).at("cursor").text()
     lines = first + pull(1, cursor)
     expect lines.has(blank_record("h2", "2@1")) and lines.has(fetched("3@1", `'size':1`))
+  })
+}
+
+// ## Retries and failures
+
+test "an edit that's sent again isn't merged again" {
+  with_survey(2, () => {
+    _ = submit("ann", 2, "", `'phone':['1','1']`)
+    expect submit("bo", 1, "1@1", "") == merged("2@1", `'phone':'1'`)
+
+    power_loss()
+    start([])
+    expect submit("bo", 1, "1@1", "") == merged("2@1", `'phone':'1'`)
+  })
+}
+
+test "a late retry doesn't undo or dispute what others have done since" {
+  with_survey(1, () => {
+    _ = submit("ann", 1, "", `'size':1`)
+    _ = submit("ann", 1, "1@1", `'size':2`)
+    _ = submit("bo", 1, "1@1", `'size':2`)
+    _ = submit("cy", 1, "2@1", `'size':1`)
+    expect submit(each("ann", "bo"), 1, "1@1", `'size':2`) == merged("3@1", `'size':1`)
+  })
+}
+
+test "an edit that can't be saved isn't confirmed or shown" {
+  with_survey(1, () => {
+    _ = submit("ann", 1, "", `'size':1`)
+    set_disk_fault(:full)
+    expect submit("ann", 1, "1@1", `'size':2`) == `{'reply':'unavailable'}`
+    expect fetch(1) == fetched("1@1", `'size':1`)
+
+    set_disk_fault(:ok)
+    expect submit("ann", 1, "1@1", `'size':2`) == merged("2@1", `'size':2`)
+  })
+}
+
+// This runs many times, each with a different fault inside `simulate`: a crash, a power loss, a
+// full disk or a failed sync, at each write in turn.
+test "whatever fails, a confirmed edit is kept, and a retry merges it exactly once" {
+  with_survey(2, () => {
+    _ = submit("ann", 2, "", `'phone':['1','1']`)
+    reply = simulate(() => submit("bo", 1, "1@1", `'size':5`))
+
+    edited = `'size':5,'phone':['1']`
+    found = fetch(2)
+    was_dropped = found == fetched("1@2", `'phone':['1','1']`)
+    expect found == fetched("2@2", edited) or (was_dropped and not reply.contains("'merged'"))
+
+    expect submit("bo", 1, "1@1", `'size':5`) == merged("2@1", `'size':5,'phone':'1'`)
+    power_loss()
+    start([])
+    expect fetch(2) == fetched("2@2", edited)
+  })
+}
+
+test "a record that would grow too large is refused, each time that it's sent" {
+  with_survey(1, () => {
+    _ = submit("ann", 1, "", `'size':1`)
+    for _ in 0..2 {
+      expect submit("ann", 1, "1@1", "'head':'{"x".repeat(256 << 10)}'")
+        == refused("h1", "too_large", "the record would take over 262144 bytes")
+    }
+
+    expect fetch(1) == fetched("1@1", `'size':1`)
   })
 }

@@ -1,5 +1,6 @@
 // The stored data, and the rules that every change to it has to follow.
 import json
+import sha256
 import server/saved_state
 import server/store
 import ./access { Device, Office }
@@ -18,6 +19,11 @@ data Revision { steps: List<Step> }
 // One version of a record. They're all kept, since a tablet may come back with any as its base.
 pub data Saved { id: Name, record: Record }
 
+// Marks an edit as merged. Merging it twice could do harm: clearing the first item of a list would
+// clear the next one too. Its key is the edit's base, and a hash of the rest.
+data Receipt {}
+type ReceiptKey = (Version, [u8; 32])
+
 data Latest { version: Version }
 data LatestIndexes { version: store.Index<Version> }
 
@@ -30,6 +36,7 @@ pub type State {
   pub readonly form: Frozen<Form> = Frozen.of(Form {}),  // what the revisions add up to
   versions: store.Table<Version, Saved, store.OnDisk> = store.Table(),
   latest: store.Table<Name, Latest, store.InMemory, LatestIndexes> = store.Table(),
+  receipts: store.Table<ReceiptKey, Receipt, store.OnDisk> = store.Table(),
   pub readonly last_version: Version = 0,
 }
 
@@ -81,6 +88,10 @@ pub fn State.submit(edit self, device: Device, id: Name, base: Stamp?, sheet: Sh
   change = edits.find(@form, fetched, sheet)
   version = @latest_version(id)
   if version is not none and change.changed.is_empty() { return }
+
+  receipt = (base?.version else 0, sha256.sha256(json.encode((id, device.name, change))))
+  if @receipts.has(receipt) { return }
+  @receipts.insert(receipt, Receipt {})
 
   current = if version is some(latest) { @saved(latest).record } else { Record {} }
   merged = edits.apply(@form, device.name, fetched, current, change)
