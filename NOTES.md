@@ -3,7 +3,7 @@
 ## Open questions about the spec
 - **Who wins when two tablets change the same answer?** The spec only says "merges the edits". The
   first to arrive stays, and the second is kept beside it in a `conflict` flag until a person
-  settles it. Lists get the same treatment, since a blend of two lists would be a guess.
+  dismisses it. Lists get the same treatment, since a blend of two lists would be a guess.
 - **Who may see which records?** Every device with a token may read and edit every record.
 - **Can a record be deleted?** The spec doesn't mention it, so there's no way to.
 

@@ -20,7 +20,7 @@ fn household() -> Record {
 test "a record that's sent back unchanged has no edits, in any edition" {
   edition = each(1..=4)
   sheet = sheet_of(edition, answers_in(edition, household()))
-  expect find(survey(), household(), sheet).changed.is_empty()
+  expect find(survey(), household(), sheet).is_empty()
 }
 
 test "clearing all that an old edition displays leaves the rest" {

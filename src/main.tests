@@ -252,6 +252,57 @@ test "tablets that edit one record at once lose nothing" {
   })
 }
 
+// ## Dismissing flags
+
+fn dismiss(edition: Int, base: Str, answers: Str, flag: Str, question: Str) -> Text {
+  dismissal = "\{'flag':'{flag}','question':'{question}'}"
+  record = "\{'id':'h1','base':'{base}','answers':\{{answers}},'dismiss':[{dismissal}]}"
+  sync("office", edition, [record])[0]
+}
+
+fn size_conflict(device: Str, sent: Int) -> Text {
+  "\{'flag':'conflict','question':'size','device':'{device}','edition':1,'sent':{sent},'answer':{sent}}"
+}
+
+test "a conflict stays until it's dismissed, and one that came later stays then" {
+  with_survey(2, () => {
+    _ = submit("ann", 1, "", `'size':1`)
+    expect submit("bo", 1, "", `'size':2`) == merged("2@1", `'size':1`, size_conflict("bo", 2))
+    expect submit("ann", 1, "2@1", `'size':3`) == merged("3@1", `'size':3`, size_conflict("bo", 2))
+
+    _ = submit("cy", 1, "1@1", `'size':4`)
+    expect dismiss(1, "3@1", `'size':2`, "conflict", "size")
+      == merged("5@1", `'size':2`, size_conflict("cy", 4))
+    expect dismiss(2, "5@2", `'size':2`, "conflict", "size") == merged("6@2", `'size':2`)
+  })
+}
+
+test "an unclear choice can be dismissed for a different answer" {
+  with_survey(2, () => {
+    _ = submit("ann", 1, "", `'water':'piped'`)
+    expect dismiss(2, "1@2", `'water':'well'`, "ambiguous", "water")
+      == merged("2@2", `'water':'well'`)
+  })
+}
+
+test "dismissing leaves a clear answer as it was given" {
+  with_survey(4, () => {
+    _ = submit("ann", 1, "", `'water':'lake'`)
+    _ = dismiss(4, "1@4", `'water':['surface']`, each("ambiguous", "conflict"), "water")
+    expect fetch(1) == fetched("1@1", `'water':'lake'`)
+  })
+}
+
+test "an edition can't dismiss the flags of a question that has been reshaped since" {
+  with_survey(2, () => {
+    _ = submit("ann", 2, "", `'phone':['1','2'],'water':'truck'`)
+    message = "the question has been revised, so dismiss its flags in a newer edition"
+    expect dismiss(1, "1@1", "", each("ambiguous", "conflict"), each("phone", "water"))
+      == refused("h1", "outdated_edition", message)
+    expect fetch(2) == fetched("1@2", `'phone':['1','2'],'water':'truck'`)
+  })
+}
+
 // ## Catching up
 
 fn pull(edition: Int, cursor: Str, limit: Int = 100) -> List<Text> {

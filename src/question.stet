@@ -29,6 +29,12 @@ pub fn Question.is_list_in(self, edition: Edition) -> Bool {
   @list_since is some(since) and since <= edition
 }
 
+// Whether a later edition changed the question's choices, or made it a list.
+pub fn Question.is_reshaped_after(self, edition: Edition) -> Bool {
+  (@list_since is some(since) and since > edition)
+    or @recodings.any(recoding => recoding.edition > edition)
+}
+
 pub fn Question.choices_in(self, edition: Edition) -> Set<Name> {
   var choices = copy @choices
   for _, recoding in reverse @recodings {

@@ -31,3 +31,7 @@ pub fn Value.given_in(self, edition: Edition) -> Item {
     :choice(choice) => :choice(choice, edition)
   }
 }
+
+pub fn Record.set(edit self, id: QuestionId, take answer: Answer) {
+  if answer == Answer {} { @answers.swap_remove(id) } else { @answers[id] = answer }
+}

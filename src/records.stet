@@ -75,7 +75,7 @@ fn start_of(request: Sync) -> Version {
 fn submit(device: Device, layout: Layout, submission: Submission) -> Reply {
   id = submission.id
   {
-    sent = sheet.read(layout, submission.answers)
+    sent = sheet.read(layout, submission.answers, submission.dismiss)
     database.change(
       rules.no_caller(),
       (state, _) => state.submit(device, id, submission.base, sent),

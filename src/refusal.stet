@@ -9,6 +9,7 @@ pub type Reason =
   | unknown_record
   | bad_base
   | bad_answer
+  | outdated_edition
   | too_large
 
 pub data Refusal { reason: Reason, message: Text }

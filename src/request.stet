@@ -2,6 +2,7 @@
 import json { Json }
 import ./refusal { Refusal }
 import ./revision { Edition, Name, Step }
+import ./sheet { Dismissal }
 import ./stamp { Stamp }
 
 // The first line of a connection.
@@ -18,7 +19,13 @@ pub Request is Json { tag = :member("op") }
 pub data Publish { edition: Edition, steps: List<Step> }
 pub data Describe { edition: Edition }
 pub data Fetch { edition: Edition, id: Name }
-pub data Submission { id: Name, base: Stamp?, answers: Map<Name, json.Tree> }
+
+pub data Submission {
+  id: Name,
+  base: Stamp?,
+  answers: Map<Name, json.Tree>,
+  dismiss: List<Dismissal> = [],
+}
 
 pub data Sync {
   edition: Edition,

@@ -8,13 +8,21 @@ import ./revision { Edition, Name }
 // Many JSON libraries round a larger integer, and would send a changed answer back.
 const max_integer = (1 << 53) - 1
 
+// A person's decision to drop what a question's flags of one kind describe.
+pub data Dismissal { flag: Dismissible, question: Name }
+pub type Dismissible = ambiguous | conflict
+
 // A whole record as a tablet holds it.
-pub data Sheet { edition: Edition, answers: Map<QuestionId, List<Value>> }
+pub data Sheet {
+  edition: Edition,
+  answers: Map<QuestionId, List<Value>>,
+  dismissed: Set<(QuestionId, Dismissible)> = Set(),
+}
 
 // A question that has no entry is blank.
 pub fn Sheet.values(self, id: QuestionId) -> List<Value> { @answers.get(id) else [] }
 
-pub fn read(layout: Layout, sent: Map<Name, Tree>) -> Sheet {
+pub fn read(layout: Layout, sent: Map<Name, Tree>, dismissals: [Dismissal] = []) -> Sheet {
   var answers = Map<QuestionId, List<Value>>()
   for name, tree in sent {
     field = field_named(layout, name)
@@ -22,7 +30,8 @@ pub fn read(layout: Layout, sent: Map<Name, Tree>) -> Sheet {
       read_values(field, tree) else fail Refusal(:bad_answer, "{name} takes {expectation(field)}")
   }
 
-  Sheet { edition: layout.edition, answers }
+  dismissed = dismissals.map(each => (field_named(layout, each.question).id, each.flag))
+  Sheet { edition: layout.edition, answers, dismissed: Set.of(dismissed) }
 }
 
 fn field_named(layout: Layout, name: Name) -> read Field {

@@ -87,7 +87,7 @@ pub fn State.submit(edit self, device: Device, id: Name, base: Stamp?, sheet: Sh
   fetched = if base is some(stamp) { @fetched(id, stamp, sheet.edition) } else { Record {} }
   change = edits.find(@form, fetched, sheet)
   version = @latest_version(id)
-  if version is not none and change.changed.is_empty() { return }
+  if version is not none and change.is_empty() { return }
 
   receipt = (base?.version else 0, sha256.sha256(json.encode((id, device.name, change))))
   if @receipts.has(receipt) { return }
