@@ -3,10 +3,39 @@
 import ./question { Recoding }
 import ./revision { Edition, Name }
 
+// Whether a household whose true answer was `from` in the edition `older` could truly answer `to`
+// in the edition `newer`. `from` is none if `older` had no word for its answer. Both directions of
+// translation are proved against this one relation.
+pub spec fn can_become(
+  recodings: [Recoding],
+  older: Int,
+  newer: Int,
+  from: Name?,
+  to: Name,
+) -> Bool {
+  last = recodings.last() else return from == to
+  earlier = recodings[..recodings.size - 1]
+  if not (older < last.edition <= newer) { return can_become(earlier, older, newer, from, to) }
+  if not last.into.has(to) {
+    return not last.from.has(to) and can_become(earlier, older, newer, from, to)
+  }
+
+  if last.from.is_empty() { return from is none }
+  any via in last.from { can_become(earlier, older, newer, from, via) }
+}
+
 // Returns what a choice of the edition `older` could mean in the edition `newer`.
 pub fn forward(recodings: [Recoding], older: Edition, newer: Edition, choice: Name) -> Set<Name> {
+  claim every to: Name {
+    if can_become(recodings, older, newer, choice, to) { result.has(to) }
+  }
+
   var meanings = Set.of([choice])
-  for recoding in recodings {
+  for at, recoding in recodings {
+    invariant every to: Name {
+      if can_become(recodings[..at], older, newer, choice, to) { meanings.has(to) }
+    }
+
     if older < recoding.edition <= newer { substitute(edit meanings, recoding.from, recoding.into) }
   }
 
@@ -16,8 +45,22 @@ pub fn forward(recodings: [Recoding], older: Edition, newer: Edition, choice: Na
 // Returns what a choice of the edition `newer` could mean in the edition `older`. That's none if
 // it could mean a choice that was added in between, which `older` has no word for.
 pub fn backward(recodings: [Recoding], older: Edition, newer: Edition, choice: Name) -> Set<Name>? {
+  claim if result is some(found) {
+    every from: Name? {
+      if can_become(recodings, older, newer, from, choice) {
+        from is some(name) and found.has(name)
+      }
+    }
+  }
+
   var meanings = Set.of([choice])
-  for _, recoding in reverse recodings {
+  for at, recoding in reverse recodings {
+    invariant every from: Name? {
+      if can_become(recodings, older, newer, from, choice) {
+        any via in meanings { can_become(recodings[..at], older, newer, from, via) }
+      }
+    }
+
     if not (older < recoding.edition <= newer) { continue }
     if recoding.from.is_empty() and overlaps(meanings, recoding.into) { return none }
     substitute(edit meanings, recoding.into, recoding.from)
@@ -27,6 +70,12 @@ pub fn backward(recodings: [Recoding], older: Edition, newer: Edition, choice: N
 }
 
 fn substitute(edit meanings: Set<Name>, leaving: Set<Name>, arriving: Set<Name>) {
+  claim every choice: Name {
+    meanings.has(choice)
+      == (((old meanings).has(choice) and not leaving.has(choice))
+        or (arriving.has(choice) and any left in leaving { (old meanings).has(left) }))
+  }
+
   if not overlaps(meanings, leaving) { return }
   meanings.retain(choice => not leaving.has(choice))
   meanings.add_all(arriving)

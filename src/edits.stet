@@ -20,6 +20,19 @@ pub fn Edit.is_empty(self) -> Bool { @changed.is_empty() and @dismissed.is_empty
 
 // Compares a sheet with `base`, which is the record as it was when the tablet fetched it.
 pub fn find(form: Form, base: Record, sheet: Sheet) -> Edit {
+  // Only a question that the edition asks, and whose answer differs from what it displayed, is
+  // taken as changed.
+  claim every id, values in result.changed {
+    id < form.questions.size
+      and form.questions[id].name_in(sheet.edition) is not none
+      and values == sheet.values(id)
+      and values != Lens { question: form.questions[id], edition: sheet.edition }.shown(
+        base.answer(id).items
+      )
+  }
+
+  claim result.edition == sheet.edition and result.dismissed == sheet.dismissed
+
   var changed = Map<QuestionId, List<Value>>()
   for id, question in form.questions {
     if question.name_in(sheet.edition) is none { continue }
@@ -33,13 +46,50 @@ pub fn find(form: Form, base: Record, sheet: Sheet) -> Edit {
 
 // Flags are dismissed first, so that an unclear choice isn't in the way of its replacement.
 pub fn apply(form: Form, device: Str, base: Record, current: Record, change: Edit) -> Record {
+  // Every other answer is left just as it is.
+  claim if succeeds {
+    every id: QuestionId {
+      change.changed.has(id)
+        or change.dismissed.has((id, :ambiguous))
+        or change.dismissed.has((id, :conflict))
+        or result.answers.get(id) == current.answers.get(id)
+    }
+  }
+
+  // With no dismissals, a changed answer is what `merge` makes of it, so its claims apply.
+  claim if succeeds and change.dismissed.is_empty() {
+    every id, sent in change.changed {
+      spec lens = Lens { question: form.questions[id], edition: change.edition }
+      result.answer(id) == merge(lens, device, base.answer(id), current.answer(id), sent)
+    }
+  }
+
   var record = copy current
   for (id, flag) in change.dismissed {
+    invariant if change.dismissed.is_empty() { identical(record, current) }
+
     lens = Lens { question: form.questions[id], edition: change.edition }
     record.set(id, dismiss(lens, flag, base.answer(id), record.answer(id)))
   }
 
   for id, sent in change.changed {
+    invariant if change.dismissed.is_empty() {
+      every other, values in change.changed {
+        if _rest.has(other) {
+          record.answers.get(other) == current.answers.get(other)
+        } else {
+          form.questions.get(other) is some(question)
+            and record.answer(other) == merge(
+              Lens { question, edition: change.edition },
+              device,
+              base.answer(other),
+              current.answer(other),
+              values,
+            )
+        }
+      }
+    }
+
     lens = Lens { question: form.questions[id], edition: change.edition }
     record.set(id, merge(lens, device, base.answer(id), record.answer(id), sent))
   }
@@ -67,4 +117,15 @@ fn dismiss(lens: Lens, flag: Dismissible, base: Answer, current: Answer) -> Answ
       Answer { items: current.items, rivals: current.rivals.filter(rival => not seen.has(rival)) }
     }
   }
+}
+
+// A record that's fetched and sent back unchanged is no edit at all, so nothing is saved.
+pub proof fn unchanged_is_no_edit(form: Form, base: Record, sheet: Sheet) {
+  require sheet.dismissed.is_empty()
+  require every id, question in form.questions {
+    question.name_in(sheet.edition) is none
+      or sheet.values(id) == Lens { question, edition: sheet.edition }.shown(base.answer(id).items)
+  }
+
+  claim find(form, base, sheet).is_empty()
 }

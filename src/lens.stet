@@ -13,7 +13,32 @@ pub type Reading =
 
 pub fn Lens.is_list(self) -> Bool { @question.is_list_in(@edition) }
 
+// Whether a choice that was given in some edition could stand for `meaning` in this one. A meaning
+// of none is an answer that this edition has no word for.
+spec fn Lens.can_mean(self, given: Name, given_in: Int, meaning: Name?) -> Bool {
+  if given_in <= @edition {
+    meaning is some(name)
+      and choices.can_become(@question.recodings, given_in, @edition, given, name)
+  } else {
+    choices.can_become(@question.recodings, @edition, given_in, meaning, given)
+  }
+}
+
 pub fn Lens.reading(self, item: Item) -> Reading {
+  // A choice is only read as clear if no household could have meant anything else by it.
+  claim if item is :choice(given, given_in) and result is :clear(value) {
+    value is :choice(shown) and every meaning: Name? {
+      if @can_mean(given, given_in, meaning) { meaning == shown }
+    }
+  }
+
+  // A list of what it could be leaves nothing out.
+  claim if item is :choice(given, given_in) and result is :one_of(offered) {
+    every meaning: Name? {
+      if @can_mean(given, given_in, meaning) { meaning is some(name) and offered.has(name) }
+    }
+  }
+
   match item {
     :text(text) => :clear(:text(text))
     :integer(number) => :clear(:integer(number))
@@ -40,6 +65,10 @@ pub fn Lens.value(self, item: Item) -> Value? {
 // What the edition displays. Where it takes one answer, that's the first with a clear translation.
 // In a list of choices, two items that it can't tell apart are displayed as one.
 pub fn Lens.shown(self, items: [Item]) -> List<Value> {
+  claim every value in result {
+    any item in items { @reading(item) == :clear(value) }
+  }
+
   values = items.filter_map(item => @value(item))
   if not @is_list() { return values.first_items(1) }
   if @question.kind is :choice { Set.of(values).into_list() } else { values }

@@ -4,6 +4,21 @@ import ./record { Answer, Item, Rival, Value }
 
 // The tablet fetched `base`, and sent back `sent`. The answer is now `current`.
 pub fn merge(lens: Lens, device: Str, base: Answer, current: Answer, sent: [Value]) -> Answer {
+  // Sending back what was fetched alters nothing, whatever has happened since.
+  claim if sent == lens.shown(base.items) { result == current }
+
+  claim invents_nothing(lens, current.items, result.items, sent)
+  claim keeps_undisplayed(lens, current.items, result.items, sent)
+
+  // What others have added since the fetch stays, and so does every conflict.
+  claim every item in current.items { base.items.has(item) or result.items.has(item) }
+  claim every rival in current.rivals { result.rivals.has(rival) }
+
+  // An edit's new values are stored, or else the whole edit is kept as a conflict.
+  claim lens.are_same(sent, lens.shown(base.items))
+    or stores_new_values(lens, current.items, result.items, sent)
+    or any rival in result.rivals { rival.edition == lens.edition and rival.values == sent }
+
   seen = lens.shown(base.items)
   shown = lens.shown(current.items)
   if lens.are_same(sent, seen) or lens.are_same(sent, shown) { return current }
@@ -34,6 +49,11 @@ fn rewritten(lens: Lens, items: [Item], sent: [Value]) -> List<Item>? {
 }
 
 fn with_one_replaced(lens: Lens, items: [Item], sent: [Value]) -> List<Item>? {
+  require not lens.is_list()
+  claim if result is some(after) { invents_nothing(lens, items, after, sent) }
+  claim if result is some(after) { stores_new_values(lens, items, after, sent) }
+  claim if result is some(after) { keeps_undisplayed(lens, items, after, sent) }
+
   if items.find_where(item => lens.value(item) is not none) is some(at) {
     return items[..at] + given(lens, sent) + items[at + 1..]
   }
@@ -46,6 +66,11 @@ fn with_one_replaced(lens: Lens, items: [Item], sent: [Value]) -> List<Item>? {
 
 // A box that stays ticked keeps its stored items, which may say more than this edition can.
 fn with_ticks(lens: Lens, items: [Item], sent: [Value]) -> List<Item> {
+  require lens.is_list()
+  claim invents_nothing(lens, items, result, sent)
+  claim stores_new_values(lens, items, result, sent)
+  claim keeps_undisplayed(lens, items, result, sent)
+
   was_ticked = Set.of(lens.shown(items))
   ticked = Set.of(sent)
   added = sent.filter(value => not was_ticked.has(value))
@@ -69,4 +94,38 @@ fn is_clarified(lens: Lens, item: Item, picked: Set<Value>) -> Bool {
 
 fn given(lens: Lens, values: [Value]) -> List<Item> {
   values.map(value => value.given_in(lens.edition))
+}
+
+// ## Terms for the claims
+
+// All that's stored was there before, or is just what was sent.
+spec fn invents_nothing(lens: Lens, before: [Item], after: [Item], sent: [Value]) -> Bool {
+  every item in after {
+    before.has(item) or any value in sent { item == value.given_in(lens.edition) }
+  }
+}
+
+spec fn stores_new_values(lens: Lens, before: [Item], after: [Item], sent: [Value]) -> Bool {
+  every value in sent {
+    lens.shown(before).has(value) or after.has(value.given_in(lens.edition))
+  }
+}
+
+// A choice with no clear translation stays, unless a newer edition has picked one of its meanings.
+// And an edition that takes one answer can't touch the rest of a list.
+spec fn keeps_undisplayed(lens: Lens, before: [Item], after: [Item], sent: [Value]) -> Bool {
+  keeps_unclear = every item in before {
+    lens.value(item) is not none or after.has(item) or is_picked(lens, item, sent)
+  }
+
+  if lens.is_list() { return lens.question.kind is not :choice or keeps_unclear }
+  at = before.find_where(item => lens.value(item) is not none) else return keeps_unclear
+  every other in 0..before.size { other == at or after.has(before[other]) }
+}
+
+spec fn is_picked(lens: Lens, item: Item, sent: [Value]) -> Bool {
+  item is :choice(_, given_in)
+    and given_in < lens.edition
+    and lens.reading(item) is :one_of(meanings)
+    and any meaning in meanings { sent.has(:choice(meaning)) }
 }
