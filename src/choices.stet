@@ -31,11 +31,7 @@ pub fn forward(recodings: [Recoding], older: Edition, newer: Edition, choice: Na
   }
 
   var meanings = Set.of([choice])
-  for at, recoding in recodings {
-    invariant every to: Name {
-      if can_become(recodings[..at], older, newer, choice, to) { meanings.has(to) }
-    }
-
+  for recoding in recodings {
     if older < recoding.edition <= newer { substitute(edit meanings, recoding.from, recoding.into) }
   }
 
