@@ -1,0 +1,143 @@
+#!/usr/bin/env python3
+"""Runs the built server at its largest sizes, with many tablets at once, and through a kill.
+
+The test runner starts this in an empty folder, and sets PROGRAM and PORT.
+"""
+import json
+import os
+import socket
+import subprocess
+import time
+from concurrent.futures import ThreadPoolExecutor
+
+PORT = int(os.environ["PORT"])
+TABLETS = [f"tablet-{n}" for n in range(20)]
+TOKENS = {name: os.urandom(16).hex() for name in ["office"] + TABLETS}
+QUESTIONS = [f"q{n}" for n in range(1000)]
+VILLAGES = [f"village-{n}" for n in range(5000)]
+NEWEST = 50
+MAX_LINE = 4 << 20
+
+
+def start():
+    tokens = ",".join(f"{name}:{token}" for name, token in TOKENS.items())
+    server = subprocess.Popen(
+        [os.environ["PROGRAM"], "--listen", f"127.0.0.1:{PORT}"],
+        env={**os.environ, "TOKENS": tokens},
+        stdout=subprocess.PIPE,
+    )
+    assert server.stdout.readline().startswith(b"listening"), "the server didn't start"
+    return server
+
+
+class Device:
+    def __init__(self, name):
+        self.stream = socket.create_connection(("127.0.0.1", PORT), timeout=120).makefile("rwb")
+        assert self.call(op="hello", token=TOKENS[name])["reply"] == "welcome"
+
+    def read(self):
+        return json.loads(self.stream.readline())
+
+    def call(self, **request):
+        self.stream.write(json.dumps(request, separators=(",", ":")).encode() + b"\n")
+        self.stream.flush()
+        return self.read()
+
+    def sync(self, edition, records=(), limit=0, **more):
+        replies = [self.call(op="sync", edition=edition, records=records, limit=limit, **more)]
+        while replies[-1]["reply"] not in ("synced", "error", "unavailable"):
+            replies.append(self.read())
+        assert replies[-1]["reply"] == "synced", replies[-1]
+        return replies[:-1]
+
+
+def returned(record, **changes):
+    return {"id": record["id"], "base": record["version"], "answers": {**record["answers"], **changes}}
+
+
+def add(question, kind, **more):
+    return {"step": "add_question", "question": question, "kind": kind, **more}
+
+
+def publish_a_long_chain():
+    office = Device("office")
+    first = [add(name, "choice", choices=["yes", "no1"]) for name in QUESTIONS]
+    first += [add("villages", "choice", list=True, choices=VILLAGES), add("ages", "integer", list=True)]
+    first += [add(name, "integer") for name in TABLETS]
+    assert office.call(op="publish", edition=1, steps=first)["reply"] == "published"
+    for edition in range(2, NEWEST + 1):
+        steps = [
+            {"step": "rename_choice", "question": name, "choice": f"no{edition - 1}", "to": f"no{edition}"}
+            for name in QUESTIONS[:600]
+        ]
+        steps.append({
+            "step": "split_choice", "question": "villages", "choice": VILLAGES[edition],
+            "into": [f"north-{edition}", f"south-{edition}"],
+        })
+        reply = office.call(op="publish", edition=edition, steps=steps)
+        assert reply["reply"] == "published", reply
+
+    too_many = [add("more", "choice", choices=[f"{n}" for n in range(400_000)])]
+    assert office.call(op="publish", edition=NEWEST + 1, steps=too_many)["reason"] == "too_large"
+    assert len(office.call(op="form", edition=1)["questions"]) == len(first)
+
+
+def edit_the_largest_record():
+    tablet = Device(TABLETS[0])
+    answers = {"villages": VILLAGES, "ages": [4] * 4000, **{name: "no1" for name in QUESTIONS}}
+    [old] = tablet.sync(1, [{"id": "large", "answers": answers}])
+    assert old["answers"] == answers
+
+    new = tablet.call(op="fetch", edition=NEWEST, id="large")
+    assert new["answers"]["q0"] == f"no{NEWEST}" and len(new["flags"][0]["given"]) == NEWEST - 1
+    assert tablet.sync(NEWEST, [returned(new)])[0]["version"] == new["version"]
+    tablet.sync(NEWEST, [returned(new, villages=["north-2"])])
+    assert len(tablet.call(op="fetch", edition=1, id="large")["answers"]["villages"]) == NEWEST - 1
+
+    [refused] = tablet.sync(1, [{"id": "huge", "answers": {"ages": [1] * (MAX_LINE // 2 - 100)}}])
+    assert refused["reason"] == "too_large"
+    assert tablet.call(op="fetch", edition=1, id="x" * MAX_LINE)["reason"] == "too_large"
+
+
+def sync_many_tablets():
+    def visit(number):
+        name, edition = TABLETS[number], 1 + 2 * number
+        answers = {question: f"no{edition}" for question in QUESTIONS[:100]}
+        records = [{"id": f"{name}-{n}", "answers": answers} for n in range(100)]
+        replies = Device(name).sync(edition, records + [{"id": "shared", "answers": {name: number}}])
+        assert [reply["reply"] for reply in replies] == ["merged"] * 101
+
+    with ThreadPoolExecutor(len(TABLETS)) as pool:
+        list(pool.map(visit, range(len(TABLETS))))
+
+
+def read_everything():
+    records = {record["id"]: record for record in Device("office").sync(NEWEST, limit=10_000)}
+    assert len(records) == 100 * len(TABLETS) + 2
+    assert records["shared"]["answers"] == {name: number for number, name in enumerate(TABLETS)}
+    assert records["tablet-3-7"]["answers"] == {name: f"no{NEWEST}" for name in QUESTIONS[:100]}
+
+
+def timed(step):
+    began = time.monotonic()
+    step()
+    print(f"{step.__name__}: {time.monotonic() - began:.1f} s")
+
+
+def main():
+    server = start()
+    try:
+        for step in [publish_a_long_chain, edit_the_largest_record, sync_many_tablets]:
+            timed(step)
+        server.kill()
+        server.wait()
+        server = start()
+        timed(read_everything)
+        server.terminate()
+        assert server.wait(30) == 0, "the server didn't stop cleanly"
+    finally:
+        server.kill()
+
+
+if __name__ == "__main__":
+    main()
