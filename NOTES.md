@@ -16,3 +16,23 @@
 5. An edit that the server confirmed survives a crash, and sending it again doesn't apply it twice.
 6. If I keep syncing, I get the latest version of every record, in my own edition.
 7. Only the agency's devices see records, and only its office revises the form.
+
+## Other rules that a user would notice
+- A server has one form. A published edition can't be changed or withdrawn.
+- An edition that takes one answer displays the first value of a list that it has a clear word for.
+  If it clears that value, the next one takes its place.
+- A list of choices is a set of ticked boxes, so reordering it isn't an edit. Lists of texts and
+  integers keep their order and their repeats.
+- An old edition displays a refined choice as the choice that it was split from. Changing or
+  unticking that replaces the refined choice, and every other one that was displayed by that box.
+- A removed question's answers stay, and old editions can still read and edit them. A later question
+  with the same name is a different question.
+- An empty text is an answer, and not a blank. There are no fractions, so ask in a smaller unit.
+- Two tablets that each begin a record with the same id are taken to mean the same household, and
+  their answers are merged. A tablet that makes up ids should use UUIDs.
+- A tablet that edits a record again before its last edit was confirmed may conflict with itself.
+- Publishing a revision doesn't resend records to old tablets. They see the `ambiguous` flags that it
+  causes when they next get each record.
+- Every version of every record is kept, so a cleared answer remains in the data folder.
+- A cursor that's ahead of the server starts again from the first record. After restoring a backup,
+  have every tablet drop its cursor and fetch its records again, since version numbers get reused.

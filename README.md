@@ -1,3 +1,105 @@
 # Mixed Version Form Sync
 
-A server that syncs survey records among tablets that run different editions of a form.
+A TCP server that syncs survey records among tablets that run different editions of a form. The office publishes each revision as a list of steps. A tablet calls with its edition and its edited records, and gets them back merged, in its own edition, with a flag for whatever has no clear translation.
+
+Each choice is stored as it was given, along with its edition, and is translated when it's read. An edit is whatever differs from the version that the tablet fetched, so what a tablet can't see, it can't erase.
+
+## Run it
+
+    stet build
+    TOKENS=office:change-this-office-token,ann:change-this-tablet-token tmp/main --listen 127.0.0.1:7400 --data data
+
+`TOKENS` names each device. Give each one a token made from 16 random bytes. Only the device named `office` may publish. The protocol isn't encrypted, so have tablets reach it through a VPN or a TLS tunnel.
+
+Then, in bash:
+
+```bash
+exec 3<>/dev/tcp/127.0.0.1/7400
+cat >&3 <<'END'
+{"op":"hello","token":"change-this-office-token"}
+{"op":"publish","edition":1,"steps":[{"step":"add_question","question":"phone","kind":"text"},{"step":"add_question","question":"water","kind":"choice","choices":["piped","well"]}]}
+{"op":"publish","edition":2,"steps":[{"step":"make_list","question":"phone"},{"step":"split_choice","question":"water","choice":"piped","into":["tap","standpipe"]}]}
+{"op":"sync","edition":2,"records":[{"id":"h1","answers":{"phone":["111","222"],"water":"well"}}]}
+{"op":"fetch","edition":1,"id":"h1"}
+{"op":"sync","edition":1,"records":[{"id":"h1","base":"1@1","answers":{"phone":"333","water":"piped"}}]}
+{"op":"fetch","edition":2,"id":"h1"}
+END
+head -n 9 <&3
+```
+
+Edition 1 changed the one phone number that it could see, and gave a choice that has since been split. So the last reply still has the other number, and has a flag in place of a guess:
+
+```json
+{"reply":"record","id":"h1","version":"2@2","answers":{"phone":["333","222"]},"flags":[{"flag":"ambiguous","question":"water","given":["piped"],"edition":2,"could_be":["standpipe","tap"]}]}
+```
+
+## The protocol
+
+Each request and each reply is one line of JSON. A request's `op` says what it is, and a reply's `reply` does. The first line has to be a `hello`.
+
+| `op` | Members | Replies |
+|-|-|-|
+| `hello` | `token` | `welcome`, with `device` and `newest_edition` |
+| `publish` | `edition` (the next one, from 1), `steps` | `published` |
+| `form` | `edition` | `form`, with that edition's `questions` |
+| `fetch` | `edition`, `id` | `record`, with `id`, `version`, `answers` and `flags` |
+| `sync` | `edition`, and optionally `records`, `cursor` and `limit` | `merged` (shaped like `record`) or `refused` for each record sent, then a `record` for each other one that has changed since `cursor`, then `synced`, with the next `cursor` and whether there's `more` |
+
+`refused` and `error` have a `reason` and a `message`, and mean that the record or the request changed nothing. The connection closes after a failed `hello`, a `bad_request` or a line that's too long. After `unavailable` or no reply, a write may or may not have been saved. **Send the same thing again,** which is always safe.
+
+### Steps
+
+Each step has a `step` and a `question`, and uses the names that the steps before it have left.
+
+| `step` | Other members |
+|-|-|
+| `add_question` | `kind` (`text`, `integer` or `choice`), `choices` for a choice, and `"list":true` if it takes several answers |
+| `rename_question` | `to` |
+| `remove_question`, `make_list` | none |
+| `add_choices` | `choices` |
+| `rename_choice` | `choice`, `to` |
+| `split_choice` | `choice`, and the list `into` |
+| `merge_choices` | the list `choices`, and `into` |
+
+To retire a choice, merge it into another. If a new choice used to fall under `other`, split `other` into itself and that choice.
+
+### Sending a record
+
+A record has an `id`, all its `answers` in the tablet's edition, and as its `base` the `version` that the tablet began editing from. A new record has no `base`. An answer that's null or left out is blank. The base has to have been fetched in the same edition, so a tablet sends its edits before it's upgraded. Its first sync afterwards starts again from the first record.
+
+### Flags
+
+| `flag` | Meaning |
+|-|-|
+| `ambiguous` | The choices that were `given` `could_be` several in `edition`, which is the caller's or the newest. They're left out of that edition's `answers`. Picking one of them in the newer edition clears the flag. |
+| `hidden` | The answer has `count` more values, which the caller's edition has no word or no room for. |
+| `conflict` | A `device` `sent` an edit, in its `edition`, that wasn't applied: someone else had changed that answer, or one that it couldn't display was in the way. `answer` is the edit's translation, if that's clear. |
+
+To drop a conflict or an ambiguous choice on purpose, send the record with the right answer and, for example, `"dismiss":[{"flag":"conflict","question":"water"}]`. That drops only what was in its base. It's refused in an edition whose question has since had its choices changed or been made a list.
+
+### Limits
+
+A line may take 4 MiB, a stored record 256 KiB, the form with all its editions 2 MiB, and a name or an id 100 bytes. A sync returns up to `limit` changes, which is 100 by default and at most 10,000. An integer has to be within ±(2^53 − 1).
+
+## What's proved
+
+These are about the functions that translate and merge, in choices.stet, lens.stet, merge.stet and edits.stet.
+
+- A record that comes back with the answers that were displayed, and dismisses nothing, counts as no edit.
+- An edit leaves every question alone that it didn't change or dismiss a flag of, including those that its edition doesn't ask.
+- A choice is displayed only if the chain of revisions gives it no other meaning, and a translation that finds several meanings leaves none out.
+
+And of an edit that dismisses nothing:
+
+- It stores nothing but what was there already and what was sent.
+- It keeps every choice that has no clear translation, unless a newer edition picks one of its meanings. An edition that takes one answer keeps every other value of a list.
+- It keeps every conflict, and every value that has been added since its base.
+- Its new values are stored, or else the whole edit is kept as a conflict.
+
+It's also proved that only the device named `office` gets the permission to publish.
+
+## What's checked or tested
+
+After every change, the store checks that no published revision and no saved version has been altered, and saves nothing if one has.
+
+The rest is only tested. That includes turning steps into a form, reading and writing JSON, the flags, dismissals, that a clear translation is found when there is one, that an edit's removals take effect, signing in, catching up, retries, and that a confirmed edit survives a crash. src/histories.tests compares generated revisions and edits with an independent model, src/main.tests runs the server with simulated races and faults, and test/run.py runs the built program at its largest sizes.
