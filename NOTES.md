@@ -18,6 +18,7 @@
 7. Only the agency's devices see records, and only its office revises the form.
 
 ## Other rules that a user would notice
+- A caller has a minute to sign in. It may then be silent for five, and take 15 over one request.
 - A server has one form. A published edition can't be changed or withdrawn.
 - An edition that takes one answer displays the first value of a list that it has a clear word for.
   If it clears that value, the next one takes its place.

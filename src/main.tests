@@ -1,7 +1,7 @@
 // These tests run the real main on a simulated network, disk and clock.
 import json
 import tasks
-import server/scenarios { close, power_loss, set_disk_fault, start, write_bytes }
+import server/scenarios { close, power_loss, set_disk_fault, start, wait, write_bytes }
 import ./samples { double_quoted, revisions, single_quoted }
 
 with scenarios
@@ -62,6 +62,16 @@ test "nothing runs without a right token, and there's no second try" {
       == [refusal("unauthorized", "the first line has to be a hello with a token")]
     expect exchange([hello("x".repeat(2_000))]) == [refusal("too_large", "the line is too long")]
     expect publish(1, [add_head]) == published(1)
+  })
+}
+
+test "a caller has a minute to sign in, and a tablet can then pause for longer" {
+  with_server(() => {
+    expect not write_bytes("stranger", "\{", 1s).is_closed()
+    _ = write_bytes("tablet", double_quoted(hello(token_of("ann")) + "\n"), 1s)
+    wait(70s)
+    expect write_bytes("stranger", "", 1s).is_closed()
+    expect not write_bytes("tablet", "", 1s).is_closed()
   })
 }
 

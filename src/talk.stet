@@ -1,6 +1,7 @@
 // Handles one connection. A write gets its reply only once it's safely on disk.
 import error
 import net
+import tasks
 import server/config
 import server/listener { Connection }
 import server/rules
@@ -13,6 +14,7 @@ import ./state { database }
 
 const max_hello_bytes = 1 << 10
 const max_line_bytes = 4 << 20
+const hello_timeout = 1m  // so that a stranger can't hold a connection for as long as a tablet
 
 // Tablets call over slow links, so the time limits are generous.
 pub const options: listener.Options = listener.Options {
@@ -22,7 +24,7 @@ pub const options: listener.Options = listener.Options {
 }
 
 pub fn handle_connection(edit connection: Connection, tokens: config.Tokens) {
-  hello = connection.read_line(max_hello_bytes)
+  hello = tasks.limit_waits(hello_timeout, () => connection.read_line(max_hello_bytes))
   device = access.sign_in(connection.socket, request.parse_hello(hello), tokens) catch refusal {
     return send(edit connection, :error(refusal))
   }
