@@ -93,8 +93,8 @@ And of an edit that dismisses nothing:
 
 - It stores nothing but what was there already and what was sent.
 - It keeps every choice that has no clear translation, unless a newer edition picks one of its meanings. An edition that takes one answer keeps every other value of a list.
-- It keeps every conflict, and every value that has been added since its base.
-- Its new values are stored, or else the whole edit is kept as a conflict.
+- It keeps every conflict, and every stored value that its base didn't have.
+- Each new value that it gives is stored, unless the edition displays it already, or else the whole edit is kept as a conflict.
 
 It's also proved that only the device named `office` gets the permission to publish.
 
@@ -102,4 +102,4 @@ It's also proved that only the device named `office` gets the permission to publ
 
 After every change, the store checks that no published revision and no saved version has been altered, and saves nothing if one has.
 
-The rest is only tested. That includes turning steps into a form, reading and writing JSON, the flags, dismissals, that a clear translation is found when there is one, that an edit's removals take effect, signing in, catching up, retries, and that a confirmed edit survives a crash. src/histories.tests compares generated revisions and edits with an independent model, src/main.tests runs the server with simulated races and faults, and test/run.py runs the built program at its largest sizes.
+The rest is only tested. That includes turning steps into a form, which questions each edition asks and as lists or not, the order and the repeats within a list, reading and writing JSON, the flags, dismissals, that a clear translation is found when there is one, that an edit's removals take effect, signing in, catching up, retries, and that a confirmed edit survives a crash. src/histories.tests compares generated revisions and edits with an independent model, src/main.tests runs the server with simulated races and faults, and test/run.py runs the built program at its largest sizes.

@@ -31,6 +31,14 @@ pub fn find(form: Form, base: Record, sheet: Sheet) -> Edit {
       )
   }
 
+  // And no change is overlooked.
+  claim every id, question in form.questions {
+    spec lens = Lens { question, edition: sheet.edition }
+    question.name_in(sheet.edition) is none
+      or result.changed.has(id)
+      or lens.are_same(sheet.values(id), lens.shown(base.answer(id).items))
+  }
+
   claim result.edition == sheet.edition and result.dismissed == sheet.dismissed
 
   var changed = Map<QuestionId, List<Value>>()

@@ -76,5 +76,9 @@ pub fn Lens.shown(self, items: [Item]) -> List<Value> {
 
 // A list of choices is a set of ticked boxes, so its order doesn't count.
 pub fn Lens.are_same(self, first: [Value], second: [Value]) -> Bool {
+  claim if result {
+    first.all(value => second.has(value)) and second.all(value => first.has(value))
+  }
+
   first == second or (@question.kind is :choice and Set.of(first) == Set.of(second))
 }
