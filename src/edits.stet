@@ -3,7 +3,7 @@ import json { Json }
 import ./form { Form, QuestionId }
 import ./lens { Lens }
 import ./merge { merge }
-import ./record { Answer, Record, Value }
+import ./record { Answer, Record, Value, surplus }
 import ./refusal { Refusal }
 import ./revision { Edition }
 import ./sheet { Dismissible, Sheet }
@@ -118,7 +118,9 @@ fn dismiss(lens: Lens, flag: Dismissible, base: Answer, current: Answer) -> Answ
   match flag {
     :ambiguous => {
       unclear = Set.of(base.items.filter(item => lens.value(item) is none))
-      Answer { items: current.items.filter(item => not unclear.has(item)), rivals: current.rivals }
+      added = surplus(current.items, over: base.items)
+      items = current.items.filter(item => added.has(item) or not unclear.has(item))
+      Answer { items, rivals: current.rivals }
     }
     :conflict => {
       seen = Set.of(base.rivals)

@@ -41,3 +41,12 @@ test "edits of different answers merge" {
   expect answers_in(4, second) == `{'respondent':'Amina K','size':5,'ages':[2]}`
   expect view.of(survey(), 4, second).flags == []
 }
+
+test "dismissing an unclear choice doesn't undo an edit that has given it again since" {
+  water = survey().layout(1).fields["water"].id
+  var base = Record {}
+  base.set(water, Answer { items: [:choice("well", 1), :choice("piped", 1)] })
+  current = edited(base, base, 1, `{'water':'piped'}`)
+  dismissal = Edit { edition: 4, changed: Map(), dismissed: Set.of([(water, :ambiguous)]) }
+  expect answers_in(1, apply(survey(), "bo", base, current, dismissal)) == `{'water':'piped'}`
+}

@@ -262,6 +262,55 @@ test "tablets that edit one record at once lose nothing" {
   })
 }
 
+// Edition 2 makes both questions lists, and splits piped. So edition 1 displays 4 and piped, and
+// behind each is a value that would look just the same to it.
+fn with_look_alikes(scenario: fn()) {
+  with_server(() => {
+    _ = publish(1, [
+      add_head,
+      `{'step':'add_question','question':'age','kind':'integer'}`,
+      `{'step':'add_question','question':'water','kind':'choice','choices':['piped','well']}`,
+    ])
+    _ = publish(2, [
+      `{'step':'make_list','question':'age'}`,
+      `{'step':'make_list','question':'water'}`,
+      `{'step':'split_choice','question':'water','choice':'piped','into':['tap','standpipe']}`,
+    ])
+    answers = `'age':[4,4,9],'water':['tap','standpipe']`
+    expect submit("cy", 2, "", answers) == merged("1@2", answers)
+    scenario()
+  })
+}
+
+// The flags that edition 2 gets when a device's clearing of both answers wasn't applied.
+fn clearing_conflicts(device: Str) -> Text {
+  ["age", "water"]
+    .map(question => {
+      "\{'flag':'conflict','question':'{question}','device':'{device}','edition':1,'sent':null,'answer':[]}"
+    })
+    .join(",")
+}
+
+const behind_the_cleared = `'age':[4,9],'water':['standpipe']`
+
+test "two old tablets that clear the same answers erase only what they were shown" {
+  with_look_alikes(() => {
+    _ = simulate(only: [], () => tasks.map(["ann", "bo"], device => submit(device, 1, "1@1", "")))
+    outcomes =
+      ["ann", "bo"].map(later => fetched("3@2", behind_the_cleared, clearing_conflicts(later)))
+    expect outcomes.has(fetch(2))
+  })
+}
+
+test "a clearing that's sent again with one more answer erases nothing more" {
+  with_look_alikes(() => {
+    _ = submit("ann", 1, "1@1", "")
+    _ = submit("ann", 1, "1@1", `'head':'Amina'`)
+    expect fetch(2)
+      == fetched("3@2", "'head':'Amina',{behind_the_cleared}", clearing_conflicts("ann"))
+  })
+}
+
 // ## Dismissing flags
 
 fn dismiss(edition: Int, base: Str, answers: Str, flag: Str, question: Str) -> Text {

@@ -1,6 +1,6 @@
 // Merges a tablet's edit of one answer into the stored answer.
 import ./lens { Lens }
-import ./record { Answer, Item, Rival, Value }
+import ./record { Answer, Item, Rival, Value, surplus }
 
 // The tablet fetched `base`, and sent back `sent`. The answer is now `current`.
 pub fn merge(lens: Lens, device: Str, base: Answer, current: Answer, sent: [Value]) -> Answer {
@@ -27,7 +27,7 @@ pub fn merge(lens: Lens, device: Str, base: Answer, current: Answer, sent: [Valu
   // half of a split choice to the other. That mustn't be overwritten either.
   if lens.are_same(seen, shown)
       and rewritten(lens, current.items, sent) is some(items)
-      and drops_only(base.items, current.items, items) {
+      and drops_only_seen(lens, base.items, current.items, items) {
     return Answer { items, rivals: current.rivals }
   }
 
@@ -36,9 +36,19 @@ pub fn merge(lens: Lens, device: Str, base: Answer, current: Answer, sent: [Valu
   Answer { items: current.items, rivals }
 }
 
-fn drops_only(droppable: [Item], before: [Item], after: [Item]) -> Bool {
-  accounted_for = Set.of(droppable).union(Set.of(after))
-  before.all(item => accounted_for.has(item))
+// Whether going from `current` to `after` drops only items that the tablet saw in `base`.
+fn drops_only_seen(lens: Lens, base: [Item], current: [Item], after: [Item]) -> Bool {
+  if current == base { return true }
+  (lens.is_list() or displays_same_item(lens, base, current))
+    and surplus(current, over: base + after).is_empty()
+}
+
+// An edition that takes one answer displays the first clear item. If that has gone since the fetch,
+// one that was hidden has moved up, and may read just the same or even be a repeat of it.
+fn displays_same_item(lens: Lens, base: [Item], current: [Item]) -> Bool {
+  seen = base.first_where(item => lens.value(item) is not none)
+  if current.first_where(item => lens.value(item) is not none) != seen { return false }
+  base.count(item => item == seen) <= 1 or current.starts_with(base)
 }
 
 // Puts `sent` in place of the items that the edition displays, and keeps the others. Returns none

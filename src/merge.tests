@@ -92,3 +92,33 @@ test "an edit doesn't overwrite a change that its edition can't see" {
 test "an edit merges with a change to another part of the list" {
   expect merged("water", 1, [tap], [tap, truck], [:choice("well")]) == answer([well, truck])
 }
+
+fn sizes(numbers: [Int]) -> List<Item> { numbers.map(number => Item.integer(number)) }
+
+// Edition 1 takes one size, so it displays the first of these.
+fn resized(base: [Int], current: [Int], sent: [Value]) -> Answer {
+  merged("size", 1, sizes(base), sizes(current), sent)
+}
+
+test "clearing a value that has been cleared already doesn't clear the next one" {
+  expect resized([4, 4, 9], [4, 9], []) == disputed(sizes([4, 9]), 1, [])
+  expect resized([4, 9], [9], []) == disputed(sizes([9]), 1, [])
+  expect merged("water", 1, [tap, standpipe], [standpipe], []) == disputed([standpipe], 1, [])
+}
+
+test "an edit doesn't touch a hidden value that has moved up, and looks like the one it saw" {
+  expect resized([4, 4, 9], [4, 9], [:integer(5)]) == disputed(sizes([4, 9]), 1, [:integer(5)])
+  expect resized([4, 4, 9], [4, 9, 4], []) == disputed(sizes([4, 9, 4]), 1, [])
+  expect merged("water", 1, [tap, standpipe], [standpipe, tap], [:choice("well")])
+    == disputed([standpipe, tap], 1, [:choice("well")])
+}
+
+test "an edit merges if the value that it saw is still in its place" {
+  expect resized([4, 4], [4, 4, 9], [:integer(5)]) == answer(sizes([5, 4, 9]))
+  expect resized([4, 9], [4, 4], []) == answer(sizes([4]))
+}
+
+test "unticking a box doesn't undo an old tablet's edit that has given that choice again" {
+  expect merged("water", 3, [tap, well, yard], [well, well, yard], [:choice("tap")])
+    == disputed([well, well, yard], 3, [:choice("tap")])
+}

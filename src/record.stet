@@ -35,3 +35,16 @@ pub fn Value.given_in(self, edition: Edition) -> Item {
 pub fn Record.set(edit self, id: QuestionId, take answer: Answer) {
   if answer == Answer {} { @answers.swap_remove(id) } else { @answers[id] = answer }
 }
+
+// Returns the items that come more often in `items` than in `over`.
+pub fn surplus(items: [Item], over: [Item]) -> Set<Item> {
+  allowed = tally(over)
+  counts = tally(items)
+  Set.of(items.filter(item => (counts.get(item) else 0) > (allowed.get(item) else 0)))
+}
+
+fn tally(items: [Item]) -> Map<Item, Int> {
+  var counts = Map<Item, Int>()
+  for item in items { counts.increment(item) }
+  counts
+}
