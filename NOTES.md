@@ -32,7 +32,9 @@
 - An empty text is an answer, and not a blank. There are no fractions, so ask in a smaller unit.
 - Two tablets that each begin a record with the same id are taken to mean the same household, and
   their answers are merged. A tablet that makes up ids should use UUIDs.
-- A tablet that edits a record again before its last edit was confirmed may conflict with itself.
+- A tablet may send a record again from the same base, with more changes. An answer that it has
+  sent already isn't merged again. One that it has changed a second time may conflict with its first
+  edit, and one that it has changed back to the base's counts as no edit.
 - Publishing a revision doesn't resend records to old tablets. They see the `ambiguous` flags that it
   causes when they next get each record.
 - Every version of every record is kept, so a cleared answer remains in the data folder.

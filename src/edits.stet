@@ -18,6 +18,24 @@ pub Edit is Json
 
 pub fn Edit.is_empty(self) -> Bool { @changed.is_empty() and @dismissed.is_empty() }
 
+// Leaves out each question for which one of the `earlier` edits did just the same.
+pub fn Edit.without(self, earlier: [Edit]) -> Edit {
+  var rest = copy self
+  rest.changed.retain((id, _) => not @repeats(earlier, id))
+  rest.dismissed.retain(((id, _)) => not @repeats(earlier, id))
+  rest
+}
+
+// A question's answer and its dismissals go together, since a dismissal can make room for an
+// answer.
+fn Edit.repeats(self, earlier: [Edit], id: QuestionId) -> Bool {
+  earlier.any(other => {
+    other.changed.get(id) == @changed.get(id)
+      and other.dismissed.has((id, :ambiguous)) == @dismissed.has((id, :ambiguous))
+      and other.dismissed.has((id, :conflict)) == @dismissed.has((id, :conflict))
+  })
+}
+
 // Compares a sheet with `base`, which is the record as it was when the tablet fetched it.
 pub fn find(form: Form, base: Record, sheet: Sheet) -> Edit {
   // Only a question that the edition asks, and whose answer differs from what it displayed, is

@@ -306,8 +306,7 @@ test "a clearing that's sent again with one more answer erases nothing more" {
   with_look_alikes(() => {
     _ = submit("ann", 1, "1@1", "")
     _ = submit("ann", 1, "1@1", `'head':'Amina'`)
-    expect fetch(2)
-      == fetched("3@2", "'head':'Amina',{behind_the_cleared}", clearing_conflicts("ann"))
+    expect fetch(2) == fetched("3@2", "'head':'Amina',{behind_the_cleared}")
   })
 }
 
@@ -446,6 +445,34 @@ test "a late retry doesn't undo or dispute what others have done since" {
     _ = submit("bo", 1, "1@1", `'size':2`)
     _ = submit("cy", 1, "2@1", `'size':1`)
     expect submit(each("ann", "bo"), 1, "1@1", `'size':2`) == merged("3@1", `'size':1`)
+  })
+}
+
+test "nor does a retry that has one more answer filled in" {
+  with_survey(1, () => {
+    _ = submit("ann", 1, "", `'size':1`)
+    _ = submit("ann", 1, "1@1", `'size':2`)
+    _ = submit("cy", 1, "2@1", `'size':1`)
+    expect submit("ann", 1, "1@1", `'head':'Amina','size':2`)
+      == merged("4@1", `'head':'Amina','size':1`)
+    expect submit("ann", 1, "1@1", `'size':2`) == merged("4@1", `'head':'Amina','size':1`)
+  })
+}
+
+test "an answer that was in conflict is merged when it's sent again with a dismissal" {
+  with_survey(2, () => {
+    _ = submit("ann", 1, "", `'water':'piped'`)
+    expect submit("office", 2, "1@2", `'water':'well'`).contains(`'answers':{},`)
+    expect dismiss(2, "1@2", `'water':'well'`, "ambiguous", "water")
+      .contains(`'answers':{'water':'well'},`)
+  })
+}
+
+test "an edit and its retry that arrive at once are merged once" {
+  with_look_alikes(() => {
+    replies = simulate(only: [], () => tasks.map_index(3, _ => submit("ann", 1, "1@1", "")))
+    expect replies.all(reply => reply.starts_with(`{'reply':'merged','id':'h1','version':'2@1'`))
+    expect fetch(2) == fetched("2@2", behind_the_cleared)
   })
 }
 

@@ -4,7 +4,7 @@ import sha256
 import server/saved_state
 import server/store
 import ./access { Device, Office }
-import ./edits
+import ./edits { Edit }
 import ./form { Form }
 import ./record { Record }
 import ./refusal { Refusal }
@@ -19,8 +19,15 @@ data Revision { steps: List<Step> }
 // One version of a record. They're all kept, since a tablet may come back with any as its base.
 pub data Saved { id: Name, record: Record }
 
-// Marks an edit as merged. Merging it twice could do harm: clearing the first item of a list would
-// clear the next one too. Its key is the edit's base, and a hash of the rest.
+// The edits that a device has made of one base, and that have been merged. Merging any part of one
+// again could undo what someone else has done since.
+data Merged { edits: List<Edit> }
+data Origin { base: Version, id: Name, device: Text, edition: Edition }
+
+Origin is Ordered
+
+// Earlier releases marked a whole edit as merged, under its base and a hash of the rest. These are
+// still read, since a tablet may retry months later.
 data Receipt {}
 type ReceiptKey = (Version, [u8; 32])
 
@@ -36,6 +43,7 @@ pub type State {
   pub readonly form: Frozen<Form> = Frozen.of(Form {}),  // what the revisions add up to
   versions: store.Table<Version, Saved, store.OnDisk> = store.Table(),
   latest: store.Table<Name, Latest, store.InMemory, LatestIndexes> = store.Table(),
+  merged: store.Table<Origin, Merged, store.OnDisk> = store.Table(),
   receipts: store.Table<ReceiptKey, Receipt, store.OnDisk> = store.Table(),
   pub readonly last_version: Version = 0,
 }
@@ -85,17 +93,21 @@ pub fn State.saved(self, version: Version) -> Saved {
 // record itself.
 pub fn State.submit(edit self, device: Device, id: Name, base: Stamp?, sheet: Sheet) {
   fetched = if base is some(stamp) { @fetched(id, stamp, sheet.edition) } else { Record {} }
-  change = edits.find(@form, fetched, sheet)
+  origin = Origin { base: base?.version else 0, id, device: device.name, edition: sheet.edition }
+  earlier = @merged.get(origin)?.edits else []
+  whole = edits.find(@form, fetched, sheet)
+  change = whole.without(earlier)
   version = @latest_version(id)
-  if version is not none and change.is_empty() { return }
-
-  receipt = (base?.version else 0, sha256.sha256(json.encode((id, device.name, change))))
-  if @receipts.has(receipt) { return }
-  @receipts.insert(receipt, Receipt {})
+  if version is not none and (change.is_empty() or @has_receipt(origin, whole)) { return }
 
   current = if version is some(latest) { @saved(latest).record } else { Record {} }
-  merged = edits.apply(@form, device.name, fetched, current, change)
-  if version is none or merged != current { @save(id, merged) }
+  record = edits.apply(@form, device.name, fetched, current, change)
+  if version is none or record != current { @save(id, record) }
+  @merged.put(origin, Merged { edits: earlier + [change] })
+}
+
+fn State.has_receipt(self, origin: Origin, change: Edit) -> Bool {
+  @receipts.has((origin.base, sha256.sha256(json.encode((origin.id, origin.device, change)))))
 }
 
 fn State.fetched(self, id: Name, base: Stamp, edition: Edition) -> Record {
