@@ -1,66 +1,14 @@
 // Tries the rules on generated chains of revisions and edits, with one question that has choices.
-// What a choice means comes from a model that shares nothing with the code: it lists every path
-// that a household's true answer could take through the editions.
+// What a choice means comes from the model in paths.tests.
 import ./edits
 import ./form { Form }
 import ./lens { Lens }
+import ./paths as model { Change, Path, Word, follow, names }
 import ./record { Item, Record, Rival, Value }
-import ./revision {
-  AddChoices, AddQuestion, Edition, MergeChoices, Name, RenameChoice, SplitChoice, Step, Target,
-}
+import ./revision { AddQuestion, Edition, Step }
 import ./sheet { Sheet }
 
-// With so few names, they're often reused.
-type Word = a | b | c | d | e
-
-type Change =
-  | add(Word)
-  | rename(Word, Word)
-  | split(Word, Word, Word)
-  | merge(Word, Word, Word)
-  | make_list
-  | publish
-
-// A true answer in each edition, from the first. It's none where an edition has no word for it.
-type Path = List<Word?>
-
 data World { form: Form, paths: List<Path>, list_since: Int? = none }
-
-fn names(words: [Word]) -> List<Name> { words.map(word => Name(word.name)) }
-
-fn Change.step(self) -> Step? {
-  question: Name = "q"
-  match self {
-    :add(word) => :add_choices(AddChoices { question, choices: names([word]) })
-    :rename(word, to) => :rename_choice(RenameChoice { question, choice: word.name, to: to.name })
-    :split(word, x, y) =>
-      :split_choice(SplitChoice { question, choice: word.name, into: names([x, y]) })
-    :merge(x, y, word) =>
-      :merge_choices(MergeChoices { question, choices: names([x, y]), into: word.name })
-    :make_list => :make_list(Target { question })
-    :publish => none
-  }
-}
-
-// Changes the last edition of each path.
-fn follow(paths: [Path], change: Change) -> List<Path> {
-  last = paths[0].size - 1
-  var next = List<Path>()
-  for path in paths {
-    word = path[last] else panic("every path has a word in the newest edition")
-    successors: List<Word> = match change {
-      :rename(from, to) if word == from => [to]
-      :split(from, x, y) if word == from => [x, y]
-      :merge(x, y, into) if word == x or word == y => [into]
-      else => [word]
-    }
-
-    for successor in successors { next.push_unique(path[..last] + [some(successor)]) }
-  }
-
-  if change is :add(word) { next.push(List<Word?>.filled(last, none) + [some(word)]) }
-  next
-}
 
 // Changes that don't fit the form are left out.
 fn world_of(changes: [Change]) -> World {
@@ -68,7 +16,7 @@ fn world_of(changes: [Change]) -> World {
   var world = World { form: Form {}.revised([:add_question(first)]), paths: [[:a], [:b], [:c]] }
   var steps = List<Step>()
   for change in changes.first_items(24) + [Change.publish] {
-    step = change.step() else {
+    step = change.step("q") else {
       if not steps.is_empty() { world.form = world.form.revised(steps) }
       steps.clear()
       continue
@@ -87,14 +35,10 @@ fn world_of(changes: [Change]) -> World {
   world
 }
 
-fn World.words_in(self, edition: Edition) -> List<Word> {
-  Word.all.filter(word => @paths.any(path => path[edition - 1] == word))
-}
+fn World.words_in(self, edition: Edition) -> List<Word> { model.words_in(@paths, edition) }
 
 fn World.meanings(self, item: Item, edition: Edition) -> Set<Word?> {
-  :choice(choice, given_in) = item else panic("the question has choices")
-  through = @paths.filter(path => path[given_in - 1] == Word.from_name(choice))
-  Set.of(through.map(path => path[edition - 1]))
+  model.meanings(@paths, item, edition)
 }
 
 fn World.only_meaning(self, item: Item, edition: Edition) -> Word? {

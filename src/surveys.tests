@@ -1,0 +1,256 @@
+// Draws whole forms, with every kind of question and of step, along with a model of what each
+// edition asks and displays. The model keeps a plain copy of every edition.
+import json { Tree }
+import sim { one_of }
+import ./form { Field, Form, QuestionId }
+import ./paths { Change, Path, Word, follow, meanings, names, words_in }
+import ./record { Answer, Item, Record, Rival, Value }
+import ./revision { AddQuestion, Edition, Kind, Name, RenameQuestion, Step, Target }
+import ./view { Ambiguous, Conflict, Flag, Hidden, View }
+
+pub data Asked { name: Name, is_list: Bool }
+
+// One question. `editions` has none for each edition that doesn't ask it.
+pub data Topic { kind: Kind, editions: List<Asked?>, paths: List<Path>, last_reshaped_in: Int = 0 }
+
+pub data Survey { newest: Size = 0, topics: List<Topic> = [] }
+
+pub fn Topic.asked_in(self, edition: Edition) -> Asked? { @editions[edition - 1] }
+
+pub fn Topic.is_list_in(self, edition: Edition) -> Bool { @asked_in(edition)?.is_list == true }
+
+pub fn Survey.ids_in(self, edition: Edition) -> List<QuestionId> {
+  ids: List<QuestionId> = List.filled_by(@topics.size, id => id)
+  ids.filter(id => @topics[id].asked_in(edition) is not none)
+}
+
+// ## Drawing revisions
+
+// With so few, a name that one question gives up is often taken by another.
+const question_names: List<Name> = ["p", "q", "r", "s"]
+
+// Adds an edition, and returns the steps that describe it.
+pub fn Survey.draw_revision(edit self) -> List<Step> {
+  for edit topic in @topics {
+    topic.editions.push(topic.editions[@newest - 1])
+    for edit path in topic.paths { path.push(path[@newest - 1]) }
+  }
+
+  @newest += 1
+  var steps = List<Step>()
+  for _ in 0..2 + Sim.below(5) {
+    if @draw_step() is some(step) { steps.push(step) }
+  }
+
+  steps
+}
+
+// Returns none if what it drew doesn't fit the form.
+fn Survey.draw_step(edit self) -> Step? {
+  edition: Edition = @newest
+  name = one_of(question_names)
+  id = @id_of(name) else return @draw_question(name)
+  is_list = @topics[id].is_list_in(edition)
+  match Sim.below(10) {
+    0 => {
+      @topics[id].editions[edition - 1] = none
+      :remove_question(Target { question: name })
+    }
+    1 | 2 => {
+      to = one_of(question_names)
+      if @id_of(to) is not none { return none }
+      @topics[id].editions[edition - 1] = Asked { name: to, is_list }
+      :rename_question(RenameQuestion { question: name, to })
+    }
+    3..=5 => {
+      if is_list { return none }
+      @topics[id].editions[edition - 1] = Asked { name, is_list: true }
+      @topics[id].last_reshaped_in = edition
+      :make_list(Target { question: name })
+    }
+    else => {
+      edit topic = @topics[id]
+      if topic.kind is not :choice { return none }
+      change = try draw_change(words_in(topic.paths, edition))
+      topic.paths = follow(topic.paths, change)
+      topic.last_reshaped_in = edition
+      change.step(name)
+    }
+  }
+}
+
+fn Survey.id_of(self, name: Name) -> Size? {
+  @topics.find_where(topic => topic.asked_in(@newest)?.name == name)
+}
+
+fn Survey.draw_question(edit self, name: Name) -> Step {
+  kind = one_of([Kind.text, :integer, :choice, :choice])
+  is_list = Sim.below(5) == 0
+  words: List<Word> = if kind is :choice { [:a, :b] } else { [] }
+  @topics.push(Topic {
+    kind,
+    editions: List<Asked?>.filled(@newest - 1, none) + [some(Asked { name, is_list })],
+    paths: words.map(word => List<Word?>.filled(@newest - 1, none) + [some(word)]),
+  })
+
+  :add_question(AddQuestion { question: name, kind, list: is_list, choices: names(words) })
+}
+
+fn draw_change(offered: [Word]) -> Change? {
+  free = Word.all.filter(word => not offered.has(word))
+  (word, other) = (one_of(offered), one_of(offered))
+  unused = try free.first()
+  second = one_of(free[1..] + [word])
+  match Sim.below(5) {
+    0 => :add(unused)
+    1 => :rename(word, unused)
+    2 if other != word => :merge(word, other, one_of([word, unused]))
+    else => :split(word, unused, second)
+  }
+}
+
+// ## What an edition displays
+
+// The one value that an item means in an edition, if there's just one.
+pub fn Topic.value(self, item: Item, edition: Edition) -> Value? {
+  match item {
+    :text(text) => :text(text)
+    :integer(number) => :integer(number)
+    :choice(_, _) => {
+      [some(word)] = meanings(@paths, item, edition).into_list() else return none
+      :choice(word.name)
+    }
+  }
+}
+
+// The choices that an item could be in an edition. It's empty unless there are several.
+pub fn Topic.could_be(self, item: Item, edition: Edition) -> List<Name> {
+  if item is not :choice(_, _) { return [] }
+  found = meanings(@paths, item, edition)
+  if found.has(none) or found.size == 1 { [] } else { names(found.filter_map(word => word)) }
+}
+
+pub fn Topic.displayed_items(self, items: [Item], edition: Edition) -> List<Item> {
+  clear = items.filter(item => @value(item, edition) is not none)
+  if @is_list_in(edition) { clear } else { clear.first_items(1) }
+}
+
+pub fn Topic.displayed(self, items: [Item], edition: Edition) -> List<Value> {
+  var values = List<Value>()
+  for item in @displayed_items(items, edition) {
+    value = @value(item, edition) else panic("a displayed item has a value")
+    if @kind is not :choice or not values.has(value) { values.push(value) }
+  }
+
+  values
+}
+
+pub fn Topic.json(self, values: [Value], edition: Edition) -> Tree {
+  trees: List<Tree> = values.map(value => match value {
+    :text(text) => Tree.text(text)
+    :integer(number) => json.from_int(number)
+    :choice(choice) => Tree.text(choice)
+  })
+
+  if @is_list_in(edition) { :list(trees) } else { trees.first() else Tree.null }
+}
+
+pub fn Survey.view(self, record: Record, edition: Edition) -> View {
+  var answers = Map<Name, Tree>(), flags = List<Flag>()
+  for id, topic in @topics {
+    name = topic.asked_in(edition)?.name else continue
+    answer = record.answer(id)
+    values = topic.displayed(answer.items, edition)
+    if not values.is_empty() { answers[name] = topic.json(values, edition) }
+
+    for unclear_in in Set.of([edition, @newest]) {
+      if topic.ambiguity(name, answer.items, unclear_in) is some(flag) { flags.push(flag) }
+    }
+
+    clear_or_missing = answer.items.count(item => topic.could_be(item, edition).is_empty())
+    count = clear_or_missing - topic.displayed_items(answer.items, edition).size
+    if count > 0 { flags.push(:hidden(Hidden { question: name, count })) }
+    for rival in answer.rivals { flags.push(topic.conflict(name, rival, edition)) }
+  }
+
+  View { answers, flags }
+}
+
+fn Topic.ambiguity(self, question: Name, items: [Item], edition: Edition) -> Flag? {
+  if @asked_in(edition) is none { return none }
+  var given = List<Name>(), could_be = List<Name>()
+  for item in items {
+    for meaning in @could_be(item, edition) {
+      if item is :choice(choice, _) { given.push_unique(choice) }
+      could_be.push_unique(meaning)
+    }
+  }
+
+  if given.is_empty() { return none }
+  :ambiguous(Ambiguous { question, given, edition, could_be: could_be.sorted() })
+}
+
+fn Topic.conflict(self, question: Name, rival: Rival, edition: Edition) -> Flag {
+  items = rival.values.map(value => value.given_in(rival.edition))
+  is_clear = @displayed_items(items, edition).size == items.size
+  :conflict(Conflict {
+    question,
+    device: rival.device,
+    edition: rival.edition,
+    sent: @json(rival.values, rival.edition),
+    answer: if is_clear { @json(@displayed(items, edition), edition) } else { none },
+  })
+}
+
+// ## Drawing answers
+
+// There are few values to draw from, so that a list often has repeats.
+pub fn Topic.draw_values(self, edition: Edition) -> List<Value> {
+  offered: List<Value> = match @kind {
+    :text => [:text(""), :text("\"é\n")]
+    :integer => [:integer(4), :integer(-9_007_199_254_740_991)]
+    :choice => names(words_in(@paths, edition)).map(name => Value.choice(name))
+  }
+
+  count = if @is_list_in(edition) { Sim.below(5) } else { min(Sim.below(3), 1) }
+  values = List.filled_by(count, _ => one_of(offered))
+  if @kind is :choice { Set.of(values).into_list() } else { values }
+}
+
+// An answer that several editions have contributed to.
+fn Topic.draw_answer(self) -> Answer {
+  var answer = Answer {}
+  for at, asked in @editions {
+    if asked is none { continue }
+    edition: Edition = at + 1
+    values = @draw_values(edition)
+    match Sim.below(3) {
+      0 => answer.items.extend(values.map(value => value.given_in(edition)))
+      1 => answer.rivals.push(Rival { device: "ann", edition, values })
+      else => {}
+    }
+  }
+
+  answer
+}
+
+test "each edition asks and displays what the model says, whatever is published later" (_run: u64) {
+  var survey = Survey {}, form = Form {}
+  for _ in 0..5 {
+    form = form.revised(survey.draw_revision())
+    var record = Record {}
+    for id, topic in survey.topics { record.set(id, topic.draw_answer()) }
+
+    for edition in 1..=survey.newest {
+      var fields = Map<Name, Field>()
+      for id, topic in survey.topics {
+        asked = topic.asked_in(edition) else continue
+        choices = Set.of(names(words_in(topic.paths, edition)))
+        fields[asked.name] = Field { id, kind: topic.kind, is_list: asked.is_list, choices }
+      }
+
+      expect form.layout(edition).fields == fields
+      expect view.of(form, edition, record) == survey.view(record, edition)
+    }
+  }
+}
