@@ -19,21 +19,26 @@ pub Edit is Json
 pub fn Edit.is_empty(self) -> Bool { @changed.is_empty() and @dismissed.is_empty() }
 
 // Leaves out each question for which one of the `earlier` edits did just the same.
-pub fn Edit.without(self, earlier: [Edit]) -> Edit {
+pub fn Edit.without(self, form: Form, earlier: [Edit]) -> Edit {
   var rest = copy self
-  rest.changed.retain((id, _) => not @repeats(earlier, id))
-  rest.dismissed.retain(((id, _)) => not @repeats(earlier, id))
+  rest.changed.retain((id, _) => not earlier.any(other => @repeats(form, other, id)))
+  rest.dismissed.retain(((id, _)) => not earlier.any(other => @repeats(form, other, id)))
   rest
 }
 
 // A question's answer and its dismissals go together, since a dismissal can make room for an
 // answer.
-fn Edit.repeats(self, earlier: [Edit], id: QuestionId) -> Bool {
-  earlier.any(other => {
-    other.changed.get(id) == @changed.get(id)
-      and other.dismissed.has((id, :ambiguous)) == @dismissed.has((id, :ambiguous))
-      and other.dismissed.has((id, :conflict)) == @dismissed.has((id, :conflict))
-  })
+fn Edit.repeats(self, form: Form, other: Edit, id: QuestionId) -> Bool {
+  lens = Lens { question: form.questions[id], edition: @edition }
+  has_same_answer = if @changed.get(id) is some(values) {
+    other.changed.get(id) is some(other_values) and lens.are_same(values, other_values)
+  } else {
+    not other.changed.has(id)
+  }
+
+  has_same_answer
+    and other.dismissed.has((id, :ambiguous)) == @dismissed.has((id, :ambiguous))
+    and other.dismissed.has((id, :conflict)) == @dismissed.has((id, :conflict))
 }
 
 // Compares a sheet with `base`, which is the record as it was when the tablet fetched it.

@@ -459,6 +459,14 @@ test "nor does a retry that has one more answer filled in" {
   })
 }
 
+test "nor does a retry that lists its ticked boxes in another order" {
+  with_survey(3, () => {
+    _ = submit("ann", 3, "", `'water':['tap','lake']`)
+    _ = submit("cy", 3, "1@3", "")
+    expect submit("ann", 3, "", `'water':['lake','tap']`) == merged("2@3", "")
+  })
+}
+
 test "an answer that was in conflict is merged when it's sent again with a dismissal" {
   with_survey(2, () => {
     _ = submit("ann", 1, "", `'water':'piped'`)

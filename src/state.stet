@@ -96,7 +96,7 @@ pub fn State.submit(edit self, device: Device, id: Name, base: Stamp?, sheet: Sh
   origin = Origin { base: base?.version else 0, id, device: device.name, edition: sheet.edition }
   earlier = @merged.get(origin)?.edits else []
   whole = edits.find(@form, fetched, sheet)
-  change = whole.without(earlier)
+  change = whole.without(@form, earlier)
   version = @latest_version(id)
   if version is not none and (change.is_empty() or @has_receipt(origin, whole)) { return }
 

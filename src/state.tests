@@ -1,6 +1,9 @@
 import ./access
 import ./samples { sheet_of, survey }
 
+// The state of a new server, for the tests that run none.
+pub fn empty() -> State { State {} }
+
 test "an edit that an earlier release merged isn't merged again" {
   var state = State { form: Frozen.of(survey()) }
   ann = access.device("ann")

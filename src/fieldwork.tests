@@ -1,0 +1,288 @@
+// Tries the rules on generated histories of a whole survey. The office revises the form, while
+// tablets of every edition edit old copies of records, dismiss flags and send things again. Each
+// tablet works from what the model in surveys.tests displays, and sends JSON.
+import json { Tree }
+import sim { one_of }
+import ./access
+import ./form { QuestionId }
+import ./record { Answer, Item, Record, Rival, Value }
+import ./refusal { Refusal }
+import ./revision { Edition, Name }
+import ./sheet { Dismissal, Dismissible }
+import ./stamp { Stamp, Version }
+import ./state { State }
+import ./surveys { Survey, Topic }
+import ./view
+
+// What a tablet holds for one question.
+data Entry { values: List<Value>, dismissed: Set<Dismissible> = Set() }
+
+// A tablet's copy of a record, which was `fetched` at the version `base`.
+data Held {
+  device: Text,
+  id: Name,
+  edition: Edition,
+  base: Version?,
+  fetched: Record,
+  entries: Map<QuestionId, Entry>,
+}
+
+data World {
+  survey: Survey = Survey {},
+  state: State,
+  history: List<Name> = [],  // the record that each version is of, from version 1
+  confirmed: List<Held> = [],
+  cursor: Version = 0,  // of a tablet that only catches up
+  caught_up: Map<Name, Version> = Map(),
+}
+
+test "no history of revisions, edits, dismissals and retries breaks a rule" (_run: u64) {
+  var world = World { state: state.empty() }
+  world.publish()
+  for _ in 0..50 {
+    match Sim.below(12) {
+      0 | 1 => if world.survey.newest < 5 { world.publish() }
+      2 => _ = world.pull_one()
+      3 => world.return_unchanged()
+      4..=6 => world.retry()
+      else => world.send(world.edited(world.draw_fetch()))
+    }
+  }
+
+  while world.pull_one() {}
+  for id in world.history {
+    expect world.caught_up.get(id) == world.versions_of(id).last()
+  }
+}
+
+// ## What the devices do
+
+fn World.publish(edit self) {
+  steps = @survey.draw_revision()
+  @state.publish(access.device("office").as_office(), @survey.newest, steps)
+}
+
+fn World.pull_one(edit self) -> Bool {
+  @cursor = @state.next_change(@cursor) else return false
+  @caught_up[@state.saved(@cursor).id] = @cursor
+  true
+}
+
+fn World.versions_of(self, id: Name) -> List<Version> {
+  all: List<Version> = List.filled_by(@history.size, at => at + 1)
+  all.filter(version => @history[version - 1] == id)
+}
+
+fn World.record_at(self, version: Version?) -> Record {
+  if version is some(saved) { @state.saved(saved).record } else { Record {} }
+}
+
+// One of a record's last few versions, or else a record that the tablet begins itself.
+fn World.draw_fetch(self) -> Held {
+  id: Name = one_of(["h1", "h1", "h1", "h2"])
+  edition: Edition = 1 + Sim.below(@survey.newest)
+  base = @versions_of(id).reversed().get(one_of([0, 0, 0, 1, 1, 2, 3, 99]))
+  fetched = @record_at(base)
+  expect view.of(@state.form, edition, fetched) == @survey.view(fetched, edition)
+
+  entries = Map.of(@survey.ids_in(edition), question => {
+    values = @survey.topics[question].displayed(fetched.answer(question).items, edition)
+    (question, Entry { values })
+  })
+
+  Held { device: one_of(["ann", "bo"]), id, edition, base, fetched, entries }
+}
+
+fn World.edited(self, take held: Held) -> Held {
+  for question in held.entries.keys() {
+    edit entry = held.entries[question]
+    if Sim.below(3) == 0 {
+      entry.values = @survey.topics[question].draw_values(held.edition)
+    }
+
+    if Sim.below(10) == 0 { entry.dismissed.add(one_of(Dismissible.all)) }
+  }
+
+  held
+}
+
+fn World.return_unchanged(edit self) {
+  held = @draw_fetch()
+  if held.base is none { return }
+  @submit(held)
+  expect @state.last_version == @history.size
+}
+
+// Sends a recent copy again, either just as it was or with more edits.
+fn World.retry(edit self) {
+  if @confirmed.is_empty() { return }
+  held = one_of(@confirmed.last_items(5))
+  if Sim.below(2) == 0 { return @send(@edited(held)) }
+  @submit(held)
+  expect @state.last_version == @history.size
+}
+
+fn World.submit(edit self, held: Held) {
+  var answers = Map<Name, Tree>(), dismissals = List<Dismissal>()
+  for question, entry in held.entries {
+    topic = @survey.topics[question]
+    name = topic.asked_in(held.edition)?.name else panic("a copy has its edition's questions")
+    answers[name] = topic.json(entry.values, held.edition)
+    for flag in entry.dismissed { dismissals.push(Dismissal { flag, question: name }) }
+  }
+
+  received = json.decode<Map<Name, Tree>>(json.encode(answers))
+  sent = sheet.read(@state.form.layout(held.edition), received, dismissals)
+  base = held.base.map(version => Stamp { version, edition: held.edition })
+  @state.submit(access.device(held.device), held.id, base, sent)
+}
+
+// ## The rules
+
+fn World.send(edit self, held: Held) {
+  latest = @versions_of(held.id).last()
+  before = @record_at(latest)
+  news = held.entries.keys().filter(question => @is_news(held, question))
+  is_outdated = news.any(question => {
+    not held.entries[question].dismissed.is_empty()
+      and @survey.topics[question].last_reshaped_in > held.edition
+  })
+
+  @submit(held) catch e {
+    expect is_outdated and e is Refusal(Refusal { reason: :outdated_edition, .. })
+    expect @state.last_version == @history.size
+    return
+  }
+
+  expect not is_outdated
+  after = @record_at(@state.latest_version(held.id))
+  if latest is none or after != before { @history.push(held.id) }
+  expect @state.last_version == @history.size
+
+  for question, topic in @survey.topics {
+    if not news.has(question) {
+      expect after.answer(question) == before.answer(question)
+      continue
+    }
+
+    outcome = Outcome {
+      topic,
+      device: held.device,
+      edition: held.edition,
+      sent: held.entries[question],
+      base: held.fetched.answer(question),
+      was: before.answer(question),
+      now: after.answer(question),
+    }
+
+    outcome.expect_nothing_lost()
+    outcome.expect_nothing_invented()
+    outcome.expect_edit_kept()
+    outcome.expect_flags_dismissed()
+  }
+
+  @confirmed.push(held)
+}
+
+// Whether the tablet has done something to this question, and the server hasn't confirmed that yet.
+fn World.is_news(self, held: Held, question: QuestionId) -> Bool {
+  topic = @survey.topics[question]
+  entry = held.entries[question]
+  seen = topic.displayed(held.fetched.answer(question).items, held.edition)
+  if entry.dismissed.is_empty() and are_alike(topic, entry.values, seen) { return false }
+
+  not @confirmed.any(other => {
+    (other.device, other.id, other.base, other.edition)
+        == (held.device, held.id, held.base, held.edition)
+      and other.entries[question].dismissed == entry.dismissed
+      and are_alike(topic, other.entries[question].values, entry.values)
+  })
+}
+
+fn are_alike(topic: Topic, first: [Value], second: [Value]) -> Bool {
+  if topic.kind is :choice { Set.of(first) == Set.of(second) } else { first == second }
+}
+
+// What became of one answer. The tablet had fetched `base`, and the server changed `was` to `now`.
+data Outcome {
+  topic: Topic,
+  device: Text,
+  edition: Edition,
+  sent: Entry,
+  base: Answer,
+  was: Answer,
+  now: Answer,
+}
+
+fn copies(items: [Item], item: Item) -> Int { items.count(other => other == item) }
+
+fn Outcome.seen(self) -> List<Value> { @topic.displayed(@base.items, @edition) }
+
+fn Outcome.rival(self) -> Rival {
+  Rival { device: @device, edition: @edition, values: @sent.values }
+}
+
+// Whether the tablet dismissed this unclear choice, or said what it means.
+fn Outcome.settles(self, item: Item) -> Bool {
+  could_be = @topic.could_be(item, @edition)
+  if could_be.is_empty() { return false }
+  is_older = item is :choice(_, given_in) and given_in < @edition
+  is_picked =
+    could_be.any(name => @sent.values.has(:choice(name)) and not @seen().has(:choice(name)))
+  @sent.dismissed.has(:ambiguous) or (is_older and is_picked)
+}
+
+fn Outcome.expect_nothing_lost(self) {
+  for item in @was.items {
+    fetched = copies(@base.items, item)
+    shown = if @settles(item) {
+      fetched
+    } else {
+      copies(@topic.displayed_items(@base.items, @edition), item)
+    }
+
+    // No more go than the tablet was shown, and those that it wasn't shown stay.
+    expect copies(@now.items, item) >= copies(@was.items, item) - shown
+    expect copies(@now.items, item) >= min(copies(@was.items, item), fetched - shown)
+  }
+
+  for rival in @was.rivals {
+    expect @now.rivals.has(rival) or (@sent.dismissed.has(:conflict) and @base.rivals.has(rival))
+  }
+}
+
+fn Outcome.expect_nothing_invented(self) {
+  given = @sent.values.map(value => value.given_in(@edition))
+  expect @now.items.all(item => copies(@now.items, item) <= copies(@was.items + given, item))
+  expect @now.rivals.all(rival => @was.rivals.has(rival) or rival == @rival())
+}
+
+fn Outcome.expect_edit_kept(self) {
+  if are_alike(@topic, @sent.values, @seen()) { return }
+
+  // Where an edition takes one answer, the next value takes the place of one that's cleared.
+  is_list = @topic.is_list_in(@edition)
+  is_applied = are_alike(@topic, @topic.displayed(@now.items, @edition), @sent.values)
+    or (not is_list and @sent.values.is_empty() and @now.items.size == @was.items.size - 1)
+  expect is_applied or @now.rivals.has(@rival())
+
+  // There's no conflict unless someone else has changed the answer, or it only looked blank.
+  looked_blank = not is_list and @seen().is_empty() and not @base.items.is_empty()
+  if @was.items == @base.items and (not looked_blank or @base.items.any(item => @settles(item))) {
+    expect is_applied and @now.rivals.all(rival => @was.rivals.has(rival))
+    expect not is_list or @now.items.all(item => not @settles(item))
+  }
+}
+
+fn Outcome.expect_flags_dismissed(self) {
+  if @sent.dismissed.has(:conflict) {
+    expect @base.rivals.all(rival => rival == @rival() or not @now.rivals.has(rival))
+  }
+
+  if @sent.dismissed.has(:ambiguous) {
+    for item in @base.items {
+      was_given_again = copies(@was.items, item) > copies(@base.items, item)
+      expect not @settles(item) or was_given_again or not @now.items.has(item)
+    }
+  }
+}
