@@ -39,6 +39,13 @@ pub fn Lens.reading(self, item: Item) -> Reading {
     }
   }
 
+  // Only a newer edition's choice can be missing, and texts and integers read as they were given.
+  claim match item {
+    :text(text) => result == :clear(:text(text))
+    :integer(number) => result == :clear(:integer(number))
+    :choice(_, given_in) => given_in > @edition or result is not :missing
+  }
+
   match item {
     :text(text) => :clear(:text(text))
     :integer(number) => :clear(:integer(number))
@@ -69,6 +76,17 @@ pub fn Lens.shown(self, items: [Item]) -> List<Value> {
     any item in items { @reading(item) == :clear(value) }
   }
 
+  // A list displays every clear item, and one answer is the first of them.
+  claim if @is_list() {
+    every item in items {
+      if @value(item) is some(value) { result.has(value) }
+    }
+  } else if items.find_where(item => @value(item) is not none) is some(at) {
+    result.size == 1 and @value(items[at]) == result[0]
+  } else {
+    result.is_empty()
+  }
+
   values = items.filter_map(item => @value(item))
   if not @is_list() { return values.first_items(1) }
   if @question.kind is :choice { Set.of(values).into_list() } else { values }
@@ -79,6 +97,9 @@ pub fn Lens.are_same(self, first: [Value], second: [Value]) -> Bool {
   claim if result {
     first.all(value => second.has(value)) and second.all(value => first.has(value))
   }
+
+  // Texts and integers are the same only with the same order and repeats.
+  claim if @question.kind is not :choice { result == (first == second) }
 
   first == second or (@question.kind is :choice and Set.of(first) == Set.of(second))
 }

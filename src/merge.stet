@@ -10,6 +10,10 @@ pub fn merge(lens: Lens, device: Str, base: Answer, current: Answer, sent: [Valu
   claim invents_nothing(lens, current.items, result.items, sent)
   claim keeps_undisplayed(lens, current.items, result.items, sent)
 
+  // Nothing goes that the tablet wasn't shown when it fetched, even if it's a repeat of what it
+  // was.
+  claim keeps_unseen(lens, base.items, current.items, result.items, sent)
+
   // What others have added since the fetch stays, and so does every conflict.
   claim every item in current.items { base.items.has(item) or result.items.has(item) }
   claim every rival in current.rivals { result.rivals.has(rival) }
@@ -18,6 +22,20 @@ pub fn merge(lens: Lens, device: Str, base: Answer, current: Answer, sent: [Valu
   claim lens.are_same(sent, lens.shown(base.items))
     or stores_new_values(lens, current.items, result.items, sent)
     or any rival in result.rivals { rival.edition == lens.edition and rival.values == sent }
+
+  // All of an edit takes effect, removals included, or else it's kept as a conflict and none does.
+  claim lens.are_same(sent, lens.shown(base.items))
+    or lens.are_same(sent, lens.shown(current.items))
+    or (is_applied(lens, current.items, result.items, sent) and result.rivals == current.rivals)
+    or (result.items == current.items and any rival in result.rivals {
+      rival.device == device and rival.edition == lens.edition and rival.values == sent
+    })
+
+  // There's no conflict unless someone else has changed the answer, or it only looked blank.
+  claim if current.items == base.items
+      and (lens.is_list() or base.items.is_empty() or not lens.shown(base.items).is_empty()) {
+    result.rivals == current.rivals
+  }
 
   seen = lens.shown(base.items)
   shown = lens.shown(current.items)
@@ -63,6 +81,9 @@ fn with_one_replaced(lens: Lens, items: [Item], sent: [Value]) -> List<Item>? {
   claim if result is some(after) { invents_nothing(lens, items, after, sent) }
   claim if result is some(after) { stores_new_values(lens, items, after, sent) }
   claim if result is some(after) { keeps_undisplayed(lens, items, after, sent) }
+  claim if result is some(after) { drops_only_shown(lens, items, after, sent) }
+  claim if result is some(after) { is_applied(lens, items, after, sent) }
+  claim if result is none { not items.is_empty() and lens.shown(items).is_empty() }
 
   if items.find_where(item => lens.value(item) is not none) is some(at) {
     return items[..at] + given(lens, sent) + items[at + 1..]
@@ -80,6 +101,8 @@ fn with_ticks(lens: Lens, items: [Item], sent: [Value]) -> List<Item> {
   claim invents_nothing(lens, items, result, sent)
   claim stores_new_values(lens, items, result, sent)
   claim keeps_undisplayed(lens, items, result, sent)
+  claim drops_only_shown(lens, items, result, sent)
+  claim if lens.question.kind is :choice { is_applied(lens, items, result, sent) }
 
   was_ticked = Set.of(lens.shown(items))
   ticked = Set.of(sent)
@@ -131,6 +154,58 @@ spec fn keeps_undisplayed(lens: Lens, before: [Item], after: [Item], sent: [Valu
   if lens.is_list() { return lens.question.kind is not :choice or keeps_unclear }
   at = before.find_where(item => lens.value(item) is not none) else return keeps_unclear
   every other in 0..before.size { other == at or after.has(before[other]) }
+}
+
+// Of each item, no more copies go than the tablet was shown in `base`, so those added since stay.
+// And if others have already removed the ones that it was shown, no other goes in their place.
+spec fn keeps_unseen(
+  lens: Lens,
+  base: [Item],
+  before: [Item],
+  after: [Item],
+  sent: [Value],
+) -> Bool {
+  every item in before {
+    shown = copies_shown(lens, base, sent, item)
+    after.count_of(item) >= before.count_of(item) - shown
+      and after.count_of(item) >= min(before.count_of(item), base.count_of(item) - shown)
+  }
+}
+
+spec fn drops_only_shown(lens: Lens, before: [Item], after: [Item], sent: [Value]) -> Bool {
+  every item in before {
+    after.count_of(item) >= before.count_of(item) - copies_shown(lens, before, sent, item)
+  }
+}
+
+// How many copies of an item the edition displays. An unclear choice only counts once the tablet
+// has picked one of the meanings that its flag offered.
+spec fn copies_shown(lens: Lens, items: [Item], sent: [Value], item: Item) -> Int {
+  if lens.is_list() and lens.question.kind is not :choice { return items.count_of(item) }
+  if lens.value(item) is none {
+    return if is_picked(lens, item, sent) { items.count_of(item) } else { 0 }
+  }
+
+  if lens.is_list() { return items.count_of(item) }
+  at = items.find_where(other => lens.value(other) is not none) else return 0
+  if items[at] == item { 1 } else { 0 }
+}
+
+// What was sent has taken the place of what the edition displayed.
+spec fn is_applied(lens: Lens, before: [Item], after: [Item], sent: [Value]) -> Bool {
+  as_given = sent.map(value => value.given_in(lens.edition))
+  if lens.is_list() and lens.question.kind is not :choice { return after == as_given }
+  if not lens.is_list() and before.find_where(item => lens.value(item) is not none) is some(at) {
+    return after == before[..at] + as_given + before[at + 1..]
+  }
+
+  // Each box that's left was ticked, and each one that was ticked is there.
+  (every item in after {
+    if lens.value(item) is some(value) { sent.has(value) or as_given.has(item) }
+  })
+    and every value in sent {
+      after.has(value.given_in(lens.edition)) or any item in after { lens.value(item) == value }
+    }
 }
 
 spec fn is_picked(lens: Lens, item: Item, sent: [Value]) -> Bool {

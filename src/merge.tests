@@ -47,6 +47,7 @@ test "an edition that takes one answer edits only the one that it displays" {
   expect merged("phone", 1, phones, phones, [:text("3")]) == answer([:text("3"), :text("2")])
   expect merged("phone", 1, phones, phones, []) == answer([:text("2")])
   expect water(1, [truck, yard, standpipe], ["well"]) == answer([truck, well, standpipe])
+  expect water(1, [yard, truck, standpipe], ["well"]) == answer([well, truck, standpipe])
 }
 
 test "a list of texts keeps its order and its repeats" {

@@ -38,13 +38,24 @@ pub fn Record.set(edit self, id: QuestionId, take answer: Answer) {
 
 // Returns the items that come more often in `items` than in `over`.
 pub fn surplus(items: [Item], over: [Item]) -> Set<Item> {
+  claim every item: Item {
+    result.has(item) == (items.count_of(item) > over.count_of(item))
+  }
+
   allowed = tally(over)
   counts = tally(items)
   Set.of(items.filter(item => (counts.get(item) else 0) > (allowed.get(item) else 0)))
 }
 
 fn tally(items: [Item]) -> Map<Item, Int> {
+  claim every item: Item { (result.get(item) else 0) == items.count_of(item) }
+
   var counts = Map<Item, Int>()
-  for item in items { counts.increment(item) }
+  for at, item in items {
+    invariant every other: Item { (counts.get(other) else 0) == items[..at].count_of(other) }
+
+    counts.increment(item)
+  }
+
   counts
 }
