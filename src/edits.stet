@@ -87,37 +87,79 @@ pub fn apply(form: Form, device: Str, base: Record, current: Record, change: Edi
     }
   }
 
-  // With no dismissals, a changed answer is what `merge` makes of it, so its claims apply.
-  claim if succeeds and change.dismissed.is_empty() {
+  // A changed answer is what `merge` makes of it, so its claims apply, whatever is dismissed for
+  // other questions.
+  claim if succeeds {
     every id, sent in change.changed {
       spec lens = Lens { question: form.questions[id], edition: change.edition }
-      result.answer(id) == merge(lens, device, base.answer(id), current.answer(id), sent)
+      change.dismissed.has((id, :ambiguous))
+        or change.dismissed.has((id, :conflict))
+        or result.answer(id) == merge(lens, device, base.answer(id), current.answer(id), sent)
     }
+  }
+
+  // Where the question's own flags are dismissed, just what they described goes before the merge.
+  claim if succeeds {
+    every id, question in form.questions {
+      spec lens = Lens { question, edition: change.edition }
+      spec left = without_flags(
+        lens,
+        base.answer(id),
+        current.answer(id),
+        change.dismissed.has((id, :ambiguous)),
+        change.dismissed.has((id, :conflict)),
+      )
+      if change.changed.get(id) is some(sent) {
+        result.answer(id) == merge(lens, device, base.answer(id), left, sent)
+      } else {
+        result.answer(id) == left
+      }
+    }
+  }
+
+  // It's refused only for dismissing a flag of a question that has been reshaped since.
+  claim fails == any (id, _) in change.dismissed {
+    form.questions.get(id) is some(question) and question.is_reshaped_after(change.edition)
   }
 
   var record = copy current
   for (id, flag) in change.dismissed {
-    invariant if change.dismissed.is_empty() { identical(record, current) }
+    // Without this, the search for the last claim's proof takes ten times as long.
+    invariant every done in change.dismissed {
+      _rest.has(done)
+        or (form.questions.get(done.0) is some(question)
+          and not question.is_reshaped_after(change.edition))
+    }
+
+    invariant every other, question in form.questions {
+      spec lens = Lens { question, edition: change.edition }
+      record.answer(other) == without_flags(
+        lens,
+        base.answer(other),
+        current.answer(other),
+        change.dismissed.has((other, :ambiguous)) and not _rest.has((other, :ambiguous)),
+        change.dismissed.has((other, :conflict)) and not _rest.has((other, :conflict)),
+      )
+    }
 
     lens = Lens { question: form.questions[id], edition: change.edition }
     record.set(id, dismiss(lens, flag, base.answer(id), record.answer(id)))
   }
 
+  spec dismissed = record
   for id, sent in change.changed {
-    invariant if change.dismissed.is_empty() {
-      every other, values in change.changed {
-        if _rest.has(other) {
-          record.answers.get(other) == current.answers.get(other)
-        } else {
-          form.questions.get(other) is some(question)
-            and record.answer(other) == merge(
-              Lens { question, edition: change.edition },
-              device,
-              base.answer(other),
-              current.answer(other),
-              values,
-            )
-        }
+    invariant every other: QuestionId {
+      if change.changed.get(other) is some(values) and not _rest.has(other) {
+        form.questions.get(other) is some(question)
+          and record.answer(other) == merge(
+            Lens { question, edition: change.edition },
+            device,
+            base.answer(other),
+            dismissed.answer(other),
+            values,
+          )
+      } else {
+        record.answers.get(other) == dismissed.answers.get(other)
       }
     }
 
@@ -130,6 +172,11 @@ pub fn apply(form: Form, device: Str, base: Record, current: Record, change: Edi
 
 // This drops only what was in `base`, since the person hasn't seen anything that came later.
 fn dismiss(lens: Lens, flag: Dismissible, base: Answer, current: Answer) -> Answer {
+  claim fails == lens.question.is_reshaped_after(lens.edition)
+  claim if succeeds {
+    result == without_flags(lens, base, current, flag is :ambiguous, flag is :conflict)
+  }
+
   // An older edition may have no words for what it would drop.
   if lens.question.is_reshaped_after(lens.edition) {
     fail Refusal(
@@ -140,15 +187,40 @@ fn dismiss(lens: Lens, flag: Dismissible, base: Answer, current: Answer) -> Answ
 
   match flag {
     :ambiguous => {
-      unclear = Set.of(base.items.filter(item => lens.value(item) is none))
       added = surplus(current.items, over: base.items)
-      items = current.items.filter(item => added.has(item) or not unclear.has(item))
+      items = current.items.filter(item => lens.value(item) is not none or added.has(item))
+      proof filter_same(
+        current.items,
+        item => lens.value(item) is not none or added.has(item),
+        item => lens.value(item) is not none
+          or current.items.count_of(item) > base.items.count_of(item),
+      )
       Answer { items, rivals: current.rivals }
     }
     :conflict => {
       seen = Set.of(base.rivals)
       Answer { items: current.items, rivals: current.rivals.filter(rival => not seen.has(rival)) }
     }
+  }
+}
+
+// What's left of an answer once the flags of these kinds that `base` had are dropped. A clear item
+// always stays, and so does an item or a conflict that has come since.
+spec fn without_flags(
+  lens: Lens,
+  base: Answer,
+  current: Answer,
+  ambiguous: Bool,
+  conflict: Bool,
+) -> Answer {
+  items = current.items.filter(item => {
+    lens.value(item) is not none or current.items.count_of(item) > base.items.count_of(item)
+  })
+
+  rivals = current.rivals.filter(rival => not base.rivals.has(rival))
+  Answer {
+    items: if ambiguous { items } else { current.items },
+    rivals: if conflict { rivals } else { current.rivals },
   }
 }
 
