@@ -15,7 +15,7 @@ pub fn Lens.is_list(self) -> Bool { @question.is_list_in(@edition) }
 
 // Whether a choice that was given in some edition could stand for `meaning` in this one. A meaning
 // of none is an answer that this edition has no word for.
-spec fn Lens.can_mean(self, given: Name, given_in: Int, meaning: Name?) -> Bool {
+pub spec fn Lens.can_mean(self, given: Name, given_in: Int, meaning: Name?) -> Bool {
   if given_in <= @edition {
     meaning is some(name)
       and choices.can_become(@question.recodings, given_in, @edition, given, name)

@@ -2,7 +2,7 @@
 import json { Json, Tree }
 import ./form { Form }
 import ./lens { Lens }
-import ./record { Item, Record, Rival, Value }
+import ./record { Answer, Item, Record, Rival, Value }
 import ./revision { Edition, Name }
 
 pub data View { answers: Map<Name, Tree>, flags: List<Flag> }
@@ -24,34 +24,84 @@ pub data Hidden { question: Name, count: Size }
 pub data Conflict { question: Name, device: Text, edition: Edition, sent: Tree, answer: Tree? }
 
 pub fn of(form: Form, edition: Edition, record: Record) -> View {
+  // Each answer that the edition asks for has all its flags.
+  claim every id, answer in record.answers {
+    if form.questions.get(id) is some(question) and question.name_in(edition) is some(name) {
+      is_flagged(result.flags, Lens { question, edition }, form.newest, name, answer)
+    }
+  }
+
+  // An answer holds just what the edition displays, so it's never a guess.
+  claim every name, tree in result.answers {
+    any id, answer in record.answers {
+      form.questions.get(id) is some(question)
+        and question.name_in(edition) == name
+        and identical(
+          tree,
+          to_json(Lens { question, edition }, Lens { question, edition }.shown(answer.items)),
+        )
+    }
+  }
+
   var answers = Map<Name, Tree>(), flags = List<Flag>()
-  for id in record.answers.keys().sorted() {
+  ids = record.answers.keys().sorted()
+  for at, id in ids {
+    invariant every done in ids[..at] {
+      if form.questions.get(done) is some(question) and question.name_in(edition) is some(name) {
+        record.answers.get(done) is some(answer)
+          and is_flagged(flags, Lens { question, edition }, form.newest, name, answer)
+      }
+    }
+
     lens = Lens { question: form.questions[id], edition }
     name = lens.question.name_in(edition) else continue
     answer = record.answers[id]
     shown = lens.shown(answer.items)
     if not shown.is_empty() { answers[name] = to_json(lens, shown) }
-
-    if ambiguity(lens, name, answer.items) is some(flag) { flags.push(flag) }
-
-    // An old tablet is also told when an answer is unclear to the newest edition.
-    if edition < form.newest {
-      newest = Lens { question: lens.question, edition: form.newest }
-      if ambiguity(newest, name, answer.items) is some(flag) { flags.push(flag) }
-    }
-
-    count = count_hidden(lens, answer.items)
-    if count > 0 { flags.push(:hidden(Hidden { question: name, count })) }
-    for rival in answer.rivals { flags.push(conflict(lens, name, rival)) }
+    flags.append(flags_of(lens, form.newest, name, answer))
   }
 
   View { answers, flags }
 }
 
+fn flags_of(lens: Lens, newest: Size, name: Name, answer: Answer) -> List<Flag> {
+  claim is_flagged(result, lens, newest, name, answer)
+
+  var flags = List<Flag>()
+  if ambiguity(lens, name, answer.items) is some(flag) { flags.push(flag) }
+
+  // An old tablet is also told when an answer is unclear to the newest edition.
+  if lens.edition < newest {
+    newest_lens = Lens { question: lens.question, edition: newest }
+    if ambiguity(newest_lens, name, answer.items) is some(flag) { flags.push(flag) }
+  }
+
+  count = count_hidden(lens, answer.items)
+  if count > 0 { flags.push(:hidden(Hidden { question: name, count })) }
+  flags + answer.rivals.map(rival => conflict(lens, name, rival))
+}
+
 fn ambiguity(lens: Lens, name: Name, items: [Item]) -> Flag? {
+  claim every item in items {
+    if is_unclear(lens, item) { result is some(flag) and describes(flag, lens, name, item) }
+  }
+
+  // Nothing is flagged without cause.
+  claim if result is not none {
+    any item in items { is_unclear(lens, item) }
+  }
+
   if lens.question.name_in(lens.edition) is none { return none }
   var given = Set<Name>(), could_be = Set<Name>()
-  for item in items {
+  for at, item in items {
+    invariant every done in items[..at] {
+      if is_unclear(lens, done) {
+        done is :choice(named, given_in) and given.has(named) and every meaning: Name {
+          if lens.can_mean(named, given_in, meaning) { could_be.has(meaning) }
+        }
+      }
+    }
+
     if item is :choice(choice, _) and lens.reading(item) is :one_of(meanings) {
       given.add(choice)
       could_be.add_all(meanings)
@@ -96,5 +146,74 @@ fn value_to_json(value: Value) -> Tree {
     :text(text) => :text(text)
     :integer(number) => json.from_int(number)
     :choice(choice) => :text(choice)
+  }
+}
+
+// ## Terms for the claims
+
+spec fn is_flagged(flags: [Flag], lens: Lens, newest: Size, name: Name, answer: Answer) -> Bool {
+  flags_unclear(flags, lens, name, answer.items)
+    and (newest <= lens.edition
+      or flags_unclear(
+        flags,
+        Lens { question: lens.question, edition: newest },
+        name,
+        answer.items,
+      ))
+    and flags_hidden(flags, lens, name, answer.items)
+    and flags_rivals(flags, name, answer.rivals)
+}
+
+spec fn flags_unclear(flags: [Flag], lens: Lens, name: Name, items: [Item]) -> Bool {
+  every item in items {
+    if is_unclear(lens, item) {
+      any flag in flags { describes(flag, lens, name, item) }
+    }
+  }
+}
+
+spec fn is_unclear(lens: Lens, item: Item) -> Bool {
+  lens.question.name_in(lens.edition) is not none
+    and (is_split(lens, item) or lens.reading(item) is :one_of(_))
+}
+
+// An old choice that could mean several new ones, going by the revisions and not by the code that
+// translates it.
+spec fn is_split(lens: Lens, item: Item) -> Bool {
+  :choice(choice, given_in) = item else return false
+  given_in <= lens.edition and any first: Name {
+    lens.can_mean(choice, given_in, first)
+      and any second: Name { second != first and lens.can_mean(choice, given_in, second) }
+  }
+}
+
+// The flag names the choice, and offers every meaning that it has.
+spec fn describes(flag: Flag, lens: Lens, name: Name, item: Item) -> Bool {
+  flag is :ambiguous(unclear)
+    and unclear.question == name
+    and unclear.edition == lens.edition
+    and item is :choice(choice, given_in)
+    and unclear.given.has(choice)
+    and every meaning: Name {
+      if lens.can_mean(choice, given_in, meaning) { unclear.could_be.has(meaning) }
+    }
+}
+
+// There's a flag if the edition has no word for a value, or no room for it.
+spec fn flags_hidden(flags: [Flag], lens: Lens, name: Name, items: [Item]) -> Bool {
+  has_no_word = items.count(item => lens.reading(item) is :missing) > 0
+  has_no_room = not lens.is_list() and items.count(item => lens.reading(item) is :clear(_)) > 1
+  if not (has_no_word or has_no_room) { return true }
+  any flag in flags { flag is :hidden(hidden) and hidden.question == name }
+}
+
+spec fn flags_rivals(flags: [Flag], name: Name, rivals: [Rival]) -> Bool {
+  every rival in rivals {
+    any flag in flags {
+      flag is :conflict(unmerged)
+        and unmerged.question == name
+        and unmerged.device == rival.device
+        and unmerged.edition == rival.edition
+    }
   }
 }
