@@ -20,6 +20,26 @@ pub fn Edit.is_empty(self) -> Bool { @changed.is_empty() and @dismissed.is_empty
 
 // Leaves out each question for which one of the `earlier` edits did just the same.
 pub fn Edit.without(self, form: Form, earlier: [Edit]) -> Edit {
+  claim result.edition == @edition
+  claim every id: QuestionId {
+    if result.changed.get(id) is some(values) { @changed.get(id) == values }
+  }
+
+  claim every dismissal in result.dismissed { @dismissed.has(dismissal) }
+
+  // Nothing is left out unless it was sent before.
+  claim every id, values in @changed {
+    result.changed.has(id) or any other in earlier {
+      other.changed.get(id) is some(sent)
+        and sent.all(value => values.has(value))
+        and values.all(value => sent.has(value))
+    }
+  }
+
+  claim every dismissal in @dismissed {
+    result.dismissed.has(dismissal) or any other in earlier { other.dismissed.has(dismissal) }
+  }
+
   var rest = copy self
   rest.changed.retain((id, _) => not earlier.any(other => @repeats(form, other, id)))
   rest.dismissed.retain(((id, _)) => not earlier.any(other => @repeats(form, other, id)))
@@ -224,13 +244,16 @@ spec fn without_flags(
   }
 }
 
-// A record that's fetched and sent back unchanged is no edit at all, so nothing is saved.
-pub proof fn unchanged_is_no_edit(form: Form, base: Record, sheet: Sheet) {
-  require sheet.dismissed.is_empty()
-  require every id, question in form.questions {
+// The sheet has just the answers that its edition displays of `base`, and dismisses nothing.
+pub spec fn is_unchanged(form: Form, base: Record, sheet: Sheet) -> Bool {
+  sheet.dismissed.is_empty() and every id, question in form.questions {
     question.name_in(sheet.edition) is none
       or sheet.values(id) == Lens { question, edition: sheet.edition }.shown(base.answer(id).items)
   }
+}
 
+// A record that's fetched and sent back unchanged is no edit at all, so nothing is saved.
+pub proof fn unchanged_is_no_edit(form: Form, base: Record, sheet: Sheet) {
+  require is_unchanged(form, base, sheet)
   claim find(form, base, sheet).is_empty()
 }

@@ -92,13 +92,55 @@ pub fn State.saved(self, version: Version) -> Saved {
 // Merges a tablet's copy of a record into the stored one. It has no base if the tablet began the
 // record itself.
 pub fn State.submit(edit self, device: Device, id: Name, base: Stamp?, sheet: Sheet) {
+  spec was = old self
+  spec sent_from = Origin {
+    base: base?.version else 0,
+    id,
+    device: device.name,
+    edition: sheet.edition,
+  }
+
+  spec as_fetched = was.record_at(base?.version)
+
+  // A record that comes back unchanged saves nothing at all, and nor does one that's refused.
+  claim if was.latest.row(id) is not none and edits.is_unchanged(was.form, as_fetched, sheet) {
+    identical(self, was)
+  }
+
+  claim if fails { identical(self, was) }
+
+  // The record becomes just what `apply` makes of it, given the part of the edit that's new.
+  claim if succeeds {
+    spec found = edits.find(was.form, as_fetched, sheet)
+    spec news = found.without(was.form, was.merged.row(sent_from)?.edits else [])
+    if was.latest.row(id) is not none
+        and (news.is_empty() or was.receipts.row(receipt_key(sent_from, found)) is not none) {
+      identical(self, was)
+    } else {
+      @latest.row(id) is not none
+        and @record_of(id)
+          == edits.apply(was.form, device.name, as_fetched, was.record_of(id), news)
+    }
+  }
+
+  // The base is a version of this record, fetched in this edition.
+  claim if succeeds and base is some(stamp) {
+    stamp.edition == sheet.edition and was.versions.row(stamp.version)?.id == id
+  }
+
+  // No other record changes, and nor does the form.
+  claim every other: Name { other == id or @latest.row(other) == was.latest.row(other) }
+  claim identical(@form, was.form)
+
   fetched = if base is some(stamp) { @fetched(id, stamp, sheet.edition) } else { Record {} }
   origin = Origin { base: base?.version else 0, id, device: device.name, edition: sheet.edition }
   earlier = @merged.get(origin)?.edits else []
   whole = edits.find(@form, fetched, sheet)
   change = whole.without(@form, earlier)
   version = @latest_version(id)
-  if version is not none and (change.is_empty() or @has_receipt(origin, whole)) { return }
+  if version is not none and (change.is_empty() or @receipts.has(receipt_key(origin, whole))) {
+    return
+  }
 
   current = if version is some(latest) { @saved(latest).record } else { Record {} }
   record = edits.apply(@form, device.name, fetched, current, change)
@@ -106,8 +148,8 @@ pub fn State.submit(edit self, device: Device, id: Name, base: Stamp?, sheet: Sh
   @merged.put(origin, Merged { edits: earlier + [change] })
 }
 
-fn State.has_receipt(self, origin: Origin, change: Edit) -> Bool {
-  @receipts.has((origin.base, sha256.sha256(json.encode((origin.id, origin.device, change)))))
+fn receipt_key(origin: Origin, change: Edit) -> ReceiptKey {
+  (origin.base, sha256.sha256(json.encode((origin.id, origin.device, change))))
 }
 
 fn State.fetched(self, id: Name, base: Stamp, edition: Edition) -> Record {
@@ -129,3 +171,16 @@ fn State.save(edit self, id: Name, take record: Record) {
   @versions.insert(@last_version, Saved { id, record })
   @latest.put(id, Latest { version: @last_version })
 }
+
+// ## Terms for the claims
+
+// With no version, the record is blank.
+spec fn State.record_at(self, version: Version?) -> Record {
+  if version is some(number) and @versions.row(number) is some(saved) {
+    saved.record
+  } else {
+    Record {}
+  }
+}
+
+spec fn State.record_of(self, id: Name) -> Record { @record_at(@latest.row(id)?.version) }
