@@ -35,9 +35,11 @@ pub fn double_quoted(text: Str) -> Text { text.replace("'", `"`) }
 
 pub fn single_quoted(text: Str) -> Text { text.replace(`"`, "'") }
 
-pub fn revise(form: Form, steps: Str) -> Form {
-  form.revised(json.decode_strict<List<Step>>(double_quoted("[{steps}]")))
+pub fn steps_of(steps: Str) -> List<Step> {
+  json.decode_strict<List<Step>>(double_quoted("[{steps}]"))
 }
+
+pub fn revise(form: Form, steps: Str) -> Form { form.revised(steps_of(steps)) }
 
 // The survey as it was when this edition was the newest.
 pub fn survey(newest: Size = 4) -> Form {

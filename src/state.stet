@@ -55,10 +55,36 @@ pub const database = saved_state.Database<State>.new()
 pub State is saved_state.Stored {
   fn rules(before: State, after: State, edit tx: saved_state.Tx) {
     revisions_are_fixed = after.revisions.all_old_rows(before.revisions, _ => false)
-    tx.guard_rule("a published revision never changes", revisions_are_fixed)
+    kept_revisions = tx.keeps_rule("a published revision never changes", revisions_are_fixed)
+    proved require kept_revisions
 
     versions_are_fixed = after.versions.all_old_rows(before.versions, _ => false)
-    tx.guard_rule("a saved version of a record never changes", versions_are_fixed)
+    kept_versions = tx.keeps_rule("a saved version of a record never changes", versions_are_fixed)
+    proved require kept_versions
+
+    // No cursor is past `last_version`, so every tablet's next sync finds the change.
+    moves_ahead = after.last_version >= before.last_version
+      and after.latest.all_changes(before.latest, (_, _, row) => {
+        row is some(latest)
+          and latest.version > before.last_version
+          and latest.version <= after.last_version
+      })
+
+    kept_order =
+      tx.keeps_rule("a record stays, and moves past every cursor if changed", moves_ahead)
+    proved require kept_order
+
+    remembers_edits = after.receipts.all_old_rows(before.receipts, _ => false)
+      and after.merged.all_changes(before.merged, (_, old_row, row) => {
+        row is some(merged) and merged.edits.starts_with(old_row?.edits else [])
+      })
+
+    kept_edits = tx.keeps_rule("a merged edit is never forgotten", remembers_edits)
+    proved require kept_edits
+
+    if not tx.skips_proof {
+      proved require if before.is_valid() { after.is_valid() }
+    }
   }
 }
 
@@ -82,6 +108,15 @@ pub fn State.latest_version(self, id: Name) -> Version? { @latest.get(id)?.versi
 
 // Returns the first version after this one that's still the latest of its record.
 pub fn State.next_change(self, after: Version) -> Version? {
+  claim if result is some(next) { next > after }
+
+  // No record is skipped.
+  claim every id: Name {
+    if @latest.row(id) is some(latest) and latest.version > after {
+      result is some(next) and next <= latest.version
+    }
+  }
+
   @latest.all_by(it => it.version).after(after).limit(1).values().first()?.version
 }
 
@@ -121,6 +156,13 @@ pub fn State.submit(edit self, device: Device, id: Name, base: Stamp?, sheet: Sh
         and @record_of(id)
           == edits.apply(was.form, device.name, as_fetched, was.record_of(id), news)
     }
+  }
+
+  // That part is remembered, so it's left out if it's sent again.
+  claim if succeeds and not identical(self, was) {
+    spec earlier_edits = was.merged.row(sent_from)?.edits else []
+    @merged.row(sent_from)?.edits
+      == earlier_edits + [edits.find(was.form, as_fetched, sheet).without(was.form, earlier_edits)]
   }
 
   // The base is a version of this record, fetched in this edition.
@@ -173,6 +215,22 @@ fn State.save(edit self, id: Name, take record: Record) {
 }
 
 // ## Terms for the claims
+
+// Each record's latest version is a saved version of that record, and it has no later one.
+spec fn State.is_valid(self) -> Bool {
+  (every id: Name {
+    if @latest.row(id) is some(latest) { @versions.row(latest.version)?.id == id }
+  })
+    and every version: Version {
+      if @versions.row(version) is some(saved) {
+        version <= @last_version
+          and @latest.row(saved.id) is some(latest)
+          and latest.version >= version
+      }
+    }
+}
+
+pub proof fn new_state_is_valid() { claim State {}.is_valid() }
 
 // With no version, the record is blank.
 spec fn State.record_at(self, version: Version?) -> Record {
