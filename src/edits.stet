@@ -40,6 +40,16 @@ pub fn Edit.without(self, form: Form, earlier: [Edit]) -> Edit {
     result.dismissed.has(dismissal) or any other in earlier { other.dismissed.has(dismissal) }
   }
 
+  // A question is left out just when its answer and its dismissals were all sent before.
+  claim every id, _ in @changed {
+    result.changed.has(id) == not any other in earlier { is_repeat(form, self, other, id) }
+  }
+
+  claim every (id, flag) in @dismissed {
+    result.dismissed.has((id, flag))
+      == not any other in earlier { is_repeat(form, self, other, id) }
+  }
+
   var rest = copy self
   rest.changed.retain((id, _) => not earlier.any(other => @repeats(form, other, id)))
   rest.dismissed.retain(((id, _)) => not earlier.any(other => @repeats(form, other, id)))
@@ -49,6 +59,8 @@ pub fn Edit.without(self, form: Form, earlier: [Edit]) -> Edit {
 // A question's answer and its dismissals go together, since a dismissal can make room for an
 // answer.
 fn Edit.repeats(self, form: Form, other: Edit, id: QuestionId) -> Bool {
+  claim result == is_repeat(form, self, other, id)
+
   lens = Lens { question: form.questions[id], edition: @edition }
   has_same_answer = if @changed.get(id) is some(values) {
     other.changed.get(id) is some(other_values) and lens.are_same(values, other_values)
@@ -244,6 +256,20 @@ spec fn without_flags(
   }
 }
 
+// Two edits do the same to a question, but for the order of any ticked boxes.
+spec fn is_repeat(form: Form, first: Edit, second: Edit, id: QuestionId) -> Bool {
+  has_same_ticks = form.questions.get(id) is some(question)
+    and question.kind is :choice
+    and first.changed.get(id) is some(values)
+    and second.changed.get(id) is some(others)
+    and values.all(value => others.has(value))
+    and others.all(value => values.has(value))
+
+  (first.changed.get(id) == second.changed.get(id) or has_same_ticks)
+    and first.dismissed.has((id, :ambiguous)) == second.dismissed.has((id, :ambiguous))
+    and first.dismissed.has((id, :conflict)) == second.dismissed.has((id, :conflict))
+}
+
 // The sheet has just the answers that its edition displays of `base`, and dismisses nothing.
 pub spec fn is_unchanged(form: Form, base: Record, sheet: Sheet) -> Bool {
   sheet.dismissed.is_empty() and every id, question in form.questions {
@@ -256,4 +282,29 @@ pub spec fn is_unchanged(form: Form, base: Record, sheet: Sheet) -> Bool {
 pub proof fn unchanged_is_no_edit(form: Form, base: Record, sheet: Sheet) {
   require is_unchanged(form, base, sheet)
   claim find(form, base, sheet).is_empty()
+}
+
+// Once the new part of an edit has been merged and remembered, sending it again is no edit at all.
+pub proof fn resent_is_no_edit(form: Form, whole: Edit, earlier: [Edit], later: [Edit]) {
+  require earlier.all(other => later.has(other))
+  claim if whole.without(form, earlier) returns news and whole.without(form, later) returns rest {
+    rest.is_empty() or not later.has(news)
+  }
+
+  if whole.without(form, earlier) returns news
+      and whole.without(form, later) returns rest
+      and later.has(news) {
+    prove every id: QuestionId {
+      is_repeat(form, whole, news, id) or any other in earlier { is_repeat(form, whole, other, id) }
+    }
+
+    prove every id: QuestionId {
+      any other in later { is_repeat(form, whole, other, id) }
+    }
+
+    prove every id: QuestionId { not rest.changed.has(id) }
+    prove every dismissal: (QuestionId, Dismissible) { not rest.dismissed.has(dismissal) }
+    prove rest.changed.is_empty()
+    prove rest.dismissed.is_empty()
+  }
 }

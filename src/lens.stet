@@ -98,6 +98,12 @@ pub fn Lens.are_same(self, first: [Value], second: [Value]) -> Bool {
     first.all(value => second.has(value)) and second.all(value => first.has(value))
   }
 
+  claim if @question.kind is :choice
+      and first.all(value => second.has(value))
+      and second.all(value => first.has(value)) {
+    result
+  }
+
   // Texts and integers are the same only with the same order and repeats.
   claim if @question.kind is not :choice { result == (first == second) }
 
