@@ -13,6 +13,12 @@ pub type Device { pub readonly name: Text }
 pub check Office {}
 
 pub fn sign_in(socket: net.Conn, token: Str, tokens: config.Tokens) -> Device {
+  claim if succeeds {
+    any auth_throttle.verify_token_text(_, given, _) returned verdict {
+      given == token and verdict is :valid(name) and name == result.name
+    }
+  }
+
   match auth_throttle.verify_token_text(socket, token, tokens) {
     :valid(name) => Device { name }
     :invalid => fail Refusal(:unauthorized, "the token is wrong")

@@ -65,6 +65,28 @@ test "nothing runs without a right token, and there's no second try" {
   })
 }
 
+// Tries each request with no hello, and after a hello whose token is wrong.
+fn replies_to_a_stranger() -> List<List<Text>> {
+  requests = [
+    `{'op':'fetch','edition':1,'id':'h1'}`,
+    `{'op':'form','edition':1}`,
+    `{'op':'sync','edition':1,'records':[{'id':'h1','answers':{}}]}`,
+    publish_nothing,
+  ]
+
+  requests.map(request => exchange([request]))
+    + requests.map(request => exchange([hello("guess"), request]))
+}
+
+test "a stranger is told the same, whether or not there's a form and a record" {
+  var without_data: List<List<Text>> = []
+  with_server(() => { without_data = replies_to_a_stranger() })
+  with_survey(1, () => {
+    expect submit("ann", 1, "", `'size':1`) == merged("1@1", `'size':1`)
+    expect replies_to_a_stranger() == without_data
+  })
+}
+
 test "a caller has a minute to sign in, and a tablet can then pause for longer" {
   with_server(() => {
     expect not write_bytes("stranger", "\{", 1s).is_closed()

@@ -2,6 +2,7 @@
 import format { Flat }
 import server/listener { Connection }
 import server/rules
+import server/saved_state
 import server/store
 import ./access { Device }
 import ./form { Layout }
@@ -73,6 +74,9 @@ fn start_of(request: Sync) -> Version {
 }
 
 fn submit(device: Device, layout: Layout, submission: Submission) -> Reply {
+  // An edit is only confirmed once the store has it on disk.
+  claim if succeeds and result is :merged(_) { saved_state.Database.change returned _ }
+
   id = submission.id
   {
     sent = sheet.read(layout, submission.answers, submission.dismiss)

@@ -5,6 +5,7 @@ import tasks
 import server/config
 import server/listener { Connection }
 import server/rules
+import server/saved_state
 import ./access { Device }
 import ./records
 import ./refusal { Refusal }
@@ -24,6 +25,10 @@ pub const options: listener.Options = listener.Options {
 }
 
 pub fn handle_connection(edit connection: Connection, tokens: config.Tokens) {
+  // The store is neither read nor changed for a caller who hasn't signed in.
+  claim before saved_state.Database.state(_) { access.sign_in returned _ }
+  claim before saved_state.Database.change(_, _, _) { access.sign_in returned _ }
+
   hello = tasks.limit_waits(hello_timeout, () => connection.read_line(max_hello_bytes))
   device = access.sign_in(connection.socket, request.parse_hello(hello), tokens) catch refusal {
     return send(edit connection, :error(refusal))
@@ -53,6 +58,8 @@ pub fn handle_connection(edit connection: Connection, tokens: config.Tokens) {
 }
 
 pub fn send_goodbye(socket: net.Conn, reason: listener.EndReason) {
+  claim saved_state.Database.state never called  // since the caller may not have signed in
+
   reply: Reply = match reason {
     :too_long => :error(Refusal(:too_large, "the line is too long"))
     :full => :unavailable
