@@ -51,11 +51,7 @@ fn tally(items: [Item]) -> Map<Item, Int> {
   claim every item: Item { (result.get(item) else 0) == items.count_of(item) }
 
   var counts = Map<Item, Int>()
-  for at, item in items {
-    invariant every other: Item { (counts.get(other) else 0) == items[..at].count_of(other) }
-
-    counts.increment(item)
-  }
+  for item in items { counts.increment(item) }
 
   counts
 }
