@@ -4,6 +4,9 @@
 - **Who wins when two tablets change the same answer?** The spec only says "merges the edits". The
   first to arrive stays, and the second is kept beside it in a `conflict` flag until a person
   dismisses it. Lists get the same treatment, since a blend of two lists would be a guess.
+- **Has an answer changed if someone changed it and then changed it back?** It's taken as unchanged,
+  since a merge compares values. So another tablet's late edit replaces it with no conflict. Repeats
+  of one value in a list can't be told apart either, so they're only counted.
 - **Who may see which records?** Every device with a token may read and edit every record.
 - **Can a record be deleted?** The spec doesn't mention it, so there's no way to.
 
@@ -40,3 +43,5 @@
 - Every version of every record is kept, so a cleared answer remains in the data folder.
 - A cursor that's ahead of the server starts again from the first record. After restoring a backup,
   have every tablet drop its cursor and fetch its records again, since version numbers get reused.
+- A data folder from an earlier release opens as it is. That release can't open it again afterwards,
+  so back it up before upgrading.

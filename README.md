@@ -83,23 +83,56 @@ A line may take 4 MiB, a stored record 256 KiB, the form with all its editions 2
 
 ## What's proved
 
-These are about the functions that translate and merge, in choices.stet, lens.stet, merge.stet and edits.stet.
+**Translating and flagging** (choices.stet, lens.stet, view.stet)
 
-- A record that comes back with the answers that were displayed, and dismisses nothing, counts as no edit.
-- An edit leaves every question alone that it didn't change or dismiss a flag of, including those that its edition doesn't ask.
 - A choice is displayed only if the chain of revisions gives it no other meaning, and a translation that finds several meanings leaves none out.
+- An old choice that could mean several in the caller's edition, or in the newest, gets an `ambiguous` flag that offers them all, provided that both that edition and the caller's ask the question.
+- For each question that the caller's edition asks, there's a `hidden` flag if it has no word or no room for a value, and a `conflict` flag that names the device of each edit that wasn't applied.
 
-And of an edit that dismisses nothing:
+**Merging** (merge.stet, edits.stet)
+
+- A record that comes back with the answers that were displayed, and dismisses nothing, counts as no edit. No changed answer is overlooked.
+- An edit leaves every question alone that it didn't change or dismiss a flag of, including those that its edition doesn't ask.
+- A dismissal drops just the unclear choices or the conflicts that were in its base, and only for its own question.
+
+And of each changed answer, once its own dismissals are done:
 
 - It stores nothing but what was there already and what was sent.
+- It drops no more copies of a value than the tablet was shown when it fetched. If others have removed those since, a hidden one that looks the same doesn't go in their place.
 - It keeps every choice that has no clear translation, unless a newer edition picks one of its meanings. An edition that takes one answer keeps every other value of a list.
 - It keeps every conflict, and every stored value that its base didn't have.
-- Each new value that it gives is stored, unless the edition displays it already, or else the whole edit is kept as a conflict.
+- Unless the edition displays that answer already, it takes effect in full, removals included, or else it's kept as a conflict and no value changes. It's never a conflict if the stored values are still those of its base, unless it's a single answer that only looked blank.
 
-It's also proved that only the device named `office` gets the permission to publish.
+**Saving** (state.stet)
+
+- A stored record that comes back unchanged saves nothing at all, and nor does one that's refused.
+- Otherwise the record becomes just what the merge made of it, and no other record changes. The merge is given all of the edit, but for the questions that this device has already sent in just the same way from that base. The rest is remembered, so that the same edit is no edit the next time.
+- No request alters a published revision or a saved version, removes a record, or forgets a merged edit.
+- A record's latest version is its newest saved one, and a record that changes gets a higher version than any before. The search for the next change after a cursor skips no record.
+
+**Signing in and confirming** (access.stet, talk.stet, records.stet)
+
+- A connection neither reads nor changes the store until its token has been accepted, and only the device named `office` gets the permission to publish.
+- A record is answered with `merged` only after the store has reported the change as saved.
+
+### Where the proofs stop
+
+- They take the form as they find it. Turning steps into a form, and which questions each edition asks, by what names and as lists or not, are only tested. So are reading a request's answers and writing a reply's JSON.
+- The claims on merging take "displayed" from the code that translates. That's proved never to guess, but it's only tested that it finds a clear translation when there is one, that a fetched record has every answer that it should, and that a list is displayed in order.
+- They hold for calls that return. That a valid request is accepted, and doesn't panic, is only tested.
+- They assume that the library's store and its check of tokens work as documented.
+- That a record's latest version is its newest is proved for a data folder that this release began. Nothing checks it in an older one.
 
 ## What's checked or tested
 
-After every change, the store checks that no published revision and no saved version has been altered, and saves nothing if one has.
+After every change, the store also checks as it runs that no revision or saved version was altered, no record removed or left behind a cursor, and no merged edit forgotten. It saves nothing if one was.
 
-The rest is only tested. That includes turning steps into a form, which questions each edition asks and as lists or not, the order and the repeats within a list, reading and writing JSON, the flags, dismissals, that a clear translation is found when there is one, that an edit's removals take effect, signing in, catching up, retries, and that a confirmed edit survives a crash. src/histories.tests compares generated revisions and edits with an independent model, src/main.tests runs the server with simulated races and faults, and test/run.py runs the built program at its largest sizes.
+The rest is only tested. That includes a flag's `count`, `sent` and `answer`, that a record has no needless flags, paging through a sync, retries of edits that an earlier release merged, and that a confirmed edit survives a crash.
+
+| Tests | What they try |
+|-|-|
+| src/surveys.tests | Generated forms, with every kind of question and step, against an independent model |
+| src/fieldwork.tests | Generated histories of revisions, late edits, dismissals and retries, by tablets of every edition |
+| src/histories.tests | Generated chains of revisions and edits to one question's choices |
+| src/main.tests | The whole server, with simulated races and faults, and that a stranger's replies don't depend on the data |
+| test/run.py | The built program, at its largest sizes and through a kill |
