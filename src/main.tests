@@ -332,6 +332,26 @@ test "a clearing that's sent again with one more answer erases nothing more" {
   })
 }
 
+test "a late clearing is a conflict if someone has given an answer that only looks blank" {
+  with_survey(2, () => {
+    _ = submit("ann", 1, "", `'water':'well'`)
+    _ = submit("bo", 2, "1@2", `'water':'truck'`)
+    _ = submit("ann", 1, "1@1", "")
+    flag =
+      `{'flag':'conflict','question':'water','device':'ann','edition':1,'sent':null,'answer':null}`
+    expect fetch(2) == fetched("3@2", `'water':'truck'`, flag)
+  })
+}
+
+test "a late correction is a conflict if the wrong value has only moved out of sight" {
+  with_look_alikes(() => {
+    _ = submit("bo", 2, "1@2", `'age':[9,4,4]`)
+    _ = submit("ann", 1, "1@1", `'age':9,'water':'piped'`)
+    flag = `{'flag':'conflict','question':'age','device':'ann','edition':1,'sent':9,'answer':[9]}`
+    expect fetch(2) == fetched("3@2", `'age':[9,4,4]`, flag)
+  })
+}
+
 // ## Dismissing flags
 
 fn dismiss(edition: Int, base: Str, answers: Str, flag: Str, question: Str) -> Text {
