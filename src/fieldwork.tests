@@ -264,7 +264,7 @@ fn Outcome.expect_edit_kept(self) {
   is_list = @topic.is_list_in(@edition)
   is_applied = are_alike(@topic, @topic.displayed(@now.items, @edition), @sent.values)
     or (not is_list and @sent.values.is_empty() and @now.items.size == @was.items.size - 1)
-  expect is_applied or @now.rivals.has(@rival())
+  expect (is_applied and @is_rid_of_unwanted()) or @now.rivals.has(@rival())
 
   // There's no conflict unless someone else has changed the answer, or it only looked blank.
   looked_blank = not is_list and @seen().is_empty() and not @base.items.is_empty()
@@ -272,6 +272,23 @@ fn Outcome.expect_edit_kept(self) {
     expect is_applied and @now.rivals.all(rival => @was.rivals.has(rival))
     expect not is_list or @now.items.all(item => not @settles(item))
   }
+}
+
+// A copy has gone of each value that the tablet removed, and not just to make way for a value that
+// someone else gave and that it would see as blank.
+fn Outcome.is_rid_of_unwanted(self) -> Bool {
+  unwanted = @topic.displayed_items(@base.items, @edition).filter(item => {
+    not @sent.values.any(value => @topic.value(item, @edition) == value)
+  })
+
+  is_overruled = not @topic.is_list_in(@edition)
+    and @sent.values.is_empty()
+    and @now.items == @was.items
+    and @now.items.any(item => not @base.items.has(item))
+
+  not is_overruled and unwanted.all(item => {
+    copies(@now.items, item) < max(copies(@base.items, item), copies(@was.items, item))
+  })
 }
 
 fn Outcome.expect_flags_dismissed(self) {

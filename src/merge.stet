@@ -27,9 +27,15 @@ pub fn merge(lens: Lens, device: Str, base: Answer, current: Answer, sent: [Valu
   claim lens.are_same(sent, lens.shown(base.items))
     or lens.are_same(sent, lens.shown(current.items))
     or (is_applied(lens, current.items, result.items, sent) and result.rivals == current.rivals)
-    or (result.items == current.items and any rival in result.rivals {
-      rival.device == device and rival.edition == lens.edition and rival.values == sent
-    })
+    or (result.items == current.items and has_conflict(lens, device, result.rivals, sent))
+
+  // An edit isn't passed over just because what it got rid of has gone out of its edition's sight.
+  claim if not lens.is_list()
+      and lens.are_same(sent, lens.shown(current.items))
+      and not lens.are_same(sent, lens.shown(base.items)) {
+    is_rid_of_seen(lens, base.items, result.items, sent)
+      or has_conflict(lens, device, result.rivals, sent)
+  }
 
   // There's no conflict unless someone else has changed the answer, or it only looked blank.
   claim if current.items == base.items
@@ -206,6 +212,19 @@ spec fn is_applied(lens: Lens, before: [Item], after: [Item], sent: [Value]) -> 
     and every value in sent {
       after.has(value.given_in(lens.edition)) or any item in after { lens.value(item) == value }
     }
+}
+
+// The one value that the tablet was shown has gone. If it was cleared, no new one has come instead.
+spec fn is_rid_of_seen(lens: Lens, base: [Item], after: [Item], sent: [Value]) -> Bool {
+  at = base.find_where(item => lens.value(item) is not none) else return true
+  after.count_of(base[at]) < base.count_of(base[at])
+    and (not sent.is_empty() or every item in after { after.count_of(item) <= base.count_of(item) })
+}
+
+spec fn has_conflict(lens: Lens, device: Str, rivals: [Rival], sent: [Value]) -> Bool {
+  any rival in rivals {
+    rival.device == device and rival.edition == lens.edition and rival.values == sent
+  }
 }
 
 spec fn is_picked(lens: Lens, item: Item, sent: [Value]) -> Bool {
