@@ -25,7 +25,8 @@
 - A server has one form. A published edition can't be changed or withdrawn.
 - An edition that takes one answer displays the first value of a list that it has a clear word for.
   If it clears that value, the next one takes its place. If that value may have gone since the
-  fetch, changing or clearing it is a conflict, even where the next one looks just the same.
+  fetch, changing or clearing it is a conflict, even where the next one looks just the same. So it is
+  if that value has only moved down the list, even where the first is now what the tablet sent.
 - A list of choices is a set of ticked boxes, so reordering it isn't an edit. Lists of texts and
   integers keep their order and their repeats.
 - An old edition displays a refined choice as the choice that it was split from. Changing or

@@ -102,6 +102,7 @@ And of each changed answer, once its own dismissals are done:
 - It keeps every choice that has no clear translation, unless a newer edition picks one of its meanings. An edition that takes one answer keeps every other value of a list.
 - It keeps every conflict, and every stored value that its base didn't have.
 - Unless the edition displays that answer already, it takes effect in full, removals included, or else it's kept as a conflict and no value changes. It's never a conflict if the stored values are still those of its base, unless it's a single answer that only looked blank.
+- If an edition that takes one answer does display it already, it's still a conflict unless the value that it replaced has gone. A clearing is also a conflict if someone has since given a value that only looks blank.
 
 **Saving** (state.stet)
 

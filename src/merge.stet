@@ -45,7 +45,10 @@ pub fn merge(lens: Lens, device: Str, base: Answer, current: Answer, sent: [Valu
 
   seen = lens.shown(base.items)
   shown = lens.shown(current.items)
-  if lens.are_same(sent, seen) or lens.are_same(sent, shown) { return current }
+  if lens.are_same(sent, seen) { return current }
+  if lens.are_same(sent, shown) and not only_looks_made(lens, base.items, current.items, sent) {
+    return current
+  }
 
   // Someone may also have changed the answer in a way that this edition doesn't show, as from one
   // half of a split choice to the other. That mustn't be overwritten either.
@@ -58,6 +61,16 @@ pub fn merge(lens: Lens, device: Str, base: Answer, current: Answer, sent: [Valu
   var rivals = copy current.rivals
   rivals.push_unique(Rival { device, edition: lens.edition, values: sent })
   Answer { items: current.items, rivals }
+}
+
+// An edition that takes one answer may display `sent` though nobody has made that edit: the value
+// that it replaced is further down the list, or the blank is someone's answer that it has no word
+// for.
+fn only_looks_made(lens: Lens, base: [Item], current: [Item], sent: [Value]) -> Bool {
+  if lens.is_list() { return false }
+  at = base.find_where(item => lens.value(item) is not none) else return false
+  not surplus(base, over: current).has(base[at])
+    or (sent.is_empty() and not surplus(current, over: base).is_empty())
 }
 
 // Whether going from `current` to `after` drops only items that the tablet saw in `base`.

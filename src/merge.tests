@@ -114,6 +114,11 @@ test "an edit doesn't touch a hidden value that has moved up, and looks like the
     == disputed([standpipe, tap], 1, [:choice("well")])
 }
 
+test "an edit that someone has really made already is no conflict, whatever is hidden" {
+  expect resized([4, 4], [5, 4, 9], [:integer(5)]) == answer(sizes([5, 4, 9]))
+  expect merged("water", 1, [well, truck], [truck], []) == answer([truck])
+}
+
 test "an edit merges if the value that it saw is still in its place" {
   expect resized([4, 4], [4, 4, 9], [:integer(5)]) == answer(sizes([5, 4, 9]))
   expect resized([4, 9], [4, 4], []) == answer(sizes([4]))
