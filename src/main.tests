@@ -509,6 +509,27 @@ test "nor does a retry that lists its ticked boxes in another order" {
   })
 }
 
+test "nor does a retry that also dismisses a flag" {
+  with_survey(1, () => {
+    _ = submit("ann", 1, "", `'size':1`)
+    _ = submit("bo", 1, "", `'size':2`)
+    _ = submit("office", 1, "2@1", `'size':2`)
+    _ = submit("cy", 1, "3@1", `'size':1`)
+    expect dismiss(1, "2@1", `'size':2`, "conflict", "size") == merged("5@1", `'size':1`)
+  })
+}
+
+test "a dismissal that's sent again with another answer doesn't drop what has come since" {
+  with_survey(2, () => {
+    _ = submit("ann", 1, "", `'water':'piped'`)
+    _ = dismiss(2, "1@2", "", "ambiguous", "water")
+    _ = submit("bo", 1, "2@1", `'water':'piped'`)
+    _ = dismiss(2, "1@2", `'water':'well'`, "ambiguous", "water")
+    expect fetch(1).contains(`'answers':{'water':'piped'},`)
+    expect fetch(1).contains(`'device':'office','edition':2,'sent':'well'`)
+  })
+}
+
 test "an answer that was in conflict is merged when it's sent again with a dismissal" {
   with_survey(2, () => {
     _ = submit("ann", 1, "", `'water':'piped'`)
