@@ -40,14 +40,14 @@ pub fn Edit.without(self, form: Form, earlier: [Edit]) -> Edit {
     result.dismissed.has(dismissal) or any other in earlier { other.dismissed.has(dismissal) }
   }
 
-  // A question is left out just when its answer and its dismissals were all sent before.
-  claim every id, _ in @changed {
-    result.changed.has(id) == not any other in earlier { is_repeat(form, self, other, id) }
+  // Nothing is done twice, though a new dismissal of an unclear choice may bring its answer along.
+  claim every dismissal in result.dismissed {
+    not any other in earlier { other.dismissed.has(dismissal) }
   }
 
-  claim every (id, flag) in @dismissed {
-    result.dismissed.has((id, flag))
-      == not any other in earlier { is_repeat(form, self, other, id) }
+  claim every id, values in result.changed {
+    result.dismissed.has((id, :ambiguous))
+      or not any other in earlier { gives_answer(form, other, id, values) }
   }
 
   var rest = copy self
@@ -254,6 +254,16 @@ spec fn without_flags(
     items: if ambiguous { items } else { current.items },
     rivals: if conflict { rivals } else { current.rivals },
   }
+}
+
+// The edit gives these values to a question, but for the order of any ticked boxes.
+spec fn gives_answer(form: Form, change: Edit, id: QuestionId, values: [Value]) -> Bool {
+  sent = change.changed.get(id) else return false
+  sent == values
+    or (form.questions.get(id) is some(question)
+      and question.kind is :choice
+      and values.all(value => sent.has(value))
+      and sent.all(value => values.has(value)))
 }
 
 // Two edits do the same to a question, but for the order of any ticked boxes.

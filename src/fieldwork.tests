@@ -142,10 +142,13 @@ fn World.submit(edit self, held: Held) {
 fn World.send(edit self, held: Held) {
   latest = @versions_of(held.id).last()
   before = @record_at(latest)
-  news = held.entries.keys().filter(question => @is_news(held, question))
-  is_outdated = news.any(question => {
-    not held.entries[question].dismissed.is_empty()
-      and @survey.topics[question].last_reshaped_in > held.edition
+  var news = Map<QuestionId, Entry>()
+  for question, _ in held.entries {
+    if @news_in(held, question, before.answer(question)) is some(entry) { news[question] = entry }
+  }
+
+  is_outdated = news.any((question, entry) => {
+    not entry.dismissed.is_empty() and @survey.topics[question].last_reshaped_in > held.edition
   })
 
   @submit(held) catch e {
@@ -169,7 +172,7 @@ fn World.send(edit self, held: Held) {
       topic,
       device: held.device,
       edition: held.edition,
-      sent: held.entries[question],
+      sent: news[question],
       base: held.fetched.answer(question),
       was: before.answer(question),
       now: after.answer(question),
@@ -184,19 +187,29 @@ fn World.send(edit self, held: Held) {
   @confirmed.push(held)
 }
 
-// Whether the tablet has done something to this question, and the server hasn't confirmed that yet.
-fn World.is_news(self, held: Held, question: QuestionId) -> Bool {
-  topic = @survey.topics[question]
-  entry = held.entries[question]
-  seen = topic.displayed(held.fetched.answer(question).items, held.edition)
-  if entry.dismissed.is_empty() and are_alike(topic, entry.values, seen) { return false }
-
-  not @confirmed.any(other => {
+// The copies of this fetch that the server has confirmed.
+fn World.copies_sent(self, held: Held) -> List<Held> {
+  @confirmed.filter(other => {
     (other.device, other.id, other.base, other.edition)
-        == (held.device, held.id, held.base, held.edition)
-      and other.entries[question].dismissed == entry.dismissed
-      and are_alike(topic, other.entries[question].values, entry.values)
+      == (held.device, held.id, held.base, held.edition)
   })
+}
+
+// What the tablet has done to this question that the server hasn't confirmed yet, if anything.
+fn World.news_in(self, held: Held, question: QuestionId, stored: Answer) -> Entry? {
+  topic = @survey.topics[question]
+  earlier = @copies_sent(held).map(other => copy other.entries[question])
+  var entry = copy held.entries[question]
+  for other in earlier { entry.dismissed.remove_all(other.dismissed) }
+
+  makes_room = entry.dismissed.has(:ambiguous)
+    and not topic.is_list_in(held.edition)
+    and not stored.items.is_empty()
+    and topic.displayed(stored.items, held.edition).is_empty()
+  seen = topic.displayed(held.fetched.answer(question).items, held.edition)
+  was_sent = earlier.any(other => are_alike(topic, other.values, entry.values))
+  if not are_alike(topic, entry.values, seen) and (makes_room or not was_sent) { return entry }
+  if entry.dismissed.is_empty() { none } else { Entry { values: seen, dismissed: entry.dismissed } }
 }
 
 fn are_alike(topic: Topic, first: [Value], second: [Value]) -> Bool {
