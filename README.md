@@ -107,7 +107,7 @@ And of each changed answer, once its own dismissals are done:
 **Saving** (state.stet)
 
 - A stored record that comes back unchanged saves nothing at all, and nor does one that's refused.
-- Otherwise the record becomes just what the merge made of it, and no other record changes. The merge is given all of the edit, but for the questions that this device has already sent in just the same way from that base. The rest is remembered, so that the same edit is no edit the next time.
+- Otherwise the record becomes just what the merge made of it, and no other record changes. The merge is given all of the edit, but for each answer and each dismissal that this device has already sent from that base. An answer is only given to it again with a new dismissal of an unclear choice, while it displays as blank. The rest is remembered, so that the same edit is no edit the next time.
 - No request alters a published revision or a saved version, removes a record, or forgets a merged edit.
 - A record's latest version is its newest saved one, and a record that changes gets a higher version than any before. The search for the next change after a cursor skips no record.
 

@@ -18,8 +18,9 @@ pub Edit is Json
 
 pub fn Edit.is_empty(self) -> Bool { @changed.is_empty() and @dismissed.is_empty() }
 
-// Leaves out each question for which one of the `earlier` edits did just the same.
-pub fn Edit.without(self, form: Form, earlier: [Edit]) -> Edit {
+// Leaves out each answer and each dismissal that one of the `earlier` edits had. An answer is only
+// tried again along with a new dismissal of an unclear choice that's in its way in `current`.
+pub fn Edit.without(self, form: Form, current: Record, earlier: [Edit]) -> Edit {
   claim result.edition == @edition
   claim every id: QuestionId {
     if result.changed.get(id) is some(values) { @changed.get(id) == values }
@@ -29,11 +30,7 @@ pub fn Edit.without(self, form: Form, earlier: [Edit]) -> Edit {
 
   // Nothing is left out unless it was sent before.
   claim every id, values in @changed {
-    result.changed.has(id) or any other in earlier {
-      other.changed.get(id) is some(sent)
-        and sent.all(value => values.has(value))
-        and values.all(value => sent.has(value))
-    }
+    result.changed.has(id) or any other in earlier { gives_answer(form, other, id, values) }
   }
 
   claim every dismissal in @dismissed {
@@ -46,31 +43,22 @@ pub fn Edit.without(self, form: Form, earlier: [Edit]) -> Edit {
   }
 
   claim every id, values in result.changed {
-    result.dismissed.has((id, :ambiguous))
-      or not any other in earlier { gives_answer(form, other, id, values) }
+    if any other in earlier { gives_answer(form, other, id, values) } {
+      result.dismissed.has((id, :ambiguous))
+        and Lens { question: form.questions[id], edition: @edition }.shown(current.answer(id).items)
+          .is_empty()
+    }
   }
 
-  var rest = copy self
-  rest.changed.retain((id, _) => not earlier.any(other => @repeats(form, other, id)))
-  rest.dismissed.retain(((id, _)) => not earlier.any(other => @repeats(form, other, id)))
-  rest
-}
+  var dismissed = copy @dismissed, changed = copy @changed
+  dismissed.retain(dismissal => not earlier.any(other => other.dismissed.has(dismissal)))
+  changed.retain((id, values) => {
+    lens = Lens { question: form.questions[id], edition: @edition }
+    not earlier.any(other => other.changed.get(id) is some(sent) and lens.are_same(values, sent))
+      or (dismissed.has((id, :ambiguous)) and lens.only_looks_blank(current.answer(id).items))
+  })
 
-// A question's answer and its dismissals go together, since a dismissal can make room for an
-// answer.
-fn Edit.repeats(self, form: Form, other: Edit, id: QuestionId) -> Bool {
-  claim result == is_repeat(form, self, other, id)
-
-  lens = Lens { question: form.questions[id], edition: @edition }
-  has_same_answer = if @changed.get(id) is some(values) {
-    other.changed.get(id) is some(other_values) and lens.are_same(values, other_values)
-  } else {
-    not other.changed.has(id)
-  }
-
-  has_same_answer
-    and other.dismissed.has((id, :ambiguous)) == @dismissed.has((id, :ambiguous))
-    and other.dismissed.has((id, :conflict)) == @dismissed.has((id, :conflict))
+  Edit { edition: @edition, changed, dismissed }
 }
 
 // Compares a sheet with `base`, which is the record as it was when the tablet fetched it.
@@ -266,20 +254,6 @@ spec fn gives_answer(form: Form, change: Edit, id: QuestionId, values: [Value]) 
       and sent.all(value => values.has(value)))
 }
 
-// Two edits do the same to a question, but for the order of any ticked boxes.
-spec fn is_repeat(form: Form, first: Edit, second: Edit, id: QuestionId) -> Bool {
-  has_same_ticks = form.questions.get(id) is some(question)
-    and question.kind is :choice
-    and first.changed.get(id) is some(values)
-    and second.changed.get(id) is some(others)
-    and values.all(value => others.has(value))
-    and others.all(value => values.has(value))
-
-  (first.changed.get(id) == second.changed.get(id) or has_same_ticks)
-    and first.dismissed.has((id, :ambiguous)) == second.dismissed.has((id, :ambiguous))
-    and first.dismissed.has((id, :conflict)) == second.dismissed.has((id, :conflict))
-}
-
 // The sheet has just the answers that its edition displays of `base`, and dismisses nothing.
 pub spec fn is_unchanged(form: Form, base: Record, sheet: Sheet) -> Bool {
   sheet.dismissed.is_empty() and every id, question in form.questions {
@@ -295,25 +269,34 @@ pub proof fn unchanged_is_no_edit(form: Form, base: Record, sheet: Sheet) {
 }
 
 // Once the new part of an edit has been merged and remembered, sending it again is no edit at all.
-pub proof fn resent_is_no_edit(form: Form, whole: Edit, earlier: [Edit], later: [Edit]) {
+pub proof fn resent_is_no_edit(
+  form: Form,
+  whole: Edit,
+  was: Record,
+  earlier: [Edit],
+  now: Record,
+  later: [Edit],
+) {
   require earlier.all(other => later.has(other))
-  claim if whole.without(form, earlier) returns news and whole.without(form, later) returns rest {
+  claim if whole.without(form, was, earlier) returns news
+      and whole.without(form, now, later) returns rest {
     rest.is_empty() or not later.has(news)
   }
 
-  if whole.without(form, earlier) returns news
-      and whole.without(form, later) returns rest
+  if whole.without(form, was, earlier) returns news
+      and whole.without(form, now, later) returns rest
       and later.has(news) {
-    prove every id: QuestionId {
-      is_repeat(form, whole, news, id) or any other in earlier { is_repeat(form, whole, other, id) }
+    prove every dismissal: (QuestionId, Dismissible) { not rest.dismissed.has(dismissal) }
+    prove every id, values in whole.changed {
+      gives_answer(form, news, id, values)
+        or any other in earlier { gives_answer(form, other, id, values) }
     }
 
-    prove every id: QuestionId {
-      any other in later { is_repeat(form, whole, other, id) }
+    prove every id, values in whole.changed {
+      any other in later { gives_answer(form, other, id, values) }
     }
 
     prove every id: QuestionId { not rest.changed.has(id) }
-    prove every dismissal: (QuestionId, Dismissible) { not rest.dismissed.has(dismissal) }
     prove rest.changed.is_empty()
     prove rest.dismissed.is_empty()
   }

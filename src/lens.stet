@@ -92,6 +92,11 @@ pub fn Lens.shown(self, items: [Item]) -> List<Value> {
   if @question.kind is :choice { Set.of(values).into_list() } else { values }
 }
 
+// Whether the edition takes one answer, and there is one, but it can't display it.
+pub fn Lens.only_looks_blank(self, items: [Item]) -> Bool {
+  not @is_list() and not items.is_empty() and @shown(items).is_empty()
+}
+
 // A list of choices is a set of ticked boxes, so its order doesn't count.
 pub fn Lens.are_same(self, first: [Value], second: [Value]) -> Bool {
   claim if result {

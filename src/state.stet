@@ -147,7 +147,7 @@ pub fn State.submit(edit self, device: Device, id: Name, base: Stamp?, sheet: Sh
   // The record becomes just what `apply` makes of it, given the part of the edit that's new.
   claim if succeeds {
     spec found = edits.find(was.form, as_fetched, sheet)
-    spec news = found.without(was.form, was.merged.row(sent_from)?.edits else [])
+    spec news = found.without(was.form, was.record_of(id), was.merged.row(sent_from)?.edits else [])
     if was.latest.row(id) is not none
         and (news.is_empty() or was.receipts.row(receipt_key(sent_from, found)) is not none) {
       identical(self, was)
@@ -162,7 +162,9 @@ pub fn State.submit(edit self, device: Device, id: Name, base: Stamp?, sheet: Sh
   claim if succeeds and not identical(self, was) {
     spec earlier_edits = was.merged.row(sent_from)?.edits else []
     @merged.row(sent_from)?.edits
-      == earlier_edits + [edits.find(was.form, as_fetched, sheet).without(was.form, earlier_edits)]
+      == earlier_edits + [
+        edits.find(was.form, as_fetched, sheet).without(was.form, was.record_of(id), earlier_edits),
+      ]
   }
 
   // The base is a version of this record, fetched in this edition.
@@ -178,13 +180,13 @@ pub fn State.submit(edit self, device: Device, id: Name, base: Stamp?, sheet: Sh
   origin = Origin { base: base?.version else 0, id, device: device.name, edition: sheet.edition }
   earlier = @merged.get(origin)?.edits else []
   whole = edits.find(@form, fetched, sheet)
-  change = whole.without(@form, earlier)
   version = @latest_version(id)
+  current = if version is some(latest) { @saved(latest).record } else { Record {} }
+  change = whole.without(@form, current, earlier)
   if version is not none and (change.is_empty() or @receipts.has(receipt_key(origin, whole))) {
     return
   }
 
-  current = if version is some(latest) { @saved(latest).record } else { Record {} }
   record = edits.apply(@form, device.name, fetched, current, change)
   if version is none or record != current { @save(id, record) }
   @merged.put(origin, Merged { edits: earlier + [change] })
