@@ -539,6 +539,28 @@ test "an answer that was in conflict is merged when it's sent again with a dismi
   })
 }
 
+test "an answer that's taken back after a lost reply is flagged, once" {
+  with_survey(1, () => {
+    _ = submit("ann", 1, "", `'size':1`)
+    _ = submit("ann", 1, "1@1", `'size':2,'phone':'7'`)
+    expect submit("ann", 1, "1@1", `'size':1,'phone':'7'`)
+      == merged("3@1", `'size':2,'phone':'7'`, size_conflict("ann", 1))
+
+    _ = dismiss(1, "3@1", `'size':2,'phone':'7'`, "conflict", "size")
+    expect submit("ann", 1, "1@1", `'head':'Amina','size':1,'phone':'7'`)
+      == merged("5@1", `'head':'Amina','size':2,'phone':'7'`)
+  })
+}
+
+test "so is one that's cleared from a new record" {
+  with_survey(1, () => {
+    _ = submit("ann", 1, "", `'head':'Amina','size':1`)
+    flag =
+      `{'flag':'conflict','question':'head','device':'ann','edition':1,'sent':null,'answer':null}`
+    expect submit("ann", 1, "", `'size':1`) == merged("2@1", `'head':'Amina','size':1`, flag)
+  })
+}
+
 test "an edit and its retry that arrive at once are merged once" {
   with_look_alikes(() => {
     replies = simulate(only: [], () => tasks.map_index(3, _ => submit("ann", 1, "1@1", "")))
