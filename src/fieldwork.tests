@@ -17,6 +17,9 @@ import ./view
 // What a tablet holds for one question.
 data Entry { values: List<Value>, dismissed: Set<Dismissible> = Set() }
 
+// The part of an entry that the server hasn't had. Unless it's an edit, its values are as fetched.
+data News { is_edit: Bool, values: List<Value>, dismissed: Set<Dismissible> }
+
 // A tablet's copy of a record, which was `fetched` at the version `base`.
 data Held {
   device: Text,
@@ -25,6 +28,7 @@ data Held {
   base: Version?,
   fetched: Record,
   entries: Map<QuestionId, Entry>,
+  news: Map<QuestionId, News> = Map(),  // as of when it was confirmed
 }
 
 data World {
@@ -142,7 +146,7 @@ fn World.submit(edit self, held: Held) {
 fn World.send(edit self, held: Held) {
   latest = @versions_of(held.id).last()
   before = @record_at(latest)
-  var news = Map<QuestionId, Entry>()
+  var news = Map<QuestionId, News>()
   for question, _ in held.entries {
     if @news_in(held, question, before.answer(question)) is some(entry) { news[question] = entry }
   }
@@ -184,10 +188,10 @@ fn World.send(edit self, held: Held) {
     outcome.expect_flags_dismissed()
   }
 
-  @confirmed.push(held)
+  @confirmed.push(Held { ..held, news })
 }
 
-// The copies of this fetch that the server has confirmed.
+// The copies of this fetch that the server has confirmed, oldest first.
 fn World.copies_sent(self, held: Held) -> List<Held> {
   @confirmed.filter(other => {
     (other.device, other.id, other.base, other.edition)
@@ -195,21 +199,44 @@ fn World.copies_sent(self, held: Held) -> List<Held> {
   })
 }
 
+fn World.seen(self, held: Held, question: QuestionId) -> List<Value> {
+  @survey.topics[question].displayed(held.fetched.answer(question).items, held.edition)
+}
+
+// Whether the copy has an edit or a dismissal that none of the others has.
+fn World.adds_to(self, held: Held, others: [Held]) -> Bool {
+  held.entries.any((question, entry) => {
+    entries =
+      others.map(other => copy other.entries[question]) + [Entry { values: @seen(held, question) }]
+    not entries.any(other => are_alike(@survey.topics[question], other.values, entry.values))
+      or entry.dismissed.any(flag => not entries.any(other => other.dismissed.has(flag)))
+  })
+}
+
 // What the tablet has done to this question that the server hasn't confirmed yet, if anything.
-fn World.news_in(self, held: Held, question: QuestionId, stored: Answer) -> Entry? {
+fn World.news_in(self, held: Held, question: QuestionId, stored: Answer) -> News? {
   topic = @survey.topics[question]
-  earlier = @copies_sent(held).map(other => copy other.entries[question])
+  seen = @seen(held, question)
+  sent = @copies_sent(held)
   var entry = copy held.entries[question]
-  for other in earlier { entry.dismissed.remove_all(other.dismissed) }
+  var is_edit = not are_alike(topic, entry.values, seen), was_merged = false
+  for at, other in sent {
+    news = other.news.get(question) else continue
+    entry.dismissed.remove_all(news.dismissed)
+    if not news.is_edit { continue }
+    if are_alike(topic, news.values, entry.values) { was_merged = true }
+
+    // Going back to what was fetched is an edit too, unless this copy may be the older one.
+    if @adds_to(held, sent[..at]) { is_edit = true }
+  }
 
   makes_room = entry.dismissed.has(:ambiguous)
     and not topic.is_list_in(held.edition)
     and not stored.items.is_empty()
     and topic.displayed(stored.items, held.edition).is_empty()
-  seen = topic.displayed(held.fetched.answer(question).items, held.edition)
-  was_sent = earlier.any(other => are_alike(topic, other.values, entry.values))
-  if not are_alike(topic, entry.values, seen) and (makes_room or not was_sent) { return entry }
-  if entry.dismissed.is_empty() { none } else { Entry { values: seen, dismissed: entry.dismissed } }
+  if was_merged and not makes_room { is_edit = false }
+  if not is_edit and entry.dismissed.is_empty() { return none }
+  News { is_edit, values: if is_edit { entry.values } else { seen }, dismissed: entry.dismissed }
 }
 
 fn are_alike(topic: Topic, first: [Value], second: [Value]) -> Bool {
@@ -221,7 +248,7 @@ data Outcome {
   topic: Topic,
   device: Text,
   edition: Edition,
-  sent: Entry,
+  sent: News,
   base: Answer,
   was: Answer,
   now: Answer,
@@ -271,7 +298,12 @@ fn Outcome.expect_nothing_invented(self) {
 }
 
 fn Outcome.expect_edit_kept(self) {
-  if are_alike(@topic, @sent.values, @seen()) { return }
+  if not @sent.is_edit { return }
+  if are_alike(@topic, @sent.values, @seen()) {
+    expect are_alike(@topic, @topic.displayed(@now.items, @edition), @sent.values)
+      or @now.rivals.has(@rival())
+    return
+  }
 
   // Where an edition takes one answer, the next value takes the place of one that's cleared.
   is_list = @topic.is_list_in(@edition)
