@@ -36,9 +36,10 @@
 - An empty text is an answer, and not a blank. There are no fractions, so ask in a smaller unit.
 - Two tablets that each begin a record with the same id are taken to mean the same household, and
   their answers are merged. A tablet that makes up ids should use UUIDs.
-- A tablet may send a record again from the same base, with more changes. An answer that it has
-  sent already isn't merged again. One that it has changed a second time may conflict with its first
-  edit, and one that it has changed back to the base's counts as no edit.
+- A tablet may send a record again from the same base, with more changes. An answer or a dismissal
+  that it has sent already isn't merged again, unless it now dismisses an unclear choice that's in
+  that answer's way. An answer that it has changed a second time, or back to the base's, may conflict
+  with its first edit. So two tablets mustn't share a device's name.
 - Publishing a revision doesn't resend records to old tablets. They see the `ambiguous` flags that it
   causes when they next get each record.
 - Every version of every record is kept, so a cleared answer remains in the data folder.

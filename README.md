@@ -93,6 +93,7 @@ A line may take 4 MiB, a stored record 256 KiB, the form with all its editions 2
 
 - A record that comes back with the answers that were displayed, and dismisses nothing, counts as no edit. No changed answer is overlooked.
 - An edit leaves every question alone that it didn't change or dismiss a flag of, including those that its edition doesn't ask.
+- An answer that a device has changed, and then put back as it was in the same base, counts as changed too, unless the whole record could be a copy from before that change.
 - A dismissal drops just the unclear choices or the conflicts that were in its base, and only for its own question.
 
 And of each changed answer, once its own dismissals are done:

@@ -18,9 +18,14 @@ pub Edit is Json
 
 pub fn Edit.is_empty(self) -> Bool { @changed.is_empty() and @dismissed.is_empty() }
 
+// What's new in this edit, which was found in `sheet`, given the `earlier` ones from the same base.
+pub fn Edit.news(self, form: Form, sheet: Sheet, current: Record, earlier: [Edit]) -> Edit {
+  @with_reversals(form, sheet, earlier).without(form, current, earlier)
+}
+
 // Leaves out each answer and each dismissal that one of the `earlier` edits had. An answer is only
 // tried again along with a new dismissal of an unclear choice that's in its way in `current`.
-pub fn Edit.without(self, form: Form, current: Record, earlier: [Edit]) -> Edit {
+fn Edit.without(self, form: Form, current: Record, earlier: [Edit]) -> Edit {
   claim result.edition == @edition
   claim every id: QuestionId {
     if result.changed.get(id) is some(values) { @changed.get(id) == values }
@@ -54,11 +59,90 @@ pub fn Edit.without(self, form: Form, current: Record, earlier: [Edit]) -> Edit 
   dismissed.retain(dismissal => not earlier.any(other => other.dismissed.has(dismissal)))
   changed.retain((id, values) => {
     lens = Lens { question: form.questions[id], edition: @edition }
-    not earlier.any(other => other.changed.get(id) is some(sent) and lens.are_same(values, sent))
+    not earlier.any(other => other.gives(form, id, values))
       or (dismissed.has((id, :ambiguous)) and lens.only_looks_blank(current.answer(id).items))
   })
 
   Edit { edition: @edition, changed, dismissed }
+}
+
+// Adds each answer that one of the `earlier` edits changed, and that `sheet` has put back as it was
+// fetched. An old copy that's sent again doesn't take back the edits that came after it.
+fn Edit.with_reversals(self, form: Form, sheet: Sheet, earlier: [Edit]) -> Edit {
+  claim result.edition == @edition and result.dismissed == @dismissed
+  claim if @is_empty() { result.is_empty() }
+  claim every id: QuestionId {
+    if not @changed.has(id) and was_changed_before(form, self, earlier, id) {
+      result.changed.get(id) == sheet.values(id)
+    } else {
+      result.changed.get(id) == @changed.get(id)
+    }
+  }
+
+  var full = copy self
+  count = @count_to_cover(form, earlier) else earlier.size
+  ids = earlier[..count].flat_map(other => other.changed.keys())
+  prove every id: QuestionId {
+    ids.has(id) == any at, other in earlier { at < count and other.changed.has(id) }
+  }
+
+  prove every id: QuestionId { ids.has(id) == was_changed_before(form, self, earlier, id) }
+  for at, id in ids {
+    invariant every other: QuestionId {
+      if not @changed.has(other) and ids[..at].has(other) {
+        full.changed.get(other) == sheet.values(other)
+      } else {
+        full.changed.get(other) == @changed.get(other)
+      }
+    }
+
+    if not @changed.has(id) { full.changed[id] = sheet.values(id) }
+  }
+
+  full
+}
+
+// How many of the first `earlier` edits it takes to have all of this one, if they do have it all.
+fn Edit.count_to_cover(self, form: Form, earlier: [Edit]) -> Size? {
+  claim if result is some(count) { count <= earlier.size }
+  claim every first in 0..=earlier.size {
+    is_covered(form, self, earlier, first) == (result is some(count) and count <= first)
+  }
+
+  var count: Size = 0
+  for id, values in @changed {
+    invariant every first in 0..=earlier.size {
+      if is_covered(form, self, earlier, first) { count <= first }
+    }
+
+    invariant every done, sent in @changed {
+      _rest.has(done)
+        or any at, other in earlier { at < count and gives_answer(form, other, done, sent) }
+    }
+
+    count = max(count, 1 + try earlier.find_where(other => other.gives(form, id, values)))
+  }
+
+  for dismissal in @dismissed {
+    invariant every first in 0..=earlier.size {
+      if is_covered(form, self, earlier, first) { count <= first }
+    }
+
+    invariant every done in @dismissed {
+      _rest.has(done) or any at, other in earlier { at < count and other.dismissed.has(done) }
+    }
+
+    count = max(count, 1 + try earlier.find_where(other => other.dismissed.has(dismissal)))
+  }
+
+  count
+}
+
+fn Edit.gives(self, form: Form, id: QuestionId, values: [Value]) -> Bool {
+  claim result == gives_answer(form, self, id, values)
+
+  sent = @changed.get(id) else return false
+  Lens { question: form.questions[id], edition: @edition }.are_same(sent, values)
 }
 
 // Compares a sheet with `base`, which is the record as it was when the tablet fetched it.
@@ -254,6 +338,23 @@ spec fn gives_answer(form: Form, change: Edit, id: QuestionId, values: [Value]) 
       and sent.all(value => values.has(value)))
 }
 
+// Each answer and dismissal of `change` is in one of the `first` few earlier edits.
+spec fn is_covered(form: Form, change: Edit, earlier: [Edit], first: Int) -> Bool {
+  (every id, values in change.changed {
+    any at, other in earlier { at < first and gives_answer(form, other, id, values) }
+  })
+    and every dismissal in change.dismissed {
+      any at, other in earlier { at < first and other.dismissed.has(dismissal) }
+    }
+}
+
+// An earlier edit changed the question, and the edits before that one didn't have all of `change`.
+spec fn was_changed_before(form: Form, change: Edit, earlier: [Edit], id: QuestionId) -> Bool {
+  any at, other in earlier {
+    other.changed.has(id) and not is_covered(form, change, earlier, at)
+  }
+}
+
 // The sheet has just the answers that its edition displays of `base`, and dismisses nothing.
 pub spec fn is_unchanged(form: Form, base: Record, sheet: Sheet) -> Bool {
   sheet.dismissed.is_empty() and every id, question in form.questions {
@@ -271,31 +372,37 @@ pub proof fn unchanged_is_no_edit(form: Form, base: Record, sheet: Sheet) {
 // Once the new part of an edit has been merged and remembered, sending it again is no edit at all.
 pub proof fn resent_is_no_edit(
   form: Form,
+  sheet: Sheet,
   whole: Edit,
   was: Record,
   earlier: [Edit],
   now: Record,
   later: [Edit],
 ) {
-  require earlier.all(other => later.has(other))
-  claim if whole.without(form, was, earlier) returns news
-      and whole.without(form, now, later) returns rest {
-    rest.is_empty() or not later.has(news)
+  require earlier.size < later.size and later.starts_with(earlier)
+  claim if whole.news(form, sheet, was, earlier) returns news
+      and whole.news(form, sheet, now, later) returns rest {
+    rest.is_empty() or later[earlier.size] != news
   }
 
-  if whole.without(form, was, earlier) returns news
-      and whole.without(form, now, later) returns rest
-      and later.has(news) {
+  if whole.with_reversals(form, sheet, earlier) returns first
+      and whole.with_reversals(form, sheet, later) returns second
+      and first.without(form, was, earlier) returns news
+      and second.without(form, now, later) returns rest
+      and later[earlier.size] == news {
+    prove every at, other in earlier { later[at] == other }
+    prove is_covered(form, first, later, earlier.size + 1)
+    prove is_covered(form, whole, later, earlier.size + 1)
+    prove every at in 0..=earlier.size {
+      if is_covered(form, whole, earlier, at) { is_covered(form, whole, later, at) }
+    }
+
+    prove every id: QuestionId {
+      if was_changed_before(form, whole, later, id) { first.changed.has(id) }
+    }
+
+    prove every id, values in second.changed { first.changed.get(id) == values }
     prove every dismissal: (QuestionId, Dismissible) { not rest.dismissed.has(dismissal) }
-    prove every id, values in whole.changed {
-      gives_answer(form, news, id, values)
-        or any other in earlier { gives_answer(form, other, id, values) }
-    }
-
-    prove every id, values in whole.changed {
-      any other in later { gives_answer(form, other, id, values) }
-    }
-
     prove every id: QuestionId { not rest.changed.has(id) }
     prove rest.changed.is_empty()
     prove rest.dismissed.is_empty()

@@ -2,10 +2,11 @@
 import ./lens { Lens }
 import ./record { Answer, Item, Rival, Value, surplus }
 
-// The tablet fetched `base`, and sent back `sent`. The answer is now `current`.
+// The tablet fetched `base`, and sent back `sent`. The answer is now `current`. If `sent` is just
+// what it fetched, it's taking back an earlier edit.
 pub fn merge(lens: Lens, device: Str, base: Answer, current: Answer, sent: [Value]) -> Answer {
-  // Sending back what was fetched alters nothing, whatever has happened since.
-  claim if sent == lens.shown(base.items) { result == current }
+  // Sending back what was fetched alters no value, whatever has happened since.
+  claim if sent == lens.shown(base.items) { result.items == current.items }
 
   claim invents_nothing(lens, current.items, result.items, sent)
   claim keeps_undisplayed(lens, current.items, result.items, sent)
@@ -19,13 +20,11 @@ pub fn merge(lens: Lens, device: Str, base: Answer, current: Answer, sent: [Valu
   claim every rival in current.rivals { result.rivals.has(rival) }
 
   // An edit's new values are stored, or else the whole edit is kept as a conflict.
-  claim lens.are_same(sent, lens.shown(base.items))
-    or stores_new_values(lens, current.items, result.items, sent)
+  claim stores_new_values(lens, current.items, result.items, sent)
     or any rival in result.rivals { rival.edition == lens.edition and rival.values == sent }
 
   // All of an edit takes effect, removals included, or else it's kept as a conflict and none does.
-  claim lens.are_same(sent, lens.shown(base.items))
-    or lens.are_same(sent, lens.shown(current.items))
+  claim (lens.are_same(sent, lens.shown(current.items)) and result == current)
     or (is_applied(lens, current.items, result.items, sent) and result.rivals == current.rivals)
     or (result.items == current.items and has_conflict(lens, device, result.rivals, sent))
 
@@ -45,8 +44,9 @@ pub fn merge(lens: Lens, device: Str, base: Answer, current: Answer, sent: [Valu
 
   seen = lens.shown(base.items)
   shown = lens.shown(current.items)
-  if lens.are_same(sent, seen) { return current }
-  if lens.are_same(sent, shown) and not only_looks_made(lens, base.items, current.items, sent) {
+  if lens.are_same(sent, shown)
+      and (lens.are_same(sent, seen)
+        or not only_looks_made(lens, base.items, current.items, sent)) {
     return current
   }
 

@@ -147,7 +147,8 @@ pub fn State.submit(edit self, device: Device, id: Name, base: Stamp?, sheet: Sh
   // The record becomes just what `apply` makes of it, given the part of the edit that's new.
   claim if succeeds {
     spec found = edits.find(was.form, as_fetched, sheet)
-    spec news = found.without(was.form, was.record_of(id), was.merged.row(sent_from)?.edits else [])
+    spec news =
+      found.news(was.form, sheet, was.record_of(id), was.merged.row(sent_from)?.edits else [])
     if was.latest.row(id) is not none
         and (news.is_empty() or was.receipts.row(receipt_key(sent_from, found)) is not none) {
       identical(self, was)
@@ -163,7 +164,8 @@ pub fn State.submit(edit self, device: Device, id: Name, base: Stamp?, sheet: Sh
     spec earlier_edits = was.merged.row(sent_from)?.edits else []
     @merged.row(sent_from)?.edits
       == earlier_edits + [
-        edits.find(was.form, as_fetched, sheet).without(was.form, was.record_of(id), earlier_edits),
+        edits.find(was.form, as_fetched, sheet)
+          .news(was.form, sheet, was.record_of(id), earlier_edits),
       ]
   }
 
@@ -182,7 +184,7 @@ pub fn State.submit(edit self, device: Device, id: Name, base: Stamp?, sheet: Sh
   whole = edits.find(@form, fetched, sheet)
   version = @latest_version(id)
   current = if version is some(latest) { @saved(latest).record } else { Record {} }
-  change = whole.without(@form, current, earlier)
+  change = whole.news(@form, sheet, current, earlier)
   if version is not none and (change.is_empty() or @receipts.has(receipt_key(origin, whole))) {
     return
   }
