@@ -467,6 +467,20 @@ test "a record that's edited during a sync isn't missed" {
   })
 }
 
+test "a tablet's link may stall for minutes in the middle of a download" {
+  with_survey(1, () => {
+    for id in ["h1", "h2", "h3"] {
+      _ = sync("ann", 1, [submission(id, "", "'head':'{"x".repeat(100_000)}'")])
+    }
+
+    lines = "{hello(token_of("bo"))}\n\{'op':'sync','edition':1}\n"
+    _ = write_bytes("tablet", double_quoted(lines), 0s)
+    wait(4m)
+    rest = write_bytes("tablet", "", 10s)
+    expect single_quoted(rest.bytes().utf8_lossy()).ends_with(synced("3@1") + "\n")
+  })
+}
+
 // ## Retries and failures
 
 test "an edit that's sent again isn't merged again" {
