@@ -20,6 +20,7 @@ const hello_timeout = 1m  // so that a stranger can't hold a connection for as l
 // Tablets call over slow links, so the time limits are generous.
 pub const options: listener.Options = listener.Options {
   idle_timeout: 5m,
+  write_timeout: 5m,
   request_read_timeout: 15m,
   shutdown_timeout: 4s,
 }
