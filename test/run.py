@@ -118,6 +118,27 @@ def read_everything():
     assert records["tablet-3-7"]["answers"] == {name: f"no{NEWEST}" for name in QUESTIONS[:100]}
 
 
+def split_other_many_times():
+    """Each new choice is split from `other`, as README.md advises."""
+    office = Device("office")
+    older, newer = NEWEST + 1, NEWEST + 2
+    camps = [f"c{n}" for n in range(5000)]
+    splits = [
+        {"step": "split_choice", "question": "camp", "choice": "other", "into": ["other", camp]}
+        for camp in camps
+    ]
+    for edition, steps in [(older, [add("camp", "choice", choices=["other"])]), (newer, splits)]:
+        reply = office.call(op="publish", edition=edition, steps=steps)
+        assert reply["reply"] == "published", reply
+
+    began = time.monotonic()
+    for n in range(200):
+        office.sync(older, [{"id": f"camp-{n}", "answers": {"camp": "other"}}])
+        [flag] = office.call(op="fetch", edition=newer, id=f"camp-{n}")["flags"]
+        assert flag["could_be"] == sorted(camps + ["other"])
+        assert time.monotonic() - began < 30, f"only {n} records were synced in 30 s"
+
+
 def timed(step):
     began = time.monotonic()
     step()
@@ -133,6 +154,7 @@ def main():
         server.wait()
         server = start()
         timed(read_everything)
+        timed(split_other_many_times)
         server.terminate()
         assert server.wait(30) == 0, "the server didn't stop cleanly"
     finally:
