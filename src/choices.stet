@@ -58,7 +58,7 @@ pub fn backward(recodings: [Recoding], older: Edition, newer: Edition, choice: N
     }
 
     if not (older < recoding.edition <= newer) { continue }
-    if recoding.from.is_empty() and overlaps(meanings, recoding.into) { return none }
+    if recoding.from.is_empty() and meanings.has_any(recoding.into) { return none }
     substitute(edit meanings, recoding.into, recoding.from)
   }
 
@@ -72,12 +72,7 @@ fn substitute(edit meanings: Set<Name>, leaving: Set<Name>, arriving: Set<Name>)
         or (arriving.has(choice) and any left in leaving { (old meanings).has(left) }))
   }
 
-  if not overlaps(meanings, leaving) { return }
-  meanings.retain(choice => not leaving.has(choice))
+  if not meanings.has_any(leaving) { return }
+  for choice in leaving { meanings.swap_remove(choice) }  // `remove_all` visits every meaning.
   meanings.add_all(arriving)
-}
-
-// This loops over `meanings`, which nearly always holds one choice.
-fn overlaps(meanings: Set<Name>, choices: Set<Name>) -> Bool {
-  meanings.any(choice => choices.has(choice))
 }

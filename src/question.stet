@@ -39,7 +39,7 @@ pub fn Question.choices_in(self, edition: Edition) -> Set<Name> {
   var choices = copy @choices
   for _, recoding in reverse @recodings {
     if recoding.edition <= edition { break }
-    choices.remove_all(recoding.into)
+    for choice in recoding.into { choices.swap_remove(choice) }
     choices.add_all(recoding.from)
   }
 

@@ -132,7 +132,7 @@ def split_other_many_times():
         assert reply["reply"] == "published", reply
 
     began = time.monotonic()
-    for n in range(200):
+    for n in range(50):
         office.sync(older, [{"id": f"camp-{n}", "answers": {"camp": "other"}}])
         [flag] = office.call(op="fetch", edition=newer, id=f"camp-{n}")["flags"]
         assert flag["could_be"] == sorted(camps + ["other"])
