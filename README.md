@@ -86,6 +86,7 @@ A line may take 4 MiB, a stored record 256 KiB, the form with all its editions 2
 **Translating and flagging** (choices.stet, lens.stet, view.stet)
 
 - A choice is displayed only if the chain of revisions gives it no other meaning, and a translation that finds several meanings leaves none out.
+- A fetched record has an answer under the name of each question that its edition asks and can display a value for.
 - An old choice that could mean several in the caller's edition, or in the newest, gets an `ambiguous` flag that offers them all, provided that both that edition and the caller's ask the question.
 - For each question that the caller's edition asks, there's a `hidden` flag if it has no word or no room for a value, and a `conflict` flag that names the device of each edit that wasn't applied.
 
@@ -120,7 +121,7 @@ And of each changed answer, once its own dismissals are done:
 ### Where the proofs stop
 
 - They take the form as they find it. Turning steps into a form, and which questions each edition asks, by what names and as lists or not, are only tested. So are reading a request's answers and writing a reply's JSON.
-- The claims on merging take "displayed" from the code that translates. That's proved never to guess, but it's only tested that it finds a clear translation when there is one, that a fetched record has every answer that it should, and that a list is displayed in order.
+- The claims on merging take "displayed" from the code that translates. That's proved never to guess, but it's only tested that it finds a clear translation when there is one, and that a list is displayed in order.
 - They hold for calls that return. That a valid request is accepted, and doesn't panic, is only tested.
 - They assume that the library's store and its check of tokens work as documented.
 - That a record's latest version is its newest is proved for a data folder that this release began. Nothing checks it in an older one.

@@ -43,6 +43,13 @@ pub fn of(form: Form, edition: Edition, record: Record) -> View {
     }
   }
 
+  // No answer that it displays is left out, since a tablet would then send it back as cleared.
+  claim every id, answer in record.answers {
+    if form.questions.get(id) is some(question) and question.name_in(edition) is some(name) {
+      result.answers.has(name) or Lens { question, edition }.shown(answer.items).is_empty()
+    }
+  }
+
   var answers = Map<Name, Tree>(), flags = List<Flag>()
   ids = record.answers.keys().sorted()
   for at, id in ids {
@@ -50,6 +57,7 @@ pub fn of(form: Form, edition: Edition, record: Record) -> View {
       if form.questions.get(done) is some(question) and question.name_in(edition) is some(name) {
         record.answers.get(done) is some(answer)
           and is_flagged(flags, Lens { question, edition }, form.newest, name, answer)
+          and (answers.has(name) or Lens { question, edition }.shown(answer.items).is_empty())
       }
     }
 
