@@ -7,6 +7,19 @@
 - **Has an answer changed if someone changed it and then changed it back?** It's taken as unchanged,
   since a merge compares values. So another tablet's late edit replaces it with no conflict. Repeats
   of one value in a list can't be told apart either, so they're only counted.
+- **May the protocol ask tablets to number their sends?** After a lost reply, a tablet may undo its
+  latest changes, so that the whole record is as it was fetched, or as it was sent before. That looks
+  just like an unchanged return or a late retry, so the mistake stays with no flag. Any other second
+  change conflicts with the tablet's own first one. With a number on each send, both could be applied.
+- **Should a restored backup be safe by itself?** Version numbers get reused after a restore, so a
+  tablet's base may come to mean other answers. Returning it unchanged then overwrites them, against
+  rule 1. Today every tablet has to fetch again first (see below). The alternative is a longer
+  `version` that identifies its answers, so that such a base is refused.
+- **Should a device have a quota?** There's none, so any device with a token can fill the disk. Each
+  edit saves the whole record again, and each new edit from one base rewrites all the earlier ones
+  from it, so 200 of those at 200 KB write 13 GB. A quota could also turn away a tablet's real backlog.
+- **Should a revision resend every record to old tablets?** It doesn't, to spare slow links. So they
+  see the `ambiguous` flags that it causes only when they next get each record.
 - **Who may see which records?** Every device with a token may read and edit every record.
 - **Can a record be deleted?** The spec doesn't mention it, so there's no way to.
 
@@ -21,7 +34,8 @@
 7. Only the agency's devices see records, and only its office revises the form.
 
 ## Other rules that a user would notice
-- A caller has a minute to sign in. It may then be silent for five, and take 15 over one request.
+- A caller has a minute to sign in. It may then be silent or stop reading for five, and take 15 over
+  one request.
 - A server has one form. A published edition can't be changed or withdrawn.
 - An edition that takes one answer displays the first value of a list that it has a clear word for.
   If it clears that value, the next one takes its place. If that value may have gone since the
@@ -40,10 +54,10 @@
   that it has sent already isn't merged again, unless it now dismisses an unclear choice that's in
   that answer's way. An answer that it has changed a second time, or back to the base's, may conflict
   with its first edit. So two tablets mustn't share a device's name.
-- Publishing a revision doesn't resend records to old tablets. They see the `ambiguous` flags that it
-  causes when they next get each record.
+- A record that can't be parsed, as with an id that's too long or half an emoji in a text, makes its
+  whole sync a `bad_request`. The message says which record it was.
 - Every version of every record is kept, so a cleared answer remains in the data folder.
 - A cursor that's ahead of the server starts again from the first record. After restoring a backup,
   have every tablet drop its cursor and fetch its records again, since version numbers get reused.
-- A data folder from an earlier release opens as it is. That release can't open it again afterwards,
-  so back it up before upgrading.
+- A data folder from an earlier release opens as it is. That release may not open it again
+  afterwards, so back it up before upgrading.

@@ -9,7 +9,7 @@ Each choice is stored as it was given, along with its edition, and is translated
     stet build
     TOKENS=office:change-this-office-token,ann:change-this-tablet-token tmp/main --listen 127.0.0.1:7400 --data data
 
-`TOKENS` names each device. Give each one a token made from 16 random bytes. Only the device named `office` may publish. The protocol isn't encrypted, so have tablets reach it through a VPN or a TLS tunnel.
+`TOKENS` names each device. Give each one a name of its own, and a token made from 16 random bytes. Only the device named `office` may publish. The protocol isn't encrypted, so have tablets reach it through a VPN or a TLS tunnel.
 
 Then, in bash:
 
@@ -71,9 +71,9 @@ A record has an `id`, all its `answers` in the tablet's edition, and as its `bas
 
 | `flag` | Meaning |
 |-|-|
-| `ambiguous` | The choices that were `given` `could_be` several in `edition`, which is the caller's or the newest. They're left out of that edition's `answers`. Picking one of them in the newer edition clears the flag. |
+| `ambiguous` | The choices that were `given` `could_be` several in `edition`, which is the caller's or the newest. They're left out of that edition's `answers`. Picking one of them in the newer edition clears the flag, unless it was ticked already, or replaces the one value that the edition displayed. |
 | `hidden` | The answer has `count` more values, which the caller's edition has no word or no room for. |
-| `conflict` | A `device` `sent` an edit, in its `edition`, that wasn't applied: someone else had changed that answer, or one that it couldn't display was in the way. `answer` is the edit's translation, if that's clear. |
+| `conflict` | A `device` `sent` an edit, in its `edition`, that wasn't applied: someone else had changed that answer, or one that it couldn't display was in the way. `answer` is `sent` in the caller's words, if that's clear. If the device's edition takes one answer, it stands only for the one value that it displayed, and not for the whole list. |
 
 To drop a conflict or an ambiguous choice on purpose, send the record with the right answer and, for example, `"dismiss":[{"flag":"conflict","question":"water"}]`. That drops only what was in its base. It's refused in an edition whose question has since had its choices changed or been made a list.
 
@@ -94,7 +94,7 @@ A line may take 4 MiB, a stored record 256 KiB, the form with all its editions 2
 
 - A record that comes back with the answers that were displayed, and dismisses nothing, counts as no edit. No changed answer is overlooked.
 - An edit leaves every question alone that it didn't change or dismiss a flag of, including those that its edition doesn't ask.
-- An answer that a device has changed, and then put back as it was in the same base, counts as changed too, unless the whole record could be a copy from before that change.
+- An answer that a device has changed, and then put back as it was in the same base, counts as changed too, unless the whole record could be a copy from before that change. It never alters a value, so it's a conflict if the edition now displays something else.
 - A dismissal drops just the unclear choices or the conflicts that were in its base, and only for its own question.
 
 And of each changed answer, once its own dismissals are done:
