@@ -182,6 +182,9 @@ pub fn State.submit(edit self, device: Device, id: Name, base: Stamp?, sheet: Sh
   origin = Origin { base: base?.version else 0, id, device: device.name, edition: sheet.edition }
   earlier = @merged.get(origin)?.edits else []
   whole = edits.find(@form, fetched, sheet)
+
+  // Without this, the first claim needs the prover's longer search.
+  prove if edits.is_unchanged(was.form, as_fetched, sheet) { whole.is_empty() }
   version = @latest_version(id)
   current = if version is some(latest) { @saved(latest).record } else { Record {} }
   change = whole.news(@form, sheet, current, earlier)
