@@ -82,9 +82,6 @@ fn Edit.with_reversals(self, form: Form, sheet: Sheet, earlier: [Edit]) -> Edit 
   var full = copy self
   count = @count_to_cover(form, earlier) else earlier.size
   ids = earlier[..count].flat_map(other => other.changed.keys())
-  prove every id: QuestionId {
-    ids.has(id) == any at, other in earlier { at < count and other.changed.has(id) }
-  }
 
   prove every id: QuestionId { ids.has(id) == was_changed_before(form, self, earlier, id) }
   for at, id in ids {
