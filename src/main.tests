@@ -1,7 +1,9 @@
 // These tests run the real main on a simulated network, disk and clock.
 import json
 import tasks
-import server/scenarios { close, power_loss, set_disk_fault, start, wait, write_bytes }
+import server/scenarios {
+  close, kill, main_host, power_loss, send_sigterm, set_disk_fault, start, wait, write_bytes,
+}
 import ./samples { double_quoted, revisions, single_quoted }
 
 with scenarios
@@ -623,5 +625,122 @@ test "a record that would grow too large is refused, each time that it's sent" {
     }
 
     expect fetch(1) == fetched("1@1", `'size':1`)
+  })
+}
+
+// ## Restoring a backup
+
+type Backup = Map<Text, List<u8>>
+
+fn back_up() -> Backup {
+  send_sigterm()
+  backup = main_host().edit_disk(disk => copy disk.files)
+  start([])
+  backup
+}
+
+fn restore(backup: Backup) {
+  send_sigterm()
+  main_host().edit_disk(disk => { disk.files = backup })
+  start([])
+}
+
+// Returns a request's replies, with versions and cursors just as the server sent them.
+fn replies_to(request: Str) -> List<json.Doc> {
+  exchange([hello(token_of("cy")), request])[1..].map(line => json.parse(double_quoted(line)))
+}
+
+fn version_of(id: Str, edition: Int = 1) -> Text {
+  replies_to("\{'op':'fetch','edition':{edition},'id':'{id}'}")[0].at("version").text()
+}
+
+data Page { ids: List<Text>, cursor: Text }
+
+fn page_after(cursor: Str, edition: Int = 1, limit: Int = 100) -> Page {
+  replies = replies_to("\{'op':'sync','edition':{edition},'cursor':'{cursor}','limit':{limit}}")
+  Page {
+    ids: replies[..replies.size - 1].map(reply => copy reply.at("id").text()),
+    cursor: replies[replies.size - 1].at("cursor").text(),
+  }
+}
+
+fn is_refused(reply: Str, reason: Str) -> Bool {
+  reply.starts_with("\{'reply':'refused','id':'h1','reason':'{reason}'")
+}
+
+fn household(head: Str, size: Int) -> Text { "'head':'{head}','size':{size}" }
+
+// Edition 1 asks for a head and a size. The scenario is given the version at which h1 is Amal, 4.
+fn with_amal(scenario: fn(Str)) {
+  with_server(() => {
+    expect publish(1, [add_head, add_size]) == published(1)
+    _ = submit("office", 1, "", household("Amal", 4))
+    scenario(version_of("h1"))
+  })
+}
+
+test "a base that a restore lost is refused, and a cursor that it lost starts again" {
+  with_amal(first => {
+    backup = back_up()
+    _ = submit("ann", 1, first, household("Amal", 5))
+    (anns, cursor) = (version_of("h1"), page_after("0@1").cursor)
+
+    restore(backup)
+    expect submit("bo", 1, first, household("Omar", 4)) == merged("2@1", household("Omar", 4))
+    bos = version_of("h1")
+    add_blank_records(["h2", "h3"])
+    expect is_refused(submit("ann", 1, anns, household("Amal", 5)), "bad_base")
+    expect fetch(1) == fetched("2@1", household("Omar", 4))
+    expect page_after(cursor).ids == ["h1", "h2", "h3"]
+
+    restore(backup)
+    expect submit("ann", 1, first, household("Amal", 9)) == merged("2@1", household("Amal", 9))
+    expect is_refused(submit("bo", 1, bos, household("Omar", 4)), "bad_base")
+  })
+}
+
+test "an ordinary restart loses no base and no cursor" {
+  with_amal(first => {
+    _ = submit("ann", 1, first, household("Amal", 5))
+    (anns, cursor) = (version_of("h1"), page_after("0@1").cursor)
+    kill()
+    start([])
+    expect page_after(cursor) == Page { ids: [], cursor }
+    expect submit("ann", 1, anns, household("Amal", 6)) == merged("3@1", household("Amal", 6))
+  })
+}
+
+test "a cursor starts again if it passed over a record whose later version a restore lost" {
+  with_amal(first => {
+    add_blank_records(["h2", "h3"])
+    kept = page_after("0@1", limit: 2)
+    backup = back_up()
+    _ = submit("ann", 1, first, household("Amal", 5))
+    lost = page_after("0@1", limit: 1)
+    expect lost.ids == ["h2"]
+
+    restore(backup)
+    expect page_after(lost.cursor).ids == ["h1", "h2", "h3"]
+    expect page_after(kept.cursor).ids == ["h3"]
+  })
+}
+
+test "a base and a cursor are lost with their edition, unless it's published again as it was" {
+  with_amal(_ => {
+    backup = back_up()
+    remove_size = `{'step':'remove_question','question':'size'}`
+    expect publish(2, [remove_size]) == published(2)
+    (base, cursor) = (version_of("h1", 2), page_after("0@2", 2).cursor)
+
+    restore(backup)
+    expect publish(2, []) == published(2)
+    expect is_refused(submit("ann", 2, base, `'head':'Amal'`), "bad_base")
+    expect fetch(1) == fetched("1@1", household("Amal", 4))
+    expect page_after(cursor, 2).ids == ["h1"]
+
+    restore(backup)
+    expect publish(2, [remove_size]) == published(2)
+    expect submit("ann", 2, base, `'head':'Amal'`) == merged("1@2", `'head':'Amal'`)
+    expect page_after(cursor, 2).ids == []
   })
 }
