@@ -1,5 +1,6 @@
 // These tests run the real main on a simulated network, disk and clock.
 import json
+import sim { one_of }
 import tasks
 import server/scenarios {
   close, kill, main_host, power_loss, send_sigterm, set_disk_fault, start, wait, write_bytes,
@@ -742,5 +743,107 @@ test "a base and a cursor are lost with their edition, unless it's published aga
     expect publish(2, [remove_size]) == published(2)
     expect submit("ann", 2, base, `'head':'Amal'`) == merged("1@2", `'head':'Amal'`)
     expect page_after(cursor, 2).ids == []
+  })
+}
+
+type Event = edit_record | revise | fetch_record | page | take_backup | put_back | restart
+
+// What a data folder has: when each write was made and to which record, and any second edition.
+data Past { writes: List<(Int, Text)> = [], revision: Text? = none }
+
+// A record that a tablet fetched. It rests on the `past` that had been saved up to its version.
+data Fetched { id: Text, edition: Int, version: Text, answers: Text, past: Past }
+
+fn Past.has(self, other: Past) -> Bool {
+  @writes.starts_with(other.writes) and (other.revision is none or other.revision == @revision)
+}
+
+fn fetch_copy(id: Str, edition: Int, past: Past) -> Fetched {
+  reply = replies_to("\{'op':'fetch','edition':{edition},'id':'{id}'}")[0]
+  last_write = past.writes.find_last_where(write => write.1 == id) else -1
+  Fetched {
+    id,
+    edition,
+    version: reply.at("version").text(),
+    answers: single_quoted(reply.at("answers").json()),
+    past: Past {
+      writes: past.writes[..last_write + 1],
+      revision: if edition == 2 { past.revision } else { none },
+    },
+  }
+}
+
+fn Fetched.send(self, answers: Str) -> Text {
+  sync("ann", @edition, ["\{'id':'{@id}','base':'{@version}','answers':{answers}}"])[0]
+}
+
+// A tablet that only catches up, a record at a time. It has a version of each record that it got.
+data Follower { edition: Int, cursor: Text, versions: Map<Text, Text> = Map() }
+
+// Returns whether there's more.
+fn Follower.pull(edit self) -> Bool {
+  replies = replies_to("\{'op':'sync','edition':{@edition},'cursor':'{@cursor}','limit':1}")
+  for reply in replies[..replies.size - 1] {
+    @versions[reply.at("id").text()] = reply.at("version").text()
+  }
+
+  @cursor = replies[replies.size - 1].at("cursor").text()
+  replies[replies.size - 1].at("more").bool()
+}
+
+const second_editions = ["", `{'step':'remove_question','question':'size'}`]
+
+test "through any restores, a version stands for what was fetched, and no record is missed" (
+  _run: u64,
+) {
+  with_amal(_ => {
+    add_blank_records(["h2"])
+    var past = Past {}, copies = List<Fetched>()
+    var backups: List<(Backup, Past)> = [(back_up(), past)]
+    var followers = [1, 2].map(edition => Follower { edition, cursor: "0@{edition}" })
+    for step in 0..30 {
+      id = one_of(["h1", "h2"])
+      edition = if past.revision is none { 1 } else { one_of([1, 2]) }
+      match one_of(Event.all[..] + [Event.edit_record, :fetch_record]) {
+        :edit_record => {
+          _ = fetch_copy(id, 1, past).send("\{{household("Head {step}", step)}}")
+          past.writes.push((step, id))
+        }
+        :revise => if past.revision is none {
+          steps = one_of(second_editions)
+          expect publish(2, [steps]) == published(2)
+          past.revision = steps
+        }
+        :fetch_record => copies.push(fetch_copy(id, edition, past))
+        :page => _ = followers[edition - 1].pull()
+        :take_backup => backups.push((back_up(), past))
+        :put_back => {
+          (backup, saved) = one_of(backups)
+          restore(backup)
+          past = saved
+        }
+        :restart => {
+          kill()
+          start([])
+        }
+      }
+    }
+
+    if past.revision is none {
+      expect publish(2, [second_editions[0]]) == published(2)
+      past.revision = second_editions[0]
+    }
+
+    latest = ["h1", "h2"].map(id => fetch(1, id))
+    for held in copies {
+      outcome = if past.has(held.past) { "'reply':'merged'" } else { "'reason':'bad_base'" }
+      expect held.send(held.answers).contains(outcome)
+      expect ["h1", "h2"].map(id => fetch(1, id)) == latest
+    }
+
+    for edit follower in followers {
+      while follower.pull() {}
+      expect ["h1", "h2"].all(id => follower.versions.get(id) == version_of(id, follower.edition))
+    }
   })
 }
