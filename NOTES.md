@@ -11,10 +11,6 @@
   latest changes, so that the whole record is as it was fetched, or as it was sent before. That looks
   just like an unchanged return or a late retry, so the mistake stays with no flag. Any other second
   change conflicts with the tablet's own first one. With a number on each send, both could be applied.
-- **Should a restored backup be safe by itself?** Version numbers get reused after a restore, so a
-  tablet's base may come to mean other answers. Returning it unchanged then overwrites them, against
-  rule 1. Today every tablet has to fetch again first (see below). The alternative is a longer
-  `version` that identifies its answers, so that such a base is refused.
 - **Should a device have a quota?** There's none, so any device with a token can fill the disk. Each
   edit saves the whole record again, and each new edit from one base rewrites all the earlier ones
   from it, so 200 of those at 200 KB write 13 GB. A quota could also turn away a tablet's real backlog.
@@ -32,6 +28,8 @@
 5. An edit that the server confirmed survives a crash, and sending it again doesn't apply it twice.
 6. If I keep syncing, I get the latest version of every record, in my own edition.
 7. Only the agency's devices see records, and only its office revises the form.
+8. A version that I hand back never stands for answers other than those I fetched, even after a
+   restore.
 
 ## Other rules that a user would notice
 - A caller has a minute to sign in. It may then be silent or stop reading for five, and take 15 over
@@ -57,7 +55,5 @@
 - A record that can't be parsed, as with an id that's too long or half an emoji in a text, makes its
   whole sync a `bad_request`. The message says which record it was.
 - Every version of every record is kept, so a cleared answer remains in the data folder.
-- A cursor that's ahead of the server starts again from the first record. After restoring a backup,
-  have every tablet drop its cursor and fetch its records again, since version numbers get reused.
 - A data folder from an earlier release opens as it is. That release may not open it again
   afterwards, so back it up before upgrading.

@@ -21,16 +21,19 @@ cat >&3 <<'END'
 {"op":"publish","edition":2,"steps":[{"step":"make_list","question":"phone"},{"step":"split_choice","question":"water","choice":"piped","into":["tap","standpipe"]}]}
 {"op":"sync","edition":2,"records":[{"id":"h1","answers":{"phone":["111","222"],"water":"well"}}]}
 {"op":"fetch","edition":1,"id":"h1"}
-{"op":"sync","edition":1,"records":[{"id":"h1","base":"1@1","answers":{"phone":"333","water":"piped"}}]}
+END
+version=$(head -n 6 <&3 | tail -n 1 | cut -d '"' -f 12)
+cat >&3 <<END
+{"op":"sync","edition":1,"records":[{"id":"h1","base":"$version","answers":{"phone":"333","water":"piped"}}]}
 {"op":"fetch","edition":2,"id":"h1"}
 END
-head -n 9 <&3
+head -n 3 <&3
 ```
 
 Edition 1 changed the one phone number that it could see, and gave a choice that has since been split. So the last reply still has the other number, and has a flag in place of a guess:
 
 ```json
-{"reply":"record","id":"h1","version":"2@2","answers":{"phone":["333","222"]},"flags":[{"flag":"ambiguous","question":"water","given":["piped"],"edition":2,"could_be":["standpipe","tap"]}]}
+{"reply":"record","id":"h1","version":"2.5c1e07b9d3a48f26@2.9b40e6d17fa2c835","answers":{"phone":["333","222"]},"flags":[{"flag":"ambiguous","question":"water","given":["piped"],"edition":2,"could_be":["standpipe","tap"]}]}
 ```
 
 ## The protocol
@@ -65,7 +68,7 @@ To retire a choice, merge it into another. If a new choice used to fall under `o
 
 ### Sending a record
 
-A record has an `id`, all its `answers` in the tablet's edition, and as its `base` the `version` that the tablet began editing from. A new record has no `base`. An answer that's null or left out is blank. The base has to have been fetched in the same edition, so a tablet sends its edits before it's upgraded. Its first sync afterwards starts again from the first record.
+A record has an `id`, all its `answers` in the tablet's edition, and as its `base` the `version` that the tablet began editing from. A new record has no `base`. An answer that's null or left out is blank. The base has to have been fetched in the same edition, so a tablet sends its edits before it's upgraded. Its first sync afterwards starts again from the first record. Versions and cursors are texts of up to 100 bytes, which a tablet hands back just as it got them.
 
 ### Flags
 
@@ -76,6 +79,15 @@ A record has an `id`, all its `answers` in the tablet's edition, and as its `bas
 | `conflict` | A `device` `sent` an edit, in its `edition`, that wasn't applied: someone else had changed that answer, or one that it couldn't display was in the way. `answer` is `sent` in the caller's words, if that's clear. If the device's edition takes one answer, it stands only for the one value that it displayed, and not for the whole list. |
 
 To drop a conflict or an ambiguous choice on purpose, send the record with the right answer and, for example, `"dismiss":[{"flag":"conflict","question":"water"}]`. That drops only what was in its base. It's refused in an edition whose question has since had its choices changed or been made a list.
+
+### Restoring a backup
+
+Stop the server, put the data folder back, and start it. Bases and cursors that the backup has still work. The others are lost, which includes those of an edition that the backup lacks, unless the office publishes it again as it was.
+
+- A lost cursor starts again from the first record. A cursor is lost if anything that had been saved when it was given out is.
+- A record with a lost base is `refused` as `bad_base`. To recover it, the tablet keeps its copy, fetches the record, makes the changes that are still wanted in what it fetched, and sends that with the fetched `version` as its base. It mustn't just give its old copy the new base, which would erase what others have saved since. If the fetch is an `unknown_record`, it sends its copy with no base.
+
+Earlier releases gave out versions and cursors such as `7@2`, which are only numbers. They still work, and are refused or start again if a restore has lost that version or edition and this release has used its number. What can't be detected is a number that an earlier release used twice, before and after a restore. Nor can a short cursor, from the middle of a catch-up, show that it passed over a record whose later version was then lost. After a restore that involves those, have the tablets drop their cursors and fetch their records again.
 
 ### Limits
 

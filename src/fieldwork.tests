@@ -9,7 +9,7 @@ import ./record { Answer, Item, Record, Rival, Value }
 import ./refusal { Refusal }
 import ./revision { Edition, Name }
 import ./sheet { Dismissal, Dismissible }
-import ./stamp { Stamp, Version }
+import ./stamp { Version }
 import ./state { State }
 import ./surveys { Survey, Topic }
 import ./view
@@ -137,7 +137,7 @@ fn World.submit(edit self, held: Held) {
 
   received = json.decode<Map<Name, Tree>>(json.encode(answers))
   sent = sheet.read(@state.form.layout(held.edition), received, dismissals)
-  base = held.base.map(version => Stamp { version, edition: held.edition })
+  base = held.base.map(version => @state.stamp(version, held.edition))
   @state.submit(access.device(held.device), held.id, base, sent)
 }
 

@@ -7,7 +7,43 @@ import server/scenarios {
 }
 import ./samples { double_quoted, revisions, single_quoted }
 
-with scenarios
+// The tests leave the marks out of versions and cursors, and write them as in "7@2". This notes the
+// marks in each reply, and puts the latest ones back into requests.
+shared port Marks = SeenMarks { shorten, lengthen }
+
+shared type SeenMarks { versions: Map<Text, Text> = Map(), editions: Map<Text, Text> = Map() }
+
+fn SeenMarks.shorten(edit self, reply: Str) -> Text {
+  with_stamps_changed(reply, (version, edition) => {
+    (number, edition_number) = (version.cut('.').0, edition.cut('.').0)
+    @versions[number] = version
+    @editions[edition_number] = edition
+    "{number}@{edition_number}"
+  })
+}
+
+fn SeenMarks.lengthen(self, request: Str) -> Text {
+  with_stamps_changed(request, (version, edition) => {
+    "{@versions.get(version) else version}@{@editions.get(edition) else edition}"
+  })
+}
+
+fn with_stamps_changed(line: Str, change: fn(Str, Str) -> Text) -> Text {
+  var parts = List<Text>()
+  for part in line.split('\'') {
+    var pieces = List<Text>()
+    for piece in part.split('/') {
+      (version, rest) = piece.cut('@')
+      pieces.push(if rest is some(edition) { change(version, edition) } else { copy piece })
+    }
+
+    parts.push(pieces.join("/"))
+  }
+
+  parts.join("'")
+}
+
+with scenarios, Marks = SeenMarks {}
 
 fn token_of(device: Str) -> Text { "{device}-0123456789abcdef" }
 
@@ -29,8 +65,8 @@ fn exchange(lines: [Str]) -> List<Text> {
 
 // Signs in and sends one request. Returns the reply's lines, of which a fault may leave none.
 fn call(device: Str, request: Str) -> List<Text> {
-  lines = exchange([hello(token_of(device)), request])
-  copy lines[min(1, lines.size)..]
+  lines = exchange([hello(token_of(device)), Marks.lengthen(request)])
+  lines[min(1, lines.size)..].map(line => Marks.shorten(line))
 }
 
 fn publish(edition: Int, steps: [Str], by: Str = "office") -> Text {
@@ -166,6 +202,7 @@ fn with_survey(newest: Size, scenario: fn()) {
   with_server(() => {
     for edition in 1..=newest {
       expect publish(edition, [revisions[edition - 1]]) == published(edition)
+      _ = sync("cy", edition, [])  // to learn the edition's mark
     }
 
     scenario()
@@ -301,6 +338,7 @@ fn with_look_alikes(scenario: fn()) {
       `{'step':'make_list','question':'water'}`,
       `{'step':'split_choice','question':'water','choice':'piped','into':['tap','standpipe']}`,
     ])
+    _ = sync("cy", 1, [])  // to learn the edition's mark
     answers = `'age':[4,4,9],'water':['tap','standpipe']`
     expect submit("cy", 2, "", answers) == merged("1@2", answers)
     scenario()
@@ -427,12 +465,12 @@ test "a tablet catches up in pages, and gets only the latest version of each rec
   with_survey(1, () => {
     expect sync("cy", 1, []) == [synced("0@1")]
     add_blank_records(["h1", "h2", "h3"])
-    expect pull(1, "0@1", limit: 0) == [synced("0@1", more: true)]
-    expect pull(1, "0@1", limit: 1) == [blank_record("h1", "1@1"), synced("1@1", more: true)]
+    expect pull(1, "0@1", limit: 0) == [synced("0/3@1", more: true)]
+    expect pull(1, "0@1", limit: 1) == [blank_record("h1", "1@1"), synced("1/3@1", more: true)]
 
     _ = submit("ann", 1, "1@1", `'size':1`)
     _ = submit("ann", 1, "4@1", `'size':2`)
-    expect pull(1, "1@1", limit: 3) == [
+    expect pull(1, "1/3@1", limit: 3) == [
       blank_record("h2", "2@1"),
       blank_record("h3", "3@1"),
       fetched("5@1", `'size':2`),
@@ -480,7 +518,7 @@ test "a tablet's link may stall for minutes in the middle of a download" {
     _ = write_bytes("tablet", double_quoted(lines), 0s)
     wait(4m)
     rest = write_bytes("tablet", "", 10s)
-    expect single_quoted(rest.bytes().utf8_lossy()).ends_with(synced("3@1") + "\n")
+    expect Marks.shorten(single_quoted(rest.bytes().utf8_lossy())).ends_with(synced("3@1") + "\n")
   })
 }
 

@@ -11,7 +11,7 @@ import ./reply { Refused, Reply, Synced, Versioned, send }
 import ./request { Submission, Sync }
 import ./revision { Edition, Name }
 import ./sheet
-import ./stamp { Stamp, Version }
+import ./stamp { Cursor, Version }
 import ./state { database, State }
 import ./view
 
@@ -27,7 +27,7 @@ fn show(state: State, version: Version, edition: Edition) -> Versioned {
   saved = state.saved(version)
   Versioned {
     id: saved.id,
-    version: Stamp { version, edition },
+    version: state.stamp(version, edition),
     view: Flat(view.of(state.form, edition, saved.record)),
   }
 }
@@ -62,15 +62,17 @@ fn send_changes(edit connection: Connection, request: Sync, returned: Set<Versio
     position = version
   }
 
-  send(edit connection, :synced(Synced { cursor: Stamp { version: position, edition }, more }))
+  as_of = store.read_state(database.state(), state => state.stamp(state.last_version, edition))
+  send(edit connection, :synced(Synced { cursor: Cursor { position, as_of }, more }))
 }
 
-// An upgraded tablet needs every record again, in its new edition. So does one whose cursor is
-// ahead of the server, as after a backup has been restored.
+// An upgraded tablet needs every record again, in its new edition. So does one whose cursor was
+// lost when a backup was restored.
 fn start_of(request: Sync) -> Version {
   cursor = request.cursor else return 0
-  is_usable = cursor.edition == request.edition and cursor.version <= database.state().last_version
-  if is_usable { cursor.version } else { 0 }
+  is_usable = cursor.as_of.edition == request.edition
+    and store.read_state(database.state(), state => state.has(cursor.as_of))
+  if is_usable { cursor.position } else { 0 }
 }
 
 fn submit(device: Device, layout: Layout, submission: Submission) -> Reply {

@@ -5,7 +5,7 @@ import server/listener { Connection }
 import ./form { Layout }
 import ./refusal { Refusal }
 import ./revision { Edition, Kind, Name }
-import ./stamp { Stamp }
+import ./stamp { Cursor, Stamp }
 import ./view { View }
 
 pub type Reply =
@@ -27,7 +27,7 @@ pub data Description { edition: Edition, questions: List<Asked> }
 pub data Asked { question: Name, kind: Kind, list: Bool, choices: List<Name>? }
 pub data Versioned { id: Name, version: Stamp, view: Flat<View> }
 pub data Refused { id: Name, refusal: Flat<Refusal> }
-pub data Synced { cursor: Stamp, more: Bool }
+pub data Synced { cursor: Cursor, more: Bool }
 
 pub fn Reply.line(self) -> Text { "{json.encode(self)}\n" }
 

@@ -3,7 +3,7 @@ import json { Json }
 import ./refusal { Refusal }
 import ./revision { Edition, Name, Step }
 import ./sheet { Dismissal }
-import ./stamp { Stamp }
+import ./stamp { Cursor, Stamp }
 
 // The first line of a connection.
 type Greeting = hello(Hello)
@@ -30,7 +30,7 @@ pub data Submission {
 pub data Sync {
   edition: Edition,
   records: List<Submission> = [],
-  cursor: Stamp?,
+  cursor: Cursor?,
   limit: Limit = 100,  // how many of the changes since the cursor to send
 }
 

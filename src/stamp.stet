@@ -1,28 +1,77 @@
-// Versions, and the form in which tablets hold them.
+// Versions and cursors, and the form in which tablets hold them.
+import codec
 import ./revision { Edition }
 
 // Each saved change to any record takes the next number, from 1. Version 0 is before them all.
 pub type Version = Int where it >= 0
 
-// A version as it was seen in an edition, written as in "7@2". A tablet only hands it back.
-pub data Stamp { version: Version, edition: Edition }
+// After a backup is restored, the numbers of versions and editions are given out again. So each
+// also has a mark, which tells it from any other with its number. Earlier releases saved none.
+pub type Mark = u64
+
+// A version as it was seen in an edition. It's written as in "7@2", where each number is followed
+// by a dot and its mark if it has one. A tablet only hands it back.
+pub data Stamp { version: Version, version_mark: Mark?, edition: Edition, edition_mark: Mark? }
 
 pub Stamp is Shown {
-  fn text(self) -> Text { "{@version}@{@edition}" }
+  fn text(self) -> Text {
+    "{marked(@version, @version_mark)}@{marked(@edition, @edition_mark)}"
+  }
 }
 
 pub Stamp is FromText {
   misfit = "must be just as the server sent it"
 
   fn read(text: Str) -> Stamp? {
-    (version, edition) = text.cut('@')
+    (before, after) = text.cut('@')
+    (version, version_mark) = try read_marked(before)
+    (edition, edition_mark) = try read_marked(try after)
     Stamp {
-      version: try Version.of(try version.parse_digits(10)),
-      edition: try Edition.of(try (try edition).parse_digits(10)),
+      version: try Version.of(version),
+      version_mark,
+      edition: try Edition.of(edition),
+      edition_mark,
     }
   }
 }
 
+fn marked(number: Int, mark: Mark?) -> Text {
+  if mark is some(bits) { "{number}.{codec.hex(bits.be_bytes())}" } else { "{number}" }
+}
+
+fn read_marked(text: Str) -> (Int, Mark?)? {
+  (digits, rest) = text.cut('.')
+  number = try digits.parse_digits(10)
+  hex = rest else return (number, none)
+  if hex.size != 16 { return none }
+  (number, try (try codec.from_hex(hex)).be64(0))
+}
+
+// A tablet has had the changes up to `position`, as they stood at the newest version, `as_of`. It
+// passed over each record that had a later version by then, so it's lost if `as_of` is.
+pub data Cursor { position: Version, as_of: Stamp } where position <= as_of.version
+
+// It's written as in "3/7@2", or as "7@2" once the tablet has caught up.
+pub Cursor is Shown {
+  fn text(self) -> Text {
+    if @position == @as_of.version { "{@as_of}" } else { "{@position}/{@as_of}" }
+  }
+}
+
+pub Cursor is FromText {
+  misfit = "must be just as the server sent it"
+
+  fn read(text: Str) -> Cursor? {
+    (first, rest) = text.cut('/')
+    as_of = try Stamp.read(rest else first)
+    position = if rest is none { as_of.version } else { try first.parse_digits(10) }
+    if position <= as_of.version { Cursor { position, as_of } } else { none }
+  }
+}
+
 test "a stamp reads back" (stamp: Stamp) { expect Stamp.read("{stamp}") == stamp }
+test "a cursor reads back" (cursor: Cursor) { expect Cursor.read("{cursor}") == cursor }
 
 expect ["", "7", "7@", "@1", "7@0", "-1@1", "7@1@1"].all(text => Stamp.read(text) is none)
+expect ["7.@1", "7.ab@1", "7@1.0123456789abcdeg", "3/7@1"].all(text => Stamp.read(text) is none)
+expect ["/7@1", "3/", "8/7@1", "2/3/7@1"].all(text => Cursor.read(text) is none)

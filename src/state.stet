@@ -10,14 +10,17 @@ import ./record { Record }
 import ./refusal { Refusal }
 import ./revision { Edition, Name, Step }
 import ./sheet { Sheet }
-import ./stamp { Stamp, Version }
+import ./stamp { Mark, Stamp, Version }
 
 const max_record_bytes = 256 << 10  // as JSON, with its conflicts
 
-data Revision { steps: List<Step> }
+// Its mark is a hash of the form so far. So if a restore loses an edition, and the office publishes
+// the same one again, what was fetched in it still stands.
+data Revision { steps: List<Step>, mark: Mark? = none }
 
 // One version of a record. They're all kept, since a tablet may come back with any as its base.
-pub data Saved { id: Name, record: Record }
+// Its mark is random, so a state that has it also has the same versions before it.
+pub data Saved { id: Name, record: Record, mark: Mark? = none }
 
 // The edits that a device has made of one base, and that have been merged. Merging any part of one
 // again could undo what someone else has done since.
@@ -92,15 +95,33 @@ pub State is saved_state.Stored {
 
 // Publishing the same revision again does nothing, so it's safe to retry.
 pub fn State.publish(edit self, _office: Office, edition: Edition, steps: [Step]) {
-  revision = Revision { steps }
-  if @revisions.get(edition) == revision { return }
+  if @revisions.get(edition)?.steps == steps { return }
   if edition != @form.newest + 1 {
     fail Refusal(:wrong_edition, "the next edition is {@form.newest + 1}")
   }
 
   @form = Frozen.of(@form.revised(steps))
-  @revisions.insert(edition, revision)
+  mark = mark_from(sha256.sha256(json.encode(@form)))
+  @revisions.insert(edition, Revision { steps, mark })
 }
+
+// ## Stamps
+
+pub fn State.stamp(self, version: Version, edition: Edition) -> Stamp {
+  Stamp {
+    version,
+    version_mark: @versions.read(version, saved => saved.mark) else none,
+    edition,
+    edition_mark: @revisions.read(edition, revision => revision.mark) else none,
+  }
+}
+
+// Whether this state gave out the stamp, and not one that a restore has since replaced.
+pub fn State.has(self, stamp: Stamp) -> Bool {
+  stamp.version <= @last_version and stamp == @stamp(stamp.version, stamp.edition)
+}
+
+fn mark_from(bytes: [u8]) -> Mark { bytes.be64(0) else panic("a mark is made of 8 bytes") }
 
 // ## Records
 
@@ -169,9 +190,14 @@ pub fn State.submit(edit self, device: Device, id: Name, base: Stamp?, sheet: Sh
       ]
   }
 
-  // The base is a version of this record, fetched in this edition.
+  // The base is a version of this record, fetched in this edition, and both have the marks that
+  // they had then.
   claim if succeeds and base is some(stamp) {
-    stamp.edition == sheet.edition and was.versions.row(stamp.version)?.id == id
+    stamp.edition == sheet.edition
+      and was.versions.row(stamp.version) is some(saved)
+      and saved.id == id
+      and saved.mark == stamp.version_mark
+      and was.revisions.row(stamp.edition)?.mark == stamp.edition_mark
   }
 
   // No other record changes, and nor does the form.
@@ -207,7 +233,10 @@ fn State.fetched(self, id: Name, base: Stamp, edition: Edition) -> Record {
     fail Refusal(:bad_base, "it was fetched in edition {base.edition}, so send it in that one")
   }
 
-  if @versions.get(base.version) is some(saved) and saved.id == id { return saved.record }
+  if @has(base) and @versions.get(base.version) is some(saved) and saved.id == id {
+    return saved.record
+  }
+
   fail Refusal(:bad_base, "{id} has no version {base}")
 }
 
@@ -217,7 +246,7 @@ fn State.save(edit self, id: Name, take record: Record) {
   }
 
   @last_version += 1
-  @versions.insert(@last_version, Saved { id, record })
+  @versions.insert(@last_version, Saved { id, record, mark: mark_from(Random.bytes(8)) })
   @latest.put(id, Latest { version: @last_version })
 }
 

@@ -11,11 +11,33 @@ test "an edit that an earlier release merged isn't merged again" {
   as_it_was_hashed = `["h1","ann",{"edition":1,"changed":[[1,[{"integer":2}]]],"dismissed":[]}]`
   state.receipts.insert((1, sha256.sha256(as_it_was_hashed)), Receipt {})
 
-  base = Stamp { version: 1, edition: 1 }
+  base = state.stamp(1, 1)
   state.submit(ann, "h1", base, sheet_of(1, `{'size':2}`))
   expect state.last_version == 1
   state.submit(ann, "h1", base, sheet_of(1, `{'size':3}`))
   expect state.last_version == 2
+}
+
+// Earlier releases saved no marks.
+fn as_an_earlier_release_left_it() -> State {
+  var state = State { form: Frozen.of(survey(1)), last_version: 1 }
+  state.revisions.insert(1, Revision { steps: steps_of(revisions[0]) })
+  state.versions.insert(1, Saved { id: "h1", record: Record {} })
+  state.latest.insert("h1", Latest { version: 1 })
+  state
+}
+
+fn stamp_of(text: Str) -> Stamp { Stamp.read(text) else panic("it's a stamp") }
+
+test "an earlier release's stamps still work, but never stand for what's saved later" {
+  var state = as_an_earlier_release_left_it()
+  office = access.device("office").as_office()
+  state.publish(office, 1, steps_of(revisions[0]))
+  state.publish(office, 2, steps_of(revisions[1]))
+  state.submit(access.device("ann"), "h1", stamp_of("1@1"), sheet_of(1, `{'size':1}`))
+  expect state.last_version == 2 and "{state.stamp(1, 1)}" == "1@1"
+  expect state.has(stamp_of(each("0@1", "1@1")))
+  expect not state.has(stamp_of(each("2@1", "3@1", "1@2")))
 }
 
 // ## The rules
