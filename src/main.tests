@@ -885,3 +885,68 @@ test "through any restores, a version stands for what was fetched, and no record
     }
   })
 }
+
+// ## Numbered sends
+
+// Sends a record in edition 1, and returns the reply to that.
+fn numbered(send: Int, base: Str, answers: Str, id: Str = "h1") -> Text {
+  record = submission(id, base, answers)
+  sync("ann", 1, ["\{'send':{send},{record[1..]}"]).first() else "no reply"
+}
+
+test "a correction after a lost reply is applied, and a send's number survives a kill" {
+  with_amal(first => {
+    expect numbered(1, first, household("Amal", 5)) == merged("2@1", household("Amal", 5))
+    expect numbered(2, first, household("Amal", 4)) == merged("3@1", household("Amal", 4))
+
+    kill()
+    start([])
+    expect numbered(1, first, household("Amal", 5)) == merged("3@1", household("Amal", 4))
+    for _ in 0..2 {
+      expect numbered(3, first, household("Amal", 5)) == merged("4@1", household("Amal", 5))
+    }
+
+    expect is_refused(numbered(3, first, household("Amal", 6)), "bad_send")
+    expect is_refused(submit("ann", 1, first, household("Amal", 6)), "bad_send")
+    expect fetch(1) == fetched("4@1", household("Amal", 5))
+  })
+}
+
+test "a send that changes nothing still outranks an earlier one that arrives later" {
+  with_amal(first => {
+    expect numbered(2, first, household("Amal", 4)) == merged("1@1", household("Amal", 4))
+    power_loss()
+    start([])
+    expect numbered(1, first, household("Amal", 5)) == merged("1@1", household("Amal", 4))
+  })
+}
+
+test "a new record can be corrected before its first reply has come" {
+  with_amal(_ => {
+    _ = numbered(1, "", `'size':4`, id: "h2")
+    expect numbered(2, "", `'size':5`, id: "h2") == record_line("merged", "h2", "3@1", `'size':5`)
+  })
+}
+
+test "a correction is a conflict if someone else has changed that answer" {
+  with_amal(first => {
+    _ = numbered(1, first, household("Amal", 5))
+    _ = submit("bo", 1, version_of("h1"), household("Amal", 7))
+    expect numbered(2, first, household("Omar", 6))
+      == merged("4@1", household("Omar", 7), size_conflict("ann", 6))
+  })
+}
+
+test "a correction doesn't replace a hidden value that moved up when the tablet cleared its own" {
+  with_amal(_ => {
+    expect publish(2, [`{'step':'make_list','question':'size'}`]) == published(2)
+    _ = submit("bo", 2, version_of("h1", 2), `'head':'Amal','size':[4,9]`)
+    base = version_of("h1")
+    _ = numbered(1, base, household("Amal", 5))
+    expect fetch(2) == fetched("3@2", `'head':'Amal','size':[5,9]`)
+    _ = numbered(2, base, `'head':'Amal'`)
+    expect fetch(2) == fetched("4@2", `'head':'Amal','size':[9]`)
+    _ = numbered(3, base, household("Amal", 6))
+    expect fetch(2) == fetched("5@2", `'head':'Amal','size':[6,9]`)
+  })
+}
