@@ -1,0 +1,199 @@
+// Ann's tablet gets no replies, and goes on correcting its copy of a record. Its numbered sends
+// arrive in any order, and any number of times, while others may be editing the record too. What's
+// displayed comes from the model in surveys.tests.
+import sim { one_of }
+import ./access
+import ./form { QuestionId }
+import ./record { Answer, Item, Record, Rival, Value }
+import ./revision { Edition }
+import ./sheet { Dismissible, Sheet }
+import ./stamp { Stamp }
+import ./state { State }
+import ./surveys { Survey, Topic }
+
+data Visit {
+  survey: Survey,
+  state: State,
+  edition: Edition,
+  base: Stamp? = none,
+  fetched: Record = Record {},
+  copies: List<Sheet> = [],  // by their numbers, where 0 is the copy as it was fetched
+  highest: Size = 0,
+  hers: Map<(QuestionId, Item), Int> = Map(),  // what Ann was shown or gave, and hasn't removed
+  touched: Set<QuestionId> = Set(),            // by others, since she fetched
+}
+
+test "in any order, a tablet's latest send is applied or flagged, and erases only its own" (
+  _run: u64,
+) {
+  var survey = Survey {}, state = state.empty()
+  for _ in 0..4 {
+    steps = survey.draw_revision()
+    state.publish(access.device("office").as_office(), survey.newest, steps)
+  }
+
+  for _ in 0..5 {
+    var visit = Visit { survey, state: copy state, edition: 1 + Sim.below(survey.newest) }
+    for _ in 0..Sim.below(6) { visit.edit_as_another() }
+    visit.fetch_and_correct()
+    is_busy = Sim.below(2) == 0
+    for step in 0..8 {
+      if is_busy and Sim.below(2) == 0 { visit.edit_as_another() }
+      visit.deliver(one_of([visit.highest + 1, visit.highest + 1, 1 + Sim.below(step + 2)]))
+    }
+  }
+}
+
+fn Visit.stored(self) -> Record {
+  @state.saved(@state.latest_version("h1") else return Record {}).record
+}
+
+fn Visit.stamp_in(self, edition: Edition) -> Stamp? {
+  @state.stamp(try @state.latest_version("h1"), edition)
+}
+
+fn Visit.displayed(self, edition: Edition) -> Sheet {
+  record = @stored()
+  answers = Map.of(@survey.ids_in(edition), id => {
+    (id, @survey.topics[id].displayed(record.answer(id).items, edition))
+  })
+
+  Sheet { edition, answers }
+}
+
+fn Visit.changed(self, take sheet: Sheet) -> Sheet {
+  for id in @survey.ids_in(sheet.edition) {
+    if Sim.below(2) == 0 {
+      sheet.answers[id] = @survey.topics[id].draw_values(sheet.edition)
+    }
+  }
+
+  sheet
+}
+
+// Sometimes it's from no base, which leaves conflicts.
+fn Visit.edit_as_another(edit self) {
+  edition: Edition = one_of([@survey.newest, 1 + Sim.below(@survey.newest)])
+  base = if Sim.below(4) == 0 { none } else { @stamp_in(edition) }
+  before = @stored()
+  other = access.device("tablet {@state.last_version}")
+  @state.submit(other, "h1", base, @changed(@displayed(edition)))
+  after = @stored()
+  for id in 0..@survey.topics.size {
+    if after.answer(id).items != before.answer(id).items { @touched.add(id) }
+  }
+}
+
+fn Visit.fetch_and_correct(edit self) {
+  @base = @stamp_in(@edition)
+  @fetched = @stored()
+  @touched = Set()
+  for id in @survey.ids_in(@edition) {
+    for item in @survey.topics[id].displayed_items(@fetched.answer(id).items, @edition) {
+      @hers.increment((id, item))
+    }
+  }
+
+  @copies = [@displayed(@edition)]
+  for number in 1..=16 {
+    var sheet = if Sim.below(4) == 0 { one_of(@copies) } else { @changed(@copies[number - 1]) }
+    for id in @survey.ids_in(@edition) {
+      can_dismiss = @survey.topics[id].last_reshaped_in <= @edition
+      if can_dismiss and Sim.below(8) == 0 { sheet.dismissed.add((id, one_of(Dismissible.all))) }
+    }
+
+    @copies.push(sheet)
+  }
+}
+
+fn Visit.deliver(edit self, number: Size) {
+  (before, last_version) = (@stored(), @state.last_version)
+  @state.submit(access.device("ann"), "h1", @base, @copies[number])
+  after = @stored()
+  if number <= @highest {
+    expect @state.last_version == last_version
+    return
+  }
+
+  expect (@state.last_version == last_version) == (last_version > 0 and after == before)
+  for id, topic in copy @survey.topics {
+    (was, now) = (before.answer(id), after.answer(id))
+    (previous, sheet) = (@copies[@highest], @copies[number])
+    is_changed = not are_alike(topic, sheet.values(id), previous.values(id))
+    dismisses = Dismissible.all.any(flag => {
+      sheet.dismissed.has((id, flag)) and not previous.dismissed.has((id, flag))
+    })
+
+    if not is_changed and not dismisses { expect now == was }
+    if topic.asked_in(@edition) is none { continue }
+    if is_changed or not @touched.has(id) { @expect_applied_or_flagged(id, sheet, was, now) }
+    if not @touched.has(id) { @expect_no_conflict_with_herself(id, sheet, now) }
+    @expect_only_hers_erased(id, sheet, was, now)
+  }
+
+  @highest = number
+}
+
+fn are_alike(topic: Topic, first: [Value], second: [Value]) -> Bool {
+  if topic.kind is :choice { Set.of(first) == Set.of(second) } else { first == second }
+}
+
+fn copies(items: [Item], item: Item) -> Int { items.count(other => other == item) }
+
+fn Visit.expect_applied_or_flagged(self, id: QuestionId, sheet: Sheet, was: Answer, now: Answer) {
+  (topic, sent) = (@survey.topics[id], sheet.values(id))
+
+  // Where an edition takes one answer, the next value takes the place of one that's cleared.
+  is_cleared = sent.is_empty()
+    and not topic.is_list_in(@edition)
+    and (now.items.size < was.items.size
+      or not now.items.any(item => (@hers.get((id, item)) else 0) > 0))
+  is_flagged =
+    now.rivals.any(rival => rival.device == "ann" and are_alike(topic, rival.values, sent))
+  expect are_alike(topic, topic.displayed(now.items, @edition), sent) or is_cleared or is_flagged
+}
+
+// With nobody else at work, the answer has what was hidden from her, and just her latest beside it.
+fn Visit.expect_no_conflict_with_herself(self, id: QuestionId, sheet: Sheet, now: Answer) {
+  (topic, base) = (@survey.topics[id], @fetched.answer(id))
+  seen = topic.displayed_items(base.items, @edition)
+  is_list = topic.is_list_in(@edition)
+  if not is_list and seen.is_empty() and not base.items.is_empty() { return }
+  expect now.rivals.all(rival => base.rivals.has(rival))
+  if is_list { return }
+
+  clear = now.items.count(item => topic.value(item, @edition) is not none)
+  hidden = base.items.count(item => topic.value(item, @edition) is not none) - seen.size
+  expect clear == hidden + sheet.values(id).size
+}
+
+fn Visit.expect_only_hers_erased(
+  edit self,
+  id: QuestionId,
+  sheet: Sheet,
+  was: Answer,
+  now: Answer,
+) {
+  (topic, base) = (@survey.topics[id], @fetched.answer(id))
+  given = sheet.values(id).map(value => value.given_in(@edition))
+  for item in Set.of(was.items + now.items) {
+    gained = copies(now.items, item) - copies(was.items, item)
+    expect gained <= copies(given, item)
+
+    // An unclear choice of her base goes if she dismisses it, or says what it means.
+    could_be = topic.could_be(item, @edition)
+    is_settled = (not could_be.is_empty() and sheet.dismissed.has((id, :ambiguous)))
+      or could_be.any(name => sheet.values(id).has(:choice(name)))
+    left = (@hers.get((id, item)) else 0) + gained
+    expect left >= if is_settled { -copies(base.items, item) } else { min(left - gained, 0) }
+    @hers[(id, item)] = left
+  }
+
+  for rival in was.rivals {
+    expect now.rivals.has(rival)
+      or (sheet.dismissed.has((id, :conflict)) and base.rivals.has(rival))
+  }
+
+  own = Rival { device: "ann", edition: @edition, values: sheet.values(id) }
+  expect now.rivals.all(rival => was.rivals.has(rival) or rival == own)
+}
