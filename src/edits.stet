@@ -272,7 +272,7 @@ pub fn apply(form: Form, device: Str, base: Record, current: Record, change: Edi
 }
 
 // This drops only what was in `base`, since the person hasn't seen anything that came later.
-fn dismiss(lens: Lens, flag: Dismissible, base: Answer, current: Answer) -> Answer {
+pub fn dismiss(lens: Lens, flag: Dismissible, base: Answer, current: Answer) -> Answer {
   claim fails == lens.question.is_reshaped_after(lens.edition)
   claim if succeeds {
     result == without_flags(lens, base, current, flag is :ambiguous, flag is :conflict)

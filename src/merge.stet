@@ -58,6 +58,10 @@ pub fn merge(lens: Lens, device: Str, base: Answer, current: Answer, sent: [Valu
     return Answer { items, rivals: current.rivals }
   }
 
+  with_conflict(lens, device, current, sent)
+}
+
+pub fn with_conflict(lens: Lens, device: Str, current: Answer, sent: [Value]) -> Answer {
   var rivals = copy current.rivals
   rivals.push_unique(Rival { device, edition: lens.edition, values: sent })
   Answer { items: current.items, rivals }
@@ -144,7 +148,7 @@ fn is_clarified(lens: Lens, item: Item, picked: Set<Value>) -> Bool {
     and meanings.any(meaning => picked.has(:choice(meaning)))
 }
 
-fn given(lens: Lens, values: [Value]) -> List<Item> {
+pub fn given(lens: Lens, values: [Value]) -> List<Item> {
   values.map(value => value.given_in(lens.edition))
 }
 

@@ -1,0 +1,69 @@
+import ./record { Item, Rival }
+import ./revision { Edition, Name }
+import ./samples { survey }
+
+// Ann corrects one answer of the sample survey, whose questions are named as in edition 1.
+data Trial { name: Name, edition: Edition, footing: Footing, stored: Answer }
+
+fn fetched(name: Name, edition: Edition, items: [Item]) -> Trial {
+  Trial { name, edition, footing: Footing { answer: Answer { items } }, stored: Answer { items } }
+}
+
+fn Trial.send(edit self, values: [Value]) {
+  form = survey()
+  lens = Lens { question: form.questions[form.layout(1).fields[@name].id], edition: @edition }
+  @stored = @footing.merge(lens, "ann", @stored, values)
+}
+
+fn Trial.conflicts(self) -> List<List<Value>> { @stored.rivals.map(rival => copy rival.values) }
+
+fn sizes(numbers: [Int]) -> List<Item> { numbers.map(number => Item.integer(number)) }
+
+test "a cleared value that's put back isn't mistaken for a hidden one like it" {
+  var trial = fetched("size", 1, sizes([4, 4]))
+  trial.send([])
+  trial.send([:integer(4)])
+  expect trial.stored == Answer { items: sizes([4, 4]) }
+}
+
+test "a value that's given after a clearing is a conflict if someone has changed the rest" {
+  var trial = fetched("size", 1, sizes([4, 9]))
+  trial.send([])
+  trial.stored.items = sizes([7, 9])
+  trial.send([:integer(6)])
+  expect trial.stored.items == sizes([7, 9]) and trial.conflicts() == [[:integer(6)]]
+}
+
+test "an edit that someone else made first isn't the tablet's own to correct" {
+  var trial = fetched("size", 1, sizes([4]))
+  trial.stored.items = sizes([5])
+  trial.send([:integer(5)])
+  trial.send([:integer(6)])
+  expect trial.stored.items == sizes([5]) and trial.conflicts() == [[:integer(6)]]
+}
+
+test "a correction doesn't replace someone's value that looks like the tablet's own" {
+  var trial = fetched("size", 1, sizes([4]))
+  trial.stored.items = sizes([4, 5])
+  trial.send([:integer(5)])
+  trial.stored.items = sizes([5])
+  trial.send([:integer(6)])
+  expect trial.stored.items == sizes([5]) and trial.conflicts() == [[:integer(6)]]
+}
+
+test "a correction doesn't untick what someone has added behind a box" {
+  var trial = fetched("water", 3, [:choice("yard", 4)])
+  trial.stored.items.push(:choice("indoor", 4))
+  trial.send([:choice("tap"), :choice("lake")])
+  trial.send([:choice("lake")])
+  expect trial.stored.items == [:choice("yard", 4), :choice("indoor", 4), :choice("lake", 3)]
+  expect trial.conflicts() == [[:choice("lake")]]
+}
+
+test "an earlier conflict stays when a correction is applied" {
+  var trial = fetched("water", 2, [:choice("piped", 1)])
+  trial.send([:choice("well")])
+  trial.send([:choice("tap")])
+  trial.send([:choice("lake")])
+  expect trial.stored.items == [:choice("lake", 2)] and trial.conflicts() == [[:choice("well")]]
+}
