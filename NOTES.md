@@ -7,10 +7,6 @@
 - **Has an answer changed if someone changed it and then changed it back?** It's taken as unchanged,
   since a merge compares values. So another tablet's late edit replaces it with no conflict. Repeats
   of one value in a list can't be told apart either, so they're only counted.
-- **May the protocol ask tablets to number their sends?** After a lost reply, a tablet may undo its
-  latest changes, so that the whole record is as it was fetched, or as it was sent before. That looks
-  just like an unchanged return or a late retry, so the mistake stays with no flag. Any other second
-  change conflicts with the tablet's own first one. With a number on each send, both could be applied.
 - **Should a device have a quota?** There's none, so any device with a token can fill the disk. Each
   edit saves the whole record again, and each new edit from one base rewrites all the earlier ones
   from it, so 200 of those at 200 KB write 13 GB. A quota could also turn away a tablet's real backlog.
@@ -20,7 +16,8 @@
 - **Can a record be deleted?** The spec doesn't mention it, so there's no way to.
 
 ## Rules that must always hold
-1. If I fetch a record and send it back unchanged, nothing changes, whatever my edition.
+1. If I fetch a record and send it back unchanged, nothing changes, whatever my edition. A send with
+   a higher number does take back what my earlier ones from that base changed.
 2. Editing one answer never erases an answer that my edition can't display.
 3. When an old choice could mean several new ones, the record is flagged, and no guess is stored or
    shown.
@@ -30,6 +27,8 @@
 7. Only the agency's devices see records, and only its office revises the form.
 8. A version that I hand back never stands for answers other than those I fetched, even after a
    restore.
+9. In whatever order my numbered sends arrive, my latest is applied or flagged, and erases nothing
+   that I wasn't shown.
 
 ## Other rules that a user would notice
 - A caller has a minute to sign in. It may then be silent or stop reading for five, and take 15 over
@@ -50,8 +49,16 @@
   their answers are merged. A tablet that makes up ids should use UUIDs.
 - A tablet may send a record again from the same base, with more changes. An answer or a dismissal
   that it has sent already isn't merged again, unless it now dismisses an unclear choice that's in
-  that answer's way. An answer that it has changed a second time, or back to the base's, may conflict
-  with its first edit. So two tablets mustn't share a device's name.
+  that answer's way. Two tablets mustn't share a device's name.
+- Without numbers, an answer that's changed a second time, or back to the base's, may conflict with
+  the tablet's first edit. If the whole record is as it was fetched, or as it was sent before, it's
+  taken for a retry.
+- A numbered correction is an edit like any other, so it brings back no detail that an earlier send
+  replaced, and no flag that one dismissed. Nor can it dismiss a conflict that came after its base.
+- If someone else had made a tablet's edit first, the value is theirs, and correcting it is a
+  conflict.
+- If a numbered send clears the one value that its edition displays, a later one puts its value in
+  front of the hidden ones, or is a conflict if someone has changed those.
 - A record that can't be parsed, as with an id that's too long or half an emoji in a text, makes its
   whole sync a `bad_request`. The message says which record it was.
 - Every version of every record is kept, so a cleared answer remains in the data folder.

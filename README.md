@@ -70,6 +70,18 @@ To retire a choice, merge it into another. If a new choice used to fall under `o
 
 A record has an `id`, all its `answers` in the tablet's edition, and as its `base` the `version` that the tablet began editing from. A new record has no `base`. An answer that's null or left out is blank. The base has to have been fetched in the same edition, so a tablet sends its edits before it's upgraded. Its first sync afterwards starts again from the first record. Versions and cursors are texts of up to 100 bytes, which a tablet hands back just as it got them.
 
+### Numbering sends
+
+A record should also have a `send`, from 1 to 2^53 − 1, which the tablet raises whenever it changes its copy, and never resets. It can then correct a record whose reply was lost. Numbers are compared among one device's sends of one record, in one edition, from one base or from none.
+
+| The number is | The send |
+|-|-|
+| Higher than any before | Applies what differs from the highest send so far, and doesn't conflict with it. It replaces only what the tablet was shown or itself put there. If someone else has changed that answer, or it can't be applied without loss, it's a conflict. Earlier conflicts stay until they're dismissed. |
+| Lower, or the highest again with the same answers and dismissals | Changes nothing, and is answered `merged` with the record as it stands. |
+| The highest again, with other answers or dismissals | Is `refused` as `bad_send`. |
+
+A send that changes nothing leaves the version alone, but its number counts. A refused one's doesn't. Once an edit from a base has been merged with a number, or without, the other kind of send is `refused` there as `bad_send`.
+
 ### Flags
 
 | `flag` | Meaning |

@@ -108,7 +108,7 @@ fn Visit.fetch_and_correct(edit self) {
 
 fn Visit.deliver(edit self, number: Size) {
   (before, last_version) = (@stored(), @state.last_version)
-  @state.submit(access.device("ann"), "h1", @base, @copies[number])
+  @state.submit_numbered(access.device("ann"), "h1", @base, number, @copies[number])
   after = @stored()
   if number <= @highest {
     expect @state.last_version == last_version
@@ -159,7 +159,7 @@ fn Visit.expect_no_conflict_with_herself(self, id: QuestionId, sheet: Sheet, now
   seen = topic.displayed_items(base.items, @edition)
   is_list = topic.is_list_in(@edition)
   if not is_list and seen.is_empty() and not base.items.is_empty() { return }
-  expect now.rivals.all(rival => base.rivals.has(rival))
+  expect now.rivals.all(rival => rival.device != "ann")
   if is_list { return }
 
   clear = now.items.count(item => topic.value(item, @edition) is not none)

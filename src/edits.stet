@@ -135,7 +135,7 @@ fn Edit.count_to_cover(self, form: Form, earlier: [Edit]) -> Size? {
   count
 }
 
-fn Edit.gives(self, form: Form, id: QuestionId, values: [Value]) -> Bool {
+pub fn Edit.gives(self, form: Form, id: QuestionId, values: [Value]) -> Bool {
   claim result == gives_answer(form, self, id, values)
 
   sent = @changed.get(id) else return false

@@ -41,6 +41,6 @@ pub fn Footing.merge(edit self, lens: Lens, device: Str, current: Answer, sent: 
 // Returns what's left of `current`. The tablet can't drop the same flags a second time.
 pub fn Footing.dismiss(edit self, lens: Lens, flag: Dismissible, current: Answer) -> Answer {
   left = edits.dismiss(lens, flag, @answer, current)
-  @answer = edits.dismiss(lens, flag, @answer, @answer)
+  @answer = edits.dismiss(lens, flag, copy @answer, copy @answer)
   left
 }

@@ -889,9 +889,9 @@ test "through any restores, a version stands for what was fetched, and no record
 // ## Numbered sends
 
 // Sends a record in edition 1, and returns the reply to that.
-fn numbered(send: Int, base: Str, answers: Str, id: Str = "h1") -> Text {
+fn numbered(send: Int, base: Str, answers: Str, id: Str = "h1", by: Str = "ann") -> Text {
   record = submission(id, base, answers)
-  sync("ann", 1, ["\{'send':{send},{record[1..]}"]).first() else "no reply"
+  sync(by, 1, ["\{'send':{send},{record[1..]}"]).first() else "no reply"
 }
 
 test "a correction after a lost reply is applied, and a send's number survives a kill" {
@@ -948,5 +948,60 @@ test "a correction doesn't replace a hidden value that moved up when the tablet 
     expect fetch(2) == fetched("4@2", `'head':'Amal','size':[9]`)
     _ = numbered(3, base, household("Amal", 6))
     expect fetch(2) == fetched("5@2", `'head':'Amal','size':[6,9]`)
+  })
+}
+
+test "a refused send's number doesn't count" {
+  with_amal(first => {
+    expect is_refused(numbered(9, first, `'size':'five'`), "bad_answer")
+    expect is_refused(numbered(8, first, household("x".repeat(256 << 10), 5)), "too_large")
+    expect numbered(1, first, household("Amal", 5)) == merged("2@1", household("Amal", 5))
+  })
+}
+
+test "numbers are only compared among one device's sends from one base" {
+  with_amal(first => {
+    _ = numbered((1 << 53) - 1, first, household("Amal", 5))
+    expect numbered(1, first, household("Omar", 4), by: "bo") == merged("3@1", household("Omar", 5))
+    expect numbered(1, "3@1", household("Omar", 6)) == merged("4@1", household("Omar", 6))
+    expect submit("ann", 1, "4@1", household("Omar", 7)) == merged("5@1", household("Omar", 7))
+  })
+}
+
+test "it takes an edit to settle whether the sends from a base are numbered" {
+  with_amal(first => {
+    _ = submit("ann", 1, first, household("Amal", 4))
+    expect numbered(1, first, household("Amal", 5)) == merged("2@1", household("Amal", 5))
+    _ = numbered(2, first, household("Amal", 4))
+    expect is_refused(submit("ann", 1, first, household("Amal", each(4, 6))), "bad_send")
+
+    _ = numbered(1, "3@1", household("Amal", 4))
+    expect submit("ann", 1, "3@1", household("Amal", 6)) == merged("4@1", household("Amal", 6))
+    expect is_refused(numbered(2, "3@1", household("Amal", 7)), "bad_send")
+  })
+}
+
+test "numbered sends that arrive at once leave the latest" {
+  with_amal(first => {
+    _ = simulate(only: [], () => {
+      tasks.map([(1, 5), (2, 6), (3, 7), (3, 7)], ((send, size)) => {
+        numbered(send, first, household("Amal", size))
+      })
+    })
+
+    expect fetch(1).ends_with("'answers':\{{household("Amal", 7)}},'flags':[]}")
+  })
+}
+
+test "whatever fails, a confirmed send's number is kept" {
+  with_amal(first => {
+    reply = simulate(() => numbered(2, first, household("Amal", 4)))
+    power_loss()
+    start([])
+    late = numbered(1, first, household("Amal", 5))
+    expect late == merged("1@1", household("Amal", 4))
+      or (late == merged("2@1", household("Amal", 5)) and not reply.contains("'merged'"))
+    expect numbered(2, first, household("Amal", 4))
+      .ends_with("'answers':\{{household("Amal", 4)}},'flags':[]}")
   })
 }

@@ -82,10 +82,10 @@ fn submit(device: Device, layout: Layout, submission: Submission) -> Reply {
   id = submission.id
   {
     sent = sheet.read(layout, submission.answers, submission.dismiss)
-    database.change(
-      rules.no_caller(),
-      (state, _) => state.submit(device, id, submission.base, sent),
-    )
+    database.change(rules.no_caller(), (state, _) => match submission.send {
+      some(number) => state.submit_numbered(device, id, submission.base, number, sent)
+      none => state.submit(device, id, submission.base, sent)
+    })
   } catch Refusal(refusal) {
     return :refused(Refused { id, refusal: Flat(refusal) })
   }

@@ -9,6 +9,7 @@ pub type Reason =
   | unknown_record
   | bad_base
   | bad_answer
+  | bad_send
   | outdated_edition
   | too_large
 

@@ -2,6 +2,7 @@
 import json { Json }
 import ./refusal { Refusal }
 import ./revision { Edition, Name, Step }
+import ./sends { SendNumber }
 import ./sheet { Dismissal }
 import ./stamp { Cursor, Stamp }
 
@@ -23,6 +24,7 @@ pub data Fetch { edition: Edition, id: Name }
 pub data Submission {
   id: Name,
   base: Stamp?,
+  send: SendNumber?,
   answers: Map<Name, json.Tree>,
   dismiss: List<Dismissal> = [],
 }

@@ -9,6 +9,7 @@ import ./form { Form }
 import ./record { Record }
 import ./refusal { Refusal }
 import ./revision { Edition, Name, Step }
+import ./sends { Highest, Send, SendNumber }
 import ./sheet { Sheet }
 import ./stamp { Mark, Stamp, Version }
 
@@ -47,6 +48,7 @@ pub type State {
   versions: store.Table<Version, Saved, store.OnDisk> = store.Table(),
   latest: store.Table<Name, Latest, store.InMemory, LatestIndexes> = store.Table(),
   merged: store.Table<Origin, Merged, store.OnDisk> = store.Table(),
+  sends: store.Table<Origin, Highest, store.OnDisk> = store.Table(),
   receipts: store.Table<ReceiptKey, Receipt, store.OnDisk> = store.Table(),
   pub readonly last_version: Version = 0,
 }
@@ -84,6 +86,13 @@ pub State is saved_state.Stored {
 
     kept_edits = tx.keeps_rule("a merged edit is never forgotten", remembers_edits)
     proved require kept_edits
+
+    numbers_rise = after.sends.all_changes(before.sends, (_, old_row, row) => {
+      row is some(highest) and highest.number >= (old_row?.number else 1)
+    })
+
+    kept_numbers = tx.keeps_rule("a send's number is never forgotten", numbers_rise)
+    proved require kept_numbers
 
     if not tx.skips_proof {
       proved require if before.is_valid() { after.is_valid() }
@@ -206,6 +215,10 @@ pub fn State.submit(edit self, device: Device, id: Name, base: Stamp?, sheet: Sh
 
   fetched = if base is some(stamp) { @fetched(id, stamp, sheet.edition) } else { Record {} }
   origin = Origin { base: base?.version else 0, id, device: device.name, edition: sheet.edition }
+  if @sends.get(origin)?.has_edited == true {
+    fail Refusal(:bad_send, "an earlier edit from this base had a number, so this needs one")
+  }
+
   earlier = @merged.get(origin)?.edits else []
   whole = edits.find(@form, fetched, sheet)
 
@@ -221,6 +234,40 @@ pub fn State.submit(edit self, device: Device, id: Name, base: Stamp?, sheet: Sh
   record = edits.apply(@form, device.name, fetched, current, change)
   if version is none or record != current { @save(id, record) }
   @merged.put(origin, Merged { edits: earlier + [change] })
+}
+
+// The same for a copy that the tablet has numbered.
+pub fn State.submit_numbered(
+  edit self,
+  device: Device,
+  id: Name,
+  base: Stamp?,
+  number: SendNumber,
+  sheet: Sheet,
+) {
+  fetched = if base is some(stamp) { @fetched(id, stamp, sheet.edition) } else { Record {} }
+  origin = Origin { base: base?.version else 0, id, device: device.name, edition: sheet.edition }
+  whole = edits.find(@form, fetched, sheet)
+  if @merged.has(origin) or @receipts.has(receipt_key(origin, whole)) {
+    fail Refusal(:bad_send, "an earlier edit from this base had no number, so this can't have one")
+  }
+
+  highest = @sends.get(origin)
+  previous = highest?.whole else Edit { edition: sheet.edition, changed: Map(), dismissed: Set() }
+  if highest is some(last) and number <= last.number {
+    if number < last.number or sends.are_same(@form, whole, previous) { return }
+    fail Refusal(:bad_send, "send {number} has come already, with other answers or dismissals")
+  }
+
+  version = @latest_version(id)
+  current = if version is some(latest) { @saved(latest).record } else { Record {} }
+  var footings = highest?.footings else Map()
+  send = Send { device: device.name, base: fetched, sheet, whole, previous }
+  record = send.apply(@form, current, edit footings)
+  if version is none or record != current { @save(id, record) }
+
+  has_edited = highest?.has_edited == true or version is none or not whole.is_empty()
+  @sends.put(origin, Highest { number, whole, footings, has_edited })
 }
 
 fn receipt_key(origin: Origin, change: Edit) -> ReceiptKey {

@@ -14,6 +14,11 @@ test "an edit that an earlier release merged isn't merged again" {
   base = state.stamp(1, 1)
   state.submit(ann, "h1", base, sheet_of(1, `{'size':2}`))
   expect state.last_version == 1
+  expect state.submit_numbered(ann, "h1", base, 1, sheet_of(1, `{'size':2}`)) fails Refusal {
+    reason: :bad_send,
+    ..,
+  }
+
   state.submit(ann, "h1", base, sheet_of(1, `{'size':3}`))
   expect state.last_version == 2
 }
@@ -48,6 +53,7 @@ fn broken_by(change: fn(edit State)) -> Text? {
   var before = State {}
   before.publish(access.device("office").as_office(), 1, steps_of(revisions[0]))
   before.submit(access.device("ann"), "h1", none, sheet_of(1, `{'size':1}`))
+  before.submit_numbered(access.device("bo"), "h1", none, 2, sheet_of(1, `{}`))
   before.receipts.insert(old_receipt, Receipt {})
 
   var after = copy before, tx = saved_state.fake_tx("", Moment.epoch())
@@ -87,4 +93,11 @@ test "the rules refuse to forget an edit" {
   expect broken_by(state => state.merged.remove(anns_origin)) == rule
   expect broken_by(state => state.merged.put(anns_origin, Merged { edits: [] })) == rule
   expect broken_by(state => state.receipts.remove(old_receipt)) == rule
+}
+
+test "the rules refuse to forget a send's number" {
+  (rule, origin) = ("a send's number is never forgotten", Origin { ..anns_origin, device: "bo" })
+  expect broken_by(state => state.sends.remove(origin)) == rule
+  expect broken_by(state => _ = state.sends.update(origin, highest => { highest.number = 1 }))
+    == rule
 }

@@ -1,0 +1,102 @@
+// Sends that a tablet has numbered, so that its latest can be told from a late retry.
+import ./edits { Edit }
+import ./footing { Footing }
+import ./form { Form, QuestionId }
+import ./lens { Lens }
+import ./record { Answer, Record, Value }
+import ./sheet { Dismissible, Sheet }
+
+pub type SendNumber = Int where 1 <= it < 1 << 53
+
+// A device's highest send from one base, and where its sends from there have left it.
+pub data Highest {
+  number: SendNumber,
+  whole: Edit,                         // all that it changed in the base
+  footings: Map<QuestionId, Footing>,  // for each answer that the sends have touched
+  has_edited: Bool,                    // whether any of them edited the record or began it
+}
+
+// Whether two edits of one base leave the same answers and dismissals.
+pub fn are_same(form: Form, first: Edit, second: Edit) -> Bool {
+  first.dismissed == second.dismissed
+    and (first.changed.keys() + second.changed.keys()).all(id => agree_on(form, first, second, id))
+}
+
+fn agree_on(form: Form, first: Edit, second: Edit, id: QuestionId) -> Bool {
+  values = first.changed.get(id) else return not second.changed.has(id)
+  second.gives(form, id, values)
+}
+
+// One numbered send. `whole` is all that its sheet changes in `base`, and `previous` is the same
+// for the highest send before it.
+pub data Send {
+  device: Str,
+  base: read Record,
+  sheet: read Sheet,
+  whole: read Edit,
+  previous: read Edit,
+}
+
+// Applies what differs from the previous send, and returns what becomes of `current`.
+pub fn Send.apply(
+  self,
+  form: Form,
+  current: Record,
+  edit footings: Map<QuestionId, Footing>,
+) -> Record {
+  var record = copy current
+  for id, _ in form.questions {
+    if not @touches(form, id) { continue }
+    edit footing = footings.get_or_insert(id, Footing { answer: @base.answer(id) })
+    record.set(id, @apply_to(form, id, current.answer(id), edit footing))
+  }
+
+  record
+}
+
+fn Send.touches(self, form: Form, id: QuestionId) -> Bool {
+  not agree_on(form, @whole, @previous, id)
+    or @dismisses(id, :ambiguous)
+    or @dismisses(id, :conflict)
+}
+
+fn Send.dismisses(self, id: QuestionId, flag: Dismissible) -> Bool {
+  @whole.dismissed.has((id, flag)) and not @previous.dismissed.has((id, flag))
+}
+
+// Flags are dismissed first, so that an unclear choice isn't in the way of its replacement.
+fn Send.apply_to(
+  self,
+  form: Form,
+  id: QuestionId,
+  current: Answer,
+  edit footing: Footing,
+) -> Answer {
+  lens = Lens { question: form.questions[id], edition: @sheet.edition }
+  clear = if @dismisses(id, :ambiguous) {
+    footing.dismiss(lens, :ambiguous, current)
+  } else {
+    current
+  }
+
+  left = if @dismisses(id, :conflict) { footing.dismiss(lens, :conflict, clear) } else { clear }
+  if agree_on(form, @whole, @previous, id) and not @tries_again(lens, id, current, left) {
+    return left
+  }
+
+  footing.merge(lens, @device, left, @sheet.values(id))
+}
+
+// An edit that was sent before is only tried again if the dismissals that left `after` have dropped
+// an unclear choice that was in its way, or the conflict that was all that remained of it.
+fn Send.tries_again(self, lens: Lens, id: QuestionId, before: Answer, after: Answer) -> Bool {
+  sent = @whole.changed.get(id) else return false
+  (lens.only_looks_blank(before.items) and after.items != before.items)
+    or (@is_conflict_in(before, lens, sent) and not @is_conflict_in(after, lens, sent))
+}
+
+fn Send.is_conflict_in(self, answer: Answer, lens: Lens, sent: [Value]) -> Bool {
+  answer.rivals.any(rival => {
+    rival.device == @device and rival.edition == lens.edition and lens.are_same(rival.values, sent)
+  })
+}
