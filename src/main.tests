@@ -1005,3 +1005,66 @@ test "whatever fails, a confirmed send's number is kept" {
       .ends_with("'answers':\{{household("Amal", 4)}},'flags':[]}")
   })
 }
+
+// ## Records that can't be read
+
+// Each reply's kind, along with its id and its reason if it has them.
+fn outcomes(replies: [Text]) -> List<Text> {
+  replies.map(line => {
+    (head, message) = line.cut_text(",'message':")  // A message may have an apostrophe.
+    reply = json.parse(double_quoted(if message is none { head } else { head + "}" }))
+    names = ["reply", "id", "reason"].filter(name => reply.root().get(name) is not none)
+    names.map(name => reply.at(name).json().replace(`"`, "")).join(" ")
+  })
+}
+
+test "a record that can't be read is refused in its place, and the connection stays open" {
+  with_amal(_ => {
+    records = [
+      `{'id':'h2','answers':{}}`,
+      `{'id':'h3','answers':{'head':'Amal \ud83d'}}`,
+      `{'id':'','answers':{}}`,
+      `{'id':'h4','send':0,'answers':{}}`,
+      `{'id':'h5','answers':{}}`,
+    ]
+
+    replies = exchange([
+      hello(token_of("ann")),
+      "\{'op':'sync','edition':1,'records':[{records.join(",")}]}",
+      `{'op':'fetch','edition':1,'id':'h3'}`,
+    ])
+
+    expect outcomes(replies[1..]) == [
+      "merged h2",
+      "refused h3 bad_record",
+      "refused null bad_record",
+      "refused h4 bad_record",
+      "merged h5",
+      "record h1",
+      "synced",
+      "error unknown_record",
+    ]
+  })
+}
+
+test "a sync that isn't JSON, or is wrong outside its records, saves nothing" {
+  with_amal(_ => {
+    good = `{'id':'h2','answers':{}}`
+    members = each(
+      "'edition':1,'records':[{good},\{'id':]",
+      "'edition':1,'records':[{good},]",
+      "'edition':1,'records':[{good}]}",
+      "'edition':1,'records':[{good}],'records':[]",
+      "'edition':1,'records':[{good}],'limit':1,'limit':1",
+      "'edition':1,'records':[{good}],'cursor':'\\ud83d'",
+      "'edition':1,'records':[{good}],'limits':1",
+      "'edition':0,'records':[{good}]",
+      "'edition':1,'records':{good}",
+      "'edition':1,'records':null",
+    )
+
+    replies = exchange([hello(token_of("ann")), "\{'op':'sync',{members}}", publish_nothing])
+    expect outcomes(replies[1..]) == ["error bad_request"]
+    expect fetch(1, "h2") == refusal("unknown_record", "there is no record h2")
+  })
+}
