@@ -1068,3 +1068,69 @@ test "a sync that isn't JSON, or is wrong outside its records, saves nothing" {
     expect fetch(1, "h2") == refusal("unknown_record", "there is no record h2")
   })
 }
+
+// In a drawn record, this stands for the first half of an emoji's bytes.
+const cut_bytes = "%"
+
+// No member of a record, and no answer, can have one of these values.
+fn draw_unreadable() -> Text {
+  depth = one_of([101, 20_000])
+  one_of([
+    "'a\\ud83d'",
+    "'\\ude00]},'",
+    "'a{cut_bytes}'",
+    "\{'a':1,'a':1}",
+    "[".repeat(depth) + "]".repeat(depth),
+  ])
+}
+
+// Returns a record with this id, which may be spoiled in any way that leaves it JSON, and its
+// reply.
+fn draw_record(id: Str) -> (Text, Text) {
+  var members: Map<Text, Text> =
+    Map.of_pairs([("'id'", "'{id}'"), ("'answers'", "\{'head':'😀\\ud83d\\ude00\\'],'}")])
+  var outcome = "refused {id} bad_record", repeated = ""
+  match Sim.below(12) {
+    0 => return (one_of(["null", "7", "'id'", "['id','{id}']", "\{}"]), "refused null bad_record")
+    1 => {
+      members["'id'"] = one_of([draw_unreadable(), "''", "7", "null", "'{"é".repeat(51)}'"])
+      outcome = "refused null bad_record"
+    }
+    2 => {
+      repeated = "'id':'other',"
+      outcome = "refused null bad_record"
+    }
+    3 => repeated = "'answers':\{},"
+    4 => members.swap_remove("'answers'")
+    5 => members[one_of(["'answers'", "'base'", "'send'", "'dismiss'"])] = draw_unreadable()
+    6 => members["'answers'"] = "\{'head':{draw_unreadable()}}"
+    7 => members[one_of(["'bse'", "'\\ud83d'", "'{cut_bytes}'"])] = "1"
+    8 => members["'send'"] = one_of(["0", "-1", "1.5", "'1'", "9007199254740992"])
+    9 => {
+      members["'answers'"] = "\{'size':'five'}"
+      outcome = "refused {id} bad_answer"
+    }
+    else => outcome = "merged {id}"
+  }
+
+  var written = members.map((name, value) => "{name} : {value}")
+  written.swap(0, Sim.below(written.size))
+  ("\{ {repeated}{written.join(" , ")} }", outcome)
+}
+
+test "however records are spoiled, each gets its own reply, and the good ones are saved" (
+  _run: u64,
+) {
+  with_amal(_ => {
+    drawn = List.filled_by(12, at => draw_record("é{at}"))
+    records = drawn.map(each => copy each.0).join(" , ")
+    request = "\{'records' : [ {records} ] ,'op':'sync','edition':1}"
+    lines = double_quoted("{hello(token_of("ann"))}\n{request}\n")
+    reply = write_bytes("tablet", lines.bytes.replace(cut_bytes, "😀".bytes[..2]), 10s)
+    replies = single_quoted(reply.bytes().utf8_lossy()).lines().map(line => copy line)
+    expect outcomes(replies[1..]) == drawn.map(each => copy each.1) + ["record h1", "synced"]
+    expect not reply.is_closed()
+    expect page_after("0@1").ids[1..]
+      == drawn.filter_map(each => each.1.strip_prefix("merged ").map(id => copy id))
+  })
+}
