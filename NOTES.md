@@ -29,6 +29,7 @@
    restore.
 9. In whatever order my numbered sends arrive, my latest is applied or flagged, and erases nothing
    that I wasn't shown.
+10. A bad record never holds up a good one.
 
 ## Other rules that a user would notice
 - A caller has a minute to sign in. It may then be silent or stop reading for five, and take 15 over
@@ -59,8 +60,8 @@
   conflict.
 - If a numbered send clears the one value that its edition displays, a later one puts its value in
   front of the hidden ones, or is a conflict if someone has changed those.
-- A record that can't be parsed, as with an id that's too long or half an emoji in a text, makes its
-  whole sync a `bad_request`. The message says which record it was.
+- A record with a repeated name, or with bytes in a text that aren't UTF-8, is a `bad_record`. Its
+  line still counts as JSON. A record with two ids has no valid one.
 - Every version of every record is kept, so a cleared answer remains in the data folder.
 - A data folder from an earlier release opens as it is. That release may not open it again
   afterwards, so back it up before upgrading.

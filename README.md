@@ -70,6 +70,8 @@ To retire a choice, merge it into another. If a new choice used to fall under `o
 
 A record has an `id`, all its `answers` in the tablet's edition, and as its `base` the `version` that the tablet began editing from. A new record has no `base`. An answer that's null or left out is blank. The base has to have been fetched in the same edition, so a tablet sends its edits before it's upgraded. Its first sync afterwards starts again from the first record. Versions and cursors are texts of up to 100 bytes, which a tablet hands back just as it got them.
 
+A record that can't be read, as with half an emoji in a text, is `refused` as `bad_record`, and the rest of the sync goes on. The reply's `id` is null if the record has no valid one, so match replies to records by their order. A line that isn't JSON, or is wrong outside its records, is a `bad_request`.
+
 ### Numbering sends
 
 A record should also have a `send`, from 1 to 2^53 − 1, which the tablet raises whenever it changes its copy, and never resets. It can then correct a record whose reply was lost. Numbers are compared among one device's sends of one record, in one edition, from one base or from none.

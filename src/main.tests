@@ -1047,6 +1047,14 @@ test "a record that can't be read is refused in its place, and the connection st
   })
 }
 
+test "a refusal says what's wrong with a record, even in a line that has a byte-order mark" {
+  with_amal(_ => {
+    line = "\u{feff}\{'op':'sync','edition':1,'records':[\{'answers':\{}}],'limit':0}"
+    expect call("ann", line)[0]
+      == `{'reply':'refused','id':null,'reason':'bad_record','message':'\'id\': is needed'}`
+  })
+}
+
 test "a sync that isn't JSON, or is wrong outside its records, saves nothing" {
   with_amal(_ => {
     good = `{'id':'h2','answers':{}}`
@@ -1124,7 +1132,7 @@ test "however records are spoiled, each gets its own reply, and the good ones ar
   with_amal(_ => {
     drawn = List.filled_by(12, at => draw_record("é{at}"))
     records = drawn.map(each => copy each.0).join(" , ")
-    request = "\{'records' : [ {records} ] ,'op':'sync','edition':1}"
+    request = " \{'records' : [ {records} ] ,'op':'sync','edition':1} "
     lines = double_quoted("{hello(token_of("ann"))}\n{request}\n")
     reply = write_bytes("tablet", lines.bytes.replace(cut_bytes, "😀".bytes[..2]), 10s)
     replies = single_quoted(reply.bytes().utf8_lossy()).lines().map(line => copy line)

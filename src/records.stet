@@ -8,7 +8,7 @@ import ./access { Device }
 import ./form { Layout }
 import ./refusal { Refusal }
 import ./reply { Refused, Reply, Synced, Versioned, send }
-import ./request { Submission, Sync }
+import ./request { Sync, id_in, parse_record }
 import ./revision { Edition, Name }
 import ./sheet
 import ./stamp { Cursor, Version }
@@ -36,8 +36,8 @@ fn show(state: State, version: Version, edition: Edition) -> Versioned {
 pub fn sync(edit connection: Connection, device: Device, request: Sync) {
   layout = database.state().form.layout(request.edition)
   var returned = Set<Version>()
-  for submission in request.records {
-    reply = submit(device, layout, submission)
+  for written in request.records {
+    reply = submit(device, layout, written)
     if reply is :merged(record) { returned.add(record.version.version) }
     send(edit connection, reply)
   }
@@ -75,9 +75,13 @@ fn start_of(request: Sync) -> Version {
   if is_usable { cursor.position } else { 0 }
 }
 
-fn submit(device: Device, layout: Layout, submission: Submission) -> Reply {
+fn submit(device: Device, layout: Layout, written: [u8]) -> Reply {
   // An edit is only confirmed once the store has it on disk.
   claim if succeeds and result is :merged(_) { saved_state.Database.change returned _ }
+
+  submission = parse_record(written) catch refusal {
+    return :refused(Refused { id: id_in(written), refusal: Flat(refusal) })
+  }
 
   id = submission.id
   {

@@ -7,6 +7,7 @@ pub type Reason =
   | wrong_edition
   | unknown_edition
   | unknown_record
+  | bad_record
   | bad_base
   | bad_answer
   | bad_send

@@ -26,8 +26,10 @@ pub data Published { edition: Edition }
 pub data Description { edition: Edition, questions: List<Asked> }
 pub data Asked { question: Name, kind: Kind, list: Bool, choices: List<Name>? }
 pub data Versioned { id: Name, version: Stamp, view: Flat<View> }
-pub data Refused { id: Name, refusal: Flat<Refusal> }
+pub data Refused { id: Name?, refusal: Flat<Refusal> }
 pub data Synced { cursor: Cursor, more: Bool }
+
+pub Refused is Json { writes_null = true }
 
 pub fn Reply.line(self) -> Text { "{json.encode(self)}\n" }
 

@@ -1,6 +1,7 @@
 // What a client may send. Each request is one line of JSON.
 import json { Json }
-import ./refusal { Refusal }
+import ./outline
+import ./refusal { Reason, Refusal }
 import ./revision { Edition, Name, Step }
 import ./sends { SendNumber }
 import ./sheet { Dismissal }
@@ -29,9 +30,11 @@ pub data Submission {
   dismiss: List<Dismissal> = [],
 }
 
+Submission is Json
+
 pub data Sync {
   edition: Edition,
-  records: List<Submission> = [],
+  records: List<List<u8>> = [],  // each as it was written, for `parse_record`
   cursor: Cursor?,
   limit: Limit = 100,  // how many of the changes since the cursor to send
 }
@@ -49,7 +52,28 @@ pub fn parse_hello(line: [u8]) -> Text {
   }
 }
 
-// Unknown members are refused, since a misspelled one would otherwise be dropped in silence.
+// A sync's records are set aside unread, so that nothing in one of them can spoil the request.
 pub fn parse(line: [u8]) -> Request {
-  json.decode_strict<Request>(line) catch e { fail Refusal(:bad_request, e.public_message()) }
+  text = line.strip_prefix(byte_order_mark) else line
+  place = outline.find_member(text, "records") else return decode<Request>(line, :bad_request)
+  records =
+    outline.items(text[place.from..place.end]) else return decode<Request>(line, :bad_request)
+  var request = decode<Request>(concat([text[..place.from], "[]", text[place.end..]]), :bad_request)
+  if edit request is :sync(sync) { sync.records = records }
+  request
+}
+
+const byte_order_mark = "\u{feff}"
+
+pub fn parse_record(record: [u8]) -> Submission { decode<Submission>(record, :bad_record) }
+
+// Returns a record's id if that's valid, whatever else is wrong with the record.
+pub fn id_in(record: [u8]) -> Name? {
+  place = try outline.find_member(record, "id")
+  json.decode_strict<Name>(record[place.from..place.end]) catch _ { none }
+}
+
+// Unknown members are refused, since a misspelled one would otherwise be dropped in silence.
+fn decode<T: Json + Owned>(text: [u8], reason: Reason) -> T {
+  json.decode_strict<T>(text) catch e { fail Refusal(reason, e.public_message()) }
 }
