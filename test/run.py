@@ -139,6 +139,30 @@ def split_other_many_times():
         assert time.monotonic() - began < 30, f"only {n} records were synced in 30 s"
 
 
+def correct_the_largest_record():
+    tablet = Device(TABLETS[1])
+    answers = {"villages": VILLAGES, "ages": [4] * 4000, **{name: "no1" for name in QUESTIONS}}
+    [first] = tablet.sync(1, [{"id": "numbered", "answers": answers}])
+    other = {"villages": VILLAGES[1:], "ages": [5] * 4000, **{name: "yes" for name in QUESTIONS}}
+    for send, changes in enumerate([other, {}] * 5, 1):
+        [reply] = tablet.sync(1, [{**returned(first, **changes), "send": send}])
+        assert reply["answers"].keys() == answers.keys()
+        assert all(flag["flag"] == "ambiguous" for flag in reply["flags"])
+    assert sorted(reply["answers"].pop("villages")) == sorted(answers.pop("villages"))
+    assert reply["answers"] == answers
+
+    [refused] = tablet.sync(1, [{"id": "huge", "send": 1, "answers": {"ages": [1] * (MAX_LINE // 2 - 100)}}])
+    assert refused["reason"] == "too_large"
+
+
+def refuse_a_line_of_bad_records():
+    count = MAX_LINE // 2 - 100
+    tablet = Device(TABLETS[2])
+    tablet.call(op="sync", edition=1, limit=0, records=[0] * count + [{"id": "last", "answers": {}}])
+    assert all(b'"bad_record"' in tablet.stream.readline() for _ in range(count - 1))
+    assert [tablet.read()["reply"] for _ in range(2)] == ["merged", "synced"]
+
+
 def timed(step):
     began = time.monotonic()
     step()
@@ -154,7 +178,8 @@ def main():
         server.wait()
         server = start()
         timed(read_everything)
-        timed(split_other_many_times)
+        for step in [split_other_many_times, correct_the_largest_record, refuse_a_line_of_bad_records]:
+            timed(step)
         server.terminate()
         assert server.wait(30) == 0, "the server didn't stop cleanly"
     finally:
