@@ -111,7 +111,7 @@ A line may take 4 MiB, a stored record 256 KiB, the form with all its editions 2
 
 **Translating and flagging** (choices.stet, lens.stet, view.stet)
 
-- A choice is displayed only if the chain of revisions gives it no other meaning, and a translation that finds several meanings leaves none out.
+- A choice is displayed only if the chain of revisions gives it no other meaning, and a translation that finds several meanings leaves none out. In its own edition, it reads as it was given.
 - A fetched record has an answer under the name of each question that its edition asks and can display a value for.
 - An old choice that could mean several in the caller's edition, or in the newest, gets an `ambiguous` flag that offers them all, provided that both that edition and the caller's ask the question.
 - For each question that the caller's edition asks, there's a `hidden` flag if it has no word or no room for a value, and a `conflict` flag that names the device of each edit that wasn't applied.
@@ -120,7 +120,7 @@ A line may take 4 MiB, a stored record 256 KiB, the form with all its editions 2
 
 - A record that comes back with the answers that were displayed, and dismisses nothing, counts as no edit. No changed answer is overlooked.
 - An edit leaves every question alone that it didn't change or dismiss a flag of, including those that its edition doesn't ask.
-- An answer that a device has changed, and then put back as it was in the same base, counts as changed too, unless the whole record could be a copy from before that change. It never alters a value, so it's a conflict if the edition now displays something else.
+- In a send with no number, an answer that a device has changed, and then put back as it was in the same base, counts as changed too, unless the whole record could be a copy from before that change. It never alters a value, so it's a conflict if the edition now displays something else.
 - A dismissal drops just the unclear choices or the conflicts that were in its base, and only for its own question.
 
 And of each changed answer, once its own dismissals are done:
@@ -132,10 +132,24 @@ And of each changed answer, once its own dismissals are done:
 - Unless the edition displays that answer already, it takes effect in full, removals included, or else it's kept as a conflict and no value changes. It's never a conflict if the stored values are still those of its base, unless it's a single answer that only looked blank.
 - If an edition that takes one answer does display it already, it's still a conflict unless the value that it replaced has gone. A clearing is also a conflict if someone has since given a value that only looks blank.
 
+**Numbered sends** (footing.stet, sends.stet, state.stet)
+
+A send is merged from the tablet's *footing*, which is its base along with its own edits that took effect.
+
+- An answer is left alone if it's as it was in the highest send so far, and has no new dismissal.
+- An answer that's merged from a footing has all the guarantees above, with the footing as its base. After a clearing that left hidden values, the next value replaces nothing: it goes in front, or is a conflict.
+- A footing only comes to offer the next send values that the tablet was shown or gave. A conflict, or an edit that someone had made already, adds none.
+- While nobody else changes an answer, no send conflicts, unless it's a single answer that only looked blank.
+- A send that's refused, or whose number is no higher than one before, saves nothing. Any other's number is saved, and no request lowers it. The highest number is only accepted again for the same answers and dismissals.
+- A numbered send is never accepted from a base where its device has had an edit merged without one.
+
+That each changed answer is merged from its footing is proved unless it has a new dismissal or follows such a clearing. Those two, that the store saves the merged record and its footings, and that a send with no number is refused after a numbered edit, are only tested.
+
 **Saving** (state.stet)
 
-- A stored record that comes back unchanged saves nothing at all, and nor does one that's refused.
+- With no number, a stored record that comes back unchanged saves nothing at all, and nor does one that's refused.
 - Otherwise the record becomes just what the merge made of it, and no other record changes. The merge is given all of the edit, but for each answer and each dismissal that this device has already sent from that base. An answer is only given to it again with a new dismissal of an unclear choice, while it displays as blank. The rest is remembered, so that the same edit is no edit the next time.
+- A base is only accepted for its own record and edition, and if it has the marks that are stored with that version and that edition.
 - No request alters a published revision or a saved version, removes a record, or forgets a merged edit.
 - A record's latest version is its newest saved one, and a record that changes gets a higher version than any before. The search for the next change after a cursor skips no record.
 
@@ -149,19 +163,21 @@ And of each changed answer, once its own dismissals are done:
 - They take the form as they find it. Turning steps into a form, and which questions each edition asks, by what names and as lists or not, are only tested. So are reading a request's answers and writing a reply's JSON.
 - The claims on merging take "displayed" from the code that translates. That's proved never to guess, but it's only tested that it finds a clear translation when there is one, and that a list is displayed in order.
 - They hold for calls that return. That a valid request is accepted, and doesn't panic, is only tested.
+- A version's mark is 64 random bits, and an edition's is 64 bits of a hash of the form. That a restore therefore gives no base a second meaning is only tested, and so is all that it does to cursors.
 - They assume that the library's store and its check of tokens work as documented.
 - That a record's latest version is its newest is proved for a data folder that this release began. Nothing checks it in an older one.
 
 ## What's checked or tested
 
-After every change, the store also checks as it runs that no revision or saved version was altered, no record removed or left behind a cursor, and no merged edit forgotten. It saves nothing if one was.
+After every change, the store also checks as it runs that no revision or saved version was altered, no record removed or left behind a cursor, and no merged edit or send's number forgotten. It saves nothing if one was.
 
-The rest is only tested. That includes a flag's `count`, `sent` and `answer`, that a record has no needless flags, paging through a sync, retries of edits that an earlier release merged, and that a confirmed edit survives a crash.
+The rest is only tested. That includes a flag's `count`, `sent` and `answer`, that a record has no needless flags, paging through a sync, retries of edits that an earlier release merged, that a bad record holds up no other, and that a confirmed edit or number survives a crash.
 
 | Tests | What they try |
 |-|-|
 | src/surveys.tests | Generated forms, with every kind of question and step, against an independent model |
 | src/fieldwork.tests | Generated histories of revisions, late edits, dismissals and retries, by tablets of every edition |
+| src/corrections.tests | Generated numbered sends that arrive in any order, among other tablets' edits |
 | src/histories.tests | Generated chains of revisions and edits to one question's choices |
-| src/main.tests | The whole server, with simulated races and faults, and that a stranger's replies don't depend on the data |
+| src/main.tests | The whole server, with simulated races and faults, generated restores and spoiled records, and that a stranger's replies don't depend on the data |
 | test/run.py | The built program, at its largest sizes and through a kill |

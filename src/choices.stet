@@ -30,6 +30,8 @@ pub fn forward(recodings: [Recoding], older: Edition, newer: Edition, choice: Na
     if can_become(recodings, older, newer, choice, to) { result.has(to) }
   }
 
+  claim if older == newer { identical(result, Set.of([choice])) }
+
   var meanings = Set.of([choice])
   for recoding in recodings {
     if older < recoding.edition <= newer { substitute(edit meanings, recoding.from, recoding.into) }

@@ -39,6 +39,11 @@ pub fn Lens.reading(self, item: Item) -> Reading {
     }
   }
 
+  // A choice reads as it was given in its own edition.
+  claim if item is :choice(given, given_in) and given_in == @edition {
+    result == :clear(:choice(given))
+  }
+
   // Only a newer edition's choice can be missing, and texts and integers read as they were given.
   claim match item {
     :text(text) => result == :clear(:text(text))

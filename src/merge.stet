@@ -9,6 +9,7 @@ pub fn merge(lens: Lens, device: Str, base: Answer, current: Answer, sent: [Valu
   claim if sent == lens.shown(base.items) { result.items == current.items }
 
   claim invents_nothing(lens, current.items, result.items, sent)
+  claim adds_only_sent(lens, current.items, result.items, sent)
   claim keeps_undisplayed(lens, current.items, result.items, sent)
 
   // Nothing goes that the tablet wasn't shown when it fetched, even if it's a repeat of what it
@@ -27,6 +28,11 @@ pub fn merge(lens: Lens, device: Str, base: Answer, current: Answer, sent: [Valu
   claim (lens.are_same(sent, lens.shown(current.items)) and result == current)
     or (is_applied(lens, current.items, result.items, sent) and result.rivals == current.rivals)
     or (result.items == current.items and has_conflict(lens, device, result.rivals, sent))
+
+  // Where an edition takes one answer, a value that has taken effect is the one that it displays.
+  claim if not lens.is_list() and sent is [value] and result.items != current.items {
+    first_clear(lens, result.items) == value.given_in(lens.edition)
+  }
 
   // An edit isn't passed over just because what it got rid of has gone out of its edition's sight.
   claim if not lens.is_list()
@@ -102,10 +108,15 @@ fn rewritten(lens: Lens, items: [Item], sent: [Value]) -> List<Item>? {
 fn with_one_replaced(lens: Lens, items: [Item], sent: [Value]) -> List<Item>? {
   require not lens.is_list()
   claim if result is some(after) { invents_nothing(lens, items, after, sent) }
+  claim if result is some(after) { adds_only_sent(lens, items, after, sent) }
   claim if result is some(after) { stores_new_values(lens, items, after, sent) }
   claim if result is some(after) { keeps_undisplayed(lens, items, after, sent) }
   claim if result is some(after) { drops_only_shown(lens, items, after, sent) }
   claim if result is some(after) { is_applied(lens, items, after, sent) }
+  claim if result is some(after) and sent is [value] {
+    first_clear(lens, after) == value.given_in(lens.edition)
+  }
+
   claim if result is none { not items.is_empty() and lens.shown(items).is_empty() }
 
   if items.find_where(item => lens.value(item) is not none) is some(at) {
@@ -122,6 +133,7 @@ fn with_one_replaced(lens: Lens, items: [Item], sent: [Value]) -> List<Item>? {
 fn with_ticks(lens: Lens, items: [Item], sent: [Value]) -> List<Item> {
   require lens.is_list()
   claim invents_nothing(lens, items, result, sent)
+  claim adds_only_sent(lens, items, result, sent)
   claim stores_new_values(lens, items, result, sent)
   claim keeps_undisplayed(lens, items, result, sent)
   claim drops_only_shown(lens, items, result, sent)
@@ -159,6 +171,24 @@ spec fn invents_nothing(lens: Lens, before: [Item], after: [Item], sent: [Value]
   every item in after {
     before.has(item) or any value in sent { item == value.given_in(lens.edition) }
   }
+}
+
+// Nor are there more copies of a value than there were, and were sent.
+pub spec fn adds_only_sent(lens: Lens, before: [Item], after: [Item], sent: [Value]) -> Bool {
+  as_given = sent.map(value => value.given_in(lens.edition))
+  every item in after {
+    after.count_of(item) <= before.count_of(item) + as_given.count_of(item)
+  }
+}
+
+pub spec fn first_clear(lens: Lens, items: [Item]) -> Item? {
+  items[try items.find_where(item => is_clear(lens, item))]
+}
+
+// What needs no translating is clear. Saying so spares proofs from showing that `value` returns.
+spec fn is_clear(lens: Lens, item: Item) -> Bool {
+  :choice(_, given_in) = item else return true
+  given_in == lens.edition or lens.value(item) is not none
 }
 
 spec fn stores_new_values(lens: Lens, before: [Item], after: [Item], sent: [Value]) -> Bool {

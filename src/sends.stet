@@ -3,6 +3,7 @@ import ./edits { Edit }
 import ./footing { Footing }
 import ./form { Form, QuestionId }
 import ./lens { Lens }
+import ./merge { merge }
 import ./record { Answer, Record, Value }
 import ./sheet { Dismissible, Sheet }
 
@@ -44,8 +45,35 @@ pub fn Send.apply(
   current: Record,
   edit footings: Map<QuestionId, Footing>,
 ) -> Record {
+  // An answer that's as it was in the previous send, with no new dismissal, is left just as it is.
+  claim if succeeds {
+    every id: QuestionId {
+      if @whole.changed.get(id) == @previous.changed.get(id)
+          and not @dismisses(id, :ambiguous)
+          and not @dismisses(id, :conflict) {
+        result.answers.get(id) == current.answers.get(id)
+      }
+    }
+  }
+
+  // One that differs is merged from its footing, which at first is the base.
+  claim if succeeds {
+    every id in 0..form.questions.size {
+      @is_merged(form, id, old footings, current, result.answer(id))
+    }
+  }
+
+  spec at_first = footings
   var record = copy current
   for id, _ in form.questions {
+    invariant every other: QuestionId {
+      if other < id {
+        @is_merged(form, other, at_first, current, record.answer(other))
+      } else {
+        footings.get(other) == at_first.get(other)
+      }
+    }
+
     if not @touches(form, id) { continue }
     edit footing = footings.get_or_insert(id, Footing { answer: @base.answer(id) })
     record.set(id, @apply_to(form, id, current.answer(id), edit footing))
@@ -72,6 +100,15 @@ fn Send.apply_to(
   current: Answer,
   edit footing: Footing,
 ) -> Answer {
+  claim if succeeds
+      and not agree_on(form, @whole, @previous, id)
+      and not @dismisses(id, :ambiguous)
+      and not @dismisses(id, :conflict)
+      and not (old footing).is_cleared {
+    spec seen_as = Lens { question: form.questions[id], edition: @sheet.edition }
+    result == merge(seen_as, @device, (old footing).answer, current, @sheet.values(id))
+  }
+
   lens = Lens { question: form.questions[id], edition: @sheet.edition }
   clear = if @dismisses(id, :ambiguous) {
     footing.dismiss(lens, :ambiguous, current)
@@ -99,4 +136,28 @@ fn Send.is_conflict_in(self, answer: Answer, lens: Lens, sent: [Value]) -> Bool 
   answer.rivals.any(rival => {
     rival.device == @device and rival.edition == lens.edition and lens.are_same(rival.values, sent)
   })
+}
+
+// This leaves out an answer that has a new dismissal, or that the tablet has cleared.
+spec fn Send.is_merged(
+  self,
+  form: Form,
+  id: QuestionId,
+  footings: Map<QuestionId, Footing>,
+  current: Record,
+  after: Answer,
+) -> Bool {
+  question = form.questions.get(id) else return true
+  footing = footings.get(id) else Footing { answer: @base.answer(id) }
+  agree_on(form, @whole, @previous, id)
+    or @dismisses(id, :ambiguous)
+    or @dismisses(id, :conflict)
+    or footing.is_cleared
+    or after == merge(
+      Lens { question, edition: @sheet.edition },
+      @device,
+      footing.answer,
+      current.answer(id),
+      @sheet.values(id),
+    )
 }

@@ -199,15 +199,9 @@ pub fn State.submit(edit self, device: Device, id: Name, base: Stamp?, sheet: Sh
       ]
   }
 
-  // The base is a version of this record, fetched in this edition, and both have the marks that
-  // they had then.
-  claim if succeeds and base is some(stamp) {
-    stamp.edition == sheet.edition
-      and was.versions.row(stamp.version) is some(saved)
-      and saved.id == id
-      and saved.mark == stamp.version_mark
-      and was.revisions.row(stamp.edition)?.mark == stamp.edition_mark
-  }
+  // It never follows an edit that had a number.
+  claim if succeeds { was.sends.row(sent_from)?.has_edited != true }
+  claim if succeeds and base is some(stamp) { was.gave_out(stamp, id, sheet.edition) }
 
   // No other record changes, and nor does the form.
   claim every other: Name { other == id or @latest.row(other) == was.latest.row(other) }
@@ -245,6 +239,36 @@ pub fn State.submit_numbered(
   number: SendNumber,
   sheet: Sheet,
 ) {
+  spec was = old self
+  spec sent_from = Origin {
+    base: base?.version else 0,
+    id,
+    device: device.name,
+    edition: sheet.edition,
+  }
+
+  spec as_fetched = was.record_at(base?.version)
+
+  // A send that's refused saves nothing at all, and nor does one whose number isn't the highest.
+  claim if fails or number <= (was.sends.row(sent_from)?.number else 0) { identical(self, was) }
+
+  // Any other number counts, along with what was sent under it. A number never has two meanings.
+  claim if succeeds {
+    @sends.row(sent_from) is some(highest)
+      and highest.number == max(number, was.sends.row(sent_from)?.number else 0)
+      and (highest.number > number
+        or highest.whole == edits.find(was.form, as_fetched, sheet)
+        or sends.are_same(was.form, edits.find(was.form, as_fetched, sheet), highest.whole))
+  }
+
+  // It never follows an edit that had no number.
+  claim if succeeds { was.merged.row(sent_from) is none }
+  claim if succeeds and base is some(stamp) { was.gave_out(stamp, id, sheet.edition) }
+
+  // No other record changes, and nor does the form.
+  claim every other: Name { other == id or @latest.row(other) == was.latest.row(other) }
+  claim identical(@form, was.form)
+
   fetched = if base is some(stamp) { @fetched(id, stamp, sheet.edition) } else { Record {} }
   origin = Origin { base: base?.version else 0, id, device: device.name, edition: sheet.edition }
   whole = edits.find(@form, fetched, sheet)
@@ -314,6 +338,15 @@ spec fn State.is_valid(self) -> Bool {
 }
 
 pub proof fn new_state_is_valid() { claim State {}.is_valid() }
+
+// The stamp is of a version of this record, in this edition, and both have the marks that it has.
+spec fn State.gave_out(self, stamp: Stamp, id: Name, edition: Edition) -> Bool {
+  stamp.edition == edition
+    and @versions.row(stamp.version) is some(saved)
+    and saved.id == id
+    and saved.mark == stamp.version_mark
+    and @revisions.row(edition)?.mark == stamp.edition_mark
+}
 
 // With no version, the record is blank.
 spec fn State.record_at(self, version: Version?) -> Record {
