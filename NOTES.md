@@ -1,19 +1,14 @@
 # Notes
 
 ## Open questions about the spec
-- **Who wins when two tablets change the same answer?** The spec only says "merges the edits". The
-  first to arrive stays, and the second is kept beside it in a `conflict` flag until a person
-  dismisses it. Lists get the same treatment, since a blend of two lists would be a guess.
-- **Has an answer changed if someone changed it and then changed it back?** It's taken as unchanged,
-  since a merge compares values. So another tablet's late edit replaces it with no conflict. Repeats
-  of one value in a list can't be told apart either, so they're only counted.
-- **Should a device have a quota?** There's none, so any device with a token can fill the disk. Each
-  edit saves the whole record again, and each new edit from one base rewrites all the earlier ones
-  from it, so 200 of those at 200 KB write 13 GB. A quota could also turn away a tablet's real backlog.
-- **Should a revision resend every record to old tablets?** It doesn't, to spare slow links. So they
-  see the `ambiguous` flags that it causes only when they next get each record.
-- **Who may see which records?** Every device with a token may read and edit every record.
-- **Can a record be deleted?** The spec doesn't mention it, so there's no way to.
+- **Does a numbered send that's no edit rule out sends with no number?** The ticket says "once an
+  edit has been merged", so it doesn't. It takes a send that changes an answer, dismisses a flag or
+  begins the record.
+- **Is a line JSON if a record's text has bytes that aren't UTF-8?** It's taken to be, since a tablet
+  may cut an emoji's bytes too. So that's a `bad_record`, and so is a repeated name in a record.
+- **Should a restore resend a lost version's record to a tablet whose cursor still works?** It can't
+  tell which tablets hold one, if they got it by `fetch` or from a sync that was cut off. Such a copy
+  stays until the record next changes, against rule 6, or until it's sent and refused.
 
 ## Rules that must always hold
 1. If I fetch a record and send it back unchanged, nothing changes, whatever my edition. A send with
@@ -32,6 +27,13 @@
 10. A bad record never holds up a good one.
 
 ## Other rules that a user would notice
+- When two tablets change the same answer, the first edit to arrive stays. The second is kept beside
+  it in a `conflict` flag until a person dismisses it. Lists aren't blended.
+- An answer that others have changed and changed back counts as unchanged, so a late edit replaces it
+  with no conflict. Repeats of one value in a list can't be told apart either, and are only counted.
+- Every device may read and edit every record, and has no quota, so any of them can fill the disk.
+- A revision resends no record. Old tablets see the flags that it causes when they next get each one.
+- Records can't be deleted.
 - A caller has a minute to sign in. It may then be silent or stop reading for five, and take 15 over
   one request.
 - A server has one form. A published edition can't be changed or withdrawn.
@@ -60,8 +62,7 @@
   conflict.
 - If a numbered send clears the one value that its edition displays, a later one puts its value in
   front of the hidden ones, or is a conflict if someone has changed those.
-- A record with a repeated name, or with bytes in a text that aren't UTF-8, is a `bad_record`. Its
-  line still counts as JSON. A record with two ids has no valid one.
+- A record with two ids has no valid one.
 - Every version of every record is kept, so a cleared answer remains in the data folder.
 - A data folder from an earlier release opens as it is. That release may not open it again
   afterwards, so back it up before upgrading.

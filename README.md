@@ -98,6 +98,7 @@ To drop a conflict or an ambiguous choice on purpose, send the record with the r
 
 Stop the server, put the data folder back, and start it. Bases and cursors that the backup has still work. The others are lost, which includes those of an edition that the backup lacks, unless the office publishes it again as it was.
 
+- What was saved after the backup is gone, even if it was confirmed.
 - A lost cursor starts again from the first record. A cursor is lost if anything that had been saved when it was given out is.
 - A record with a lost base is `refused` as `bad_base`. To recover it, the tablet keeps its copy, fetches the record, makes the changes that are still wanted in what it fetched, and sends that with the fetched `version` as its base. It mustn't just give its old copy the new base, which would erase what others have saved since. If the fetch is an `unknown_record`, it sends its copy with no base.
 
