@@ -140,11 +140,11 @@ A send is merged from the tablet's *footing*, which is its base along with its o
 - An answer is left alone if it's as it was in the highest send so far, and has no new dismissal.
 - An answer that's merged from a footing has all the guarantees above, with the footing as its base. After a clearing that left hidden values, the next value replaces nothing: it goes in front, or is a conflict.
 - A footing only comes to offer the next send values that the tablet was shown or gave. A conflict, or an edit that someone had made already, adds none.
-- While nobody else changes an answer, no send conflicts, unless it's a single answer that only looked blank.
+- While nobody else changes an answer, and none of its flags is dismissed, no send conflicts, unless it's a single answer that only looked blank.
 - A send that's refused, or whose number is no higher than one before, saves nothing. Any other's number is saved, and no request lowers it. The highest number is only accepted again for the same answers and dismissals.
 - A numbered send is never accepted from a base where its device has had an edit merged without one.
 
-That each changed answer is merged from its footing is proved unless it has a new dismissal or follows such a clearing. Those two, that the store saves the merged record and its footings, and that a send with no number is refused after a numbered edit, are only tested.
+That each changed answer is merged from its footing is proved unless it has a new dismissal or follows such a clearing. Those two cases are only tested. So are telling whether two sends differ, that the store saves the merged record and its footings, and that a send with no number is refused after a numbered edit.
 
 **Saving** (state.stet)
 
