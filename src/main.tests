@@ -784,6 +784,19 @@ test "a base and a cursor are lost with their edition, unless it's published aga
   })
 }
 
+test "a base is refused as lost even if its answers don't fit the edition that replaced its own" {
+  with_amal(_ => {
+    backup = back_up()
+    expect publish(2, []) == published(2)
+    base = version_of("h1", 2)
+
+    restore(backup)
+    expect publish(2, [`{'step':'remove_question','question':'size'}`]) == published(2)
+    expect is_refused(submit("ann", 2, base, household("Amal", 4)), "bad_base")
+    expect is_refused(submit("ann", 2, version_of("h1", 2), household("Amal", 4)), "bad_answer")
+  })
+}
+
 type Event = edit_record | revise | fetch_record | page | take_backup | put_back | restart
 
 // What a data folder has: when each write was made and to which record, and any second edition.
