@@ -11,7 +11,7 @@ import ./reply { Refused, Reply, Synced, Versioned, send }
 import ./request { Sync, id_in, parse_record }
 import ./revision { Edition, Name }
 import ./sheet
-import ./stamp { Cursor, Version }
+import ./stamp { Cursor, Stamp, Version }
 import ./state { database, State }
 import ./view
 
@@ -85,6 +85,7 @@ fn submit(device: Device, layout: Layout, written: [u8]) -> Reply {
 
   id = submission.id
   {
+    if submission.base is some(base) { check_edition(base, layout.edition) }
     sent = sheet.read(layout, submission.answers, submission.dismiss)
     database.change(rules.no_caller(), (state, _) => match submission.send {
       some(number) => state.submit_numbered(device, id, submission.base, number, sent)
@@ -95,4 +96,12 @@ fn submit(device: Device, layout: Layout, written: [u8]) -> Reply {
   }
 
   :merged(fetch(id, layout.edition))
+}
+
+// If a restore lost the edition that a record was fetched in, its answers are for another form, so
+// this comes before they're checked.
+fn check_edition(base: Stamp, edition: Edition) {
+  if base.edition == edition and base.edition_mark != database.state().edition_mark(edition) {
+    fail Refusal(:bad_base, "it was fetched in an edition {edition} that this server doesn't have")
+  }
 }

@@ -121,8 +121,12 @@ pub fn State.stamp(self, version: Version, edition: Edition) -> Stamp {
     version,
     version_mark: @versions.read(version, saved => saved.mark) else none,
     edition,
-    edition_mark: @revisions.read(edition, revision => revision.mark) else none,
+    edition_mark: @edition_mark(edition),
   }
+}
+
+pub fn State.edition_mark(self, edition: Edition) -> Mark? {
+  @revisions.read(edition, revision => revision.mark) else none
 }
 
 // Whether this state gave out the stamp, and not one that a restore has since replaced.
