@@ -1,30 +1,37 @@
 # Notes
 
 ## Open questions about the spec
-- **Does a numbered send that's no edit rule out sends with no number?** The ticket says "once an
-  edit has been merged", so it doesn't. It takes a send that changes an answer, dismisses a flag or
-  begins the record.
-- **Is a line JSON if a record's text has bytes that aren't UTF-8?** It's taken to be, since a tablet
-  may cut an emoji's bytes too. So that's a `bad_record`, and so is a repeated name in a record.
-- **Should a restore resend a lost version's record to a tablet whose cursor still works?** It can't
-  tell which tablets hold one, if they got it by `fetch` or from a sync that was cut off. Such a copy
-  stays until the record next changes, against rule 6, or until it's sent and refused.
+- **What does `unsettle` do with a settlement that a crash cut short?** The ticket says that the same
+  `settle` always finishes the job and reports all of it. So `unsettle` finishes it first, and then
+  takes all of it back, just as if there had been no crash.
+- **Is dismissing a flag an edit of that answer?** It's taken to be, so `unsettle` skips the record.
+  So is a later settlement that changes the same answer, even once that has been taken back.
+- **Is a settlement in an edition that isn't published an `outdated_edition`?** It's taken to be an
+  `unknown_edition`, as any other request is.
 
 ## Rules that must always hold
 1. If I fetch a record and send it back unchanged, nothing changes, whatever my edition. A send with
    a higher number does take back what my earlier ones from that base changed.
 2. Editing one answer never erases an answer that my edition can't display.
 3. When an old choice could mean several new ones, the record is flagged, and no guess is stored or
-   shown.
+   shown. Only a person's edit or the office's settlement says which it is.
 4. When someone else has edited the same record, neither of us loses an edit. It's merged or flagged.
 5. An edit that the server confirmed survives a crash, and sending it again doesn't apply it twice.
-6. If I keep syncing, I get the latest version of every record, in my own edition.
-7. Only the agency's devices see records, and only its office revises the form.
+6. If I keep syncing, I get the latest version of every record, in my own edition. The one
+   exception is a copy whose version a restore has lost, as README.md says.
+7. Only the agency's devices see records, and only its office revises the form, settles flags or
+   takes a settlement back.
 8. A version that I hand back never stands for answers other than those I fetched, even after a
    restore.
 9. In whatever order my numbered sends arrive, my latest is applied or flagged, and erases nothing
    that I wasn't shown.
 10. A bad record never holds up a good one.
+11. A listing agrees with what fetching every record at that moment would show.
+12. A settlement changes only ambiguous values, each to one of its own meanings, in records that are
+    just as I listed them.
+13. Taking a settlement back never erases anyone's edit.
+14. If I send a `settle` or an `unsettle` again, it finishes the job and reports all of it. Once it's
+    finished, it always gets the same reply and changes nothing.
 
 ## Other rules that a user would notice
 - When two tablets change the same answer, the first edit to arrive stays. The second is kept beside
@@ -62,7 +69,16 @@
   conflict.
 - If a numbered send clears the one value that its edition displays, a later one puts its value in
   front of the hidden ones, or is a conflict if someone has changed those.
-- A record with two ids has no valid one.
+- A numbered send only rules out sends with no number from its base if it changes an answer,
+  dismisses a flag or begins the record.
+- A record with two ids has no valid one. A repeated name, or bytes that aren't UTF-8 in a text, make
+  just that record a `bad_record`.
+- A value in `where` is never a list or null, so there's no way to ask for a blank answer.
+- A settlement's `given` isn't checked, so one that nobody gave changes no record, and uses the name.
+- A settled value is kept beside a box that was ticked already, and the two are displayed as one. An
+  edition that takes one answer still counts both.
+- A settlement's name is used for good, even once it's taken back. To settle again, list again and
+  choose another name.
 - Every version of every record is kept, so a cleared answer remains in the data folder.
 - A data folder from an earlier release opens as it is. That release may not open it again
   afterwards, so back it up before upgrading.

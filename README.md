@@ -101,6 +101,7 @@ Stop the server, put the data folder back, and start it. Bases and cursors that 
 - What was saved after the backup is gone, even if it was confirmed.
 - A lost cursor starts again from the first record. A cursor is lost if anything that had been saved when it was given out is.
 - A record with a lost base is `refused` as `bad_base`. To recover it, the tablet keeps its copy, fetches the record, makes the changes that are still wanted in what it fetched, and sends that with the fetched `version` as its base. It mustn't just give its old copy the new base, which would erase what others have saved since. If the fetch is an `unknown_record`, it sends its copy with no base.
+- A tablet that got a lost version by `fetch`, or from a sync that was cut off, may have a cursor that still works. The server can't tell, and doesn't resend that record. So the copy stays stale until the record next changes, or until it's sent and refused. This is an accepted limit.
 
 Earlier releases gave out versions and cursors such as `7@2`, which are only numbers. They still work, and are refused or start again if a restore has lost that version or edition and this release has used its number. What can't be detected is a number that an earlier release used twice, before and after a restore. Nor can a short cursor, from the middle of a catch-up, show that it passed over a record whose later version was then lost. After a restore that involves those, have the tablets drop their cursors and fetch their records again.
 
