@@ -47,6 +47,7 @@ Each request and each reply is one line of JSON. A request's `op` says what it i
 | `form` | `edition` | `form`, with that edition's `questions` |
 | `fetch` | `edition`, `id` | `record`, with `id`, `version`, `answers` and `flags` |
 | `sync` | `edition`, and optionally `records`, `cursor` and `limit` | `merged` (shaped like `record`) or `refused` for each record sent, then a `record` for each other one that has changed since `cursor`, then `synced`, with the next `cursor` and whether there's `more` |
+| `flagged` | `edition`, and optionally `flag`, `question`, `where`, `after` and `limit` | a `record` for each match on the page, then `listed`, with `more`, `total`, `counts` and `as_of` |
 
 `refused` and `error` have a `reason` and a `message`, and mean that the record or the request changed nothing. The connection closes after a failed `hello`, a `bad_request` or a line that's too long. After `unavailable` or no reply, a write may or may not have been saved. **Send the same thing again,** which is always safe.
 
@@ -94,6 +95,17 @@ A send that changes nothing leaves the version alone, but its number counts. A r
 
 To drop a conflict or an ambiguous choice on purpose, send the record with the right answer and, for example, `"dismiss":[{"flag":"conflict","question":"water"}]`. That drops only what was in its base. It's refused in an edition whose question has since had its choices changed or been made a list.
 
+### Finding flagged records
+
+Any device may send `flagged`. A record matches if, fetched in that `edition`, it has that `flag` (`ambiguous` or `conflict`) on that `question`. Leaving either out means any, but `hidden` never counts. `where` maps questions to one value each, and the edition has to display every one, alone or in a list. A question or a value that the edition doesn't have is a `bad_answer`.
+
+```json
+{"op":"flagged","edition":2,"where":{"village":"Kafr"},"limit":0}
+{"reply":"listed","more":true,"total":2,"counts":{"water":{"ambiguous":2,"conflict":0}},"as_of":"4.5c1e07b9d3a48f26@2.9b40e6d17fa2c835"}
+```
+
+The page is the first `limit` matches whose ids come after `after`, in byte order. `total` is the number of matches, whatever the page, and `counts` is how many of those match by each question and flag. `as_of` names the one moment that all of a request's replies describe. Each request reads every record, so ask for large pages.
+
 ### Restoring a backup
 
 Stop the server, put the data folder back, and start it. Bases and cursors that the backup has still work. The others are lost, which includes those of an edition that the backup lacks, unless the office publishes it again as it was.
@@ -107,7 +119,7 @@ Earlier releases gave out versions and cursors such as `7@2`, which are only num
 
 ### Limits
 
-A line may take 4 MiB, a stored record 256 KiB, the form with all its editions 2 MiB, and a name or an id 100 bytes. A sync returns up to `limit` changes, which is 100 by default and at most 10,000. An integer has to be within ±(2^53 − 1).
+A line may take 4 MiB, a stored record 256 KiB, the form with all its editions 2 MiB, and a name or an id 100 bytes. A sync or a listing returns up to `limit` records, which is 100 by default and at most 10,000. An integer has to be within ±(2^53 − 1).
 
 ## What's proved
 

@@ -109,6 +109,7 @@ fn replies_to_a_stranger() -> List<List<Text>> {
   requests = [
     `{'op':'fetch','edition':1,'id':'h1'}`,
     `{'op':'form','edition':1}`,
+    `{'op':'flagged','edition':1}`,
     `{'op':'sync','edition':1,'records':[{'id':'h1','answers':{}}]}`,
     publish_nothing,
   ]
@@ -1153,5 +1154,127 @@ test "however records are spoiled, each gets its own reply, and the good ones ar
     expect not reply.is_closed()
     expect page_after("0@1").ids[1..]
       == drawn.filter_map(each => each.1.strip_prefix("merged ").map(id => copy id))
+  })
+}
+
+// ## Listing flagged records
+
+fn home(village: Str, water: Str) -> Text { "'village':'{village}','water':'{water}'" }
+
+// Sends a record from its latest version, or else begins it.
+fn put(device: Str, edition: Int, id: Str, answers: Str) {
+  held = replies_to("\{'op':'fetch','edition':{edition},'id':'{id}'}")[0]
+  base = held.at("version").as_text() else ""
+  expect sync(device, edition, [submission(id, base, answers)])[0].contains("'merged'")
+}
+
+// Edition 2 has split piped, which h1, h2 and h3 have. Their versions are 1 to 4, in order.
+fn with_villages(scenario: fn()) {
+  with_server(() => {
+    _ = publish(1, [
+      `{'step':'add_question','question':'village','kind':'text'}`,
+      `{'step':'add_question','question':'water','kind':'choice','choices':['piped','well']}`,
+    ])
+    put("ann", 1, "h1", home("Kafr", "piped"))
+    put("ann", 1, "h2", home("Kafr", "piped"))
+    put("ann", 1, "h3", home("Tal", "piped"))
+    put("ann", 1, "h4", home("Kafr", "well"))
+    _ = publish(2, [
+      `{'step':'split_choice','question':'water','choice':'piped','into':['tap','standpipe']}`,
+    ])
+    expect flagged(2, `'limit':0`) == [listed(3, water_counts(3, 0), more: true)]
+    scenario()
+  })
+}
+
+fn flagged(edition: Int, members: Str = "") -> List<Text> {
+  call(
+    "ann",
+    "\{'op':'flagged','edition':{edition}{if members.is_empty() { "" } else { "," }}{members}}",
+  )
+}
+
+fn listed(total: Int, counts: Str, as_of: Str = "4@2", more: Bool = false) -> Text {
+  "\{'reply':'listed','more':{more},'total':{total},'counts':\{{counts}},'as_of':'{as_of}'}"
+}
+
+fn water_counts(ambiguous: Int, conflict: Int) -> Text {
+  "'water':\{'ambiguous':{ambiguous},'conflict':{conflict}}"
+}
+
+fn fetch_each(edition: Int, ids: [Str]) -> List<Text> { ids.map(id => fetch(edition, id)) }
+
+test "flagged records are listed in pages, each with the counts of them all" {
+  with_villages(() => {
+    expect flagged(2, `'limit':2`)
+      == fetch_each(2, ["h1", "h2"]) + [listed(3, water_counts(3, 0), more: true)]
+    expect flagged(2, `'limit':2,'after':'h2'`) == [fetch(2, "h3"), listed(3, water_counts(3, 0))]
+    expect flagged(2, `'limit':3`).last() == listed(3, water_counts(3, 0))
+    expect flagged(2, `'limit':0,'after':'h3'`) == [listed(3, water_counts(3, 0))]
+  })
+}
+
+test "a listing is narrowed by what its own edition displays" {
+  with_villages(() => {
+    expect flagged(2, `'where':{'village':'Kafr'}`)
+      == fetch_each(2, ["h1", "h2"]) + [listed(2, water_counts(2, 0))]
+    expect flagged(2, each(`'where':{'water':'tap'}`, `'question':'village'`, `'flag':'conflict'`))
+      == [listed(0, "")]
+    expect flagged(1, `'where':{'water':'piped'}`)
+      == fetch_each(1, ["h1", "h2", "h3"]) + [listed(3, water_counts(3, 0), "4@1")]
+  })
+}
+
+test "a listing is in the byte order of its ids" {
+  with_villages(() => {
+    for id in ["😀", "\u{ffee}", "é", "h10", "h1\\u0000", "Z"] {
+      put("bo", 1, id, `'water':'piped'`)
+    }
+
+    ids = replies_to(`{'op':'flagged','edition':2,'after':'H'}`)
+      .filter_map(reply => reply.at("id").as_text().map(id => copy id))
+    expect ids == ["Z", "h1", "h1\u{0}", "h10", "h2", "h3", "é", "\u{ffee}", "😀"]
+  })
+}
+
+// Returns the reason for which a request is an error, once it's seen that the connection is open.
+fn reason_for(device: Str, request: Str) -> Text {
+  lines = [hello(token_of(device)), Marks.lengthen(request), `{'op':'form','edition':1}`]
+  replies = outcomes(exchange(lines.map(line => line[..])))
+  expect replies.size == 3 and replies[2] == "form"
+  replies[1].trim_prefix("error ")
+}
+
+test "a listing is refused if its edition has no such question or value" {
+  with_villages(() => {
+    members = each(
+      `'question':'source'`,
+      `'where':{'source':'tap'}`,
+      `'where':{'water':'piped'}`,
+      `'where':{'water':['tap']}`,
+      `'where':{'village':7}`,
+      `'where':{'village':null}`,
+    )
+
+    expect reason_for("ann", "\{'op':'flagged','edition':2,{members}}") == "bad_answer"
+    expect reason_for("ann", `{'op':'flagged','edition':3}`) == "unknown_edition"
+    expect outcomes(flagged(2, `'flag':'hidden'`)) == ["error bad_request"]
+  })
+}
+
+test "a listing describes one moment, whatever is saved while the caller reads it" {
+  with_villages(() => {
+    for id in ["g1", "g2", "g3"] { put("ann", 1, id, home("x".repeat(100_000), "piped")) }
+
+    at_first = flagged(1)
+    lines = "{hello(token_of("bo"))}\n\{'op':'flagged','edition':1}\n"
+    first = write_bytes("tablet", double_quoted(lines), 0s)
+    wait(1s)
+    put("bo", 2, "h2", home("Tal", "tap"))
+    expect publish(3, [`{'step':'remove_question','question':'water'}`]) == published(3)
+
+    all = concat([first.bytes(), write_bytes("tablet", "", 10s).bytes()])
+    expect Marks.shorten(single_quoted(all.utf8_lossy())).lines()[1..].join("\n")
+      == at_first.join("\n")
   })
 }

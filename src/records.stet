@@ -5,7 +5,7 @@ import server/rules
 import server/saved_state
 import server/store
 import ./access { Device }
-import ./form { Layout }
+import ./form { Form, Layout }
 import ./refusal { Refusal }
 import ./reply { Refused, Reply, Synced, Versioned, send }
 import ./request { Sync, id_in, parse_record }
@@ -19,16 +19,17 @@ pub fn fetch(id: Name, edition: Edition) -> Versioned {
   store.read_state(database.state(), state => {
     state.form.check_has(edition)
     version = state.latest_version(id) else fail Refusal(:unknown_record, "there is no record {id}")
-    show(state, version, edition)
+    show(state, state.form, version, edition)
   })
 }
 
-fn show(state: State, version: Version, edition: Edition) -> Versioned {
+// The flags depend on the form's newest edition, so a listing passes the form that it counted by.
+pub fn show(state: State, form: Form, version: Version, edition: Edition) -> Versioned {
   saved = state.saved(version)
   Versioned {
     id: saved.id,
     version: state.stamp(version, edition),
-    view: Flat(view.of(state.form, edition, saved.record)),
+    view: Flat(view.of(form, edition, saved.record)),
   }
 }
 
@@ -54,7 +55,8 @@ fn send_changes(edit connection: Connection, request: Sync, returned: Set<Versio
     if not returned.has(version) {
       more = count == request.limit
       if more { break }
-      record = store.read_state(database.state(), state => show(state, version, edition))
+      record =
+        store.read_state(database.state(), state => show(state, state.form, version, edition))
       send(edit connection, :record(record))
       count += 1
     }

@@ -16,6 +16,7 @@ pub type Reply =
   | merged(Versioned)
   | refused(Refused)
   | synced(Synced)
+  | listed(Listed)
   | error(Refusal)
   | unavailable
 
@@ -28,6 +29,8 @@ pub data Asked { question: Name, kind: Kind, list: Bool, choices: List<Name>? }
 pub data Versioned { id: Name, version: Stamp, view: Flat<View> }
 pub data Refused { id: Name?, refusal: Flat<Refusal> }
 pub data Synced { cursor: Cursor, more: Bool }
+pub data Listed { more: Bool, total: Size, counts: Map<Name, Counts>, as_of: Stamp }
+pub data Counts { ambiguous: Size = 0, conflict: Size = 0 }
 
 pub Refused is Json { writes_null = true }
 

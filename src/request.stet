@@ -4,7 +4,7 @@ import ./outline
 import ./refusal { Reason, Refusal }
 import ./revision { Edition, Name, Step }
 import ./sends { SendNumber }
-import ./sheet { Dismissal }
+import ./sheet { Dismissal, Dismissible }
 import ./stamp { Cursor, Stamp }
 
 // The first line of a connection.
@@ -14,7 +14,7 @@ Greeting is Json { tag = :member("op") }
 
 data Hello { token: Text }
 
-pub type Request = publish(Publish) | form(Describe) | fetch(Fetch) | sync(Sync)
+pub type Request = publish(Publish) | form(Describe) | fetch(Fetch) | sync(Sync) | flagged(Flagged)
 
 pub Request is Json { tag = :member("op") }
 
@@ -38,6 +38,17 @@ pub data Sync {
   cursor: Cursor?,
   limit: Limit = 100,  // how many of the changes since the cursor to send
 }
+
+pub data Flagged {
+  edition: Edition,
+  flag: Dismissible?,
+  question: Name?,
+  wanted: Map<Name, json.Tree> = Map(),
+  after: Text?,
+  limit: Limit = 100,
+}
+
+pub Flagged is Json { wanted as "where" }
 
 pub type Limit = Int where 0 <= it <= 10_000
 

@@ -3,7 +3,7 @@ import json { Tree }
 import ./form { Field, Layout, QuestionId }
 import ./record { Value }
 import ./refusal { Refusal }
-import ./revision { Edition, Name }
+import ./revision { Edition, Kind, Name }
 
 // Many JSON libraries round a larger integer, and would send a changed answer back.
 const max_integer = (1 << 53) - 1
@@ -26,15 +26,27 @@ pub fn read(layout: Layout, sent: Map<Name, Tree>, dismissals: [Dismissal] = [])
   var answers = Map<QuestionId, List<Value>>()
   for name, tree in sent {
     field = field_named(layout, name)
-    answers[field.id] =
-      read_values(field, tree) else fail Refusal(:bad_answer, "{name} takes {expectation(field)}")
+    answers[field.id] = read_values(field, tree)
+      else fail Refusal(:bad_answer, "{name} takes {expectation(field.kind, field.is_list)}")
   }
 
   dismissed = dismissals.map(each => (field_named(layout, each.question).id, each.flag))
   Sheet { edition: layout.edition, answers, dismissed: Set.of(dismissed) }
 }
 
-fn field_named(layout: Layout, name: Name) -> read Field {
+// Reads a request's `where`, which has one value for each question, even if it takes a list.
+pub fn read_wanted(layout: Layout, sent: Map<Name, Tree>) -> Map<QuestionId, Value> {
+  var wanted = Map<QuestionId, Value>()
+  for name, tree in sent {
+    field = field_named(layout, name)
+    wanted[field.id] = read_value(field, tree)
+      else fail Refusal(:bad_answer, "{name} takes {expectation(field.kind, false)} in where")
+  }
+
+  wanted
+}
+
+pub fn field_named(layout: Layout, name: Name) -> read Field {
   layout.fields.get(name)
     else fail Refusal(:bad_answer, "edition {layout.edition} has no question {name}")
 }
@@ -63,8 +75,8 @@ fn read_value(field: Field, tree: Tree) -> Value? {
   }
 }
 
-fn expectation(field: Field) -> Str {
-  match (field.kind, field.is_list) {
+fn expectation(kind: Kind, is_list: Bool) -> Str {
+  match (kind, is_list) {
     (:text, false) => "a text"
     (:text, true) => "a list of texts"
     (:integer, false) => "an integer"

@@ -140,6 +140,11 @@ fn mark_from(bytes: [u8]) -> Mark { bytes.be64(0) else panic("a mark is made of 
 
 pub fn State.latest_version(self, id: Name) -> Version? { @latest.get(id)?.version }
 
+// Returns each record's id and latest version, in the byte order of the ids.
+pub fn State.latest_versions(self) -> List<(Name, Version)> {
+  @latest.all().to_list().map(((id, latest)) => (copy id, latest.version))
+}
+
 // Returns the first version after this one that's still the latest of its record.
 pub fn State.next_change(self, after: Version) -> Version? {
   claim if result is some(next) { next > after }

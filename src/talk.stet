@@ -7,6 +7,7 @@ import server/listener { Connection }
 import server/rules
 import server/saved_state
 import ./access { Device }
+import ./listing
 import ./records
 import ./refusal { Refusal }
 import ./reply { Published, Reply, Welcome, send }
@@ -85,5 +86,6 @@ fn respond(edit connection: Connection, device: Device, request: Request) {
     }
     :fetch(fetch) => send(edit connection, :record(records.fetch(fetch.id, fetch.edition)))
     :sync(sync) => records.sync(edit connection, device, sync)
+    :flagged(flagged) => listing.flagged(edit connection, flagged)
   }
 }

@@ -4,6 +4,7 @@ import ./form { Form }
 import ./lens { Lens }
 import ./record { Answer, Item, Record, Rival, Value }
 import ./revision { Edition, Name }
+import ./sheet { Dismissible }
 
 pub data View { answers: Map<Name, Tree>, flags: List<Flag> }
 
@@ -87,6 +88,23 @@ fn flags_of(lens: Lens, newest: Size, name: Name, answer: Answer) -> List<Flag> 
   count = count_hidden(lens, answer.items)
   if count > 0 { flags.push(:hidden(Hidden { question: name, count })) }
   flags + answer.rivals.map(rival => conflict(lens, name, rival))
+}
+
+// Whether a record that's fetched in the lens's edition has this flag on this answer. It's quicker
+// than working the flags out.
+pub fn has_flag(lens: Lens, newest: Size, answer: Answer, flag: Dismissible) -> Bool {
+  if lens.question.name_in(lens.edition) is none { return false }
+  match flag {
+    :ambiguous => is_ambiguous(lens, answer.items)
+      or (lens.edition < newest
+        and is_ambiguous(Lens { question: lens.question, edition: newest }, answer.items))
+    :conflict => not answer.rivals.is_empty()
+  }
+}
+
+fn is_ambiguous(lens: Lens, items: [Item]) -> Bool {
+  lens.question.name_in(lens.edition) is not none
+    and items.any(item => lens.reading(item) is :one_of(_))
 }
 
 fn ambiguity(lens: Lens, name: Name, items: [Item]) -> Flag? {
