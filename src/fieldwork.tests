@@ -5,14 +5,17 @@ import json { Tree }
 import sim { one_of }
 import ./access
 import ./form { QuestionId }
+import ./listing
 import ./record { Answer, Item, Record, Rival, Value }
 import ./refusal { Refusal }
+import ./reply { Counts, Listed }
+import ./request { Flagged }
 import ./revision { Edition, Name }
 import ./sheet { Dismissal, Dismissible }
 import ./stamp { Version }
 import ./state { State }
 import ./surveys { Survey, Topic }
-import ./view
+import ./view { View }
 
 // What a tablet holds for one question.
 data Entry { values: List<Value>, dismissed: Set<Dismissible> = Set() }
@@ -51,6 +54,8 @@ test "no history of revisions, edits, dismissals and retries breaks a rule" (_ru
       4..=6 => world.retry()
       else => world.send(world.edited(world.draw_fetch()))
     }
+
+    world.list()
   }
 
   while world.pull_one() {}
@@ -347,4 +352,77 @@ fn Outcome.expect_flags_dismissed(self) {
       expect not @settles(item) or was_given_again or not @now.items.has(item)
     }
   }
+}
+
+// ## Listing
+
+// The latest version of each record, in the order of their ids.
+fn World.latest(self) -> List<(Name, Version)> {
+  ids = Set.of(@history).into_list().sorted()
+  ids.filter_map(id => @versions_of(id).last().map(version => (copy id, version)))
+}
+
+fn World.name_of(self, question: QuestionId, edition: Edition) -> Name {
+  @survey.topics[question].asked_in(edition)?.name else panic("the edition asks the question")
+}
+
+fn World.draw_where(self, edition: Edition) -> Map<Name, Tree> {
+  var wanted = Map<Name, Tree>()
+  for question in @survey.ids_in(edition) {
+    if Sim.below(6) > 0 { continue }
+    topic = @survey.topics[question]
+    answer = topic.json(topic.draw_values(edition), edition)
+    value = if answer is :list(values) { values.first() else continue } else { answer }
+    if value is not :null { wanted[@name_of(question, edition)] = value }
+  }
+
+  wanted
+}
+
+fn displays(fetched: View, wanted: Map<Name, Tree>) -> Bool {
+  wanted.all((name, value) => {
+    fetched.answers.get(name) is some(answer)
+      and (answer == value or (answer is :list(values) and values.has(value)))
+  })
+}
+
+// A listing has to agree with what the model says that fetching every record would show.
+fn World.list(self) {
+  edition: Edition = 1 + Sim.below(@survey.newest)
+  request = Flagged {
+    edition,
+    flag: one_of([none, none, some(Dismissible.ambiguous), some(Dismissible.conflict)]),
+    question: @survey.ids_in(edition).get(Sim.below(8)).map(id => @name_of(id, edition)),
+    wanted: @draw_where(edition),
+    after: one_of([none, some(Text("h")), some(Text("h1"))]),
+    limit: Sim.below(3),
+  }
+
+  var total: Size = 0, counts = Map<Name, Counts>(), later = List<Version>()
+  for (id, version) in @latest() {
+    fetched = @survey.view(@record_at(version), edition)
+    flags: List<(Name, Dismissible)> = fetched.flags.filter_map(flag => match flag {
+      :ambiguous(unclear) => (copy unclear.question, Dismissible.ambiguous)
+      :conflict(rival) => (copy rival.question, Dismissible.conflict)
+      :hidden(_) => none
+    })
+
+    asked_for = flags.filter(((question, flag)) => {
+      question == (request.question else question) and flag == (request.flag else flag)
+    })
+
+    if asked_for.is_empty() or not displays(fetched, request.wanted) { continue }
+    total += 1
+    for (question, flag) in Set.of(asked_for) {
+      edit count = counts.get_or_insert(question, Counts {})
+      if flag is :ambiguous { count.ambiguous += 1 } else { count.conflict += 1 }
+    }
+
+    if id > (request.after else "") { later.push(version) }
+  }
+
+  found = listing.list(@state, request)
+  as_of = @state.stamp(@history.size, edition)
+  expect found.page == later.first_items(request.limit)
+  expect found.listed == Listed { more: later.size > request.limit, total, counts, as_of }
 }

@@ -13,7 +13,7 @@ import ./state { database, State }
 
 // All that a listing needs of the moment that it describes. A saved version never changes, so the
 // page's records can be read later, however slowly the caller takes them.
-data Listing { form: Frozen<Form>, page: List<Version>, listed: Listed }
+pub data Listing { form: Frozen<Form>, page: List<Version>, listed: Listed }
 
 pub fn flagged(edit connection: Connection, request: Flagged) {
   listing = store.read_state(database.state(), state => list(state, request))
@@ -28,7 +28,7 @@ pub fn flagged(edit connection: Connection, request: Flagged) {
   send(edit connection, :listed(listing.listed))
 }
 
-fn list(state: State, request: Flagged) -> Listing {
+pub fn list(state: State, request: Flagged) -> Listing {
   layout = state.form.layout(request.edition)
   search = Search {
     edition: request.edition,
