@@ -50,6 +50,18 @@ pub data Flagged {
 
 pub Flagged is Json { wanted as "where" }
 
+pub data Settle {
+  name: Name,
+  edition: Edition,
+  as_of: Stamp,
+  question: Name,
+  given: Name,
+  choice: Name,
+  wanted: Map<Name, json.Tree> = Map(),
+}
+
+pub Settle is Json { wanted as "where" }
+
 pub type Limit = Int where 0 <= it <= 10_000
 
 // Returns the token.
