@@ -9,7 +9,7 @@ const office_name = "office"
 // Only `sign_in` makes one, so code that's given a Device knows that its token was right.
 pub type Device { pub readonly name: Text }
 
-// The permission to revise the form.
+// The permission to revise the form, and to settle flags in bulk.
 pub check Office {}
 
 pub fn sign_in(socket: net.Conn, token: Str, tokens: config.Tokens) -> Device {
@@ -26,12 +26,10 @@ pub fn sign_in(socket: net.Conn, token: Str, tokens: config.Tokens) -> Device {
   }
 }
 
-pub fn Device.as_office(self) -> Office {
+pub fn Device.as_office(self, to: Str = "revise the form") -> Office {
   claim succeeds == (@name == "office")
 
-  if @name != office_name {
-    fail Refusal(:forbidden, "only the office may revise the form")
-  }
+  if @name != office_name { fail Refusal(:forbidden, "only the office may {to}") }
 
   Office {}
 }

@@ -1278,3 +1278,114 @@ test "a listing describes one moment, whatever is saved while the caller reads i
       == at_first.join("\n")
   })
 }
+
+// ## Settling
+
+// It settles Kafr's piped water as standpipes, as of the listing that `with_villages` makes.
+const s1 = `{'op':'settle','name':'s1','edition':2,'as_of':'4@2','question':'water',`
+  + `'given':'piped','choice':'standpipe','where':{'village':'Kafr'}}`
+
+fn as_office(request: Str) -> Text { call("office", request).join("\n") }
+
+fn settled(count: Int, skipped: Str = "") -> Text {
+  "\{'reply':'settled','count':{count},'skipped':[{skipped}]}"
+}
+
+fn everything() -> List<Text> { pull(1, "0@1", limit: 1_000) }
+
+fn flagged_ids(members: Str = "") -> List<Text> {
+  outcomes(flagged(2, members)).filter_map(line => line.strip_prefix("record ").map(id => copy id))
+}
+
+test "a settlement is an ordinary edit, and is only made once" {
+  with_villages(() => {
+    expect as_office(s1) == settled(2)
+    expect fetch(2) == fetched("5@2", home("Kafr", "standpipe"))
+    expect pull(1, "4@1") == [
+      record_line("record", "h1", "5@1", home("Kafr", "piped")),
+      record_line("record", "h2", "6@1", home("Kafr", "piped")),
+      synced("6@1"),
+    ]
+    expect submit("ann", 1, "1@1", home("Kafr", "piped")) == merged("5@1", home("Kafr", "piped"))
+
+    before = everything()
+    kill()
+    start([])
+    expect as_office(s1) == settled(2)
+    expect reason_for("office", s1.replace("standpipe", "tap")) == "bad_settlement"
+    expect reason_for("ann", s1) == "forbidden"
+    expect everything() == before
+  })
+}
+
+test "a settlement skips the records that were begun or changed since the listing" {
+  with_villages(() => {
+    put("ann", 1, "h5", home("Kafr", "piped"))
+    put("bo", 1, "h3", home("Kafr", "piped"))
+    put("bo", 1, "h6", home("Tal", "piped"))
+    expect as_office(s1) == settled(2, "'h3','h5'")
+    expect flagged_ids() == ["h3", "h5", "h6"]
+
+    put("bo", 2, "h3", home("Kafr", "tap"))
+    expect as_office(s1) == settled(2, "'h3','h5'")
+  })
+}
+
+test "a settlement that's refused changes nothing, and uses up no name" {
+  with_villages(() => {
+    before = everything()
+    for (part, other, reason) in [
+      ("'4@2'", "'4@1'", "bad_base"),
+      ("'4@2'", "'5@2'", "bad_base"),
+      ("'edition':2,'as_of':'4@2'", "'edition':1,'as_of':'4@1'", "outdated_edition"),
+      ("'edition':2", "'edition':3", "unknown_edition"),
+      ("'water'", "'source'", "bad_answer"),
+      ("'water'", "'village'", "bad_answer"),
+      ("'standpipe'", "'piped'", "bad_answer"),
+      ("'Kafr'", "['Kafr']", "bad_answer"),
+    ] {
+      expect reason_for("office", s1.replace(part, other)) == reason
+    }
+
+    expect reason_for("ann", s1) == "forbidden"
+    expect everything() == before
+    expect as_office(s1) == settled(2)
+  })
+}
+
+test "a name is only used again for the same settlement, however it's written" {
+  with_villages(() => {
+    expect as_office(s1) == settled(2)
+    for (part, other) in [
+      ("'4@2'", "'3@2'"),
+      ("'edition':2", "'edition':3"),
+      ("'water'", "'source'"),
+      ("'piped'", "'well'"),
+      ("'Kafr'", "'Tal'"),
+      (",'where':\{'village':'Kafr'}", ""),
+    ] {
+      expect reason_for("office", s1.replace(part, other)) == "bad_settlement"
+    }
+
+    expect as_office(s1.replace("'Kafr'", ` 'K\u0061fr'`)) == settled(2)
+  })
+}
+
+test "a listing that a restore lost can't be settled from, and nor can an outdated one" {
+  with_villages(() => {
+    first = replies_to(`{'op':'flagged','edition':2,'limit':0}`)[0].at("as_of").text()
+    backup = back_up()
+    put("bo", 1, "h4", home("Tal", "well"))
+    lost = replies_to(`{'op':'flagged','edition':2,'limit':0}`)[0].at("as_of").text()
+
+    restore(backup)
+    put("bo", 1, "h3", home("Deir", "piped"))
+    expect reason_for("office", s1.replace("4@2", lost)) == "bad_base"
+    expect reason_for("office", s1.replace("standpipe", "piped")) == "bad_answer"
+    expect as_office(s1.replace("4@2", first)) == settled(2)
+
+    expect publish(3, []) == published(3)
+    expect reason_for("office", s1.replace("s1", "s2")) == "outdated_edition"
+    expect as_office(s1) == settled(2)
+  })
+}

@@ -11,6 +11,7 @@ pub type Reason =
   | bad_base
   | bad_answer
   | bad_send
+  | bad_settlement
   | outdated_edition
   | too_large
 

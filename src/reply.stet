@@ -17,6 +17,7 @@ pub type Reply =
   | refused(Refused)
   | synced(Synced)
   | listed(Listed)
+  | settled(Report)
   | error(Refusal)
   | unavailable
 
@@ -31,6 +32,7 @@ pub data Refused { id: Name?, refusal: Flat<Refusal> }
 pub data Synced { cursor: Cursor, more: Bool }
 pub data Listed { more: Bool, total: Size, counts: Map<Name, Counts>, as_of: Stamp }
 pub data Counts { ambiguous: Size = 0, conflict: Size = 0 }
+pub data Report { count: Size = 0, skipped: List<Name> = [] }
 
 pub Refused is Json { writes_null = true }
 

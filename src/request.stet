@@ -14,7 +14,13 @@ Greeting is Json { tag = :member("op") }
 
 data Hello { token: Text }
 
-pub type Request = publish(Publish) | form(Describe) | fetch(Fetch) | sync(Sync) | flagged(Flagged)
+pub type Request =
+  | publish(Publish)
+  | form(Describe)
+  | fetch(Fetch)
+  | sync(Sync)
+  | flagged(Flagged)
+  | settle(Settle)
 
 pub Request is Json { tag = :member("op") }
 

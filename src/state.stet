@@ -1,15 +1,20 @@
 // The stored data, and the rules that every change to it has to follow.
+part settling
+
 import json
 import sha256
 import server/saved_state
 import server/store
 import ./access { Device, Office }
 import ./edits { Edit }
-import ./form { Form }
-import ./record { Record }
+import ./form { Form, QuestionId }
+import ./record { Answer, Item, Record }
 import ./refusal { Refusal }
+import ./reply { Report }
+import ./request { Settle }
 import ./revision { Edition, Name, Step }
 import ./sends { Highest, Send, SendNumber }
+import ./settlement { Terms }
 import ./sheet { Sheet }
 import ./stamp { Mark, Stamp, Version }
 
@@ -50,6 +55,9 @@ pub type State {
   merged: store.Table<Origin, Merged, store.OnDisk> = store.Table(),
   sends: store.Table<Origin, Highest, store.OnDisk> = store.Table(),
   receipts: store.Table<ReceiptKey, Receipt, store.OnDisk> = store.Table(),
+  settlements: store.Table<Name, Terms> = store.Table(),
+  stages: store.Table<Name, Stage> = store.Table(),
+  outcomes: store.Table<(Name, Name), Outcome, store.OnDisk> = store.Table(),  // by name, then id
   pub readonly last_version: Version = 0,
 }
 
@@ -93,6 +101,10 @@ pub State is saved_state.Stored {
 
     kept_numbers = tx.keeps_rule("a send's number is never forgotten", numbers_rise)
     proved require kept_numbers
+
+    terms_are_fixed = after.settlements.all_old_rows(before.settlements, _ => false)
+    kept_terms = tx.keeps_rule("a settlement's name never has two meanings", terms_are_fixed)
+    proved require kept_terms
 
     if not tx.skips_proof {
       proved require if before.is_valid() { after.is_valid() }

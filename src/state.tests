@@ -55,6 +55,14 @@ fn broken_by(change: fn(edit State)) -> Text? {
   before.submit(access.device("ann"), "h1", none, sheet_of(1, `{'size':1}`))
   before.submit_numbered(access.device("bo"), "h1", none, 2, sheet_of(1, `{}`))
   before.receipts.insert(old_receipt, Receipt {})
+  before.begin_settlement(access.device("office").as_office(), Settle {
+    name: "s1",
+    edition: 1,
+    as_of: before.stamp(1, 1),
+    question: "water",
+    given: "piped",
+    choice: "well",
+  })
 
   var after = copy before, tx = saved_state.fake_tx("", Moment.epoch())
   change(edit after)
@@ -99,5 +107,12 @@ test "the rules refuse to forget a send's number" {
   (rule, origin) = ("a send's number is never forgotten", Origin { ..anns_origin, device: "bo" })
   expect broken_by(state => state.sends.remove(origin)) == rule
   expect broken_by(state => _ = state.sends.update(origin, highest => { highest.number = 1 }))
+    == rule
+}
+
+test "the rules refuse to give a settlement's name another meaning" {
+  rule = "a settlement's name never has two meanings"
+  expect broken_by(state => state.settlements.remove("s1")) == rule
+  expect broken_by(state => _ = state.settlements.update("s1", terms => { terms.given = "lake" }))
     == rule
 }

@@ -7,6 +7,7 @@ import server/listener { Connection }
 import server/rules
 import server/saved_state
 import ./access { Device }
+import ./bulk
 import ./listing
 import ./records
 import ./refusal { Refusal }
@@ -87,5 +88,9 @@ fn respond(edit connection: Connection, device: Device, request: Request) {
     :fetch(fetch) => send(edit connection, :record(records.fetch(fetch.id, fetch.edition)))
     :sync(sync) => records.sync(edit connection, device, sync)
     :flagged(flagged) => listing.flagged(edit connection, flagged)
+    :settle(settle) => {
+      report = bulk.settle(device.as_office(to: "settle flags"), settle)
+      send(edit connection, :settled(report))
+    }
   }
 }
