@@ -9,7 +9,7 @@ Each choice is stored as it was given, along with its edition, and is translated
     stet build
     TOKENS=office:change-this-office-token,ann:change-this-tablet-token tmp/main --listen 127.0.0.1:7400 --data data
 
-`TOKENS` names each device. Give each one a name of its own, and a token made from 16 random bytes. Only the device named `office` may publish or settle. The protocol isn't encrypted, so have tablets reach it through a VPN or a TLS tunnel.
+`TOKENS` names each device. Give each one a name of its own, and a token made from 16 random bytes. Only the device named `office` may publish, settle or take a settlement back. The protocol isn't encrypted, so have tablets reach it through a VPN or a TLS tunnel.
 
 Then, in bash:
 
@@ -49,6 +49,7 @@ Each request and each reply is one line of JSON. A request's `op` says what it i
 | `sync` | `edition`, and optionally `records`, `cursor` and `limit` | `merged` (shaped like `record`) or `refused` for each record sent, then a `record` for each other one that has changed since `cursor`, then `synced`, with the next `cursor` and whether there's `more` |
 | `flagged` | `edition`, and optionally `flag`, `question`, `where`, `after` and `limit` | a `record` for each match on the page, then `listed`, with `more`, `total`, `counts` and `as_of` |
 | `settle` | `name`, `edition`, `as_of`, `question`, `given`, `choice`, and optionally `where` | `settled`, with `count` and `skipped` |
+| `unsettle` | `name` | `unsettled`, with `count` and `skipped` |
 
 `refused` and `error` have a `reason` and a `message`, and mean that the record or the request changed nothing. The connection closes after a failed `hello`, a `bad_request` or a line that's too long. After `unavailable` or no reply, a write may or may not have been saved. **Send the same thing again,** which is always safe.
 
@@ -118,14 +119,16 @@ The office lists in the newest edition, and then sends `settle`, with that listi
 
 In each record that meets `where`, each value of that question that was given as `given`, is ambiguous in that edition, and could itself mean `choice`, becomes `choice`, in its place. Other values and all conflicts stay. A record is skipped if it was begun or changed since `as_of`, even by another settlement, or would grow too large. `count` is how many records changed, and `skipped` has the ids, in byte order, of those that would otherwise have.
 
-It's an ordinary edit by the office. Changed records get new versions and reach tablets as they sync, and late edits merge or conflict as usual. It's saved in batches, so others may see part of it while it runs, or after a crash. The same request then finishes the job, and reports all of it. Once it's finished, it always gets the same reply, and changes nothing.
+`unsettle` puts back the values that the settlement with that `name` replaced, so they're flagged again, even after later revisions. Edits of other answers stay. It skips a record that would grow too large, or if anyone has edited that answer since, even if the edit agreed with the settlement, was changed back or became a conflict. Dismissing one of the answer's flags is an edit, and so is another settlement of it. A settlement that was cut short is finished before it's taken back.
+
+Each is an ordinary edit by the office. Changed records get new versions and reach tablets as they sync, and late edits merge or conflict as usual. It's saved in batches, so others may see part of it while it runs, or after a crash. The same request then finishes the job, and reports all of it. Once it's finished, it always gets the same reply, and changes nothing.
 
 These errors change nothing and use up no name. The first that applies is given.
 
 | `reason` | Cause |
 |-|-|
 | `forbidden` | The caller isn't the office. |
-| `bad_settlement` | The name was used for a different settlement. |
+| `bad_settlement` | The name was used for a different settlement, or `unsettle` doesn't know it. |
 | `unknown_edition`, `outdated_edition` | A new settlement isn't in the newest edition, but in a later or an earlier one. |
 | `bad_base` | `as_of` is from another edition, or a restore lost it. |
 | `bad_answer` | The edition has no such `question` or `choice`, or can't take a value in `where`. |

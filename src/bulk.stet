@@ -4,24 +4,38 @@ import server/store
 import ./access { Office }
 import ./reply { Report }
 import ./request { Settle }
+import ./revision { Name }
 import ./state { database, State }
 
-// Other writers wait for a change, and it may write only 64 MiB. A step writes 512 KiB at most.
+// Other writers wait for a change, and it may write only 64 MiB. A step may write 512 KiB.
 const steps_per_change = 100
 
 pub fn settle(office: Office, request: Settle) -> Report {
   database.change(rules.no_caller(), (state, _) => state.begin_settlement(office, request))
-  while database.change(
-    rules.no_caller(),
-    (state, _) => settle_some(edit state, office, request),
-  ) {}
+  finish(office, :settle, request.name)
   store.read_state(database.state(), state => state.settled(request.name))
 }
 
-// Returns false once the settlement is finished.
-fn settle_some(edit state: State, office: Office, request: Settle) -> Bool {
+pub fn unsettle(office: Office, name: Name) -> Report {
+  finish(office, :unsettle, name)
+  store.read_state(database.state(), state => state.unsettled(name))
+}
+
+type Job = settle | unsettle
+
+fn finish(office: Office, job: Job, name: Name) {
+  while database.change(rules.no_caller(), (state, _) => advance(edit state, office, job, name)) {}
+}
+
+// Returns false once the job is finished.
+fn advance(edit state: State, office: Office, job: Job, name: Name) -> Bool {
   for _ in 0..steps_per_change {
-    if not state.settle_next(office, request.name) { return false }
+    has_stepped = match job {
+      :settle => state.settle_next(office, name)
+      :unsettle => state.unsettle_next(office, name)
+    }
+
+    if not has_stepped { return false }
   }
 
   true

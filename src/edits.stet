@@ -18,6 +18,9 @@ pub Edit is Json
 
 pub fn Edit.is_empty(self) -> Bool { @changed.is_empty() and @dismissed.is_empty() }
 
+// The questions whose answers it changes, or whose flags it dismisses.
+pub fn Edit.touched(self) -> List<QuestionId> { @changed.keys() + @dismissed.map(((id, _)) => id) }
+
 // What's new in this edit, which was found in `sheet`, given the `earlier` ones from the same base.
 pub fn Edit.news(self, form: Form, sheet: Sheet, current: Record, earlier: [Edit]) -> Edit {
   @with_reversals(form, sheet, earlier).without(form, current, earlier)

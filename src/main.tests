@@ -1382,10 +1382,134 @@ test "a listing that a restore lost can't be settled from, and nor can an outdat
     put("bo", 1, "h3", home("Deir", "piped"))
     expect reason_for("office", s1.replace("4@2", lost)) == "bad_base"
     expect reason_for("office", s1.replace("standpipe", "piped")) == "bad_answer"
+    expect reason_for("office", unsettle_s1) == "bad_settlement"
     expect as_office(s1.replace("4@2", first)) == settled(2)
 
     expect publish(3, []) == published(3)
     expect reason_for("office", s1.replace("s1", "s2")) == "outdated_edition"
     expect as_office(s1) == settled(2)
+  })
+}
+
+// ## Taking a settlement back
+
+const unsettle_s1 = `{'op':'unsettle','name':'s1'}`
+
+fn unsettled(count: Int, skipped: Str = "") -> Text {
+  "\{'reply':'unsettled','count':{count},'skipped':[{skipped}]}"
+}
+
+fn ambiguous(question: Str, given: Str, edition: Int, could_be: Str) -> Text {
+  "\{'flag':'ambiguous','question':'{question}','given':['{given}'],'edition':{edition},'could_be':[{could_be}]}"
+}
+
+test "a late edit conflicts with a settlement, which then isn't taken back from that record" {
+  with_villages(() => {
+    expect as_office(s1) == settled(2)
+    _ = submit("ann", 1, "1@1", home("Kafr", "well"))
+    flag = `{'flag':'conflict','question':'water','device':'ann','edition':1,'sent':'well','answer':'well'}`
+    in_conflict = fetched("7@2", home("Kafr", "standpipe"), flag)
+    expect flagged(2, `'flag':'conflict'`) == [in_conflict, listed(1, water_counts(0, 1), "7@2")]
+
+    expect reason_for("ann", unsettle_s1) == "forbidden"
+    expect as_office(unsettle_s1) == unsettled(1, "'h1'")
+    expect fetch(2) == in_conflict
+  })
+}
+
+test "taking back keeps an edit that agreed, and edits of other answers, even after a revision" {
+  with_villages(() => {
+    expect as_office(s1) == settled(2)
+    number = each("", "'send':1,")
+    agreeing = "\{{number}{submission("h1", "1@2", home("Kafr", "standpipe"))[1..]}"
+    expect sync("ann", 2, [agreeing])[0] == merged("5@2", home("Kafr", "standpipe"))
+    put("bo", 2, "h2", home("Tal", "standpipe"))
+    _ = publish(3, [`{'step':'rename_question','question':'water','to':'source'}`])
+
+    kill()
+    start([])
+    expect as_office(unsettle_s1) == unsettled(1, "'h1'")
+    expect fetch_each(3, ["h1", "h2"]) == [
+      fetched("5@3", `'village':'Kafr','source':'standpipe'`),
+      record_line(
+        "record",
+        "h2",
+        "8@3",
+        `'village':'Tal'`,
+        ambiguous("source", "piped", 3, `'standpipe','tap'`),
+      ),
+    ]
+
+    before = everything()
+    expect as_office(s1) == settled(2)
+    expect as_office(unsettle_s1) == unsettled(1, "'h1'")
+    expect everything() == before
+  })
+}
+
+test "an answer that was changed back, or whose flag was dismissed, has been edited" {
+  with_villages(() => {
+    expect as_office(s1) == settled(2)
+    expect dismiss(2, "1@2", `'village':'Kafr'`, "ambiguous", "water")
+      == merged("5@2", home("Kafr", "standpipe"))
+    put("bo", 2, "h2", home("Kafr", "tap"))
+    put("bo", 2, "h2", home("Kafr", "standpipe"))
+    expect as_office(unsettle_s1) == unsettled(0, "'h1','h2'")
+  })
+}
+
+test "a retry, an unchanged copy and a refused record are no edits of a settled answer" {
+  with_villages(() => {
+    _ = numbered(1, "", home("Kafr", "piped"), id: "h5")
+    expect as_office(s1.replace("4@2", "5@2")) == settled(3)
+    _ = submit("ann", 1, "", home("Kafr", "piped"))
+    _ = submit("bo", 2, "6@2", home("Kafr", "standpipe"))
+    expect is_refused(submit("bo", 2, "6@2", home("x".repeat(256 << 10), "tap")), "too_large")
+    _ = numbered(2, "", home("Tal", "piped"), id: "h5")
+    expect as_office(unsettle_s1) == unsettled(3)
+  })
+}
+
+test "what's taken back can be settled again, and the first settlement then leaves it alone" {
+  with_villages(() => {
+    expect as_office(s1) == settled(2) and as_office(unsettle_s1) == unsettled(2)
+    as_tap = s1.replace("standpipe", "tap")
+    expect as_office(as_tap.replace("s1", "s2")) == settled(0, "'h1','h2'")
+    expect flagged_ids() == ["h1", "h2", "h3"]
+    expect as_office(as_tap.replace("s1", "s3").replace("4@2", "8@2")) == settled(2)
+    expect as_office(s1) == settled(2) and as_office(unsettle_s1) == unsettled(2)
+    expect as_office(unsettle_s1.replace("s1", "s2")) == unsettled(0)
+    expect fetch(2) == fetched("9@2", home("Kafr", "tap"))
+  })
+}
+
+fn split_other(into: Str) -> Text {
+  "\{'step':'split_choice','question':'fuel','choice':'other','into':['other','{into}']}"
+}
+
+test "in a list, a value is only settled if it could itself mean the choice" {
+  with_server(() => {
+    _ = publish(1, [
+      `{'step':'add_question','question':'fuel','kind':'choice','list':true,'choices':['wood','other']}`,
+    ])
+    _ = publish(2, [split_other("gas")])
+    _ = publish(3, [split_other("dung")])
+    put("ann", 1, "k1", `'fuel':['other','wood']`)
+    put("ann", 2, "k2", `'fuel':['other']`)
+    put("ann", 3, "k3", `'fuel':['other']`)
+    expect flagged(3).last() == listed(2, `'fuel':{'ambiguous':2,'conflict':0}`, "3@3")
+
+    expect as_office(
+      `{'op':'settle','name':'s1','edition':3,'as_of':'3@3','question':'fuel','given':'other','choice':'gas'}`
+    ) == settled(1)
+    expect fetch_each(3, ["k1", "k2", "k3"]) == [
+      record_line("record", "k1", "4@3", `'fuel':['gas','wood']`),
+      record_line("record", "k2", "2@3", "", ambiguous("fuel", "other", 3, `'dung','other'`)),
+      record_line("record", "k3", "3@3", `'fuel':['other']`),
+    ]
+
+    expect as_office(unsettle_s1) == unsettled(1)
+    flag = ambiguous("fuel", "other", 3, `'dung','gas','other'`)
+    expect fetch(3, "k1") == record_line("record", "k1", "5@3", `'fuel':['wood']`, flag)
   })
 }

@@ -18,6 +18,7 @@ pub type Reply =
   | synced(Synced)
   | listed(Listed)
   | settled(Report)
+  | unsettled(Report)
   | error(Refusal)
   | unavailable
 

@@ -21,6 +21,7 @@ pub type Request =
   | sync(Sync)
   | flagged(Flagged)
   | settle(Settle)
+  | unsettle(Unsettle)
 
 pub Request is Json { tag = :member("op") }
 
@@ -67,6 +68,8 @@ pub data Settle {
 }
 
 pub Settle is Json { wanted as "where" }
+
+pub data Unsettle { name: Name }
 
 pub type Limit = Int where 0 <= it <= 10_000
 

@@ -82,6 +82,11 @@ pub fn Send.apply(
   record
 }
 
+// The questions whose answers differ from the previous send's, or that have a new dismissal.
+pub fn Send.touched(self, form: Form) -> List<QuestionId> {
+  (@whole.touched() + @previous.touched()).filter(id => @touches(form, id))
+}
+
 fn Send.touches(self, form: Form, id: QuestionId) -> Bool {
   not agree_on(form, @whole, @previous, id)
     or @dismisses(id, :ambiguous)

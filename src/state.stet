@@ -58,6 +58,7 @@ pub type State {
   settlements: store.Table<Name, Terms> = store.Table(),
   stages: store.Table<Name, Stage> = store.Table(),
   outcomes: store.Table<(Name, Name), Outcome, store.OnDisk> = store.Table(),  // by name, then id
+  unedited: store.Table<Name, Unedited, store.OnDisk> = store.Table(),
   pub readonly last_version: Version = 0,
 }
 
@@ -248,6 +249,7 @@ pub fn State.submit(edit self, device: Device, id: Name, base: Stamp?, sheet: Sh
 
   record = edits.apply(@form, device.name, fetched, current, change)
   if version is none or record != current { @save(id, record) }
+  @note_edit(id, change.touched())
   @merged.put(origin, Merged { edits: earlier + [change] })
 }
 
@@ -310,6 +312,7 @@ pub fn State.submit_numbered(
   send = Send { device: device.name, base: fetched, sheet, whole, previous }
   record = send.apply(@form, current, edit footings)
   if version is none or record != current { @save(id, record) }
+  @note_edit(id, send.touched(@form))
 
   has_edited = highest?.has_edited == true or version is none or not whole.is_empty()
   @sends.put(origin, Highest { number, whole, footings, has_edited })

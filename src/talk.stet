@@ -92,5 +92,9 @@ fn respond(edit connection: Connection, device: Device, request: Request) {
       report = bulk.settle(device.as_office(to: "settle flags"), settle)
       send(edit connection, :settled(report))
     }
+    :unsettle(unsettle) => {
+      report = bulk.unsettle(device.as_office(to: "take a settlement back"), unsettle.name)
+      send(edit connection, :unsettled(report))
+    }
   }
 }
