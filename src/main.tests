@@ -1513,3 +1513,88 @@ test "in a list, a value is only settled if it could itself mean the choice" {
     expect fetch(3, "k1") == record_line("record", "k1", "5@3", `'fuel':['wood']`, flag)
   })
 }
+
+// ## Settling through failures and races
+
+// Kafr has 120 piped households, which take more than one batch. The scenario is given the request
+// that settles them. Since that was listed, h3 has moved there too.
+fn with_large_village(scenario: fn(Str)) {
+  with_villages(() => {
+    records = List.filled_by(118, n => submission("g{n}", "", home("Kafr", "piped")))
+    _ = sync("ann", 1, records.map(record => record[..]))
+    put("bo", 1, "h3", home("Kafr", "piped"))
+    scenario(s1.replace("4@2", "122@2"))
+  })
+}
+
+// Whether this many records are flagged, and this many versions have been saved.
+fn stands_at(total: Int, versions: Int) -> Bool {
+  flagged(2, `'limit':0`) == [listed(total, water_counts(total, 0), "{versions}@2", more: true)]
+}
+
+test "whatever fails, the same settlement finishes the job once, and reports all of it" {
+  set_time_limit(120s)
+  with_large_village(request => {
+    reply = simulate(() => as_office(request))
+    if reply.contains("'settled'") { expect reply == settled(120, "'h3'") and stands_at(1, 243) }
+    expect as_office(request) == settled(120, "'h3'")
+    power_loss()
+    start([])
+    expect stands_at(1, 243)
+  })
+}
+
+test "and so does the same request to take one back" {
+  set_time_limit(120s)
+  with_large_village(request => {
+    _ = as_office(request)
+    put("bo", 2, "h1", home("Kafr", "tap"))
+    reply = simulate(() => as_office(unsettle_s1))
+    if reply.contains("'unsettled'") {
+      expect reply == unsettled(119, "'h1'") and stands_at(120, 363)
+    }
+
+    expect as_office(unsettle_s1) == unsettled(119, "'h1'")
+    power_loss()
+    start([])
+    expect stands_at(120, 363)
+  })
+}
+
+test "a settlement that's sent twice at once is made once, and loses no edit that races it" {
+  set_time_limit(120s)
+  with_large_village(request => {
+    (replies, _) = simulate(
+      only: [],
+      () => tasks.all(
+        () => tasks.map_index(2, _ => as_office(request)),
+        () => submit("bo", 1, "1@1", home("Kafr", "well")),
+      ),
+    )
+
+    expect replies[0] == replies[1]
+    if replies[0] == settled(119, "'h3'") {
+      expect fetch(2).ends_with("'answers':\{{home("Kafr", "well")}},'flags':[]}")
+      expect stands_at(1, 243)
+    } else {
+      expect replies[0] == settled(120, "'h3'")
+      expect fetch(2).contains(home("Kafr", "standpipe")) and fetch(2).contains(`'sent':'well'`)
+    }
+  })
+}
+
+test "an edit that races the taking back of a settlement isn't erased" {
+  with_villages(() => {
+    _ = as_office(s1)
+    (replies, _) = simulate(
+      only: [],
+      () => tasks.all(
+        () => tasks.map_index(2, _ => as_office(unsettle_s1)),
+        () => submit("bo", 2, "1@2", home("Kafr", "standpipe")),
+      ),
+    )
+
+    expect replies[0] == replies[1] and [unsettled(2), unsettled(1, "'h1'")].has(replies[0])
+    expect fetch(2).ends_with("'answers':\{{home("Kafr", "standpipe")}},'flags':[]}")
+  })
+}

@@ -4,6 +4,8 @@ import ./samples { revisions, sheet_of, steps_of, survey }
 // The state of a new server, for the tests that run none.
 pub fn empty() -> State { State {} }
 
+fn office() -> Office { access.device("office").as_office() }
+
 test "an edit that an earlier release merged isn't merged again" {
   var state = State { form: Frozen.of(survey()) }
   ann = access.device("ann")
@@ -36,9 +38,8 @@ fn stamp_of(text: Str) -> Stamp { Stamp.read(text) else panic("it's a stamp") }
 
 test "an earlier release's stamps still work, but never stand for what's saved later" {
   var state = as_an_earlier_release_left_it()
-  office = access.device("office").as_office()
-  state.publish(office, 1, steps_of(revisions[0]))
-  state.publish(office, 2, steps_of(revisions[1]))
+  state.publish(office(), 1, steps_of(revisions[0]))
+  state.publish(office(), 2, steps_of(revisions[1]))
   state.submit(access.device("ann"), "h1", stamp_of("1@1"), sheet_of(1, `{'size':1}`))
   expect state.last_version == 2 and "{state.stamp(1, 1)}" == "1@1"
   expect state.has(stamp_of(each("0@1", "1@1")))
@@ -51,11 +52,11 @@ test "an earlier release's stamps still work, but never stand for what's saved l
 // Makes a change to a server on which Ann has begun h1, and returns the rule that it breaks.
 fn broken_by(change: fn(edit State)) -> Text? {
   var before = State {}
-  before.publish(access.device("office").as_office(), 1, steps_of(revisions[0]))
+  before.publish(office(), 1, steps_of(revisions[0]))
   before.submit(access.device("ann"), "h1", none, sheet_of(1, `{'size':1}`))
   before.submit_numbered(access.device("bo"), "h1", none, 2, sheet_of(1, `{}`))
   before.receipts.insert(old_receipt, Receipt {})
-  before.begin_settlement(access.device("office").as_office(), Settle {
+  before.begin_settlement(office(), Settle {
     name: "s1",
     edition: 1,
     as_of: before.stamp(1, 1),
@@ -74,8 +75,7 @@ const old_receipt: ReceiptKey = (0, [0; 32])
 const anns_origin = Origin { base: 0, id: "h1", device: "ann", edition: 1 }
 
 test "the rules allow a revision, a new record and a further edit" {
-  office = access.device("office").as_office()
-  expect broken_by(state => state.publish(office, 2, steps_of(revisions[1]))) is none
+  expect broken_by(state => state.publish(office(), 2, steps_of(revisions[1]))) is none
 
   id: Name = each("h1", "h2")
   sent = sheet_of(1, `{'size':1,'head':'Ada'}`)
@@ -115,4 +115,86 @@ test "the rules refuse to give a settlement's name another meaning" {
   expect broken_by(state => state.settlements.remove("s1")) == rule
   expect broken_by(state => _ = state.settlements.update("s1", terms => { terms.given = "lake" }))
     == rule
+}
+
+// ## Settlements
+
+// In the sample survey's edition 2, each of these records has the ambiguous piped.
+fn with_piped(ids: [Name]) -> State {
+  var state = State {}
+  for edition in 1..=2 {
+    state.publish(office(), edition, steps_of(revisions[edition - 1]))
+  }
+
+  for id in ids {
+    state.submit(access.device("ann"), id, none, sheet_of(1, `{'water':'piped'}`))
+  }
+
+  state
+}
+
+fn State.piped_as(self, choice: Name) -> Settle {
+  as_of = @stamp(@last_version, 2)
+  Settle { name: "s1", edition: 2, as_of, question: "water", given: "piped", choice }
+}
+
+fn State.settle(edit self, request: Settle) -> Report {
+  @begin_settlement(office(), request)
+  while @settle_next(office(), request.name) {}
+  @settled(request.name)
+}
+
+fn State.unsettle(edit self) -> Report {
+  while @unsettle_next(office(), "s1") {}
+  @unsettled("s1")
+}
+
+// Gives a record a head that leaves it this many bytes short of the limit.
+fn State.fill(edit self, id: Name, room: Size) {
+  var record = @saved(@latest_version(id) else panic("it exists")).record
+  record.set(0, Answer { items: [:text("")] })
+  head = "x".repeat(max_record_bytes - room - json.encode(record).size)
+  record.set(0, Answer { items: [:text(head)] })
+  @save(id, record)
+}
+
+test "a record that would grow too large is skipped, by a settlement and by taking it back" {
+  var state = with_piped(["h1", "h2"])
+  state.fill("h1", "standpipe".size - "piped".size - 1)
+  state.fill("h2", "standpipe".size - "piped".size)
+  expect state.settle(state.piped_as("standpipe")) == Report { count: 1, skipped: ["h1"] }
+  expect state.latest_version("h1") == 3
+
+  state = with_piped(["h1", "h2"])
+  expect state.settle(state.piped_as("tap")) == Report { count: 2 }
+  state.fill("h1", "piped".size - "tap".size - 1)
+  state.fill("h2", "piped".size - "tap".size)
+  expect state.unsettle() == Report { count: 1, skipped: ["h1"] }
+  expect state.latest_version("h1") == 5
+}
+
+test "a settlement that was cut short is finished after a revision, and reports what came since" {
+  var state = with_piped(["h2", "h3", "h4"])
+  request = state.piped_as("tap")
+  state.begin_settlement(office(), request)
+  _ = state.settle_next(office(), "s1")
+
+  ann = access.device("ann")
+  state.publish(office(), 3, steps_of(revisions[2]))
+  state.submit(ann, "h1", none, sheet_of(1, `{'water':'piped'}`))
+  for id in ["h2", "h3"] {
+    state.submit(ann, id, none, sheet_of(1, `{'water':'piped','size':1}`))
+  }
+
+  expect state.settle(request) == Report { count: 2, skipped: ["h1", "h3"] }
+}
+
+test "a settlement that was cut short is taken back whole, and isn't made again" {
+  var state = with_piped(["h1", "h2"])
+  request = state.piped_as("tap")
+  state.begin_settlement(office(), request)
+  _ = state.settle_next(office(), "s1")
+  expect state.unsettle() == Report { count: 2 }
+  expect state.settle(request) == Report { count: 2 } and state.last_version == 6
+  expect [5, 6].all(version => state.saved(version).record == state.saved(1).record)
 }
