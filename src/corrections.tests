@@ -1,11 +1,11 @@
 // Ann's tablet gets no replies, and goes on correcting its copy of a record. Its numbered sends
-// arrive in any order, and any number of times, while others may be editing the record too. What's
-// displayed comes from the model in surveys.tests.
+// arrive in any order, and any number of times, while others may be editing or settling the record
+// too. What's displayed comes from the model in surveys.tests.
 import sim { one_of }
 import ./access
 import ./form { QuestionId }
 import ./record { Answer, Item, Record, Rival, Value }
-import ./revision { Edition }
+import ./revision { Edition, Name }
 import ./sheet { Dismissible, Sheet }
 import ./stamp { Stamp }
 import ./state { State }
@@ -21,7 +21,11 @@ data Visit {
   highest: Size = 0,
   hers: Map<(QuestionId, Item), Int> = Map(),  // what Ann was shown or gave, and hasn't removed
   touched: Set<QuestionId> = Set(),            // by others, since she fetched
+  settled: Settled? = none,
 }
+
+// The latest settlement, and whether anyone has edited its answer since.
+data Settled { name: Name, question: QuestionId, was: Answer, is_edited: Bool = false }
 
 test "in any order, a tablet's latest send is applied or flagged, and erases only its own" (
   _run: u64,
@@ -39,6 +43,7 @@ test "in any order, a tablet's latest send is applied or flagged, and erases onl
     is_busy = Sim.below(2) == 0
     for step in 0..8 {
       if is_busy and Sim.below(2) == 0 { visit.edit_as_another() }
+      if is_busy and Sim.below(2) == 0 { visit.settle_or_take_back() }
       visit.deliver(one_of([visit.highest + 1, visit.highest + 1, 1 + Sim.below(step + 2)]))
     }
   }
@@ -77,11 +82,41 @@ fn Visit.edit_as_another(edit self) {
   base = if Sim.below(4) == 0 { none } else { @stamp_in(edition) }
   before = @stored()
   other = access.device("tablet {@state.last_version}")
-  @state.submit(other, "h1", base, @changed(@displayed(edition)))
+  seen = if base is none { Sheet { edition, answers: Map() } } else { @displayed(edition) }
+  sheet = @changed(@displayed(edition))
+  @state.submit(other, "h1", base, sheet)
+  for id in @survey.ids_in(edition) {
+    if not are_alike(@survey.topics[id], sheet.values(id), seen.values(id)) { @note_edit(id) }
+  }
+
   after = @stored()
   for id in 0..@survey.topics.size {
     if after.answer(id).items != before.answer(id).items { @touched.add(id) }
   }
+}
+
+// Only the latest settlement is taken back, and just once.
+fn Visit.settle_or_take_back(edit self) {
+  before = @stored()
+  name = "s{@state.last_version}"
+  if @survey.draw_decision(before) is some(decision) {
+    as_of = @state.stamp(@state.last_version, @survey.newest)
+    expect state.settle(edit @state, @survey.request(decision, name, as_of)).count == 1
+    @settled = Settled { name, question: decision.question, was: before.answer(decision.question) }
+    @touched.add(decision.question)
+    return
+  }
+
+  settled = @settled.take() else return
+  expect state.unsettle(edit @state, settled.name).count == if settled.is_edited { 0 } else { 1 }
+  var expected = before
+  if not settled.is_edited { expected.set(settled.question, settled.was) }
+  expect @stored() == expected
+  if not settled.is_edited { @touched.add(settled.question) }
+}
+
+fn Visit.note_edit(edit self, id: QuestionId) {
+  if edit @settled is some(settled) and settled.question == id { settled.is_edited = true }
 }
 
 fn Visit.fetch_and_correct(edit self) {
@@ -124,7 +159,7 @@ fn Visit.deliver(edit self, number: Size) {
       sheet.dismissed.has((id, flag)) and not previous.dismissed.has((id, flag))
     })
 
-    if not is_changed and not dismisses { expect now == was }
+    if is_changed or dismisses { @note_edit(id) } else { expect now == was }
     if topic.asked_in(@edition) is none { continue }
     if is_changed or not @touched.has(id) { @expect_applied_or_flagged(id, sheet, was, now) }
     if not @touched.has(id) { @expect_no_conflict_with_herself(id, sheet, now) }

@@ -1,6 +1,7 @@
-// Tries the rules on generated histories of a whole survey. The office revises the form, while
-// tablets of every edition edit old copies of records, dismiss flags and send things again. Each
-// tablet works from what the model in surveys.tests displays, and sends JSON.
+// Tries the rules on generated histories of a whole survey. The office revises the form, settles
+// flags and takes that back, while tablets of every edition edit old copies of records, dismiss
+// flags and send things again. Each tablet works from what the model in surveys.tests displays, and
+// sends JSON.
 import json { Tree }
 import sim { one_of }
 import ./access
@@ -8,8 +9,8 @@ import ./form { QuestionId }
 import ./listing
 import ./record { Answer, Item, Record, Rival, Value }
 import ./refusal { Refusal }
-import ./reply { Counts, Listed }
-import ./request { Flagged }
+import ./reply { Counts, Listed, Report }
+import ./request { Flagged, Settle }
 import ./revision { Edition, Name }
 import ./sheet { Dismissal, Dismissible }
 import ./stamp { Version }
@@ -41,9 +42,12 @@ data World {
   confirmed: List<Held> = [],
   cursor: Version = 0,  // of a tablet that only catches up
   caught_up: Map<Name, Version> = Map(),
+  settlements: List<Settlement> = [],
 }
 
-test "no history of revisions, edits, dismissals and retries breaks a rule" (_run: u64) {
+test "no history of revisions, edits, dismissals, settlements and retries breaks a rule" (
+  _run: u64,
+) {
   var world = World { state: state.empty() }
   world.publish()
   for _ in 0..50 {
@@ -56,6 +60,8 @@ test "no history of revisions, edits, dismissals and retries breaks a rule" (_ru
     }
 
     world.list()
+    if Sim.below(3) == 0 { world.settle() }
+    if Sim.below(4) == 0 { world.unsettle() }
   }
 
   while world.pull_one() {}
@@ -193,6 +199,7 @@ fn World.send(edit self, held: Held) {
     outcome.expect_flags_dismissed()
   }
 
+  for question, _ in news { @note_edit(held.id, question) }
   @confirmed.push(Held { ..held, news })
 }
 
@@ -425,4 +432,95 @@ fn World.list(self) {
   as_of = @state.stamp(@history.size, edition)
   expect found.page == later.first_items(request.limit)
   expect found.listed == Listed { more: later.size > request.limit, total, counts, as_of }
+}
+
+// ## Settling and taking back
+
+data Settlement {
+  request: Settle,
+  question: QuestionId,
+  settled: Report,
+  replaced: Map<Name, List<Item>>,  // in each record that it changed
+  edited: Set<Name> = Set(),        // the records in which that answer has been edited since
+  unsettled: Report? = none,
+}
+
+fn World.note_edit(edit self, id: Name, question: QuestionId) {
+  for edit settlement in @settlements {
+    if settlement.question == question { settlement.edited.add(id) }
+  }
+}
+
+fn World.settle(edit self) {
+  edition: Edition = @survey.newest
+  record = @record_at(@versions_of(one_of(["h1", "h2"])).last())
+  decision = @survey.draw_decision(record) else return
+  (question, topic) = (decision.question, @survey.topics[decision.question])
+  listed: Version = max(@history.size - one_of([0, 0, 0, 1, 3]), 0)
+  request = Settle {
+    ..@survey.request(decision, "s{@settlements.size}", @state.stamp(listed, edition)),
+    wanted: @draw_where(edition),
+  }
+
+  var settled = Report {}, replaced = Map<Name, List<Item>>(), expected = Map<Name, Record>()
+  for (id, version) in @latest() {
+    before = @record_at(version)
+    items = before.answer(question).items
+    after: List<Item> = items.map(item => {
+      is_meant = item is :choice(given, _)
+        and given == decision.given
+        and topic.could_be(item, edition).has(decision.choice)
+      if is_meant { :choice(decision.choice, edition) } else { item }
+    })
+
+    if after == items or not displays(@survey.view(before, edition), request.wanted) { continue }
+    if version > listed {
+      settled.skipped.push(id)
+    } else {
+      settled.count += 1
+      replaced[id] = items
+      expected[id] = with_items(before, question, after)
+    }
+  }
+
+  expect state.settle(edit @state, request) == settled
+  @expect_saved(expected, question)
+  @settlements.push(Settlement { request, question, settled, replaced })
+}
+
+// It may have been taken back already. The settlement itself is then sent again too.
+fn World.unsettle(edit self) {
+  if @settlements.is_empty() { return }
+  at = Sim.below(@settlements.size)
+  settlement = copy @settlements[at]
+  var report = Report {}, expected = Map<Name, Record>()
+  for (id, version) in @latest() {
+    items = settlement.replaced.get(id) else continue
+    if settlement.edited.has(id) {
+      report.skipped.push(id)
+    } else {
+      report.count += 1
+      expected[id] = with_items(@record_at(version), settlement.question, items)
+    }
+  }
+
+  if settlement.unsettled is none { @settlements[at].unsettled = report }
+  expect state.unsettle(edit @state, settlement.request.name) == @settlements[at].unsettled
+  expect state.settle(edit @state, settlement.request) == settlement.settled
+  @expect_saved(expected, settlement.question)
+}
+
+fn with_items(take record: Record, question: QuestionId, items: [Item]) -> Record {
+  record.answers[question].items = items
+  record
+}
+
+// Just these records have a new version, in which the office has edited this question.
+fn World.expect_saved(edit self, expected: Map<Name, Record>, question: QuestionId) {
+  expect @state.last_version == @history.size + expected.size
+  for _ in 0..expected.size { @history.push(@state.saved(@history.size + 1).id) }
+  for id, record in expected {
+    expect @record_at(@versions_of(id).last()) == record
+    @note_edit(id, question)
+  }
 }

@@ -138,15 +138,16 @@ fn State.piped_as(self, choice: Name) -> Settle {
   Settle { name: "s1", edition: 2, as_of, question: "water", given: "piped", choice }
 }
 
-fn State.settle(edit self, request: Settle) -> Report {
-  @begin_settlement(office(), request)
-  while @settle_next(office(), request.name) {}
-  @settled(request.name)
+// These take all of a job's steps, for the tests that run no server.
+pub fn settle(edit state: State, request: Settle) -> Report {
+  state.begin_settlement(office(), request)
+  while state.settle_next(office(), request.name) {}
+  state.settled(request.name)
 }
 
-fn State.unsettle(edit self) -> Report {
-  while @unsettle_next(office(), "s1") {}
-  @unsettled("s1")
+pub fn unsettle(edit state: State, name: Name) -> Report {
+  while state.unsettle_next(office(), name) {}
+  state.unsettled(name)
 }
 
 // Gives a record a head that leaves it this many bytes short of the limit.
@@ -162,14 +163,14 @@ test "a record that would grow too large is skipped, by a settlement and by taki
   var state = with_piped(["h1", "h2"])
   state.fill("h1", "standpipe".size - "piped".size - 1)
   state.fill("h2", "standpipe".size - "piped".size)
-  expect state.settle(state.piped_as("standpipe")) == Report { count: 1, skipped: ["h1"] }
+  expect settle(edit state, state.piped_as("standpipe")) == Report { count: 1, skipped: ["h1"] }
   expect state.latest_version("h1") == 3
 
   state = with_piped(["h1", "h2"])
-  expect state.settle(state.piped_as("tap")) == Report { count: 2 }
+  expect settle(edit state, state.piped_as("tap")) == Report { count: 2 }
   state.fill("h1", "piped".size - "tap".size - 1)
   state.fill("h2", "piped".size - "tap".size)
-  expect state.unsettle() == Report { count: 1, skipped: ["h1"] }
+  expect unsettle(edit state, "s1") == Report { count: 1, skipped: ["h1"] }
   expect state.latest_version("h1") == 5
 }
 
@@ -186,7 +187,7 @@ test "a settlement that was cut short is finished after a revision, and reports 
     state.submit(ann, id, none, sheet_of(1, `{'water':'piped','size':1}`))
   }
 
-  expect state.settle(request) == Report { count: 2, skipped: ["h1", "h3"] }
+  expect settle(edit state, request) == Report { count: 2, skipped: ["h1", "h3"] }
 }
 
 test "a settlement that was cut short is taken back whole, and isn't made again" {
@@ -194,7 +195,7 @@ test "a settlement that was cut short is taken back whole, and isn't made again"
   request = state.piped_as("tap")
   state.begin_settlement(office(), request)
   _ = state.settle_next(office(), "s1")
-  expect state.unsettle() == Report { count: 2 }
-  expect state.settle(request) == Report { count: 2 } and state.last_version == 6
+  expect unsettle(edit state, "s1") == Report { count: 2 }
+  expect settle(edit state, request) == Report { count: 2 } and state.last_version == 6
   expect [5, 6].all(version => state.saved(version).record == state.saved(1).record)
 }

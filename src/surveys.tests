@@ -5,7 +5,9 @@ import sim { one_of }
 import ./form { Field, Form, QuestionId }
 import ./paths { Change, Path, Word, follow, meanings, names, words_in }
 import ./record { Answer, Item, Record, Rival, Value }
+import ./request { Settle }
 import ./revision { AddQuestion, Edition, Kind, Name, RenameQuestion, Step, Target }
+import ./stamp { Stamp }
 import ./view { Ambiguous, Conflict, Flag, Hidden, View }
 
 pub data Asked { name: Name, is_list: Bool }
@@ -215,6 +217,35 @@ pub fn Topic.draw_values(self, edition: Edition) -> List<Value> {
   count = if @is_list_in(edition) { Sim.below(5) } else { min(Sim.below(3), 1) }
   values = List.filled_by(count, _ => one_of(offered))
   if @kind is :choice { Set.of(values).into_list() } else { values }
+}
+
+// The terms of a settlement in the newest edition, which would settle one of this record's values.
+pub data Decision { question: QuestionId, given: Name, choice: Name }
+
+pub fn Survey.draw_decision(self, record: Record) -> Decision? {
+  var decisions = List<Decision>()
+  for question in @ids_in(@newest) {
+    for item in record.answer(question).items {
+      :choice(given, _) = item else continue
+      for choice in @topics[question].could_be(item, @newest) {
+        decisions.push(Decision { question, given, choice })
+      }
+    }
+  }
+
+  if decisions.is_empty() { none } else { one_of(decisions) }
+}
+
+pub fn Survey.request(self, decision: Decision, name: Name, as_of: Stamp) -> Settle {
+  asked = @topics[decision.question].asked_in(@newest) else panic("the newest edition asks it")
+  Settle {
+    name,
+    edition: @newest,
+    as_of,
+    question: asked.name,
+    given: decision.given,
+    choice: decision.choice,
+  }
 }
 
 // An answer that several editions have contributed to.
