@@ -7,8 +7,12 @@ import ./request { Settle }
 import ./revision { Name }
 import ./state { database, State }
 
-// Other writers wait for a change, and it may write only 64 MiB. A step may write 512 KiB.
+// A change may write only 64 MiB, and a step may write 512 KiB.
 const steps_per_change = 100
+
+// Other writers wait for a change, and the store gives up on one that takes too long. A long list
+// can take a good part of a second to translate.
+const time_per_change = 100ms
 
 pub fn settle(office: Office, request: Settle) -> Report {
   database.change(rules.no_caller(), (state, _) => state.begin_settlement(office, request))
@@ -29,6 +33,7 @@ fn finish(office: Office, job: Job, name: Name) {
 
 // Returns false once the job is finished.
 fn advance(edit state: State, office: Office, job: Job, name: Name) -> Bool {
+  began = Clock.monotonic()
   for _ in 0..steps_per_change {
     has_stepped = match job {
       :settle => state.settle_next(office, name)
@@ -36,6 +41,7 @@ fn advance(edit state: State, office: Office, job: Job, name: Name) -> Bool {
     }
 
     if not has_stepped { return false }
+    if Clock.monotonic() - began >= time_per_change { break }
   }
 
   true

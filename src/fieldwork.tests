@@ -6,7 +6,7 @@ import json { Tree }
 import sim { one_of }
 import ./access
 import ./form { QuestionId }
-import ./listing
+import ./listing { Listing }
 import ./record { Answer, Item, Record, Rival, Value }
 import ./refusal { Refusal }
 import ./reply { Counts, Listed, Report }
@@ -428,7 +428,8 @@ fn World.list(self) {
     if id > (request.after else "") { later.push(version) }
   }
 
-  found = listing.list(@state, request)
+  var found = Listing(@state, request)
+  found.add(found.find_in(@state, @state.latest_versions()))
   as_of = @state.stamp(@history.size, edition)
   expect found.page == later.first_items(request.limit)
   expect found.listed == Listed { more: later.size > request.limit, total, counts, as_of }

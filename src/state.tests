@@ -190,6 +190,16 @@ test "a settlement that was cut short is finished after a revision, and reports 
   expect settle(edit state, request) == Report { count: 2, skipped: ["h1", "h3"] }
 }
 
+test "a record that was skipped isn't reported if it's been clarified before the end" {
+  var state = with_piped(["h1"])
+  (request, ann) = (state.piped_as("tap"), access.device("ann"))
+  state.submit(ann, "h1", none, sheet_of(1, `{'water':'piped','size':1}`))
+  state.begin_settlement(office(), request)
+  _ = state.settle_next(office(), "s1")
+  state.submit(ann, "h1", state.stamp(2, 2), sheet_of(2, `{'water':'standpipe','size':1}`))
+  expect settle(edit state, request) == Report {}
+}
+
 test "a settlement that was cut short is taken back whole, and isn't made again" {
   var state = with_piped(["h1", "h2"])
   request = state.piped_as("tap")
