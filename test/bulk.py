@@ -1,5 +1,5 @@
 #!/usr/bin/env python3
-"""Lists the flags of 20,000 records of 120 answers, through the built server.
+"""Lists, settles and takes back 20,000 records of 120 answers, and kills the server partway.
 
 The test runner starts this in an empty folder, and sets PROGRAM and PORT.
 """
@@ -80,6 +80,55 @@ def list_the_largest_page():
     assert listed["counts"] == {name: {"ambiguous": len(IDS), "conflict": 0} for name in SPLIT}
 
 
+def count_flagged(question):
+    return Device("ann").call(op="flagged", edition=2, question=question, limit=0)["total"]
+
+
+def kill_during(server, request, id):
+    """Kills the server once the request has changed this record, and starts it again."""
+    office, ann = Device("office"), Device("ann")
+    before = ann.call(op="fetch", edition=2, id=id)
+    office.send(**request)
+    deadline = time.monotonic() + 60
+    while ann.call(op="fetch", edition=2, id=id) == before:
+        assert time.monotonic() < deadline, f"{id} wasn't changed"
+    server.kill()
+    server.wait()
+    return start()
+
+
+def settlement(name, edition, question, given, choice, **more):
+    as_of = Device("office").call(op="flagged", edition=edition, question=question, limit=0)["as_of"]
+    return dict(
+        op="settle", name=name, edition=edition, as_of=as_of,
+        question=question, given=given, choice=choice, **more,
+    )
+
+
+def edit(id, **changes):
+    ann = Device("ann")
+    record = ann.call(op="fetch", edition=2, id=id)
+    sent = {"id": id, "base": record["version"], "answers": {**record["answers"], **changes}}
+    assert ann.replies(op="sync", edition=2, records=[sent], limit=0)[0]["reply"] == "merged"
+
+
+def settle_the_heaviest_records():
+    """Some are as large as they can be, and the others are slow to translate."""
+    office, camps = Device("office"), [f"c{n}" for n in range(5000)]
+    third = [add("camps", "choice", list=True, choices=camps + ["other"])]
+    assert office.call(op="publish", edition=3, steps=third)["reply"] == "published"
+    large = {"camps": ["other"], "village": "x" * 260_000}
+    for n, answers in enumerate([large] * 300 + [{"camps": camps + ["other"]}] * 10):
+        office.call(op="sync", edition=3, records=[{"id": f"k{n}", "answers": answers}], limit=0)
+    fourth = [split("camps", "other", ["other", f"new-{camp}"]) for camp in camps]
+    assert office.call(op="publish", edition=4, steps=fourth)["reply"] == "published"
+
+    for name, where, count in [("slow", {"camps": "c9"}, 10), ("large", {}, 300)]:
+        request = settlement(name, 4, "camps", "other", "new-c7", where=where)
+        assert office.call(**request) == {"reply": "settled", "count": count, "skipped": []}
+    assert office.call(op="unsettle", name="large") == {"reply": "unsettled", "count": 300, "skipped": []}
+
+
 def timed(step):
     began = time.monotonic()
     step()
@@ -91,6 +140,22 @@ def main():
     try:
         for step in [fill, list_the_largest_page]:
             timed(step)
+
+        request = settlement("s1", 2, "water0", "piped", "tap")
+        edit(IDS[-1], village="Tal")
+        server = kill_during(server, request, IDS[0])
+        print(f"{count_flagged('water0')} were still flagged after the kill")
+        settled = {"reply": "settled", "count": len(IDS) - 1, "skipped": IDS[-1:]}
+        assert Device("office").call(**request) == settled and count_flagged("water0") == 1
+
+        edit(IDS[-2], water0="well")
+        server = kill_during(server, dict(op="unsettle", name="s1"), IDS[0])
+        print(f"{count_flagged('water0')} were flagged again after the kill")
+        unsettled = {"reply": "unsettled", "count": len(IDS) - 2, "skipped": [IDS[-2]]}
+        assert Device("office").call(op="unsettle", name="s1") == unsettled
+        assert Device("office").call(**request) == settled and count_flagged("water0") == len(IDS) - 1
+
+        timed(settle_the_heaviest_records)
         server.terminate()
         assert server.wait(30) == 0, "the server didn't stop cleanly"
     finally:
