@@ -135,9 +135,9 @@ These errors change nothing and use up no name. The first that applies is given.
 
 ### Restoring a backup
 
-Stop the server, put the data folder back, and start it. Bases and cursors that the backup has still work. The others are lost, which includes those of an edition that the backup lacks, unless the office publishes it again as it was.
+Stop the server, put the data folder back, and start it. Bases, cursors and `as_of`s that the backup has still work. The others are lost, which includes those of an edition that the backup lacks, unless the office publishes it again as it was.
 
-- What was saved after the backup is gone, even if it was confirmed.
+- What was saved after the backup is gone, even if it was confirmed. That includes settlements and their names.
 - A lost cursor starts again from the first record. A cursor is lost if anything that had been saved when it was given out is.
 - A record with a lost base is `refused` as `bad_base`. To recover it, the tablet keeps its copy, fetches the record, makes the changes that are still wanted in what it fetched, and sends that with the fetched `version` as its base. It mustn't just give its old copy the new base, which would erase what others have saved since. If the fetch is an `unknown_record`, it sends its copy with no base.
 - A tablet that got a lost version by `fetch`, or from a sync that was cut off, may have a cursor that still works. The server can't tell, and doesn't resend that record. So the copy stays stale until the record next changes, or until it's sent and refused. This is an accepted limit.
@@ -186,6 +186,18 @@ A send is merged from the tablet's *footing*, which is its base along with its o
 
 That each changed answer is merged from its footing is proved unless it has a new dismissal or follows such a clearing. Those two cases are only tested. So are telling whether two sends differ, that the store saves the merged record and its footings, and that a send with no number is refused after a numbered edit.
 
+**Listing, settling and taking back** (view.stet, search.stet, settlement.stet, settling.stet, state.stet)
+
+- A listing finds an `ambiguous` or a `conflict` flag on an answer just when the code that fetches would give it one. A record matches by just those that were asked for, and only if it displays every value in `where`.
+- A settlement changes just the ambiguous values that were given as `given` and whose own flag offers `choice`, each in its place, in a record that meets `where`.
+- A new settlement is in the newest edition, and its `as_of` has the marks that are stored. One that's refused, or that has been begun already, isn't begun.
+- A step of a settlement only changes a record whose version is no later than `as_of`, and leaves its other answers and all its conflicts. It keeps the values that it replaced.
+- A send that edits an answer, or dismisses one of its flags, stops any settlement from being taken back from it, even if it saves no version. A send leaves alone each answer that one can still be taken back from.
+- A step of taking back only changes an answer that its settlement can still be taken back from. It puts back the values that were kept, and leaves the other answers and all conflicts.
+- Once either job is finished, a further step changes nothing.
+
+Only tested are a listing's pages and counts, that it describes one moment, that each job reaches every record, and its `count` and `skipped`. So is that an answer can still be taken back whenever nobody has edited it, and that a flag offers no meaning that the choice doesn't have.
+
 **Saving** (state.stet)
 
 - With no number, a stored record that comes back unchanged saves nothing at all, and nor does one that's refused.
@@ -196,7 +208,7 @@ That each changed answer is merged from its footing is proved unless it has a ne
 
 **Signing in and confirming** (access.stet, talk.stet, records.stet)
 
-- A connection neither reads nor changes the store until its token has been accepted, and only the device named `office` gets the permission to publish.
+- A connection neither reads nor changes the store until its token has been accepted, and only the device named `office` gets the permission to publish, settle or take a settlement back.
 - A record is answered with `merged` only after the store has reported the change as saved.
 
 ### Where the proofs stop
@@ -206,19 +218,20 @@ That each changed answer is merged from its footing is proved unless it has a ne
 - They hold for calls that return. That a valid request is accepted, and doesn't panic, is only tested.
 - A version's mark is 64 random bits, and an edition's is 64 bits of a hash of the form. That a restore therefore gives no base a second meaning is only tested, and so is all that it does to cursors.
 - They assume that the library's store and its check of tokens work as documented.
-- That a record's latest version is its newest is proved for a data folder that this release began. Nothing checks it in an older one.
+- That a record's latest version is its newest is proved for a data folder that this release began. Nothing checks it in an older one, and the claims on which records a settlement changes or takes back rest on it.
 
 ## What's checked or tested
 
-After every change, the store also checks as it runs that no revision or saved version was altered, no record removed or left behind a cursor, and no merged edit or send's number forgotten. It saves nothing if one was.
+After every change, the store also checks as it runs that no revision, saved version or settlement's terms were altered, no record removed or left behind a cursor, and no merged edit or send's number forgotten. It saves nothing if one was.
 
 The rest is only tested. That includes a flag's `count`, `sent` and `answer`, that a record has no needless flags, paging through a sync, retries of edits that an earlier release merged, that a bad record holds up no other, and that a confirmed edit or number survives a crash.
 
 | Tests | What they try |
 |-|-|
 | src/surveys.tests | Generated forms, with every kind of question and step, against an independent model |
-| src/fieldwork.tests | Generated histories of revisions, late edits, dismissals and retries, by tablets of every edition |
-| src/corrections.tests | Generated numbered sends that arrive in any order, among other tablets' edits |
+| src/fieldwork.tests | Generated histories of revisions, late edits, dismissals and retries, by tablets of every edition, among listings and settlements that may be taken back |
+| src/corrections.tests | Generated numbered sends that arrive in any order, among other tablets' edits and settlements |
 | src/histories.tests | Generated chains of revisions and edits to one question's choices |
 | src/main.tests | The whole server, with simulated races and faults, generated restores and spoiled records, and that a stranger's replies don't depend on the data |
 | test/run.py | The built program, at its largest sizes and through a kill |
+| test/bulk.py | Listing, settling and taking back 20,000 records of 120 answers, with a kill in each job, and the heaviest records |

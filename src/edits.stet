@@ -329,7 +329,7 @@ spec fn without_flags(
 }
 
 // The edit gives these values to a question, but for the order of any ticked boxes.
-spec fn gives_answer(form: Form, change: Edit, id: QuestionId, values: [Value]) -> Bool {
+pub spec fn gives_answer(form: Form, change: Edit, id: QuestionId, values: [Value]) -> Bool {
   sent = change.changed.get(id) else return false
   sent == values
     or (form.questions.get(id) is some(question)

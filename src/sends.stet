@@ -56,6 +56,12 @@ pub fn Send.apply(
     }
   }
 
+  claim if succeeds {
+    every id: QuestionId {
+      @is_edit_of(form, id) or result.answers.get(id) == current.answers.get(id)
+    }
+  }
+
   // One that differs is merged from its footing, which at first is the base.
   claim if succeeds {
     every id in 0..form.questions.size {
@@ -84,10 +90,14 @@ pub fn Send.apply(
 
 // The questions whose answers differ from the previous send's, or that have a new dismissal.
 pub fn Send.touched(self, form: Form) -> List<QuestionId> {
+  claim every id: QuestionId { result.has(id) == @is_edit_of(form, id) }
+
   (@whole.touched() + @previous.touched()).filter(id => @touches(form, id))
 }
 
 fn Send.touches(self, form: Form, id: QuestionId) -> Bool {
+  claim result == @is_edit_of(form, id)
+
   not agree_on(form, @whole, @previous, id)
     or @dismisses(id, :ambiguous)
     or @dismisses(id, :conflict)
@@ -141,6 +151,17 @@ fn Send.is_conflict_in(self, answer: Answer, lens: Lens, sent: [Value]) -> Bool 
   answer.rivals.any(rival => {
     rival.device == @device and rival.edition == lens.edition and lens.are_same(rival.values, sent)
   })
+}
+
+// The answer isn't as it was in the previous send, or it has a dismissal that that one didn't.
+pub spec fn Send.is_edit_of(self, form: Form, id: QuestionId) -> Bool {
+  differs = if @whole.changed.get(id) is some(values) {
+    not edits.gives_answer(form, @previous, id, values)
+  } else {
+    @previous.changed.has(id)
+  }
+
+  differs or @dismisses(id, :ambiguous) or @dismisses(id, :conflict)
 }
 
 // This leaves out an answer that has a new dismissal, or that the tablet has cleared.

@@ -40,6 +40,30 @@ pub fn read(form: Form, request: Settle) -> Terms {
 // Returns the question's values once they're settled, or none if they'd be no different. A box
 // that was ticked already keeps its own value too, and the two are displayed as one.
 pub fn Terms.settled_items(self, form: Form, record: Record) -> List<Item>? {
+  spec before = record.answer(@question).items
+  spec seen_as = Lens { question: form.questions[@question], edition: @edition }
+
+  // Each value keeps its place, and only an ambiguous one changes, to a meaning that it has itself.
+  claim if result is some(after) {
+    after.size == before.size and every at, item in before {
+      after[at] == item
+        or (seen_as.reading(item) is :one_of(meanings)
+          and after[at] is :choice(picked, picked_in)
+          and picked_in == @edition
+          and meanings.has(picked))
+    }
+  }
+
+  // Just the values that were asked for are settled, and just in the records that meet `where`.
+  claim if result is some(after) {
+    every at, item in before {
+      after[at] == if @covers(seen_as, item) { :choice(@choice, @edition) } else { item }
+    }
+  }
+
+  claim (result is not none)
+    == (meets(form, @edition, record, @wanted) and any item in before { @covers(seen_as, item) })
+
   lens = Lens { question: form.questions[@question], edition: @edition }
   items = record.answer(@question).items
   settled = items.map(item => @settled_item(lens, item))
@@ -52,4 +76,10 @@ fn Terms.settled_item(self, lens: Lens, item: Item) -> Item {
     and lens.reading(item) is :one_of(meanings)
     and meanings.has(@choice)
   if is_meant { :choice(@choice, @edition) } else { item }
+}
+
+spec fn Terms.covers(self, lens: Lens, item: Item) -> Bool {
+  :choice(given, _) = item else return false
+  :one_of(meanings) = lens.reading(item) else return false
+  given == @given and meanings.has(@choice)
 }

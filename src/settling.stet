@@ -2,6 +2,15 @@
 // has come along with what it did, so any connection can take the next one, even after a crash.
 part of state
 
+// A change may write only 64 MiB, and a step may write 512 KiB.
+const steps_per_change = 100
+
+// Other writers wait for a change, and the store gives up on one that takes too long. A long list
+// can take a good part of a second to translate.
+const time_per_change = 100ms
+
+pub type Job = settle | unsettle
+
 type Stage =
   | settling(Version)  // It has seen the records up to this version.
   | settled
@@ -19,10 +28,47 @@ type Outcome =
 // its settlement. Versions can't tell that, since an edit that agrees with the answer saves none.
 data Unedited { settled_by: Map<QuestionId, Name> = Map() }
 
+// Takes as many steps as suit one change. Returns false once the job is finished.
+pub fn State.advance(edit self, office: Office, job: Job, name: Name) -> Bool {
+  spec was = old self
+  claim @only_adds_versions(was)
+
+  began = Clock.monotonic()
+  for _ in 0..steps_per_change {
+    invariant @only_adds_versions(was)
+
+    has_stepped = match job {
+      :settle => @settle_next(office, name)
+      :unsettle => @unsettle_next(office, name)
+    }
+
+    if not has_stepped { return false }
+    if Clock.monotonic() - began >= time_per_change { break }
+  }
+
+  true
+}
+
 // ## Settling
 
 // Does nothing if this settlement has been begun already.
 pub fn State.begin_settlement(edit self, _office: Office, request: Settle) {
+  spec was = old self
+
+  // One that's refused uses up no name, and one that has been begun isn't begun again.
+  claim if fails or was.settlements.row(request.name) is not none { identical(self, was) }
+
+  // A new one is in the newest edition, and as of a moment that this state has been through.
+  claim if succeeds and was.settlements.row(request.name) is none {
+    @settlements.row(request.name) is some(terms)
+      and terms.edition == was.form.newest
+      and terms.as_of == request.as_of
+      and terms.as_of.edition == terms.edition
+      and terms.as_of.version <= was.last_version
+      and terms.as_of.version_mark == was.versions.row(terms.as_of.version)?.mark
+      and terms.as_of.edition_mark == was.revisions.row(terms.edition)?.mark
+  }
+
   if @settlements.get(request.name) is some(terms) {
     is_same = (settlement.read(@form, request) == terms) catch _ { false }
     if is_same { return }
@@ -45,6 +91,21 @@ pub fn State.begin_settlement(edit self, _office: Office, request: Settle) {
 // Takes one step, or returns false if the settlement is finished. It goes in the order of
 // versions, so a record that changes meanwhile moves to the end, and is seen there.
 pub fn State.settle_next(edit self, _office: Office, name: Name) -> Bool {
+  spec was = old self
+
+  // Once it's finished, it changes nothing.
+  claim result == (was.stages.row(name) is some(:settling(_)))
+  claim if not result { identical(self, was) }
+
+  // A record only changes if it's as it was listed, and then only in the values that are settled.
+  claim if was.is_valid() {
+    every id: Name {
+      @latest.row(id) == was.latest.row(id) or @has_settled(was, name, id)
+    }
+  }
+
+  claim @only_adds_versions(was)
+
   some(:settling(seen)) = @stages.get(name) else return false
   if @next_change(seen) is some(version) {
     @settle_record(name, version)
@@ -58,6 +119,16 @@ pub fn State.settle_next(edit self, _office: Office, name: Name) -> Bool {
 
 // `version` is the latest of its record.
 fn State.settle_record(edit self, name: Name, version: Version) {
+  spec was = old self
+  claim if was.versions.row(version) is some(saved)
+      and was.latest.row(saved.id)?.version == version {
+    every id: Name {
+      @latest.row(id) == was.latest.row(id) or @has_settled(was, name, id)
+    }
+  }
+
+  claim @only_adds_versions(was)
+
   terms = @terms_of(name)
   saved = @saved(version)
   key = (name, saved.id)
@@ -88,6 +159,18 @@ fn State.save_items(
   question: QuestionId,
   take items: List<Item>,
 ) -> Bool {
+  spec was = old self
+  claim if not result { identical(self, was) }
+  claim every other: Name {
+    other == latest.id or @latest.row(other) == was.latest.row(other)
+  }
+
+  claim if result {
+    differs_only_by(@record_of(latest.id), latest.record, question, old items)
+  }
+
+  claim @only_adds_versions(was)
+
   var record = copy latest.record
   record.set(question, Answer { items, rivals: record.answer(question).rivals })
   @save(latest.id, record) catch Refusal(_) { return false }
@@ -111,6 +194,16 @@ pub fn State.settled(self, name: Name) -> Report {
 
 // No settlement can be taken back from the answers that an edit has touched.
 fn State.note_edit(edit self, id: Name, touched: [QuestionId]) {
+  claim identical(self, State { ..old self, unedited: @unedited })
+  claim every other: Name, question: QuestionId {
+    @settled_by(other, question)
+      == if other == id and touched.has(question) {
+        none
+      } else {
+        (old self).settled_by(other, question)
+      }
+  }
+
   var unedited = @unedited.get(id) else return
   if not touched.any(question => unedited.settled_by.has(question)) { return }
   unedited.settled_by.retain((question, _) => not touched.has(question))
@@ -120,6 +213,20 @@ fn State.note_edit(edit self, id: Name, touched: [QuestionId]) {
 // Takes one step, or returns false if the settlement has been taken back. One that was cut short is
 // finished first, so that it gets the same reply whenever it's sent again.
 pub fn State.unsettle_next(edit self, office: Office, name: Name) -> Bool {
+  spec was = old self
+
+  // It changes nothing if it's refused, or once it's finished.
+  claim if fails or was.stages.row(name) is some(:unsettled) { identical(self, was) }
+
+  // A record only changes if nobody has edited the answer, and then only in that answer's values.
+  claim if was.is_valid() and was.stages.row(name) is not some(:settling(_)) {
+    every id: Name {
+      @latest.row(id) == was.latest.row(id) or @has_taken_back(was, name, id)
+    }
+  }
+
+  claim @only_adds_versions(was)
+
   stage = @stages.get(name) else fail Refusal(:bad_settlement, "there is no settlement {name}")
   next = match stage {
     :settling(_) => return @settle_next(office, name)
@@ -139,6 +246,15 @@ pub fn State.unsettle_next(edit self, office: Office, name: Name) -> Bool {
 }
 
 fn State.unsettle_record(edit self, name: Name, id: Name) {
+  spec was = old self
+  claim if was.is_valid() {
+    every other: Name {
+      @latest.row(other) == was.latest.row(other) or @has_taken_back(was, name, other)
+    }
+  }
+
+  claim @only_adds_versions(was)
+
   some(:settled(items)) = @outcomes.get((name, id)) else return
   question = @terms_of(name).question
   latest = @saved(@latest_version(id) else panic("a record is never removed"))
@@ -163,4 +279,63 @@ pub fn State.unsettled(self, name: Name) -> Report {
   }
 
   report
+}
+
+// ## Terms for the claims
+
+// The settlement that can still be taken back from this answer.
+spec fn State.settled_by(self, id: Name, question: QuestionId) -> Name? {
+  (try @unedited.row(id)).settled_by.get(question)
+}
+
+// The record is as it `was`, conflicts and all, but for having these values for this question.
+spec fn differs_only_by(now: Record, was: Record, question: QuestionId, items: [Item]) -> Bool {
+  now.answer(question).items == items
+    and now.answer(question).rivals == was.answer(question).rivals
+    and every other: QuestionId {
+      other == question or now.answers.get(other) == was.answers.get(other)
+    }
+}
+
+spec fn State.has_settled(self, was: State, name: Name, id: Name) -> Bool {
+  was.settlements.row(name) is some(terms)
+    and was.latest.row(id) is some(latest)
+    and latest.version <= terms.as_of.version
+    and terms.settled_items(was.form, was.record_of(id)) is some(items)
+    and differs_only_by(@record_of(id), was.record_of(id), terms.question, items)
+    and @outcomes.row((name, id)) is some(:settled(replaced))
+    and replaced == was.record_of(id).answer(terms.question).items
+    and @settled_by(id, terms.question) == name
+}
+
+spec fn State.has_taken_back(self, was: State, name: Name, id: Name) -> Bool {
+  was.settlements.row(name) is some(terms)
+    and was.settled_by(id, terms.question) == name
+    and was.outcomes.row((name, id)) is some(:settled(replaced))
+    and differs_only_by(@record_of(id), was.record_of(id), terms.question, replaced)
+    and @settled_by(id, terms.question) is none
+}
+
+// Each answer of the record that a settlement can still be taken back from is just as it `was`.
+spec fn State.leaves_settled_answers(self, was: State, id: Name) -> Bool {
+  every question: QuestionId {
+    if @settled_by(id, question) is some(name) {
+      was.settled_by(id, question) == name
+        and @record_of(id).answers.get(question) == was.record_of(id).answers.get(question)
+    }
+  }
+}
+
+// What the store's rules need to know of any number of steps.
+spec fn State.only_adds_versions(self, was: State) -> Bool {
+  @last_version >= was.last_version
+    and (not was.is_valid() or @is_valid())
+    and (every version: Version {
+      was.versions.row(version) is none
+        or identical(@versions.row(version), was.versions.row(version))
+    })
+    and every id: Name {
+      @latest.row(id) == was.latest.row(id)
+        or (@latest.row(id) is some(latest) and was.last_version < latest.version <= @last_version)
+    }
 }

@@ -221,6 +221,20 @@ pub fn State.submit(edit self, device: Device, id: Name, base: Stamp?, sheet: Sh
       ]
   }
 
+  // No settlement can be taken back from an answer that it edits, even if that saves no version.
+  claim if succeeds and not identical(self, was) {
+    spec news = edits.find(was.form, as_fetched, sheet)
+      .news(was.form, sheet, was.record_of(id), was.merged.row(sent_from)?.edits else [])
+    every question: QuestionId {
+      @settled_by(id, question) is none
+        or not (news.changed.has(question)
+          or news.dismissed.has((question, :ambiguous))
+          or news.dismissed.has((question, :conflict)))
+    }
+  }
+
+  claim @leaves_settled_answers(was, id)
+
   // It never follows an edit that had a number.
   claim if succeeds { was.sends.row(sent_from)?.has_edited != true }
   claim if succeeds and base is some(stamp) { was.gave_out(stamp, id, sheet.edition) }
@@ -283,6 +297,26 @@ pub fn State.submit_numbered(
         or highest.whole == edits.find(was.form, as_fetched, sheet)
         or sends.are_same(was.form, edits.find(was.form, as_fetched, sheet), highest.whole))
   }
+
+  // No settlement can be taken back from an answer that it edits, even if that saves no version.
+  claim if succeeds and number > (was.sends.row(sent_from)?.number else 0) {
+    spec found = edits.find(was.form, as_fetched, sheet)
+    spec before = was.sends.row(sent_from)?.whole
+      else Edit { edition: sheet.edition, changed: Map(), dismissed: Set() }
+    spec sent = Send {
+      device: device.name,
+      base: as_fetched,
+      sheet,
+      whole: found,
+      previous: before,
+    }
+
+    every question: QuestionId {
+      @settled_by(id, question) is none or not sent.is_edit_of(was.form, question)
+    }
+  }
+
+  claim @leaves_settled_answers(was, id)
 
   // It never follows an edit that had no number.
   claim if succeeds { was.merged.row(sent_from) is none }

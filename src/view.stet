@@ -76,6 +76,15 @@ pub fn of(form: Form, edition: Edition, record: Record) -> View {
 fn flags_of(lens: Lens, newest: Size, name: Name, answer: Answer) -> List<Flag> {
   claim is_flagged(result, lens, newest, name, answer)
 
+  // A listing goes by `has_flag`, so it has to find just these flags.
+  claim if lens.question.name_in(lens.edition) is not none {
+    has_flag(lens, newest, answer, :ambiguous) == any flag in result { flag is :ambiguous(_) }
+  }
+
+  claim if lens.question.name_in(lens.edition) is not none {
+    has_flag(lens, newest, answer, :conflict) == any flag in result { flag is :conflict(_) }
+  }
+
   var flags = List<Flag>()
   if ambiguity(lens, name, answer.items) is some(flag) { flags.push(flag) }
 
@@ -111,6 +120,9 @@ fn ambiguity(lens: Lens, name: Name, items: [Item]) -> Flag? {
   claim every item in items {
     if is_unclear(lens, item) { result is some(flag) and describes(flag, lens, name, item) }
   }
+
+  claim (result is not none) == is_ambiguous(lens, items)
+  claim if result is some(flag) { flag is :ambiguous(_) }
 
   // Nothing is flagged without cause.
   claim if result is not none {
