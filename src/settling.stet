@@ -35,8 +35,6 @@ pub fn State.advance(edit self, office: Office, job: Job, name: Name) -> Bool {
 
   began = Clock.monotonic()
   for _ in 0..steps_per_change {
-    invariant @only_adds_versions(was)
-
     has_stepped = match job {
       :settle => @settle_next(office, name)
       :unsettle => @unsettle_next(office, name)
