@@ -19,7 +19,14 @@ pub Edit is Json
 pub fn Edit.is_empty(self) -> Bool { @changed.is_empty() and @dismissed.is_empty() }
 
 // The questions whose answers it changes, or whose flags it dismisses.
-pub fn Edit.touched(self) -> List<QuestionId> { @changed.keys() + @dismissed.map(((id, _)) => id) }
+pub fn Edit.touched(self) -> List<QuestionId> {
+  claim every id: QuestionId {
+    result.has(id)
+      == (@changed.has(id) or @dismissed.has((id, :ambiguous)) or @dismissed.has((id, :conflict)))
+  }
+
+  @changed.keys() + @dismissed.map(((id, _)) => id)
+}
 
 // What's new in this edit, which was found in `sheet`, given the `earlier` ones from the same base.
 pub fn Edit.news(self, form: Form, sheet: Sheet, current: Record, earlier: [Edit]) -> Edit {

@@ -222,10 +222,11 @@ pub fn State.submit(edit self, device: Device, id: Name, base: Stamp?, sheet: Sh
   }
 
   // No settlement can be taken back from an answer that it edits, even if that saves no version.
-  claim if succeeds and not identical(self, was) {
-    spec news = edits.find(was.form, as_fetched, sheet)
-      .news(was.form, sheet, was.record_of(id), was.merged.row(sent_from)?.edits else [])
-    every question: QuestionId {
+  claim if succeeds {
+    spec found = edits.find(was.form, as_fetched, sheet)
+    spec news =
+      found.news(was.form, sheet, was.record_of(id), was.merged.row(sent_from)?.edits else [])
+    was.receipts.row(receipt_key(sent_from, found)) is not none or every question: QuestionId {
       @settled_by(id, question) is none
         or not (news.changed.has(question)
           or news.dismissed.has((question, :ambiguous))
@@ -263,6 +264,13 @@ pub fn State.submit(edit self, device: Device, id: Name, base: Stamp?, sheet: Sh
 
   record = edits.apply(@form, device.name, fetched, current, change)
   if version is none or record != current { @save(id, record) }
+
+  // Without this, the claim on settled answers needs the prover's longer search.
+  prove every question: QuestionId {
+    change.touched().has(question)
+      or @record_of(id).answers.get(question) == was.record_of(id).answers.get(question)
+  }
+
   @note_edit(id, change.touched())
   @merged.put(origin, Merged { edits: earlier + [change] })
 }
