@@ -1568,7 +1568,10 @@ test "a settlement that's sent twice at once is made once, and loses no edit tha
       only: [],
       () => tasks.all(
         () => tasks.map_index(2, _ => as_office(request)),
-        () => submit("bo", 1, "1@1", home("Kafr", "well")),
+        () => {
+          if Sim.below(2) == 0 { _ = fetch(1) }  // Otherwise the edit nearly always comes first.
+          submit("bo", 1, "1@1", home("Kafr", "well"))
+        },
       ),
     )
 
