@@ -1,24 +1,25 @@
 # Notes
 
 ## Open questions about the spec
-- **What does `unsettle` do with a settlement that a crash cut short?** The ticket says that the same
-  `settle` always finishes the job and reports all of it. So `unsettle` finishes it first, and then
-  takes all of it back, just as if there had been no crash.
-- **Is dismissing a flag an edit of that answer?** It's taken to be, so `unsettle` skips the record.
-  So is a later settlement that changes the same answer, even once that has been taken back.
-- **Is a settlement in an edition that isn't published an `outdated_edition`?** It's taken to be an
-  `unknown_edition`, as any other request is.
+- **What if a tablet sends an answer to a question that `only` left out of its copy?** It's taken as
+  a new answer from someone who saw a blank. So it fills a blank, and is a conflict if another answer
+  is there. A dismissal for such a question drops nothing.
+- **What does a cursor do when `only` changes?** It goes on if the request asks for no question that
+  the cursor's own sync left out. Otherwise it starts again from the first record, to keep rule 6.
+- **Is `"only":null` the same as no `only`?** It isn't a list of names, so it's taken to be a
+  `bad_request`.
 
 ## Rules that must always hold
-1. If I fetch a record and send it back unchanged, nothing changes, whatever my edition. A send with
-   a higher number does take back what my earlier ones from that base changed.
-2. Editing one answer never erases an answer that my edition can't display.
+1. If I fetch a record and send it back unchanged, nothing changes, whatever my edition or `only`.
+   A send with a higher number does take back what my earlier ones from that base changed.
+2. Editing one answer never erases an answer that my edition can't display, or that `only` left out.
 3. When an old choice could mean several new ones, the record is flagged, and no guess is stored or
    shown. Only a person's edit or the office's settlement says which it is.
 4. When someone else has edited the same record, neither of us loses an edit. It's merged or flagged.
 5. An edit that the server confirmed survives a crash, and sending it again doesn't apply it twice.
-6. If I keep syncing, I get the latest version of every record, in my own edition. The one
-   exception is a copy whose version a restore has lost, as README.md says.
+6. If I keep syncing, I get the latest version of every record, in my own edition, with every
+   question that I now ask for. The one exception is a copy whose version a restore has lost, as
+   README.md says.
 7. Only the agency's devices see records, and only its office revises the form, settles flags or
    takes a settlement back.
 8. A version that I hand back never stands for answers other than those I fetched, even after a
@@ -32,6 +33,9 @@
 13. Taking a settlement back never erases anyone's edit.
 14. If I send a `settle` or an `unsettle` again, it finishes the job and reports all of it. Once it's
     finished, it always gets the same reply and changes nothing.
+15. Each answer and flag that I get with `only` is just what I'd have got without it, and none is
+    missing for a question that I named.
+16. A tablet that never uses `only` gets the same replies as if there were no such thing.
 
 ## Other rules that a user would notice
 - When two tablets change the same answer, the first edit to arrive stays. The second is kept beside
@@ -79,6 +83,7 @@
   edition that takes one answer still counts both.
 - A settlement's name is used for good, even once it's taken back. To settle again, list again and
   choose another name.
+- A later settlement of the same answer counts as an edit of it, even once that has been taken back.
 - Every version of every record is kept, so a cleared answer remains in the data folder.
 - A data folder from an earlier release opens as it is. That release may not open it again
   afterwards, so back it up before upgrading.
