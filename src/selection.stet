@@ -1,0 +1,37 @@
+// The questions that a request asks for with `only`.
+import ./form { Layout, QuestionId }
+import ./record { Record }
+import ./revision { Name }
+import ./sheet
+
+// It has a bit for each question of the form, by its id, up to the last one that's asked for.
+pub type Selection = whole | only(List<u8>)
+
+// Neither the order of the names nor a repeat makes a difference, and naming them all is the same
+// as having no `only`.
+pub fn read(layout: Layout, names: [Name]) -> Selection {
+  ids = names.map(name => sheet.field_named(layout, name).id)
+  asked_for = Set.of(ids)
+  if layout.fields.all((_, field) => asked_for.has(field.id)) { :whole } else { of(ids) }
+}
+
+pub fn of(ids: [QuestionId]) -> Selection {
+  var bits = List<u8>()
+  for id in ids {
+    bits.grow_to(id / 8 + 1, 0)
+    bits[id / 8] |= 1 << (id % 8)
+  }
+
+  :only(bits)
+}
+
+pub fn Selection.has(self, id: QuestionId) -> Bool {
+  :only(bits) = self else return true
+  bits.get(id / 8) is some(byte) and (byte & (1 << (id % 8))) != 0
+}
+
+// The record as a tablet gets it. Every other question is blank there, and has no flags.
+pub fn Selection.part_of(self, take record: Record) -> Record {
+  if self is :only(_) { record.answers.retain((id, _) => @has(id)) }
+  record
+}

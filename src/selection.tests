@@ -1,0 +1,27 @@
+import ./record { Answer }
+import ./refusal { Refusal }
+import ./samples { survey }
+
+fn named(names: [Name]) -> Selection { read(survey().layout(3), names) }
+
+expect named(["size", "ages", "size"]) == named(["ages", "size"])
+expect named(["ages", "water", "phone", "size", "respondent"]) == :whole
+expect named([]) == of([])
+
+test "a question has to be named as its edition does" {
+  expect named(["size", each("head", "radio")]) fails Refusal { reason: :bad_answer, .. }
+}
+
+type SmallId = Int where 0 <= it < 200
+
+test "a part has just the answers that were asked for" (ids: List<SmallId>) {
+  var whole = Record {}, expected = Record {}
+  for id in 0..210 {
+    answer = Answer { items: [:integer(id)] }
+    whole.set(id, answer)
+    if ids.any(other => other == id) { expected.set(id, answer) }
+  }
+
+  expect of(ids.map(id => id)).part_of(whole) == expected
+  expect Selection.whole.part_of(whole) == whole
+}
