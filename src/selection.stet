@@ -1,8 +1,11 @@
 // The questions that a request asks for with `only`.
+import arrays
+import sha256
 import ./form { Layout, QuestionId }
 import ./record { Record }
 import ./revision { Name }
 import ./sheet
+import ./stamp { Label, ShortBits }
 
 // It has a bit for each question of the form, by its id, up to the last one that's asked for.
 pub type Selection = whole | only(List<u8>)
@@ -28,6 +31,13 @@ pub fn of(ids: [QuestionId]) -> Selection {
 pub fn Selection.has(self, id: QuestionId) -> Bool {
   :only(bits) = self else return true
   bits.get(id / 8) is some(byte) and (byte & (1 << (id % 8))) != 0
+}
+
+pub fn Selection.label(self) -> Label {
+  :only(bits) = self else return :whole
+  if ShortBits.of(bits) is some(short) { return :spelled(short) }
+  digest = sha256.sha256(bits)
+  :hashed(arrays.filled_by(at => digest[at]))
 }
 
 // The record as a tablet gets it. Every other question is blank there, and has no flags.

@@ -1,4 +1,5 @@
 // Versions and cursors, and the form in which tablets hold them.
+import arrays
 import codec
 import ./revision { Edition }
 
@@ -10,12 +11,18 @@ pub type Version = Int where it >= 0
 pub type Mark = u64
 
 // A version as it was seen in an edition. It's written as in "7@2", where each number is followed
-// by a dot and its mark if it has one. A tablet only hands it back.
-pub data Stamp { version: Version, version_mark: Mark?, edition: Edition, edition_mark: Mark? }
+// by a dot and its mark if it has one, and then comes its label. A tablet only hands it back.
+pub data Stamp {
+  version: Version,
+  version_mark: Mark?,
+  edition: Edition,
+  edition_mark: Mark?,
+  label: Label = :whole,
+}
 
 pub Stamp is Shown {
   fn text(self) -> Text {
-    "{marked(@version, @version_mark)}@{marked(@edition, @edition_mark)}"
+    "{marked(@version, @version_mark)}@{marked(@edition, @edition_mark)}{@label}"
   }
 }
 
@@ -23,7 +30,8 @@ pub Stamp is FromText {
   misfit = "must be just as the server sent it"
 
   fn read(text: Str) -> Stamp? {
-    (before, after) = text.cut('@')
+    (numbers, label) = text.cut('~')
+    (before, after) = numbers.cut('@')
     (version, version_mark) = try read_marked(before)
     (edition, edition_mark) = try read_marked(try after)
     Stamp {
@@ -31,6 +39,7 @@ pub Stamp is FromText {
       version_mark,
       edition: try Edition.of(edition),
       edition_mark,
+      label: if label is some(written) { try read_label(written) } else { :whole },
     }
   }
 }
@@ -45,6 +54,32 @@ fn read_marked(text: Str) -> (Int, Mark?)? {
   hex = rest else return (number, none)
   if hex.size != 16 { return none }
   (number, try (try codec.from_hex(hex)).be64(0))
+}
+
+// Which questions a tablet was sent. A stamp has room to spell out a selection from the form's
+// first
+// 160. Any other is saved under its hash.
+pub type Label = whole | spelled(ShortBits) | hashed(Hash)
+pub type ShortBits = List<u8> where it.size <= 20
+pub type Hash = [u8; 16]
+
+pub Label is Shown {
+  fn text(self) -> Text {
+    match self {
+      :whole => ""
+      :spelled(bits) => "~{codec.base64_url(bits)}"
+      :hashed(hash) => "~~{codec.base64_url(hash)}"
+    }
+  }
+}
+
+// The first ~ has been read.
+fn read_label(text: Str) -> Label? {
+  rest = text.strip_prefix("~")
+  bytes = try codec.from_base64_exact(rest else text, codec.base64_url_safe)
+  if rest is none { return :spelled(try ShortBits.of(bytes)) }
+  hash: Hash? = arrays.from_list(bytes)
+  :hashed(try hash)
 }
 
 // A tablet has had the changes up to `position`, as they stood at the newest version, `as_of`. It
@@ -72,6 +107,19 @@ pub Cursor is FromText {
 test "a stamp reads back" (stamp: Stamp) { expect Stamp.read("{stamp}") == stamp }
 test "a cursor reads back" (cursor: Cursor) { expect Cursor.read("{cursor}") == cursor }
 
+test "the longest label leaves a cursor within 100 bytes, after ten billion versions" {
+  as_of = Stamp {
+    version: 10_000_000_000,
+    version_mark: 0,
+    edition: 1_000_000_000,
+    edition_mark: 0,
+    label: each(Label.spelled(List.filled(20, u8(255))), Label.hashed([0; 16])),
+  }
+
+  expect "{Cursor { position: as_of.version - 1, as_of }}".size <= 100
+}
+
 expect ["", "7", "7@", "@1", "7@0", "-1@1", "7@1@1"].all(text => Stamp.read(text) is none)
 expect ["7.@1", "7.ab@1", "7@1.0123456789abcdeg", "3/7@1"].all(text => Stamp.read(text) is none)
+expect ["~AQ", "7@1~A", "7@1~~", "7@1~~AQ", "7@1~AQ~AQ"].all(text => Stamp.read(text) is none)
 expect ["/7@1", "3/", "8/7@1", "2/3/7@1"].all(text => Cursor.read(text) is none)

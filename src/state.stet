@@ -13,10 +13,11 @@ import ./refusal { Refusal }
 import ./reply { Report }
 import ./request { Settle }
 import ./revision { Edition, Name, Step }
+import ./selection { Selection }
 import ./sends { Highest, Send, SendNumber }
 import ./settlement { Terms }
 import ./sheet { Sheet }
-import ./stamp { Mark, Stamp, Version }
+import ./stamp { Hash, Label, Mark, Stamp, Version }
 
 const max_record_bytes = 256 << 10  // as JSON, with its conflicts
 
@@ -59,6 +60,7 @@ pub type State {
   stages: store.Table<Name, Stage> = store.Table(),
   outcomes: store.Table<(Name, Name), Outcome, store.OnDisk> = store.Table(),  // by name, then id
   unedited: store.Table<Name, Unedited, store.OnDisk> = store.Table(),
+  selections: store.Table<Hash, Selection, store.OnDisk> = store.Table(),  // too long to spell out
   pub readonly last_version: Version = 0,
 }
 
@@ -107,6 +109,10 @@ pub State is saved_state.Stored {
     kept_terms = tx.keeps_rule("a settlement's name never has two meanings", terms_are_fixed)
     proved require kept_terms
 
+    selections_are_fixed = after.selections.all_old_rows(before.selections, _ => false)
+    kept_selections = tx.keeps_rule("a label never has two meanings", selections_are_fixed)
+    proved require kept_selections
+
     if not tx.skips_proof {
       proved require if before.is_valid() { after.is_valid() }
     }
@@ -129,12 +135,13 @@ pub fn State.publish(edit self, _office: Office, edition: Edition, steps: [Step]
 
 // ## Stamps
 
-pub fn State.stamp(self, version: Version, edition: Edition) -> Stamp {
+pub fn State.stamp(self, version: Version, edition: Edition, label: Label = :whole) -> Stamp {
   Stamp {
     version,
     version_mark: @versions.read(version, saved => saved.mark) else none,
     edition,
     edition_mark: @edition_mark(edition),
+    label,
   }
 }
 
@@ -144,7 +151,23 @@ pub fn State.edition_mark(self, edition: Edition) -> Mark? {
 
 // Whether this state gave out the stamp, and not one that a restore has since replaced.
 pub fn State.has(self, stamp: Stamp) -> Bool {
-  stamp.version <= @last_version and stamp == @stamp(stamp.version, stamp.edition)
+  stamp.version <= @last_version and stamp == @stamp(stamp.version, stamp.edition, stamp.label)
+}
+
+// Returns none if the selection has to be saved and isn't, as after a restore.
+pub fn State.selection(self, label: Label) -> Selection? {
+  match label {
+    :whole => Selection.whole
+    :spelled(bits) => Selection.only(bits)
+    :hashed(hash) => @selections.get(hash)
+  }
+}
+
+// Saves a selection, unless its label stands for it already.
+pub fn State.remember(edit self, selection: Selection) {
+  if selection.label() is :hashed(hash) and not @selections.has(hash) {
+    @selections.insert(hash, selection)
+  }
 }
 
 fn mark_from(bytes: [u8]) -> Mark { bytes.be64(0) else panic("a mark is made of 8 bytes") }

@@ -46,6 +46,17 @@ test "an earlier release's stamps still work, but never stand for what's saved l
   expect not state.has(stamp_of(each("2@1", "3@1", "1@2")))
 }
 
+test "a label stands for its selection, which is only saved if it's too long to spell out" {
+  last: QuestionId = each(0, 159, 160, 20_000)
+  var state = State {}
+  selected = selection.of([0, last])
+  expect (state.selection(selected.label()) is none) == (last >= 160)
+
+  for asked in [selected, selection.of([1, last]), selected] { state.remember(asked) }
+  expect state.selection(selected.label()) == selected
+  expect state.selections.size() == if last >= 160 { 2 } else { 0 }
+}
+
 // ## The rules
 // No request breaks a rule, so nothing but these tests would notice if one were weakened.
 
@@ -56,6 +67,7 @@ fn broken_by(change: fn(edit State)) -> Text? {
   before.submit(access.device("ann"), "h1", none, sheet_of(1, `{'size':1}`))
   before.submit_numbered(access.device("bo"), "h1", none, 2, sheet_of(1, `{}`))
   before.receipts.insert(old_receipt, Receipt {})
+  before.selections.insert([0; 16], selection.of([160]))
   before.begin_settlement(office(), Settle {
     name: "s1",
     edition: 1,
@@ -115,6 +127,12 @@ test "the rules refuse to give a settlement's name another meaning" {
   expect broken_by(state => state.settlements.remove("s1")) == rule
   expect broken_by(state => _ = state.settlements.update("s1", terms => { terms.given = "lake" }))
     == rule
+}
+
+test "the rules refuse to give a label another meaning" {
+  rule = "a label never has two meanings"
+  expect broken_by(state => state.selections.remove([0; 16])) == rule
+  expect broken_by(state => state.selections.put([0; 16], selection.of([161]))) == rule
 }
 
 // ## Settlements
