@@ -1,11 +1,12 @@
-// Ann's tablet gets no replies, and goes on correcting its copy of a record. Its numbered sends
-// arrive in any order, and any number of times, while others may be editing or settling the record
-// too. What's displayed comes from the model in surveys.tests.
+// Ann's tablet gets no replies, and goes on correcting its copy of a record, or of part of one. Its
+// numbered sends arrive in any order, and any number of times, while others may be editing or
+// settling the record too. What's displayed comes from the model in surveys.tests.
 import sim { one_of }
 import ./access
 import ./form { QuestionId }
 import ./record { Answer, Item, Record, Rival, Value }
 import ./revision { Edition, Name }
+import ./selection
 import ./sheet { Dismissible, Sheet }
 import ./stamp { Stamp }
 import ./state { State }
@@ -20,7 +21,7 @@ data Visit {
   copies: List<Sheet> = [],  // by their numbers, where 0 is the copy as it was fetched
   highest: Size = 0,
   hers: Map<(QuestionId, Item), Int> = Map(),  // what Ann was shown or gave, and hasn't removed
-  touched: Set<QuestionId> = Set(),            // by others, since she fetched
+  touched: Set<QuestionId> = Set(),            // by others, since she fetched or out of her sight
   settled: Settled? = none,
 }
 
@@ -36,7 +37,7 @@ test "in any order, a tablet's latest send is applied or flagged, and erases onl
     state.publish(access.device("office").as_office(), survey.newest, steps)
   }
 
-  for _ in 0..5 {
+  for _ in 0..8 {
     var visit = Visit { survey, state: copy state, edition: 1 + Sim.below(survey.newest) }
     for _ in 0..Sim.below(6) { visit.edit_as_another() }
     visit.fetch_and_correct()
@@ -57,8 +58,7 @@ fn Visit.stamp_in(self, edition: Edition) -> Stamp? {
   @state.stamp(try @state.latest_version("h1"), edition)
 }
 
-fn Visit.displayed(self, edition: Edition) -> Sheet {
-  record = @stored()
+fn Visit.displayed(self, record: Record, edition: Edition) -> Sheet {
   answers = Map.of(@survey.ids_in(edition), id => {
     (id, @survey.topics[id].displayed(record.answer(id).items, edition))
   })
@@ -82,8 +82,8 @@ fn Visit.edit_as_another(edit self) {
   base = if Sim.below(4) == 0 { none } else { @stamp_in(edition) }
   before = @stored()
   other = access.device("tablet {@state.last_version}")
-  seen = if base is none { Sheet { edition, answers: Map() } } else { @displayed(edition) }
-  sheet = @changed(@displayed(edition))
+  seen = if base is none { Sheet { edition, answers: Map() } } else { @displayed(before, edition) }
+  sheet = @changed(@displayed(before, edition))
   @state.submit(other, "h1", base, sheet)
   for id in @survey.ids_in(edition) {
     if not are_alike(@survey.topics[id], sheet.values(id), seen.values(id)) { @note_edit(id) }
@@ -120,16 +120,19 @@ fn Visit.note_edit(edit self, id: QuestionId) {
 }
 
 fn Visit.fetch_and_correct(edit self) {
-  @base = @stamp_in(@edition)
-  @fetched = @stored()
+  (whole, only) = (@stored(), @survey.draw_only(@edition))
+  label = selection.read(@state.form.layout(@edition), only).label()
+  @base = @stamp_in(@edition).map(stamp => Stamp { ..stamp, label })
+  @fetched = @survey.part(whole, @edition, only)
   @touched = Set()
   for id in @survey.ids_in(@edition) {
+    if @fetched.answer(id) != whole.answer(id) { @touched.add(id) }
     for item in @survey.topics[id].displayed_items(@fetched.answer(id).items, @edition) {
       @hers.increment((id, item))
     }
   }
 
-  @copies = [@displayed(@edition)]
+  @copies = [@displayed(@fetched, @edition)]
   for number in 1..=16 {
     var sheet = if Sim.below(4) == 0 { one_of(@copies) } else { @changed(@copies[number - 1]) }
     for id in @survey.ids_in(@edition) {

@@ -1,7 +1,7 @@
 // Tries the rules on generated histories of a whole survey. The office revises the form, settles
-// flags and takes that back, while tablets of every edition edit old copies of records, dismiss
-// flags and send things again. Each tablet works from what the model in surveys.tests displays, and
-// sends JSON.
+// flags and takes that back, while tablets of every edition edit old copies of records, or of
+// parts of them, dismiss flags and send things again. Each tablet works from what the model in
+// surveys.tests displays, and sends JSON.
 import json { Tree }
 import sim { one_of }
 import ./access
@@ -12,6 +12,7 @@ import ./refusal { Refusal }
 import ./reply { Counts, Listed, Report }
 import ./request { Flagged, Settle }
 import ./revision { Edition, Name }
+import ./selection { Selection }
 import ./sheet { Dismissal, Dismissible }
 import ./stamp { Version }
 import ./state { State }
@@ -24,12 +25,13 @@ data Entry { values: List<Value>, dismissed: Set<Dismissible> = Set() }
 // The part of an entry that the server hasn't had. Unless it's an edit, its values are as fetched.
 data News { is_edit: Bool, values: List<Value>, dismissed: Set<Dismissible> }
 
-// A tablet's copy of a record, which was `fetched` at the version `base`.
+// A tablet's copy of a record. It `fetched` the `selected` questions of the version `base`.
 data Held {
   device: Text,
   id: Name,
   edition: Edition,
   base: Version?,
+  selected: Selection,
   fetched: Record,
   entries: Map<QuestionId, Entry>,
   news: Map<QuestionId, News> = Map(),  // as of when it was confirmed
@@ -97,15 +99,33 @@ fn World.draw_fetch(self) -> Held {
   id: Name = one_of(["h1", "h1", "h1", "h2"])
   edition: Edition = 1 + Sim.below(@survey.newest)
   base = @versions_of(id).reversed().get(one_of([0, 0, 0, 1, 1, 2, 3, 99]))
-  fetched = @record_at(base)
-  expect view.of(@state.form, edition, fetched) == @survey.view(fetched, edition)
+  whole = @record_at(base)
+  expect view.of(@state.form, edition, whole) == @survey.view(whole, edition)
+
+  only = if base is none { @survey.names_in(edition) } else { @survey.draw_only(edition) }
+  selected = selection.read(@state.form.layout(edition), only)
+  fetched = @survey.part(whole, edition, only)
+  expect view.of(@state.form, edition, selected.part_of(whole))
+    == narrowed(@survey.view(whole, edition), only)
 
   entries = Map.of(@survey.ids_in(edition), question => {
     values = @survey.topics[question].displayed(fetched.answer(question).items, edition)
     (question, Entry { values })
   })
 
-  Held { device: one_of(["ann", "bo"]), id, edition, base, fetched, entries }
+  Held { device: one_of(["ann", "bo"]), id, edition, base, selected, fetched, entries }
+}
+
+// Just these questions' answers, and just the flags that are on them.
+fn narrowed(take whole: View, only: [Name]) -> View {
+  whole.answers.retain((name, _) => only.has(name))
+  whole.flags.retain(flag => match flag {
+    :ambiguous(unclear) => only.has(unclear.question)
+    :hidden(hidden) => only.has(hidden.question)
+    :conflict(rival) => only.has(rival.question)
+  })
+
+  whole
 }
 
 fn World.edited(self, take held: Held) -> Held {
@@ -148,7 +168,7 @@ fn World.submit(edit self, held: Held) {
 
   received = json.decode<Map<Name, Tree>>(json.encode(answers))
   sent = sheet.read(@state.form.layout(held.edition), received, dismissals)
-  base = held.base.map(version => @state.stamp(version, held.edition))
+  base = held.base.map(version => @state.stamp(version, held.edition, held.selected.label()))
   @state.submit(access.device(held.device), held.id, base, sent)
 }
 
@@ -206,8 +226,8 @@ fn World.send(edit self, held: Held) {
 // The copies of this fetch that the server has confirmed, oldest first.
 fn World.copies_sent(self, held: Held) -> List<Held> {
   @confirmed.filter(other => {
-    (other.device, other.id, other.base, other.edition)
-      == (held.device, held.id, held.base, held.edition)
+    (other.device, other.id, other.base, other.edition, other.selected)
+      == (held.device, held.id, held.base, held.edition, held.selected)
   })
 }
 

@@ -32,9 +32,26 @@ pub data Saved { id: Name, record: Record, mark: Mark? = none }
 // The edits that a device has made of one base, and that have been merged. Merging any part of one
 // again could undo what someone else has done since.
 data Merged { edits: List<Edit> }
-data Origin { base: Version, id: Name, device: Text, edition: Edition }
+
+// Copies of one version that have different questions are different bases. Otherwise a send from
+// one would take back the edits that were made in the other.
+data Origin { base: Version, id: Name, device: Text, edition: Edition, label: Text = "" }
 
 Origin is Ordered
+
+// The key that earlier releases saved, when every copy was whole.
+data OriginV1 { base: Version, id: Name, device: Text, edition: Edition }
+
+OriginV1 is Ordered
+
+fn as_whole(origin: OriginV1) -> Origin? {
+  Origin { base: origin.base, id: origin.id, device: origin.device, edition: origin.edition }
+}
+
+fn origin_of(device: Device, id: Name, base: Stamp?, edition: Edition) -> Origin {
+  label = base?.label else Label.whole
+  Origin { base: base?.version else 0, id, device: device.name, edition, label: "{label}" }
+}
 
 // Earlier releases marked a whole edit as merged, under its base and a hash of the rest. These are
 // still read, since a tablet may retry months later.
@@ -64,7 +81,10 @@ pub type State {
   pub readonly last_version: Version = 0,
 }
 
-pub State is store.Tables
+pub State is store.Tables {
+  merged as store.key_version(2, by: as_whole)
+  sends as store.key_version(2, by: as_whole)
+}
 
 pub const database = saved_state.Database<State>.new()
 
@@ -203,14 +223,8 @@ pub fn State.saved(self, version: Version) -> Saved {
 // record itself.
 pub fn State.submit(edit self, device: Device, id: Name, base: Stamp?, sheet: Sheet) {
   spec was = old self
-  spec sent_from = Origin {
-    base: base?.version else 0,
-    id,
-    device: device.name,
-    edition: sheet.edition,
-  }
-
-  spec as_fetched = was.record_at(base?.version)
+  spec sent_from = origin_of(device, id, base, sheet.edition)
+  spec as_fetched = was.copy_at(base)
 
   // A record that comes back unchanged saves nothing at all, and nor does one that's refused.
   claim if was.latest.row(id) is not none and edits.is_unchanged(was.form, as_fetched, sheet) {
@@ -268,7 +282,7 @@ pub fn State.submit(edit self, device: Device, id: Name, base: Stamp?, sheet: Sh
   claim identical(@form, was.form)
 
   fetched = if base is some(stamp) { @fetched(id, stamp, sheet.edition) } else { Record {} }
-  origin = Origin { base: base?.version else 0, id, device: device.name, edition: sheet.edition }
+  origin = origin_of(device, id, base, sheet.edition)
   if @sends.get(origin)?.has_edited == true {
     fail Refusal(:bad_send, "an earlier edit from this base had a number, so this needs one")
   }
@@ -308,14 +322,8 @@ pub fn State.submit_numbered(
   sheet: Sheet,
 ) {
   spec was = old self
-  spec sent_from = Origin {
-    base: base?.version else 0,
-    id,
-    device: device.name,
-    edition: sheet.edition,
-  }
-
-  spec as_fetched = was.record_at(base?.version)
+  spec sent_from = origin_of(device, id, base, sheet.edition)
+  spec as_fetched = was.copy_at(base)
 
   // A send that's refused saves nothing at all, and nor does one whose number isn't the highest.
   claim if fails or number <= (was.sends.row(sent_from)?.number else 0) { identical(self, was) }
@@ -358,7 +366,7 @@ pub fn State.submit_numbered(
   claim identical(@form, was.form)
 
   fetched = if base is some(stamp) { @fetched(id, stamp, sheet.edition) } else { Record {} }
-  origin = Origin { base: base?.version else 0, id, device: device.name, edition: sheet.edition }
+  origin = origin_of(device, id, base, sheet.edition)
   whole = edits.find(@form, fetched, sheet)
   if @merged.has(origin) or @receipts.has(receipt_key(origin, whole)) {
     fail Refusal(:bad_send, "an earlier edit from this base had no number, so this can't have one")
@@ -387,14 +395,19 @@ fn receipt_key(origin: Origin, change: Edit) -> ReceiptKey {
   (origin.base, sha256.sha256(json.encode((origin.id, origin.device, change))))
 }
 
+// The record as the tablet got it. What `only` left out is blank, so the tablet can't have cleared
+// it.
 fn State.fetched(self, id: Name, base: Stamp, edition: Edition) -> Record {
   // A tablet that has been upgraded would seem to have cleared all that it couldn't see before.
   if base.edition != edition {
     fail Refusal(:bad_base, "it was fetched in edition {base.edition}, so send it in that one")
   }
 
-  if @has(base) and @versions.get(base.version) is some(saved) and saved.id == id {
-    return saved.record
+  if @has(base)
+      and @versions.get(base.version) is some(saved)
+      and saved.id == id
+      and @selection(base.label) is some(shown) {
+    return shown.part_of(saved.record)
   }
 
   fail Refusal(:bad_base, "{id} has no version {base}")
@@ -443,6 +456,21 @@ spec fn State.record_at(self, version: Version?) -> Record {
     saved.record
   } else {
     Record {}
+  }
+}
+
+// The part of a base's version that its label says the tablet was sent.
+spec fn State.copy_at(self, base: Stamp?) -> Record {
+  stamp = base else return Record {}
+  shown = @selected_by(stamp.label) else return Record {}
+  shown.part_of(@record_at(stamp.version))
+}
+
+spec fn State.selected_by(self, label: Label) -> Selection? {
+  match label {
+    :whole => Selection.whole
+    :spelled(bits) => Selection.only(bits)
+    :hashed(hash) => @selections.row(hash)
   }
 }
 

@@ -204,6 +204,30 @@ fn Topic.conflict(self, question: Name, rival: Rival, edition: Edition) -> Flag 
   })
 }
 
+// ## Downloading some questions
+
+pub fn Survey.names_in(self, edition: Edition) -> List<Name> {
+  @topics.filter_map(topic => topic.asked_in(edition)?.name)
+}
+
+// Half of the time, it has all of the edition's questions.
+pub fn Survey.draw_only(self, edition: Edition) -> List<Name> {
+  is_whole = Sim.below(2) == 0
+  @names_in(edition).filter(_ => is_whole or Sim.below(2) == 0).reversed()
+}
+
+// A tablet is shown nothing of the questions that it doesn't name.
+pub fn Survey.part(self, record: Record, edition: Edition, only: [Name]) -> Record {
+  var part = Record {}
+  for id, topic in @topics {
+    if topic.asked_in(edition) is some(asked) and only.has(asked.name) {
+      part.set(id, record.answer(id))
+    }
+  }
+
+  part
+}
+
 // ## Drawing answers
 
 // There are few values to draw from, so that a list often has repeats.
