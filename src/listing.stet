@@ -2,7 +2,7 @@
 import server/listener { Connection }
 import server/store
 import ./form { Form, QuestionId }
-import ./records { show }
+import ./records { select, show }
 import ./reply { Counts, Listed, send }
 import ./request { Flagged, Limit }
 import ./revision { Name }
@@ -17,6 +17,7 @@ const records_per_read = 20
 // A listing keeps the form and the versions of the moment that it describes. A saved version never
 // changes, so it can be read later, however long the listing takes.
 pub fn flagged(edit connection: Connection, request: Flagged) {
+  selected = select(request.edition, request.only)
   (begun, latest) =
     store.read_state(database.state(), state => (Listing(state, request), state.latest_versions()))
 
@@ -28,7 +29,7 @@ pub fn flagged(edit connection: Connection, request: Flagged) {
   for version in listing.page {
     record = store.read_state(
       database.state(),
-      state => show(state, listing.form, version, request.edition),
+      state => show(state, listing.form, version, request.edition, selected),
     )
     send(edit connection, :record(record))
   }

@@ -33,8 +33,10 @@ fn with_stamps_changed(line: Str, change: fn(Str, Str) -> Text) -> Text {
   for part in line.split('\'') {
     var pieces = List<Text>()
     for piece in part.split('/') {
-      (version, rest) = piece.cut('@')
-      pieces.push(if rest is some(edition) { change(version, edition) } else { copy piece })
+      numbers = piece.cut('~').0
+      (version, rest) = numbers.cut('@')
+      label = piece[numbers.size..]
+      pieces.push(if rest is some(edition) { change(version, edition) + label } else { copy piece })
     }
 
     parts.push(pieces.join("/"))
@@ -1599,5 +1601,198 @@ test "an edit that races the taking back of a settlement isn't erased" {
 
     expect replies[0] == replies[1] and [unsettled(2), unsettled(1, "'h1'")].has(replies[0])
     expect fetch(2).ends_with("'answers':\{{home("Kafr", "standpipe")}},'flags':[]}")
+  })
+}
+
+// ## Downloading only some questions
+
+const amal = `'head':'Amal','size':4,'phone':'111','water':'piped'`
+
+// h1 was begun in edition 1, and then h2 in edition 2.
+fn with_households(scenario: fn()) {
+  with_server(() => {
+    _ = publish(1, [
+      add_head,
+      add_size,
+      `{'step':'add_question','question':'phone','kind':'text'}`,
+      `{'step':'add_question','question':'water','kind':'choice','choices':['piped','well']}`,
+    ])
+    _ = publish(2, [
+      `{'step':'rename_question','question':'size','to':'members'}`,
+      `{'step':'make_list','question':'phone'}`,
+      `{'step':'split_choice','question':'water','choice':'piped','into':['tap','standpipe']}`,
+    ])
+    put("cy", 1, "h1", amal)
+    put("cy", 2, "h2", `'head':'Omar','phone':['222','333'],'water':'well'`)
+    scenario()
+  })
+}
+
+fn piped_flag() -> Text { ambiguous("water", "piped", 2, `'standpipe','tap'`) }
+
+fn fetch_request(edition: Int, only: Str, id: Str = "h1") -> Text {
+  "\{'op':'fetch','edition':{edition},'id':'{id}','only':[{only}]}"
+}
+
+// Leaves the label out of each version and cursor.
+fn unlabeled(lines: [Text]) -> List<Text> {
+  lines.map(line => line.split('\'').map(part => part.cut('~').0).join("'"))
+}
+
+fn fetch_only(edition: Int, only: Str, id: Str = "h1") -> Text {
+  unlabeled(call("ann", fetch_request(edition, only, id))).join("\n")
+}
+
+// The version of h1 that a tablet gets with these questions.
+fn base_with(only: Str, edition: Int = 1) -> Text {
+  replies_to(fetch_request(edition, only))[0].at("version").text()
+}
+
+test "a fetch has only the answers and flags that it names, and the next has them all" {
+  with_households(() => {
+    replies = exchange([
+      hello(token_of("ann")),
+      fetch_request(2, `'members','head'`),
+      fetch_request(2, `'head','members','head'`),
+      fetch_request(2, `'water'`),
+      fetch_request(2, ""),
+      `{'op':'fetch','edition':2,'id':'h1'}`,
+    ])
+
+    expect replies[1] == replies[2]
+    expect unlabeled(replies[2..].map(line => Marks.shorten(line))) == [
+      fetched("1@2", `'head':'Amal','members':4`),
+      fetched("1@2", "", piped_flag()),
+      fetched("1@2", ""),
+      fetched("1@2", `'head':'Amal','members':4,'phone':['111']`, piped_flag()),
+    ]
+  })
+}
+
+test "an old edition names questions in its own words, and is told what's hidden in them" {
+  with_households(() => {
+    expect fetch_only(1, `'phone'`, "h2")
+      == record_line("record", "h2", "2@1", `'phone':'222'`, hidden_phone)
+    expect fetch_only(1, `'size'`, "h2") == blank_record("h2", "2@1")
+  })
+}
+
+test "a listing matches by questions that it doesn't send, and can be settled from" {
+  with_households(() => {
+    replies = flagged(2, `'only':['head'],'where':{'members':4}` + each("", `,'question':'water'`))
+    expect unlabeled(replies)[0] == fetched("1@2", `'head':'Amal'`)
+    expect replies[1..] == [listed(1, water_counts(1, 0), "2@2")]
+    expect replies_to(`{'op':'flagged','edition':2,'only':['head']}`)[0].at("version").text()
+      == base_with(`'head'`, 2)
+    expect as_office(
+      `{'op':'settle','name':'s1','edition':2,'as_of':'2@2','question':'water','given':'piped','choice':'tap'}`
+    ) == settled(1)
+  })
+}
+
+test "only has to be a list of names that the edition asks" {
+  with_households(() => {
+    start = each(`{'op':'fetch','id':'h1'`, `{'op':'flagged'`)
+    expect reason_for("ann", "{start},'edition':2,'only':['head','size']}") == "bad_answer"
+    expect reason_for("ann", "{start},'edition':3,'only':[]}") == "unknown_edition"
+    for only in ["'head'", "null", "\{}", "[7]", "['']", "[null]", "[['head']]"] {
+      request = "{start},'edition':2,'only':{only}}"
+      replies = exchange([hello(token_of("ann")), request, publish_nothing])
+      expect outcomes(replies[1..]) == ["error bad_request"]
+    }
+
+    expect fetch(2, "h4") == refusal("unknown_record", "there is no record h4")
+  })
+}
+
+test "a part can be returned, edited and cleared without erasing the rest" {
+  with_households(() => {
+    base = base_with(`'head','size'`)
+    expect submit("ann", 1, base, household("Amal", 4)) == merged("1@1", amal, piped_flag())
+    expect submit("ann", 1, base_with(""), "") == merged("1@1", amal, piped_flag())
+
+    edited = `'head':'Amina','phone':'111','water':'piped'`
+    expect submit("ann", 1, base, `'head':'Amina','phone':null`)
+      == merged("3@1", edited, piped_flag())
+  })
+}
+
+test "an answer to a question that was left out fills a blank, but replaces nothing" {
+  with_households(() => {
+    base = base_with(`'head'`)
+    put("bo", 1, "h1", `'head':'Amal','size':4`)
+    answers = `'head':'Amal','size':4,'phone':'7'`
+    expect submit("ann", 1, base, `'head':'Amal','size':5,'phone':'7'`)
+      == merged("4@1", answers, size_conflict("ann", 5))
+    expect dismiss(1, base_with(`'head'`), `'head':'Amal'`, "conflict", "size")
+      == merged("4@1", answers, size_conflict("ann", 5))
+  })
+}
+
+test "sends from two parts of one version don't take each other back, in any order" {
+  with_households(() => {
+    (heads, sizes) = (base_with(`'head'`), base_with(`'size'`))
+    second = each(1, 2)
+    _ = simulate(
+      only: [],
+      () => tasks.all(
+        () => numbered(1, heads, `'head':'Amina'`),
+        () => numbered(second, sizes, `'size':5`),
+        () => numbered(3, "1@1", amal),
+      ),
+    )
+
+    edited = `'head':'Amina','size':5,'phone':'111','water':'piped'`
+    expect fetch(1) == fetched("4@1", edited, piped_flag())
+    expect numbered(4, heads, `'head':'Amal'`)
+      == merged("5@1", edited.replace("Amina", "Amal"), piped_flag())
+  })
+}
+
+test "a part is fetched though the disk is full, and its base works after a restore" {
+  with_amal(_ => {
+    backup = back_up()
+    set_disk_fault(:full, optional: true)  // since nothing should be written
+    base = base_with(`'size'`)
+    set_disk_fault(:ok)
+    restore(backup)
+    expect submit("ann", 1, base, `'size':5`) == merged("2@1", household("Amal", 5))
+  })
+}
+
+// h1 is Amal, 4. The form has so many questions before size that asking for it has to be saved.
+fn with_long_form(scenario: fn()) {
+  with_server(() => {
+    others = List.filled_by(159, n => add_head.replace("head", "q{n}"))
+    expect publish(1, [add_head, others.join(","), add_size]) == published(1)
+    put("cy", 1, "h1", household("Amal", 4))
+    scenario()
+  })
+}
+
+test "whatever fails, a base that was given out for part of a long form works" {
+  with_long_form(() => {
+    replies = simulate(() => call("ann", fetch_request(1, `'size'`)))
+    power_loss()
+    start([])
+    if replies is [reply] and reply.ends_with("'flags':[]}") {
+      base = json.parse(double_quoted(reply)).at("version").text()
+      expect submit("ann", 1, base, `'size':5`) == merged("2@1", household("Amal", 5))
+    } else {
+      expect fetch_only(1, `'size'`) == fetched("1@1", `'size':4`)
+    }
+  })
+}
+
+test "such a base is lost with a restore, until someone asks for the same questions again" {
+  with_long_form(() => {
+    backup = back_up()
+    base = base_with(`'size'`)
+    restore(backup)
+    _ = base_with(`'head','size'`)
+    expect is_refused(submit("ann", 1, base, `'size':5`), "bad_base")
+
+    expect simulate(only: [], () => tasks.map_index(2, _ => base_with(`'size'`))) == [base, base]
+    expect submit("ann", 1, base, `'size':5`) == merged("2@1", household("Amal", 5))
   })
 }

@@ -8,28 +8,51 @@ import ./access { Device }
 import ./form { Form, Layout }
 import ./refusal { Refusal }
 import ./reply { Refused, Reply, Synced, Versioned, send }
-import ./request { Sync, id_in, parse_record }
+import ./request { Fetch, Only, Sync, id_in, parse_record }
 import ./revision { Edition, Name }
+import ./selection { Selection }
 import ./sheet
 import ./stamp { Cursor, Stamp, Version }
 import ./state { database, State }
 import ./view
 
-pub fn fetch(id: Name, edition: Edition) -> Versioned {
+// Reads a request's `only`. No label is given out until it can be read back, even after a crash.
+pub fn select(edition: Edition, only: Only) -> Selection {
+  given = only else return :whole
+  names = given else fail Refusal(:bad_request, "only has to be a list of names")
+  selected = selection.read(database.state().form.layout(edition), names)
+  if store.read_state(database.state(), state => state.selection(selected.label()) is none) {
+    database.change(rules.no_caller(), (state, _) => state.remember(selected))
+  }
+
+  selected
+}
+
+pub fn fetch(request: Fetch) -> Versioned {
+  show_latest(request.id, request.edition, select(request.edition, request.only))
+}
+
+fn show_latest(id: Name, edition: Edition, selected: Selection) -> Versioned {
   store.read_state(database.state(), state => {
     state.form.check_has(edition)
     version = state.latest_version(id) else fail Refusal(:unknown_record, "there is no record {id}")
-    show(state, state.form, version, edition)
+    show(state, state.form, version, edition, selected)
   })
 }
 
 // The flags depend on the form's newest edition, so a listing passes the form that it counted by.
-pub fn show(state: State, form: Form, version: Version, edition: Edition) -> Versioned {
+pub fn show(
+  state: State,
+  form: Form,
+  version: Version,
+  edition: Edition,
+  selected: Selection,
+) -> Versioned {
   saved = state.saved(version)
   Versioned {
     id: saved.id,
-    version: state.stamp(version, edition),
-    view: Flat(view.of(form, edition, saved.record)),
+    version: state.stamp(version, edition, selected.label()),
+    view: Flat(view.of(form, edition, selected.part_of(saved.record))),
   }
 }
 
@@ -55,8 +78,10 @@ fn send_changes(edit connection: Connection, request: Sync, returned: Set<Versio
     if not returned.has(version) {
       more = count == request.limit
       if more { break }
-      record =
-        store.read_state(database.state(), state => show(state, state.form, version, edition))
+      record = store.read_state(
+        database.state(),
+        state => show(state, state.form, version, edition, :whole),
+      )
       send(edit connection, :record(record))
       count += 1
     }
@@ -97,7 +122,7 @@ fn submit(device: Device, layout: Layout, written: [u8]) -> Reply {
     return :refused(Refused { id, refusal: Flat(refusal) })
   }
 
-  :merged(fetch(id, layout.edition))
+  :merged(show_latest(id, layout.edition, :whole))
 }
 
 // If a restore lost the edition that a record was fetched in, its answers are for another form, so

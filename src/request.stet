@@ -27,7 +27,7 @@ pub Request is Json { tag = :member("op") }
 
 pub data Publish { edition: Edition, steps: List<Step> }
 pub data Describe { edition: Edition }
-pub data Fetch { edition: Edition, id: Name }
+pub data Fetch { edition: Edition, id: Name, only: Only = none }
 
 pub data Submission {
   id: Name,
@@ -53,6 +53,7 @@ pub data Flagged {
   wanted: Map<Name, json.Tree> = Map(),
   after: Text?,
   limit: Limit = 100,
+  only: Only = none,
 }
 
 pub Flagged is Json { wanted as "where" }
@@ -70,6 +71,9 @@ pub data Settle {
 pub Settle is Json { wanted as "where" }
 
 pub data Unsettle { name: Name }
+
+// The questions to send. It's none if it's left out, and some(none) if it's null, which is refused.
+pub type Only = List<Name>??
 
 pub type Limit = Int where 0 <= it <= 10_000
 

@@ -85,7 +85,7 @@ fn respond(edit connection: Connection, device: Device, request: Request) {
       layout = database.state().form.layout(describe.edition)
       send(edit connection, reply.describe(layout))
     }
-    :fetch(fetch) => send(edit connection, :record(records.fetch(fetch.id, fetch.edition)))
+    :fetch(fetch) => send(edit connection, :record(records.fetch(fetch)))
     :sync(sync) => records.sync(edit connection, device, sync)
     :flagged(flagged) => listing.flagged(edit connection, flagged)
     :settle(settle) => {
