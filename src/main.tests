@@ -1692,7 +1692,12 @@ test "a listing matches by questions that it doesn't send, and can be settled fr
 
 test "only has to be a list of names that the edition asks" {
   with_households(() => {
-    start = each(`{'op':'fetch','id':'h1'`, `{'op':'flagged'`)
+    start = each(
+      `{'op':'fetch','id':'h1'`,
+      `{'op':'flagged'`,
+      `{'op':'sync','records':[{'id':'h4','answers':{}}]`,
+    )
+
     expect reason_for("ann", "{start},'edition':2,'only':['head','size']}") == "bad_answer"
     expect reason_for("ann", "{start},'edition':3,'only':[]}") == "unknown_edition"
     for only in ["'head'", "null", "\{}", "[7]", "['']", "[null]", "[['head']]"] {
@@ -1702,6 +1707,64 @@ test "only has to be a list of names that the edition asks" {
     }
 
     expect fetch(2, "h4") == refusal("unknown_record", "there is no record h4")
+  })
+}
+
+// Ann syncs in edition 1, with these members.
+fn sync_only(only: Str, members: Str) -> List<Text> {
+  call("ann", "\{'op':'sync','edition':1,'only':[{only}],{members}}")
+}
+
+fn cursor_in(replies: [Text]) -> Text {
+  json.parse(double_quoted(replies[replies.size - 1])).at("cursor").text()
+}
+
+test "a tablet catches up on some questions, and gets a record whose other answers changed" {
+  with_households(() => {
+    first = sync_only(`'head'`, `'limit':1`)
+    expect unlabeled(first) == [fetched("1@1", `'head':'Amal'`), synced("1/2@1", more: true)]
+    second = sync_only(`'head'`, "'limit':1,'cursor':'{cursor_in(first)}'")
+    expect unlabeled(second) == [record_line("record", "h2", "2@1", `'head':'Omar'`), synced("2@1")]
+
+    put("bo", 1, "h1", amal.replace("4", "5"))
+    expect unlabeled(sync_only(`'head'`, "'limit':1,'cursor':'{cursor_in(second)}'"))
+      == [fetched("3@1", `'head':'Amal'`), synced("3@1")]
+  })
+}
+
+test "a cursor goes on with fewer questions, and starts again with any other" {
+  with_households(() => {
+    cursor = cursor_in(sync_only(`'head','size'`, `'limit':9`))
+    expect sync_only(each(`'size','head'`, `'size'`, ""), "'cursor':'{cursor}'").size == 1
+    expect sync_only(`'size'`, "'cursor':'{cursor_in(pull(1, "0@1"))}'").size == 1
+
+    expect outcomes(sync_only(`'size','phone'`, "'cursor':'{cursor}'"))
+      == ["record h1", "record h2", "synced"]
+    expect pull(1, cursor) == pull(1, "0@1")
+  })
+}
+
+test "all of a sent record is saved, whatever the reply leaves out" {
+  with_households(() => {
+    sara = `'head':'Sara','size':2,'water':'piped'`
+    expect unlabeled(sync_only(`'head'`, "'limit':0,'records':[{submission("h3", "", sara)}]"))
+      == [record_line("merged", "h3", "3@1", `'head':'Sara'`), synced("0/3@1", more: true)]
+    expect fetch(1, "h3") == record_line("record", "h3", "3@1", sara, piped_flag())
+  })
+}
+
+test "it's a record's base that says what was left out, and not the only of its sync" {
+  with_households(() => {
+    part = submission("h1", base_with(`'head'`), `'head':'Amina'`)
+    reply = sync_only(`'size','phone'`, "'records':[{part}]")[0]
+    expect unlabeled([reply]) == [merged("3@1", `'size':4,'phone':'111'`)]
+
+    base = json.parse(double_quoted(reply)).at("version").text()
+    _ = sync_only("", "'records':[{submission("h1", base, `'size':5`)}]")
+    expect fetch(1) == fetched("4@1", `'head':'Amina','size':5,'water':'piped'`, piped_flag())
+
+    _ = sync_only(`'head'`, "'records':[{submission("h1", "4@1", `'head':'Amina'`)}]")
+    expect fetch(1) == fetched("5@1", `'head':'Amina'`)
   })
 }
 
@@ -1794,5 +1857,48 @@ test "such a base is lost with a restore, until someone asks for the same questi
 
     expect simulate(only: [], () => tasks.map_index(2, _ => base_with(`'size'`))) == [base, base]
     expect submit("ann", 1, base, `'size':5`) == merged("2@1", household("Amal", 5))
+  })
+}
+
+// A tablet that catches up a record at a time, and keeps the last that it heard of each answer.
+data Team { cursor: Text = "0@1", heard: Map<(Text, Text), Text> = Map() }
+
+// Returns whether there's more.
+fn Team.pull(edit self, questions: [Text]) -> Bool {
+  only = questions.map(question => "'{question}'").join(",")
+  replies = replies_to("\{'op':'sync','edition':1,'cursor':'{@cursor}','limit':1,'only':[{only}]}")
+  for reply in replies[..replies.size - 1] {
+    for question in questions {
+      @heard[(reply.at("id").text(), question)] = reply.at("answers").at(question).json()
+    }
+  }
+
+  @cursor = replies[replies.size - 1].at("cursor").text()
+  replies[replies.size - 1].at("more").bool()
+}
+
+fn draw_questions() -> List<Text> {
+  all: List<Text> = ["head", "size", "q0"]
+  all.filter(_ => Sim.below(3) > 0)
+}
+
+test "however a tablet's only changes, it catches up on each question that it asks for" (
+  _run: u64,
+) {
+  with_long_form(() => {
+    var team = Team {}, questions = draw_questions()
+    ids = ["h1", "h2", "h3"]
+    for id in ids { put("bo", 1, id, household(id, 0)) }
+    for step in 1..=20 {
+      if Sim.below(3) == 0 { put("bo", 1, one_of(ids), household("Head {step}", step)) }
+      if Sim.below(3) == 0 { questions = draw_questions() }
+      if team.pull(questions) { continue }
+      for id in ids {
+        answers = replies_to("\{'op':'fetch','edition':1,'id':'{id}'}")[0]
+        expect questions.all(question => {
+          team.heard.get((id, question)) == answers.at("answers").at(question).json()
+        })
+      }
+    }
   })
 }

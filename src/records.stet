@@ -58,29 +58,35 @@ pub fn show(
 
 // Each record is saved and answered by itself, so a call that's cut off keeps its progress.
 pub fn sync(edit connection: Connection, device: Device, request: Sync) {
+  selected = select(request.edition, request.only)
   layout = database.state().form.layout(request.edition)
   var returned = Set<Version>()
   for written in request.records {
-    reply = submit(device, layout, written)
+    reply = submit(device, layout, selected, written)
     if reply is :merged(record) { returned.add(record.version.version) }
     send(edit connection, reply)
   }
 
-  send_changes(edit connection, request, returned)
+  send_changes(edit connection, request, selected, returned)
 }
 
 // Each step reads the state afresh. A record that changes meanwhile moves to the end, where this
 // call or the next one finds it.
-fn send_changes(edit connection: Connection, request: Sync, returned: Set<Version>) {
+fn send_changes(
+  edit connection: Connection,
+  request: Sync,
+  selected: Selection,
+  returned: Set<Version>,
+) {
   edition = request.edition
-  var position = start_of(request), count = 0, more = false
+  var position = start_of(request, selected), count = 0, more = false
   while database.state().next_change(position) is some(version) {
     if not returned.has(version) {
       more = count == request.limit
       if more { break }
       record = store.read_state(
         database.state(),
-        state => show(state, state.form, version, edition, :whole),
+        state => show(state, state.form, version, edition, selected),
       )
       send(edit connection, :record(record))
       count += 1
@@ -89,20 +95,28 @@ fn send_changes(edit connection: Connection, request: Sync, returned: Set<Versio
     position = version
   }
 
-  as_of = store.read_state(database.state(), state => state.stamp(state.last_version, edition))
+  as_of = store.read_state(
+    database.state(),
+    state => state.stamp(state.last_version, edition, selected.label()),
+  )
   send(edit connection, :synced(Synced { cursor: Cursor { position, as_of }, more }))
 }
 
 // An upgraded tablet needs every record again, in its new edition. So does one whose cursor was
-// lost when a backup was restored.
-fn start_of(request: Sync) -> Version {
+// lost when a backup was restored, or that now asks for a question that it has been going without.
+fn start_of(request: Sync, selected: Selection) -> Version {
   cursor = request.cursor else return 0
   is_usable = cursor.as_of.edition == request.edition
-    and store.read_state(database.state(), state => state.has(cursor.as_of))
+    and store.read_state(database.state(), state => {
+      state.has(cursor.as_of)
+        and state.selection(cursor.as_of.label) is some(had)
+        and had.covers(selected)
+    })
+
   if is_usable { cursor.position } else { 0 }
 }
 
-fn submit(device: Device, layout: Layout, written: [u8]) -> Reply {
+fn submit(device: Device, layout: Layout, selected: Selection, written: [u8]) -> Reply {
   // An edit is only confirmed once the store has it on disk.
   claim if succeeds and result is :merged(_) { saved_state.Database.change returned _ }
 
@@ -122,7 +136,7 @@ fn submit(device: Device, layout: Layout, written: [u8]) -> Reply {
     return :refused(Refused { id, refusal: Flat(refusal) })
   }
 
-  :merged(show_latest(id, layout.edition, :whole))
+  :merged(show_latest(id, layout.edition, selected))
 }
 
 // If a restore lost the edition that a record was fetched in, its answers are for another form, so

@@ -44,6 +44,7 @@ pub data Sync {
   records: List<List<u8>> = [],  // each as it was written, for `parse_record`
   cursor: Cursor?,
   limit: Limit = 100,  // how many of the changes since the cursor to send
+  only: Only = none,
 }
 
 pub data Flagged {

@@ -33,6 +33,17 @@ pub fn Selection.has(self, id: QuestionId) -> Bool {
   bits.get(id / 8) is some(byte) and (byte & (1 << (id % 8))) != 0
 }
 
+// Whether it has every question that the other has.
+pub fn Selection.covers(self, other: Selection) -> Bool {
+  if self is :whole { return true }
+  :only(bits) = other else return false
+  for id in 0..bits.size * 8 {
+    if other.has(id) and not @has(id) { return false }
+  }
+
+  true
+}
+
 pub fn Selection.label(self) -> Label {
   :only(bits) = self else return :whole
   if ShortBits.of(bits) is some(short) { return :spelled(short) }
