@@ -1,5 +1,5 @@
 #!/usr/bin/env python3
-"""Lists, settles and takes back 20,000 records of 120 answers, and kills the server partway.
+"""Downloads, lists, settles and takes back 20,000 records of 120 answers, and kills the server partway.
 
 The test runner starts this in an empty folder, and sets PROGRAM and PORT.
 """
@@ -80,6 +80,26 @@ def list_the_largest_page():
     assert listed["counts"] == {name: {"ambiguous": len(IDS), "conflict": 0} for name in SPLIT}
 
 
+def follow_up_on_five_questions():
+    ann, five = Device("ann"), ["village", "text7", "text38", "choice0", "choice68"]
+    *first, synced = ann.replies(op="sync", edition=2, only=five, limit=10_000)
+    *second, synced = ann.replies(op="sync", edition=2, only=five, limit=10_000, cursor=synced["cursor"])
+    records = first + second
+    assert sorted(record["id"] for record in records) == IDS and not synced["more"]
+    answers = {name: ANSWERS[name] for name in five}
+    assert all(record["answers"] == answers and not record["flags"] for record in records)
+
+    *page, listed = ann.replies(op="flagged", edition=2, only=five, limit=10_000)
+    assert page == sorted(records, key=lambda record: record["id"])[:10_000] and listed["total"] == len(IDS)
+
+    visited = page[5000:5500]
+    sent = [{"id": r["id"], "base": r["version"], "answers": {**answers, "text7": "seen"}} for r in visited]
+    *merged, _ = ann.replies(op="sync", edition=2, records=sent, limit=0)
+    whole = {name: value for name, value in ANSWERS.items() if name not in SPLIT}
+    assert [record["answers"] for record in merged] == [{**whole, "text7": "seen"}] * len(sent)
+    assert all(len(record["flags"]) == len(SPLIT) for record in merged)
+
+
 def count_flagged(question):
     return Device("ann").call(op="flagged", edition=2, question=question, limit=0)["total"]
 
@@ -138,7 +158,7 @@ def timed(step):
 def main():
     server = start()
     try:
-        for step in [fill, list_the_largest_page]:
+        for step in [fill, list_the_largest_page, follow_up_on_five_questions]:
             timed(step)
 
         request = settlement("s1", 2, "water0", "piped", "tap")

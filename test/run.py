@@ -118,6 +118,22 @@ def read_everything():
     assert records["tablet-3-7"]["answers"] == {name: f"no{NEWEST}" for name in QUESTIONS[:100]}
 
 
+def fetch_a_large_part():
+    """Its `only` nearly fills a line, and has far more questions than a version could spell out."""
+    only = QUESTIONS[::2] * 1200
+    part = Device(TABLETS[3]).call(op="fetch", edition=1, id="large", only=only)
+    assert part["answers"] == {name: "no1" for name in only} and len(part["version"]) <= 100
+    assert len(Device(TABLETS[3]).sync(NEWEST, only=only, limit=10_000)) == 100 * len(TABLETS) + 2
+    return part
+
+
+def edit_a_large_part(part):
+    tablet = Device(TABLETS[3])
+    before = tablet.call(op="fetch", edition=1, id="large")
+    [after] = tablet.sync(1, [returned(part, q998="yes")])
+    assert after["answers"] == {**before["answers"], "q998": "yes"} and after["flags"] == before["flags"]
+
+
 def split_other_many_times():
     """Each new choice is split from `other`, as README.md advises."""
     office = Device("office")
@@ -165,8 +181,9 @@ def refuse_a_line_of_bad_records():
 
 def timed(step):
     began = time.monotonic()
-    step()
+    result = step()
     print(f"{step.__name__}: {time.monotonic() - began:.1f} s")
+    return result
 
 
 def main():
@@ -174,10 +191,12 @@ def main():
     try:
         for step in [publish_a_long_chain, edit_the_largest_record, sync_many_tablets]:
             timed(step)
+        part = timed(fetch_a_large_part)
         server.kill()
         server.wait()
         server = start()
         timed(read_everything)
+        edit_a_large_part(part)
         for step in [split_other_many_times, correct_the_largest_record, refuse_a_line_of_bad_records]:
             timed(step)
         server.terminate()
