@@ -228,6 +228,13 @@ pub fn apply(form: Form, device: Str, base: Record, current: Record, change: Edi
     }
   }
 
+  // Nothing goes from an answer that was blank in the base, whatever is sent or dismissed.
+  claim if succeeds {
+    every id in 0..form.questions.size {
+      base.answers.has(id) or keeps_all(current.answer(id), result.answer(id))
+    }
+  }
+
   // It's refused only for dismissing a flag of a question that has been reshaped since.
   claim fails == any (id, _) in change.dismissed {
     form.questions.get(id) is some(question) and question.is_reshaped_after(change.edition)
@@ -333,6 +340,11 @@ spec fn without_flags(
     items: if ambiguous { items } else { current.items },
     rivals: if conflict { rivals } else { current.rivals },
   }
+}
+
+pub spec fn keeps_all(before: Answer, after: Answer) -> Bool {
+  (every item in before.items { after.items.has(item) })
+    and every rival in before.rivals { after.rivals.has(rival) }
 }
 
 // The edit gives these values to a question, but for the order of any ticked boxes.

@@ -13,12 +13,23 @@ pub type Selection = whole | only(List<u8>)
 // Neither the order of the names nor a repeat makes a difference, and naming them all is the same
 // as having no `only`.
 pub fn read(layout: Layout, names: [Name]) -> Selection {
+  // Of the edition's questions, it has just those that were named, and no name is passed over.
+  claim if succeeds {
+    every _, field in layout.fields {
+      result.has(field.id) == any name in names { layout.fields.get(name)?.id == field.id }
+    }
+  }
+
+  claim fails == any name in names { not layout.fields.has(name) }
+
   ids = names.map(name => sheet.field_named(layout, name).id)
   asked_for = Set.of(ids)
   if layout.fields.all((_, field) => asked_for.has(field.id)) { :whole } else { of(ids) }
 }
 
 pub fn of(ids: [QuestionId]) -> Selection {
+  claim every id: QuestionId { result.has(id) == ids.has(id) }
+
   var bits = List<u8>()
   for id in ids {
     bits.grow_to(id / 8 + 1, 0)
@@ -35,6 +46,10 @@ pub fn Selection.has(self, id: QuestionId) -> Bool {
 
 // Whether it has every question that the other has.
 pub fn Selection.covers(self, other: Selection) -> Bool {
+  claim if result {
+    every id: QuestionId { @has(id) or not other.has(id) }
+  }
+
   if self is :whole { return true }
   :only(bits) = other else return false
   for id in 0..bits.size * 8 {
@@ -53,6 +68,10 @@ pub fn Selection.label(self) -> Label {
 
 // The record as a tablet gets it. Every other question is blank there, and has no flags.
 pub fn Selection.part_of(self, take record: Record) -> Record {
+  claim every id: QuestionId {
+    result.answers.get(id) == if @has(id) { (old record).answers.get(id) } else { none }
+  }
+
   if self is :only(_) { record.answers.retain((id, _) => @has(id)) }
   record
 }

@@ -49,8 +49,11 @@ fn as_whole(origin: OriginV1) -> Origin? {
 }
 
 fn origin_of(device: Device, id: Name, base: Stamp?, edition: Edition) -> Origin {
-  label = base?.label else Label.whole
-  Origin { base: base?.version else 0, id, device: device.name, edition, label: "{label}" }
+  Origin { base: base?.version else 0, id, device: device.name, edition, label: label_text(base) }
+}
+
+fn label_text(base: Stamp?) -> Text {
+  if base is some(stamp) { stamp.label.text() } else { "" }
 }
 
 // Earlier releases marked a whole edit as merged, under its base and a hash of the rest. These are
@@ -223,7 +226,14 @@ pub fn State.saved(self, version: Version) -> Saved {
 // record itself.
 pub fn State.submit(edit self, device: Device, id: Name, base: Stamp?, sheet: Sheet) {
   spec was = old self
-  spec sent_from = origin_of(device, id, base, sheet.edition)
+  spec sent_from = Origin {
+    base: base?.version else 0,
+    id,
+    device: device.name,
+    edition: sheet.edition,
+    label: label_text(base),
+  }
+
   spec as_fetched = was.copy_at(base)
 
   // A record that comes back unchanged saves nothing at all, and nor does one that's refused.
@@ -245,6 +255,14 @@ pub fn State.submit(edit self, device: Device, id: Name, base: Stamp?, sheet: Sh
       @latest.row(id) is not none
         and @record_of(id)
           == edits.apply(was.form, device.name, as_fetched, was.record_of(id), news)
+    }
+  }
+
+  // Whatever is sent, no value and no conflict goes from a question that `only` left out.
+  claim if succeeds and base is some(stamp) and was.selected_by(stamp.label) is some(shown) {
+    every question in 0..was.form.questions.size {
+      shown.has(question)
+        or edits.keeps_all(was.record_of(id).answer(question), @record_of(id).answer(question))
     }
   }
 
@@ -322,7 +340,14 @@ pub fn State.submit_numbered(
   sheet: Sheet,
 ) {
   spec was = old self
-  spec sent_from = origin_of(device, id, base, sheet.edition)
+  spec sent_from = Origin {
+    base: base?.version else 0,
+    id,
+    device: device.name,
+    edition: sheet.edition,
+    label: label_text(base),
+  }
+
   spec as_fetched = was.copy_at(base)
 
   // A send that's refused saves nothing at all, and nor does one whose number isn't the highest.
