@@ -84,6 +84,8 @@
 - A settlement's name is used for good, even once it's taken back. To settle again, list again and
   choose another name.
 - A later settlement of the same answer counts as an edit of it, even once that has been taken back.
+- The first request with an `only` that has to be saved, as README.md says, is a write. So even a
+  `fetch` is then `unavailable` if the disk is full.
 - Every version of every record is kept, so a cleared answer remains in the data folder.
 - A data folder from an earlier release opens as it is. That release may not open it again
   afterwards, so back it up before upgrading.

@@ -45,9 +45,9 @@ Each request and each reply is one line of JSON. A request's `op` says what it i
 | `hello` | `token` | `welcome`, with `device` and `newest_edition` |
 | `publish` | `edition` (the next one, from 1), `steps` | `published` |
 | `form` | `edition` | `form`, with that edition's `questions` |
-| `fetch` | `edition`, `id` | `record`, with `id`, `version`, `answers` and `flags` |
-| `sync` | `edition`, and optionally `records`, `cursor` and `limit` | `merged` (shaped like `record`) or `refused` for each record sent, then a `record` for each other one that has changed since `cursor`, then `synced`, with the next `cursor` and whether there's `more` |
-| `flagged` | `edition`, and optionally `flag`, `question`, `where`, `after` and `limit` | a `record` for each match on the page, then `listed`, with `more`, `total`, `counts` and `as_of` |
+| `fetch` | `edition`, `id`, and optionally `only` | `record`, with `id`, `version`, `answers` and `flags` |
+| `sync` | `edition`, and optionally `records`, `cursor`, `limit` and `only` | `merged` (shaped like `record`) or `refused` for each record sent, then a `record` for each other one that has changed since `cursor`, then `synced`, with the next `cursor` and whether there's `more` |
+| `flagged` | `edition`, and optionally `flag`, `question`, `where`, `after`, `limit` and `only` | a `record` for each match on the page, then `listed`, with `more`, `total`, `counts` and `as_of` |
 | `settle` | `name`, `edition`, `as_of`, `question`, `given`, `choice`, and optionally `where` | `settled`, with `count` and `skipped` |
 | `unsettle` | `name` | `unsettled`, with `count` and `skipped` |
 
@@ -71,7 +71,7 @@ To retire a choice, merge it into another. If a new choice used to fall under `o
 
 ### Sending a record
 
-A record has an `id`, all its `answers` in the tablet's edition, and as its `base` the `version` that the tablet began editing from. A new record has no `base`. An answer that's null or left out is blank. The base has to have been fetched in the same edition, so a tablet sends its edits before it's upgraded. Its first sync afterwards starts again from the first record. Versions and cursors are texts of up to 100 bytes, which a tablet hands back just as it got them.
+A record has an `id`, all its `answers` in the tablet's edition, and as its `base` the `version` that the tablet began editing from. A new record has no `base`. An answer that's null or left out is blank, unless `only` left it out of the base. The base has to have been fetched in the same edition, so a tablet sends its edits before it's upgraded. Its first sync afterwards starts again from the first record. Versions and cursors are texts of up to 100 bytes, which a tablet hands back just as it got them.
 
 A record that can't be read, as with half an emoji in a text, is `refused` as `bad_record`, and the rest of the sync goes on. The reply's `id` is null if the record has no valid one, so match replies to records by their order. A line that isn't JSON, or is wrong outside its records, is a `bad_request`.
 
@@ -86,6 +86,22 @@ A record should also have a `send`, from 1 to 2^53 − 1, which the tablet raise
 | The highest again, with other answers or dismissals | Is `refused` as `bad_send`. |
 
 A send that changes nothing leaves the version alone, but its number counts. A refused one's doesn't. Once an edit from a base has been merged with a number, or without, the other kind of send is `refused` there as `bad_send`.
+
+### Downloading only some questions
+
+`fetch`, `sync` and `flagged` may have `only`, a list of questions by their names in the request's edition. Its order and any repeats don't matter, and it may be empty. Each `record` and `merged` reply then has just those questions' answers and flags.
+
+```json
+{"op":"fetch","edition":2,"id":"h1","only":["phone"]}
+{"reply":"record","id":"h1","version":"2.5c1e07b9d3a48f26@2.9b40e6d17fa2c835~AQ","answers":{"phone":["333","222"]},"flags":[]}
+```
+
+It lasts for one request, and doesn't change which records are returned or how `flagged` matches and counts. A name that the edition doesn't ask is a `bad_answer`, and none of that request's records is saved. Anything but a list of names, even null, is a `bad_request`.
+
+- **Edit and send such a copy as usual.** Its `version` says which questions it had, so the others are kept, whatever `only` the sync that sends it has. Keep each version with the answers that came with it: a version that was fetched without `only` stands for the whole record, and sending just some answers from it clears the rest.
+- An answer to a question that was left out fills a blank, and is a conflict if a different one is there. Dismissing that question's flags drops nothing. A new record is saved whole.
+- Copies of one record that were fetched with different questions are different bases.
+- A cursor goes on with the same questions or fewer. It starts again from the first record if a sync asks for one that the cursor's own sync left out, so a tablet that switches back and forth should keep a cursor for each `only`.
 
 ### Flags
 
@@ -140,6 +156,7 @@ Stop the server, put the data folder back, and start it. Bases, cursors and `as_
 - What was saved after the backup is gone, even if it was confirmed. That includes settlements and their names.
 - A lost cursor starts again from the first record. A cursor is lost if anything that had been saved when it was given out is.
 - A record with a lost base is `refused` as `bad_base`. To recover it, the tablet keeps its copy, fetches the record, makes the changes that are still wanted in what it fetched, and sends that with the fetched `version` as its base. It mustn't just give its old copy the new base, which would erase what others have saved since. If the fetch is an `unknown_record`, it sends its copy with no base.
+- If `only` names a question after the first 160 that the form has ever had, the server saves that list when it's first used. A restore from before then loses the bases and cursors that came with it, until any device asks for the same questions again.
 - A tablet that got a lost version by `fetch`, or from a sync that was cut off, may have a cursor that still works. The server can't tell, and doesn't resend that record. So the copy stays stale until the record next changes, or until it's sent and refused. This is an accepted limit.
 
 Earlier releases gave out versions and cursors such as `7@2`, which are only numbers. They still work, and are refused or start again if a restore has lost that version or edition and this release has used its number. What can't be detected is a number that an earlier release used twice, before and after a restore. Nor can a short cursor, from the middle of a catch-up, show that it passed over a record whose later version was then lost. After a restore that involves those, have the tablets drop their cursors and fetch their records again.
@@ -151,6 +168,8 @@ A line may take 4 MiB, a stored record 256 KiB, the form with all its editions 2
 ## What's proved
 
 **Translating and flagging** (choices.stet, lens.stet, view.stet)
+
+With `only`, these hold of the part of the record that was asked for.
 
 - A choice is displayed only if the chain of revisions gives it no other meaning, and a translation that finds several meanings leaves none out. In its own edition, it reads as it was given.
 - A fetched record has an answer under the name of each question that its edition asks and can display a value for.
@@ -185,6 +204,15 @@ A send is merged from the tablet's *footing*, which is its base along with its o
 - A numbered send is never accepted from a base where its device has had an edit merged without one.
 
 That each changed answer is merged from its footing is proved unless it has a new dismissal or follows such a clearing. Those two cases are only tested. So are telling whether two sends differ, that the store saves the merged record and its footings, and that a send with no number is refused after a numbered edit.
+
+**Downloading only some questions** (selection.stet, edits.stet, state.stet)
+
+- The part of a record that's picked out has the stored answers and conflicts of just the questions that were named, unaltered. A name that the edition doesn't ask is refused.
+- A send is compared with just the part that its base names, so the claims on merging and saving hold with that part as the base.
+- A send with no number removes no value and no conflict from a question that was left out of its base, whatever it says or dismisses.
+- One list of questions is only taken to cover another, as for a cursor, if it has them all.
+
+Only tested are that each reply is made from that part, with the very flags that it would otherwise have, that a version or a cursor names the questions that it came with, and when a cursor starts again. So is that a numbered send erases nothing that was left out. A saved list is named by 128 bits of its hash.
 
 **Listing, settling and taking back** (view.stet, search.stet, settlement.stet, settling.stet, state.stet)
 
@@ -222,16 +250,16 @@ Only tested are a listing's pages and counts, that it describes one moment, that
 
 ## What's checked or tested
 
-After every change, the store also checks as it runs that no revision, saved version or settlement's terms were altered, no record removed or left behind a cursor, and no merged edit or send's number forgotten. It saves nothing if one was.
+After every change, the store also checks as it runs that no revision, saved version, saved list of questions or settlement's terms were altered, no record removed or left behind a cursor, and no merged edit or send's number forgotten. It saves nothing if one was.
 
 The rest is only tested. That includes a flag's `count`, `sent` and `answer`, that a record has no needless flags, paging through a sync, retries of edits that an earlier release merged, that a bad record holds up no other, and that a confirmed edit or number survives a crash.
 
 | Tests | What they try |
 |-|-|
 | src/surveys.tests | Generated forms, with every kind of question and step, against an independent model |
-| src/fieldwork.tests | Generated histories of revisions, late edits, dismissals and retries, by tablets of every edition, among listings and settlements that may be taken back |
-| src/corrections.tests | Generated numbered sends that arrive in any order, among other tablets' edits and settlements |
+| src/fieldwork.tests | Generated histories of revisions, late edits of whole records and of parts, dismissals and retries, by tablets of every edition, among listings and settlements that may be taken back |
+| src/corrections.tests | Generated numbered sends, of whole records and of parts, that arrive in any order, among other tablets' edits and settlements |
 | src/histories.tests | Generated chains of revisions and edits to one question's choices |
-| src/main.tests | The whole server, with simulated races and faults, generated restores and spoiled records, and that a stranger's replies don't depend on the data |
+| src/main.tests | The whole server, with simulated races and faults, generated restores, changes of `only` and spoiled records, and that a stranger's replies don't depend on the data |
 | test/run.py | The built program, at its largest sizes and through a kill |
-| test/bulk.py | Listing, settling and taking back 20,000 records of 120 answers, with a kill in each job, and the heaviest records |
+| test/bulk.py | Downloading in part, listing, settling and taking back 20,000 records of 120 answers, with a kill in each job, and the heaviest records |
