@@ -1,11 +1,10 @@
 // The questions that a request asks for with `only`.
-import arrays
 import sha256
 import ./form { Layout, QuestionId }
 import ./record { Record }
 import ./revision { Name }
 import ./sheet
-import ./stamp { Label, ShortBits }
+import ./stamp { Label, ShortBits, hash_from }
 
 // It has a bit for each question of the form, by its id, up to the last one that's asked for.
 pub type Selection = whole | only(List<u8>)
@@ -61,9 +60,8 @@ pub fn Selection.covers(self, other: Selection) -> Bool {
 
 pub fn Selection.label(self) -> Label {
   :only(bits) = self else return :whole
-  if ShortBits.of(bits) is some(short) { return :spelled(short) }
-  digest = sha256.sha256(bits)
-  :hashed(arrays.filled_by(at => digest[at]))
+  short = ShortBits.of(bits) else return :hashed(hash_from(sha256.sha256(bits)))
+  :spelled(short)
 }
 
 // The record as a tablet gets it. Every other question is blank there, and has no flags.

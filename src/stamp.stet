@@ -1,5 +1,4 @@
 // Versions and cursors, and the form in which tablets hold them.
-import arrays
 import codec
 import ./revision { Edition }
 
@@ -78,8 +77,14 @@ fn read_label(text: Str) -> Label? {
   rest = text.strip_prefix("~")
   bytes = try codec.from_base64_exact(rest else text, codec.base64_url_safe)
   if rest is none { return :spelled(try ShortBits.of(bytes)) }
-  hash: Hash? = arrays.from_list(bytes)
-  :hashed(try hash)
+  if bytes.size == 16 { :hashed(hash_from(bytes)) } else { none }
+}
+
+// Takes the first 16 bytes.
+pub fn hash_from(bytes: [u8]) -> Hash {
+  var hash: Hash = [0; 16]
+  for at in 0..16 { hash[at] = bytes[at] }
+  hash
 }
 
 // A tablet has had the changes up to `position`, as they stood at the newest version, `as_of`. It
