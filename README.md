@@ -174,13 +174,13 @@ With `only`, these hold of the part of the record that was asked for.
 - A choice is displayed only if the chain of revisions gives it no other meaning, and a translation that finds several meanings leaves none out. In its own edition, it reads as it was given.
 - A fetched record has an answer under the name of each question that its edition asks and can display a value for.
 - An old choice that could mean several in the caller's edition, or in the newest, gets an `ambiguous` flag that offers them all, provided that both that edition and the caller's ask the question.
-- For each question that the caller's edition asks, there's a `hidden` flag if it has no word or no room for a value, and a `conflict` flag that names the device of each edit that wasn't applied.
+- For each question that the caller's edition asks, there's a `hidden` flag if it has no word or no room for a value, and a `conflict` flag that names the device of each edit that was kept as a conflict.
 
 **Merging** (merge.stet, edits.stet)
 
-- A record that comes back with the answers that were displayed, and dismisses nothing, counts as no edit. No changed answer is overlooked.
+- A record that comes back with the answers that were displayed, and dismisses nothing, counts as no edit. Every answer that differs from what was displayed counts as changed.
 - An edit leaves every question alone that it didn't change or dismiss a flag of, including those that its edition doesn't ask.
-- In a send with no number, an answer that a device has changed, and then put back as it was in the same base, counts as changed too, unless the whole record could be a copy from before that change. It never alters a value, so it's a conflict if the edition now displays something else.
+- With no number, a tablet can't undo its own edit from the same base. Putting the answer back alters no value, and is a conflict if the edition now displays something else. It's ignored if the whole record could be a retry from before that edit.
 - A dismissal drops just the unclear choices or the conflicts that were in its base, and only for its own question.
 
 And of each changed answer, once its own dismissals are done:
@@ -189,49 +189,67 @@ And of each changed answer, once its own dismissals are done:
 - It drops no more copies of a value than the tablet was shown when it fetched. If others have removed those since, a hidden one that looks the same doesn't go in their place.
 - It keeps every choice that has no clear translation, unless a newer edition picks one of its meanings. An edition that takes one answer keeps every other value of a list.
 - It keeps every conflict, and every stored value that its base didn't have.
-- Unless the edition displays that answer already, it takes effect in full, removals included, or else it's kept as a conflict and no value changes. It's never a conflict if the stored values are still those of its base, unless it's a single answer that only looked blank.
-- If an edition that takes one answer does display it already, it's still a conflict unless the value that it replaced has gone. A clearing is also a conflict if someone has since given a value that only looks blank.
+- If it differs from what its edition now displays, it takes effect in full, removals included, or else it's kept as a conflict and no value changes.
+- If an edition that takes one answer displays it already, it's still a conflict unless the value that it replaced has gone. A clearing is also a conflict if someone has since given a value that the edition can't display.
+- It's never a conflict if the stored values are still those of its base, unless it's a single answer that only looked blank, because the edition couldn't display it.
+
+So the rule that nobody loses an edit is proved only in part. At least these can be lost with no conflict, though they're answered `merged` (REVIEWS.md, bugs 1 to 3):
+
+- Unticking a box, if someone has since made that value unclear to the tablet's edition.
+- Dismissing an ambiguous choice that has since been settled.
+- Clearing a choice, if another tablet, which had fetched it as ambiguous, then picks one of its meanings.
 
 **Numbered sends** (footing.stet, sends.stet, state.stet)
 
-A send is merged from the tablet's *footing*, which is its base along with its own edits that took effect.
+A numbered send is merged from the tablet's *footing*, which is its base along with its own edits that took effect.
 
 - An answer is left alone if it's as it was in the highest send so far, and has no new dismissal.
-- An answer that's merged from a footing has all the guarantees above, with the footing as its base. After a clearing that left hidden values, the next value replaces nothing: it goes in front, or is a conflict.
-- A footing only comes to offer the next send values that the tablet was shown or gave. A conflict, or an edit that someone had made already, adds none.
-- While nobody else changes an answer, and none of its flags is dismissed, no send conflicts, unless it's a single answer that only looked blank.
+- A changed answer has the guarantees under Merging, with the footing as its base. After a clearing that left hidden values, the next value replaces nothing: it goes in front, or is a conflict.
+- A later send can only replace values that the tablet was shown or gave. A conflict, or an edit that someone had made already, doesn't make a value the tablet's own.
+- While nobody else changes an answer, and none of its flags is dismissed, no send conflicts on it. The exceptions are a single answer that only looked blank, and an answer that `only` left out.
 - A send that's refused, or whose number is no higher than one before, saves nothing. Any other's number is saved, and no request lowers it. The highest number is only accepted again for the same answers and dismissals.
 - A numbered send is never accepted from a base where its device has had an edit merged without one.
 
-That each changed answer is merged from its footing is proved unless it has a new dismissal or follows such a clearing. Those two cases are only tested. So are telling whether two sends differ, that the store saves the merged record and its footings, and that a send with no number is refused after a numbered edit.
+The first four are proved of the merge itself. That it's given the right record and earlier sends, and that its result is what's saved, is only tested. So for a numbered send, it's only tested that an unchanged record stays as it is in the store.
+
+Also only tested are that an answer is merged from its footing when it has a new dismissal or follows such a clearing, telling whether two sends differ, and that a send with no number is refused after a numbered edit.
 
 **Downloading only some questions** (selection.stet, edits.stet, state.stet)
 
 - The part of a record that's picked out has the stored answers and conflicts of just the questions that were named, unaltered. A name that the edition doesn't ask is refused.
-- A send is compared with just the part that its base names, so the claims on merging and saving hold with that part as the base.
-- A send with no number removes no value and no conflict from a question that was left out of its base, whatever it says or dismisses.
-- One list of questions is only taken to cover another, as for a cursor, if it has them all.
+- A send's edits are found by comparing it with just the questions that its base names.
+- A send with no number removes no value and no conflict from a question that was left out of its base, whatever it says or dismisses. For a numbered send, that's only tested.
+- The check that a cursor's questions include all those now asked for never passes when one is missing.
 
-Only tested are that each reply is made from that part, with the very flags that it would otherwise have, that a version or a cursor names the questions that it came with, and when a cursor starts again. So is that a numbered send erases nothing that was left out. A saved list is named by 128 bits of its hash.
+Nothing proves that a question that was left out gains no conflict, and it can gain a false one (REVIEWS.md, bug 4).
+
+Only tested are that each reply is made from the part that was picked out, with the very flags that it would otherwise have, that a version or a cursor names the questions that it came with, and when a cursor starts again. A saved list of questions is told from others by 128 bits of its hash.
 
 **Listing, settling and taking back** (view.stet, search.stet, settlement.stet, settling.stet, state.stet)
 
 - A listing finds an `ambiguous` or a `conflict` flag on an answer just when the code that fetches would give it one. A record matches by just those that were asked for, and only if it displays every value in `where`.
 - A settlement changes just the ambiguous values that were given as `given` and whose own flag offers `choice`, each in its place, in a record that meets `where`.
-- A new settlement is in the newest edition, and its `as_of` has the marks that are stored. One that's refused, or that has been begun already, isn't begun.
-- A step of a settlement only changes a record whose version is no later than `as_of`, and leaves its other answers and all its conflicts. It keeps the values that it replaced.
-- A send that edits an answer, or dismisses one of its flags, stops any settlement from being taken back from it, even if it saves no version. A send leaves alone each answer that one can still be taken back from.
-- A step of taking back only changes an answer that its settlement can still be taken back from. It puts back the values that were kept, and leaves the other answers and all conflicts.
-- Once either job is finished, a further step changes nothing.
+- A new settlement is in the newest edition, and its `as_of` matches what's stored. A refused one uses up no name, and one that's sent again doesn't start over.
+- A settlement only changes a record that hasn't changed since `as_of`, and leaves its other answers and all its conflicts. It keeps a copy of the values that it replaced.
+- Once a send has edited a settled answer, or dismissed one of its flags, taking the settlement back leaves that answer alone. That holds even if the send saved no version.
+- Otherwise, taking back can only put the replaced values back. It leaves the other answers and all conflicts.
+- Once settling or taking back is finished, running it again changes nothing.
 
-Only tested are a listing's pages and counts, that it describes one moment, that each job reaches every record, and its `count` and `skipped`. So is that an answer can still be taken back whenever nobody has edited it, and that a flag offers no meaning that the choice doesn't have.
+It's only tested that a listing or a settlement goes by the `flag`, `question`, `given`, `choice` and `where` that were sent. So are a listing's pages and counts, that it describes one moment, that settling and taking back reach every record that they should, their `count` and `skipped`, and that a flag offers no meaning that the choice doesn't have.
 
 **Saving** (state.stet)
 
-- With no number, a stored record that comes back unchanged saves nothing at all, and nor does one that's refused.
-- Otherwise the record becomes just what the merge made of it, and no other record changes. The merge is given all of the edit, but for each answer and each dismissal that this device has already sent from that base. An answer is only given to it again with a new dismissal of an unclear choice, while it displays as blank. The rest is remembered, so that the same edit is no edit the next time.
-- A base is only accepted for its own record and edition, and if it has the marks that are stored with that version and that edition.
-- No request alters a published revision or a saved version, removes a record, or forgets a merged edit.
+Of a send with no number:
+
+- A stored record that comes back unchanged saves nothing at all, and nor does one that's refused.
+- Any other becomes just what the merge made of it.
+- The merge skips just the answers and dismissals that this device has already sent from that base, so a retry is no edit. An answer that displays as blank may be tried again, along with a new dismissal of an unclear choice.
+
+And with a number or without:
+
+- A send changes no other record.
+- A base is only accepted for its own record and edition, and only if its *marks* match those stored. A mark tells a version or an edition from another that had its number before a restore.
+- No request alters the steps of a published revision or a saved version, removes a record, or forgets a merged edit.
 - A record's latest version is its newest saved one, and a record that changes gets a higher version than any before. The search for the next change after a cursor skips no record.
 
 **Signing in and confirming** (access.stet, talk.stet, records.stet)
@@ -241,7 +259,7 @@ Only tested are a listing's pages and counts, that it describes one moment, that
 
 ### Where the proofs stop
 
-- They take the form as they find it. Turning steps into a form, and which questions each edition asks, by what names and as lists or not, are only tested. So are reading a request's answers and writing a reply's JSON.
+- They take the form as they find it. Turning steps into a form is only tested. That includes which questions each edition asks, by what names and as lists or not, and that a revision leaves earlier editions as they were. Reading a request's answers and writing a reply's JSON are only tested too.
 - The claims on merging take "displayed" from the code that translates. That's proved never to guess, but it's only tested that it finds a clear translation when there is one, and that a list is displayed in order.
 - They hold for calls that return. That a valid request is accepted, and doesn't panic, is only tested.
 - A version's mark is 64 random bits, and an edition's is 64 bits of a hash of the form. That a restore therefore gives no base a second meaning is only tested, and so is all that it does to cursors.
