@@ -1902,3 +1902,97 @@ test "however a tablet's only changes, it catches up on each question that it as
     }
   })
 }
+
+// ## Corrections and late edits
+
+// h1 was begun in edition 1 as Amal, 4, piped, and edition 2 has split piped.
+fn with_piped(is_list: Bool, scenario: fn()) {
+  with_server(() => {
+    _ = publish(1, [
+      add_head,
+      add_size,
+      "\{'step':'add_question','question':'water','kind':'choice','list':{is_list},'choices':['piped','well']}",
+    ])
+    put("cy", 1, "h1", with_water(written("piped", is_list)))
+    _ = publish(2, [
+      `{'step':'split_choice','question':'water','choice':'piped','into':['tap','standpipe']}`,
+    ])
+    scenario()
+  })
+}
+
+fn written(choice: Str, is_list: Bool) -> Text {
+  if is_list { "['{choice}']" } else { "'{choice}'" }
+}
+
+const no_water = `'head':'Amal','size':4`
+
+fn with_water(water: Str) -> Text { "{no_water},'water':{water}" }
+
+// A tablet's copy of h1. It sends each edit from the version that it fetched.
+data Tablet { device: Text, edition: Int, base: Text, is_numbered: Bool, sends: Int = 0 }
+
+fn fetch_as(device: Str, edition: Int, is_numbered: Bool = true) -> Tablet {
+  Tablet { device, edition, base: version_of("h1", edition), is_numbered }
+}
+
+fn Tablet.send(edit self, answers: Str, dismissal: Str = "") {
+  @sends += 1
+  number = if @is_numbered { "'send':{@sends}," } else { "" }
+  record = "\{{number}'dismiss':[{dismissal}],{submission("h1", @base, answers)[1..]}"
+  expect sync(@device, @edition, [record])[0].starts_with(`{'reply':'merged'`)
+}
+
+const piped_dismissal = `{'flag':'ambiguous','question':'water'}`
+
+// All that an edition is sent of h1 but its id and version.
+fn h1_in(edition: Int) -> Text { fetch(edition).cut_text("'answers':").1 else "no record" }
+
+fn showing(answers: Str, flags: Str = "") -> Text { "\{{answers}},'flags':[{flags}]}" }
+
+test "undoing a mistaken pick brings the household's answer back, even after a kill" {
+  with_piped(false, () => {
+    var ann = fetch_as("ann", 2)
+    ann.send(with_water("'tap'"))
+    kill()
+    start([])
+    ann.send(no_water)
+    expect h1_in(1) == showing(with_water("'piped'"), piped_flag())
+    expect h1_in(2) == showing(no_water, piped_flag())
+
+    ann.send(with_water("'standpipe'"))
+    expect h1_in(2) == showing(with_water("'standpipe'"))
+  })
+}
+
+test "so does ticking another box in its place" {
+  with_piped(true, () => {
+    var ann = fetch_as("ann", 2)
+    ann.send(with_water("['tap']"))
+    ann.send(with_water("['well']"))
+    expect h1_in(1) == showing(with_water("['piped','well']"), piped_flag())
+  })
+}
+
+test "an old tablet that changes an answer and changes it back leaves its detail" {
+  with_piped(false, () => {
+    put("bo", 2, "h1", with_water("'tap'"))
+    var ann = fetch_as("ann", 1)
+    ann.send(with_water("'well'"))
+    is_overtaken = each(false, true)
+    if is_overtaken { put("bo", 2, "h1", with_water("'standpipe'")) }
+    ann.send(with_water("'piped'"))
+    expect h1_in(2) == showing(with_water(if is_overtaken { "'standpipe'" } else { "'tap'" }))
+  })
+}
+
+test "a correction doesn't bring back a choice that the tablet has dismissed" {
+  with_piped(false, () => {
+    var ann = fetch_as("ann", 2)
+    ann.send(with_water("'tap'"), each("", piped_dismissal))
+    ann.send(with_water("'tap'"), piped_dismissal)
+    ann.send(with_water("'tap'"))
+    ann.send(no_water)
+    expect h1_in(1) == showing(no_water)
+  })
+}
