@@ -15,6 +15,7 @@ import ./surveys { Survey, Topic }
 data Visit {
   survey: Survey,
   state: State,
+  unsent: State,  // as it was when Ann fetched
   edition: Edition,
   base: Stamp? = none,
   fetched: Record = Record {},
@@ -22,8 +23,12 @@ data Visit {
   highest: Size = 0,
   hers: Map<(QuestionId, Item), Int> = Map(),  // what Ann was shown or gave, and hasn't removed
   touched: Set<QuestionId> = Set(),            // by others, since she fetched or out of her sight
+  dismissed: Set<QuestionId> = Set(),          // by Ann, of their unclear choices
+  changes: Map<QuestionId, Change> = Map(),    // her latest of each answer
   settled: Settled? = none,
 }
+
+data Change { was: List<Item>, now: List<Item> }
 
 // The latest settlement, and whether anyone has edited its answer since.
 data Settled { name: Name, question: QuestionId, was: Answer, is_edited: Bool = false }
@@ -38,7 +43,8 @@ test "in any order, a tablet's latest send is applied or flagged, and erases onl
   }
 
   for _ in 0..8 {
-    var visit = Visit { survey, state: copy state, edition: 1 + Sim.below(survey.newest) }
+    edition: Edition = 1 + Sim.below(survey.newest)
+    var visit = Visit { survey, state: copy state, unsent: copy state, edition }
     for _ in 0..Sim.below(6) { visit.edit_as_another() }
     visit.fetch_and_correct()
     is_busy = Sim.below(2) == 0
@@ -50,9 +56,11 @@ test "in any order, a tablet's latest send is applied or flagged, and erases onl
   }
 }
 
-fn Visit.stored(self) -> Record {
-  @state.saved(@state.latest_version("h1") else return Record {}).record
+fn stored_in(server: State) -> Record {
+  server.saved(server.latest_version("h1") else return Record {}).record
 }
+
+fn Visit.stored(self) -> Record { stored_in(@state) }
 
 fn Visit.stamp_in(self, edition: Edition) -> Stamp? {
   @state.stamp(try @state.latest_version("h1"), edition)
@@ -125,6 +133,7 @@ fn Visit.fetch_and_correct(edit self) {
   @base = @stamp_in(@edition).map(stamp => Stamp { ..stamp, label })
   @fetched = @survey.part(whole, @edition, only)
   @touched = Set()
+  @unsent = copy @state
   for id in @survey.ids_in(@edition) {
     if @fetched.answer(id) != whole.answer(id) { @touched.add(id) }
     for item in @survey.topics[id].displayed_items(@fetched.answer(id).items, @edition) {
@@ -154,6 +163,7 @@ fn Visit.deliver(edit self, number: Size) {
   }
 
   expect (@state.last_version == last_version) == (last_version > 0 and after == before)
+  alone = @stored_after_only(number)
   for id, topic in copy @survey.topics {
     (was, now) = (before.answer(id), after.answer(id))
     (previous, sheet) = (@copies[@highest], @copies[number])
@@ -167,9 +177,46 @@ fn Visit.deliver(edit self, number: Size) {
     if is_changed or not @touched.has(id) { @expect_applied_or_flagged(id, sheet, was, now) }
     if not @touched.has(id) { @expect_no_conflict_with_herself(id, sheet, now) }
     @expect_only_hers_erased(id, sheet, was, now)
+
+    if sheet.dismissed.has((id, :ambiguous)) { @dismissed.add(id) }
+    if @dismissed.has(id) { continue }
+    if not @touched.has(id) {
+      expect have_same_values(topic, now.items, alone.answer(id).items)
+    }
+
+    if is_changed { @expect_taken_back(id, sheet, was, now) }
   }
 
   @highest = number
+}
+
+fn Visit.stored_after_only(self, number: Size) -> Record {
+  var other = copy @unsent
+  other.submit_numbered(access.device("ann"), "h1", @base, number, @copies[number])
+  stored_in(other)
+}
+
+// Ticked boxes may be in any order.
+fn have_same_values(topic: Topic, first: [Item], second: [Item]) -> Bool {
+  if topic.kind is not :choice { return first == second }
+  (first + second).all(item => copies(first, item) == copies(second, item))
+}
+
+// If she goes back to what was displayed before her last change, all that was there then is back,
+// whatever others had done earlier.
+fn Visit.expect_taken_back(edit self, id: QuestionId, sheet: Sheet, was: Answer, now: Answer) {
+  topic = @survey.topics[id]
+  if @changes.get(id) is some(last)
+      and last.now == was.items
+      and are_alike(topic, sheet.values(id), topic.displayed(last.was, @edition)) {
+    expect have_same_values(topic, now.items, last.was)
+  }
+
+  is_in_step = are_alike(topic, @copies[@highest].values(id), topic.displayed(was.items, @edition))
+  @changes.swap_remove(id)
+  if is_in_step and now.items != was.items {
+    @changes[id] = Change { was: was.items, now: now.items }
+  }
 }
 
 fn are_alike(topic: Topic, first: [Value], second: [Value]) -> Bool {
