@@ -36,6 +36,8 @@
 15. Each answer and flag that I get with `only` is just what I'd have got without it, and none is
     missing for a question that I named.
 16. A tablet that never uses `only` gets the same replies as if there were no such thing.
+17. Taking back my own edit by a numbered send never loses what was there before it, unless someone
+    has since changed that answer or dismissed its flag.
 
 ## Other rules that a user would notice
 - When two tablets change the same answer, the first edit to arrive stays. The second is kept beside
@@ -67,8 +69,8 @@
 - Without numbers, an answer that's changed a second time, or back to the base's, may conflict with
   the tablet's first edit. If the whole record is as it was fetched, or as it was sent before, it's
   taken for a retry.
-- A numbered correction is an edit like any other, so it brings back no detail that an earlier send
-  replaced, and no flag that one dismissed. Nor can it dismiss a conflict that came after its base.
+- Once someone else has changed an answer, or the tablet has dismissed one of its unclear choices, a
+  numbered correction brings back no detail that the sends before then replaced.
 - If someone else had made a tablet's edit first, the value is theirs, and correcting it is a
   conflict.
 - If a numbered send clears the one value that its edition displays, a later one puts its value in

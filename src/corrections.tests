@@ -22,9 +22,10 @@ data Visit {
   copies: List<Sheet> = [],  // by their numbers, where 0 is the copy as it was fetched
   highest: Size = 0,
   hers: Map<(QuestionId, Item), Int> = Map(),  // what Ann was shown or gave, and hasn't removed
-  touched: Set<QuestionId> = Set(),            // by others, since she fetched or out of her sight
-  dismissed: Set<QuestionId> = Set(),          // by Ann, of their unclear choices
-  changes: Map<QuestionId, Change> = Map(),    // her latest of each answer
+  removed: Map<(QuestionId, Item), Int> = Map(),  // by Ann, and not brought back
+  touched: Set<QuestionId> = Set(),  // by others, since she fetched or out of her sight
+  dismissed: Set<QuestionId> = Set(),  // by Ann, of their unclear choices
+  changes: Map<QuestionId, Change> = Map(),  // her latest of each answer
   settled: Settled? = none,
 }
 
@@ -263,7 +264,9 @@ fn Visit.expect_only_hers_erased(
   given = sheet.values(id).map(value => value.given_in(@edition))
   for item in Set.of(was.items + now.items) {
     gained = copies(now.items, item) - copies(was.items, item)
-    expect gained <= copies(given, item)
+    removed = @removed.get((id, item)) else 0
+    expect gained <= max(copies(given, item), removed)
+    @removed[(id, item)] = max(removed - gained, 0)
 
     // An unclear choice of her base goes if she dismisses it, or says what it means.
     could_be = topic.could_be(item, @edition)

@@ -12,10 +12,66 @@ pub data Footing {
 
   // Its edition takes one answer, and it has cleared that. It was shown none of the values left.
   is_cleared: Bool = false,
+
+  // Earlier releases kept none.
+  undo: Undo? = none,
+}
+
+// How to take back the tablet's edits since anyone else last changed the answer.
+pub data Undo {
+  known: List<Item>,  // the footing's values before them
+  was_cleared: Bool,
+  found: List<Item>,  // the stored values before them
+  left: List<Item>,   // and after
+}
+
+// Where the next send starts from. Once someone else has changed the answer, there's nothing to
+// take back.
+pub fn Footing.start(self, stored: [Item]) -> Undo {
+  if @undo is some(undo) and undo.left == stored { return undo }
+  Undo { known: @answer.items, was_cleared: @is_cleared, found: stored, left: stored }
+}
+
+// Takes back the tablet's earlier edits, so that this one loses nothing that they replaced, and
+// returns what becomes of `current`.
+pub fn Footing.correct(
+  edit self,
+  lens: Lens,
+  device: Str,
+  current: Answer,
+  sent: [Value],
+) -> Answer {
+  spec first = (old self).start(current.items)
+  claim first.leads_to(lens, device, current, sent, result)
+
+  // The next send starts from the same place, so it's as if this one had never come.
+  claim @start(result.items) == Undo { ..first, left: result.items }
+
+  start = @start(current.items)
+  var next = Footing { ..self, is_cleared: start.was_cleared, undo: none }
+  next.answer.items = start.known
+  merged = next.merge(lens, device, Answer { ..current, items: start.found }, sent)
+
+  // A conflict alters no value, except to bring back one that the earlier edits replaced.
+  if merged.rivals != current.rivals and surplus(start.found, over: current.items).is_empty() {
+    @undo = start
+    return Answer { ..merged, items: current.items }
+  }
+
+  self = Footing { ..next, undo: Undo { ..start, left: merged.items } }
+  merged
+}
+
+// An earlier release's edits can still be taken back if they left just what the last of them, which
+// `sent` these values, would have made of the base by itself.
+pub fn Footing.upgrade(edit self, lens: Lens, device: Str, base: Answer, sent: [Value]) {
+  if @undo is none and merge(lens, device, base, base, sent).items == @answer.items {
+    @undo = Undo { known: base.items, was_cleared: false, found: base.items, left: @answer.items }
+  }
 }
 
 // Returns what becomes of `current`.
-pub fn Footing.merge(edit self, lens: Lens, device: Str, current: Answer, sent: [Value]) -> Answer {
+fn Footing.merge(edit self, lens: Lens, device: Str, current: Answer, sent: [Value]) -> Answer {
   spec was = old self
   spec as_given = sent.map(value => value.given_in(lens.edition))
 
@@ -95,7 +151,36 @@ pub fn Footing.dismiss(edit self, lens: Lens, flag: Dismissible, current: Answer
 
   left = edits.dismiss(lens, flag, @answer, current)
   @answer = edits.dismiss(lens, flag, copy @answer, copy @answer)
+
+  // Taking back an earlier pick mustn't bring back a choice that has now been dismissed.
+  if flag is :ambiguous and (@undo?.known else []).any(item => lens.value(item) is none) {
+    @undo = Undo {
+      known: @answer.items,
+      was_cleared: @is_cleared,
+      found: left.items,
+      left: left.items,
+    }
+  }
+
   left
+}
+
+// The answer is what the edit alone makes of the values that were found. If that's a conflict, it
+// may also keep what the tablet has added to them. This leaves out a start from a clearing.
+pub spec fn Undo.leads_to(
+  self,
+  lens: Lens,
+  device: Str,
+  current: Answer,
+  sent: [Value],
+  after: Answer,
+) -> Bool {
+  alone = merge(lens, device, Answer { items: @known }, Answer { ..current, items: @found }, sent)
+  @was_cleared
+    or after == alone
+    or (alone.rivals != current.rivals
+      and after == Answer { ..alone, items: current.items }
+      and every item in @found { @found.count_of(item) <= current.items.count_of(item) })
 }
 
 // The stored values are just those that the tablet knows of, and none is in its way.

@@ -12,7 +12,7 @@ fn fetched(name: Name, edition: Edition, items: [Item]) -> Trial {
 fn Trial.send(edit self, values: [Value]) {
   form = survey()
   lens = Lens { question: form.questions[form.layout(1).fields[@name].id], edition: @edition }
-  @stored = @footing.merge(lens, "ann", @stored, values)
+  @stored = @footing.correct(lens, "ann", @stored, values)
 }
 
 fn Trial.conflicts(self) -> List<List<Value>> { @stored.rivals.map(rival => copy rival.values) }
@@ -64,6 +64,22 @@ test "an earlier conflict stays when a correction is applied" {
   var trial = fetched("water", 2, [:choice("piped", 1)])
   trial.send([:choice("well")])
   trial.send([:choice("tap")])
+  trial.send([:choice("standpipe")])
+  expect trial.stored.items == [:choice("standpipe", 2)]
+    and trial.conflicts() == [[:choice("well")]]
+}
+
+test "a pick that's changed to what the choice can't mean is a conflict, as it would be alone" {
+  var trial = fetched("water", 2, [:choice("piped", 1)])
+  trial.send([:choice("tap")])
   trial.send([:choice("lake")])
-  expect trial.stored.items == [:choice("lake", 2)] and trial.conflicts() == [[:choice("well")]]
+  expect trial.stored.items == [:choice("piped", 1)] and trial.conflicts() == [[:choice("lake")]]
+}
+
+test "taking an edit back keeps its detail, and what someone had added before it" {
+  var trial = fetched("water", 3, [:choice("yard", 4)])
+  trial.stored.items.push(:choice("surface", 4))
+  trial.send([])
+  trial.send([:choice("tap")])
+  expect trial.stored == Answer { items: [:choice("yard", 4), :choice("surface", 4)] }
 }

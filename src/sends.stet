@@ -3,7 +3,6 @@ import ./edits { Edit }
 import ./footing { Footing }
 import ./form { Form, QuestionId }
 import ./lens { Lens }
-import ./merge { merge }
 import ./record { Answer, Record, Value }
 import ./sheet { Dismissible, Sheet }
 
@@ -119,12 +118,17 @@ fn Send.apply_to(
       and not agree_on(form, @whole, @previous, id)
       and not @dismisses(id, :ambiguous)
       and not @dismisses(id, :conflict)
-      and not (old footing).is_cleared {
+      and not @is_from_earlier_release(id, old footing) {
     spec seen_as = Lens { question: form.questions[id], edition: @sheet.edition }
-    result == merge(seen_as, @device, (old footing).answer, current, @sheet.values(id))
+    (old footing).start(current.items)
+      .leads_to(seen_as, @device, current, @sheet.values(id), result)
   }
 
   lens = Lens { question: form.questions[id], edition: @sheet.edition }
+  if @previous.changed.get(id) is some(sent) and not @previous.dismissed.has((id, :ambiguous)) {
+    footing.upgrade(lens, @device, @base.answer(id), sent)
+  }
+
   clear = if @dismisses(id, :ambiguous) {
     footing.dismiss(lens, :ambiguous, current)
   } else {
@@ -136,7 +140,7 @@ fn Send.apply_to(
     return left
   }
 
-  footing.merge(lens, @device, left, @sheet.values(id))
+  footing.correct(lens, @device, left, @sheet.values(id))
 }
 
 // An edit that was sent before is only tried again if the dismissals that left `after` have dropped
@@ -164,7 +168,11 @@ pub spec fn Send.is_edit_of(self, form: Form, id: QuestionId) -> Bool {
   differs or @dismisses(id, :ambiguous) or @dismisses(id, :conflict)
 }
 
-// This leaves out an answer that has a new dismissal, or that the tablet has cleared.
+spec fn Send.is_from_earlier_release(self, id: QuestionId, footing: Footing) -> Bool {
+  footing.undo is none and @previous.changed.has(id)
+}
+
+// This leaves out an answer that has a new dismissal, or that an earlier release kept no undo of.
 spec fn Send.is_merged(
   self,
   form: Form,
@@ -178,12 +186,12 @@ spec fn Send.is_merged(
   agree_on(form, @whole, @previous, id)
     or @dismisses(id, :ambiguous)
     or @dismisses(id, :conflict)
-    or footing.is_cleared
-    or after == merge(
+    or @is_from_earlier_release(id, footing)
+    or footing.start(current.answer(id).items).leads_to(
       Lens { question, edition: @sheet.edition },
       @device,
-      footing.answer,
       current.answer(id),
       @sheet.values(id),
+      after,
     )
 }

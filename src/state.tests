@@ -151,6 +151,21 @@ fn with_piped(ids: [Name]) -> State {
   state
 }
 
+test "a pick that an earlier release merged can be taken back, unless it only agreed" {
+  var state = with_piped(["h1"])
+  (ann, base, tap) = (access.device("ann"), state.stamp(1, 2), sheet_of(2, `{'water':'tap'}`))
+  only_agreed = each(false, true)
+  if only_agreed { state.submit(access.device("bo"), "h1", base, tap) }
+  state.submit_numbered(ann, "h1", base, 1, tap)
+  _ = state.sends.update(origin_of(ann, "h1", base, 2), highest => {
+    for _, edit footing in highest.footings { footing.undo = none }
+  })
+
+  state.submit_numbered(ann, "h1", base, 2, sheet_of(2, `{}`))
+  expect state.saved(3).record.answer(4).items
+    == [if only_agreed { :choice("tap", 2) } else { :choice("piped", 1) }]
+}
+
 fn State.piped_as(self, choice: Name) -> Settle {
   as_of = @stamp(@last_version, 2)
   Settle { name: "s1", edition: 2, as_of, question: "water", given: "piped", choice }
