@@ -1996,3 +1996,52 @@ test "a correction doesn't bring back a choice that the tablet has dismissed" {
     expect h1_in(1) == showing(no_water)
   })
 }
+
+fn water_conflict(edition: Int, sent: Str, answer: Str) -> Text {
+  "\{'flag':'conflict','question':'water','device':'ann','edition':{edition},'sent':{sent},'answer':{answer}}"
+}
+
+fn settle_piped(edition: Int, choice: Str) {
+  as_of = version_of("h1", edition)
+  expect as_office(
+    "\{'op':'settle','name':'s1','edition':{edition},'as_of':'{as_of}','question':'water','given':'piped','choice':'{choice}'}"
+  ) == settled(1)
+}
+
+const merge_into_shared =
+  `{'step':'merge_choices','question':'water','choices':['standpipe','well'],'into':'shared'}`
+
+test "unticking a box is a conflict if its value has become one that the tablet can't display" {
+  with_piped(true, () => {
+    expect publish(3, [merge_into_shared]) == published(3)
+    var ann = fetch_as("ann", 1, each(false, true))
+    if each(false, true) {
+      settle_piped(3, "shared")
+    } else {
+      put("bo", 3, "h1", with_water("['shared']"))
+    }
+
+    ann.send(with_water("[]"))
+    expect h1_in(3) == showing(with_water("['shared']"), water_conflict(1, "[]", "[]"))
+    expect outcomes(flagged(3)) == ["record h1", "listed"]
+  })
+}
+
+test "so it is if a settlement has been taken back, but not if someone unticked it too" {
+  with_piped(true, () => {
+    put("bo", 1, "h1", with_water("['piped','well']"))
+    settle_piped(2, "standpipe")
+    var ann = fetch_as("ann", 2, each(false, true))
+    expected = if each(false, true) {
+      expect as_office(unsettle_s1) == unsettled(1)
+      conflict = water_conflict(2, "['well']", "['well']")
+      showing(with_water("['piped','well']"), "{piped_flag()},{conflict}")
+    } else {
+      put("bo", 2, "h1", with_water("['well']"))
+      showing(with_water("['well']"))
+    }
+
+    ann.send(with_water("['well']"))
+    expect h1_in(1) == expected
+  })
+}
