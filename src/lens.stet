@@ -24,6 +24,14 @@ pub spec fn Lens.can_mean(self, given: Name, given_in: Int, meaning: Name?) -> B
   }
 }
 
+// The same for a stored item and a value of this edition.
+pub spec fn Lens.may_be(self, item: Item, value: Value) -> Bool {
+  match (item, value) {
+    (:choice(given, given_in), :choice(meaning)) => @can_mean(given, given_in, meaning)
+    else => item == value.given_in(@edition)
+  }
+}
+
 pub fn Lens.reading(self, item: Item) -> Reading {
   // A choice is only read as clear if no household could have meant anything else by it.
   claim if item is :choice(given, given_in) and result is :clear(value) {

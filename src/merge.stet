@@ -42,6 +42,18 @@ pub fn merge(lens: Lens, device: Str, base: Answer, current: Answer, sent: [Valu
       or has_conflict(lens, device, result.rivals, sent)
   }
 
+  // Nor does a value that it got rid of live on as something else that someone has made of it.
+  claim has_conflict(lens, device, result.rivals, sent) or every gone in base.items {
+    if current.items.count_of(gone) < base.items.count_of(gone)
+        and copies_shown(lens, base.items, [], gone) > 0
+        and lens.value(gone) is some(value)
+        and not sent.has(value) {
+      every item in current.items {
+        current.items.count_of(item) <= base.items.count_of(item) or not lens.may_be(item, value)
+      }
+    }
+  }
+
   // There's no conflict unless someone else has changed the answer, or it only looked blank.
   claim if current.items == base.items
       and (lens.is_list() or base.items.is_empty() or not lens.shown(base.items).is_empty()) {

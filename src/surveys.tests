@@ -33,18 +33,35 @@ const question_names: List<Name> = ["p", "q", "r", "s"]
 
 // Adds an edition, and returns the steps that describe it.
 pub fn Survey.draw_revision(edit self) -> List<Step> {
-  for edit topic in @topics {
-    topic.editions.push(topic.editions[@newest - 1])
-    for edit path in topic.paths { path.push(path[@newest - 1]) }
-  }
-
-  @newest += 1
+  @add_edition()
   var steps = List<Step>()
   for _ in 0..2 + Sim.below(5) {
     if @draw_step() is some(step) { steps.push(step) }
   }
 
   steps
+}
+
+// The same for a form that has just one question, whose choices are nearly always changed.
+pub fn Survey.draw_recoding(edit self) -> List<Step> {
+  @add_edition()
+  if @topics.is_empty() { return [@add_question("q", :choice, Sim.below(3) > 0)] }
+  var steps = List<Step>()
+  if not @topics[0].is_list_in(@newest) and Sim.below(4) == 0 { steps.push(@make_list(0, "q")) }
+  for _ in 0..1 + Sim.below(2) {
+    if @draw_change_of(0, "q") is some(step) { steps.push(step) }
+  }
+
+  steps
+}
+
+fn Survey.add_edition(edit self) {
+  for edit topic in @topics {
+    topic.editions.push(topic.editions[@newest - 1])
+    for edit path in topic.paths { path.push(path[@newest - 1]) }
+  }
+
+  @newest += 1
 }
 
 // Returns none if what it drew doesn't fit the form.
@@ -64,21 +81,24 @@ fn Survey.draw_step(edit self) -> Step? {
       @topics[id].editions[edition - 1] = Asked { name: to, is_list }
       :rename_question(RenameQuestion { question: name, to })
     }
-    3..=5 => {
-      if is_list { return none }
-      @topics[id].editions[edition - 1] = Asked { name, is_list: true }
-      @topics[id].last_reshaped_in = edition
-      :make_list(Target { question: name })
-    }
-    else => {
-      edit topic = @topics[id]
-      if topic.kind is not :choice { return none }
-      change = try draw_change(words_in(topic.paths, edition))
-      topic.paths = follow(topic.paths, change)
-      topic.last_reshaped_in = edition
-      change.step(name)
-    }
+    3..=5 => if is_list { none } else { @make_list(id, name) }
+    else => @draw_change_of(id, name)
   }
+}
+
+fn Survey.make_list(edit self, id: QuestionId, name: Name) -> Step {
+  @topics[id].editions[@newest - 1] = Asked { name, is_list: true }
+  @topics[id].last_reshaped_in = @newest
+  :make_list(Target { question: name })
+}
+
+fn Survey.draw_change_of(edit self, id: QuestionId, name: Name) -> Step? {
+  edit topic = @topics[id]
+  if topic.kind is not :choice { return none }
+  change = try draw_change(words_in(topic.paths, @newest))
+  topic.paths = follow(topic.paths, change)
+  topic.last_reshaped_in = @newest
+  change.step(name)
 }
 
 fn Survey.id_of(self, name: Name) -> Size? {
@@ -87,7 +107,10 @@ fn Survey.id_of(self, name: Name) -> Size? {
 
 fn Survey.draw_question(edit self, name: Name) -> Step {
   kind = one_of([Kind.text, :integer, :choice, :choice])
-  is_list = Sim.below(5) == 0
+  @add_question(name, kind, Sim.below(5) == 0)
+}
+
+fn Survey.add_question(edit self, name: Name, kind: Kind, is_list: Bool) -> Step {
   words: List<Word> = if kind is :choice { [:a, :b] } else { [] }
   @topics.push(Topic {
     kind,
@@ -130,6 +153,11 @@ pub fn Topic.could_be(self, item: Item, edition: Edition) -> List<Name> {
   if item is not :choice(_, _) { return [] }
   found = meanings(@paths, item, edition)
   if found.has(none) or found.size == 1 { [] } else { names(found.filter_map(word => word)) }
+}
+
+// Whether a household that gave this choice could truly have given that one in an edition.
+pub fn Topic.may_be(self, item: Item, edition: Edition, value: Value) -> Bool {
+  meanings(@paths, item, edition).any(word => word is some(it) and value == :choice(it.name))
 }
 
 pub fn Topic.displayed_items(self, items: [Item], edition: Edition) -> List<Item> {
