@@ -38,6 +38,9 @@
 16. A tablet that never uses `only` gets the same replies as if there were no such thing.
 17. Taking back my own edit by a numbered send never loses what was there before it, unless someone
     has since changed that answer or dismissed its flag.
+18. When two of us change one answer, the second edit either takes full effect without undoing the
+    first, or is flagged. Clearing, unticking, picking a meaning, dropping an ambiguous choice and
+    settling all count as changes.
 
 ## Other rules that a user would notice
 - When two tablets change the same answer, the first edit to arrive stays. The second is kept beside

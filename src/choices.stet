@@ -67,6 +67,26 @@ pub fn backward(recodings: [Recoding], older: Edition, newer: Edition, choice: N
   meanings
 }
 
+// Returns the choices of `older` that it could mean, whether or not it could also mean a newer one.
+pub fn sources(recodings: [Recoding], older: Edition, newer: Edition, choice: Name) -> Set<Name> {
+  claim every from: Name {
+    if can_become(recodings, older, newer, from, choice) { result.has(from) }
+  }
+
+  var meanings = Set.of([choice])
+  for at, recoding in reverse recodings {
+    invariant every from: Name {
+      if can_become(recodings, older, newer, from, choice) {
+        any via in meanings { can_become(recodings[..at], older, newer, from, via) }
+      }
+    }
+
+    if older < recoding.edition <= newer { substitute(edit meanings, recoding.into, recoding.from) }
+  }
+
+  meanings
+}
+
 fn substitute(edit meanings: Set<Name>, leaving: Set<Name>, arriving: Set<Name>) {
   claim every choice: Name {
     meanings.has(choice)

@@ -1,7 +1,7 @@
 // Merges one answer of a numbered send, which may correct what the tablet has sent before.
 import ./edits
 import ./lens { Lens }
-import ./merge { first_clear, given, merge, with_conflict }
+import ./merge { first_clear, given, merge, rewritten, with_conflict }
 import ./record { Answer, Item, Rival, Value, surplus }
 import ./sheet { Dismissible }
 
@@ -115,7 +115,13 @@ fn Footing.merge(edit self, lens: Lens, device: Str, current: Answer, sent: [Val
   // After a conflict, or an edit that someone else had made already, no value is the tablet's own.
   if merged.items == current.items { return merged }
 
-  @answer.items = without_unseen(lens, merged.items, surplus(current.items, over: @answer.items))
+  // A list keeps what others have removed too, so that a later send can be seen to clash with that.
+  @answer.items = if lens.is_list() {
+    rewritten(lens, @answer.items, sent) else panic("nothing is in a list's way")
+  } else {
+    without_unseen(lens, merged.items, surplus(current.items, over: @answer.items))
+  }
+
   @is_cleared = not lens.is_list() and sent.is_empty() and not merged.items.is_empty()
   merged
 }
@@ -125,15 +131,13 @@ fn Footing.merge(edit self, lens: Lens, device: Str, current: Answer, sent: [Val
 fn without_unseen(lens: Lens, items: [Item], unseen: Set<Item>) -> List<Item> {
   claim every item in result {
     result.count_of(item) <= items.count_of(item)
-      and (not unseen.has(item) or (not lens.is_list() and lens.value(item) is not none))
+      and (not unseen.has(item) or lens.value(item) is not none)
   }
 
   claim if every item in items { not unseen.has(item) } { result == items }
-  claim if not lens.is_list() { first_clear(lens, result) == first_clear(lens, items) }
+  claim first_clear(lens, result) == first_clear(lens, items)
 
-  items.filter(
-    item => not unseen.has(item) or (not lens.is_list() and lens.value(item) is not none)
-  )
+  items.filter(item => not unseen.has(item) or lens.value(item) is not none)
 }
 
 // Returns what's left of `current`. The tablet can't drop the same flags a second time.
@@ -185,9 +189,7 @@ pub spec fn Undo.leads_to(
 
 // The stored values are just those that the tablet knows of, and none is in its way.
 spec fn Footing.is_in_step(self, lens: Lens, stored: Answer) -> Bool {
-  stored.items == @answer.items
-    and (@is_cleared
-      or lens.is_list()
-      or stored.items.is_empty()
-      or first_clear(lens, stored.items) is not none)
+  if stored.items != @answer.items { return false }
+  if lens.is_list() { return not @is_cleared }
+  @is_cleared or stored.items.is_empty() or first_clear(lens, stored.items) is not none
 }

@@ -83,3 +83,13 @@ test "taking an edit back keeps its detail, and what someone had added before it
   trial.send([:choice("tap")])
   expect trial.stored == Answer { items: [:choice("yard", 4), :choice("surface", 4)] }
 }
+
+test "a later send is a conflict if it unticks what someone had made unclear before the first" {
+  (lake, surface): (Item, Item) = (:choice("lake", 1), :choice("surface", 4))
+  var trial = fetched("water", 3, [lake, :choice("lake", 3)])
+  trial.stored.items = [surface, :choice("lake", 3)]
+  trial.send([:choice("lake"), :choice("truck")])
+  trial.stored.items.push(:choice("piped", 1))
+  trial.send([:choice("truck")])
+  expect trial.conflicts() == [[:choice("truck")]]
+}

@@ -77,6 +77,17 @@ fn Lens.meanings(self, choice: Name, given_in: Edition) -> Set<Name>? {
   }
 }
 
+// Whether the item could stand for one of these values, even if the edition can't display it.
+pub fn Lens.may_be_one_of(self, item: Item, values: Set<Value>) -> Bool {
+  claim result or every value in values { not @may_be(item, value) }
+  claim if values.is_empty() { not result }
+
+  :choice(choice, given_in) = item else return @value(item) is some(value) and values.has(value)
+  meanings = @meanings(choice, given_in)
+    else choices.sources(@question.recodings, @edition, given_in, choice)
+  meanings.any(meaning => values.has(:choice(meaning)))
+}
+
 // Returns none if the item has no clear translation.
 pub fn Lens.value(self, item: Item) -> Value? {
   if @reading(item) is :clear(value) { value } else { none }

@@ -43,21 +43,17 @@ pub fn merge(lens: Lens, device: Str, base: Answer, current: Answer, sent: [Valu
   }
 
   // Nor does a value that it got rid of live on as something else that someone has made of it.
-  claim has_conflict(lens, device, result.rivals, sent) or every gone in base.items {
-    if current.items.count_of(gone) < base.items.count_of(gone)
-        and copies_shown(lens, base.items, [], gone) > 0
-        and lens.value(gone) is some(value)
-        and not sent.has(value) {
-      every item in current.items {
-        current.items.count_of(item) <= base.items.count_of(item) or not lens.may_be(item, value)
-      }
-    }
-  }
+  claim has_conflict(lens, device, result.rivals, sent)
+    or has_no_heir(lens, base.items, current.items, sent)
 
   // There's no conflict unless someone else has changed the answer, or it only looked blank.
   claim if current.items == base.items
       and (lens.is_list() or base.items.is_empty() or not lens.shown(base.items).is_empty()) {
     result.rivals == current.rivals
+  }
+
+  if lives_on(lens, base.items, current.items, sent) {
+    return with_conflict(lens, device, current, sent)
   }
 
   seen = lens.shown(base.items)
@@ -83,6 +79,38 @@ pub fn with_conflict(lens: Lens, device: Str, current: Answer, sent: [Value]) ->
   var rivals = copy current.rivals
   rivals.push_unique(Rival { device, edition: lens.edition, values: sent })
   Answer { items: current.items, rivals }
+}
+
+// Whether a value that the edit gets rid of has gone already, but one that has come since could
+// stand for it. The edition may not display that one, as when a settlement has made it unclear.
+fn lives_on(lens: Lens, base: [Item], current: [Item], sent: [Value]) -> Bool {
+  claim result or has_no_heir(lens, base, current, sent)
+  claim if result { current != base and sent != lens.shown(base) }
+
+  if current == base { return false }
+  values = withdrawn(lens, base, surplus(base, over: current), sent)
+  surplus(current, over: base).any(item => lens.may_be_one_of(item, values))
+}
+
+// What the edition displayed of the items that have `gone`, and the tablet hasn't sent back.
+fn withdrawn(lens: Lens, base: [Item], gone: Set<Item>, sent: [Value]) -> Set<Value> {
+  claim every item in base {
+    if gone.has(item) and is_displayed(lens, base, item) and lens.value(item) is some(value) {
+      sent.has(value) or result.has(value)
+    }
+  }
+
+  claim every value in result { lens.shown(base).has(value) and not sent.has(value) }
+
+  at = base.find_where(item => lens.value(item) is not none) else return Set()
+  kept = Set.of(sent)
+  var values = Set<Value>()
+  for item in base {
+    if not gone.has(item) or not (lens.is_list() or item == base[at]) { continue }
+    if lens.value(item) is some(value) and not kept.has(value) { values.add(value) }
+  }
+
+  values
 }
 
 // An edition that takes one answer may display `sent` though nobody has made that edit: the value
@@ -112,7 +140,7 @@ fn displays_same_item(lens: Lens, base: [Item], current: [Item]) -> Bool {
 
 // Puts `sent` in place of the items that the edition displays, and keeps the others. Returns none
 // if the edition takes one answer, and one that it can't display is in the way.
-fn rewritten(lens: Lens, items: [Item], sent: [Value]) -> List<Item>? {
+pub fn rewritten(lens: Lens, items: [Item], sent: [Value]) -> List<Item>? {
   if not lens.is_list() { return with_one_replaced(lens, items, sent) }
   if lens.question.kind is :choice { with_ticks(lens, items, sent) } else { given(lens, sent) }
 }
@@ -278,6 +306,27 @@ spec fn is_rid_of_seen(lens: Lens, base: [Item], after: [Item], sent: [Value]) -
   at = base.find_where(item => lens.value(item) is not none) else return true
   after.count_of(base[at]) < base.count_of(base[at])
     and (not sent.is_empty() or every item in after { after.count_of(item) <= base.count_of(item) })
+}
+
+// If others have removed an item that the tablet was shown and didn't send back, nothing that
+// they've added may be what it was shown.
+spec fn has_no_heir(lens: Lens, base: [Item], current: [Item], sent: [Value]) -> Bool {
+  every gone in base {
+    if current.count_of(gone) < base.count_of(gone)
+        and is_displayed(lens, base, gone)
+        and lens.value(gone) is some(value)
+        and not sent.has(value) {
+      every item in current {
+        current.count_of(item) <= base.count_of(item) or not lens.may_be(item, value)
+      }
+    }
+  }
+}
+
+// Of a clear item. An edition that takes one answer only displays the first.
+spec fn is_displayed(lens: Lens, items: [Item], item: Item) -> Bool {
+  lens.is_list()
+    or (items.find_where(other => lens.value(other) is not none) is some(at) and items[at] == item)
 }
 
 spec fn has_conflict(lens: Lens, device: Str, rivals: [Rival], sent: [Value]) -> Bool {

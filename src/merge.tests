@@ -128,3 +128,12 @@ test "unticking a box doesn't undo an old tablet's edit that has given that choi
   expect merged("water", 3, [tap, well, yard], [well, well, yard], [:choice("tap")])
     == disputed([well, well, yard], 3, [:choice("tap")])
 }
+
+test "unticking a box agrees with someone who has replaced it by what it can't have meant" {
+  expect merged("water", 3, [tap], [surface], []) == answer([surface])
+}
+
+test "replacing one answer is a conflict if what it meant has only moved out of sight" {
+  expect merged("water", 1, [piped, well], [well, tap], [:choice("well")])
+    == disputed([well, tap], 1, [:choice("well")])
+}
