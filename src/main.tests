@@ -2045,3 +2045,46 @@ test "so it is if a settlement has been taken back, but not if someone unticked 
     expect h1_in(1) == expected
   })
 }
+
+test "a late pick is a conflict if someone has cleared the choice or dismissed it" {
+  is_list = each(false, true)
+  with_piped(is_list, () => {
+    var ann = fetch_as("ann", 2, each(false, true))
+    (edition, dismissal) = each((1, ""), (2, piped_dismissal))
+    var bo = fetch_as("bo", edition, ann.is_numbered)
+    bo.send(no_water, dismissal)
+
+    tap = written("tap", is_list)
+    ann.send(with_water(tap), each("", piped_dismissal))
+    expect h1_in(2) == showing(no_water, water_conflict(2, tap, tap))
+  })
+}
+
+test "a late pick is applied if someone has only changed another answer" {
+  is_list = each(false, true)
+  with_piped(is_list, () => {
+    var ann = fetch_as("ann", 2, each(false, true))
+    put("bo", 1, "h1", with_water(written("piped", is_list)).replace("Amal", "Omar"))
+    ann.send(with_water(written("tap", is_list)))
+    expect h1_in(2) == showing(with_water(written("tap", is_list)).replace("Amal", "Omar"))
+  })
+}
+
+test "a tablet can dismiss a choice and pick later, unless someone else had cleared it first" {
+  is_list = each(false, true)
+  with_piped(is_list, () => {
+    var ann = fetch_as("ann", 2, each(false, true))
+    is_late = each(false, true)
+    if is_late { put("bo", 1, "h1", no_water) }
+    ann.send(no_water, piped_dismissal)
+
+    tap = written("tap", is_list)
+    ann.send(with_water(tap), each("", piped_dismissal))
+    expect h1_in(2)
+      == if is_late {
+        showing(no_water, water_conflict(2, tap, tap))
+      } else {
+        showing(with_water(tap))
+      }
+  })
+}
