@@ -132,6 +132,7 @@ fn Household.clash(edit self) {
 
     clash = Clash { topic: @topic(), sheet, known, was: was.items, now: now.items }
     clash.expect_withdrawn()
+    clash.expect_nothing_revived()
     if not is_numbered or not @topic().is_list_in(edition) or not sheet.dismissed.is_empty() {
       return
     }
@@ -171,5 +172,14 @@ fn Clash.expect_withdrawn(self) {
     if extra(@known, over: @was).has(item) {
       expect not extra(@now, over: @known).any(other => @topic.may_be(other, @sheet.edition, value))
     }
+  }
+}
+
+// What others removed hasn't come back, in any words.
+fn Clash.expect_nothing_revived(self) {
+  added = extra(@now, over: @was).filter_map(item => @topic.value(item, @sheet.edition))
+  for item in extra(@known, over: @was) {
+    expect not added.any(value => @topic.may_be(item, @sheet.edition, value))
+    if @was.is_empty() and not @topic.is_list_in(@sheet.edition) { expect @now.is_empty() }
   }
 }

@@ -20,6 +20,13 @@ pub fn merge(lens: Lens, device: Str, base: Answer, current: Answer, sent: [Valu
   claim every item in current.items { base.items.has(item) or result.items.has(item) }
   claim every rival in current.rivals { result.rivals.has(rival) }
 
+  // What they've removed doesn't come back, even as one of its meanings, and a single answer that
+  // they've cleared stays blank.
+  claim result.items == current.items or revives_nothing(lens, base.items, current.items, sent)
+  claim if not lens.is_list() and not base.items.is_empty() and current.items.is_empty() {
+    result.items.is_empty()
+  }
+
   // An edit's new values are stored, or else the whole edit is kept as a conflict.
   claim stores_new_values(lens, current.items, result.items, sent)
     or any rival in result.rivals { rival.edition == lens.edition and rival.values == sent }
@@ -320,6 +327,14 @@ spec fn has_no_heir(lens: Lens, base: [Item], current: [Item], sent: [Value]) ->
         current.count_of(item) <= base.count_of(item) or not lens.may_be(item, value)
       }
     }
+  }
+}
+
+// No value that's sent, and isn't displayed already, may be an item that others have removed.
+spec fn revives_nothing(lens: Lens, base: [Item], current: [Item], sent: [Value]) -> Bool {
+  every item in base {
+    current.count_of(item) >= base.count_of(item)
+      or every value in sent { lens.shown(current).has(value) or not lens.may_be(item, value) }
   }
 }
 
