@@ -3,7 +3,7 @@ import json { Json }
 import ./form { Form, QuestionId }
 import ./lens { Lens }
 import ./merge { merge }
-import ./record { Answer, Record, Value, surplus }
+import ./record { Answer, Item, Record, Value, surplus }
 import ./refusal { Refusal }
 import ./revision { Edition }
 import ./sheet { Dismissible, Sheet }
@@ -186,7 +186,6 @@ pub fn find(form: Form, base: Record, sheet: Sheet) -> Edit {
   Edit { edition: sheet.edition, changed, dismissed: sheet.dismissed }
 }
 
-// Flags are dismissed first, so that an unclear choice isn't in the way of its replacement.
 pub fn apply(form: Form, device: Str, base: Record, current: Record, change: Edit) -> Record {
   // Every other answer is left just as it is.
   claim if succeeds {
@@ -201,11 +200,13 @@ pub fn apply(form: Form, device: Str, base: Record, current: Record, change: Edi
   // A changed answer is what `merge` makes of it, so its claims apply, whatever is dismissed for
   // other questions.
   claim if succeeds {
-    every id, sent in change.changed {
-      spec lens = Lens { question: form.questions[id], edition: change.edition }
+    every id, question in form.questions {
+      spec lens = Lens { question, edition: change.edition }
       change.dismissed.has((id, :ambiguous))
         or change.dismissed.has((id, :conflict))
-        or result.answer(id) == merge(lens, device, base.answer(id), current.answer(id), sent)
+        or if change.changed.get(id) is some(sent) {
+          result.answer(id) == merge(lens, device, base.answer(id), current.answer(id), sent)
+        }
     }
   }
 
@@ -213,18 +214,7 @@ pub fn apply(form: Form, device: Str, base: Record, current: Record, change: Edi
   claim if succeeds {
     every id, question in form.questions {
       spec lens = Lens { question, edition: change.edition }
-      spec left = without_flags(
-        lens,
-        base.answer(id),
-        current.answer(id),
-        change.dismissed.has((id, :ambiguous)),
-        change.dismissed.has((id, :conflict)),
-      )
-      if change.changed.get(id) is some(sent) {
-        result.answer(id) == merge(lens, device, base.answer(id), left, sent)
-      } else {
-        result.answer(id) == left
-      }
+      change.leads_to(lens, device, id, base.answer(id), current.answer(id), result.answer(id))
     }
   }
 
@@ -241,50 +231,93 @@ pub fn apply(form: Form, device: Str, base: Record, current: Record, change: Edi
   }
 
   var record = copy current
-  for (id, flag) in change.dismissed {
-    // Without this, the search for the last claim's proof takes ten times as long.
-    invariant every done in change.dismissed {
-      _rest.has(done)
-        or (form.questions.get(done.0) is some(question)
-          and not question.is_reshaped_after(change.edition))
+  for id, question in form.questions {
+    invariant every other, asked in form.questions {
+      spec lens = Lens { question: asked, edition: change.edition }
+      other >= id
+        or change.leads_to(
+          lens,
+          device,
+          other,
+          base.answer(other),
+          current.answer(other),
+          record.answer(other),
+        )
     }
 
-    invariant every other, question in form.questions {
-      spec lens = Lens { question, edition: change.edition }
-      record.answer(other) == without_flags(
-        lens,
-        base.answer(other),
-        current.answer(other),
-        change.dismissed.has((other, :ambiguous)) and not _rest.has((other, :ambiguous)),
-        change.dismissed.has((other, :conflict)) and not _rest.has((other, :conflict)),
-      )
-    }
-
-    lens = Lens { question: form.questions[id], edition: change.edition }
-    record.set(id, dismiss(lens, flag, base.answer(id), record.answer(id)))
+    if not change.touches(id) { continue }
+    lens = Lens { question, edition: change.edition }
+    record.set(id, change.apply_to(lens, device, id, base.answer(id), current.answer(id)))
   }
 
-  spec dismissed = record
-  for id, sent in change.changed {
-    invariant every other: QuestionId {
-      if change.changed.get(other) is some(values) and not _rest.has(other) {
-        form.questions.get(other) is some(question)
-          and record.answer(other) == merge(
-            Lens { question, edition: change.edition },
-            device,
-            base.answer(other),
-            dismissed.answer(other),
-            values,
-          )
-      } else {
-        record.answers.get(other) == dismissed.answers.get(other)
-      }
-    }
+  record
+}
 
-    lens = Lens { question: form.questions[id], edition: change.edition }
-    record.set(id, merge(lens, device, base.answer(id), record.answer(id), sent))
+fn Edit.touches(self, id: QuestionId) -> Bool {
+  @changed.has(id) or @dismissed.has((id, :ambiguous)) or @dismissed.has((id, :conflict))
+}
+
+// Flags are dismissed first, so that an unclear choice isn't in the way of its replacement.
+fn Edit.apply_to(
+  self,
+  lens: Lens,
+  device: Str,
+  id: QuestionId,
+  base: Answer,
+  current: Answer,
+) -> Answer {
+  claim if succeeds { @leads_to(lens, device, id, base, current, result) }
+  claim if succeeds and base == Answer {} { keeps_all(current, result) }
+  claim fails
+    == (lens.question.is_reshaped_after(lens.edition)
+      and (@dismissed.has((id, :ambiguous)) or @dismissed.has((id, :conflict))))
+
+  dismisses = @dismissed.has((id, :ambiguous))
+  clear = if dismisses { dismiss(lens, :ambiguous, base, current) } else { current }
+  left = if @dismissed.has((id, :conflict)) { dismiss(lens, :conflict, base, clear) } else { clear }
+  own = if dismisses { base.without(dropped(lens, base, current)) } else { base }
+  merge(lens, device, own, left, @changed.get(id) else return left)
+}
+
+// The unclear choices of `base` that nobody else has got to before a dismissal. The tablet drops
+// those itself, so they're no longer part of its base, or their going would look like a clash.
+pub fn dropped(lens: Lens, base: Answer, current: Answer) -> Set<Item> {
+  claim every item: Item {
+    result.has(item)
+      == (base.items.has(item)
+        and lens.value(item) is none
+        and current.items.count_of(item) == base.items.count_of(item))
   }
 
+  changed = surplus(base.items, over: current.items).union(surplus(current.items, over: base.items))
+  Set.of(base.items.filter(item => lens.value(item) is none and not changed.has(item)))
+}
+
+// The unclear choices that a device's dismissals have dropped from one base.
+pub type Dropped = Map<QuestionId, Set<Item>>
+
+pub fn Edit.add_dropped(
+  self,
+  form: Form,
+  base: Record,
+  current: Record,
+  take all: Dropped,
+) -> Dropped {
+  for (id, flag) in @dismissed {
+    if flag is :conflict { continue }
+    lens = Lens { question: form.questions[id], edition: @edition }
+    all[id] = dropped(lens, base.answer(id), current.answer(id))
+  }
+
+  all
+}
+
+// The base, as the device's `earlier` dismissals have left it.
+pub fn known(base: Record, earlier: Dropped?) -> Record {
+  claim every id: QuestionId { base.answers.has(id) or not result.answers.has(id) }
+
+  var record = copy base
+  for id, items in earlier else Map() { record.set(id, base.answer(id).without(items)) }
   record
 }
 
@@ -340,6 +373,22 @@ spec fn without_flags(
     items: if ambiguous { items } else { current.items },
     rivals: if conflict { rivals } else { current.rivals },
   }
+}
+
+// What becomes of one answer: its dismissals are done, and then any change is merged.
+spec fn Edit.leads_to(
+  self,
+  lens: Lens,
+  device: Str,
+  id: QuestionId,
+  base: Answer,
+  current: Answer,
+  after: Answer,
+) -> Bool {
+  ambiguous = @dismissed.has((id, :ambiguous))
+  left = without_flags(lens, base, current, ambiguous, @dismissed.has((id, :conflict)))
+  own = if ambiguous { base.without(dropped(lens, base, current)) } else { base }
+  after == if @changed.get(id) is some(sent) { merge(lens, device, own, left, sent) } else { left }
 }
 
 pub spec fn keeps_all(before: Answer, after: Answer) -> Bool {

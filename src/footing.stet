@@ -154,7 +154,10 @@ pub fn Footing.dismiss(edit self, lens: Lens, flag: Dismissible, current: Answer
   claim @is_cleared == (old self).is_cleared
 
   left = edits.dismiss(lens, flag, @answer, current)
-  @answer = edits.dismiss(lens, flag, copy @answer, copy @answer)
+  @answer = match flag {
+    :ambiguous => @answer.without(edits.dropped(lens, @answer, current))
+    :conflict => Answer { items: @answer.items }
+  }
 
   // Taking back an earlier pick mustn't bring back a choice that has now been dismissed.
   if flag is :ambiguous and (@undo?.known else []).any(item => lens.value(item) is none) {

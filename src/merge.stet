@@ -74,6 +74,7 @@ pub fn merge(lens: Lens, device: Str, base: Answer, current: Answer, sent: [Valu
   // Someone may also have changed the answer in a way that this edition doesn't show, as from one
   // half of a split choice to the other. That mustn't be overwritten either.
   if lens.are_same(seen, shown)
+      and not undoes_removal(lens, base.items, current.items, sent)
       and rewritten(lens, current.items, sent) is some(items)
       and drops_only_seen(lens, base.items, current.items, items) {
     return Answer { items, rivals: current.rivals }
@@ -118,6 +119,20 @@ fn withdrawn(lens: Lens, base: [Item], gone: Set<Item>, sent: [Value]) -> Set<Va
   }
 
   values
+}
+
+// Whether the edit gives a value that someone has removed, or one of its meanings, or fills a
+// single answer that they've cleared. The edition may have displayed nothing of what they removed.
+fn undoes_removal(lens: Lens, base: [Item], current: [Item], sent: [Value]) -> Bool {
+  claim result or revives_nothing(lens, base, current, sent)
+  claim if current == base { not result }
+  claim if not lens.is_list() and not base.is_empty() and current.is_empty() { result }
+
+  if current == base { return false }
+  if not lens.is_list() and current.is_empty() { return true }
+  shown = Set.of(lens.shown(current))
+  added = Set.of(sent.filter(value => not shown.has(value)))
+  surplus(base, over: current).any(item => lens.may_be_one_of(item, added))
 }
 
 // An edition that takes one answer may display `sent` though nobody has made that edit: the value
@@ -333,8 +348,9 @@ spec fn has_no_heir(lens: Lens, base: [Item], current: [Item], sent: [Value]) ->
 // No value that's sent, and isn't displayed already, may be an item that others have removed.
 spec fn revives_nothing(lens: Lens, base: [Item], current: [Item], sent: [Value]) -> Bool {
   every item in base {
-    current.count_of(item) >= base.count_of(item)
-      or every value in sent { lens.shown(current).has(value) or not lens.may_be(item, value) }
+    current.count_of(item) >= base.count_of(item) or every value in sent {
+      lens.shown(current).has(value) or not lens.may_be(item, value)
+    }
   }
 }
 

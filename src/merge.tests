@@ -137,3 +137,9 @@ test "replacing one answer is a conflict if what it meant has only moved out of 
   expect merged("water", 1, [piped, well], [well, tap], [:choice("well")])
     == disputed([well, tap], 1, [:choice("well")])
 }
+
+test "an edit doesn't undo the removal of a value that its edition couldn't display" {
+  expect merged("water", 3, [surface], [], [:choice("lake")]) == disputed([], 3, [:choice("lake")])
+  expect merged("water", 1, [truck], [], [:choice("well")]) == disputed([], 1, [:choice("well")])
+  expect merged("water", 3, [surface], [], [:choice("truck")]) == answer([:choice("truck", 3)])
+}

@@ -36,6 +36,10 @@ pub fn Record.set(edit self, id: QuestionId, take answer: Answer) {
   if answer == Answer {} { @answers.swap_remove(id) } else { @answers[id] = answer }
 }
 
+pub fn Answer.without(self, items: Set<Item>) -> Answer {
+  Answer { ..self, items: @items.filter(item => not items.has(item)) }
+}
+
 // Returns the items that come more often in `items` than in `over`.
 pub fn surplus(items: [Item], over: [Item]) -> Set<Item> {
   claim every item: Item {

@@ -6,7 +6,7 @@ import sha256
 import server/saved_state
 import server/store
 import ./access { Device, Office }
-import ./edits { Edit }
+import ./edits { Dropped, Edit }
 import ./form { Form, QuestionId }
 import ./record { Answer, Item, Record }
 import ./refusal { Refusal }
@@ -31,7 +31,7 @@ pub data Saved { id: Name, record: Record, mark: Mark? = none }
 
 // The edits that a device has made of one base, and that have been merged. Merging any part of one
 // again could undo what someone else has done since.
-data Merged { edits: List<Edit> }
+data Merged { edits: List<Edit>, dropped: Dropped = Map() }
 
 // Copies of one version that have different questions are different bases. Otherwise a send from
 // one would take back the edits that were made in the other.
@@ -248,13 +248,13 @@ pub fn State.submit(edit self, device: Device, id: Name, base: Stamp?, sheet: Sh
     spec found = edits.find(was.form, as_fetched, sheet)
     spec news =
       found.news(was.form, sheet, was.record_of(id), was.merged.row(sent_from)?.edits else [])
+    spec known = edits.known(as_fetched, was.merged.row(sent_from)?.dropped)
     if was.latest.row(id) is not none
         and (news.is_empty() or was.receipts.row(receipt_key(sent_from, found)) is not none) {
       identical(self, was)
     } else {
       @latest.row(id) is not none
-        and @record_of(id)
-          == edits.apply(was.form, device.name, as_fetched, was.record_of(id), news)
+        and @record_of(id) == edits.apply(was.form, device.name, known, was.record_of(id), news)
     }
   }
 
@@ -305,7 +305,8 @@ pub fn State.submit(edit self, device: Device, id: Name, base: Stamp?, sheet: Sh
     fail Refusal(:bad_send, "an earlier edit from this base had a number, so this needs one")
   }
 
-  earlier = @merged.get(origin)?.edits else []
+  merged = @merged.get(origin)
+  earlier = merged?.edits else []
   whole = edits.find(@form, fetched, sheet)
 
   // Without this, the first claim needs the prover's longer search.
@@ -317,7 +318,7 @@ pub fn State.submit(edit self, device: Device, id: Name, base: Stamp?, sheet: Sh
     return
   }
 
-  record = edits.apply(@form, device.name, fetched, current, change)
+  record = edits.apply(@form, device.name, edits.known(fetched, merged?.dropped), current, change)
   if version is none or record != current { @save(id, record) }
 
   // Without this, the claim on settled answers needs the prover's longer search.
@@ -327,7 +328,8 @@ pub fn State.submit(edit self, device: Device, id: Name, base: Stamp?, sheet: Sh
   }
 
   @note_edit(id, change.touched())
-  @merged.put(origin, Merged { edits: earlier + [change] })
+  dropped = change.add_dropped(@form, fetched, current, merged?.dropped else Map())
+  @merged.put(origin, Merged { edits: earlier + [change], dropped })
 }
 
 // The same for a copy that the tablet has numbered.
