@@ -2088,3 +2088,60 @@ test "a tablet can dismiss a choice and pick later, unless someone else had clea
       }
   })
 }
+
+test "a late dismissal is a conflict if the choice has been settled or picked, unless it agrees" {
+  is_list = each(false, true)
+  with_piped(is_list, () => {
+    var ann = fetch_as("ann", 2, each(false, true))
+    standpipe = with_water(written("standpipe", is_list))
+    if each(false, true) { settle_piped(2, "standpipe") } else { put("bo", 2, "h1", standpipe) }
+    if each(false, true) {
+      ann.send(standpipe, piped_dismissal)
+      expect fetch(2) == fetched("2@2", standpipe)
+      return
+    }
+
+    blank = if is_list { "[]" } else { "null" }
+    for _ in 0..2 {
+      ann.send(no_water, piped_dismissal)
+      expect fetch(2) == fetched("3@2", standpipe, water_conflict(2, blank, blank))
+    }
+  })
+}
+
+test "a late dismissal agrees with a clearing" {
+  with_piped(each(false, true), () => {
+    var ann = fetch_as("ann", 2, each(false, true))
+    put("bo", 1, "h1", no_water)
+    ann.send(no_water, piped_dismissal)
+    expect h1_in(2) == showing(no_water)
+  })
+}
+
+test "dismissing a choice that the tablet has picked already doesn't dispute a later edit" {
+  with_piped(false, () => {
+    var ann = fetch_as("ann", 2, each(false, true))
+    ann.send(with_water("'tap'"))
+    put("bo", 2, "h1", with_water("'well'"))
+    ann.send(with_water("'tap'"), piped_dismissal)
+    expect h1_in(2) == showing(with_water("'well'"))
+  })
+}
+
+test "a settlement and a dismissal that race leave a blank, or else a conflict" {
+  with_piped(false, () => {
+    var ann = fetch_as("ann", 2, each(false, true))
+    request = s1.replace("4@2", ann.base).replace(",'where':\{'village':'Kafr'}", "")
+    (_, reply) = simulate(
+      only: [],
+      () => tasks.all(() => ann.send(no_water, piped_dismissal), () => as_office(request)),
+    )
+
+    expect h1_in(2)
+      == if reply == settled(1) {
+        showing(with_water("'standpipe'"), water_conflict(2, "null", "null"))
+      } else {
+        showing(no_water)
+      }
+  })
+}
