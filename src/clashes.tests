@@ -133,6 +133,7 @@ fn Household.clash(edit self) {
     clash = Clash { topic: @topic(), sheet, known, was: was.items, now: now.items }
     clash.expect_withdrawn()
     clash.expect_nothing_revived()
+    if not sheet.dismissed.is_empty() { clash.expect_dropped() }
     if not is_numbered or not @topic().is_list_in(edition) or not sheet.dismissed.is_empty() {
       return
     }
@@ -181,5 +182,20 @@ fn Clash.expect_nothing_revived(self) {
   for item in extra(@known, over: @was) {
     expect not added.any(value => @topic.may_be(item, @sheet.edition, value))
     if @was.is_empty() and not @topic.is_list_in(@sheet.edition) { expect @now.is_empty() }
+  }
+}
+
+// Each unclear choice that she dropped has gone, and nothing but her own values has taken its
+// place.
+fn Clash.expect_dropped(self) {
+  seen = @topic.displayed(@known, @sheet.edition)
+  added = @sheet.values(0).filter(value => not seen.has(value))
+  for item in @known {
+    could_be = @topic.could_be(item, @sheet.edition)
+    if could_be.is_empty() or could_be.any(name => added.has(:choice(name))) { continue }
+    expect not @now.has(item)
+    if extra(@known, over: @was).has(item) {
+      expect extra(@now, over: @known).all(other => @is_sent(other))
+    }
   }
 }
