@@ -2,7 +2,7 @@
 import json { Json }
 import ./form { Form, QuestionId }
 import ./lens { Lens }
-import ./merge { merge }
+import ./merge { can_be_dropped, has_conflict, is_too_late, merge, with_conflict }
 import ./record { Answer, Item, Record, Value, surplus }
 import ./refusal { Refusal }
 import ./revision { Edition }
@@ -186,7 +186,15 @@ pub fn find(form: Form, base: Record, sheet: Sheet) -> Edit {
   Edit { edition: sheet.edition, changed, dismissed: sheet.dismissed }
 }
 
-pub fn apply(form: Form, device: Str, base: Record, current: Record, change: Edit) -> Record {
+// Returns what becomes of `current`. The `change` was found in `sheet`.
+pub fn apply(
+  form: Form,
+  device: Str,
+  base: Record,
+  current: Record,
+  sheet: Sheet,
+  change: Edit,
+) -> Record {
   // Every other answer is left just as it is.
   claim if succeeds {
     every id: QuestionId {
@@ -214,7 +222,15 @@ pub fn apply(form: Form, device: Str, base: Record, current: Record, change: Edi
   claim if succeeds {
     every id, question in form.questions {
       spec lens = Lens { question, edition: change.edition }
-      change.leads_to(lens, device, id, base.answer(id), current.answer(id), result.answer(id))
+      change.leads_to(
+        lens,
+        device,
+        id,
+        sheet.values(id),
+        base.answer(id),
+        current.answer(id),
+        result.answer(id),
+      )
     }
   }
 
@@ -239,6 +255,7 @@ pub fn apply(form: Form, device: Str, base: Record, current: Record, change: Edi
           lens,
           device,
           other,
+          sheet.values(other),
           base.answer(other),
           current.answer(other),
           record.answer(other),
@@ -247,7 +264,10 @@ pub fn apply(form: Form, device: Str, base: Record, current: Record, change: Edi
 
     if not change.touches(id) { continue }
     lens = Lens { question, edition: change.edition }
-    record.set(id, change.apply_to(lens, device, id, base.answer(id), current.answer(id)))
+    record.set(
+      id,
+      change.apply_to(lens, device, id, sheet.values(id), base.answer(id), current.answer(id)),
+    )
   }
 
   record
@@ -257,16 +277,25 @@ fn Edit.touches(self, id: QuestionId) -> Bool {
   @changed.has(id) or @dismissed.has((id, :ambiguous)) or @dismissed.has((id, :conflict))
 }
 
-// Flags are dismissed first, so that an unclear choice isn't in the way of its replacement.
+// Flags are dismissed first, so that an unclear choice isn't in the way of its replacement. The
+// tablet `held` these values, whether or not they're new.
 fn Edit.apply_to(
   self,
   lens: Lens,
   device: Str,
   id: QuestionId,
+  held: [Value],
   base: Answer,
   current: Answer,
 ) -> Answer {
-  claim if succeeds { @leads_to(lens, device, id, base, current, result) }
+  claim if succeeds { @leads_to(lens, device, id, held, base, current, result) }
+
+  // A dismissal isn't passed over because someone has made something else of the choice.
+  claim if succeeds and @dismissed.has((id, :ambiguous)) {
+    can_be_dropped(lens, base.items, current.items, held)
+      or has_conflict(lens, device, result.rivals, held)
+  }
+
   claim if succeeds and base == Answer {} { keeps_all(current, result) }
   claim fails
     == (lens.question.is_reshaped_after(lens.edition)
@@ -275,6 +304,10 @@ fn Edit.apply_to(
   dismisses = @dismissed.has((id, :ambiguous))
   clear = if dismisses { dismiss(lens, :ambiguous, base, current) } else { current }
   left = if @dismissed.has((id, :conflict)) { dismiss(lens, :conflict, base, clear) } else { clear }
+  if dismisses and is_too_late(lens, base.items, current.items, held) {
+    return with_conflict(lens, device, left, held)
+  }
+
   own = if dismisses { base.without(dropped(lens, base, current)) } else { base }
   merge(lens, device, own, left, @changed.get(id) else return left)
 }
@@ -375,18 +408,24 @@ spec fn without_flags(
   }
 }
 
-// What becomes of one answer: its dismissals are done, and then any change is merged.
+// What becomes of one answer: its dismissals are done, and then any change is merged, unless they
+// came too late.
 spec fn Edit.leads_to(
   self,
   lens: Lens,
   device: Str,
   id: QuestionId,
+  held: [Value],
   base: Answer,
   current: Answer,
   after: Answer,
 ) -> Bool {
   ambiguous = @dismissed.has((id, :ambiguous))
   left = without_flags(lens, base, current, ambiguous, @dismissed.has((id, :conflict)))
+  if ambiguous and is_too_late(lens, base.items, current.items, held) {
+    return after == with_conflict(lens, device, left, held)
+  }
+
   own = if ambiguous { base.without(dropped(lens, base, current)) } else { base }
   after == if @changed.get(id) is some(sent) { merge(lens, device, own, left, sent) } else { left }
 }

@@ -3,7 +3,8 @@ import ./samples { sheet_of, single_quoted, survey }
 import ./view
 
 fn edited(base: Record, current: Record, edition: Edition, answers: Str) -> Record {
-  apply(survey(), "ann", base, current, find(survey(), base, sheet_of(edition, answers)))
+  sheet = sheet_of(edition, answers)
+  apply(survey(), "ann", base, current, sheet, find(survey(), base, sheet))
 }
 
 fn answers_in(edition: Edition, record: Record) -> Text {
@@ -48,5 +49,6 @@ test "dismissing an unclear choice doesn't undo an edit that has given it again 
   base.set(water, Answer { items: [:choice("well", 1), :choice("piped", 1)] })
   current = edited(base, base, 1, `{'water':'piped'}`)
   dismissal = Edit { edition: 4, changed: Map(), dismissed: Set.of([(water, :ambiguous)]) }
-  expect answers_in(1, apply(survey(), "bo", base, current, dismissal)) == `{'water':'piped'}`
+  after = apply(survey(), "bo", base, current, sheet_of(4, `{'water':['borehole']}`), dismissal)
+  expect answers_in(1, after) == `{'water':'piped'}` and after.answer(water).rivals.size == 1
 }

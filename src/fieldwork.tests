@@ -207,6 +207,7 @@ fn World.send(edit self, held: Held) {
       topic,
       device: held.device,
       edition: held.edition,
+      held: held.entries[question].values,
       sent: news[question],
       base: held.fetched.answer(question),
       was: before.answer(question),
@@ -280,6 +281,7 @@ data Outcome {
   topic: Topic,
   device: Text,
   edition: Edition,
+  held: List<Value>,
   sent: News,
   base: Answer,
   was: Answer,
@@ -290,9 +292,7 @@ fn copies(items: [Item], item: Item) -> Int { items.count(other => other == item
 
 fn Outcome.seen(self) -> List<Value> { @topic.displayed(@base.items, @edition) }
 
-fn Outcome.rival(self) -> Rival {
-  Rival { device: @device, edition: @edition, values: @sent.values }
-}
+fn Outcome.rival(self) -> Rival { Rival { device: @device, edition: @edition, values: @held } }
 
 // Whether the tablet dismissed this unclear choice, or said what it means.
 fn Outcome.settles(self, item: Item) -> Bool {
@@ -330,7 +330,15 @@ fn Outcome.expect_nothing_invented(self) {
 }
 
 fn Outcome.expect_edit_kept(self) {
-  if not @sent.is_edit { return }
+  if not @sent.is_edit {
+    // A dismissal is only a conflict if someone has changed the values that it was about.
+    if @was.items == @base.items or not @sent.dismissed.has(:ambiguous) {
+      expect @now.rivals.all(rival => @was.rivals.has(rival))
+    }
+
+    return
+  }
+
   if are_alike(@topic, @sent.values, @seen()) {
     expect are_alike(@topic, @topic.displayed(@now.items, @edition), @sent.values)
       or @now.rivals.has(@rival())

@@ -62,7 +62,7 @@ fn values(words: [Word]) -> List<Value> { names(words).map(name => Value.choice(
 
 fn World.merged(self, base: Record, current: Record, edition: Edition, words: [Word]) -> Record {
   sent = Sheet { edition, answers: Map.of_pairs([(0, values(words))]) }
-  edits.apply(@form, "ann", base, current, edits.find(@form, base, sent))
+  edits.apply(@form, "ann", base, current, sent, edits.find(@form, base, sent))
 }
 
 test "a choice reads as all that it could truly mean, and nothing else" (changes: List<Change>) {

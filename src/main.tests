@@ -1452,8 +1452,10 @@ test "taking back keeps an edit that agreed, and edits of other answers, even af
 test "an answer that was changed back, or whose flag was dismissed, has been edited" {
   with_villages(() => {
     expect as_office(s1) == settled(2)
-    expect dismiss(2, "1@2", `'village':'Kafr'`, "ambiguous", "water")
-      == merged("5@2", home("Kafr", "standpipe"))
+    late = water_conflict(2, "null", "null").replace("ann", "office")
+    (flag, version, flags) = each(("conflict", "5@2", Text("")), ("ambiguous", "7@2", late))
+    expect dismiss(2, "1@2", `'village':'Kafr'`, flag, "water")
+      == merged(version, home("Kafr", "standpipe"), flags)
     put("bo", 2, "h2", home("Kafr", "tap"))
     put("bo", 2, "h2", home("Kafr", "standpipe"))
     expect as_office(unsettle_s1) == unsettled(0, "'h1','h2'")

@@ -89,6 +89,23 @@ pub fn with_conflict(lens: Lens, device: Str, current: Answer, sent: [Value]) ->
   Answer { items: current.items, rivals }
 }
 
+// Whether a dismissal of the unclear choices in `base` is a conflict. Someone has already changed
+// one of them, and a value has come that the tablet didn't send. One that it picked is left to
+// `merge`.
+pub fn is_too_late(lens: Lens, base: [Item], current: [Item], sent: [Value]) -> Bool {
+  claim result or can_be_dropped(lens, base, current, sent)
+  claim if result { current != base and not base.is_empty() }
+
+  (gone, added) = (surplus(base, over: current), surplus(current, over: base))
+  (seen, ticked) = (Set.of(lens.shown(base)), Set.of(sent))
+  picked = Set.of(sent.filter(value => not seen.has(value)))
+  base.any(item => {
+    (gone.has(item) or added.has(item))
+      and lens.value(item) is none
+      and not is_clarified(lens, item, picked)
+  }) and added.any(item => not (lens.value(item) is some(value) and ticked.has(value)))
+}
+
 // Whether a value that the edit gets rid of has gone already, but one that has come since could
 // stand for it. The edition may not display that one, as when a settlement has made it unclear.
 fn lives_on(lens: Lens, base: [Item], current: [Item], sent: [Value]) -> Bool {
@@ -354,13 +371,26 @@ spec fn revives_nothing(lens: Lens, base: [Item], current: [Item], sent: [Value]
   }
 }
 
+// Each unclear choice is as it was fetched or has been picked, or else all that has come was sent.
+pub spec fn can_be_dropped(lens: Lens, base: [Item], current: [Item], sent: [Value]) -> Bool {
+  (every item in base {
+    lens.value(item) is not none
+      or current.count_of(item) == base.count_of(item)
+      or is_picked(lens, item, sent)
+  })
+    or every item in current {
+      current.count_of(item) <= base.count_of(item)
+        or (lens.value(item) is some(value) and sent.has(value))
+    }
+}
+
 // Of a clear item. An edition that takes one answer only displays the first.
 spec fn is_displayed(lens: Lens, items: [Item], item: Item) -> Bool {
   lens.is_list()
     or (items.find_where(other => lens.value(other) is not none) is some(at) and items[at] == item)
 }
 
-spec fn has_conflict(lens: Lens, device: Str, rivals: [Rival], sent: [Value]) -> Bool {
+pub spec fn has_conflict(lens: Lens, device: Str, rivals: [Rival], sent: [Value]) -> Bool {
   any rival in rivals {
     rival.device == device and rival.edition == lens.edition and rival.values == sent
   }

@@ -3,6 +3,7 @@ import ./edits { Edit }
 import ./footing { Footing }
 import ./form { Form, QuestionId }
 import ./lens { Lens }
+import ./merge { can_be_dropped, has_conflict, is_too_late, with_conflict }
 import ./record { Answer, Record, Value }
 import ./sheet { Dismissible, Sheet }
 
@@ -124,7 +125,16 @@ fn Send.apply_to(
       .leads_to(seen_as, @device, current, @sheet.values(id), result)
   }
 
+  // A dismissal isn't passed over because someone has made something else of the choice.
+  claim if succeeds and @dismisses(id, :ambiguous) {
+    spec seen_as = Lens { question: form.questions[id], edition: @sheet.edition }
+    can_be_dropped(seen_as, (old footing).answer.items, current.items, @sheet.values(id))
+      or has_conflict(seen_as, @device, result.rivals, @sheet.values(id))
+  }
+
   lens = Lens { question: form.questions[id], edition: @sheet.edition }
+  is_late = @dismisses(id, :ambiguous)
+    and is_too_late(lens, footing.answer.items, current.items, @sheet.values(id))
   if @previous.changed.get(id) is some(sent) and not @previous.dismissed.has((id, :ambiguous)) {
     footing.upgrade(lens, @device, @base.answer(id), sent)
   }
@@ -136,6 +146,7 @@ fn Send.apply_to(
   }
 
   left = if @dismisses(id, :conflict) { footing.dismiss(lens, :conflict, clear) } else { clear }
+  if is_late { return with_conflict(lens, @device, left, @sheet.values(id)) }
   if agree_on(form, @whole, @previous, id) and not @tries_again(lens, id, current, left) {
     return left
   }

@@ -254,7 +254,8 @@ pub fn State.submit(edit self, device: Device, id: Name, base: Stamp?, sheet: Sh
       identical(self, was)
     } else {
       @latest.row(id) is not none
-        and @record_of(id) == edits.apply(was.form, device.name, known, was.record_of(id), news)
+        and @record_of(id)
+          == edits.apply(was.form, device.name, known, was.record_of(id), sheet, news)
     }
   }
 
@@ -318,7 +319,8 @@ pub fn State.submit(edit self, device: Device, id: Name, base: Stamp?, sheet: Sh
     return
   }
 
-  record = edits.apply(@form, device.name, edits.known(fetched, merged?.dropped), current, change)
+  record =
+    edits.apply(@form, device.name, edits.known(fetched, merged?.dropped), current, sheet, change)
   if version is none or record != current { @save(id, record) }
 
   // Without this, the claim on settled answers needs the prover's longer search.
