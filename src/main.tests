@@ -2147,3 +2147,53 @@ test "a settlement and a dismissal that race leave a blank, or else a conflict" 
       }
   })
 }
+
+const conflict_dismissal = `{'flag':'conflict','question':'size'}`
+
+fn sized(size: Int) -> Text { household("Amal", size) }
+
+fn with_anns_five(size: Int) -> Text {
+  conflict = size_conflict("ann", 5).replace("'edition':1", "'edition':2")
+  showing(sized(size), "{conflict},{piped_flag()}")
+}
+
+// Ann and Bob fetch h1. Bob sends this size, and Ann's 5 becomes a conflict.
+fn dispute_size(size: Int, is_numbered: Bool) {
+  var ann = fetch_as("ann", 2, is_numbered), bo = fetch_as("bo", 2, is_numbered)
+  bo.send(sized(size))
+  ann.send(sized(5))
+  expect h1_in(2) == with_anns_five(size)
+}
+
+test "a late dismissal leaves a conflict that has been raised again" {
+  with_piped(false, () => {
+    is_numbered = each(false, true)
+    dispute_size(6, is_numbered)
+    var cy = fetch_as("cy", 2, is_numbered), office = fetch_as("office", 2, is_numbered)
+    if each(false, true) { office.send(sized(6), conflict_dismissal) }
+    dispute_size(7, is_numbered)
+    cy.send(sized(6), conflict_dismissal)
+    expect h1_in(2) == with_anns_five(7)
+
+    cy = fetch_as("cy", 2, is_numbered)
+    cy.send(sized(7), conflict_dismissal)
+    expect h1_in(2) == showing(sized(7), piped_flag())
+  })
+}
+
+test "so it does if raising it again changed nothing that a tablet could see" {
+  with_piped(false, () => {
+    dispute_size(6, false)
+    var ann = fetch_as("ann", 2, each(false, true))
+    put("bo", 2, "h1", sized(7))
+    var cy = fetch_as("cy", 2, ann.is_numbered)
+    ann.send(sized(5))
+    if each(false, true) {
+      cy.send(sized(7), conflict_dismissal)
+    } else {
+      ann.send(sized(5), conflict_dismissal)
+    }
+
+    expect h1_in(2) == with_anns_five(7)
+  })
+}
