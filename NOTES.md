@@ -41,6 +41,7 @@
 18. When two of us change one answer, the second edit either takes full effect without undoing the
     first, or is flagged. Clearing, unticking, picking a meaning, dropping an ambiguous choice and
     settling all count as changes.
+19. A dismissal never drops a conflict that was raised after its base.
 
 ## Other rules that a user would notice
 - When two tablets change the same answer, the first edit to arrive stays. The second is kept beside

@@ -277,11 +277,18 @@ fn Visit.expect_only_hers_erased(
     @hers[(id, item)] = left
   }
 
+  own = Rival {
+    device: "ann",
+    edition: @edition,
+    values: sheet.values(id),
+    raised_in: @state.last_version,
+  }
+
   for rival in was.rivals {
     expect now.rivals.has(rival)
+      or (rival.is_like(own) and now.rivals.has(own))
       or (sheet.dismissed.has((id, :conflict)) and base.rivals.has(rival))
   }
 
-  own = Rival { device: "ann", edition: @edition, values: sheet.values(id) }
   expect now.rivals.all(rival => was.rivals.has(rival) or rival == own)
 }

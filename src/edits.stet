@@ -2,8 +2,8 @@
 import json { Json }
 import ./form { Form, QuestionId }
 import ./lens { Lens }
-import ./merge { can_be_dropped, has_conflict, is_too_late, merge, with_conflict }
-import ./record { Answer, Item, Record, Value, surplus }
+import ./merge { can_be_dropped, has_conflict, is_too_late, keeps_conflicts, merge, with_conflict }
+import ./record { Answer, Item, Record, Sender, Value, surplus }
 import ./refusal { Refusal }
 import ./revision { Edition }
 import ./sheet { Dismissible, Sheet }
@@ -189,7 +189,7 @@ pub fn find(form: Form, base: Record, sheet: Sheet) -> Edit {
 // Returns what becomes of `current`. The `change` was found in `sheet`.
 pub fn apply(
   form: Form,
-  device: Str,
+  sender: Sender,
   base: Record,
   current: Record,
   sheet: Sheet,
@@ -213,7 +213,7 @@ pub fn apply(
       change.dismissed.has((id, :ambiguous))
         or change.dismissed.has((id, :conflict))
         or if change.changed.get(id) is some(sent) {
-          result.answer(id) == merge(lens, device, base.answer(id), current.answer(id), sent)
+          result.answer(id) == merge(lens, sender, base.answer(id), current.answer(id), sent)
         }
     }
   }
@@ -224,7 +224,7 @@ pub fn apply(
       spec lens = Lens { question, edition: change.edition }
       change.leads_to(
         lens,
-        device,
+        sender,
         id,
         sheet.values(id),
         base.answer(id),
@@ -253,7 +253,7 @@ pub fn apply(
       other >= id
         or change.leads_to(
           lens,
-          device,
+          sender,
           other,
           sheet.values(other),
           base.answer(other),
@@ -266,7 +266,7 @@ pub fn apply(
     lens = Lens { question, edition: change.edition }
     record.set(
       id,
-      change.apply_to(lens, device, id, sheet.values(id), base.answer(id), current.answer(id)),
+      change.apply_to(lens, sender, id, sheet.values(id), base.answer(id), current.answer(id)),
     )
   }
 
@@ -282,18 +282,18 @@ fn Edit.touches(self, id: QuestionId) -> Bool {
 fn Edit.apply_to(
   self,
   lens: Lens,
-  device: Str,
+  sender: Sender,
   id: QuestionId,
   held: [Value],
   base: Answer,
   current: Answer,
 ) -> Answer {
-  claim if succeeds { @leads_to(lens, device, id, held, base, current, result) }
+  claim if succeeds { @leads_to(lens, sender, id, held, base, current, result) }
 
   // A dismissal isn't passed over because someone has made something else of the choice.
   claim if succeeds and @dismissed.has((id, :ambiguous)) {
     can_be_dropped(lens, base.items, current.items, held)
-      or has_conflict(lens, device, result.rivals, held)
+      or has_conflict(lens, sender, result.rivals, held)
   }
 
   claim if succeeds and base == Answer {} { keeps_all(current, result) }
@@ -305,11 +305,11 @@ fn Edit.apply_to(
   clear = if dismisses { dismiss(lens, :ambiguous, base, current) } else { current }
   left = if @dismissed.has((id, :conflict)) { dismiss(lens, :conflict, base, clear) } else { clear }
   if dismisses and is_too_late(lens, base.items, current.items, held) {
-    return with_conflict(lens, device, left, held)
+    return with_conflict(lens, sender, left, held)
   }
 
   own = if dismisses { base.without(dropped(lens, base, current)) } else { base }
-  merge(lens, device, own, left, @changed.get(id) else return left)
+  merge(lens, sender, own, left, @changed.get(id) else return left)
 }
 
 // The unclear choices of `base` that nobody else has got to before a dismissal. The tablet drops
@@ -351,6 +351,20 @@ pub fn known(base: Record, earlier: Dropped?) -> Record {
 
   var record = copy base
   for id, items in earlier else Map() { record.set(id, base.answer(id).without(items)) }
+  record
+}
+
+// An earlier release saved both `base` and a `later` version. Where it changed an answer's values
+// in between, it may also have raised the conflicts again, which left no sign. So those are left
+// out.
+pub fn without_doubtful(base: Record, later: Record) -> Record {
+  claim every id: QuestionId { base.answers.has(id) or not result.answers.has(id) }
+
+  var record = copy base
+  for id, answer in base.answers {
+    if answer.items != later.answer(id).items { record.set(id, Answer { items: answer.items }) }
+  }
+
   record
 }
 
@@ -413,7 +427,7 @@ spec fn without_flags(
 spec fn Edit.leads_to(
   self,
   lens: Lens,
-  device: Str,
+  sender: Sender,
   id: QuestionId,
   held: [Value],
   base: Answer,
@@ -423,16 +437,16 @@ spec fn Edit.leads_to(
   ambiguous = @dismissed.has((id, :ambiguous))
   left = without_flags(lens, base, current, ambiguous, @dismissed.has((id, :conflict)))
   if ambiguous and is_too_late(lens, base.items, current.items, held) {
-    return after == with_conflict(lens, device, left, held)
+    return after == with_conflict(lens, sender, left, held)
   }
 
   own = if ambiguous { base.without(dropped(lens, base, current)) } else { base }
-  after == if @changed.get(id) is some(sent) { merge(lens, device, own, left, sent) } else { left }
+  after == if @changed.get(id) is some(sent) { merge(lens, sender, own, left, sent) } else { left }
 }
 
 pub spec fn keeps_all(before: Answer, after: Answer) -> Bool {
   (every item in before.items { after.items.has(item) })
-    and every rival in before.rivals { after.rivals.has(rival) }
+    and keeps_conflicts(before.rivals, after.rivals)
 }
 
 // The edit gives these values to a question, but for the order of any ticked boxes.

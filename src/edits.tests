@@ -4,7 +4,14 @@ import ./view
 
 fn edited(base: Record, current: Record, edition: Edition, answers: Str) -> Record {
   sheet = sheet_of(edition, answers)
-  apply(survey(), "ann", base, current, sheet, find(survey(), base, sheet))
+  apply(
+    survey(),
+    Sender { device: "ann", version: 1 },
+    base,
+    current,
+    sheet,
+    find(survey(), base, sheet),
+  )
 }
 
 fn answers_in(edition: Edition, record: Record) -> Text {
@@ -49,6 +56,13 @@ test "dismissing an unclear choice doesn't undo an edit that has given it again 
   base.set(water, Answer { items: [:choice("well", 1), :choice("piped", 1)] })
   current = edited(base, base, 1, `{'water':'piped'}`)
   dismissal = Edit { edition: 4, changed: Map(), dismissed: Set.of([(water, :ambiguous)]) }
-  after = apply(survey(), "bo", base, current, sheet_of(4, `{'water':['borehole']}`), dismissal)
+  after = apply(
+    survey(),
+    Sender { device: "bo", version: 1 },
+    base,
+    current,
+    sheet_of(4, `{'water':['borehole']}`),
+    dismissal,
+  )
   expect answers_in(1, after) == `{'water':'piped'}` and after.answer(water).rivals.size == 1
 }

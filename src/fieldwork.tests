@@ -207,6 +207,7 @@ fn World.send(edit self, held: Held) {
       topic,
       device: held.device,
       edition: held.edition,
+      version: @history.size,
       held: held.entries[question].values,
       sent: news[question],
       base: held.fetched.answer(question),
@@ -281,6 +282,7 @@ data Outcome {
   topic: Topic,
   device: Text,
   edition: Edition,
+  version: Version,  // the latest, once it had been merged
   held: List<Value>,
   sent: News,
   base: Answer,
@@ -292,7 +294,9 @@ fn copies(items: [Item], item: Item) -> Int { items.count(other => other == item
 
 fn Outcome.seen(self) -> List<Value> { @topic.displayed(@base.items, @edition) }
 
-fn Outcome.rival(self) -> Rival { Rival { device: @device, edition: @edition, values: @held } }
+fn Outcome.rival(self) -> Rival {
+  Rival { device: @device, edition: @edition, values: @held, raised_in: @version }
+}
 
 // Whether the tablet dismissed this unclear choice, or said what it means.
 fn Outcome.settles(self, item: Item) -> Bool {
@@ -319,7 +323,9 @@ fn Outcome.expect_nothing_lost(self) {
   }
 
   for rival in @was.rivals {
-    expect @now.rivals.has(rival) or (@sent.dismissed.has(:conflict) and @base.rivals.has(rival))
+    expect @now.rivals.has(rival)
+      or (rival.is_like(@rival()) and @now.rivals.has(@rival()))
+      or (@sent.dismissed.has(:conflict) and @base.rivals.has(rival))
   }
 }
 

@@ -1,9 +1,10 @@
 // Merges one answer of a numbered send, which may correct what the tablet has sent before.
 import ./edits
 import ./lens { Lens }
-import ./merge { first_clear, given, merge, rewritten, with_conflict }
-import ./record { Answer, Item, Rival, Value, surplus }
-import ./sheet { Dismissible }
+import ./merge {
+  first_clear, given, has_conflict, keeps_conflicts, merge, rewritten, with_conflict,
+}
+import ./record { Answer, Item, Sender, Value, surplus }
 
 // An answer as far as one tablet knows it: its base, and then each of its own edits that took
 // effect. That's what its next send is merged from.
@@ -37,12 +38,12 @@ pub fn Footing.start(self, stored: [Item]) -> Undo {
 pub fn Footing.correct(
   edit self,
   lens: Lens,
-  device: Str,
+  sender: Sender,
   current: Answer,
   sent: [Value],
 ) -> Answer {
   spec first = (old self).start(current.items)
-  claim first.leads_to(lens, device, current, sent, result)
+  claim first.leads_to(lens, sender, current, sent, result)
 
   // The next send starts from the same place, so it's as if this one had never come.
   claim @start(result.items) == Undo { ..first, left: result.items }
@@ -50,7 +51,7 @@ pub fn Footing.correct(
   start = @start(current.items)
   var next = Footing { ..self, is_cleared: start.was_cleared, undo: none }
   next.answer.items = start.known
-  merged = next.merge(lens, device, Answer { ..current, items: start.found }, sent)
+  merged = next.merge(lens, sender, Answer { ..current, items: start.found }, sent)
 
   // A conflict alters no value, except to bring back one that the earlier edits replaced.
   if merged.rivals != current.rivals and surplus(start.found, over: current.items).is_empty() {
@@ -64,14 +65,14 @@ pub fn Footing.correct(
 
 // An earlier release's edits can still be taken back if they left just what the last of them, which
 // `sent` these values, would have made of the base by itself.
-pub fn Footing.upgrade(edit self, lens: Lens, device: Str, base: Answer, sent: [Value]) {
-  if @undo is none and merge(lens, device, base, base, sent).items == @answer.items {
+pub fn Footing.upgrade(edit self, lens: Lens, sender: Sender, base: Answer, sent: [Value]) {
+  if @undo is none and merge(lens, sender, base, base, sent).items == @answer.items {
     @undo = Undo { known: base.items, was_cleared: false, found: base.items, left: @answer.items }
   }
 }
 
 // Returns what becomes of `current`.
-fn Footing.merge(edit self, lens: Lens, device: Str, current: Answer, sent: [Value]) -> Answer {
+fn Footing.merge(edit self, lens: Lens, sender: Sender, current: Answer, sent: [Value]) -> Answer {
   spec was = old self
   spec as_given = sent.map(value => value.given_in(lens.edition))
 
@@ -80,10 +81,10 @@ fn Footing.merge(edit self, lens: Lens, device: Str, current: Answer, sent: [Val
   claim if was.is_cleared {
     (result.items == as_given + current.items and result.rivals == current.rivals)
       or (result.items == current.items
-        and result.rivals.has(Rival { device, edition: lens.edition, values: sent })
-        and every rival in current.rivals { result.rivals.has(rival) })
+        and has_conflict(lens, sender, result.rivals, sent)
+        and keeps_conflicts(current.rivals, result.rivals))
   } else {
-    result == merge(lens, device, was.answer, current, sent)
+    result == merge(lens, sender, was.answer, current, sent)
   }
 
   // The footing never comes to offer the next send anything that the tablet wasn't shown and didn't
@@ -105,11 +106,11 @@ fn Footing.merge(edit self, lens: Lens, device: Str, current: Answer, sent: [Val
   }
 
   merged = if not @is_cleared {
-    merge(lens, device, @answer, current, sent)
+    merge(lens, sender, @answer, current, sent)
   } else if current.items == @answer.items {
     Answer { items: given(lens, sent) + current.items, rivals: current.rivals }
   } else {
-    with_conflict(lens, device, current, sent)
+    with_conflict(lens, sender, current, sent)
   }
 
   // After a conflict, or an edit that someone else had made already, no value is the tablet's own.
@@ -140,27 +141,25 @@ fn without_unseen(lens: Lens, items: [Item], unseen: Set<Item>) -> List<Item> {
   items.filter(item => not unseen.has(item) or lens.value(item) is not none)
 }
 
-// Returns what's left of `current`. The tablet can't drop the same flags a second time.
-pub fn Footing.dismiss(edit self, lens: Lens, flag: Dismissible, current: Answer) -> Answer {
+// Drops the unclear choices, and returns what's left of `current`. The tablet can't drop the same
+// ones a second time.
+pub fn Footing.dismiss(edit self, lens: Lens, current: Answer) -> Answer {
   claim if succeeds {
-    result == edits.dismiss(lens, flag, (old self).answer, current)
+    result == edits.dismiss(lens, :ambiguous, (old self).answer, current)
   }
 
   claim every item in @answer.items {
     @answer.items.count_of(item) <= (old self).answer.items.count_of(item)
   }
 
-  claim every rival in @answer.rivals { (old self).answer.rivals.has(rival) }
+  claim @answer.rivals == (old self).answer.rivals
   claim @is_cleared == (old self).is_cleared
 
-  left = edits.dismiss(lens, flag, @answer, current)
-  @answer = match flag {
-    :ambiguous => @answer.without(edits.dropped(lens, @answer, current))
-    :conflict => Answer { items: @answer.items }
-  }
+  left = edits.dismiss(lens, :ambiguous, @answer, current)
+  @answer = @answer.without(edits.dropped(lens, @answer, current))
 
   // Taking back an earlier pick mustn't bring back a choice that has now been dismissed.
-  if flag is :ambiguous and (@undo?.known else []).any(item => lens.value(item) is none) {
+  if (@undo?.known else []).any(item => lens.value(item) is none) {
     @undo = Undo {
       known: @answer.items,
       was_cleared: @is_cleared,
@@ -177,12 +176,12 @@ pub fn Footing.dismiss(edit self, lens: Lens, flag: Dismissible, current: Answer
 pub spec fn Undo.leads_to(
   self,
   lens: Lens,
-  device: Str,
+  sender: Sender,
   current: Answer,
   sent: [Value],
   after: Answer,
 ) -> Bool {
-  alone = merge(lens, device, Answer { items: @known }, Answer { ..current, items: @found }, sent)
+  alone = merge(lens, sender, Answer { items: @known }, Answer { ..current, items: @found }, sent)
   @was_cleared
     or after == alone
     or (alone.rivals != current.rivals

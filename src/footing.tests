@@ -12,7 +12,7 @@ fn fetched(name: Name, edition: Edition, items: [Item]) -> Trial {
 fn Trial.send(edit self, values: [Value]) {
   form = survey()
   lens = Lens { question: form.questions[form.layout(1).fields[@name].id], edition: @edition }
-  @stored = @footing.correct(lens, "ann", @stored, values)
+  @stored = @footing.correct(lens, Sender { device: "ann", version: 1 }, @stored, values)
 }
 
 fn Trial.conflicts(self) -> List<List<Value>> { @stored.rivals.map(rival => copy rival.values) }

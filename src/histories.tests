@@ -4,7 +4,7 @@ import ./edits
 import ./form { Form }
 import ./lens { Lens }
 import ./paths as model { Change, Path, Word, follow, names }
-import ./record { Item, Record, Rival, Value }
+import ./record { Item, Record, Rival, Sender, Value }
 import ./revision { AddQuestion, Edition, Step }
 import ./sheet { Sheet }
 
@@ -62,7 +62,14 @@ fn values(words: [Word]) -> List<Value> { names(words).map(name => Value.choice(
 
 fn World.merged(self, base: Record, current: Record, edition: Edition, words: [Word]) -> Record {
   sent = Sheet { edition, answers: Map.of_pairs([(0, values(words))]) }
-  edits.apply(@form, "ann", base, current, sent, edits.find(@form, base, sent))
+  edits.apply(
+    @form,
+    Sender { device: "ann", version: 1 },
+    base,
+    current,
+    sent,
+    edits.find(@form, base, sent),
+  )
 }
 
 test "a choice reads as all that it could truly mean, and nothing else" (changes: List<Change>) {
@@ -150,6 +157,6 @@ fn expect_edit_kept(world: World, current: Record, after: Record, edition: Editi
     world.displayed(after, edition) == Set.of(sent)
   }
 
-  expect is_applied
-    or after.answer(0).rivals.has(Rival { device: "ann", edition, values: values(sent) })
+  expect is_applied or after.answer(0).rivals
+    .has(Rival { device: "ann", edition, values: values(sent), raised_in: 1 })
 }

@@ -1,10 +1,10 @@
 // Merges a tablet's edit of one answer into the stored answer.
 import ./lens { Lens }
-import ./record { Answer, Item, Rival, Value, surplus }
+import ./record { Answer, Item, Rival, Sender, Value, surplus }
 
 // The tablet fetched `base`, and sent back `sent`. The answer is now `current`. If `sent` is just
 // what it fetched, it's taking back an earlier edit.
-pub fn merge(lens: Lens, device: Str, base: Answer, current: Answer, sent: [Value]) -> Answer {
+pub fn merge(lens: Lens, sender: Sender, base: Answer, current: Answer, sent: [Value]) -> Answer {
   // Sending back what was fetched alters no value, whatever has happened since.
   claim if sent == lens.shown(base.items) { result.items == current.items }
 
@@ -18,7 +18,7 @@ pub fn merge(lens: Lens, device: Str, base: Answer, current: Answer, sent: [Valu
 
   // What others have added since the fetch stays, and so does every conflict.
   claim every item in current.items { base.items.has(item) or result.items.has(item) }
-  claim every rival in current.rivals { result.rivals.has(rival) }
+  claim keeps_conflicts(current.rivals, result.rivals)
 
   // What they've removed doesn't come back, even as one of its meanings, and a single answer that
   // they've cleared stays blank.
@@ -34,7 +34,7 @@ pub fn merge(lens: Lens, device: Str, base: Answer, current: Answer, sent: [Valu
   // All of an edit takes effect, removals included, or else it's kept as a conflict and none does.
   claim (lens.are_same(sent, lens.shown(current.items)) and result == current)
     or (is_applied(lens, current.items, result.items, sent) and result.rivals == current.rivals)
-    or (result.items == current.items and has_conflict(lens, device, result.rivals, sent))
+    or (result.items == current.items and has_conflict(lens, sender, result.rivals, sent))
 
   // Where an edition takes one answer, a value that has taken effect is the one that it displays.
   claim if not lens.is_list() and sent is [value] and result.items != current.items {
@@ -46,11 +46,11 @@ pub fn merge(lens: Lens, device: Str, base: Answer, current: Answer, sent: [Valu
       and lens.are_same(sent, lens.shown(current.items))
       and not lens.are_same(sent, lens.shown(base.items)) {
     is_rid_of_seen(lens, base.items, result.items, sent)
-      or has_conflict(lens, device, result.rivals, sent)
+      or has_conflict(lens, sender, result.rivals, sent)
   }
 
   // Nor does a value that it got rid of live on as something else that someone has made of it.
-  claim has_conflict(lens, device, result.rivals, sent)
+  claim has_conflict(lens, sender, result.rivals, sent)
     or has_no_heir(lens, base.items, current.items, sent)
 
   // There's no conflict unless someone else has changed the answer, or it only looked blank.
@@ -60,7 +60,7 @@ pub fn merge(lens: Lens, device: Str, base: Answer, current: Answer, sent: [Valu
   }
 
   if lives_on(lens, base.items, current.items, sent) {
-    return with_conflict(lens, device, current, sent)
+    return with_conflict(lens, sender, current, sent)
   }
 
   seen = lens.shown(base.items)
@@ -80,12 +80,22 @@ pub fn merge(lens: Lens, device: Str, base: Answer, current: Answer, sent: [Valu
     return Answer { items, rivals: current.rivals }
   }
 
-  with_conflict(lens, device, current, sent)
+  with_conflict(lens, sender, current, sent)
 }
 
-pub fn with_conflict(lens: Lens, device: Str, current: Answer, sent: [Value]) -> Answer {
+// A conflict that's raised again keeps its place, but is as new as any other.
+pub fn with_conflict(lens: Lens, sender: Sender, current: Answer, sent: [Value]) -> Answer {
+  claim result.items == current.items and has_conflict(lens, sender, result.rivals, sent)
+  claim keeps_conflicts(current.rivals, result.rivals)
+
   var rivals = copy current.rivals
-  rivals.push_unique(Rival { device, edition: lens.edition, values: sent })
+  rival = sender.rival(lens.edition, sent)
+  if rivals.find_where(other => other.is_like(rival)) is some(at) {
+    rivals[at] = rival
+  } else {
+    rivals.push(rival)
+  }
+
   Answer { items: current.items, rivals }
 }
 
@@ -390,9 +400,24 @@ spec fn is_displayed(lens: Lens, items: [Item], item: Item) -> Bool {
     or (items.find_where(other => lens.value(other) is not none) is some(at) and items[at] == item)
 }
 
-pub spec fn has_conflict(lens: Lens, device: Str, rivals: [Rival], sent: [Value]) -> Bool {
+// Each conflict is still there, though it may have been raised again.
+pub spec fn keeps_conflicts(before: [Rival], after: [Rival]) -> Bool {
+  every rival in before {
+    any other in after {
+      other.device == rival.device
+        and other.edition == rival.edition
+        and other.values == rival.values
+    }
+  }
+}
+
+// It has this edit's own version, so no dismissal from an earlier one has it in its base.
+pub spec fn has_conflict(lens: Lens, sender: Sender, rivals: [Rival], sent: [Value]) -> Bool {
   any rival in rivals {
-    rival.device == device and rival.edition == lens.edition and rival.values == sent
+    rival.device == sender.device
+      and rival.edition == lens.edition
+      and rival.values == sent
+      and rival.raised_in == sender.version
   }
 }
 

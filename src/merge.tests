@@ -5,7 +5,13 @@ import ./samples { survey }
 fn merged(name: Name, edition: Edition, base: [Item], current: [Item], sent: [Value]) -> Answer {
   form = survey()
   lens = Lens { question: form.questions[form.layout(1).fields[name].id], edition }
-  merge(lens, "ann", Answer { items: base }, Answer { items: current }, sent)
+  merge(
+    lens,
+    Sender { device: "ann", version: 1 },
+    Answer { items: base },
+    Answer { items: current },
+    sent,
+  )
 }
 
 fn water(edition: Edition, stored: [Item], sent: [Name]) -> Answer {
@@ -15,7 +21,7 @@ fn water(edition: Edition, stored: [Item], sent: [Name]) -> Answer {
 fn answer(items: [Item]) -> Answer { Answer { items } }
 
 fn disputed(items: [Item], edition: Edition, values: [Value]) -> Answer {
-  Answer { items, rivals: [Rival { device: "ann", edition, values }] }
+  Answer { items, rivals: [Rival { device: "ann", edition, values, raised_in: 1 }] }
 }
 
 const piped: Item = :choice("piped", 1)

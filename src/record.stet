@@ -4,6 +4,7 @@
 import json { Json }
 import ./form { QuestionId }
 import ./revision { Edition, Name }
+import ./stamp { Version }
 
 // One value of an answer, as an edition words it.
 pub type Value = text(Text) | integer(Int) | choice(Name)
@@ -13,7 +14,26 @@ pub type Item = text(Text) | integer(Int) | choice(Name, Edition)
 
 // An edit that couldn't be applied without losing something, kept just as it was sent. It has no
 // values if the edit cleared the answer.
-pub data Rival { device: Text, edition: Edition, values: List<Value> }
+pub data Rival {
+  device: Text,
+  edition: Edition,
+  values: List<Value>,
+
+  // The version in which it was last sent, which tells it from one like it that a dismissal saw.
+  // Earlier releases saved none.
+  raised_in: Version? = none,
+}
+
+pub fn Rival.is_like(self, other: Rival) -> Bool {
+  @device == other.device and @edition == other.edition and @values == other.values
+}
+
+// The device that an edit is from, and the version that will be saved if it changes the record.
+pub data Sender { device: Str, version: Version }
+
+pub fn Sender.rival(self, edition: Edition, values: [Value]) -> Rival {
+  Rival { device: @device, edition, values, raised_in: @version }
+}
 
 pub data Answer { items: List<Item> = [], rivals: List<Rival> = [] }
 
@@ -36,8 +56,8 @@ pub fn Record.set(edit self, id: QuestionId, take answer: Answer) {
   if answer == Answer {} { @answers.swap_remove(id) } else { @answers[id] = answer }
 }
 
-pub fn Answer.without(self, items: Set<Item>) -> Answer {
-  Answer { ..self, items: @items.filter(item => not items.has(item)) }
+pub fn Answer.without(take self, items: Set<Item>) -> Answer {
+  Answer { items: @items.filter(item => not items.has(item)), rivals: @rivals }
 }
 
 // Returns the items that come more often in `items` than in `over`.

@@ -4,7 +4,7 @@ import ./footing { Footing }
 import ./form { Form, QuestionId }
 import ./lens { Lens }
 import ./merge { can_be_dropped, has_conflict, is_too_late, with_conflict }
-import ./record { Answer, Record, Value }
+import ./record { Answer, Record, Sender, Value }
 import ./sheet { Dismissible, Sheet }
 
 pub type SendNumber = Int where 1 <= it < 1 << 53
@@ -31,7 +31,7 @@ fn agree_on(form: Form, first: Edit, second: Edit, id: QuestionId) -> Bool {
 // One numbered send. `whole` is all that its sheet changes in `base`, and `previous` is the same
 // for the highest send before it.
 pub data Send {
-  device: Str,
+  sender: Sender,
   base: read Record,
   sheet: read Sheet,
   whole: read Edit,
@@ -122,36 +122,37 @@ fn Send.apply_to(
       and not @is_from_earlier_release(id, old footing) {
     spec seen_as = Lens { question: form.questions[id], edition: @sheet.edition }
     (old footing).start(current.items)
-      .leads_to(seen_as, @device, current, @sheet.values(id), result)
+      .leads_to(seen_as, @sender, current, @sheet.values(id), result)
   }
 
   // A dismissal isn't passed over because someone has made something else of the choice.
   claim if succeeds and @dismisses(id, :ambiguous) {
     spec seen_as = Lens { question: form.questions[id], edition: @sheet.edition }
     can_be_dropped(seen_as, (old footing).answer.items, current.items, @sheet.values(id))
-      or has_conflict(seen_as, @device, result.rivals, @sheet.values(id))
+      or has_conflict(seen_as, @sender, result.rivals, @sheet.values(id))
   }
 
   lens = Lens { question: form.questions[id], edition: @sheet.edition }
   is_late = @dismisses(id, :ambiguous)
     and is_too_late(lens, footing.answer.items, current.items, @sheet.values(id))
   if @previous.changed.get(id) is some(sent) and not @previous.dismissed.has((id, :ambiguous)) {
-    footing.upgrade(lens, @device, @base.answer(id), sent)
+    footing.upgrade(lens, @sender, @base.answer(id), sent)
   }
 
-  clear = if @dismisses(id, :ambiguous) {
-    footing.dismiss(lens, :ambiguous, current)
+  clear = if @dismisses(id, :ambiguous) { footing.dismiss(lens, current) } else { current }
+
+  left = if @dismisses(id, :conflict) {
+    edits.dismiss(lens, :conflict, @base.answer(id), clear)
   } else {
-    current
+    clear
   }
 
-  left = if @dismisses(id, :conflict) { footing.dismiss(lens, :conflict, clear) } else { clear }
-  if is_late { return with_conflict(lens, @device, left, @sheet.values(id)) }
+  if is_late { return with_conflict(lens, @sender, left, @sheet.values(id)) }
   if agree_on(form, @whole, @previous, id) and not @tries_again(lens, id, current, left) {
     return left
   }
 
-  footing.correct(lens, @device, left, @sheet.values(id))
+  footing.correct(lens, @sender, left, @sheet.values(id))
 }
 
 // An edit that was sent before is only tried again if the dismissals that left `after` have dropped
@@ -164,7 +165,9 @@ fn Send.tries_again(self, lens: Lens, id: QuestionId, before: Answer, after: Ans
 
 fn Send.is_conflict_in(self, answer: Answer, lens: Lens, sent: [Value]) -> Bool {
   answer.rivals.any(rival => {
-    rival.device == @device and rival.edition == lens.edition and lens.are_same(rival.values, sent)
+    rival.device == @sender.device
+      and rival.edition == lens.edition
+      and lens.are_same(rival.values, sent)
   })
 }
 
@@ -200,7 +203,7 @@ spec fn Send.is_merged(
     or @is_from_earlier_release(id, footing)
     or footing.start(current.answer(id).items).leads_to(
       Lens { question, edition: @sheet.edition },
-      @device,
+      @sender,
       current.answer(id),
       @sheet.values(id),
       after,

@@ -64,7 +64,7 @@ test "dismissing an old conflict doesn't lose a new edit that's just like it" {
   expect count_conflicts(server) == 1
   send(edit server, 2, 4, `{'water':'well'}`, [:conflict, :ambiguous])
   expect answers_in(2, server) == `{'water':'well'}`
-  send(edit server, 3, 5, `{'water':'well'}`, [:conflict])
+  send(edit server, 4, 5, `{'water':'well'}`, [:conflict])
   expect count_conflicts(server) == 0
 }
 

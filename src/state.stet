@@ -8,7 +8,7 @@ import server/store
 import ./access { Device, Office }
 import ./edits { Dropped, Edit }
 import ./form { Form, QuestionId }
-import ./record { Answer, Item, Record }
+import ./record { Answer, Item, Record, Sender }
 import ./refusal { Refusal }
 import ./reply { Report }
 import ./request { Settle }
@@ -61,7 +61,14 @@ fn label_text(base: Stamp?) -> Text {
 data Receipt {}
 type ReceiptKey = (Version, [u8; 32])
 
-data Latest { version: Version }
+data Latest {
+  version: Version,
+
+  // The last version whose conflicts don't say when they were raised, as an earlier release saved
+  // it. It's 0 if there's none, and none if it's `version` itself.
+  undated: Version? = none,
+}
+
 data LatestIndexes { version: store.Index<Version> }
 
 LatestIndexes is store.Indexes<Name, Latest> {
@@ -248,14 +255,21 @@ pub fn State.submit(edit self, device: Device, id: Name, base: Stamp?, sheet: Sh
     spec found = edits.find(was.form, as_fetched, sheet)
     spec news =
       found.news(was.form, sheet, was.record_of(id), was.merged.row(sent_from)?.edits else [])
-    spec known = edits.known(as_fetched, was.merged.row(sent_from)?.dropped)
+    spec as_known =
+      edits.known(was.trusted_copy(id, base, as_fetched), was.merged.row(sent_from)?.dropped)
     if was.latest.row(id) is not none
         and (news.is_empty() or was.receipts.row(receipt_key(sent_from, found)) is not none) {
       identical(self, was)
     } else {
       @latest.row(id) is not none
-        and @record_of(id)
-          == edits.apply(was.form, device.name, known, was.record_of(id), sheet, news)
+        and @record_of(id) == edits.apply(
+          was.form,
+          Sender { device: device.name, version: was.last_version + 1 },
+          as_known,
+          was.record_of(id),
+          sheet,
+          news,
+        )
     }
   }
 
@@ -319,8 +333,9 @@ pub fn State.submit(edit self, device: Device, id: Name, base: Stamp?, sheet: Sh
     return
   }
 
-  record =
-    edits.apply(@form, device.name, edits.known(fetched, merged?.dropped), current, sheet, change)
+  known = edits.known(@trusted(id, base, fetched), merged?.dropped)
+  sender = Sender { device: device.name, version: @last_version + 1 }
+  record = edits.apply(@form, sender, known, current, sheet, change)
   if version is none or record != current { @save(id, record) }
 
   // Without this, the claim on settled answers needs the prover's longer search.
@@ -372,7 +387,7 @@ pub fn State.submit_numbered(
     spec before = was.sends.row(sent_from)?.whole
       else Edit { edition: sheet.edition, changed: Map(), dismissed: Set() }
     spec sent = Send {
-      device: device.name,
+      sender: Sender { device: device.name, version: was.last_version + 1 },
       base: as_fetched,
       sheet,
       whole: found,
@@ -411,7 +426,9 @@ pub fn State.submit_numbered(
   version = @latest_version(id)
   current = if version is some(latest) { @saved(latest).record } else { Record {} }
   var footings = highest?.footings else Map()
-  send = Send { device: device.name, base: fetched, sheet, whole, previous }
+  known = @trusted(id, base, fetched)
+  sender = Sender { device: device.name, version: @last_version + 1 }
+  send = Send { sender, base: known, sheet, whole, previous }
   record = send.apply(@form, current, edit footings)
   if version is none or record != current { @save(id, record) }
   @note_edit(id, send.touched(@form))
@@ -442,6 +459,20 @@ fn State.fetched(self, id: Name, base: Stamp, edition: Edition) -> Record {
   fail Refusal(:bad_base, "{id} has no version {base}")
 }
 
+// The copy that was fetched, with just the conflicts that a dismissal from it may drop.
+fn State.trusted(self, id: Name, base: Stamp?, fetched: Record) -> Record {
+  claim identical(result, @trusted_copy(id, base, fetched))
+
+  undated = @last_undated(id)
+  if not (base is some(stamp) and stamp.version < undated) { return fetched }
+  edits.without_doubtful(fetched, @saved(undated).record)
+}
+
+fn State.last_undated(self, id: Name) -> Version {
+  latest = @latest.get(id) else return 0
+  latest.undated else latest.version
+}
+
 fn State.save(edit self, id: Name, take record: Record) {
   if json.encode(record).size > max_record_bytes {
     fail Refusal(:too_large, "the record would take over {max_record_bytes} bytes")
@@ -449,7 +480,8 @@ fn State.save(edit self, id: Name, take record: Record) {
 
   @last_version += 1
   @versions.insert(@last_version, Saved { id, record, mark: mark_from(Random.bytes(8)) })
-  @latest.put(id, Latest { version: @last_version })
+  undated = @last_undated(id)
+  @latest.put(id, Latest { version: @last_version, undated })
 }
 
 // ## Terms for the claims
@@ -493,6 +525,16 @@ spec fn State.copy_at(self, base: Stamp?) -> Record {
   stamp = base else return Record {}
   shown = @selected_by(stamp.label) else return Record {}
   shown.part_of(@record_at(stamp.version))
+}
+
+spec fn State.trusted_copy(self, id: Name, base: Stamp?, fetched: Record) -> Record {
+  if base is some(stamp)
+      and @latest.row(id) is some(latest)
+      and stamp.version < (latest.undated else latest.version) {
+    edits.without_doubtful(fetched, @record_at(latest.undated else latest.version))
+  } else {
+    fetched
+  }
 }
 
 spec fn State.selected_by(self, label: Label) -> Selection? {

@@ -1,4 +1,5 @@
 import ./access
+import ./record { Rival }
 import ./samples { revisions, sheet_of, steps_of, survey }
 
 // The state of a new server, for the tests that run none.
@@ -32,6 +33,34 @@ fn as_an_earlier_release_left_it() -> State {
   state.versions.insert(1, Saved { id: "h1", record: Record {} })
   state.latest.insert("h1", Latest { version: 1 })
   state
+}
+
+test "an earlier release's conflict is dismissed, unless that release changed the answer since" {
+  var state = as_an_earlier_release_left_it()
+  (size, rivals) = (each(6, 7), [Rival { device: "ann", edition: 1, values: [:integer(5)] }])
+  for (version, value) in [(2, 6), (3, size)] {
+    var record = Record {}
+    record.set(1, Answer { items: [:integer(value)], rivals })
+    state.versions.insert(version, Saved { id: "h1", record })
+    state.latest.put("h1", Latest { version })
+    state.last_version = version
+  }
+
+  if each(false, true) {
+    state.submit(access.device("bo"), "h1", stamp_of("3@1"), sheet_of(1, `{'size':8}`))
+  }
+
+  base = each("2@1", "3@1")
+  var sheet = sheet_of(1, "\{'size':{if base == "2@1" { 6 } else { size }}}")
+  sheet.dismissed.add((1, :conflict))
+  if each(false, true) {
+    state.submit_numbered(access.device("cy"), "h1", stamp_of(base), 1, sheet)
+  } else {
+    state.submit(access.device("cy"), "h1", stamp_of(base), sheet)
+  }
+
+  left = state.saved(state.last_version).record.answer(1).rivals
+  expect left.size == if base == "2@1" and size == 7 { 1 } else { 0 }
 }
 
 fn stamp_of(text: Str) -> Stamp { Stamp.read(text) else panic("it's a stamp") }
