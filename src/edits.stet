@@ -354,9 +354,8 @@ pub fn known(base: Record, earlier: Dropped?) -> Record {
   record
 }
 
-// An earlier release saved both `base` and a `later` version. Where it changed an answer's values
-// in between, it may also have raised the conflicts again, which left no sign. So those are left
-// out.
+// An earlier release saved both `base` and a `later` version. This leaves out the conflicts of each
+// answer whose values it changed in between, since it may have raised them again and left no sign.
 pub fn without_doubtful(base: Record, later: Record) -> Record {
   claim every id: QuestionId { base.answers.has(id) or not result.answers.has(id) }
 

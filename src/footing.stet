@@ -45,6 +45,11 @@ pub fn Footing.correct(
   spec first = (old self).start(current.items)
   claim first.leads_to(lens, sender, current, sent, result)
 
+  // Going back to what was displayed there loses nothing that was there.
+  claim if not first.was_cleared and sent == lens.shown(first.known) {
+    every item in first.found { result.items.count_of(item) >= first.found.count_of(item) }
+  }
+
   // The next send starts from the same place, so it's as if this one had never come.
   claim @start(result.items) == Undo { ..first, left: result.items }
 

@@ -140,7 +140,6 @@ fn Send.apply_to(
   }
 
   clear = if @dismisses(id, :ambiguous) { footing.dismiss(lens, current) } else { current }
-
   left = if @dismisses(id, :conflict) {
     edits.dismiss(lens, :conflict, @base.answer(id), clear)
   } else {
