@@ -171,6 +171,23 @@ def correct_the_largest_record():
     assert refused["reason"] == "too_large"
 
 
+def change_the_largest_record_late():
+    """The office picks a half of each village that was split, while the others hold old copies."""
+    office, old, new = Device("office"), Device(TABLETS[4]), Device(TABLETS[5])
+    [first] = old.sync(1, [{"id": "late", "answers": {"villages": VILLAGES, "ages": [4] * 4000}}])
+    second = new.call(op="fetch", edition=NEWEST, id="late")
+    norths = [f"north-{edition}" for edition in range(2, NEWEST + 1)]
+    [picked] = office.sync(NEWEST, [returned(second, villages=second["answers"]["villages"] + norths)])
+    assert not picked["flags"]
+
+    old.sync(1, [{**returned(first, villages=[], ages=[5] * 4000), "send": 1}])
+    old.sync(1, [{**returned(first, villages=[]), "send": 2}])
+    dismissal = [{"flag": "ambiguous", "question": "villages"}]
+    [last] = new.sync(NEWEST, [{**returned(second, villages=[]), "dismiss": dismissal}])
+    assert last["answers"] == picked["answers"]
+    assert [(flag["device"], flag["sent"]) for flag in last["flags"]] == [(name, []) for name in TABLETS[4:6]]
+
+
 def refuse_a_line_of_bad_records():
     count = MAX_LINE // 2 - 100
     tablet = Device(TABLETS[2])
@@ -197,7 +214,10 @@ def main():
         server = start()
         timed(read_everything)
         edit_a_large_part(part)
-        for step in [split_other_many_times, correct_the_largest_record, refuse_a_line_of_bad_records]:
+        for step in [
+            split_other_many_times, correct_the_largest_record, change_the_largest_record_late,
+            refuse_a_line_of_bad_records,
+        ]:
             timed(step)
         server.terminate()
         assert server.wait(30) == 0, "the server didn't stop cleanly"
