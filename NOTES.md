@@ -47,7 +47,10 @@
 - When two tablets change the same answer, the first edit to arrive stays. The second is kept beside
   it in a `conflict` flag until a person dismisses it. Lists aren't blended.
 - An answer that others have changed and changed back counts as unchanged, so a late edit replaces it
-  with no conflict. Repeats of one value in a list can't be told apart either, and are only counted.
+  with no conflict, and a correction takes back what its tablet did before. Repeats of one value in a
+  list can't be told apart either, and are only counted.
+- A numbered correction also takes back another tablet's edit that only agreed with the first send.
+- A dismissal that becomes a conflict still drops the base's ambiguous choices that are left.
 - Every device may read and edit every record, and has no quota, so any of them can fill the disk.
 - A revision resends no record. Old tablets see the flags that it causes when they next get each one.
 - Records can't be deleted.
@@ -75,6 +78,8 @@
   taken for a retry.
 - Once someone else has changed an answer, or the tablet has dismissed one of its unclear choices, a
   numbered correction brings back no detail that the sends before then replaced.
+- A correction that's a conflict leaves the tablet's earlier edits in place if they only added
+  values, and otherwise takes them back.
 - If someone else had made a tablet's edit first, the value is theirs, and correcting it is a
   conflict.
 - If a numbered send clears the one value that its edition displays, a later one puts its value in

@@ -85,6 +85,8 @@ A record should also have a `send`, from 1 to 2^53 − 1, which the tablet raise
 | Lower, or the highest again with the same answers and dismissals | Changes nothing, and is answered `merged` with the record as it stands. |
 | The highest again, with other answers or dismissals | Is `refused` as `bad_send`. |
 
+While nobody else changes an answer, and the tablet dismisses none of its ambiguous choices, its values are just as if only the highest send had arrived. So undoing a mistaken pick makes the choice ambiguous again, and changing the pick to something that it can't mean is a conflict. If others changed the answer before the tablet did, taking the edit back still restores all that it replaced. Dismissals stand.
+
 A send that changes nothing leaves the version alone, but its number counts. A refused one's doesn't. Once an edit from a base has been merged with a number, or without, the other kind of send is `refused` there as `bad_send`.
 
 ### Downloading only some questions
@@ -111,7 +113,17 @@ It lasts for one request, and doesn't change which records are returned or how `
 | `hidden` | The answer has `count` more values, which the caller's edition has no word or no room for. |
 | `conflict` | A `device` `sent` an edit, in its `edition`, that wasn't applied: someone else had changed that answer, or one that it couldn't display was in the way. `answer` is `sent` in the caller's words, if that's clear. If the device's edition takes one answer, it stands only for the one value that it displayed, and not for the whole list. |
 
-To drop a conflict or an ambiguous choice on purpose, send the record with the right answer and, for example, `"dismiss":[{"flag":"conflict","question":"water"}]`. That drops only what was in its base. It's refused in an edition whose question has since had its choices changed or been made a list.
+To drop a conflict or an ambiguous choice on purpose, send the record with the right answer and, for example, `"dismiss":[{"flag":"conflict","question":"water"}]`. That drops only what was in its base. A conflict that has been raised again since then stays, even with the same device and value. It's still one flag, but raising it again gives the record a new version. A dismissal is refused in an edition whose question has since had its choices changed or been made a list.
+
+### When two people change one answer
+
+The first change stays. The second takes effect if it undoes none of the first, changes nothing if it plainly agrees, and is otherwise a conflict. Clearing, unticking, picking a meaning, dismissing an ambiguous choice and settling are all changes.
+
+An edition may display too little to tell whether two changes agree. **If someone has already removed or replaced a value of a tablet's base, its edit is a conflict wherever the two could disagree about that value.** That's when the edit:
+
+- removes that value too, but one that has come since could stand for it, even if the tablet can't display that one
+- adds that value or one of its meanings, or fills a single answer that's now blank
+- dismisses it as ambiguous, but any value has come since that the tablet didn't send
 
 ### Finding flagged records
 
@@ -165,6 +177,14 @@ Earlier releases gave out versions and cursors such as `7@2`, which are only num
 
 A line may take 4 MiB, a stored record 256 KiB, the form with all its editions 2 MiB, and a name or an id 100 bytes. A sync or a listing returns up to `limit` records, which is 100 by default and at most 10,000. An integer has to be within ±(2^53 − 1).
 
+### Known limits
+
+- **A false conflict on a question that `only` left out.** If a tablet sends such a question the answer that it already has, and a later send from the same base leaves it out again, that's flagged as a clearing. No value changes.
+- **Two lists can be blended.** If a tablet can't display the boxes that someone else has ticked, its own ticks are added to them with no conflict. That holds even if `only` left the question out of its copy.
+- **An edit that the first release merged can be applied twice.** That release only remembered whole edits. If a tablet resends one with a further change, all of it is merged again, and may bring back what others have cleared or changed back. An exact resend is ignored.
+- **Earlier releases didn't save when a conflict was raised.** If one of them changed an answer's values after a dismissal's base, the dismissal drops none of that answer's conflicts, and has to be made again from a new copy. If it raised a conflict again and left the values as they were, the dismissal drops it.
+- **Nor did they save what an edit replaced.** A numbered edit from before the upgrade is only taken back in full if the stored values are just what its last send would make of the base. The base's values then come back, even one that had been dismissed or cleared before that send. And if a tablet with no numbers dismissed a choice before the upgrade, picking one of its meanings or filling the blank from the same base is a conflict.
+
 ## What's proved
 
 **Translating and flagging** (choices.stet, lens.stet, view.stet)
@@ -182,37 +202,37 @@ With `only`, these hold of the part of the record that was asked for.
 - An edit leaves every question alone that it didn't change or dismiss a flag of, including those that its edition doesn't ask.
 - With no number, a tablet can't undo its own edit from the same base. Putting the answer back alters no value, and is a conflict if the edition now displays something else. It's ignored if the whole record could be a retry from before that edit.
 - A dismissal drops just the unclear choices or the conflicts that were in its base, and only for its own question.
+- Dismissing an ambiguous choice is a conflict if someone has changed that choice and a value has come that the tablet didn't send, unless the tablet picked one of its meanings.
 
 And of each changed answer, once its own dismissals are done:
 
 - It stores nothing but what was there already and what was sent.
 - It drops no more copies of a value than the tablet was shown when it fetched. If others have removed those since, a hidden one that looks the same doesn't go in their place.
 - It keeps every choice that has no clear translation, unless a newer edition picks one of its meanings. An edition that takes one answer keeps every other value of a list.
-- It keeps every conflict, and every stored value that its base didn't have.
+- It keeps every conflict, and every stored value that its base didn't have. If it's a conflict itself, that's marked with the version that's about to be saved.
+- It doesn't add a value that others have removed since the fetch, or any meaning of one, and doesn't fill a single answer that they've cleared.
+- It's a conflict if a displayed value that it removes has gone already, and one that has come since could stand for it.
 - If it differs from what its edition now displays, it takes effect in full, removals included, or else it's kept as a conflict and no value changes.
 - If an edition that takes one answer displays it already, it's still a conflict unless the value that it replaced has gone. A clearing is also a conflict if someone has since given a value that the edition can't display.
 - It's never a conflict if the stored values are still those of its base, unless it's a single answer that only looked blank, because the edition couldn't display it.
 
-So the rule that nobody loses an edit is proved only in part. At least these can be lost with no conflict, though they're answered `merged` (REVIEWS.md, bugs 1 to 3):
-
-- Unticking a box, if someone has since made that value unclear to the tablet's edition.
-- Dismissing an ambiguous choice that has since been settled.
-- Clearing a choice, if another tablet, which had fetched it as ambiguous, then picks one of its meanings.
+It's only tested that a base never has a later version's conflict, which is what keeps a dismissal from dropping one. So are that edits which agree make no conflict, that a tablet's own dismissal isn't taken for someone else's change, and what's done about an earlier release's conflicts.
 
 **Numbered sends** (footing.stet, sends.stet, state.stet)
 
-A numbered send is merged from the tablet's *footing*, which is its base along with its own edits that took effect.
+A numbered send is merged from the tablet's *footing*, which is its base along with its own edits that took effect. Those that it has made since anyone else last changed the answer are taken back first.
 
 - An answer is left alone if it's as it was in the highest send so far, and has no new dismissal.
-- A changed answer has the guarantees under Merging, with the footing as its base. After a clearing that left hidden values, the next value replaces nothing: it goes in front, or is a conflict.
+- A changed answer has the guarantees under Merging, with the footing as its base and the values that were there before those edits. If it's a conflict, values that those edits only added may stay. After a clearing that left hidden values and isn't taken back, the next value replaces nothing: it goes in front, or is a conflict.
+- Each send leaves the next to start from the same place, until someone else changes the answer or an ambiguous choice is dismissed. Sending what was displayed there loses nothing that was there.
 - A later send can only replace values that the tablet was shown or gave. A conflict, or an edit that someone had made already, doesn't make a value the tablet's own.
 - While nobody else changes an answer, and none of its flags is dismissed, no send conflicts on it. The exceptions are a single answer that only looked blank, and an answer that `only` left out.
 - A send that's refused, or whose number is no higher than one before, saves nothing. Any other's number is saved, and no request lowers it. The highest number is only accepted again for the same answers and dismissals.
 - A numbered send is never accepted from a base where its device has had an edit merged without one.
 
-The first four are proved of the merge itself. That it's given the right record and earlier sends, and that its result is what's saved, is only tested. So for a numbered send, it's only tested that an unchanged record stays as it is in the store.
+The first five are proved of the merge itself. That it's given the right record and earlier sends, and that its result is what's saved, is only tested. So for a numbered send, it's only tested that an unchanged record stays as it is in the store.
 
-Also only tested are that an answer is merged from its footing when it has a new dismissal or follows such a clearing, telling whether two sends differ, and that a send with no number is refused after a numbered edit.
+Also only tested are that an answer is merged from its footing when it has a new dismissal, follows such a clearing or was last sent to an earlier release, that a dismissed choice doesn't come back, telling whether two sends differ, and that a send with no number is refused after a numbered edit.
 
 **Downloading only some questions** (selection.stet, edits.stet, state.stet)
 
@@ -221,7 +241,7 @@ Also only tested are that an answer is merged from its footing when it has a new
 - A send with no number removes no value and no conflict from a question that was left out of its base, whatever it says or dismisses. For a numbered send, that's only tested.
 - The check that a cursor's questions include all those now asked for never passes when one is missing.
 
-Nothing proves that a question that was left out gains no conflict, and it can gain a false one (REVIEWS.md, bug 4).
+Nothing proves that a question that was left out gains no conflict, and it can gain a false one, as Known limits says.
 
 Only tested are that each reply is made from the part that was picked out, with the very flags that it would otherwise have, that a version or a cursor names the questions that it came with, and when a cursor starts again. A saved list of questions is told from others by 128 bits of its hash.
 
@@ -276,7 +296,9 @@ The rest is only tested. That includes a flag's `count`, `sent` and `answer`, th
 |-|-|
 | src/surveys.tests | Generated forms, with every kind of question and step, against an independent model |
 | src/fieldwork.tests | Generated histories of revisions, late edits of whole records and of parts, dismissals and retries, by tablets of every edition, among listings and settlements that may be taken back |
-| src/corrections.tests | Generated numbered sends, of whole records and of parts, that arrive in any order, among other tablets' edits and settlements |
+| src/corrections.tests | Generated numbered sends, of whole records and of parts, that arrive in any order, among other tablets' edits and settlements, against the highest send alone |
+| src/clashes.tests | Generated late changes to choices that others have edited or settled, on forms that are split and merged in every edition |
+| src/disputes.tests | Generated conflicts and late dismissals, against a model of when each was raised |
 | src/histories.tests | Generated chains of revisions and edits to one question's choices |
 | src/main.tests | The whole server, with simulated races and faults, generated restores, changes of `only` and spoiled records, and that a stranger's replies don't depend on the data |
 | test/run.py | The built program, at its largest sizes and through a kill |
