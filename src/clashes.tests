@@ -168,7 +168,13 @@ fn Clash.known_after(self) -> List<Item> {
 // What she withdrew has gone, and so has anything that others may have turned it into.
 fn Clash.expect_withdrawn(self) {
   for item in @unticked() {
-    expect extra(@known, over: @now).has(item)
+    if @topic.is_list_in(@sheet.edition) {
+      expect not @now.has(item)
+    } else {
+      // A repeat that someone else has added is theirs, and stays.
+      expect extra(@known, over: @now).has(item) or extra(@was, over: @now).has(item)
+    }
+
     value = @topic.value(item, @sheet.edition) else panic("it was displayed")
     if extra(@known, over: @was).has(item) {
       expect not extra(@now, over: @known).any(other => @topic.may_be(other, @sheet.edition, value))

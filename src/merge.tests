@@ -149,3 +149,7 @@ test "an edit doesn't undo the removal of a value that its edition couldn't disp
   expect merged("water", 1, [truck], [], [:choice("well")]) == disputed([], 1, [:choice("well")])
   expect merged("water", 3, [surface], [], [:choice("truck")]) == answer([:choice("truck", 3)])
 }
+
+test "clearing one answer leaves a repeat of it that a settlement has made since" {
+  expect merged("water", 2, [piped, tap], [tap, tap], []) == answer([tap])
+}
