@@ -1,55 +1,48 @@
 # Notes
 
 ## Open questions about the spec
-- **What if a tablet sends an answer to a question that `only` left out of its copy?** It's taken as
-  a new answer from someone who saw a blank. So it fills a blank, and is a conflict if another answer
-  is there. A dismissal for such a question drops nothing.
-- **What does a cursor do when `only` changes?** It goes on if the request asks for no question that
-  the cursor's own sync left out. Otherwise it starts again from the first record, to keep rule 6.
-- **Is `"only":null` the same as no `only`?** It isn't a list of names, so it's taken to be a
-  `bad_request`.
+There are none.
 
 ## Rules that must always hold
+Where today's program falls short of one of these, README.md says so, under Known limits or Upgrading.
+
 1. If I fetch a record and send it back unchanged, nothing changes, whatever my edition or `only`.
    A send with a higher number does take back what my earlier ones from that base changed.
 2. Editing one answer never erases an answer that my edition can't display, or that `only` left out.
 3. When an old choice could mean several new ones, the record is flagged, and no guess is stored or
    shown. Only a person's edit or the office's settlement says which it is.
-4. When someone else has edited the same record, neither of us loses an edit. It's merged or flagged.
-5. An edit that the server confirmed survives a crash, and sending it again doesn't apply it twice.
-6. If I keep syncing, I get the latest version of every record, in my own edition, with every
+4. When two of us edit one record, neither loses an edit. The second takes full effect without
+   undoing the first, or is flagged. Clearing, unticking, picking a meaning, dropping an ambiguous
+   choice and settling all count as edits. There are two exceptions:
+   - An answer that others have changed and changed back counts as unchanged. So a late edit replaces
+     it with no conflict, and a correction takes back what its tablet did before.
+   - A numbered correction also takes back another tablet's edit that only agreed with the first send.
+5. A dismissal never drops a conflict that was raised after its base.
+6. An edit that the server confirmed survives a crash, and sending it again doesn't apply it twice.
+7. In whatever order my numbered sends from one base arrive, my latest is applied or flagged, and
+   erases nothing that I wasn't shown. Taking back my own edit never loses what was there before it,
+   unless someone has since changed that answer or dismissed its flag. Numbers from different bases
+   aren't compared.
+8. If I keep syncing, I get the latest version of every record, in my own edition, with every
    question that I now ask for. The one exception is a copy whose version a restore has lost, as
    README.md says.
-7. Only the agency's devices see records, and only its office revises the form, settles flags or
-   takes a settlement back.
-8. A version that I hand back never stands for answers other than those I fetched, even after a
+9. A version that I hand back never stands for answers other than those I fetched, even after a
    restore.
-9. In whatever order my numbered sends arrive, my latest is applied or flagged, and erases nothing
-   that I wasn't shown.
 10. A bad record never holds up a good one.
 11. A listing agrees with what fetching every record at that moment would show.
-12. A settlement changes only ambiguous values, each to one of its own meanings, in records that are
-    just as I listed them.
-13. Taking a settlement back never erases anyone's edit.
+12. Each answer and flag that I get with `only` is just what I'd have got without it, and none is
+    missing for a question that I named.
+13. A settlement changes only ambiguous values, each to one of its own meanings, in records that are
+    just as I listed them. Taking it back never erases anyone's edit.
 14. If I send a `settle` or an `unsettle` again, it finishes the job and reports all of it. Once it's
     finished, it always gets the same reply and changes nothing.
-15. Each answer and flag that I get with `only` is just what I'd have got without it, and none is
-    missing for a question that I named.
-16. A tablet that never uses `only` gets the same replies as if there were no such thing.
-17. Taking back my own edit by a numbered send never loses what was there before it, unless someone
-    has since changed that answer or dismissed its flag.
-18. When two of us change one answer, the second edit either takes full effect without undoing the
-    first, or is flagged. Clearing, unticking, picking a meaning, dropping an ambiguous choice and
-    settling all count as changes.
-19. A dismissal never drops a conflict that was raised after its base.
+15. Only the agency's devices see records, and only its office revises the form, settles flags or
+    takes a settlement back.
 
 ## Other rules that a user would notice
-- When two tablets change the same answer, the first edit to arrive stays. The second is kept beside
-  it in a `conflict` flag until a person dismisses it. Lists aren't blended.
-- An answer that others have changed and changed back counts as unchanged, so a late edit replaces it
-  with no conflict, and a correction takes back what its tablet did before. Repeats of one value in a
-  list can't be told apart either, and are only counted.
-- A numbered correction also takes back another tablet's edit that only agreed with the first send.
+- Two tablets' changes to one list aren't blended, so the second is a conflict. The exception is a
+  known limit: a tablet's ticks are added to boxes that it can't display.
+- Repeats of one value in a list can't be told apart, and are only counted.
 - A dismissal that becomes a conflict still drops the base's ambiguous choices that are left.
 - Every device may read and edit every record, and has no quota, so any of them can fill the disk.
 - A revision resends no record. Old tablets see the flags that it causes when they next get each one.
