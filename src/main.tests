@@ -2197,3 +2197,86 @@ test "so it does if raising it again changed nothing that a tablet could see" {
     expect h1_in(2) == with_anns_five(7)
   })
 }
+
+test "a conflict that a correction raised stays when a later send dismisses the choice in its way" {
+  with_piped(false, () => {
+    var ann = fetch_as("ann", 2)
+    ann.send(with_water("'tap'"))
+    ann.send(with_water("'well'"))
+    anns_well = water_conflict(2, "'well'", "'well'")
+    expect h1_in(1) == showing(with_water("'piped'"), "{piped_flag()},{anns_well}")
+
+    ann.send(with_water("'well'"), piped_dismissal)
+    expect h1_in(1) == showing(with_water("'well'"), anns_well)
+  })
+}
+
+test "a late answer is a conflict if the one that only looked blank has been cleared since" {
+  with_piped(false, () => {
+    var ann = fetch_as("ann", 2, each(false, true))
+    var bo = fetch_as("bo", 1, ann.is_numbered)
+    bo.send(no_water)
+    ann.send(with_water("'well'"))
+    expect h1_in(each(1, 2)) == showing(no_water, water_conflict(2, "'well'", "'well'"))
+  })
+}
+
+test "raising a conflict again saves a version, so a settlement from before skips the record" {
+  with_piped(false, () => {
+    is_numbered = each(false, true)
+    var first = fetch_as("ann", 2, is_numbered), bo = fetch_as("bo", 2, is_numbered)
+    bo.send(household("Omar", 4))
+    var second = fetch_as("ann", 2, is_numbered)
+    bo = fetch_as("bo", 2, is_numbered)
+    bo.send(household("Omar", 6))
+    first.send(household("Amal", 5))
+    disputed = with_anns_five(6).replace("Amal", "Omar")
+    expect h1_in(2) == disputed
+    expect flagged(2).last()?.ends_with("'as_of':'4@2'}") == true
+
+    second.send(household("Omar", 5))
+    expect h1_in(2) == disputed and fetch(2).contains("'version':'5@2'")
+    expect as_office(settle_as_tap("4@2")) == settled(0, "'h1'")
+  })
+}
+
+fn settle_as_tap(as_of: Str, name: Str = "s1", given: Str = "piped") -> Text {
+  "\{'op':'settle','name':'{name}','edition':2,'as_of':'{as_of}','question':'water','given':'{given}','choice':'tap'}"
+}
+
+test "a late dismissal that's a conflict still drops the ambiguous choices that are left" {
+  with_piped(true, () => {
+    put("bo", 1, "h1", with_water("['piped','well']"))
+    _ = publish(3, [
+      `{'step':'split_choice','question':'water','choice':'well','into':['open','covered']}`,
+    ])
+    var ann = fetch_as("ann", 3, each(false, true))
+    var bo = fetch_as("bo", 3, ann.is_numbered)
+    bo.send(with_water("['tap']"))
+    ann.send(no_water, piped_dismissal)
+    expect h1_in(3) == showing(with_water("['tap']"), water_conflict(3, "[]", "[]"))
+    expect h1_in(1) == showing(with_water("['piped']"), water_conflict(3, "[]", "[]"))
+  })
+}
+
+test "only the first page's as_of skips a record that changed after its page was listed" {
+  with_piped(false, () => {
+    put("cy", 1, "h2", `'water':'piped'`)
+    expect flagged(2, `'limit':1`) == [fetch(2), listed(2, water_counts(2, 0), "2@2", more: true)]
+    put("bo", 2, "h1", household("Omar", 4))
+    expect flagged(2, `'limit':1,'after':'h1'`)
+      == [fetch(2, "h2"), listed(2, water_counts(2, 0), "3@2")]
+
+    (as_of, reply) = each(("2@2", settled(1, "'h1'")), ("3@2", settled(2)))
+    expect as_office(settle_as_tap(as_of)) == reply
+  })
+}
+
+test "a settlement of a choice that nobody gave changes nothing, and uses up its name" {
+  with_piped(false, () => {
+    expect flagged(2).last() == listed(1, water_counts(1, 0), "1@2")
+    expect as_office(settle_as_tap("1@2", given: "pipd")) == settled(0)
+    expect reason_for("office", settle_as_tap("1@2")) == "bad_settlement"
+    expect as_office(settle_as_tap("1@2", name: "s2")) == settled(1)
+  })
+}
