@@ -45,7 +45,7 @@ test "the same change, made twice from one version, is no conflict" (_run: u64) 
     first = household.stored()
 
     // With one answer, a clearing that leaves hidden values can't be told from the next clearing.
-    if first.rivals == was.rivals
+    if first.conflicts == was.conflicts
         and (household.topic().is_list_in(edition) or was.items.size < 2) {
       household.send("ann {step}", base, one_of([none, some(1)]), sheet)
       expect household.stored() == first
@@ -128,7 +128,11 @@ fn Household.clash(edit self) {
     sheet = @draw_sheet(edition, known)
     @send("ann", base, if is_numbered { number } else { none }, sheet)
     now = @stored()
-    if now.rivals.any(rival => rival.device == "ann" and rival.values == sheet.values(0)) { return }
+    if now.conflicts.any(
+      conflict => conflict.device == "ann" and conflict.values == sheet.values(0)
+    ) {
+      return
+    }
 
     clash = Clash { topic: @topic(), sheet, known, was: was.items, now: now.items }
     clash.expect_withdrawn()

@@ -4,7 +4,7 @@
 import sim { one_of }
 import ./access
 import ./form { QuestionId }
-import ./record { Answer, Item, Record, Rival, Value }
+import ./record { Answer, Item, Record, Conflict, Value }
 import ./revision { Edition, Name }
 import ./selection
 import ./sheet { Dismissible, Sheet }
@@ -234,8 +234,9 @@ fn Visit.expect_applied_or_flagged(self, id: QuestionId, sheet: Sheet, was: Answ
     and not topic.is_list_in(@edition)
     and (now.items.size < was.items.size
       or not now.items.any(item => (@hers.get((id, item)) else 0) > 0))
-  is_flagged =
-    now.rivals.any(rival => rival.device == "ann" and are_alike(topic, rival.values, sent))
+  is_flagged = now.conflicts.any(
+    conflict => conflict.device == "ann" and are_alike(topic, conflict.values, sent)
+  )
   expect are_alike(topic, topic.displayed(now.items, @edition), sent) or is_cleared or is_flagged
 }
 
@@ -245,7 +246,7 @@ fn Visit.expect_no_conflict_with_herself(self, id: QuestionId, sheet: Sheet, now
   seen = topic.displayed_items(base.items, @edition)
   is_list = topic.is_list_in(@edition)
   if not is_list and seen.is_empty() and not base.items.is_empty() { return }
-  expect now.rivals.all(rival => rival.device != "ann")
+  expect now.conflicts.all(conflict => conflict.device != "ann")
   if is_list { return }
 
   clear = now.items.count(item => topic.value(item, @edition) is not none)
@@ -277,18 +278,18 @@ fn Visit.expect_only_hers_erased(
     @hers[(id, item)] = left
   }
 
-  own = Rival {
+  own = Conflict {
     device: "ann",
     edition: @edition,
     values: sheet.values(id),
     raised_in: @state.last_version,
   }
 
-  for rival in was.rivals {
-    expect now.rivals.has(rival)
-      or (rival.is_like(own) and now.rivals.has(own))
-      or (sheet.dismissed.has((id, :conflict)) and base.rivals.has(rival))
+  for conflict in was.conflicts {
+    expect now.conflicts.has(conflict)
+      or (conflict.is_like(own) and now.conflicts.has(own))
+      or (sheet.dismissed.has((id, :conflict)) and base.conflicts.has(conflict))
   }
 
-  expect now.rivals.all(rival => was.rivals.has(rival) or rival == own)
+  expect now.conflicts.all(conflict => was.conflicts.has(conflict) or conflict == own)
 }

@@ -46,9 +46,11 @@ test "a dismissal drops just the conflicts that were last raised before its fetc
     }
 
     answer = server.saved(server.last_version).record.answer(question)
-    expect answer.items == [:integer(size)] and answer.rivals.size == raised_at.size
+    expect answer.items == [:integer(size)] and answer.conflicts.size == raised_at.size
     expect raised_at.keys().all(((by, value)) => {
-      answer.rivals.any(rival => rival.device == by and rival.values == [:integer(value)])
+      answer.conflicts.any(
+        conflict => conflict.device == by and conflict.values == [:integer(value)]
+      )
     })
   }
 }

@@ -293,7 +293,7 @@ fn Edit.apply_to(
   // A dismissal isn't passed over because someone has made something else of the choice.
   claim if succeeds and @dismissed.has((id, :ambiguous)) {
     can_be_dropped(lens, base.items, current.items, held)
-      or has_conflict(lens, sender, result.rivals, held)
+      or has_conflict(lens, sender, result.conflicts, held)
   }
 
   claim if succeeds and base == Answer {} { keeps_all(current, result) }
@@ -392,11 +392,14 @@ pub fn dismiss(lens: Lens, flag: Dismissible, base: Answer, current: Answer) -> 
         item => lens.value(item) is not none
           or current.items.count_of(item) > base.items.count_of(item),
       )
-      Answer { items, rivals: current.rivals }
+      Answer { items, conflicts: current.conflicts }
     }
     :conflict => {
-      seen = Set.of(base.rivals)
-      Answer { items: current.items, rivals: current.rivals.filter(rival => not seen.has(rival)) }
+      seen = Set.of(base.conflicts)
+      Answer {
+        items: current.items,
+        conflicts: current.conflicts.filter(conflict => not seen.has(conflict)),
+      }
     }
   }
 }
@@ -414,10 +417,10 @@ spec fn without_flags(
     lens.value(item) is not none or current.items.count_of(item) > base.items.count_of(item)
   })
 
-  rivals = current.rivals.filter(rival => not base.rivals.has(rival))
+  conflicts = current.conflicts.filter(each => not base.conflicts.has(each))
   Answer {
     items: if ambiguous { items } else { current.items },
-    rivals: if conflict { rivals } else { current.rivals },
+    conflicts: if conflict { conflicts } else { current.conflicts },
   }
 }
 
@@ -445,7 +448,7 @@ spec fn Edit.leads_to(
 
 pub spec fn keeps_all(before: Answer, after: Answer) -> Bool {
   (every item in before.items { after.items.has(item) })
-    and keeps_conflicts(before.rivals, after.rivals)
+    and keeps_conflicts(before.conflicts, after.conflicts)
 }
 
 // The edit gives these values to a question, but for the order of any ticked boxes.

@@ -64,5 +64,5 @@ test "dismissing an unclear choice doesn't undo an edit that has given it again 
     sheet_of(4, `{'water':['borehole']}`),
     dismissal,
   )
-  expect answers_in(1, after) == `{'water':'piped'}` and after.answer(water).rivals.size == 1
+  expect answers_in(1, after) == `{'water':'piped'}` and after.answer(water).conflicts.size == 1
 }

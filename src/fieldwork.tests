@@ -7,7 +7,7 @@ import sim { one_of }
 import ./access
 import ./form { QuestionId }
 import ./listing { Listing }
-import ./record { Answer, Item, Record, Rival, Value }
+import ./record { Answer, Item, Record, Conflict, Value }
 import ./refusal { Refusal }
 import ./reply { Counts, Listed, Report }
 import ./request { Flagged, Settle }
@@ -122,7 +122,7 @@ fn narrowed(take whole: View, only: [Name]) -> View {
   whole.flags.retain(flag => match flag {
     :ambiguous(unclear) => only.has(unclear.question)
     :hidden(hidden) => only.has(hidden.question)
-    :conflict(rival) => only.has(rival.question)
+    :conflict(conflict) => only.has(conflict.question)
   })
 
   whole
@@ -294,8 +294,8 @@ fn copies(items: [Item], item: Item) -> Int { items.count(other => other == item
 
 fn Outcome.seen(self) -> List<Value> { @topic.displayed(@base.items, @edition) }
 
-fn Outcome.rival(self) -> Rival {
-  Rival { device: @device, edition: @edition, values: @held, raised_in: @version }
+fn Outcome.own_conflict(self) -> Conflict {
+  Conflict { device: @device, edition: @edition, values: @held, raised_in: @version }
 }
 
 // Whether the tablet dismissed this unclear choice, or said what it means.
@@ -322,24 +322,24 @@ fn Outcome.expect_nothing_lost(self) {
     expect copies(@now.items, item) >= min(copies(@was.items, item), fetched - shown)
   }
 
-  for rival in @was.rivals {
-    expect @now.rivals.has(rival)
-      or (rival.is_like(@rival()) and @now.rivals.has(@rival()))
-      or (@sent.dismissed.has(:conflict) and @base.rivals.has(rival))
+  for conflict in @was.conflicts {
+    expect @now.conflicts.has(conflict)
+      or (conflict.is_like(@own_conflict()) and @now.conflicts.has(@own_conflict()))
+      or (@sent.dismissed.has(:conflict) and @base.conflicts.has(conflict))
   }
 }
 
 fn Outcome.expect_nothing_invented(self) {
   given = @sent.values.map(value => value.given_in(@edition))
   expect @now.items.all(item => copies(@now.items, item) <= copies(@was.items + given, item))
-  expect @now.rivals.all(rival => @was.rivals.has(rival) or rival == @rival())
+  expect @now.conflicts.all(conflict => @was.conflicts.has(conflict) or conflict == @own_conflict())
 }
 
 fn Outcome.expect_edit_kept(self) {
   if not @sent.is_edit {
     // A dismissal is only a conflict if someone has changed the values that it was about.
     if @was.items == @base.items or not @sent.dismissed.has(:ambiguous) {
-      expect @now.rivals.all(rival => @was.rivals.has(rival))
+      expect @now.conflicts.all(conflict => @was.conflicts.has(conflict))
     }
 
     return
@@ -347,7 +347,7 @@ fn Outcome.expect_edit_kept(self) {
 
   if are_alike(@topic, @sent.values, @seen()) {
     expect are_alike(@topic, @topic.displayed(@now.items, @edition), @sent.values)
-      or @now.rivals.has(@rival())
+      or @now.conflicts.has(@own_conflict())
     return
   }
 
@@ -355,12 +355,12 @@ fn Outcome.expect_edit_kept(self) {
   is_list = @topic.is_list_in(@edition)
   is_applied = are_alike(@topic, @topic.displayed(@now.items, @edition), @sent.values)
     or (not is_list and @sent.values.is_empty() and @now.items.size == @was.items.size - 1)
-  expect (is_applied and @is_rid_of_unwanted()) or @now.rivals.has(@rival())
+  expect (is_applied and @is_rid_of_unwanted()) or @now.conflicts.has(@own_conflict())
 
   // There's no conflict unless someone else has changed the answer, or it only looked blank.
   looked_blank = not is_list and @seen().is_empty() and not @base.items.is_empty()
   if @was.items == @base.items and (not looked_blank or @base.items.any(item => @settles(item))) {
-    expect is_applied and @now.rivals.all(rival => @was.rivals.has(rival))
+    expect is_applied and @now.conflicts.all(conflict => @was.conflicts.has(conflict))
     expect not is_list or @now.items.all(item => not @settles(item))
   }
 }
@@ -384,7 +384,9 @@ fn Outcome.is_rid_of_unwanted(self) -> Bool {
 
 fn Outcome.expect_flags_dismissed(self) {
   if @sent.dismissed.has(:conflict) {
-    expect @base.rivals.all(rival => rival == @rival() or not @now.rivals.has(rival))
+    expect @base.conflicts.all(
+      conflict => conflict == @own_conflict() or not @now.conflicts.has(conflict)
+    )
   }
 
   if @sent.dismissed.has(:ambiguous) {
@@ -444,7 +446,7 @@ fn World.list(self) {
     fetched = @survey.view(@record_at(version), edition)
     flags: List<(Name, Dismissible)> = fetched.flags.filter_map(flag => match flag {
       :ambiguous(unclear) => (copy unclear.question, Dismissible.ambiguous)
-      :conflict(rival) => (copy rival.question, Dismissible.conflict)
+      :conflict(conflict) => (copy conflict.question, Dismissible.conflict)
       :hidden(_) => none
     })
 

@@ -59,7 +59,8 @@ pub fn Footing.correct(
   merged = next.merge(lens, sender, Answer { ..current, items: start.found }, sent)
 
   // A conflict alters no value, except to bring back one that the earlier edits replaced.
-  if merged.rivals != current.rivals and surplus(start.found, over: current.items).is_empty() {
+  if merged.conflicts != current.conflicts
+      and surplus(start.found, over: current.items).is_empty() {
     @undo = start
     return Answer { ..merged, items: current.items }
   }
@@ -84,10 +85,10 @@ fn Footing.merge(edit self, lens: Lens, sender: Sender, current: Answer, sent: [
   // It's merged as if the footing were its base, so the claims of `merge` apply. But after a
   // clearing it replaces nothing: it's added in front, or else it's a conflict.
   claim if was.is_cleared {
-    (result.items == as_given + current.items and result.rivals == current.rivals)
+    (result.items == as_given + current.items and result.conflicts == current.conflicts)
       or (result.items == current.items
-        and has_conflict(lens, sender, result.rivals, sent)
-        and keeps_conflicts(current.rivals, result.rivals))
+        and has_conflict(lens, sender, result.conflicts, sent)
+        and keeps_conflicts(current.conflicts, result.conflicts))
   } else {
     result == merge(lens, sender, was.answer, current, sent)
   }
@@ -95,7 +96,7 @@ fn Footing.merge(edit self, lens: Lens, sender: Sender, current: Answer, sent: [
   // The footing never comes to offer the next send anything that the tablet wasn't shown and didn't
   // give. In an edition that takes one answer, the only clear value on offer is the first.
   claim if result.items == current.items { self == was }
-  claim @answer.rivals == was.answer.rivals
+  claim @answer.conflicts == was.answer.conflicts
   claim every item in @answer.items {
     (not lens.is_list() and lens.value(item) is not none)
       or @answer.items.count_of(item) <= was.answer.items.count_of(item) + as_given.count_of(item)
@@ -107,13 +108,13 @@ fn Footing.merge(edit self, lens: Lens, sender: Sender, current: Answer, sent: [
 
   // While nobody else changes the answer, no send conflicts, unless the base only looked blank.
   claim if was.is_in_step(lens, current) and (lens.is_list() or sent.size <= 1) {
-    result.rivals == current.rivals and @is_in_step(lens, result)
+    result.conflicts == current.conflicts and @is_in_step(lens, result)
   }
 
   merged = if not @is_cleared {
     merge(lens, sender, @answer, current, sent)
   } else if current.items == @answer.items {
-    Answer { items: given(lens, sent) + current.items, rivals: current.rivals }
+    Answer { items: given(lens, sent) + current.items, conflicts: current.conflicts }
   } else {
     with_conflict(lens, sender, current, sent)
   }
@@ -157,7 +158,7 @@ pub fn Footing.dismiss(edit self, lens: Lens, current: Answer) -> Answer {
     @answer.items.count_of(item) <= (old self).answer.items.count_of(item)
   }
 
-  claim @answer.rivals == (old self).answer.rivals
+  claim @answer.conflicts == (old self).answer.conflicts
   claim @is_cleared == (old self).is_cleared
 
   left = edits.dismiss(lens, :ambiguous, @answer, current)
@@ -189,7 +190,7 @@ pub spec fn Undo.leads_to(
   alone = merge(lens, sender, Answer { items: @known }, Answer { ..current, items: @found }, sent)
   @was_cleared
     or after == alone
-    or (alone.rivals != current.rivals
+    or (alone.conflicts != current.conflicts
       and after == Answer { ..alone, items: current.items }
       and every item in @found { @found.count_of(item) <= current.items.count_of(item) })
 }

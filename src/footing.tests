@@ -1,4 +1,4 @@
-import ./record { Item, Rival }
+import ./record { Item, Conflict }
 import ./revision { Edition, Name }
 import ./samples { survey }
 
@@ -15,7 +15,9 @@ fn Trial.send(edit self, values: [Value]) {
   @stored = @footing.correct(lens, Sender { device: "ann", version: 1 }, @stored, values)
 }
 
-fn Trial.conflicts(self) -> List<List<Value>> { @stored.rivals.map(rival => copy rival.values) }
+fn Trial.conflicts(self) -> List<List<Value>> {
+  @stored.conflicts.map(conflict => copy conflict.values)
+}
 
 fn sizes(numbers: [Int]) -> List<Item> { numbers.map(number => Item.integer(number)) }
 

@@ -4,7 +4,7 @@ import ./edits
 import ./form { Form }
 import ./lens { Lens }
 import ./paths as model { Change, Path, Word, follow, names }
-import ./record { Item, Record, Rival, Sender, Value }
+import ./record { Item, Record, Conflict, Sender, Value }
 import ./revision { AddQuestion, Edition, Step }
 import ./sheet { Sheet }
 
@@ -133,7 +133,7 @@ fn expect_nothing_lost(
 ) {
   was = current.answer(0)
   now = after.answer(0)
-  expect was.rivals.all(rival => now.rivals.has(rival))
+  expect was.conflicts.all(conflict => now.conflicts.has(conflict))
   for item in was.items {
     if now.items.has(item) { continue }
 
@@ -157,6 +157,6 @@ fn expect_edit_kept(world: World, current: Record, after: Record, edition: Editi
     world.displayed(after, edition) == Set.of(sent)
   }
 
-  expect is_applied or after.answer(0).rivals
-    .has(Rival { device: "ann", edition, values: values(sent), raised_in: 1 })
+  expect is_applied or after.answer(0).conflicts
+    .has(Conflict { device: "ann", edition, values: values(sent), raised_in: 1 })
 }

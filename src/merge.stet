@@ -1,6 +1,6 @@
 // Merges a tablet's edit of one answer into the stored answer.
 import ./lens { Lens }
-import ./record { Answer, Item, Rival, Sender, Value, surplus }
+import ./record { Answer, Item, Conflict, Sender, Value, surplus }
 
 // The tablet fetched `base`, and sent back `sent`. The answer is now `current`. If `sent` is just
 // what it fetched, it's taking back an earlier edit.
@@ -18,7 +18,7 @@ pub fn merge(lens: Lens, sender: Sender, base: Answer, current: Answer, sent: [V
 
   // What others have added since the fetch stays, and so does every conflict.
   claim every item in current.items { base.items.has(item) or result.items.has(item) }
-  claim keeps_conflicts(current.rivals, result.rivals)
+  claim keeps_conflicts(current.conflicts, result.conflicts)
 
   // What they've removed doesn't come back, even as one of its meanings, and a single answer that
   // they've cleared stays blank.
@@ -29,12 +29,15 @@ pub fn merge(lens: Lens, sender: Sender, base: Answer, current: Answer, sent: [V
 
   // An edit's new values are stored, or else the whole edit is kept as a conflict.
   claim stores_new_values(lens, current.items, result.items, sent)
-    or any rival in result.rivals { rival.edition == lens.edition and rival.values == sent }
+    or any conflict in result.conflicts {
+      conflict.edition == lens.edition and conflict.values == sent
+    }
 
   // All of an edit takes effect, removals included, or else it's kept as a conflict and none does.
   claim (lens.are_same(sent, lens.shown(current.items)) and result == current)
-    or (is_applied(lens, current.items, result.items, sent) and result.rivals == current.rivals)
-    or (result.items == current.items and has_conflict(lens, sender, result.rivals, sent))
+    or (is_applied(lens, current.items, result.items, sent)
+      and result.conflicts == current.conflicts)
+    or (result.items == current.items and has_conflict(lens, sender, result.conflicts, sent))
 
   // Where an edition takes one answer, a value that has taken effect is the one that it displays.
   claim if not lens.is_list() and sent is [value] and result.items != current.items {
@@ -46,17 +49,17 @@ pub fn merge(lens: Lens, sender: Sender, base: Answer, current: Answer, sent: [V
       and lens.are_same(sent, lens.shown(current.items))
       and not lens.are_same(sent, lens.shown(base.items)) {
     is_rid_of_seen(lens, base.items, result.items, sent)
-      or has_conflict(lens, sender, result.rivals, sent)
+      or has_conflict(lens, sender, result.conflicts, sent)
   }
 
   // Nor does a value that it got rid of live on as something else that someone has made of it.
-  claim has_conflict(lens, sender, result.rivals, sent)
+  claim has_conflict(lens, sender, result.conflicts, sent)
     or has_no_heir(lens, base.items, current.items, sent)
 
   // There's no conflict unless someone else has changed the answer, or it only looked blank.
   claim if current.items == base.items
       and (lens.is_list() or base.items.is_empty() or not lens.shown(base.items).is_empty()) {
-    result.rivals == current.rivals
+    result.conflicts == current.conflicts
   }
 
   if lives_on(lens, base.items, current.items, sent) {
@@ -77,7 +80,7 @@ pub fn merge(lens: Lens, sender: Sender, base: Answer, current: Answer, sent: [V
       and not undoes_removal(lens, base.items, current.items, sent)
       and rewritten(lens, current.items, sent) is some(items)
       and drops_only_seen(lens, base.items, current.items, items) {
-    return Answer { items, rivals: current.rivals }
+    return Answer { items, conflicts: current.conflicts }
   }
 
   with_conflict(lens, sender, current, sent)
@@ -85,18 +88,18 @@ pub fn merge(lens: Lens, sender: Sender, base: Answer, current: Answer, sent: [V
 
 // A conflict that's raised again keeps its place, but is as new as any other.
 pub fn with_conflict(lens: Lens, sender: Sender, current: Answer, sent: [Value]) -> Answer {
-  claim result.items == current.items and has_conflict(lens, sender, result.rivals, sent)
-  claim keeps_conflicts(current.rivals, result.rivals)
+  claim result.items == current.items and has_conflict(lens, sender, result.conflicts, sent)
+  claim keeps_conflicts(current.conflicts, result.conflicts)
 
-  var rivals = copy current.rivals
-  rival = sender.rival(lens.edition, sent)
-  if rivals.find_where(other => other.is_like(rival)) is some(at) {
-    rivals[at] = rival
+  var conflicts = copy current.conflicts
+  conflict = sender.conflict(lens.edition, sent)
+  if conflicts.find_where(other => other.is_like(conflict)) is some(at) {
+    conflicts[at] = conflict
   } else {
-    rivals.push(rival)
+    conflicts.push(conflict)
   }
 
-  Answer { items: current.items, rivals }
+  Answer { items: current.items, conflicts }
 }
 
 // Whether a dismissal of the unclear choices in `base` is a conflict. Someone has already changed
@@ -401,23 +404,23 @@ spec fn is_displayed(lens: Lens, items: [Item], item: Item) -> Bool {
 }
 
 // Each conflict is still there, though it may have been raised again.
-pub spec fn keeps_conflicts(before: [Rival], after: [Rival]) -> Bool {
-  every rival in before {
+pub spec fn keeps_conflicts(before: [Conflict], after: [Conflict]) -> Bool {
+  every conflict in before {
     any other in after {
-      other.device == rival.device
-        and other.edition == rival.edition
-        and other.values == rival.values
+      other.device == conflict.device
+        and other.edition == conflict.edition
+        and other.values == conflict.values
     }
   }
 }
 
 // It has this edit's own version, so no dismissal from an earlier one has it in its base.
-pub spec fn has_conflict(lens: Lens, sender: Sender, rivals: [Rival], sent: [Value]) -> Bool {
-  any rival in rivals {
-    rival.device == sender.device
-      and rival.edition == lens.edition
-      and rival.values == sent
-      and rival.raised_in == sender.version
+pub spec fn has_conflict(lens: Lens, sender: Sender, conflicts: [Conflict], sent: [Value]) -> Bool {
+  any conflict in conflicts {
+    conflict.device == sender.device
+      and conflict.edition == lens.edition
+      and conflict.values == sent
+      and conflict.raised_in == sender.version
   }
 }
 

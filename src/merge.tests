@@ -21,7 +21,7 @@ fn water(edition: Edition, stored: [Item], sent: [Name]) -> Answer {
 fn answer(items: [Item]) -> Answer { Answer { items } }
 
 fn disputed(items: [Item], edition: Edition, values: [Value]) -> Answer {
-  Answer { items, rivals: [Rival { device: "ann", edition, values, raised_in: 1 }] }
+  Answer { items, conflicts: [Conflict { device: "ann", edition, values, raised_in: 1 }] }
 }
 
 const piped: Item = :choice("piped", 1)

@@ -2,6 +2,7 @@
 // the edition that it was given in, and is translated whenever it's read. So there's never a guess
 // to store, and a revision rewrites no record.
 import json { Json }
+import server/store
 import ./form { QuestionId }
 import ./revision { Edition, Name }
 import ./stamp { Version }
@@ -14,7 +15,7 @@ pub type Item = text(Text) | integer(Int) | choice(Name, Edition)
 
 // An edit that couldn't be applied without losing something, kept just as it was sent. It has no
 // values if the edit cleared the answer.
-pub data Rival {
+pub data Conflict {
   device: Text,
   edition: Edition,
   values: List<Value>,
@@ -24,18 +25,23 @@ pub data Rival {
   raised_in: Version? = none,
 }
 
-pub fn Rival.is_like(self, other: Rival) -> Bool {
+pub fn Conflict.is_like(self, other: Conflict) -> Bool {
   @device == other.device and @edition == other.edition and @values == other.values
 }
 
 // The device that an edit is from, and the version that will be saved if it changes the record.
 pub data Sender { device: Str, version: Version }
 
-pub fn Sender.rival(self, edition: Edition, values: [Value]) -> Rival {
-  Rival { device: @device, edition, values, raised_in: @version }
+pub fn Sender.conflict(self, edition: Edition, values: [Value]) -> Conflict {
+  Conflict { device: @device, edition, values, raised_in: @version }
 }
 
-pub data Answer { items: List<Item> = [], rivals: List<Rival> = [] }
+pub data Answer { items: List<Item> = [], conflicts: List<Conflict> = [] }
+
+// Data folders have the field under its first name. So does the JSON by which a record's size is
+// measured, where a longer name would lower the limit.
+pub Answer is store.Row { conflicts as "rivals" }
+pub Answer is Json { conflicts as "rivals" }
 
 // A blank answer has no entry.
 pub data Record { answers: Map<QuestionId, Answer> = Map() }
@@ -57,7 +63,7 @@ pub fn Record.set(edit self, id: QuestionId, take answer: Answer) {
 }
 
 pub fn Answer.without(take self, items: Set<Item>) -> Answer {
-  Answer { items: @items.filter(item => not items.has(item)), rivals: @rivals }
+  Answer { items: @items.filter(item => not items.has(item)), conflicts: @conflicts }
 }
 
 // Returns the items that come more often in `items` than in `over`.

@@ -129,7 +129,7 @@ fn Send.apply_to(
   claim if succeeds and @dismisses(id, :ambiguous) {
     spec seen_as = Lens { question: form.questions[id], edition: @sheet.edition }
     can_be_dropped(seen_as, (old footing).answer.items, current.items, @sheet.values(id))
-      or has_conflict(seen_as, @sender, result.rivals, @sheet.values(id))
+      or has_conflict(seen_as, @sender, result.conflicts, @sheet.values(id))
   }
 
   lens = Lens { question: form.questions[id], edition: @sheet.edition }
@@ -163,10 +163,10 @@ fn Send.tries_again(self, lens: Lens, id: QuestionId, before: Answer, after: Ans
 }
 
 fn Send.is_conflict_in(self, answer: Answer, lens: Lens, sent: [Value]) -> Bool {
-  answer.rivals.any(rival => {
-    rival.device == @sender.device
-      and rival.edition == lens.edition
-      and lens.are_same(rival.values, sent)
+  answer.conflicts.any(conflict => {
+    conflict.device == @sender.device
+      and conflict.edition == lens.edition
+      and lens.are_same(conflict.values, sent)
   })
 }
 

@@ -33,7 +33,7 @@ fn answers_in(edition: Edition, server: State) -> Text {
 }
 
 fn count_conflicts(server: State) -> Int {
-  stored(server).answers.values().sum(answer => answer.rivals.size)
+  stored(server).answers.values().sum(answer => answer.conflicts.size)
 }
 
 test "the highest number again is the same send, however its blanks and ticks are written" {

@@ -170,7 +170,7 @@ fn State.save_items(
   claim @only_adds_versions(was)
 
   var record = copy latest.record
-  record.set(question, Answer { items, rivals: record.answer(question).rivals })
+  record.set(question, Answer { items, conflicts: record.answer(question).conflicts })
   @save(latest.id, record) catch Refusal(_) { return false }
   true
 }
@@ -289,7 +289,7 @@ spec fn State.settled_by(self, id: Name, question: QuestionId) -> Name? {
 // The record is as it `was`, conflicts and all, but for having these values for this question.
 spec fn differs_only_by(now: Record, was: Record, question: QuestionId, items: [Item]) -> Bool {
   now.answer(question).items == items
-    and now.answer(question).rivals == was.answer(question).rivals
+    and now.answer(question).conflicts == was.answer(question).conflicts
     and every other: QuestionId {
       other == question or now.answers.get(other) == was.answers.get(other)
     }

@@ -1,5 +1,5 @@
 import ./access
-import ./record { Rival }
+import ./record { Conflict }
 import ./samples { revisions, sheet_of, steps_of, survey }
 
 // The state of a new server, for the tests that run none.
@@ -37,10 +37,10 @@ fn as_an_earlier_release_left_it() -> State {
 
 test "an earlier release's conflict is dismissed, unless that release changed the answer since" {
   var state = as_an_earlier_release_left_it()
-  (size, rivals) = (each(6, 7), [Rival { device: "ann", edition: 1, values: [:integer(5)] }])
+  (size, conflicts) = (each(6, 7), [Conflict { device: "ann", edition: 1, values: [:integer(5)] }])
   for (version, value) in [(2, 6), (3, size)] {
     var record = Record {}
-    record.set(1, Answer { items: [:integer(value)], rivals })
+    record.set(1, Answer { items: [:integer(value)], conflicts })
     state.versions.insert(version, Saved { id: "h1", record })
     state.latest.put("h1", Latest { version })
     state.last_version = version
@@ -59,7 +59,7 @@ test "an earlier release's conflict is dismissed, unless that release changed th
     state.submit(access.device("cy"), "h1", stamp_of(base), sheet)
   }
 
-  left = state.saved(state.last_version).record.answer(1).rivals
+  left = state.saved(state.last_version).record.answer(1).conflicts
   expect left.size == if base == "2@1" and size == 7 { 1 } else { 0 }
 }
 

@@ -4,11 +4,11 @@ import json { Tree }
 import sim { one_of }
 import ./form { Field, Form, QuestionId }
 import ./paths { Change, Path, Word, follow, meanings, names, words_in }
-import ./record { Answer, Item, Record, Rival, Value }
+import ./record { Answer, Item, Record, Conflict, Value }
 import ./request { Settle }
 import ./revision { AddQuestion, Edition, Kind, Name, RenameQuestion, Step, Target }
 import ./stamp { Stamp }
-import ./view { Ambiguous, Conflict, Flag, Hidden, View }
+import ./view { AmbiguousFlag, ConflictFlag, Flag, HiddenFlag, View }
 
 pub data Asked { name: Name, is_list: Bool }
 
@@ -199,8 +199,8 @@ pub fn Survey.view(self, record: Record, edition: Edition) -> View {
 
     clear_or_missing = answer.items.count(item => topic.could_be(item, edition).is_empty())
     count = clear_or_missing - topic.displayed_items(answer.items, edition).size
-    if count > 0 { flags.push(:hidden(Hidden { question: name, count })) }
-    for rival in answer.rivals { flags.push(topic.conflict(name, rival, edition)) }
+    if count > 0 { flags.push(:hidden(HiddenFlag { question: name, count })) }
+    for conflict in answer.conflicts { flags.push(topic.conflict_flag(name, conflict, edition)) }
   }
 
   View { answers, flags }
@@ -217,17 +217,17 @@ fn Topic.ambiguity(self, question: Name, items: [Item], edition: Edition) -> Fla
   }
 
   if given.is_empty() { return none }
-  :ambiguous(Ambiguous { question, given, edition, could_be: could_be.sorted() })
+  :ambiguous(AmbiguousFlag { question, given, edition, could_be: could_be.sorted() })
 }
 
-fn Topic.conflict(self, question: Name, rival: Rival, edition: Edition) -> Flag {
-  items = rival.values.map(value => value.given_in(rival.edition))
+fn Topic.conflict_flag(self, question: Name, conflict: Conflict, edition: Edition) -> Flag {
+  items = conflict.values.map(value => value.given_in(conflict.edition))
   is_clear = @displayed_items(items, edition).size == items.size
-  :conflict(Conflict {
+  :conflict(ConflictFlag {
     question,
-    device: rival.device,
-    edition: rival.edition,
-    sent: @json(rival.values, rival.edition),
+    device: conflict.device,
+    edition: conflict.edition,
+    sent: @json(conflict.values, conflict.edition),
     answer: if is_clear { @json(@displayed(items, edition), edition) } else { none },
   })
 }
@@ -309,7 +309,7 @@ fn Topic.draw_answer(self) -> Answer {
     values = @draw_values(edition)
     match Sim.below(3) {
       0 => answer.items.extend(values.map(value => value.given_in(edition)))
-      1 => answer.rivals.push(Rival { device: "ann", edition, values })
+      1 => answer.conflicts.push(Conflict { device: "ann", edition, values })
       else => {}
     }
   }

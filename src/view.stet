@@ -2,7 +2,7 @@
 import json { Json, Tree }
 import ./form { Form }
 import ./lens { Lens }
-import ./record { Answer, Item, Record, Rival, Value }
+import ./record { Answer, Item, Record, Conflict, Value }
 import ./revision { Edition, Name }
 import ./sheet { Dismissible }
 
@@ -10,19 +10,19 @@ pub data View { answers: Map<Name, Tree>, flags: List<Flag> }
 
 pub View is Json
 
-pub type Flag = ambiguous(Ambiguous) | hidden(Hidden) | conflict(Conflict)
+pub type Flag = ambiguous(AmbiguousFlag) | hidden(HiddenFlag) | conflict(ConflictFlag)
 
 pub Flag is Json { tag = :member("flag") }
 
 // The choices that were `given` have no clear translation into `edition`.
-pub data Ambiguous { question: Name, given: List<Name>, edition: Edition, could_be: List<Name> }
+pub data AmbiguousFlag { question: Name, given: List<Name>, edition: Edition, could_be: List<Name> }
 
 // The answer has this many values that the edition has no word or no room for.
-pub data Hidden { question: Name, count: Size }
+pub data HiddenFlag { question: Name, count: Size }
 
 // An edit that wasn't applied. `sent` is in the words of the sender's `edition`, and `answer` is
 // its translation, if it has a clear one.
-pub data Conflict { question: Name, device: Text, edition: Edition, sent: Tree, answer: Tree? }
+pub data ConflictFlag { question: Name, device: Text, edition: Edition, sent: Tree, answer: Tree? }
 
 pub fn of(form: Form, edition: Edition, record: Record) -> View {
   // Each answer that the edition asks for has all its flags.
@@ -95,8 +95,8 @@ fn flags_of(lens: Lens, newest: Size, name: Name, answer: Answer) -> List<Flag> 
   }
 
   count = count_hidden(lens, answer.items)
-  if count > 0 { flags.push(:hidden(Hidden { question: name, count })) }
-  flags + answer.rivals.map(rival => conflict(lens, name, rival))
+  if count > 0 { flags.push(:hidden(HiddenFlag { question: name, count })) }
+  flags + answer.conflicts.map(conflict => conflict_flag(lens, name, conflict))
 }
 
 // Whether a record that's fetched in the lens's edition has this flag on this answer. It's quicker
@@ -107,7 +107,7 @@ pub fn has_flag(lens: Lens, newest: Size, answer: Answer, flag: Dismissible) -> 
     :ambiguous => is_ambiguous(lens, answer.items)
       or (lens.edition < newest
         and is_ambiguous(Lens { question: lens.question, edition: newest }, answer.items))
-    :conflict => not answer.rivals.is_empty()
+    :conflict => not answer.conflicts.is_empty()
   }
 }
 
@@ -147,7 +147,7 @@ fn ambiguity(lens: Lens, name: Name, items: [Item]) -> Flag? {
   }
 
   if given.is_empty() { return none }
-  :ambiguous(Ambiguous {
+  :ambiguous(AmbiguousFlag {
     question: name,
     given: given.into_list(),
     edition: lens.edition,
@@ -162,14 +162,14 @@ fn count_hidden(lens: Lens, items: [Item]) -> Size {
   missing + if clear > 1 { clear - 1 } else { 0 }
 }
 
-fn conflict(lens: Lens, name: Name, rival: Rival) -> Flag {
-  items = rival.values.map(value => value.given_in(rival.edition))
+fn conflict_flag(lens: Lens, name: Name, conflict: Conflict) -> Flag {
+  items = conflict.values.map(value => value.given_in(conflict.edition))
   is_clear = items.all(item => lens.value(item) is not none) and count_hidden(lens, items) == 0
-  :conflict(Conflict {
+  :conflict(ConflictFlag {
     question: name,
-    device: rival.device,
-    edition: rival.edition,
-    sent: to_json(Lens { question: lens.question, edition: rival.edition }, rival.values),
+    device: conflict.device,
+    edition: conflict.edition,
+    sent: to_json(Lens { question: lens.question, edition: conflict.edition }, conflict.values),
     answer: if is_clear { to_json(lens, lens.shown(items)) } else { none },
   })
 }
@@ -199,7 +199,7 @@ spec fn is_flagged(flags: [Flag], lens: Lens, newest: Size, name: Name, answer: 
         answer.items,
       ))
     and flags_hidden(flags, lens, name, answer.items)
-    and flags_rivals(flags, name, answer.rivals)
+    and flags_conflicts(flags, name, answer.conflicts)
 }
 
 spec fn flags_unclear(flags: [Flag], lens: Lens, name: Name, items: [Item]) -> Bool {
@@ -245,13 +245,13 @@ spec fn flags_hidden(flags: [Flag], lens: Lens, name: Name, items: [Item]) -> Bo
   any flag in flags { flag is :hidden(hidden) and hidden.question == name }
 }
 
-spec fn flags_rivals(flags: [Flag], name: Name, rivals: [Rival]) -> Bool {
-  every rival in rivals {
+spec fn flags_conflicts(flags: [Flag], name: Name, conflicts: [Conflict]) -> Bool {
+  every conflict in conflicts {
     any flag in flags {
       flag is :conflict(unmerged)
         and unmerged.question == name
-        and unmerged.device == rival.device
-        and unmerged.edition == rival.edition
+        and unmerged.device == conflict.device
+        and unmerged.edition == conflict.edition
     }
   }
 }

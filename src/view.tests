@@ -8,8 +8,8 @@ fn seen(form: Form, edition: Edition, answers: [(Name, Answer)]) -> Text {
   single_quoted(json.encode(of(form, edition, record)))
 }
 
-fn water(items: [Item], rivals: [Rival] = []) -> List<(Name, Answer)> {
-  [("water", Answer { items, rivals })]
+fn water(items: [Item], conflicts: [Conflict] = []) -> List<(Name, Answer)> {
+  [("water", Answer { items, conflicts })]
 }
 
 test "each edition gets its own names and shapes" {
@@ -53,14 +53,14 @@ test "an edition is told how many values it can't display" {
 }
 
 test "a conflict is translated only if that's clear" {
-  rivals = [
-    Rival { device: "ann", edition: 1, values: [:choice("well")] },
-    Rival { device: "bo", edition: 1, values: [:choice("piped")] },
-    Rival { device: "cy", edition: 1, values: [] },
+  conflicts = [
+    Conflict { device: "ann", edition: 1, values: [:choice("well")] },
+    Conflict { device: "bo", edition: 1, values: [:choice("piped")] },
+    Conflict { device: "cy", edition: 1, values: [] },
   ]
 
   start = `{'flag':'conflict','question':'water','device':`
-  expect seen(survey(), 4, water([], rivals))
+  expect seen(survey(), 4, water([], conflicts))
     == "\{'answers':\{},'flags':[{start}'ann','edition':1,'sent':'well','answer':['borehole']},"
       + "{start}'bo','edition':1,'sent':'piped'},{start}'cy','edition':1,'sent':null,'answer':[]}]}"
 }
