@@ -272,7 +272,7 @@ And with a number or without:
 - No request alters the steps of a published revision or a saved version, removes a record, or forgets a merged edit.
 - A record's latest version is its newest saved one, and a record that changes gets a higher version than any before. The search for the next change after a cursor skips no record.
 
-**Signing in and confirming** (access.stet, talk.stet, records.stet)
+**Signing in and confirming** (access.stet, talk.stet, syncing.stet)
 
 - A connection neither reads nor changes the store until its token has been accepted, and only the device named `office` gets the permission to publish, settle or take a settlement back.
 - A record is answered with `merged` only after the store has reported the change as saved.

@@ -271,10 +271,11 @@ fn Visit.expect_only_hers_erased(
 
     // An unclear choice of her base goes if she dismisses it, or says what it means.
     could_be = topic.could_be(item, @edition)
-    is_settled = (not could_be.is_empty() and sheet.dismissed.has((id, :ambiguous)))
+    is_picked_or_dismissed = (not could_be.is_empty() and sheet.dismissed.has((id, :ambiguous)))
       or could_be.any(name => sheet.values(id).has(:choice(name)))
     left = (@hers.get((id, item)) else 0) + gained
-    expect left >= if is_settled { -copies(base.items, item) } else { min(left - gained, 0) }
+    expect left
+      >= if is_picked_or_dismissed { -copies(base.items, item) } else { min(left - gained, 0) }
     @hers[(id, item)] = left
   }
 

@@ -299,7 +299,7 @@ fn Outcome.own_conflict(self) -> Conflict {
 }
 
 // Whether the tablet dismissed this unclear choice, or said what it means.
-fn Outcome.settles(self, item: Item) -> Bool {
+fn Outcome.is_picked_or_dismissed(self, item: Item) -> Bool {
   could_be = @topic.could_be(item, @edition)
   if could_be.is_empty() { return false }
   is_older = item is :choice(_, given_in) and given_in < @edition
@@ -311,7 +311,7 @@ fn Outcome.settles(self, item: Item) -> Bool {
 fn Outcome.expect_nothing_lost(self) {
   for item in @was.items {
     fetched = copies(@base.items, item)
-    shown = if @settles(item) {
+    shown = if @is_picked_or_dismissed(item) {
       fetched
     } else {
       copies(@topic.displayed_items(@base.items, @edition), item)
@@ -359,9 +359,10 @@ fn Outcome.expect_edit_kept(self) {
 
   // There's no conflict unless someone else has changed the answer, or it only looked blank.
   looked_blank = not is_list and @seen().is_empty() and not @base.items.is_empty()
-  if @was.items == @base.items and (not looked_blank or @base.items.any(item => @settles(item))) {
+  if @was.items == @base.items
+      and (not looked_blank or @base.items.any(item => @is_picked_or_dismissed(item))) {
     expect is_applied and @now.conflicts.all(conflict => @was.conflicts.has(conflict))
-    expect not is_list or @now.items.all(item => not @settles(item))
+    expect not is_list or @now.items.all(item => not @is_picked_or_dismissed(item))
   }
 }
 
@@ -392,7 +393,7 @@ fn Outcome.expect_flags_dismissed(self) {
   if @sent.dismissed.has(:ambiguous) {
     for item in @base.items {
       was_given_again = copies(@was.items, item) > copies(@base.items, item)
-      expect not @settles(item) or was_given_again or not @now.items.has(item)
+      expect not @is_picked_or_dismissed(item) or was_given_again or not @now.items.has(item)
     }
   }
 }

@@ -2,7 +2,6 @@
 import server/listener { Connection }
 import server/store
 import ./form { Form, QuestionId }
-import ./records { select, show }
 import ./reply { Counts, Listed, send }
 import ./request { Flagged, Limit }
 import ./revision { Name }
@@ -10,6 +9,7 @@ import ./search { Search }
 import ./sheet { Dismissible }
 import ./stamp { Version }
 import ./state { database, State }
+import ./syncing { select, show }
 
 // The store gives up on a read that takes a minute.
 const records_per_read = 20

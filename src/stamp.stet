@@ -56,8 +56,7 @@ fn read_marked(text: Str) -> (Int, Mark?)? {
 }
 
 // Which questions a tablet was sent. A stamp has room to spell out a selection from the form's
-// first
-// 160. Any other is saved under its hash.
+// first 160 questions. Any other is saved under its hash.
 pub type Label = whole | spelled(ShortBits) | hashed(Hash)
 pub type ShortBits = List<u8> where it.size <= 20
 pub type Hash = [u8; 16]

@@ -9,11 +9,11 @@ import server/saved_state
 import ./access { Device }
 import ./bulk
 import ./listing
-import ./records
 import ./refusal { Refusal }
 import ./reply { Published, Reply, Welcome, send }
 import ./request { Request }
 import ./state { database }
+import ./syncing
 
 const max_hello_bytes = 1 << 10
 const max_line_bytes = 4 << 20
@@ -85,8 +85,8 @@ fn respond(edit connection: Connection, device: Device, request: Request) {
       layout = database.state().form.layout(describe.edition)
       send(edit connection, reply.describe(layout))
     }
-    :fetch(fetch) => send(edit connection, :record(records.fetch(fetch)))
-    :sync(sync) => records.sync(edit connection, device, sync)
+    :fetch(fetch) => send(edit connection, :record(syncing.fetch(fetch)))
+    :sync(sync) => syncing.sync(edit connection, device, sync)
     :flagged(flagged) => listing.flagged(edit connection, flagged)
     :settle(settle) => {
       report = bulk.settle(device.as_office(to: "settle flags"), settle)

@@ -1,4 +1,4 @@
-// The requests that read and write records.
+// The requests by which a tablet gets and sends records, `fetch` and `sync`.
 import format { Flat }
 import server/listener { Connection }
 import server/rules
