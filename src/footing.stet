@@ -1,10 +1,9 @@
 // Merges one answer of a numbered send, which may correct what the tablet has sent before.
 import ./edits
 import ./lens { Lens }
-import ./merge {
-  first_clear, given, has_conflict, keeps_conflicts, merge, rewritten, with_conflict,
-}
+import ./merge { has_conflict, keeps_conflicts, merge, with_conflict }
 import ./record { Answer, Item, Sender, Value, surplus }
+import ./rewriting { first_clear, given, rewritten }
 
 // An answer as far as one tablet knows it: its base, and then each of its own edits that took
 // effect. That's what its next send is merged from.
