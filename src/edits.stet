@@ -1,8 +1,9 @@
 // Finds what a tablet changed in a record, and merges just that into the stored one.
 import json { Json }
+import ./first_change { FirstChange, can_be_dropped }
 import ./form { Form, QuestionId }
 import ./lens { Lens }
-import ./merge { can_be_dropped, has_conflict, is_too_late, keeps_conflicts, merge, with_conflict }
+import ./merge { has_conflict, keeps_conflicts, merge, with_conflict }
 import ./record { Answer, Item, Record, Sender, Value, surplus }
 import ./refusal { Refusal }
 import ./revision { Edition }
@@ -304,7 +305,7 @@ fn Edit.apply_to(
   dismisses = @dismissed.has((id, :ambiguous))
   clear = if dismisses { dismiss(lens, :ambiguous, base, current) } else { current }
   left = if @dismissed.has((id, :conflict)) { dismiss(lens, :conflict, base, clear) } else { clear }
-  if dismisses and is_too_late(lens, base.items, current.items, held) {
+  if dismisses and FirstChange(lens, base.items, current.items).overtakes_dismissal(held) {
     return with_conflict(lens, sender, left, held)
   }
 
@@ -438,7 +439,7 @@ spec fn Edit.leads_to(
 ) -> Bool {
   ambiguous = @dismissed.has((id, :ambiguous))
   left = without_flags(lens, base, current, ambiguous, @dismissed.has((id, :conflict)))
-  if ambiguous and is_too_late(lens, base.items, current.items, held) {
+  if ambiguous and FirstChange(lens, base.items, current.items).overtakes_dismissal(held) {
     return after == with_conflict(lens, sender, left, held)
   }
 

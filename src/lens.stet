@@ -116,6 +116,12 @@ pub fn Lens.shown(self, items: [Item]) -> List<Value> {
   if @question.kind is :choice { Set.of(values).into_list() } else { values }
 }
 
+// The item that an edition which takes one answer displays. It's none for a list.
+pub fn Lens.single_item(self, items: [Item]) -> Item? {
+  if @is_list() { return none }
+  items[try items.find_where(item => @value(item) is not none)]
+}
+
 // Whether the edition takes one answer, and there is one, but it can't display it.
 pub fn Lens.only_looks_blank(self, items: [Item]) -> Bool {
   not @is_list() and not items.is_empty() and @shown(items).is_empty()

@@ -1,3 +1,4 @@
+import ./record { Item }
 import ./revision { Edition, Name }
 import ./samples { survey }
 

@@ -1,9 +1,10 @@
 // Sends that a tablet has numbered, so that its latest can be told from a late retry.
 import ./edits { Edit }
 import ./footing { Footing }
+import ./first_change { FirstChange, can_be_dropped }
 import ./form { Form, QuestionId }
 import ./lens { Lens }
-import ./merge { can_be_dropped, has_conflict, is_too_late, with_conflict }
+import ./merge { has_conflict, with_conflict }
 import ./record { Answer, Record, Sender, Value }
 import ./sheet { Dismissible, Sheet }
 
@@ -134,7 +135,8 @@ fn Send.apply_to(
 
   lens = Lens { question: form.questions[id], edition: @sheet.edition }
   is_late = @dismisses(id, :ambiguous)
-    and is_too_late(lens, footing.answer.items, current.items, @sheet.values(id))
+    and FirstChange(lens, footing.answer.items, current.items)
+      .overtakes_dismissal(@sheet.values(id))
   if @previous.changed.get(id) is some(sent) and not @previous.dismissed.has((id, :ambiguous)) {
     footing.upgrade(lens, @sender, @base.answer(id), sent)
   }
