@@ -1,9 +1,9 @@
 // What a client may send. Each request is one line of JSON.
 import json { Json }
+import ./numbered { SendNumber }
 import ./outline
 import ./refusal { Reason, Refusal }
 import ./revision { Edition, Name, Step }
-import ./sends { SendNumber }
 import ./sheet { Dismissal, Dismissible }
 import ./stamp { Cursor, Stamp }
 

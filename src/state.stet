@@ -8,13 +8,13 @@ import server/store
 import ./access { Device, Office }
 import ./edits { Dropped, Edit }
 import ./form { Form, QuestionId }
+import ./numbered { Highest, Send, SendNumber }
 import ./record { Answer, Item, Record, Sender }
 import ./refusal { Refusal }
 import ./reply { Report }
 import ./request { Settle }
 import ./revision { Edition, Name, Step }
 import ./selection { Selection }
-import ./sends { Highest, Send, SendNumber }
 import ./settlement { Terms }
 import ./sheet { Sheet }
 import ./stamp { Hash, Label, Mark, Stamp, Version }
@@ -378,7 +378,7 @@ pub fn State.submit_numbered(
       and highest.number == max(number, was.sends.row(sent_from)?.number else 0)
       and (highest.number > number
         or highest.whole == edits.find(was.form, as_fetched, sheet)
-        or sends.are_same(was.form, edits.find(was.form, as_fetched, sheet), highest.whole))
+        or numbered.are_same(was.form, edits.find(was.form, as_fetched, sheet), highest.whole))
   }
 
   // No settlement can be taken back from an answer that it edits, even if that saves no version.
@@ -419,7 +419,7 @@ pub fn State.submit_numbered(
   highest = @sends.get(origin)
   previous = highest?.whole else Edit { edition: sheet.edition, changed: Map(), dismissed: Set() }
   if highest is some(last) and number <= last.number {
-    if number < last.number or sends.are_same(@form, whole, previous) { return }
+    if number < last.number or numbered.are_same(@form, whole, previous) { return }
     fail Refusal(:bad_send, "send {number} has come already, with other answers or dismissals")
   }
 

@@ -1,7 +1,7 @@
 // Sends that a tablet has numbered, so that its latest can be told from a late retry.
 import ./edits { Edit }
-import ./footing { Footing }
 import ./first_change { FirstChange, can_be_dropped }
+import ./footing { Footing }
 import ./form { Form, QuestionId }
 import ./lens { Lens }
 import ./merge { has_conflict, with_conflict }
