@@ -1,5 +1,5 @@
-// The stored data, and the rules that every change to it has to follow.
-part settling
+// The stored data. Each part has one job that reads or changes it.
+part marks, publishing, settling, store_rules
 
 import json
 import sha256
@@ -97,110 +97,6 @@ pub State is store.Tables {
 }
 
 pub const database = saved_state.Database<State>.new()
-
-pub State is saved_state.Stored {
-  fn rules(before: State, after: State, edit tx: saved_state.Tx) {
-    revisions_are_fixed = after.revisions.all_old_rows(before.revisions, _ => false)
-    kept_revisions = tx.keeps_rule("a published revision never changes", revisions_are_fixed)
-    proved require kept_revisions
-
-    versions_are_fixed = after.versions.all_old_rows(before.versions, _ => false)
-    kept_versions = tx.keeps_rule("a saved version of a record never changes", versions_are_fixed)
-    proved require kept_versions
-
-    // No cursor is past `last_version`, so every tablet's next sync finds the change.
-    moves_ahead = after.last_version >= before.last_version
-      and after.latest.all_changes(before.latest, (_, _, row) => {
-        row is some(latest)
-          and latest.version > before.last_version
-          and latest.version <= after.last_version
-      })
-
-    kept_order =
-      tx.keeps_rule("a record stays, and moves past every cursor if changed", moves_ahead)
-    proved require kept_order
-
-    remembers_edits = after.receipts.all_old_rows(before.receipts, _ => false)
-      and after.merged.all_changes(before.merged, (_, old_row, row) => {
-        row is some(merged) and merged.edits.starts_with(old_row?.edits else [])
-      })
-
-    kept_edits = tx.keeps_rule("a merged edit is never forgotten", remembers_edits)
-    proved require kept_edits
-
-    numbers_rise = after.sends.all_changes(before.sends, (_, old_row, row) => {
-      row is some(highest) and highest.number >= (old_row?.number else 1)
-    })
-
-    kept_numbers = tx.keeps_rule("a send's number is never forgotten", numbers_rise)
-    proved require kept_numbers
-
-    terms_are_fixed = after.settlements.all_old_rows(before.settlements, _ => false)
-    kept_terms = tx.keeps_rule("a settlement's name never has two meanings", terms_are_fixed)
-    proved require kept_terms
-
-    selections_are_fixed = after.selections.all_old_rows(before.selections, _ => false)
-    kept_selections = tx.keeps_rule("a label never has two meanings", selections_are_fixed)
-    proved require kept_selections
-
-    if not tx.skips_proof {
-      proved require if before.is_valid() { after.is_valid() }
-    }
-  }
-}
-
-// ## The form
-
-// Publishing the same revision again does nothing, so it's safe to retry.
-pub fn State.publish(edit self, _office: Office, edition: Edition, steps: [Step]) {
-  if @revisions.get(edition)?.steps == steps { return }
-  if edition != @form.newest + 1 {
-    fail Refusal(:wrong_edition, "the next edition is {@form.newest + 1}")
-  }
-
-  @form = Frozen.of(@form.revised(steps))
-  mark = mark_from(sha256.sha256(json.encode(@form)))
-  @revisions.insert(edition, Revision { steps, mark })
-}
-
-// ## Stamps
-
-pub fn State.stamp(self, version: Version, edition: Edition, label: Label = :whole) -> Stamp {
-  Stamp {
-    version,
-    version_mark: @versions.read(version, saved => saved.mark) else none,
-    edition,
-    edition_mark: @edition_mark(edition),
-    label,
-  }
-}
-
-pub fn State.edition_mark(self, edition: Edition) -> Mark? {
-  @revisions.read(edition, revision => revision.mark) else none
-}
-
-// Whether this state gave out the stamp, and not one that a restore has since replaced.
-pub fn State.has(self, stamp: Stamp) -> Bool {
-  stamp.version <= @last_version and stamp == @stamp(stamp.version, stamp.edition, stamp.label)
-}
-
-// Returns none if the selection has to be saved and isn't, as after a restore.
-pub fn State.selection(self, label: Label) -> Selection? {
-  match label {
-    :whole => Selection.whole
-    :spelled(bits) => Selection.only(bits)
-    :hashed(hash) => @selections.get(hash)
-  }
-}
-
-// Saves a selection, unless its label stands for it already.
-pub fn State.remember(edit self, selection: Selection) {
-  if selection.label() is :hashed(hash) and not @selections.has(hash) {
-    @selections.insert(hash, selection)
-  }
-}
-
-fn mark_from(bytes: [u8]) -> Mark { bytes.be64(0) else panic("a mark is made of 8 bytes") }
 
 // ## Records
 
@@ -485,22 +381,6 @@ fn State.save(edit self, id: Name, take record: Record) {
 }
 
 // ## Terms for the claims
-
-// Each record's latest version is a saved version of that record, and it has no later one.
-spec fn State.is_valid(self) -> Bool {
-  (every id: Name {
-    if @latest.row(id) is some(latest) { @versions.row(latest.version)?.id == id }
-  })
-    and every version: Version {
-      if @versions.row(version) is some(saved) {
-        version <= @last_version
-          and @latest.row(saved.id) is some(latest)
-          and latest.version >= version
-      }
-    }
-}
-
-pub proof fn new_state_is_valid() { claim State {}.is_valid() }
 
 // The stamp is of a version of this record, in this edition, and both have the marks that it has.
 spec fn State.gave_out(self, stamp: Stamp, id: Name, edition: Edition) -> Bool {
