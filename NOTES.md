@@ -91,5 +91,3 @@ Where today's program falls short of one of these, README.md says so, under Know
 - The first request with an `only` that has to be saved, as README.md says, is a write. So even a
   `fetch` is then `unavailable` if the disk is full.
 - Every version of every record is kept, so a cleared answer remains in the data folder.
-- A data folder from an earlier release opens as it is. That release may not open it again
-  afterwards, so back it up before upgrading.

@@ -171,8 +171,6 @@ Stop the server, put the data folder back, and start it. Bases, cursors and `as_
 - If `only` names a question after the first 160 that the form has ever had, the server saves that list when it's first used. A restore from before then loses the bases and cursors that came with it, until any device asks for the same questions again.
 - A tablet that got a lost version by `fetch`, or from a sync that was cut off, may have a cursor that still works. The server can't tell, and doesn't resend that record. So the copy stays stale until the record next changes, or until it's sent and refused. This is an accepted limit.
 
-Earlier releases gave out versions and cursors such as `7@2`, which are only numbers. They still work, and are refused or start again if a restore has lost that version or edition and this release has used its number. What can't be detected is a number that an earlier release used twice, before and after a restore. Nor can a short cursor, from the middle of a catch-up, show that it passed over a record whose later version was then lost. After a restore that involves those, have the tablets drop their cursors and fetch their records again.
-
 ### Limits
 
 A line may take 4 MiB, a stored record 256 KiB, the form with all its editions 2 MiB, and a name or an id 100 bytes. A sync or a listing returns up to `limit` records, which is 100 by default and at most 10,000. An integer has to be within ±(2^53 − 1).
@@ -181,9 +179,31 @@ A line may take 4 MiB, a stored record 256 KiB, the form with all its editions 2
 
 - **A false conflict on a question that `only` left out.** If a tablet sends such a question the answer that it already has, and a later send from the same base leaves it out again, that's flagged as a clearing. No value changes.
 - **Two lists can be blended.** If a tablet can't display the boxes that someone else has ticked, its own ticks are added to them with no conflict. That holds even if `only` left the question out of its copy.
-- **An edit that the first release merged can be applied twice.** That release only remembered whole edits. If a tablet resends one with a further change, all of it is merged again, and may bring back what others have cleared or changed back. An exact resend is ignored.
-- **Earlier releases didn't save when a conflict was raised.** If one of them changed an answer's values after a dismissal's base, the dismissal drops none of that answer's conflicts, and has to be made again from a new copy. If it raised a conflict again and left the values as they were, the dismissal drops it.
+
+## Upgrading the server
+
+A data folder from any earlier release opens as it is, and the versions and cursors that it gave out still work. **Back the folder up first,** since that release may not open it again afterwards.
+
+The code and this section number the releases by what they added.
+
+| Release | What it added |
+|-|-|
+| 1 | Publishing, syncing and flags |
+| 2 | Retries that are recognized answer by answer |
+| 3 | Numbered sends, and versions that can be told apart after a restore |
+| 4 | Listing and settling |
+| 5 | `only` |
+| 6, whose data is the same as today's | Taking an edit back in full, and saving when a conflict was raised |
+
+The earlier ones saved less, so work that spans an upgrade isn't always exact.
+
+- **An edit that release 1 merged can be applied twice.** It only remembered whole edits. If a tablet resends one with a further change, all of it is merged again, and may bring back what others have cleared or changed back. An exact resend is ignored.
+- **Releases 1 and 2 gave out versions and cursors that are only numbers,** such as `7@2`. One is refused or starts again if a restore has lost its version or edition and a later release has used that number. But the server can't detect a number that release 1 or 2 used twice, before and after a restore. Nor can such a cursor, from the middle of a catch-up, show that it passed over a record whose later version was then lost. After a restore that involves those, have the tablets drop their cursors and fetch their records again.
+- **Releases 1 to 5 didn't save when a conflict was raised.** If one of them changed an answer's values after a dismissal's base, the dismissal drops none of that answer's conflicts, and has to be made again from a new copy. If it raised a conflict again and left the values as they were, the dismissal drops it.
 - **Nor did they save what an edit replaced.** A numbered edit from before the upgrade is only taken back in full if the stored values are just what its last send would make of the base. The base's values then come back, even one that had been dismissed or cleared before that send. And if a tablet with no numbers dismissed a choice before the upgrade, picking one of its meanings or filling the blank from the same base is a conflict.
+- **Undoing or picking in a list may be inexact** if the tablet's earlier sends from that base went to release 5 or before. The list may keep a value that would have gone, or get an extra conflict, and a late pick may be applied where it would have been flagged.
+
+All of this is only tested. And it's only proved that a record's latest version is its newest in a folder that today's program began. Nothing checks that in an older one, and the claims on which records a settlement changes or takes back rest on it.
 
 ## What's proved
 
@@ -284,7 +304,6 @@ And with a number or without:
 - They hold for calls that return. That a valid request is accepted, and doesn't panic, is only tested.
 - A version's mark is 64 random bits, and an edition's is 64 bits of a hash of the form. That a restore therefore gives no base a second meaning is only tested, and so is all that it does to cursors.
 - They assume that the library's store and its check of tokens work as documented.
-- That a record's latest version is its newest is proved for a data folder that this release began. Nothing checks it in an older one, and the claims on which records a settlement changes or takes back rest on it.
 
 ## What's checked or tested
 

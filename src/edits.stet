@@ -240,19 +240,6 @@ pub fn known(base: Record, earlier: Dropped?) -> Record {
   record
 }
 
-// An earlier release saved both `base` and a `later` version. This leaves out the conflicts of each
-// answer whose values it changed in between, since it may have raised them again and left no sign.
-pub fn without_doubtful(base: Record, later: Record) -> Record {
-  claim every id: QuestionId { base.answers.has(id) or not result.answers.has(id) }
-
-  var record = copy base
-  for id, answer in base.answers {
-    if answer.items != later.answer(id).items { record.set(id, Answer { items: answer.items }) }
-  }
-
-  record
-}
-
 // This drops only what was in `base`, since the person hasn't seen anything that came later.
 pub fn dismiss(lens: Lens, flag: Dismissible, base: Answer, current: Answer) -> Answer {
   claim fails == lens.question.is_reshaped_after(lens.edition)

@@ -13,7 +13,7 @@ pub data Footing {
   // Its edition takes one answer, and it has cleared that. It was shown none of the values left.
   is_cleared: Bool = false,
 
-  // Earlier releases kept none.
+  // There's none until the tablet has changed the answer, and releases 3 to 5 saved none.
   undo: Undo? = none,
 }
 
@@ -66,14 +66,6 @@ pub fn Footing.correct(
 
   self = Footing { ..next, undo: Undo { ..start, left: merged.items } }
   merged
-}
-
-// An earlier release's edits can still be taken back if they left just what the last of them, which
-// `sent` these values, would have made of the base by itself.
-pub fn Footing.upgrade(edit self, lens: Lens, sender: Sender, base: Answer, sent: [Value]) {
-  if @undo is none and merge(lens, sender, base, base, sent).items == @answer.items {
-    @undo = Undo { known: base.items, was_cleared: false, found: base.items, left: @answer.items }
-  }
 }
 
 // Returns what becomes of `current`.

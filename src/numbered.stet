@@ -96,7 +96,7 @@ pub fn Send.touched(self, form: Form) -> List<QuestionId> {
   (@whole.touched() + @previous.touched()).filter(id => @touches(form, id))
 }
 
-fn Send.touches(self, form: Form, id: QuestionId) -> Bool {
+pub fn Send.touches(self, form: Form, id: QuestionId) -> Bool {
   claim result == @is_edit_of(form, id)
 
   not agree_on(form, @whole, @previous, id)
@@ -119,8 +119,7 @@ fn Send.apply_to(
   claim if succeeds
       and not agree_on(form, @whole, @previous, id)
       and not @dismisses(id, :ambiguous)
-      and not @dismisses(id, :conflict)
-      and not @is_from_earlier_release(id, old footing) {
+      and not @dismisses(id, :conflict) {
     spec seen_as = Lens { question: form.questions[id], edition: @sheet.edition }
     (old footing).start(current.items)
       .leads_to(seen_as, @sender, current, @sheet.values(id), result)
@@ -137,10 +136,6 @@ fn Send.apply_to(
   is_late = @dismisses(id, :ambiguous)
     and FirstChange(lens, footing.answer.items, current.items)
       .overtakes_dismissal(@sheet.values(id))
-  if @previous.changed.get(id) is some(sent) and not @previous.dismissed.has((id, :ambiguous)) {
-    footing.upgrade(lens, @sender, @base.answer(id), sent)
-  }
-
   clear = if @dismisses(id, :ambiguous) { footing.dismiss(lens, current) } else { current }
   left = if @dismisses(id, :conflict) {
     edits.dismiss(lens, :conflict, @base.answer(id), clear)
@@ -183,11 +178,7 @@ pub spec fn Send.is_edit_of(self, form: Form, id: QuestionId) -> Bool {
   differs or @dismisses(id, :ambiguous) or @dismisses(id, :conflict)
 }
 
-spec fn Send.is_from_earlier_release(self, id: QuestionId, footing: Footing) -> Bool {
-  footing.undo is none and @previous.changed.has(id)
-}
-
-// This leaves out an answer that has a new dismissal, or that an earlier release kept no undo of.
+// This leaves out an answer that has a new dismissal.
 spec fn Send.is_merged(
   self,
   form: Form,
@@ -201,7 +192,6 @@ spec fn Send.is_merged(
   agree_on(form, @whole, @previous, id)
     or @dismisses(id, :ambiguous)
     or @dismisses(id, :conflict)
-    or @is_from_earlier_release(id, footing)
     or footing.start(current.answer(id).items).leads_to(
       Lens { question, edition: @sheet.edition },
       @sender,

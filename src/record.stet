@@ -21,7 +21,7 @@ pub data Conflict {
   values: List<Value>,
 
   // The version in which it was last sent, which tells it from one like it that a dismissal saw.
-  // Earlier releases saved none.
+  // Releases 1 to 5 saved none.
   raised_in: Version? = none,
 }
 

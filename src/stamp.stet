@@ -6,7 +6,7 @@ import ./revision { Edition }
 pub type Version = Int where it >= 0
 
 // After a backup is restored, the numbers of versions and editions are given out again. So each
-// also has a mark, which tells it from any other with its number. Earlier releases saved none.
+// also has a mark, which tells it from any other with its number. Releases 1 and 2 saved none.
 pub type Mark = u64
 
 // A version as it was seen in an edition. It's written as in "7@2", where each number is followed

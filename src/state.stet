@@ -1,5 +1,5 @@
 // The stored data. Each part has one job that reads or changes it.
-part marks, publishing, settling, store_rules, submitting
+part marks, publishing, settling, store_rules, submitting, upgrades
 
 import json
 import sha256
@@ -7,7 +7,10 @@ import server/saved_state
 import server/store
 import ./access { Device, Office }
 import ./edits { Dropped, Edit }
+import ./footing { Footing, Undo }
 import ./form { Form, QuestionId }
+import ./lens { Lens }
+import ./merge { merge }
 import ./numbered { Highest, Send, SendNumber }
 import ./record { Answer, Item, Record, Sender }
 import ./refusal { Refusal }
@@ -39,27 +42,15 @@ data Origin { base: Version, id: Name, device: Text, edition: Edition, label: Te
 
 Origin is Ordered
 
-// The key that earlier releases saved, when every copy was whole.
-data OriginV1 { base: Version, id: Name, device: Text, edition: Edition }
-
-OriginV1 is Ordered
-
-fn as_whole(origin: OriginV1) -> Origin? {
-  Origin { base: origin.base, id: origin.id, device: origin.device, edition: origin.edition }
-}
-
-// Earlier releases marked a whole edit as merged, under its base and a hash of the rest. These are
-// still read, since a tablet may retry months later.
-data Receipt {}
-type ReceiptKey = (Version, [u8; 32])
-
 data Latest {
   version: Version,
 
-  // The last version whose conflicts don't say when they were raised, as an earlier release saved
-  // it. It's 0 if there's none, and none if it's `version` itself.
-  undated: Version? = none,
+  // The record's later versions say when each conflict was raised. Read it by `State.dated_after`,
+  // since releases 1 to 5 saved none.
+  dated_after: Version? = none,
 }
+
+Latest is store.Row { dated_after as "undated" }
 
 data LatestIndexes { version: store.Index<Version> }
 
@@ -74,7 +65,7 @@ pub type State {
   latest: store.Table<Name, Latest, store.InMemory, LatestIndexes> = store.Table(),
   merged: store.Table<Origin, Merged, store.OnDisk> = store.Table(),
   sends: store.Table<Origin, Highest, store.OnDisk> = store.Table(),
-  receipts: store.Table<ReceiptKey, Receipt, store.OnDisk> = store.Table(),
+  receipts: store.Table<ReceiptKey, Receipt, store.OnDisk> = store.Table(),  // from release 1
   settlements: store.Table<Name, Terms> = store.Table(),
   stages: store.Table<Name, Stage> = store.Table(),
   outcomes: store.Table<(Name, Name), Outcome, store.OnDisk> = store.Table(),  // by name, then id
@@ -89,8 +80,6 @@ pub State is store.Tables {
 }
 
 pub const database = saved_state.Database<State>.new()
-
-// ## Records
 
 pub fn State.latest_version(self, id: Name) -> Version? { @latest.get(id)?.version }
 
@@ -117,24 +106,6 @@ pub fn State.saved(self, version: Version) -> Saved {
   @versions.get(version) else panic("every version is kept")
 }
 
-fn receipt_key(origin: Origin, change: Edit) -> ReceiptKey {
-  (origin.base, sha256.sha256(json.encode((origin.id, origin.device, change))))
-}
-
-// The copy that was fetched, with just the conflicts that a dismissal from it may drop.
-fn State.trusted(self, id: Name, base: Stamp?, fetched: Record) -> Record {
-  claim identical(result, @trusted_copy(id, base, fetched))
-
-  undated = @last_undated(id)
-  if not (base is some(stamp) and stamp.version < undated) { return fetched }
-  edits.without_doubtful(fetched, @saved(undated).record)
-}
-
-fn State.last_undated(self, id: Name) -> Version {
-  latest = @latest.get(id) else return 0
-  latest.undated else latest.version
-}
-
 fn State.save(edit self, id: Name, take record: Record) {
   if json.encode(record).size > max_record_bytes {
     fail Refusal(:too_large, "the record would take over {max_record_bytes} bytes")
@@ -142,8 +113,8 @@ fn State.save(edit self, id: Name, take record: Record) {
 
   @last_version += 1
   @versions.insert(@last_version, Saved { id, record, mark: mark_from(Random.bytes(8)) })
-  undated = @last_undated(id)
-  @latest.put(id, Latest { version: @last_version, undated })
+  dated_after = @dated_after(id)
+  @latest.put(id, Latest { version: @last_version, dated_after })
 }
 
 // ## Terms for the claims
@@ -154,16 +125,6 @@ spec fn State.record_at(self, version: Version?) -> Record {
     saved.record
   } else {
     Record {}
-  }
-}
-
-spec fn State.trusted_copy(self, id: Name, base: Stamp?, fetched: Record) -> Record {
-  if base is some(stamp)
-      and @latest.row(id) is some(latest)
-      and stamp.version < (latest.undated else latest.version) {
-    edits.without_doubtful(fetched, @record_at(latest.undated else latest.version))
-  } else {
-    fetched
   }
 }
 

@@ -7,7 +7,7 @@ pub fn empty() -> State { State {} }
 
 fn office() -> Office { access.device("office").as_office() }
 
-test "an edit that an earlier release merged isn't merged again" {
+test "an edit that release 1 merged isn't merged again" {
   var state = State { form: Frozen.of(survey()) }
   ann = access.device("ann")
   state.submit(ann, "h1", none, sheet_of(1, `{'size':1}`))
@@ -26,8 +26,8 @@ test "an edit that an earlier release merged isn't merged again" {
   expect state.last_version == 2
 }
 
-// Earlier releases saved no marks.
-fn as_an_earlier_release_left_it() -> State {
+// It saved no marks, and didn't date its conflicts.
+fn as_release_2_left_it() -> State {
   var state = State { form: Frozen.of(survey(1)), last_version: 1 }
   state.revisions.insert(1, Revision { steps: steps_of(revisions[0]) })
   state.versions.insert(1, Saved { id: "h1", record: Record {} })
@@ -35,8 +35,8 @@ fn as_an_earlier_release_left_it() -> State {
   state
 }
 
-test "an earlier release's conflict is dismissed, unless that release changed the answer since" {
-  var state = as_an_earlier_release_left_it()
+test "an undated conflict is dismissed, unless the release that saved it changed the answer since" {
+  var state = as_release_2_left_it()
   (size, conflicts) = (each(6, 7), [Conflict { device: "ann", edition: 1, values: [:integer(5)] }])
   for (version, value) in [(2, 6), (3, size)] {
     var record = Record {}
@@ -65,8 +65,8 @@ test "an earlier release's conflict is dismissed, unless that release changed th
 
 fn stamp_of(text: Str) -> Stamp { Stamp.read(text) else panic("it's a stamp") }
 
-test "an earlier release's stamps still work, but never stand for what's saved later" {
-  var state = as_an_earlier_release_left_it()
+test "release 2's stamps still work, but never stand for what's saved later" {
+  var state = as_release_2_left_it()
   state.publish(office(), 1, steps_of(revisions[0]))
   state.publish(office(), 2, steps_of(revisions[1]))
   state.submit(access.device("ann"), "h1", stamp_of("1@1"), sheet_of(1, `{'size':1}`))
@@ -180,7 +180,7 @@ fn with_piped(ids: [Name]) -> State {
   state
 }
 
-test "a pick that an earlier release merged can be taken back, unless it only agreed" {
+test "a pick that release 5 merged can be taken back, unless it only agreed" {
   var state = with_piped(["h1"])
   (ann, base, tap) = (access.device("ann"), state.stamp(1, 2), sheet_of(2, `{'water':'tap'}`))
   only_agreed = each(false, true)

@@ -28,7 +28,7 @@ pub fn State.submit(edit self, device: Device, id: Name, base: Stamp?, sheet: Sh
     spec news =
       found.news(was.form, sheet, was.record_of(id), was.merged.row(sent_from)?.edits else [])
     spec as_known =
-      edits.known(was.trusted_copy(id, base, as_fetched), was.merged.row(sent_from)?.dropped)
+      edits.known(was.dismissible_copy(id, base, as_fetched), was.merged.row(sent_from)?.dropped)
     if was.latest.row(id) is not none
         and (news.is_empty() or was.receipts.row(receipt_key(sent_from, found)) is not none) {
       identical(self, was)
@@ -101,11 +101,9 @@ pub fn State.submit(edit self, device: Device, id: Name, base: Stamp?, sheet: Sh
   version = @latest_version(id)
   current = if version is some(latest) { @saved(latest).record } else { Record {} }
   change = whole.news(@form, sheet, current, earlier)
-  if version is not none and (change.is_empty() or @receipts.has(receipt_key(origin, whole))) {
-    return
-  }
+  if version is not none and (change.is_empty() or @has_receipt(origin, whole)) { return }
 
-  known = edits.known(@trusted(id, base, fetched), merged?.dropped)
+  known = edits.known(@without_doubtful(id, base, fetched), merged?.dropped)
   sender = Sender { device: device.name, version: @last_version + 1 }
   record = edits.apply(@form, sender, known, current, sheet, change)
   if version is none or record != current { @save(id, record) }
@@ -184,7 +182,7 @@ pub fn State.submit_numbered(
   fetched = if base is some(stamp) { @fetched(id, stamp, sheet.edition) } else { Record {} }
   origin = origin_of(device, id, base, sheet.edition)
   whole = edits.find(@form, fetched, sheet)
-  if @merged.has(origin) or @receipts.has(receipt_key(origin, whole)) {
+  if @merged.has(origin) or @has_receipt(origin, whole) {
     fail Refusal(:bad_send, "an earlier edit from this base had no number, so this can't have one")
   }
 
@@ -198,9 +196,10 @@ pub fn State.submit_numbered(
   version = @latest_version(id)
   current = if version is some(latest) { @saved(latest).record } else { Record {} }
   var footings = highest?.footings else Map()
-  known = @trusted(id, base, fetched)
+  known = @without_doubtful(id, base, fetched)
   sender = Sender { device: device.name, version: @last_version + 1 }
   send = Send { sender, base: known, sheet, whole, previous }
+  upgrade_footings(@form, send, edit footings)
   record = send.apply(@form, current, edit footings)
   if version is none or record != current { @save(id, record) }
   @note_edit(id, send.touched(@form))
