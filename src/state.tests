@@ -186,7 +186,7 @@ test "a pick that release 5 merged can be taken back, unless it only agreed" {
   only_agreed = each(false, true)
   if only_agreed { state.submit(access.device("bo"), "h1", base, tap) }
   state.submit_numbered(ann, "h1", base, 1, tap)
-  _ = state.sends.update(origin_of(ann, "h1", base, 2), highest => {
+  _ = state.sends.update(Origin { base: 1, id: "h1", device: "ann", edition: 2 }, highest => {
     for _, edit footing in highest.footings { footing.undo = none }
   })
 

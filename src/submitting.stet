@@ -5,14 +5,7 @@ part of state
 // record itself.
 pub fn State.submit(edit self, device: Device, id: Name, base: Stamp?, sheet: Sheet) {
   spec was = old self
-  spec sent_from = Origin {
-    base: base?.version else 0,
-    id,
-    device: device.name,
-    edition: sheet.edition,
-    label: label_text(base),
-  }
-
+  spec sent_from = origin_for(device, id, base, sheet.edition)
   spec as_fetched = was.copy_at(base)
 
   // A record that comes back unchanged saves nothing at all, and nor does one that's refused.
@@ -86,35 +79,28 @@ pub fn State.submit(edit self, device: Device, id: Name, base: Stamp?, sheet: Sh
   claim every other: Name { other == id or @latest.row(other) == was.latest.row(other) }
   claim identical(@form, was.form)
 
-  fetched = if base is some(stamp) { @fetched(id, stamp, sheet.edition) } else { Record {} }
-  origin = origin_of(device, id, base, sheet.edition)
+  Received { origin, fetched, whole } = @receive(device, id, base, sheet)
   if @sends.get(origin)?.has_edited == true {
     fail Refusal(:bad_send, "an earlier edit from this base had a number, so this needs one")
   }
 
   merged = @merged.get(origin)
   earlier = merged?.edits else []
-  whole = edits.find(@form, fetched, sheet)
 
   // Without this, the first claim needs the prover's longer search.
   prove if edits.is_unchanged(was.form, as_fetched, sheet) { whole.is_empty() }
-  version = @latest_version(id)
-  current = if version is some(latest) { @saved(latest).record } else { Record {} }
+  current = @current(id)
   change = whole.news(@form, sheet, current, earlier)
-  if version is not none and (change.is_empty() or @has_receipt(origin, whole)) { return }
+  if @latest.has(id) and (change.is_empty() or @has_receipt(origin, whole)) { return }
 
   known = edits.known(@without_doubtful(id, base, fetched), merged?.dropped)
   sender = Sender { device: device.name, version: @last_version + 1 }
-  record = edits.apply(@form, sender, known, current, sheet, change)
-  if version is none or record != current { @save(id, record) }
-
-  // Without this, the claim on settled answers needs the prover's longer search.
-  prove every question: QuestionId {
-    change.touched().has(question)
-      or @record_of(id).answers.get(question) == was.record_of(id).answers.get(question)
-  }
-
-  @note_edit(id, change.touched())
+  @save_edit(
+    id,
+    current,
+    edits.apply(@form, sender, known, current, sheet, change),
+    change.touched(),
+  )
   dropped = change.add_dropped(@form, fetched, current, merged?.dropped else Map())
   @merged.put(origin, Merged { edits: earlier + [change], dropped })
 }
@@ -129,14 +115,7 @@ pub fn State.submit_numbered(
   sheet: Sheet,
 ) {
   spec was = old self
-  spec sent_from = Origin {
-    base: base?.version else 0,
-    id,
-    device: device.name,
-    edition: sheet.edition,
-    label: label_text(base),
-  }
-
+  spec sent_from = origin_for(device, id, base, sheet.edition)
   spec as_fetched = was.copy_at(base)
 
   // A send that's refused saves nothing at all, and nor does one whose number isn't the highest.
@@ -179,9 +158,7 @@ pub fn State.submit_numbered(
   claim every other: Name { other == id or @latest.row(other) == was.latest.row(other) }
   claim identical(@form, was.form)
 
-  fetched = if base is some(stamp) { @fetched(id, stamp, sheet.edition) } else { Record {} }
-  origin = origin_of(device, id, base, sheet.edition)
-  whole = edits.find(@form, fetched, sheet)
+  Received { origin, fetched, whole } = @receive(device, id, base, sheet)
   if @merged.has(origin) or @has_receipt(origin, whole) {
     fail Refusal(:bad_send, "an earlier edit from this base had no number, so this can't have one")
   }
@@ -193,19 +170,33 @@ pub fn State.submit_numbered(
     fail Refusal(:bad_send, "send {number} has come already, with other answers or dismissals")
   }
 
-  version = @latest_version(id)
-  current = if version is some(latest) { @saved(latest).record } else { Record {} }
+  current = @current(id)
+  has_edited = highest?.has_edited == true or not @latest.has(id) or not whole.is_empty()
   var footings = highest?.footings else Map()
   known = @without_doubtful(id, base, fetched)
   sender = Sender { device: device.name, version: @last_version + 1 }
   send = Send { sender, base: known, sheet, whole, previous }
   upgrade_footings(@form, send, edit footings)
-  record = send.apply(@form, current, edit footings)
-  if version is none or record != current { @save(id, record) }
-  @note_edit(id, send.touched(@form))
-
-  has_edited = highest?.has_edited == true or version is none or not whole.is_empty()
+  @save_edit(id, current, send.apply(@form, current, edit footings), send.touched(@form))
   @sends.put(origin, Highest { number, whole, footings, has_edited })
+}
+
+// ## What both kinds share
+
+// A send, with the copy that it was `fetched` as, and the `whole` of what it changes in that.
+data Received { origin: Origin, fetched: Record, whole: Edit }
+
+fn State.receive(self, device: Device, id: Name, base: Stamp?, sheet: Sheet) -> Received {
+  fetched = if base is some(stamp) { @fetched(id, stamp, sheet.edition) } else { Record {} }
+  origin = Origin {
+    base: base?.version else 0,
+    id,
+    device: device.name,
+    edition: sheet.edition,
+    label: label_text(base),
+  }
+
+  Received { origin, whole: edits.find(@form, fetched, sheet), fetched }
 }
 
 // The record as the tablet got it. What `only` left out is blank, so the tablet can't have cleared
@@ -226,15 +217,33 @@ fn State.fetched(self, id: Name, base: Stamp, edition: Edition) -> Record {
   fail Refusal(:bad_base, "{id} has no version {base}")
 }
 
-fn origin_of(device: Device, id: Name, base: Stamp?, edition: Edition) -> Origin {
-  Origin { base: base?.version else 0, id, device: device.name, edition, label: label_text(base) }
-}
-
 fn label_text(base: Stamp?) -> Text {
   if base is some(stamp) { stamp.label.text() } else { "" }
 }
 
+// A record that hasn't been begun is blank.
+fn State.current(self, id: Name) -> Record {
+  @saved(@latest_version(id) else return Record {}).record
+}
+
+// The send has made `record` of `current`. It only gets a version if it's new or different, but the
+// answers that were `touched` count as edited either way.
+fn State.save_edit(
+  edit self,
+  id: Name,
+  current: Record,
+  take record: Record,
+  touched: [QuestionId],
+) {
+  if not @latest.has(id) or record != current { @save(id, record) }
+  @note_edit(id, touched)
+}
+
 // ## Terms for the claims
+
+spec fn origin_for(device: Device, id: Name, base: Stamp?, edition: Edition) -> Origin {
+  Origin { base: base?.version else 0, id, device: device.name, edition, label: label_text(base) }
+}
 
 // The stamp is of a version of this record, in this edition, and both have the marks that it has.
 spec fn State.gave_out(self, stamp: Stamp, id: Name, edition: Edition) -> Bool {
