@@ -1,17 +1,18 @@
 import json
+import ./record { Answer, Sender }
 import ./samples { sheet_of, single_quoted, survey }
+import ./unnumbered { Dropped, Send }
 import ./view
 
+// What becomes of `current` when a tablet sends this copy of `base`, with no number.
+pub fn merged(form: Form, base: Record, current: Record, sheet: Sheet) -> Record {
+  (sender, news, dropped) =
+    (Sender { device: "ann", version: 1 }, find(form, base, sheet), Dropped())
+  Send { sender, base, sheet, news, dropped }.apply(form, current).record
+}
+
 fn edited(base: Record, current: Record, edition: Edition, answers: Str) -> Record {
-  sheet = sheet_of(edition, answers)
-  apply(
-    survey(),
-    Sender { device: "ann", version: 1 },
-    base,
-    current,
-    sheet,
-    find(survey(), base, sheet),
-  )
+  merged(survey(), base, current, sheet_of(edition, answers))
 }
 
 fn answers_in(edition: Edition, record: Record) -> Text {
@@ -55,14 +56,8 @@ test "dismissing an unclear choice doesn't undo an edit that has given it again 
   var base = Record {}
   base.set(water, Answer { items: [:choice("well", 1), :choice("piped", 1)] })
   current = edited(base, base, 1, `{'water':'piped'}`)
-  dismissal = Edit { edition: 4, changed: Map(), dismissed: Set.of([(water, :ambiguous)]) }
-  after = apply(
-    survey(),
-    Sender { device: "bo", version: 1 },
-    base,
-    current,
-    sheet_of(4, `{'water':['borehole']}`),
-    dismissal,
-  )
+  var dismissal = sheet_of(4, `{'water':['borehole']}`)
+  dismissal.dismissed.add((water, :ambiguous))
+  after = merged(survey(), base, current, dismissal)
   expect answers_in(1, after) == `{'water':'piped'}` and after.answer(water).conflicts.size == 1
 }

@@ -1,12 +1,16 @@
-// Merges one answer of a numbered send, which may correct what the tablet has sent before.
-import ./edits
+// What one tablet knows of one answer, which is what its next send is dismissed and merged from.
+part dismissal
+
+import ./first_change { FirstChange, can_be_dropped }
 import ./lens { Lens }
 import ./merge { has_conflict, keeps_conflicts, merge, with_conflict }
 import ./record { Answer, Item, Sender, Value, surplus }
+import ./refusal { Refusal }
 import ./rewriting { first_clear, given, rewritten }
 
-// An answer as far as one tablet knows it: its base, and then each of its own edits that took
-// effect. That's what its next send is merged from.
+// It begins as the tablet's base, and loses the unclear choices that the tablet dismisses. If its
+// sends are numbered, it also follows each of the tablet's own edits that takes effect. If they
+// aren't, it can't, since nothing says which of them is the latest.
 pub data Footing {
   answer: Answer,
 
@@ -136,36 +140,6 @@ fn without_unseen(lens: Lens, items: [Item], unseen: Set<Item>) -> List<Item> {
   claim first_clear(lens, result) == first_clear(lens, items)
 
   items.filter(item => not unseen.has(item) or lens.value(item) is not none)
-}
-
-// Drops the unclear choices, and returns what's left of `current`. The tablet can't drop the same
-// ones a second time.
-pub fn Footing.dismiss(edit self, lens: Lens, current: Answer) -> Answer {
-  claim if succeeds {
-    result == edits.dismiss(lens, :ambiguous, (old self).answer, current)
-  }
-
-  claim every item in @answer.items {
-    @answer.items.count_of(item) <= (old self).answer.items.count_of(item)
-  }
-
-  claim @answer.conflicts == (old self).answer.conflicts
-  claim @is_cleared == (old self).is_cleared
-
-  left = edits.dismiss(lens, :ambiguous, @answer, current)
-  @answer = @answer.without(edits.dropped(lens, @answer, current))
-
-  // Taking back an earlier pick mustn't bring back a choice that has now been dismissed.
-  if (@undo?.known else []).any(item => lens.value(item) is none) {
-    @undo = Undo {
-      known: @answer.items,
-      was_cleared: @is_cleared,
-      found: left.items,
-      left: left.items,
-    }
-  }
-
-  left
 }
 
 // The answer is what the edit alone makes of the values that were found. If that's a conflict, it

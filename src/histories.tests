@@ -4,7 +4,7 @@ import ./edits
 import ./form { Form }
 import ./lens { Lens }
 import ./paths as model { Change, Path, Word, follow, names }
-import ./record { Item, Record, Conflict, Sender, Value }
+import ./record { Item, Record, Conflict, Value }
 import ./revision { AddQuestion, Edition, Step }
 import ./sheet { Sheet }
 
@@ -62,14 +62,7 @@ fn values(words: [Word]) -> List<Value> { names(words).map(name => Value.choice(
 
 fn World.merged(self, base: Record, current: Record, edition: Edition, words: [Word]) -> Record {
   sent = Sheet { edition, answers: Map.of_pairs([(0, values(words))]) }
-  edits.apply(
-    @form,
-    Sender { device: "ann", version: 1 },
-    base,
-    current,
-    sent,
-    edits.find(@form, base, sent),
-  )
+  edits.merged(@form, base, current, sent)
 }
 
 test "a choice reads as all that it could truly mean, and nothing else" (changes: List<Change>) {

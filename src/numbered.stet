@@ -1,10 +1,10 @@
 // Sends that a tablet has numbered, so that its latest can be told from a late retry.
 import ./edits { Edit }
-import ./first_change { FirstChange, can_be_dropped }
-import ./footing { Footing }
+import ./first_change { can_be_dropped }
+import ./footing { Dismissals, Footing }
 import ./form { Form, QuestionId }
 import ./lens { Lens }
-import ./merge { has_conflict, with_conflict }
+import ./merge { has_conflict }
 import ./record { Answer, Record, Sender, Value }
 import ./sheet { Dismissible, Sheet }
 
@@ -104,11 +104,14 @@ pub fn Send.touches(self, form: Form, id: QuestionId) -> Bool {
     or @dismisses(id, :conflict)
 }
 
+fn Send.dismissals(self, id: QuestionId) -> Dismissals {
+  Dismissals { ambiguous: @dismisses(id, :ambiguous), conflict: @dismisses(id, :conflict) }
+}
+
 fn Send.dismisses(self, id: QuestionId, flag: Dismissible) -> Bool {
   @whole.dismissed.has((id, flag)) and not @previous.dismissed.has((id, flag))
 }
 
-// Flags are dismissed first, so that an unclear choice isn't in the way of its replacement.
 fn Send.apply_to(
   self,
   form: Form,
@@ -133,33 +136,34 @@ fn Send.apply_to(
   }
 
   lens = Lens { question: form.questions[id], edition: @sheet.edition }
-  is_late = @dismisses(id, :ambiguous)
-    and FirstChange(lens, footing.answer.items, current.items)
-      .overtakes_dismissal(@sheet.values(id))
-  clear = if @dismisses(id, :ambiguous) { footing.dismiss(lens, current) } else { current }
-  left = if @dismisses(id, :conflict) {
-    edits.dismiss(lens, :conflict, @base.answer(id), clear)
-  } else {
-    clear
+  held = @sheet.values(id)
+  dismissed = footing.dismiss(lens, @sender, @dismissals(id), current, held)
+  if dismissed.is_too_late or not @has_edit_to_merge(form, lens, id, current, dismissed.answer) {
+    return dismissed.answer
   }
 
-  if is_late { return with_conflict(lens, @sender, left, @sheet.values(id)) }
-  if agree_on(form, @whole, @previous, id) and not @tries_again(lens, id, current, left) {
-    return left
-  }
-
-  footing.correct(lens, @sender, left, @sheet.values(id))
+  footing.correct(lens, @sender, dismissed.answer, held)
 }
 
 // An edit that was sent before is only tried again if the dismissals that left `after` have dropped
 // an unclear choice that was in its way, or the conflict that was all that remained of it.
-fn Send.tries_again(self, lens: Lens, id: QuestionId, before: Answer, after: Answer) -> Bool {
+fn Send.has_edit_to_merge(
+  self,
+  form: Form,
+  lens: Lens,
+  id: QuestionId,
+  before: Answer,
+  after: Answer,
+) -> Bool {
+  if not agree_on(form, @whole, @previous, id) { return true }
   sent = @whole.changed.get(id) else return false
   (lens.only_looks_blank(before.items) and after.items != before.items)
-    or (@is_conflict_in(before, lens, sent) and not @is_conflict_in(after, lens, sent))
+    or (@is_flagged_in(before, lens, sent) and not @is_flagged_in(after, lens, sent))
 }
 
-fn Send.is_conflict_in(self, answer: Answer, lens: Lens, sent: [Value]) -> Bool {
+// Whether a conflict still stands for this edit. The send that raised it may have listed the same
+// ticks in another order, so this is looser than `Conflict.is_like`.
+fn Send.is_flagged_in(self, answer: Answer, lens: Lens, sent: [Value]) -> Bool {
   answer.conflicts.any(conflict => {
     conflict.device == @sender.device
       and conflict.edition == lens.edition

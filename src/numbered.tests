@@ -84,3 +84,19 @@ test "a new dismissal doesn't repeat an answer that someone has changed since" {
   send(edit server, 1, 2, `{'water':'tap'}`, [each(Dismissible.all)])
   expect answers_in(2, server) == `{'water':'lake'}` and count_conflicts(server) == 0
 }
+
+test "the same ticks in another order are a second flag, but keep a dismissed edit on record" {
+  var server = with_piped(3)
+  server.submit(access.device("bo"), "h1", server.stamp(1, 3), sheet_of(3, `{'water':['river']}`))
+  for ticks in [`['lake','truck']`, `['truck']`, `['truck','lake']`] {
+    send(edit server, 1, server.last_version, "\{'water':{ticks}}")
+  }
+
+  expect count_conflicts(server) == 3
+
+  // She raises one of them again from a later base, and then dismisses the rest.
+  server.submit(access.device("bo"), "h1", server.stamp(5, 3), sheet_of(3, `{'water':['tap']}`))
+  send(edit server, 5, 5, `{'water':['lake','truck']}`)
+  send(edit server, 5, 6, `{'water':['truck','lake']}`, [:conflict])
+  expect count_conflicts(server) == 1 and server.last_version == 8
+}

@@ -25,6 +25,8 @@ pub data Conflict {
   raised_in: Version? = none,
 }
 
+// Whether the two would be the very same flag. That shows the values just as they were sent, so the
+// order of ticked boxes counts here.
 pub fn Conflict.is_like(self, other: Conflict) -> Bool {
   @device == other.device and @edition == other.edition and @values == other.values
 }

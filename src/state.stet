@@ -6,12 +6,12 @@ import sha256
 import server/saved_state
 import server/store
 import ./access { Device, Office }
-import ./edits { Dropped, Edit }
+import ./edits { Edit }
 import ./footing { Footing, Undo }
 import ./form { Form, QuestionId }
 import ./lens { Lens }
 import ./merge { merge }
-import ./numbered { Highest, Send, SendNumber }
+import ./numbered { Highest, SendNumber }
 import ./record { Answer, Item, Record, Sender }
 import ./refusal { Refusal }
 import ./reply { Report }
@@ -21,6 +21,7 @@ import ./selection { Selection }
 import ./settlement { Terms }
 import ./sheet { Sheet }
 import ./stamp { Hash, Label, Mark, Stamp, Version }
+import ./unnumbered { Merged }
 
 const max_record_bytes = 256 << 10  // as JSON, with its conflicts
 
@@ -31,10 +32,6 @@ data Revision { steps: List<Step>, mark: Mark? = none }
 // One version of a record. They're all kept, since a tablet may come back with any as its base.
 // Its mark is random, so a state that has it also has the same versions before it.
 pub data Saved { id: Name, record: Record, mark: Mark? = none }
-
-// The edits that a device has made of one base, and that have been merged. Merging any part of one
-// again could undo what someone else has done since.
-data Merged { edits: List<Edit>, dropped: Dropped = Map() }
 
 // Copies of one version that have different questions are different bases. Otherwise a send from
 // one would take back the edits that were made in the other.

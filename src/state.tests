@@ -35,16 +35,18 @@ fn as_release_2_left_it() -> State {
   state
 }
 
+fn State.save_undated_size(edit self, version: Version, size: Int, conflicts: [Conflict]) {
+  var record = Record {}
+  record.set(1, Answer { items: [:integer(size)], conflicts })
+  @versions.insert(version, Saved { id: "h1", record })
+  @latest.put("h1", Latest { version })
+  @last_version = version
+}
+
 test "an undated conflict is dismissed, unless the release that saved it changed the answer since" {
   var state = as_release_2_left_it()
   (size, conflicts) = (each(6, 7), [Conflict { device: "ann", edition: 1, values: [:integer(5)] }])
-  for (version, value) in [(2, 6), (3, size)] {
-    var record = Record {}
-    record.set(1, Answer { items: [:integer(value)], conflicts })
-    state.versions.insert(version, Saved { id: "h1", record })
-    state.latest.put("h1", Latest { version })
-    state.last_version = version
-  }
+  for (version, value) in [(2, 6), (3, size)] { state.save_undated_size(version, value, conflicts) }
 
   if each(false, true) {
     state.submit(access.device("bo"), "h1", stamp_of("3@1"), sheet_of(1, `{'size':8}`))
@@ -61,6 +63,27 @@ test "an undated conflict is dismissed, unless the release that saved it changed
 
   left = state.saved(state.last_version).record.answer(1).conflicts
   expect left.size == if base == "2@1" and size == 7 { 1 } else { 0 }
+}
+
+test "a doubtful conflict isn't dismissed from a footing that release 5 saved either" {
+  var state = as_release_2_left_it()
+  conflicts = [Conflict { device: "ann", edition: 1, values: [:integer(5)] }]
+  for (version, size) in [(2, 6), (3, 7)] { state.save_undated_size(version, size, conflicts) }
+  var sheet = sheet_of(1, `{'size':7}`)
+  base = state.saved(2).record
+  state.sends.insert(
+    Origin { base: 2, id: "h1", device: "cy", edition: 1 },
+    Highest {
+      number: 1,
+      whole: edits.find(state.form, base, sheet),
+      footings: Map.of_pairs([(1, Footing { answer: Answer { items: [:integer(7)], conflicts } })]),
+      has_edited: true,
+    },
+  )
+
+  sheet.dismissed.add((1, :conflict))
+  state.submit_numbered(access.device("cy"), "h1", stamp_of("2@1"), 2, sheet)
+  expect state.last_version == 3
 }
 
 fn stamp_of(text: Str) -> Stamp { Stamp.read(text) else panic("it's a stamp") }

@@ -20,21 +20,20 @@ pub fn State.submit(edit self, device: Device, id: Name, base: Stamp?, sheet: Sh
     spec found = edits.find(was.form, as_fetched, sheet)
     spec news =
       found.news(was.form, sheet, was.record_of(id), was.merged.row(sent_from)?.edits else [])
-    spec as_known =
-      edits.known(was.dismissible_copy(id, base, as_fetched), was.merged.row(sent_from)?.dropped)
+    spec sent = unnumbered.Send {
+      sender: Sender { device: device.name, version: was.last_version + 1 },
+      base: was.dismissible_copy(id, base, as_fetched),
+      sheet,
+      news,
+      dropped: was.merged.row(sent_from)?.dropped else Map(),
+    }
+
     if was.latest.row(id) is not none
         and (news.is_empty() or was.receipts.row(receipt_key(sent_from, found)) is not none) {
       identical(self, was)
     } else {
       @latest.row(id) is not none
-        and @record_of(id) == edits.apply(
-          was.form,
-          Sender { device: device.name, version: was.last_version + 1 },
-          as_known,
-          was.record_of(id),
-          sheet,
-          news,
-        )
+        and @record_of(id) == sent.apply(was.form, was.record_of(id)).record
     }
   }
 
@@ -42,7 +41,7 @@ pub fn State.submit(edit self, device: Device, id: Name, base: Stamp?, sheet: Sh
   claim if succeeds and base is some(stamp) and was.selected_by(stamp.label) is some(shown) {
     every question in 0..was.form.questions.size {
       shown.has(question)
-        or edits.keeps_all(was.record_of(id).answer(question), @record_of(id).answer(question))
+        or unnumbered.keeps_all(was.record_of(id).answer(question), @record_of(id).answer(question))
     }
   }
 
@@ -84,25 +83,19 @@ pub fn State.submit(edit self, device: Device, id: Name, base: Stamp?, sheet: Sh
     fail Refusal(:bad_send, "an earlier edit from this base had a number, so this needs one")
   }
 
-  merged = @merged.get(origin)
-  earlier = merged?.edits else []
-
   // Without this, the first claim needs the prover's longer search.
   prove if edits.is_unchanged(was.form, as_fetched, sheet) { whole.is_empty() }
+  earlier = @merged.get(origin) else Merged { edits: [] }
   current = @current(id)
-  change = whole.news(@form, sheet, current, earlier)
+  change = whole.news(@form, sheet, current, earlier.edits)
   if @latest.has(id) and (change.is_empty() or @has_receipt(origin, whole)) { return }
 
-  known = edits.known(@without_doubtful(id, base, fetched), merged?.dropped)
+  known = @without_doubtful(id, base, fetched)
   sender = Sender { device: device.name, version: @last_version + 1 }
-  @save_edit(
-    id,
-    current,
-    edits.apply(@form, sender, known, current, sheet, change),
-    change.touched(),
-  )
-  dropped = change.add_dropped(@form, fetched, current, merged?.dropped else Map())
-  @merged.put(origin, Merged { edits: earlier + [change], dropped })
+  send = unnumbered.Send { sender, base: known, sheet, news: change, dropped: earlier.dropped }
+  unnumbered.Applied { record, dropped } = send.apply(@form, current)
+  @save_edit(id, current, record, change.touched())
+  @merged.put(origin, Merged { edits: earlier.edits + [change], dropped })
 }
 
 // The same for a copy that the tablet has numbered.
@@ -135,7 +128,7 @@ pub fn State.submit_numbered(
     spec found = edits.find(was.form, as_fetched, sheet)
     spec before = was.sends.row(sent_from)?.whole
       else Edit { edition: sheet.edition, changed: Map(), dismissed: Set() }
-    spec sent = Send {
+    spec sent = numbered.Send {
       sender: Sender { device: device.name, version: was.last_version + 1 },
       base: as_fetched,
       sheet,
@@ -175,7 +168,7 @@ pub fn State.submit_numbered(
   var footings = highest?.footings else Map()
   known = @without_doubtful(id, base, fetched)
   sender = Sender { device: device.name, version: @last_version + 1 }
-  send = Send { sender, base: known, sheet, whole, previous }
+  send = numbered.Send { sender, base: known, sheet, whole, previous }
   upgrade_footings(@form, send, edit footings)
   @save_edit(id, current, send.apply(@form, current, edit footings), send.touched(@form))
   @sends.put(origin, Highest { number, whole, footings, has_edited })

@@ -71,17 +71,22 @@ spec fn State.dismissible_copy(self, id: Name, base: Stamp?, fetched: Record) ->
 // ## Releases 3 to 5 didn't save what a numbered edit replaced
 
 // Brings up to date the footings that this send is about to use.
-fn upgrade_footings(form: Form, send: Send, edit footings: Map<QuestionId, Footing>) {
+fn upgrade_footings(form: Form, send: numbered.Send, edit footings: Map<QuestionId, Footing>) {
   for id, edit footing in footings {
     if footing.undo is none and send.touches(form, id) {
       footing.undo = recovered_undo(form, send, id, footing.answer.items)
+    }
+
+    // They also kept every conflict of the base there, even one that's now doubtful.
+    if send.whole.dismissed.has((id, :conflict)) {
+      footing.answer.conflicts = send.base.answer(id).conflicts
     }
   }
 }
 
 // Their edits can still be taken back if they `left` just what the last of them would have made of
 // the base by itself.
-fn recovered_undo(form: Form, send: Send, id: QuestionId, left: [Item]) -> Undo? {
+fn recovered_undo(form: Form, send: numbered.Send, id: QuestionId, left: [Item]) -> Undo? {
   if send.previous.dismissed.has((id, :ambiguous)) { return none }
   sent = try send.previous.changed.get(id)
   lens = Lens { question: form.questions[id], edition: send.sheet.edition }
