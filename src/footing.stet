@@ -4,7 +4,7 @@ part dismissal
 import ./first_change { FirstChange, can_be_dropped }
 import ./lens { Lens }
 import ./merge { has_conflict, keeps_conflicts, merge, with_conflict }
-import ./record { Answer, Item, Sender, Value, surplus }
+import ./record { Answer, Conflict, Item, Sender, Value, surplus }
 import ./refusal { Refusal }
 import ./rewriting { first_clear, given, rewritten }
 
@@ -28,6 +28,8 @@ pub data Undo {
   found: List<Item>,  // the stored values before them
   left: List<Item>,   // and after
 }
+
+// ## Corrections, which only a numbered send can make
 
 // Where the next send starts from. Once someone else has changed the answer, there's nothing to
 // take back.
@@ -56,10 +58,30 @@ pub fn Footing.correct(
   // The next send starts from the same place, so it's as if this one had never come.
   claim @start(result.items) == Undo { ..first, left: result.items }
 
+  // The footing never comes to offer the next send anything that the tablet wasn't shown and didn't
+  // give. In an edition that takes one answer, the only clear value on offer is the first.
+  spec as_given = sent.map(value => value.given_in(lens.edition))
+  claim @answer.conflicts == (old self).answer.conflicts
+  claim @stays(old self) or every item in @answer.items {
+    (not lens.is_list() and lens.value(item) is not none)
+      or @answer.items.count_of(item) <= first.known.count_of(item) + as_given.count_of(item)
+  }
+
+  claim if result.items == first.found or result.conflicts != current.conflicts {
+    @stays(old self) or (@answer.items == first.known and @is_cleared == first.was_cleared)
+  } else if not lens.is_list() and not @is_cleared {
+    sent.size > 1 or first_clear(lens, @answer.items) == as_given.first()
+  }
+
+  // While nobody else changes the answer, no send conflicts, unless the base only looked blank.
+  claim if is_in_step(lens, first.known, first.was_cleared, first.found)
+      and (lens.is_list() or sent.size <= 1) {
+    result.conflicts == current.conflicts
+      and is_in_step(lens, @answer.items, @is_cleared, result.items)
+  }
+
   start = @start(current.items)
-  var next = Footing { ..self, is_cleared: start.was_cleared, undo: none }
-  next.answer.items = start.known
-  merged = next.merge(lens, sender, Answer { ..current, items: start.found }, sent)
+  merged = start.with_edit(lens, sender, current.conflicts, sent)
 
   // A conflict alters no value, except to bring back one that the earlier edits replaced.
   if merged.conflicts != current.conflicts
@@ -68,64 +90,60 @@ pub fn Footing.correct(
     return Answer { ..merged, items: current.items }
   }
 
-  self = Footing { ..next, undo: Undo { ..start, left: merged.items } }
+  @follow(lens, start, sent, merged.items)
   merged
 }
 
-// Returns what becomes of `current`.
-fn Footing.merge(edit self, lens: Lens, sender: Sender, current: Answer, sent: [Value]) -> Answer {
-  spec was = old self
+// Returns the answer as it would be if this were the tablet's only edit since the undo began.
+fn Undo.with_edit(
+  self,
+  lens: Lens,
+  sender: Sender,
+  conflicts: [Conflict],
+  sent: [Value],
+) -> Answer {
   spec as_given = sent.map(value => value.given_in(lens.edition))
 
-  // It's merged as if the footing were its base, so the claims of `merge` apply. But after a
-  // clearing it replaces nothing: it's added in front, or else it's a conflict.
-  claim if was.is_cleared {
-    (result.items == as_given + current.items and result.conflicts == current.conflicts)
-      or (result.items == current.items
+  // It's merged as if what the tablet knew were its base, so the claims of `merge` apply. But after
+  // a clearing it replaces nothing: it's added in front, or else it's a conflict.
+  claim if @was_cleared {
+    (result.items == as_given + @found and result.conflicts == conflicts)
+      or (result.items == @found
         and has_conflict(lens, sender, result.conflicts, sent)
-        and keeps_conflicts(current.conflicts, result.conflicts))
+        and keeps_conflicts(conflicts, result.conflicts))
   } else {
-    result == merge(lens, sender, was.answer, current, sent)
+    result
+      == merge(lens, sender, Answer { items: @known }, Answer { items: @found, conflicts }, sent)
   }
 
-  // The footing never comes to offer the next send anything that the tablet wasn't shown and didn't
-  // give. In an edition that takes one answer, the only clear value on offer is the first.
-  claim if result.items == current.items { self == was }
-  claim @answer.conflicts == was.answer.conflicts
-  claim every item in @answer.items {
-    (not lens.is_list() and lens.value(item) is not none)
-      or @answer.items.count_of(item) <= was.answer.items.count_of(item) + as_given.count_of(item)
+  found = Answer { items: @found, conflicts }
+  if not @was_cleared {
+    return merge(lens, sender, Answer { items: @known }, found, sent)
   }
 
-  claim if result.items != current.items and not lens.is_list() and not @is_cleared {
-    sent.size > 1 or first_clear(lens, @answer.items) == as_given.first()
-  }
+  if @found != @known { return with_conflict(lens, sender, found, sent) }
+  Answer { items: given(lens, sent) + @found, conflicts }
+}
 
-  // While nobody else changes the answer, no send conflicts, unless the base only looked blank.
-  claim if was.is_in_step(lens, current) and (lens.is_list() or sent.size <= 1) {
-    result.conflicts == current.conflicts and @is_in_step(lens, result)
-  }
-
-  merged = if not @is_cleared {
-    merge(lens, sender, @answer, current, sent)
-  } else if current.items == @answer.items {
-    Answer { items: given(lens, sent) + current.items, conflicts: current.conflicts }
-  } else {
-    with_conflict(lens, sender, current, sent)
-  }
+// Moves the footing to where the tablet stands once its edit from `start` has `left` these values.
+fn Footing.follow(edit self, lens: Lens, start: Undo, sent: [Value], left: [Item]) {
+  @undo = Undo { ..start, left }
 
   // After a conflict, or an edit that someone else had made already, no value is the tablet's own.
-  if merged.items == current.items { return merged }
+  if left == start.found {
+    @answer.items = start.known
+    @is_cleared = start.was_cleared
+    return
+  }
 
   // A list keeps what others have removed too, so that a later send can be seen to clash with that.
   @answer.items = if lens.is_list() {
-    rewritten(lens, @answer.items, sent) else panic("nothing is in a list's way")
+    rewritten(lens, start.known, sent) else panic("nothing is in a list's way")
   } else {
-    without_unseen(lens, merged.items, surplus(current.items, over: @answer.items))
+    without_unseen(lens, left, surplus(start.found, over: start.known))
   }
 
-  @is_cleared = not lens.is_list() and sent.is_empty() and not merged.items.is_empty()
-  merged
+  @is_cleared = not lens.is_list() and sent.is_empty() and not left.is_empty()
 }
 
 // What others have added mustn't pass for what the tablet was shown. But an edition that takes one
@@ -141,6 +159,8 @@ fn without_unseen(lens: Lens, items: [Item], unseen: Set<Item>) -> List<Item> {
 
   items.filter(item => not unseen.has(item) or lens.value(item) is not none)
 }
+
+// ## Terms for the claims
 
 // The answer is what the edit alone makes of the values that were found. If that's a conflict, it
 // may also keep what the tablet has added to them. This leaves out a start from a clearing.
@@ -161,8 +181,13 @@ pub spec fn Undo.leads_to(
 }
 
 // The stored values are just those that the tablet knows of, and none is in its way.
-spec fn Footing.is_in_step(self, lens: Lens, stored: Answer) -> Bool {
-  if stored.items != @answer.items { return false }
-  if lens.is_list() { return not @is_cleared }
-  @is_cleared or stored.items.is_empty() or first_clear(lens, stored.items) is not none
+spec fn is_in_step(lens: Lens, known: [Item], is_cleared: Bool, stored: [Item]) -> Bool {
+  if stored != known { return false }
+  if lens.is_list() { return not is_cleared }
+  is_cleared or stored.is_empty() or first_clear(lens, stored) is not none
+}
+
+// All but its undo is as it `was`.
+spec fn Footing.stays(self, was: Footing) -> Bool {
+  @answer == was.answer and @is_cleared == was.is_cleared
 }

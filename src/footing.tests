@@ -1,4 +1,3 @@
-import ./record { Item, Conflict }
 import ./revision { Edition, Name }
 import ./samples { survey }
 
