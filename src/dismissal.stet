@@ -22,7 +22,8 @@ pub fn Footing.dismiss(
   held: [Value],
 ) -> Dismissed {
   spec known = (old self).answer
-  claim fails == (lens.question.is_reshaped_after(lens.edition) and not flags.is_empty())
+  claim fails
+    == (lens.question.is_reshaped_after(lens.edition) and (flags.ambiguous or flags.conflict))
   claim if succeeds {
     spec left = without_flags(lens, flags, known, current)
     result.is_too_late == is_too_late(lens, flags, known, current, held)

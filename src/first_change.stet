@@ -27,8 +27,8 @@ pub type FirstChange {
   claim every item: Item {
     @added.has(item) == (@current.count_of(item) > @base.count_of(item))
   }
-  claim @seen == @lens.shown(@base) and @shown == @lens.shown(@current)
-  claim @seen_item == @lens.single_item(@base)
+  claim is_shown(@lens, @base, @seen) and is_shown(@lens, @current, @shown)
+  claim is_single_item(@lens, @base, @seen_item)
 
 pub fn FirstChange.new(lens: Lens, base: [Item], current: [Item]) -> FirstChange {
   (seen, is_changed) = (lens.shown(base), current != base)
@@ -92,7 +92,7 @@ fn FirstChange.leaves_seen_item(self) -> Bool {
 // for it. The edition may not display that one, as when a settlement has made it unclear.
 fn FirstChange.may_keep_withdrawn(self, sent: [Value]) -> Bool {
   claim result or has_no_heir(@lens, @base, @current, sent)
-  claim if result { @current != @base and sent != @seen }
+  claim if result { @current != @base and sent != @lens.shown(@base) }
 
   if @added.is_empty() { return false }
   withdrawn = @withdrawn_by_both(sent)
@@ -109,7 +109,7 @@ fn FirstChange.withdrawn_by_both(self, sent: [Value]) -> Set<Value> {
     }
   }
 
-  claim every value in result { @seen.has(value) and not sent.has(value) }
+  claim every value in result { @lens.shown(@base).has(value) and not sent.has(value) }
 
   kept = Set.of(sent)
   var values = Set<Value>()
@@ -151,6 +151,15 @@ pub fn FirstChange.overtakes_dismissal(self, sent: [Value]) -> Bool {
 pub fn FirstChange.touches(self, item: Item) -> Bool { @removed.has(item) or @added.has(item) }
 
 // ## Terms for the claims
+
+// If FirstChange's claims made these calls themselves, they'd only hold where those are known to
+// return.
+spec fn is_shown(lens: Lens, items: [Item], values: [Value]) -> Bool { values == lens.shown(items) }
+
+spec fn is_single_item(lens: Lens, items: [Item], item: Item?) -> Bool {
+  at = items.find_where(other => lens.value(other) is not none) else return item is none
+  if lens.is_list() { item is none } else { item == items[at] }
+}
 
 // Of each item, no more copies go than the tablet was shown in `base`, so those added since stay.
 // And if others have already removed the ones that it was shown, no other goes in their place.

@@ -20,18 +20,18 @@ pub fn State.submit(edit self, device: Device, id: Name, base: Stamp?, sheet: Sh
     spec found = edits.find(was.form, as_fetched, sheet)
     spec news =
       found.news(was.form, sheet, was.record_of(id), was.merged.row(sent_from)?.edits else [])
-    spec sent = unnumbered.Send {
-      sender: Sender { device: device.name, version: was.last_version + 1 },
-      base: was.dismissible_copy(id, base, as_fetched),
-      sheet,
-      news,
-      dropped: was.merged.row(sent_from)?.dropped else Map(),
-    }
-
     if was.latest.row(id) is not none
         and (news.is_empty() or was.receipts.row(receipt_key(sent_from, found)) is not none) {
       identical(self, was)
     } else {
+      spec sent = unnumbered.Send {
+        sender: Sender { device: device.name, version: was.last_version + 1 },
+        base: was.dismissible_copy(id, base, as_fetched),
+        sheet,
+        news,
+        dropped: was.merged.row(sent_from)?.dropped else Map(),
+      }
+
       @latest.row(id) is not none
         and @record_of(id) == sent.apply(was.form, was.record_of(id)).record
     }
@@ -180,6 +180,21 @@ pub fn State.submit_numbered(
 data Received { origin: Origin, fetched: Record, whole: Edit }
 
 fn State.receive(self, device: Device, id: Name, base: Stamp?, sheet: Sheet) -> Received {
+  claim if succeeds {
+    identical(result.origin, origin_for(device, id, base, sheet.edition))
+      and identical(result.fetched, @copy_at(base))
+      and identical(result.whole, edits.find(@form, @copy_at(base), sheet))
+  }
+
+  claim if succeeds and base is some(stamp) { @gave_out(stamp, id, sheet.edition) }
+
+  // The copy has nothing of a question that `only` left out.
+  claim if succeeds and base is some(stamp) and @selected_by(stamp.label) is some(shown) {
+    every question: QuestionId {
+      shown.has(question) or not result.fetched.answers.has(question)
+    }
+  }
+
   fetched = if base is some(stamp) { @fetched(id, stamp, sheet.edition) } else { Record {} }
   origin = Origin {
     base: base?.version else 0,
@@ -216,6 +231,8 @@ fn label_text(base: Stamp?) -> Text {
 
 // A record that hasn't been begun is blank.
 fn State.current(self, id: Name) -> Record {
+  claim identical(result, @record_of(id))
+
   @saved(@latest_version(id) else return Record {}).record
 }
 
@@ -228,6 +245,20 @@ fn State.save_edit(
   take record: Record,
   touched: [QuestionId],
 ) {
+  spec was = old self
+  claim if fails { identical(self, was) }
+  claim if succeeds and identical(current, was.record_of(id)) {
+    @latest.row(id) is not none and @record_of(id) == old record
+  }
+
+  claim every other: Name { other == id or @latest.row(other) == was.latest.row(other) }
+  claim if succeeds {
+    every question: QuestionId {
+      @settled_by(id, question)
+        == if touched.has(question) { none } else { was.settled_by(id, question) }
+    }
+  }
+
   if not @latest.has(id) or record != current { @save(id, record) }
   @note_edit(id, touched)
 }

@@ -39,6 +39,9 @@ fn State.dated_after(self, id: Name) -> Version {
 // The copy that was fetched, with just the conflicts that a dismissal from it may drop.
 fn State.without_doubtful(self, id: Name, base: Stamp?, fetched: Record) -> Record {
   claim identical(result, @dismissible_copy(id, base, fetched))
+  claim every question: QuestionId {
+    fetched.answers.has(question) or not result.answers.has(question)
+  }
 
   last_undated = @dated_after(id)
   if not (base is some(stamp) and stamp.version < last_undated) { return fetched }
