@@ -2,27 +2,20 @@
 // own. The form is split and merged so often that she can seldom see all that they did. What a
 // choice means comes from the model in surveys.tests.
 import sim { one_of }
-import ./access
-import ./record { Answer, Item, Record, Value }
+import ./record { Answer, Item }
 import ./revision { Edition, Name }
 import ./sheet { Sheet }
-import ./stamp { Stamp }
-import ./state { State }
-import ./surveys { Survey, Topic }
+import ./site { Site }
+import ./surveys { Topic, copies }
 
-data Household { survey: Survey, state: State, settlement: Name? = none }
+data Household { site: Site, settlement: Name? = none }
 
 test "the second change of an answer takes full effect without undoing the first, or is flagged" (
   _run: u64,
 ) {
-  var survey = Survey {}, state = state.empty()
-  for _ in 0..4 {
-    steps = survey.draw_recoding()
-    state.publish(access.device("office").as_office(), survey.newest, steps)
-  }
-
+  site = Site(survey => survey.draw_recoding())
   for _ in 0..40 {
-    var household = Household { survey, state: copy state }
+    var household = Household { site: copy site }
     household.edit_in(1 + Sim.below(3))
     for _ in 0..Sim.below(3) { household.change() }
     household.clash()
@@ -30,43 +23,30 @@ test "the second change of an answer takes full effect without undoing the first
 }
 
 test "the same change, made twice from one version, is no conflict" (_run: u64) {
-  var household = Household { survey: Survey {}, state: state.empty() }
-  for _ in 0..4 {
-    steps = household.survey.draw_recoding()
-    household.state.publish(access.device("office").as_office(), household.survey.newest, steps)
-  }
-
+  var household = Household { site: Site(survey => survey.draw_recoding()) }
   household.edit_in(1)
   for step in 0..20 {
     edition = household.draw_edition()
-    (base, was) = (household.stamp(edition), household.stored())
+    (base, was) = (household.site.stamp(edition), household.stored())
     sheet = household.draw_sheet(edition, was.items)
-    household.state.submit(access.device("bo {step}"), "h1", base, sheet)
+    household.site.send("bo {step}", base, none, sheet)
     first = household.stored()
 
     // With one answer, a clearing that leaves hidden values can't be told from the next clearing.
     if first.conflicts == was.conflicts
         and (household.topic().is_list_in(edition) or was.items.size < 2) {
-      household.send("ann {step}", base, one_of([none, some(1)]), sheet)
+      household.site.send("ann {step}", base, one_of([none, some(1)]), sheet)
       expect household.stored() == first
     }
   }
 }
 
-fn Household.topic(self) -> read Topic { @survey.topics[0] }
+fn Household.topic(self) -> read Topic { @site.survey.topics[0] }
 
-fn Household.record(self) -> Record {
-  @state.saved(@state.latest_version("h1") else return Record {}).record
-}
-
-fn Household.stored(self) -> Answer { @record().answer(0) }
-
-fn Household.stamp(self, edition: Edition) -> Stamp? {
-  @state.stamp(try @state.latest_version("h1"), edition)
-}
+fn Household.stored(self) -> Answer { @site.record().answer(0) }
 
 fn Household.draw_edition(self) -> Edition {
-  one_of([@survey.newest, 1 + Sim.below(@survey.newest)])
+  one_of([@site.survey.newest, 1 + Sim.below(@site.survey.newest)])
 }
 
 // A copy of these items with other values, or with one box changed, or just with a dismissal.
@@ -88,27 +68,17 @@ fn Household.draw_sheet(self, edition: Edition, items: [Item]) -> Sheet {
   sheet
 }
 
-fn Household.send(edit self, device: Str, base: Stamp?, number: Int?, sheet: Sheet) {
-  match number {
-    some(send) => @state.submit_numbered(access.device(device), "h1", base, send, sheet)
-    none => @state.submit(access.device(device), "h1", base, sheet)
-  }
-}
-
 fn Household.edit_in(edit self, edition: Edition) {
   sheet = @draw_sheet(edition, @stored().items)
-  @send("tablet {@state.last_version}", @stamp(edition), none, sheet)
+  @site.send("tablet {@site.state.last_version}", @site.stamp(edition), none, sheet)
 }
 
 // Someone other than Ann edits the answer, settles it or takes a settlement back.
 fn Household.change(edit self) {
   if Sim.below(2) == 0 and @settlement.take() is some(name) {
-    _ = state.unsettle(edit @state, name)
-  } else if Sim.below(3) == 0 and @survey.draw_decision(@record()) is some(decision) {
-    name = "s{@state.last_version}"
-    as_of = @state.stamp(@state.last_version, @survey.newest)
-    _ = state.settle(edit @state, @survey.request(decision, name, as_of))
-    @settlement = name
+    _ = @site.unsettle(name)
+  } else if Sim.below(3) == 0 and @site.survey.draw_decision(@site.record()) is some(decision) {
+    @settlement = @site.settle(decision).0
   } else {
     @edit_in(@draw_edition())
   }
@@ -117,7 +87,7 @@ fn Household.change(edit self) {
 // If she numbers her sends, she goes on changing a list for as long as her changes take effect.
 fn Household.clash(edit self) {
   edition = @draw_edition()
-  (base, is_numbered) = (@stamp(edition), Sim.below(2) == 0)
+  (base, is_numbered) = (@site.stamp(edition), Sim.below(2) == 0)
   var known = @stored().items
   for number in 1..=3 {
     before = @stored().items
@@ -126,7 +96,7 @@ fn Household.clash(edit self) {
     if was.items == before { return }
 
     sheet = @draw_sheet(edition, known)
-    @send("ann", base, if is_numbered { number } else { none }, sheet)
+    @site.send("ann", base, if is_numbered { number } else { none }, sheet)
     now = @stored()
     if now.conflicts.any(
       conflict => conflict.device == "ann" and conflict.values == sheet.values(0)
@@ -153,7 +123,7 @@ data Clash { topic: Topic, sheet: Sheet, known: List<Item>, was: List<Item>, now
 
 // The items that there are more of in the first list.
 fn extra(items: [Item], over: [Item]) -> List<Item> {
-  items.filter(item => items.count(other => other == item) > over.count(other => other == item))
+  items.filter(item => copies(items, item) > copies(over, item))
 }
 
 fn Clash.is_sent(self, item: Item) -> Bool {

@@ -2,20 +2,18 @@
 // numbered sends arrive in any order, and any number of times, while others may be editing or
 // settling the record too. What's displayed comes from the model in surveys.tests.
 import sim { one_of }
-import ./access
 import ./form { QuestionId }
-import ./record { Answer, Item, Record, Conflict, Value }
+import ./record { Answer, Item, Record, Conflict }
 import ./revision { Edition, Name }
 import ./selection
 import ./sheet { Dismissible, Sheet }
+import ./site { Site }
 import ./stamp { Stamp }
-import ./state { State }
-import ./surveys { Survey, Topic }
+import ./surveys { Topic, copies }
 
 data Visit {
-  survey: Survey,
-  state: State,
-  unsent: State,  // as it was when Ann fetched
+  site: Site,
+  unsent: Site,  // as it was when Ann fetched
   edition: Edition,
   base: Stamp? = none,
   fetched: Record = Record {},
@@ -37,15 +35,10 @@ data Settled { name: Name, question: QuestionId, was: Answer, is_edited: Bool = 
 test "in any order, a tablet's latest send is applied or flagged, and erases only its own" (
   _run: u64,
 ) {
-  var survey = Survey {}, state = state.empty()
-  for _ in 0..4 {
-    steps = survey.draw_revision()
-    state.publish(access.device("office").as_office(), survey.newest, steps)
-  }
-
+  site = Site(survey => survey.draw_revision())
   for _ in 0..8 {
-    edition: Edition = 1 + Sim.below(survey.newest)
-    var visit = Visit { survey, state: copy state, unsent: copy state, edition }
+    edition: Edition = 1 + Sim.below(site.survey.newest)
+    var visit = Visit { site: copy site, unsent: copy site, edition }
     for _ in 0..Sim.below(6) { visit.edit_as_another() }
     visit.fetch_and_correct()
     is_busy = Sim.below(2) == 0
@@ -57,28 +50,18 @@ test "in any order, a tablet's latest send is applied or flagged, and erases onl
   }
 }
 
-fn stored_in(server: State) -> Record {
-  server.saved(server.latest_version("h1") else return Record {}).record
-}
-
-fn Visit.stored(self) -> Record { stored_in(@state) }
-
-fn Visit.stamp_in(self, edition: Edition) -> Stamp? {
-  @state.stamp(try @state.latest_version("h1"), edition)
-}
-
 fn Visit.displayed(self, record: Record, edition: Edition) -> Sheet {
-  answers = Map.of(@survey.ids_in(edition), id => {
-    (id, @survey.topics[id].displayed(record.answer(id).items, edition))
+  answers = Map.of(@site.survey.ids_in(edition), id => {
+    (id, @site.survey.topics[id].displayed(record.answer(id).items, edition))
   })
 
   Sheet { edition, answers }
 }
 
 fn Visit.changed(self, take sheet: Sheet) -> Sheet {
-  for id in @survey.ids_in(sheet.edition) {
+  for id in @site.survey.ids_in(sheet.edition) {
     if Sim.below(2) == 0 {
-      sheet.answers[id] = @survey.topics[id].draw_values(sheet.edition)
+      sheet.answers[id] = @site.survey.topics[id].draw_values(sheet.edition)
     }
   }
 
@@ -87,40 +70,38 @@ fn Visit.changed(self, take sheet: Sheet) -> Sheet {
 
 // Sometimes it's from no base, which leaves conflicts.
 fn Visit.edit_as_another(edit self) {
-  edition: Edition = one_of([@survey.newest, 1 + Sim.below(@survey.newest)])
-  base = if Sim.below(4) == 0 { none } else { @stamp_in(edition) }
-  before = @stored()
-  other = access.device("tablet {@state.last_version}")
+  edition: Edition = one_of([@site.survey.newest, 1 + Sim.below(@site.survey.newest)])
+  base = if Sim.below(4) == 0 { none } else { @site.stamp(edition) }
+  before = @site.record()
   seen = if base is none { Sheet { edition, answers: Map() } } else { @displayed(before, edition) }
   sheet = @changed(@displayed(before, edition))
-  @state.submit(other, "h1", base, sheet)
-  for id in @survey.ids_in(edition) {
-    if not are_alike(@survey.topics[id], sheet.values(id), seen.values(id)) { @note_edit(id) }
+  @site.send("tablet {@site.state.last_version}", base, none, sheet)
+  for id in @site.survey.ids_in(edition) {
+    if not @site.survey.topics[id].are_alike(sheet.values(id), seen.values(id)) { @note_edit(id) }
   }
 
-  after = @stored()
-  for id in 0..@survey.topics.size {
+  after = @site.record()
+  for id in 0..@site.survey.topics.size {
     if after.answer(id).items != before.answer(id).items { @touched.add(id) }
   }
 }
 
 // Only the latest settlement is taken back, and just once.
 fn Visit.settle_or_take_back(edit self) {
-  before = @stored()
-  name = "s{@state.last_version}"
-  if @survey.draw_decision(before) is some(decision) {
-    as_of = @state.stamp(@state.last_version, @survey.newest)
-    expect state.settle(edit @state, @survey.request(decision, name, as_of)).count == 1
+  before = @site.record()
+  if @site.survey.draw_decision(before) is some(decision) {
+    (name, report) = @site.settle(decision)
+    expect report.count == 1
     @settled = Settled { name, question: decision.question, was: before.answer(decision.question) }
     @touched.add(decision.question)
     return
   }
 
   settled = @settled.take() else return
-  expect state.unsettle(edit @state, settled.name).count == if settled.is_edited { 0 } else { 1 }
+  expect @site.unsettle(settled.name).count == if settled.is_edited { 0 } else { 1 }
   var expected = before
   if not settled.is_edited { expected.set(settled.question, settled.was) }
-  expect @stored() == expected
+  expect @site.record() == expected
   if not settled.is_edited { @touched.add(settled.question) }
 }
 
@@ -129,15 +110,15 @@ fn Visit.note_edit(edit self, id: QuestionId) {
 }
 
 fn Visit.fetch_and_correct(edit self) {
-  (whole, only) = (@stored(), @survey.draw_only(@edition))
-  label = selection.read(@state.form.layout(@edition), only).label()
-  @base = @stamp_in(@edition).map(stamp => Stamp { ..stamp, label })
-  @fetched = @survey.part(whole, @edition, only)
+  (whole, only) = (@site.record(), @site.survey.draw_only(@edition))
+  label = selection.read(@site.state.form.layout(@edition), only).label()
+  @base = @site.stamp(@edition).map(stamp => Stamp { ..stamp, label })
+  @fetched = @site.survey.part(whole, @edition, only)
   @touched = Set()
-  @unsent = copy @state
-  for id in @survey.ids_in(@edition) {
+  @unsent = copy @site
+  for id in @site.survey.ids_in(@edition) {
     if @fetched.answer(id) != whole.answer(id) { @touched.add(id) }
-    for item in @survey.topics[id].displayed_items(@fetched.answer(id).items, @edition) {
+    for item in @site.survey.topics[id].displayed_items(@fetched.answer(id).items, @edition) {
       @hers.increment((id, item))
     }
   }
@@ -145,8 +126,8 @@ fn Visit.fetch_and_correct(edit self) {
   @copies = [@displayed(@fetched, @edition)]
   for number in 1..=16 {
     var sheet = if Sim.below(4) == 0 { one_of(@copies) } else { @changed(@copies[number - 1]) }
-    for id in @survey.ids_in(@edition) {
-      can_dismiss = @survey.topics[id].last_reshaped_in <= @edition
+    for id in @site.survey.ids_in(@edition) {
+      can_dismiss = @site.survey.topics[id].last_reshaped_in <= @edition
       if can_dismiss and Sim.below(8) == 0 { sheet.dismissed.add((id, one_of(Dismissible.all))) }
     }
 
@@ -155,20 +136,20 @@ fn Visit.fetch_and_correct(edit self) {
 }
 
 fn Visit.deliver(edit self, number: Size) {
-  (before, last_version) = (@stored(), @state.last_version)
-  @state.submit_numbered(access.device("ann"), "h1", @base, number, @copies[number])
-  after = @stored()
+  (before, last_version) = (@site.record(), @site.state.last_version)
+  @site.send("ann", @base, number, @copies[number])
+  after = @site.record()
   if number <= @highest {
-    expect @state.last_version == last_version
+    expect @site.state.last_version == last_version
     return
   }
 
-  expect (@state.last_version == last_version) == (last_version > 0 and after == before)
+  expect (@site.state.last_version == last_version) == (last_version > 0 and after == before)
   alone = @stored_after_only(number)
-  for id, topic in copy @survey.topics {
+  for id, topic in copy @site.survey.topics {
     (was, now) = (before.answer(id), after.answer(id))
     (previous, sheet) = (@copies[@highest], @copies[number])
-    is_changed = not are_alike(topic, sheet.values(id), previous.values(id))
+    is_changed = not topic.are_alike(sheet.values(id), previous.values(id))
     dismisses = Dismissible.all.any(flag => {
       sheet.dismissed.has((id, flag)) and not previous.dismissed.has((id, flag))
     })
@@ -193,8 +174,8 @@ fn Visit.deliver(edit self, number: Size) {
 
 fn Visit.stored_after_only(self, number: Size) -> Record {
   var other = copy @unsent
-  other.submit_numbered(access.device("ann"), "h1", @base, number, @copies[number])
-  stored_in(other)
+  other.send("ann", @base, number, @copies[number])
+  other.record()
 }
 
 // Ticked boxes may be in any order.
@@ -206,28 +187,22 @@ fn have_same_values(topic: Topic, first: [Item], second: [Item]) -> Bool {
 // If she goes back to what was displayed before her last change, all that was there then is back,
 // whatever others had done earlier.
 fn Visit.expect_taken_back(edit self, id: QuestionId, sheet: Sheet, was: Answer, now: Answer) {
-  topic = @survey.topics[id]
+  topic = @site.survey.topics[id]
   if @changes.get(id) is some(last)
       and last.now == was.items
-      and are_alike(topic, sheet.values(id), topic.displayed(last.was, @edition)) {
+      and topic.are_alike(sheet.values(id), topic.displayed(last.was, @edition)) {
     expect have_same_values(topic, now.items, last.was)
   }
 
-  is_in_step = are_alike(topic, @copies[@highest].values(id), topic.displayed(was.items, @edition))
+  is_in_step = topic.are_alike(@copies[@highest].values(id), topic.displayed(was.items, @edition))
   @changes.swap_remove(id)
   if is_in_step and now.items != was.items {
     @changes[id] = Change { was: was.items, now: now.items }
   }
 }
 
-fn are_alike(topic: Topic, first: [Value], second: [Value]) -> Bool {
-  if topic.kind is :choice { Set.of(first) == Set.of(second) } else { first == second }
-}
-
-fn copies(items: [Item], item: Item) -> Int { items.count(other => other == item) }
-
 fn Visit.expect_applied_or_flagged(self, id: QuestionId, sheet: Sheet, was: Answer, now: Answer) {
-  (topic, sent) = (@survey.topics[id], sheet.values(id))
+  (topic, sent) = (@site.survey.topics[id], sheet.values(id))
 
   // Where an edition takes one answer, the next value takes the place of one that's cleared.
   is_cleared = sent.is_empty()
@@ -235,14 +210,14 @@ fn Visit.expect_applied_or_flagged(self, id: QuestionId, sheet: Sheet, was: Answ
     and (now.items.size < was.items.size
       or not now.items.any(item => (@hers.get((id, item)) else 0) > 0))
   is_flagged = now.conflicts.any(
-    conflict => conflict.device == "ann" and are_alike(topic, conflict.values, sent)
+    conflict => conflict.device == "ann" and topic.are_alike(conflict.values, sent)
   )
-  expect are_alike(topic, topic.displayed(now.items, @edition), sent) or is_cleared or is_flagged
+  expect topic.are_alike(topic.displayed(now.items, @edition), sent) or is_cleared or is_flagged
 }
 
 // With nobody else at work, the answer has what was hidden from her, and just her latest beside it.
 fn Visit.expect_no_conflict_with_herself(self, id: QuestionId, sheet: Sheet, now: Answer) {
-  (topic, base) = (@survey.topics[id], @fetched.answer(id))
+  (topic, base) = (@site.survey.topics[id], @fetched.answer(id))
   seen = topic.displayed_items(base.items, @edition)
   is_list = topic.is_list_in(@edition)
   if not is_list and seen.is_empty() and not base.items.is_empty() { return }
@@ -261,7 +236,7 @@ fn Visit.expect_only_hers_erased(
   was: Answer,
   now: Answer,
 ) {
-  (topic, base) = (@survey.topics[id], @fetched.answer(id))
+  (topic, base) = (@site.survey.topics[id], @fetched.answer(id))
   given = sheet.values(id).map(value => value.given_in(@edition))
   for item in Set.of(was.items + now.items) {
     gained = copies(now.items, item) - copies(was.items, item)
@@ -283,7 +258,7 @@ fn Visit.expect_only_hers_erased(
     device: "ann",
     edition: @edition,
     values: sheet.values(id),
-    raised_in: @state.last_version,
+    raised_in: @site.state.last_version,
   }
 
   for conflict in was.conflicts {

@@ -10,7 +10,7 @@ data Held { device: Text, base: Stamp, size: Int, fetched_at: Int }
 
 test "a dismissal drops just the conflicts that were last raised before its fetch" (_run: u64) {
   var server = state.empty()
-  server.publish(access.device("office").as_office(), 1, steps_of(revisions[0]))
+  server.publish(state.office(), 1, steps_of(revisions[0]))
   server.submit(access.device("office"), "h1", none, sheet_of(1, `{'size':0}`))
   question = server.form.layout(1).fields["size"].id
   var size = 0, raised_at = Map<(Text, Int), Int>()
@@ -39,12 +39,7 @@ test "a dismissal drops just the conflicts that were last raised before its fetc
       if size == held.size { size = sent } else { raised_at[(held.device, sent)] = step }
     }
 
-    match one_of([none, some(1)]) {
-      some(number) =>
-        server.submit_numbered(access.device(held.device), "h1", held.base, number, sheet)
-      none => server.submit(access.device(held.device), "h1", held.base, sheet)
-    }
-
+    state.send(edit server, held.device, held.base, one_of([none, some(1)]), sheet)
     answer = server.saved(server.last_version).record.answer(question)
     expect answer.items == [:integer(size)] and answer.conflicts.size == raised_at.size
     expect raised_at.keys().all(((by, value)) => {

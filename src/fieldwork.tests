@@ -16,7 +16,7 @@ import ./selection { Selection }
 import ./sheet { Dismissal, Dismissible }
 import ./stamp { Version }
 import ./state { State }
-import ./surveys { Survey, Topic }
+import ./surveys { Survey, Topic, copies }
 import ./view { View }
 
 // What a tablet holds for one question.
@@ -76,7 +76,7 @@ test "no history of revisions, edits, dismissals, settlements and retries breaks
 
 fn World.publish(edit self) {
   steps = @survey.draw_revision()
-  @state.publish(access.device("office").as_office(), @survey.newest, steps)
+  @state.publish(state.office(), @survey.newest, steps)
 }
 
 fn World.pull_one(edit self) -> Bool {
@@ -242,7 +242,7 @@ fn World.adds_to(self, held: Held, others: [Held]) -> Bool {
   held.entries.any((question, entry) => {
     entries =
       others.map(other => copy other.entries[question]) + [Entry { values: @seen(held, question) }]
-    not entries.any(other => are_alike(@survey.topics[question], other.values, entry.values))
+    not entries.any(other => @survey.topics[question].are_alike(other.values, entry.values))
       or entry.dismissed.any(flag => not entries.any(other => other.dismissed.has(flag)))
   })
 }
@@ -253,12 +253,12 @@ fn World.news_in(self, held: Held, question: QuestionId, stored: Answer) -> News
   seen = @seen(held, question)
   sent = @copies_sent(held)
   var entry = copy held.entries[question]
-  var is_edit = not are_alike(topic, entry.values, seen), was_merged = false
+  var is_edit = not topic.are_alike(entry.values, seen), was_merged = false
   for at, other in sent {
     news = other.news.get(question) else continue
     entry.dismissed.remove_all(news.dismissed)
     if not news.is_edit { continue }
-    if are_alike(topic, news.values, entry.values) { was_merged = true }
+    if topic.are_alike(news.values, entry.values) { was_merged = true }
 
     // Going back to what was fetched is an edit too, unless this copy may be the older one.
     if @adds_to(held, sent[..at]) { is_edit = true }
@@ -273,10 +273,6 @@ fn World.news_in(self, held: Held, question: QuestionId, stored: Answer) -> News
   News { is_edit, values: if is_edit { entry.values } else { seen }, dismissed: entry.dismissed }
 }
 
-fn are_alike(topic: Topic, first: [Value], second: [Value]) -> Bool {
-  if topic.kind is :choice { Set.of(first) == Set.of(second) } else { first == second }
-}
-
 // What became of one answer. The tablet had fetched `base`, and the server changed `was` to `now`.
 data Outcome {
   topic: Topic,
@@ -289,8 +285,6 @@ data Outcome {
   was: Answer,
   now: Answer,
 }
-
-fn copies(items: [Item], item: Item) -> Int { items.count(other => other == item) }
 
 fn Outcome.seen(self) -> List<Value> { @topic.displayed(@base.items, @edition) }
 
@@ -345,15 +339,15 @@ fn Outcome.expect_edit_kept(self) {
     return
   }
 
-  if are_alike(@topic, @sent.values, @seen()) {
-    expect are_alike(@topic, @topic.displayed(@now.items, @edition), @sent.values)
+  if @topic.are_alike(@sent.values, @seen()) {
+    expect @topic.are_alike(@topic.displayed(@now.items, @edition), @sent.values)
       or @now.conflicts.has(@own_conflict())
     return
   }
 
   // Where an edition takes one answer, the next value takes the place of one that's cleared.
   is_list = @topic.is_list_in(@edition)
-  is_applied = are_alike(@topic, @topic.displayed(@now.items, @edition), @sent.values)
+  is_applied = @topic.are_alike(@topic.displayed(@now.items, @edition), @sent.values)
     or (not is_list and @sent.values.is_empty() and @now.items.size == @was.items.size - 1)
   expect (is_applied and @is_rid_of_unwanted()) or @now.conflicts.has(@own_conflict())
 

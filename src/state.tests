@@ -5,7 +5,15 @@ import ./samples { revisions, sheet_of, steps_of, survey }
 // The state of a new server, for the tests that run none.
 pub fn empty() -> State { State {} }
 
-fn office() -> Office { access.device("office").as_office() }
+pub fn office() -> Office { access.device("office").as_office() }
+
+// Sends h1, with a number or without.
+pub fn send(edit state: State, device: Str, base: Stamp?, number: Int?, sheet: Sheet) {
+  match number {
+    some(given) => state.submit_numbered(access.device(device), "h1", base, given, sheet)
+    none => state.submit(access.device(device), "h1", base, sheet)
+  }
+}
 
 test "an edit that release 1 merged isn't merged again" {
   var state = State { form: Frozen.of(survey()) }
@@ -55,12 +63,7 @@ test "an undated conflict is dismissed, unless the release that saved it changed
   base = each("2@1", "3@1")
   var sheet = sheet_of(1, "\{'size':{if base == "2@1" { 6 } else { size }}}")
   sheet.dismissed.add((1, :conflict))
-  if each(false, true) {
-    state.submit_numbered(access.device("cy"), "h1", stamp_of(base), 1, sheet)
-  } else {
-    state.submit(access.device("cy"), "h1", stamp_of(base), sheet)
-  }
-
+  send(edit state, "cy", stamp_of(base), each(none, some(1)), sheet)
   left = state.saved(state.last_version).record.answer(1).conflicts
   expect left.size == if base == "2@1" and size == 7 { 1 } else { 0 }
 }

@@ -175,6 +175,13 @@ pub fn Topic.displayed(self, items: [Item], edition: Edition) -> List<Value> {
   values
 }
 
+// Ticked boxes may be in any order.
+pub fn Topic.are_alike(self, first: [Value], second: [Value]) -> Bool {
+  if @kind is :choice { Set.of(first) == Set.of(second) } else { first == second }
+}
+
+pub fn copies(items: [Item], item: Item) -> Int { items.count(other => other == item) }
+
 pub fn Topic.json(self, values: [Value], edition: Edition) -> Tree {
   trees: List<Tree> = values.map(value => match value {
     :text(text) => Tree.text(text)
