@@ -1908,7 +1908,7 @@ test "however a tablet's only changes, it catches up on each question that it as
 // ## Corrections and late edits
 
 // h1 was begun in edition 1 as Amal, 4, piped, and edition 2 has split piped.
-fn with_piped(is_list: Bool, scenario: fn()) {
+fn with_piped_split(is_list: Bool, scenario: fn()) {
   with_server(() => {
     _ = publish(1, [
       add_head,
@@ -1953,7 +1953,7 @@ fn h1_in(edition: Int) -> Text { fetch(edition).cut_text("'answers':").1 else "n
 fn showing(answers: Str, flags: Str = "") -> Text { "\{{answers}},'flags':[{flags}]}" }
 
 test "undoing a mistaken pick brings the household's answer back, even after a kill" {
-  with_piped(false, () => {
+  with_piped_split(false, () => {
     var ann = fetch_as("ann", 2)
     ann.send(with_water("'tap'"))
     kill()
@@ -1968,7 +1968,7 @@ test "undoing a mistaken pick brings the household's answer back, even after a k
 }
 
 test "so does ticking another box in its place" {
-  with_piped(true, () => {
+  with_piped_split(true, () => {
     var ann = fetch_as("ann", 2)
     ann.send(with_water("['tap']"))
     ann.send(with_water("['well']"))
@@ -1977,7 +1977,7 @@ test "so does ticking another box in its place" {
 }
 
 test "an old tablet that changes an answer and changes it back leaves its detail" {
-  with_piped(false, () => {
+  with_piped_split(false, () => {
     put("bo", 2, "h1", with_water("'tap'"))
     var ann = fetch_as("ann", 1)
     ann.send(with_water("'well'"))
@@ -1989,7 +1989,7 @@ test "an old tablet that changes an answer and changes it back leaves its detail
 }
 
 test "a correction doesn't bring back a choice that the tablet has dismissed" {
-  with_piped(false, () => {
+  with_piped_split(false, () => {
     var ann = fetch_as("ann", 2)
     ann.send(with_water("'tap'"), each("", piped_dismissal))
     ann.send(with_water("'tap'"), piped_dismissal)
@@ -2014,7 +2014,7 @@ const merge_into_shared =
   `{'step':'merge_choices','question':'water','choices':['standpipe','well'],'into':'shared'}`
 
 test "unticking a box is a conflict if its value has become one that the tablet can't display" {
-  with_piped(true, () => {
+  with_piped_split(true, () => {
     expect publish(3, [merge_into_shared]) == published(3)
     var ann = fetch_as("ann", 1, each(false, true))
     if each(false, true) {
@@ -2030,7 +2030,7 @@ test "unticking a box is a conflict if its value has become one that the tablet 
 }
 
 test "so it is if a settlement has been taken back, but not if someone unticked it too" {
-  with_piped(true, () => {
+  with_piped_split(true, () => {
     put("bo", 1, "h1", with_water("['piped','well']"))
     settle_piped(2, "standpipe")
     var ann = fetch_as("ann", 2, each(false, true))
@@ -2050,7 +2050,7 @@ test "so it is if a settlement has been taken back, but not if someone unticked 
 
 test "a late pick is a conflict if someone has cleared the choice or dismissed it" {
   is_list = each(false, true)
-  with_piped(is_list, () => {
+  with_piped_split(is_list, () => {
     var ann = fetch_as("ann", 2, each(false, true))
     (edition, dismissal) = each((1, ""), (2, piped_dismissal))
     var bo = fetch_as("bo", edition, ann.is_numbered)
@@ -2064,7 +2064,7 @@ test "a late pick is a conflict if someone has cleared the choice or dismissed i
 
 test "a late pick is applied if someone has only changed another answer" {
   is_list = each(false, true)
-  with_piped(is_list, () => {
+  with_piped_split(is_list, () => {
     var ann = fetch_as("ann", 2, each(false, true))
     put("bo", 1, "h1", with_water(written("piped", is_list)).replace("Amal", "Omar"))
     ann.send(with_water(written("tap", is_list)))
@@ -2074,7 +2074,7 @@ test "a late pick is applied if someone has only changed another answer" {
 
 test "a tablet can dismiss a choice and pick later, unless someone else had cleared it first" {
   is_list = each(false, true)
-  with_piped(is_list, () => {
+  with_piped_split(is_list, () => {
     var ann = fetch_as("ann", 2, each(false, true))
     is_late = each(false, true)
     if is_late { put("bo", 1, "h1", no_water) }
@@ -2093,7 +2093,7 @@ test "a tablet can dismiss a choice and pick later, unless someone else had clea
 
 test "a late dismissal is a conflict if the choice has been settled or picked, unless it agrees" {
   is_list = each(false, true)
-  with_piped(is_list, () => {
+  with_piped_split(is_list, () => {
     var ann = fetch_as("ann", 2, each(false, true))
     standpipe = with_water(written("standpipe", is_list))
     if each(false, true) { settle_piped(2, "standpipe") } else { put("bo", 2, "h1", standpipe) }
@@ -2112,7 +2112,7 @@ test "a late dismissal is a conflict if the choice has been settled or picked, u
 }
 
 test "a late dismissal agrees with a clearing" {
-  with_piped(each(false, true), () => {
+  with_piped_split(each(false, true), () => {
     var ann = fetch_as("ann", 2, each(false, true))
     put("bo", 1, "h1", no_water)
     ann.send(no_water, piped_dismissal)
@@ -2121,7 +2121,7 @@ test "a late dismissal agrees with a clearing" {
 }
 
 test "dismissing a choice that the tablet has picked already doesn't dispute a later edit" {
-  with_piped(false, () => {
+  with_piped_split(false, () => {
     var ann = fetch_as("ann", 2, each(false, true))
     ann.send(with_water("'tap'"))
     put("bo", 2, "h1", with_water("'well'"))
@@ -2131,7 +2131,7 @@ test "dismissing a choice that the tablet has picked already doesn't dispute a l
 }
 
 test "a settlement and a dismissal that race leave a blank, or else a conflict" {
-  with_piped(false, () => {
+  with_piped_split(false, () => {
     var ann = fetch_as("ann", 2, each(false, true))
     request = s1.replace("4@2", ann.base).replace(",'where':\{'village':'Kafr'}", "")
     (_, reply) = simulate(
@@ -2166,7 +2166,7 @@ fn dispute_size(size: Int, is_numbered: Bool) {
 }
 
 test "a late dismissal leaves a conflict that has been raised again" {
-  with_piped(false, () => {
+  with_piped_split(false, () => {
     is_numbered = each(false, true)
     dispute_size(6, is_numbered)
     var cy = fetch_as("cy", 2, is_numbered), office = fetch_as("office", 2, is_numbered)
@@ -2182,7 +2182,7 @@ test "a late dismissal leaves a conflict that has been raised again" {
 }
 
 test "so it does if raising it again changed nothing that a tablet could see" {
-  with_piped(false, () => {
+  with_piped_split(false, () => {
     dispute_size(6, false)
     var ann = fetch_as("ann", 2, each(false, true))
     put("bo", 2, "h1", sized(7))
@@ -2199,7 +2199,7 @@ test "so it does if raising it again changed nothing that a tablet could see" {
 }
 
 test "a conflict that a correction raised stays when a later send dismisses the choice in its way" {
-  with_piped(false, () => {
+  with_piped_split(false, () => {
     var ann = fetch_as("ann", 2)
     ann.send(with_water("'tap'"))
     ann.send(with_water("'well'"))
@@ -2212,7 +2212,7 @@ test "a conflict that a correction raised stays when a later send dismisses the 
 }
 
 test "a late answer is a conflict if the one that only looked blank has been cleared since" {
-  with_piped(false, () => {
+  with_piped_split(false, () => {
     var ann = fetch_as("ann", 2, each(false, true))
     var bo = fetch_as("bo", 1, ann.is_numbered)
     bo.send(no_water)
@@ -2222,7 +2222,7 @@ test "a late answer is a conflict if the one that only looked blank has been cle
 }
 
 test "raising a conflict again saves a version, so a settlement from before skips the record" {
-  with_piped(false, () => {
+  with_piped_split(false, () => {
     is_numbered = each(false, true)
     var first = fetch_as("ann", 2, is_numbered), bo = fetch_as("bo", 2, is_numbered)
     bo.send(household("Omar", 4))
@@ -2245,7 +2245,7 @@ fn settle_as_tap(as_of: Str, name: Str = "s1", given: Str = "piped") -> Text {
 }
 
 test "a late dismissal that's a conflict still drops the ambiguous choices that are left" {
-  with_piped(true, () => {
+  with_piped_split(true, () => {
     put("bo", 1, "h1", with_water("['piped','well']"))
     _ = publish(3, [
       `{'step':'split_choice','question':'water','choice':'well','into':['open','covered']}`,
@@ -2260,7 +2260,7 @@ test "a late dismissal that's a conflict still drops the ambiguous choices that 
 }
 
 test "only the first page's as_of skips a record that changed after its page was listed" {
-  with_piped(false, () => {
+  with_piped_split(false, () => {
     put("cy", 1, "h2", `'water':'piped'`)
     expect flagged(2, `'limit':1`) == [fetch(2), listed(2, water_counts(2, 0), "2@2", more: true)]
     put("bo", 2, "h1", household("Omar", 4))
@@ -2273,7 +2273,7 @@ test "only the first page's as_of skips a record that changed after its page was
 }
 
 test "a settlement of a choice that nobody gave changes nothing, and uses up its name" {
-  with_piped(false, () => {
+  with_piped_split(false, () => {
     expect flagged(2).last() == listed(1, water_counts(1, 0), "1@2")
     expect as_office(settle_as_tap("1@2", given: "pipd")) == settled(0)
     expect reason_for("office", settle_as_tap("1@2")) == "bad_settlement"

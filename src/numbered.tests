@@ -2,20 +2,9 @@ import json
 import ./access
 import ./refusal { Refusal }
 import ./revision { Edition }
-import ./samples { revisions, sheet_of, single_quoted, steps_of }
-import ./state { State }
+import ./samples { sheet_of, single_quoted }
+import ./state { State, with_piped }
 import ./view
-
-// A server with the sample survey, where h1 has the unclear choice piped, as version 1.
-fn with_piped(newest: Size = 2) -> State {
-  var server = state.empty()
-  for edition in 1..=newest {
-    server.publish(access.device("office").as_office(), edition, steps_of(revisions[edition - 1]))
-  }
-
-  server.submit(access.device("bo"), "h1", none, sheet_of(1, `{'water':'piped'}`))
-  server
-}
 
 // Ann sends h1 in the newest edition, and dismisses these flags of the question water.
 fn send(edit server: State, base: Int, number: Int, answers: Str, flags: [Dismissible] = []) {
@@ -37,7 +26,7 @@ fn count_conflicts(server: State) -> Int {
 }
 
 test "the highest number again is the same send, however its blanks and ticks are written" {
-  var server = with_piped(3)
+  var server = with_piped(["h1"], newest: 3)
   send(edit server, 1, 1, `{'water':['lake','truck'],'size':null}`)
   send(edit server, 1, 1, `{'water':['truck','lake'],'phone':[]}`)
   expect server.last_version == 2
@@ -50,14 +39,14 @@ test "the highest number again is the same send, however its blanks and ticks ar
 }
 
 test "an answer that was in conflict is applied once the choice in its way is dismissed" {
-  var server = with_piped()
+  var server = with_piped(["h1"])
   send(edit server, 1, 1, `{'water':'well'}`)
   send(edit server, 1, 2, `{'water':'well'}`, [:ambiguous])
   expect answers_in(2, server) == `{'water':'well'}` and count_conflicts(server) == 1
 }
 
 test "dismissing an old conflict doesn't lose a new edit that's just like it" {
-  var server = with_piped()
+  var server = with_piped(["h1"])
   send(edit server, 1, 1, `{'water':'well'}`)
   send(edit server, 2, 2, `{'water':'well'}`)
   send(edit server, 2, 3, `{'water':'well'}`, [:conflict])
@@ -69,7 +58,7 @@ test "dismissing an old conflict doesn't lose a new edit that's just like it" {
 }
 
 test "a dismissal that's made again doesn't drop a choice that has been given since" {
-  var server = with_piped()
+  var server = with_piped(["h1"])
   send(edit server, 1, 1, `{}`, [:ambiguous])
   server.submit(access.device("bo"), "h1", server.stamp(2, 1), sheet_of(1, `{'water':'piped'}`))
   send(edit server, 1, 2, `{}`)
@@ -78,7 +67,7 @@ test "a dismissal that's made again doesn't drop a choice that has been given si
 }
 
 test "a new dismissal doesn't repeat an answer that someone has changed since" {
-  var server = with_piped()
+  var server = with_piped(["h1"])
   send(edit server, 1, 1, `{'water':'tap'}`)
   server.submit(access.device("bo"), "h1", server.stamp(2, 2), sheet_of(2, `{'water':'lake'}`))
   send(edit server, 1, 2, `{'water':'tap'}`, [each(Dismissible.all)])
@@ -86,7 +75,7 @@ test "a new dismissal doesn't repeat an answer that someone has changed since" {
 }
 
 test "the same ticks in another order are a second flag, but keep a dismissed edit on record" {
-  var server = with_piped(3)
+  var server = with_piped(["h1"], newest: 3)
   server.submit(access.device("bo"), "h1", server.stamp(1, 3), sheet_of(3, `{'water':['river']}`))
   for ticks in [`['lake','truck']`, `['truck']`, `['truck','lake']`] {
     send(edit server, 1, server.last_version, "\{'water':{ticks}}")
