@@ -1,61 +1,15 @@
 #!/usr/bin/env python3
-"""Downloads, lists, settles and takes back 20,000 records of 120 answers, and kills the server partway.
-
-The test runner starts this in an empty folder, and sets PROGRAM and PORT.
-"""
-import json
-import os
-import socket
-import subprocess
+"""Downloads, lists, settles and takes back 20,000 records of 120 answers, and kills the server partway."""
 import time
 from concurrent.futures import ThreadPoolExecutor
 
-PORT = int(os.environ["PORT"])
-TOKENS = {name: os.urandom(16).hex() for name in ["office", "ann"]}
+from harness import Device, add, returned, split, start, timed
+
 IDS = [f"h{n:05}" for n in range(20_000)]
 SPLIT = [f"water{n}" for n in range(11)]
 CHOICES = SPLIT + [f"choice{n}" for n in range(69)]
 TEXTS = ["village"] + [f"text{n}" for n in range(39)]
 ANSWERS = {**{name: "piped" for name in CHOICES}, **{name: "x" * 40 for name in TEXTS}}
-
-
-def start():
-    tokens = ",".join(f"{name}:{token}" for name, token in TOKENS.items())
-    server = subprocess.Popen(
-        [os.environ["PROGRAM"], "--listen", f"127.0.0.1:{PORT}"],
-        env={**os.environ, "TOKENS": tokens},
-        stdout=subprocess.PIPE,
-    )
-    assert server.stdout.readline().startswith(b"listening"), "the server didn't start"
-    return server
-
-
-class Device:
-    def __init__(self, name):
-        self.stream = socket.create_connection(("127.0.0.1", PORT), timeout=120).makefile("rwb")
-        assert self.call(op="hello", token=TOKENS[name])["reply"] == "welcome"
-
-    def send(self, **request):
-        self.stream.write(json.dumps(request, separators=(",", ":")).encode() + b"\n")
-        self.stream.flush()
-
-    def replies(self, **request):
-        self.send(**request)
-        replies = [json.loads(self.stream.readline())]
-        while request["op"] != "fetch" and replies[-1]["reply"] in ("record", "merged"):
-            replies.append(json.loads(self.stream.readline()))
-        return replies
-
-    def call(self, **request):
-        return self.replies(**request)[-1]
-
-
-def add(question, kind, **more):
-    return {"step": "add_question", "question": question, "kind": kind, **more}
-
-
-def split(question, choice, into):
-    return {"step": "split_choice", "question": question, "choice": choice, "into": into}
 
 
 def fill():
@@ -67,7 +21,7 @@ def fill():
 
     def send(start):
         records = [{"id": id, "answers": ANSWERS} for id in IDS[start:start + 500]]
-        assert Device("ann").call(op="sync", edition=1, records=records, limit=0)["reply"] == "synced"
+        assert [reply["reply"] for reply in Device("ann").sync(1, records)] == ["merged"] * len(records)
 
     with ThreadPoolExecutor(20) as pool:
         list(pool.map(send, range(0, len(IDS), 500)))
@@ -92,9 +46,8 @@ def follow_up_on_five_questions():
     *page, listed = ann.replies(op="flagged", edition=2, only=five, limit=10_000)
     assert page == sorted(records, key=lambda record: record["id"])[:10_000] and listed["total"] == len(IDS)
 
-    visited = page[5000:5500]
-    sent = [{"id": r["id"], "base": r["version"], "answers": {**answers, "text7": "seen"}} for r in visited]
-    *merged, _ = ann.replies(op="sync", edition=2, records=sent, limit=0)
+    sent = [returned(record, text7="seen") for record in page[5000:5500]]
+    merged = ann.sync(2, sent)
     whole = {name: value for name, value in ANSWERS.items() if name not in SPLIT}
     assert [record["answers"] for record in merged] == [{**whole, "text7": "seen"}] * len(sent)
     assert all(len(record["flags"]) == len(SPLIT) for record in merged)
@@ -127,9 +80,8 @@ def settlement(name, edition, question, given, choice, **more):
 
 def edit(id, **changes):
     ann = Device("ann")
-    record = ann.call(op="fetch", edition=2, id=id)
-    sent = {"id": id, "base": record["version"], "answers": {**record["answers"], **changes}}
-    assert ann.replies(op="sync", edition=2, records=[sent], limit=0)[0]["reply"] == "merged"
+    [reply] = ann.sync(2, [returned(ann.call(op="fetch", edition=2, id=id), **changes)])
+    assert reply["reply"] == "merged"
 
 
 def settle_the_heaviest_records():
@@ -139,7 +91,7 @@ def settle_the_heaviest_records():
     assert office.call(op="publish", edition=3, steps=third)["reply"] == "published"
     large = {"camps": ["other"], "village": "x" * 260_000}
     for n, answers in enumerate([large] * 300 + [{"camps": camps + ["other"]}] * 10):
-        office.call(op="sync", edition=3, records=[{"id": f"k{n}", "answers": answers}], limit=0)
+        office.sync(3, [{"id": f"k{n}", "answers": answers}])
     fourth = [split("camps", "other", ["other", f"new-{camp}"]) for camp in camps]
     assert office.call(op="publish", edition=4, steps=fourth)["reply"] == "published"
 
@@ -147,12 +99,6 @@ def settle_the_heaviest_records():
         request = settlement(name, 4, "camps", "other", "new-c7", where=where)
         assert office.call(**request) == {"reply": "settled", "count": count, "skipped": []}
     assert office.call(op="unsettle", name="large") == {"reply": "unsettled", "count": 300, "skipped": []}
-
-
-def timed(step):
-    began = time.monotonic()
-    step()
-    print(f"{step.__name__}: {time.monotonic() - began:.1f} s")
 
 
 def main():

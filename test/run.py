@@ -1,62 +1,14 @@
 #!/usr/bin/env python3
-"""Runs the built server at its largest sizes, with many tablets at once, and through a kill.
-
-The test runner starts this in an empty folder, and sets PROGRAM and PORT.
-"""
-import json
-import os
-import socket
-import subprocess
+"""Runs the built server at its largest sizes, with many tablets at once, and through a kill."""
 import time
 from concurrent.futures import ThreadPoolExecutor
 
-PORT = int(os.environ["PORT"])
-TABLETS = [f"tablet-{n}" for n in range(20)]
-TOKENS = {name: os.urandom(16).hex() for name in ["office"] + TABLETS}
+from harness import TABLETS, Device, add, returned, split, start, timed
+
 QUESTIONS = [f"q{n}" for n in range(1000)]
 VILLAGES = [f"village-{n}" for n in range(5000)]
 NEWEST = 50
 MAX_LINE = 4 << 20
-
-
-def start():
-    tokens = ",".join(f"{name}:{token}" for name, token in TOKENS.items())
-    server = subprocess.Popen(
-        [os.environ["PROGRAM"], "--listen", f"127.0.0.1:{PORT}"],
-        env={**os.environ, "TOKENS": tokens},
-        stdout=subprocess.PIPE,
-    )
-    assert server.stdout.readline().startswith(b"listening"), "the server didn't start"
-    return server
-
-
-class Device:
-    def __init__(self, name):
-        self.stream = socket.create_connection(("127.0.0.1", PORT), timeout=120).makefile("rwb")
-        assert self.call(op="hello", token=TOKENS[name])["reply"] == "welcome"
-
-    def read(self):
-        return json.loads(self.stream.readline())
-
-    def call(self, **request):
-        self.stream.write(json.dumps(request, separators=(",", ":")).encode() + b"\n")
-        self.stream.flush()
-        return self.read()
-
-    def sync(self, edition, records=(), limit=0, **more):
-        replies = [self.call(op="sync", edition=edition, records=records, limit=limit, **more)]
-        while replies[-1]["reply"] not in ("synced", "error", "unavailable"):
-            replies.append(self.read())
-        assert replies[-1]["reply"] == "synced", replies[-1]
-        return replies[:-1]
-
-
-def returned(record, **changes):
-    return {"id": record["id"], "base": record["version"], "answers": {**record["answers"], **changes}}
-
-
-def add(question, kind, **more):
-    return {"step": "add_question", "question": question, "kind": kind, **more}
 
 
 def publish_a_long_chain():
@@ -70,10 +22,7 @@ def publish_a_long_chain():
             {"step": "rename_choice", "question": name, "choice": f"no{edition - 1}", "to": f"no{edition}"}
             for name in QUESTIONS[:600]
         ]
-        steps.append({
-            "step": "split_choice", "question": "villages", "choice": VILLAGES[edition],
-            "into": [f"north-{edition}", f"south-{edition}"],
-        })
+        steps.append(split("villages", VILLAGES[edition], [f"north-{edition}", f"south-{edition}"]))
         reply = office.call(op="publish", edition=edition, steps=steps)
         assert reply["reply"] == "published", reply
 
@@ -139,10 +88,7 @@ def split_other_many_times():
     office = Device("office")
     older, newer = NEWEST + 1, NEWEST + 2
     camps = [f"c{n}" for n in range(5000)]
-    splits = [
-        {"step": "split_choice", "question": "camp", "choice": "other", "into": ["other", camp]}
-        for camp in camps
-    ]
+    splits = [split("camp", "other", ["other", camp]) for camp in camps]
     for edition, steps in [(older, [add("camp", "choice", choices=["other"])]), (newer, splits)]:
         reply = office.call(op="publish", edition=edition, steps=steps)
         assert reply["reply"] == "published", reply
@@ -191,16 +137,9 @@ def change_the_largest_record_late():
 def refuse_a_line_of_bad_records():
     count = MAX_LINE // 2 - 100
     tablet = Device(TABLETS[2])
-    tablet.call(op="sync", edition=1, limit=0, records=[0] * count + [{"id": "last", "answers": {}}])
-    assert all(b'"bad_record"' in tablet.stream.readline() for _ in range(count - 1))
+    tablet.send(op="sync", edition=1, limit=0, records=[0] * count + [{"id": "last", "answers": {}}])
+    assert all(b'"bad_record"' in tablet.stream.readline() for _ in range(count))
     assert [tablet.read()["reply"] for _ in range(2)] == ["merged", "synced"]
-
-
-def timed(step):
-    began = time.monotonic()
-    result = step()
-    print(f"{step.__name__}: {time.monotonic() - began:.1f} s")
-    return result
 
 
 def main():
