@@ -212,19 +212,51 @@ fn with_survey(newest: Size, scenario: fn()) {
   })
 }
 
+fn object(members: [Text]) -> Text { "\{{members.join(",")}}" }
+
+fn dismissal(flag: Str, question: Str) -> Text { "\{'flag':'{flag}','question':'{question}'}" }
+
 // The base is empty for a new record.
-fn submission(id: Str, base: Str, answers: Str) -> Text {
-  base_member = if base.is_empty() { "" } else { "'base':'{base}'," }
-  "\{'id':'{id}',{base_member}'answers':\{{answers}}}"
+fn submission(id: Str, base: Str, answers: Str, send: Int? = none, dismiss: Str? = none) -> Text {
+  var members: List<Text> = ["'id':'{id}'", "'answers':\{{answers}}"]
+  if not base.is_empty() { members.push("'base':'{base}'") }
+  if send is some(number) { members.push("'send':{number}") }
+  if dismiss is some(flags) { members.push("'dismiss':[{flags}]") }
+  object(members)
 }
 
 fn sync(device: Str, edition: Int, records: [Str]) -> List<Text> {
   call(device, "\{'op':'sync','edition':{edition},'records':[{records.join(",")}]}")
 }
 
-// Syncs the record h1, and returns the reply to that.
-fn submit(device: Str, edition: Int, base: Str, answers: Str) -> Text {
-  sync(device, edition, [submission("h1", base, answers)]).first() else "no reply"
+// Syncs one record, and returns the reply to that.
+fn submit(
+  device: Str,
+  edition: Int,
+  base: Str,
+  answers: Str,
+  id: Str = "h1",
+  send: Int? = none,
+  dismiss: Str? = none,
+) -> Text {
+  sync(device, edition, [submission(id, base, answers, send, dismiss)]).first() else "no reply"
+}
+
+// A tablet that does as it should: it submits each edit from the version that it fetched, with the
+// next number if it uses them. Each has to be answered as merged.
+data Tablet { device: Text, edition: Int, id: Text, base: Text, is_numbered: Bool, sends: Int = 0 }
+
+// If there's no such record, the tablet begins it.
+fn fetch_as(device: Str, edition: Int, id: Str = "h1", is_numbered: Bool = false) -> Tablet {
+  reply = replies_to("\{'op':'fetch','edition':{edition},'id':'{id}'}")[0]
+  Tablet { device, edition, id, base: reply.at("version").as_text() else "", is_numbered }
+}
+
+fn Tablet.send(edit self, answers: Str, dismiss: Str = "") {
+  @sends += 1
+  send = if @is_numbered { some(@sends) } else { none }
+  expect submit(@device, @edition, @base, answers, @id, send, dismiss)
+    .starts_with(`{'reply':'merged'`)
 }
 
 fn fetch(edition: Int, id: Str = "h1") -> Text {
@@ -398,12 +430,6 @@ test "a late correction is a conflict if the wrong value has only moved out of s
 
 // ## Dismissing flags
 
-fn dismiss(edition: Int, base: Str, answers: Str, flag: Str, question: Str) -> Text {
-  dismissal = "\{'flag':'{flag}','question':'{question}'}"
-  record = "\{'id':'h1','base':'{base}','answers':\{{answers}},'dismiss':[{dismissal}]}"
-  sync("office", edition, [record])[0]
-}
-
 fn size_conflict(device: Str, sent: Int) -> Text {
   "\{'flag':'conflict','question':'size','device':'{device}','edition':1,'sent':{sent},'answer':{sent}}"
 }
@@ -415,16 +441,17 @@ test "a conflict stays until it's dismissed, and one that came later stays then"
     expect submit("ann", 1, "2@1", `'size':3`) == merged("3@1", `'size':3`, size_conflict("bo", 2))
 
     _ = submit("cy", 1, "1@1", `'size':4`)
-    expect dismiss(1, "3@1", `'size':2`, "conflict", "size")
+    expect submit("office", 1, "3@1", `'size':2`, dismiss: dismissal("conflict", "size"))
       == merged("5@1", `'size':2`, size_conflict("cy", 4))
-    expect dismiss(2, "5@2", `'size':2`, "conflict", "size") == merged("6@2", `'size':2`)
+    expect submit("office", 2, "5@2", `'size':2`, dismiss: dismissal("conflict", "size"))
+      == merged("6@2", `'size':2`)
   })
 }
 
 test "an unclear choice can be dismissed for a different answer" {
   with_survey(2, () => {
     _ = submit("ann", 1, "", `'water':'piped'`)
-    expect dismiss(2, "1@2", `'water':'well'`, "ambiguous", "water")
+    expect submit("office", 2, "1@2", `'water':'well'`, dismiss: dismissal("ambiguous", "water"))
       == merged("2@2", `'water':'well'`)
   })
 }
@@ -432,7 +459,13 @@ test "an unclear choice can be dismissed for a different answer" {
 test "dismissing leaves a clear answer as it was given" {
   with_survey(4, () => {
     _ = submit("ann", 1, "", `'water':'lake'`)
-    _ = dismiss(4, "1@4", `'water':['surface']`, each("ambiguous", "conflict"), "water")
+    _ = submit(
+      "office",
+      4,
+      "1@4",
+      `'water':['surface']`,
+      dismiss: dismissal(each("ambiguous", "conflict"), "water"),
+    )
     expect fetch(1) == fetched("1@1", `'water':'lake'`)
   })
 }
@@ -441,8 +474,13 @@ test "an edition can't dismiss the flags of a question that has been reshaped si
   with_survey(2, () => {
     _ = submit("ann", 2, "", `'phone':['1','2'],'water':'truck'`)
     message = "the question has been revised, so dismiss its flags in a newer edition"
-    expect dismiss(1, "1@1", "", each("ambiguous", "conflict"), each("phone", "water"))
-      == refused("h1", "outdated_edition", message)
+    expect submit(
+      "office",
+      1,
+      "1@1",
+      "",
+      dismiss: dismissal(each("ambiguous", "conflict"), each("phone", "water")),
+    ) == refused("h1", "outdated_edition", message)
     expect fetch(2) == fetched("1@2", `'phone':['1','2'],'water':'truck'`)
   })
 }
@@ -573,16 +611,17 @@ test "nor does a retry that also dismisses a flag" {
     _ = submit("bo", 1, "", `'size':2`)
     _ = submit("office", 1, "2@1", `'size':2`)
     _ = submit("cy", 1, "3@1", `'size':1`)
-    expect dismiss(1, "2@1", `'size':2`, "conflict", "size") == merged("5@1", `'size':1`)
+    expect submit("office", 1, "2@1", `'size':2`, dismiss: dismissal("conflict", "size"))
+      == merged("5@1", `'size':1`)
   })
 }
 
 test "a dismissal that's sent again with another answer doesn't drop what has come since" {
   with_survey(2, () => {
     _ = submit("ann", 1, "", `'water':'piped'`)
-    _ = dismiss(2, "1@2", "", "ambiguous", "water")
+    _ = submit("office", 2, "1@2", "", dismiss: dismissal("ambiguous", "water"))
     _ = submit("bo", 1, "2@1", `'water':'piped'`)
-    _ = dismiss(2, "1@2", `'water':'well'`, "ambiguous", "water")
+    _ = submit("office", 2, "1@2", `'water':'well'`, dismiss: dismissal("ambiguous", "water"))
     expect fetch(1).contains(`'answers':{'water':'piped'},`)
     expect fetch(1).contains(`'device':'office','edition':2,'sent':'well'`)
   })
@@ -592,7 +631,7 @@ test "an answer that was in conflict is merged when it's sent again with a dismi
   with_survey(2, () => {
     _ = submit("ann", 1, "", `'water':'piped'`)
     expect submit("office", 2, "1@2", `'water':'well'`).contains(`'answers':{},`)
-    expect dismiss(2, "1@2", `'water':'well'`, "ambiguous", "water")
+    expect submit("office", 2, "1@2", `'water':'well'`, dismiss: dismissal("ambiguous", "water"))
       .contains(`'answers':{'water':'well'},`)
   })
 }
@@ -604,7 +643,7 @@ test "an answer that's taken back after a lost reply is flagged, once" {
     expect submit("ann", 1, "1@1", `'size':1,'phone':'7'`)
       == merged("3@1", `'size':2,'phone':'7'`, size_conflict("ann", 1))
 
-    _ = dismiss(1, "3@1", `'size':2,'phone':'7'`, "conflict", "size")
+    _ = submit("office", 1, "3@1", `'size':2,'phone':'7'`, dismiss: dismissal("conflict", "size"))
     expect submit("ann", 1, "1@1", `'head':'Amina','size':1,'phone':'7'`)
       == merged("5@1", `'head':'Amina','size':2,'phone':'7'`)
   })
@@ -814,21 +853,18 @@ fn Past.has(self, other: Past) -> Bool {
 
 fn fetch_copy(id: Str, edition: Int, past: Past) -> Fetched {
   reply = replies_to("\{'op':'fetch','edition':{edition},'id':'{id}'}")[0]
+  answers = reply.at("answers").entries().map(entry => "'{entry.name}':{entry.value.json()}")
   last_write = past.writes.find_last_where(write => write.1 == id) else -1
   Fetched {
     id,
     edition,
     version: reply.at("version").text(),
-    answers: single_quoted(reply.at("answers").json()),
+    answers: single_quoted(answers.join(",")),
     past: Past {
       writes: past.writes[..last_write + 1],
       revision: if edition == 2 { past.revision } else { none },
     },
   }
-}
-
-fn Fetched.send(self, answers: Str) -> Text {
-  sync("ann", @edition, ["\{'id':'{@id}','base':'{@version}','answers':{answers}}"])[0]
 }
 
 // A tablet that only catches up, a record at a time. It has a version of each record that it got.
@@ -860,7 +896,7 @@ test "through any restores, a version stands for what was fetched, and no record
       edition = if past.revision is none { 1 } else { one_of([1, 2]) }
       match one_of(Event.all[..] + [Event.edit_record, :fetch_record]) {
         :edit_record => {
-          _ = fetch_copy(id, 1, past).send("\{{household("Head {step}", step)}}")
+          fetch_as("ann", 1, id).send(household("Head {step}", step))
           past.writes.push((step, id))
         }
         :revise => if past.revision is none {
@@ -891,7 +927,7 @@ test "through any restores, a version stands for what was fetched, and no record
     latest = ["h1", "h2"].map(id => fetch(1, id))
     for held in copies {
       outcome = if past.has(held.past) { "'reply':'merged'" } else { "'reason':'bad_base'" }
-      expect held.send(held.answers).contains(outcome)
+      expect submit("ann", held.edition, held.version, held.answers, held.id).contains(outcome)
       expect ["h1", "h2"].map(id => fetch(1, id)) == latest
     }
 
@@ -904,25 +940,23 @@ test "through any restores, a version stands for what was fetched, and no record
 
 // ## Numbered sends
 
-// Sends a record in edition 1, and returns the reply to that.
-fn numbered(send: Int, base: Str, answers: Str, id: Str = "h1", by: Str = "ann") -> Text {
-  record = submission(id, base, answers)
-  sync(by, 1, ["\{'send':{send},{record[1..]}"]).first() else "no reply"
-}
-
 test "a correction after a lost reply is applied, and a send's number survives a kill" {
   with_amal(first => {
-    expect numbered(1, first, household("Amal", 5)) == merged("2@1", household("Amal", 5))
-    expect numbered(2, first, household("Amal", 4)) == merged("3@1", household("Amal", 4))
+    expect submit("ann", 1, first, household("Amal", 5), send: 1)
+      == merged("2@1", household("Amal", 5))
+    expect submit("ann", 1, first, household("Amal", 4), send: 2)
+      == merged("3@1", household("Amal", 4))
 
     kill()
     start([])
-    expect numbered(1, first, household("Amal", 5)) == merged("3@1", household("Amal", 4))
+    expect submit("ann", 1, first, household("Amal", 5), send: 1)
+      == merged("3@1", household("Amal", 4))
     for _ in 0..2 {
-      expect numbered(3, first, household("Amal", 5)) == merged("4@1", household("Amal", 5))
+      expect submit("ann", 1, first, household("Amal", 5), send: 3)
+        == merged("4@1", household("Amal", 5))
     }
 
-    expect is_refused(numbered(3, first, household("Amal", 6)), "bad_send")
+    expect is_refused(submit("ann", 1, first, household("Amal", 6), send: 3), "bad_send")
     expect is_refused(submit("ann", 1, first, household("Amal", 6)), "bad_send")
     expect fetch(1) == fetched("4@1", household("Amal", 5))
   })
@@ -930,25 +964,28 @@ test "a correction after a lost reply is applied, and a send's number survives a
 
 test "a send that changes nothing still outranks an earlier one that arrives later" {
   with_amal(first => {
-    expect numbered(2, first, household("Amal", 4)) == merged("1@1", household("Amal", 4))
+    expect submit("ann", 1, first, household("Amal", 4), send: 2)
+      == merged("1@1", household("Amal", 4))
     power_loss()
     start([])
-    expect numbered(1, first, household("Amal", 5)) == merged("1@1", household("Amal", 4))
+    expect submit("ann", 1, first, household("Amal", 5), send: 1)
+      == merged("1@1", household("Amal", 4))
   })
 }
 
 test "a new record can be corrected before its first reply has come" {
   with_amal(_ => {
-    _ = numbered(1, "", `'size':4`, id: "h2")
-    expect numbered(2, "", `'size':5`, id: "h2") == record_line("merged", "h2", "3@1", `'size':5`)
+    _ = submit("ann", 1, "", `'size':4`, id: "h2", send: 1)
+    expect submit("ann", 1, "", `'size':5`, id: "h2", send: 2)
+      == record_line("merged", "h2", "3@1", `'size':5`)
   })
 }
 
 test "a correction is a conflict if someone else has changed that answer" {
   with_amal(first => {
-    _ = numbered(1, first, household("Amal", 5))
+    _ = submit("ann", 1, first, household("Amal", 5), send: 1)
     _ = submit("bo", 1, version_of("h1"), household("Amal", 7))
-    expect numbered(2, first, household("Omar", 6))
+    expect submit("ann", 1, first, household("Omar", 6), send: 2)
       == merged("4@1", household("Omar", 7), size_conflict("ann", 6))
   })
 }
@@ -958,28 +995,34 @@ test "a correction doesn't replace a hidden value that moved up when the tablet 
     expect publish(2, [`{'step':'make_list','question':'size'}`]) == published(2)
     _ = submit("bo", 2, version_of("h1", 2), `'head':'Amal','size':[4,9]`)
     base = version_of("h1")
-    _ = numbered(1, base, household("Amal", 5))
+    _ = submit("ann", 1, base, household("Amal", 5), send: 1)
     expect fetch(2) == fetched("3@2", `'head':'Amal','size':[5,9]`)
-    _ = numbered(2, base, `'head':'Amal'`)
+    _ = submit("ann", 1, base, `'head':'Amal'`, send: 2)
     expect fetch(2) == fetched("4@2", `'head':'Amal','size':[9]`)
-    _ = numbered(3, base, household("Amal", 6))
+    _ = submit("ann", 1, base, household("Amal", 6), send: 3)
     expect fetch(2) == fetched("5@2", `'head':'Amal','size':[6,9]`)
   })
 }
 
 test "a refused send's number doesn't count" {
   with_amal(first => {
-    expect is_refused(numbered(9, first, `'size':'five'`), "bad_answer")
-    expect is_refused(numbered(8, first, household("x".repeat(256 << 10), 5)), "too_large")
-    expect numbered(1, first, household("Amal", 5)) == merged("2@1", household("Amal", 5))
+    expect is_refused(submit("ann", 1, first, `'size':'five'`, send: 9), "bad_answer")
+    expect is_refused(
+      submit("ann", 1, first, household("x".repeat(256 << 10), 5), send: 8),
+      "too_large",
+    )
+    expect submit("ann", 1, first, household("Amal", 5), send: 1)
+      == merged("2@1", household("Amal", 5))
   })
 }
 
 test "numbers are only compared among one device's sends from one base" {
   with_amal(first => {
-    _ = numbered((1 << 53) - 1, first, household("Amal", 5))
-    expect numbered(1, first, household("Omar", 4), by: "bo") == merged("3@1", household("Omar", 5))
-    expect numbered(1, "3@1", household("Omar", 6)) == merged("4@1", household("Omar", 6))
+    _ = submit("ann", 1, first, household("Amal", 5), send: (1 << 53) - 1)
+    expect submit("bo", 1, first, household("Omar", 4), send: 1)
+      == merged("3@1", household("Omar", 5))
+    expect submit("ann", 1, "3@1", household("Omar", 6), send: 1)
+      == merged("4@1", household("Omar", 6))
     expect submit("ann", 1, "4@1", household("Omar", 7)) == merged("5@1", household("Omar", 7))
   })
 }
@@ -987,13 +1030,14 @@ test "numbers are only compared among one device's sends from one base" {
 test "it takes an edit to settle whether the sends from a base are numbered" {
   with_amal(first => {
     _ = submit("ann", 1, first, household("Amal", 4))
-    expect numbered(1, first, household("Amal", 5)) == merged("2@1", household("Amal", 5))
-    _ = numbered(2, first, household("Amal", 4))
+    expect submit("ann", 1, first, household("Amal", 5), send: 1)
+      == merged("2@1", household("Amal", 5))
+    _ = submit("ann", 1, first, household("Amal", 4), send: 2)
     expect is_refused(submit("ann", 1, first, household("Amal", each(4, 6))), "bad_send")
 
-    _ = numbered(1, "3@1", household("Amal", 4))
+    _ = submit("ann", 1, "3@1", household("Amal", 4), send: 1)
     expect submit("ann", 1, "3@1", household("Amal", 6)) == merged("4@1", household("Amal", 6))
-    expect is_refused(numbered(2, "3@1", household("Amal", 7)), "bad_send")
+    expect is_refused(submit("ann", 1, "3@1", household("Amal", 7), send: 2), "bad_send")
   })
 }
 
@@ -1001,7 +1045,7 @@ test "numbered sends that arrive at once leave the latest" {
   with_amal(first => {
     _ = simulate(only: [], () => {
       tasks.map([(1, 5), (2, 6), (3, 7), (3, 7)], ((send, size)) => {
-        numbered(send, first, household("Amal", size))
+        submit("ann", 1, first, household("Amal", size), send: send)
       })
     })
 
@@ -1011,13 +1055,13 @@ test "numbered sends that arrive at once leave the latest" {
 
 test "whatever fails, a confirmed send's number is kept" {
   with_amal(first => {
-    reply = simulate(() => numbered(2, first, household("Amal", 4)))
+    reply = simulate(() => submit("ann", 1, first, household("Amal", 4), send: 2))
     power_loss()
     start([])
-    late = numbered(1, first, household("Amal", 5))
+    late = submit("ann", 1, first, household("Amal", 5), send: 1)
     expect late == merged("1@1", household("Amal", 4))
       or (late == merged("2@1", household("Amal", 5)) and not reply.contains("'merged'"))
-    expect numbered(2, first, household("Amal", 4))
+    expect submit("ann", 1, first, household("Amal", 4), send: 2)
       .ends_with("'answers':\{{household("Amal", 4)}},'flags':[]}")
   })
 }
@@ -1163,13 +1207,6 @@ test "however records are spoiled, each gets its own reply, and the good ones ar
 
 fn home(village: Str, water: Str) -> Text { "'village':'{village}','water':'{water}'" }
 
-// Sends a record from its latest version, or else begins it.
-fn put(device: Str, edition: Int, id: Str, answers: Str) {
-  held = replies_to("\{'op':'fetch','edition':{edition},'id':'{id}'}")[0]
-  base = held.at("version").as_text() else ""
-  expect sync(device, edition, [submission(id, base, answers)])[0].contains("'merged'")
-}
-
 // Edition 2 has split piped, which h1, h2 and h3 have. Their versions are 1 to 4, in order.
 fn with_villages(scenario: fn()) {
   with_server(() => {
@@ -1177,10 +1214,10 @@ fn with_villages(scenario: fn()) {
       `{'step':'add_question','question':'village','kind':'text'}`,
       `{'step':'add_question','question':'water','kind':'choice','choices':['piped','well']}`,
     ])
-    put("ann", 1, "h1", home("Kafr", "piped"))
-    put("ann", 1, "h2", home("Kafr", "piped"))
-    put("ann", 1, "h3", home("Tal", "piped"))
-    put("ann", 1, "h4", home("Kafr", "well"))
+    fetch_as("ann", 1).send(home("Kafr", "piped"))
+    fetch_as("ann", 1, "h2").send(home("Kafr", "piped"))
+    fetch_as("ann", 1, "h3").send(home("Tal", "piped"))
+    fetch_as("ann", 1, "h4").send(home("Kafr", "well"))
     _ = publish(2, [
       `{'step':'split_choice','question':'water','choice':'piped','into':['tap','standpipe']}`,
     ])
@@ -1230,7 +1267,7 @@ test "a listing is narrowed by what its own edition displays" {
 test "a listing is in the byte order of its ids" {
   with_villages(() => {
     for id in ["😀", "\u{ffee}", "é", "h10", "h1\\u0000", "Z"] {
-      put("bo", 1, id, `'water':'piped'`)
+      fetch_as("bo", 1, id).send(`'water':'piped'`)
     }
 
     ids = replies_to(`{'op':'flagged','edition':2,'after':'H'}`)
@@ -1266,13 +1303,15 @@ test "a listing is refused if its edition has no such question or value" {
 
 test "a listing describes one moment, whatever is saved while the caller reads it" {
   with_villages(() => {
-    for id in ["g1", "g2", "g3"] { put("ann", 1, id, home("x".repeat(100_000), "piped")) }
+    for id in ["g1", "g2", "g3"] {
+      fetch_as("ann", 1, id).send(home("x".repeat(100_000), "piped"))
+    }
 
     at_first = flagged(1)
     lines = "{hello(token_of("bo"))}\n\{'op':'flagged','edition':1}\n"
     first = write_bytes("tablet", double_quoted(lines), 0s)
     wait(1s)
-    put("bo", 2, "h2", home("Tal", "tap"))
+    fetch_as("bo", 2, "h2").send(home("Tal", "tap"))
     expect publish(3, [`{'step':'remove_question','question':'water'}`]) == published(3)
 
     all = concat([first.bytes(), write_bytes("tablet", "", 10s).bytes()])
@@ -1322,13 +1361,13 @@ test "a settlement is an ordinary edit, and is only made once" {
 
 test "a settlement skips the records that were begun or changed since the listing" {
   with_villages(() => {
-    put("ann", 1, "h5", home("Kafr", "piped"))
-    put("bo", 1, "h3", home("Kafr", "piped"))
-    put("bo", 1, "h6", home("Tal", "piped"))
+    fetch_as("ann", 1, "h5").send(home("Kafr", "piped"))
+    fetch_as("bo", 1, "h3").send(home("Kafr", "piped"))
+    fetch_as("bo", 1, "h6").send(home("Tal", "piped"))
     expect as_office(s1) == settled(2, "'h3','h5'")
     expect flagged_ids() == ["h3", "h5", "h6"]
 
-    put("bo", 2, "h3", home("Kafr", "tap"))
+    fetch_as("bo", 2, "h3").send(home("Kafr", "tap"))
     expect as_office(s1) == settled(2, "'h3','h5'")
   })
 }
@@ -1377,11 +1416,11 @@ test "a listing that a restore lost can't be settled from, and nor can an outdat
   with_villages(() => {
     first = replies_to(`{'op':'flagged','edition':2,'limit':0}`)[0].at("as_of").text()
     backup = back_up()
-    put("bo", 1, "h4", home("Tal", "well"))
+    fetch_as("bo", 1, "h4").send(home("Tal", "well"))
     lost = replies_to(`{'op':'flagged','edition':2,'limit':0}`)[0].at("as_of").text()
 
     restore(backup)
-    put("bo", 1, "h3", home("Deir", "piped"))
+    fetch_as("bo", 1, "h3").send(home("Deir", "piped"))
     expect reason_for("office", s1.replace("4@2", lost)) == "bad_base"
     expect reason_for("office", s1.replace("standpipe", "piped")) == "bad_answer"
     expect reason_for("office", unsettle_s1) == "bad_settlement"
@@ -1422,10 +1461,9 @@ test "a late edit conflicts with a settlement, which then isn't taken back from 
 test "taking back keeps an edit that agreed, and edits of other answers, even after a revision" {
   with_villages(() => {
     expect as_office(s1) == settled(2)
-    number = each("", "'send':1,")
-    agreeing = "\{{number}{submission("h1", "1@2", home("Kafr", "standpipe"))[1..]}"
-    expect sync("ann", 2, [agreeing])[0] == merged("5@2", home("Kafr", "standpipe"))
-    put("bo", 2, "h2", home("Tal", "standpipe"))
+    expect submit("ann", 2, "1@2", home("Kafr", "standpipe"), send: each(none, some(1)))
+      == merged("5@2", home("Kafr", "standpipe"))
+    fetch_as("bo", 2, "h2").send(home("Tal", "standpipe"))
     _ = publish(3, [`{'step':'rename_question','question':'water','to':'source'}`])
 
     kill()
@@ -1454,22 +1492,22 @@ test "an answer that was changed back, or whose flag was dismissed, has been edi
     expect as_office(s1) == settled(2)
     late = water_conflict(2, "null", "null").replace("ann", "office")
     (flag, version, flags) = each(("conflict", "5@2", Text("")), ("ambiguous", "7@2", late))
-    expect dismiss(2, "1@2", `'village':'Kafr'`, flag, "water")
+    expect submit("office", 2, "1@2", `'village':'Kafr'`, dismiss: dismissal(flag, "water"))
       == merged(version, home("Kafr", "standpipe"), flags)
-    put("bo", 2, "h2", home("Kafr", "tap"))
-    put("bo", 2, "h2", home("Kafr", "standpipe"))
+    fetch_as("bo", 2, "h2").send(home("Kafr", "tap"))
+    fetch_as("bo", 2, "h2").send(home("Kafr", "standpipe"))
     expect as_office(unsettle_s1) == unsettled(0, "'h1','h2'")
   })
 }
 
 test "a retry, an unchanged copy and a refused record are no edits of a settled answer" {
   with_villages(() => {
-    _ = numbered(1, "", home("Kafr", "piped"), id: "h5")
+    _ = submit("ann", 1, "", home("Kafr", "piped"), id: "h5", send: 1)
     expect as_office(s1.replace("4@2", "5@2")) == settled(3)
     _ = submit("ann", 1, "", home("Kafr", "piped"))
     _ = submit("bo", 2, "6@2", home("Kafr", "standpipe"))
     expect is_refused(submit("bo", 2, "6@2", home("x".repeat(256 << 10), "tap")), "too_large")
-    _ = numbered(2, "", home("Tal", "piped"), id: "h5")
+    _ = submit("ann", 1, "", home("Tal", "piped"), id: "h5", send: 2)
     expect as_office(unsettle_s1) == unsettled(3)
   })
 }
@@ -1498,9 +1536,9 @@ test "in a list, a value is only settled if it could itself mean the choice" {
     ])
     _ = publish(2, [split_other("gas")])
     _ = publish(3, [split_other("dung")])
-    put("ann", 1, "k1", `'fuel':['other','wood']`)
-    put("ann", 2, "k2", `'fuel':['other']`)
-    put("ann", 3, "k3", `'fuel':['other']`)
+    fetch_as("ann", 1, "k1").send(`'fuel':['other','wood']`)
+    fetch_as("ann", 2, "k2").send(`'fuel':['other']`)
+    fetch_as("ann", 3, "k3").send(`'fuel':['other']`)
     expect flagged(3).last() == listed(2, `'fuel':{'ambiguous':2,'conflict':0}`, "3@3")
 
     expect as_office(
@@ -1526,7 +1564,7 @@ fn with_large_village(scenario: fn(Str)) {
   with_villages(() => {
     records = List.filled_by(118, n => submission("g{n}", "", home("Kafr", "piped")))
     _ = sync("ann", 1, records.map(record => record[..]))
-    put("bo", 1, "h3", home("Kafr", "piped"))
+    fetch_as("bo", 1, "h3").send(home("Kafr", "piped"))
     scenario(s1.replace("4@2", "122@2"))
   })
 }
@@ -1552,7 +1590,7 @@ test "and so does the same request to take one back" {
   set_time_limit(120s)
   with_large_village(request => {
     _ = as_office(request)
-    put("bo", 2, "h1", home("Kafr", "tap"))
+    fetch_as("bo", 2).send(home("Kafr", "tap"))
     reply = simulate(() => as_office(unsettle_s1))
     if reply.contains("'unsettled'") {
       expect reply == unsettled(119, "'h1'") and stands_at(120, 363)
@@ -1624,8 +1662,8 @@ fn with_households(scenario: fn()) {
       `{'step':'make_list','question':'phone'}`,
       `{'step':'split_choice','question':'water','choice':'piped','into':['tap','standpipe']}`,
     ])
-    put("cy", 1, "h1", amal)
-    put("cy", 2, "h2", `'head':'Omar','phone':['222','333'],'water':'well'`)
+    fetch_as("cy", 1).send(amal)
+    fetch_as("cy", 2, "h2").send(`'head':'Omar','phone':['222','333'],'water':'well'`)
     scenario()
   })
 }
@@ -1728,7 +1766,7 @@ test "a tablet catches up on some questions, and gets a record whose other answe
     second = sync_only(`'head'`, "'limit':1,'cursor':'{cursor_in(first)}'")
     expect unlabeled(second) == [record_line("record", "h2", "2@1", `'head':'Omar'`), synced("2@1")]
 
-    put("bo", 1, "h1", amal.replace("4", "5"))
+    fetch_as("bo", 1).send(amal.replace("4", "5"))
     expect unlabeled(sync_only(`'head'`, "'limit':1,'cursor':'{cursor_in(second)}'"))
       == [fetched("3@1", `'head':'Amal'`), synced("3@1")]
   })
@@ -1785,12 +1823,17 @@ test "a part can be returned, edited and cleared without erasing the rest" {
 test "an answer to a question that was left out fills a blank, but replaces nothing" {
   with_households(() => {
     base = base_with(`'head'`)
-    put("bo", 1, "h1", `'head':'Amal','size':4`)
+    fetch_as("bo", 1).send(`'head':'Amal','size':4`)
     answers = `'head':'Amal','size':4,'phone':'7'`
     expect submit("ann", 1, base, `'head':'Amal','size':5,'phone':'7'`)
       == merged("4@1", answers, size_conflict("ann", 5))
-    expect dismiss(1, base_with(`'head'`), `'head':'Amal'`, "conflict", "size")
-      == merged("4@1", answers, size_conflict("ann", 5))
+    expect submit(
+      "office",
+      1,
+      base_with(`'head'`),
+      `'head':'Amal'`,
+      dismiss: dismissal("conflict", "size"),
+    ) == merged("4@1", answers, size_conflict("ann", 5))
   })
 }
 
@@ -1801,15 +1844,15 @@ test "sends from two parts of one version don't take each other back, in any ord
     _ = simulate(
       only: [],
       () => tasks.all(
-        () => numbered(1, heads, `'head':'Amina'`),
-        () => numbered(second, sizes, `'size':5`),
-        () => numbered(3, "1@1", amal),
+        () => submit("ann", 1, heads, `'head':'Amina'`, send: 1),
+        () => submit("ann", 1, sizes, `'size':5`, send: second),
+        () => submit("ann", 1, "1@1", amal, send: 3),
       ),
     )
 
     edited = `'head':'Amina','size':5,'phone':'111','water':'piped'`
     expect fetch(1) == fetched("4@1", edited, piped_flag())
-    expect numbered(4, heads, `'head':'Amal'`)
+    expect submit("ann", 1, heads, `'head':'Amal'`, send: 4)
       == merged("5@1", edited.replace("Amina", "Amal"), piped_flag())
   })
 }
@@ -1830,7 +1873,7 @@ fn with_long_form(scenario: fn()) {
   with_server(() => {
     others = List.filled_by(159, n => add_head.replace("head", "q{n}"))
     expect publish(1, [add_head, others.join(","), add_size]) == published(1)
-    put("cy", 1, "h1", household("Amal", 4))
+    fetch_as("cy", 1).send(household("Amal", 4))
     scenario()
   })
 }
@@ -1890,9 +1933,12 @@ test "however a tablet's only changes, it catches up on each question that it as
   with_long_form(() => {
     var team = Team {}, questions = draw_questions()
     ids = ["h1", "h2", "h3"]
-    for id in ids { put("bo", 1, id, household(id, 0)) }
+    for id in ids { fetch_as("bo", 1, id).send(household(id, 0)) }
     for step in 1..=20 {
-      if Sim.below(3) == 0 { put("bo", 1, one_of(ids), household("Head {step}", step)) }
+      if Sim.below(3) == 0 {
+        fetch_as("bo", 1, one_of(ids)).send(household("Head {step}", step))
+      }
+
       if Sim.below(3) == 0 { questions = draw_questions() }
       if team.pull(questions) { continue }
       for id in ids {
@@ -1915,7 +1961,7 @@ fn with_piped_split(is_list: Bool, scenario: fn()) {
       add_size,
       "\{'step':'add_question','question':'water','kind':'choice','list':{is_list},'choices':['piped','well']}",
     ])
-    put("cy", 1, "h1", with_water(written("piped", is_list)))
+    fetch_as("cy", 1).send(with_water(written("piped", is_list)))
     _ = publish(2, [
       `{'step':'split_choice','question':'water','choice':'piped','into':['tap','standpipe']}`,
     ])
@@ -1931,20 +1977,6 @@ const no_water = `'head':'Amal','size':4`
 
 fn with_water(water: Str) -> Text { "{no_water},'water':{water}" }
 
-// A tablet's copy of h1. It sends each edit from the version that it fetched.
-data Tablet { device: Text, edition: Int, base: Text, is_numbered: Bool, sends: Int = 0 }
-
-fn fetch_as(device: Str, edition: Int, is_numbered: Bool = true) -> Tablet {
-  Tablet { device, edition, base: version_of("h1", edition), is_numbered }
-}
-
-fn Tablet.send(edit self, answers: Str, dismissal: Str = "") {
-  @sends += 1
-  number = if @is_numbered { "'send':{@sends}," } else { "" }
-  record = "\{{number}'dismiss':[{dismissal}],{submission("h1", @base, answers)[1..]}"
-  expect sync(@device, @edition, [record])[0].starts_with(`{'reply':'merged'`)
-}
-
 const piped_dismissal = `{'flag':'ambiguous','question':'water'}`
 
 // All that an edition is sent of h1 but its id and version.
@@ -1954,7 +1986,7 @@ fn showing(answers: Str, flags: Str = "") -> Text { "\{{answers}},'flags':[{flag
 
 test "undoing a mistaken pick brings the household's answer back, even after a kill" {
   with_piped_split(false, () => {
-    var ann = fetch_as("ann", 2)
+    var ann = fetch_as("ann", 2, is_numbered: true)
     ann.send(with_water("'tap'"))
     kill()
     start([])
@@ -1969,7 +2001,7 @@ test "undoing a mistaken pick brings the household's answer back, even after a k
 
 test "so does ticking another box in its place" {
   with_piped_split(true, () => {
-    var ann = fetch_as("ann", 2)
+    var ann = fetch_as("ann", 2, is_numbered: true)
     ann.send(with_water("['tap']"))
     ann.send(with_water("['well']"))
     expect h1_in(1) == showing(with_water("['piped','well']"), piped_flag())
@@ -1978,11 +2010,11 @@ test "so does ticking another box in its place" {
 
 test "an old tablet that changes an answer and changes it back leaves its detail" {
   with_piped_split(false, () => {
-    put("bo", 2, "h1", with_water("'tap'"))
-    var ann = fetch_as("ann", 1)
+    fetch_as("bo", 2).send(with_water("'tap'"))
+    var ann = fetch_as("ann", 1, is_numbered: true)
     ann.send(with_water("'well'"))
     is_overtaken = each(false, true)
-    if is_overtaken { put("bo", 2, "h1", with_water("'standpipe'")) }
+    if is_overtaken { fetch_as("bo", 2).send(with_water("'standpipe'")) }
     ann.send(with_water("'piped'"))
     expect h1_in(2) == showing(with_water(if is_overtaken { "'standpipe'" } else { "'tap'" }))
   })
@@ -1990,7 +2022,7 @@ test "an old tablet that changes an answer and changes it back leaves its detail
 
 test "a correction doesn't bring back a choice that the tablet has dismissed" {
   with_piped_split(false, () => {
-    var ann = fetch_as("ann", 2)
+    var ann = fetch_as("ann", 2, is_numbered: true)
     ann.send(with_water("'tap'"), each("", piped_dismissal))
     ann.send(with_water("'tap'"), piped_dismissal)
     ann.send(with_water("'tap'"))
@@ -2016,11 +2048,11 @@ const merge_into_shared =
 test "unticking a box is a conflict if its value has become one that the tablet can't display" {
   with_piped_split(true, () => {
     expect publish(3, [merge_into_shared]) == published(3)
-    var ann = fetch_as("ann", 1, each(false, true))
+    var ann = fetch_as("ann", 1, is_numbered: each(false, true))
     if each(false, true) {
       settle_piped(3, "shared")
     } else {
-      put("bo", 3, "h1", with_water("['shared']"))
+      fetch_as("bo", 3).send(with_water("['shared']"))
     }
 
     ann.send(with_water("[]"))
@@ -2031,15 +2063,15 @@ test "unticking a box is a conflict if its value has become one that the tablet 
 
 test "so it is if a settlement has been taken back, but not if someone unticked it too" {
   with_piped_split(true, () => {
-    put("bo", 1, "h1", with_water("['piped','well']"))
+    fetch_as("bo", 1).send(with_water("['piped','well']"))
     settle_piped(2, "standpipe")
-    var ann = fetch_as("ann", 2, each(false, true))
+    var ann = fetch_as("ann", 2, is_numbered: each(false, true))
     expected = if each(false, true) {
       expect as_office(unsettle_s1) == unsettled(1)
       conflict = water_conflict(2, "['well']", "['well']")
       showing(with_water("['piped','well']"), "{piped_flag()},{conflict}")
     } else {
-      put("bo", 2, "h1", with_water("['well']"))
+      fetch_as("bo", 2).send(with_water("['well']"))
       showing(with_water("['well']"))
     }
 
@@ -2051,10 +2083,10 @@ test "so it is if a settlement has been taken back, but not if someone unticked 
 test "a late pick is a conflict if someone has cleared the choice or dismissed it" {
   is_list = each(false, true)
   with_piped_split(is_list, () => {
-    var ann = fetch_as("ann", 2, each(false, true))
-    (edition, dismissal) = each((1, ""), (2, piped_dismissal))
-    var bo = fetch_as("bo", edition, ann.is_numbered)
-    bo.send(no_water, dismissal)
+    var ann = fetch_as("ann", 2, is_numbered: each(false, true))
+    (edition, dismiss) = each((1, ""), (2, piped_dismissal))
+    var bo = fetch_as("bo", edition, is_numbered: ann.is_numbered)
+    bo.send(no_water, dismiss)
 
     tap = written("tap", is_list)
     ann.send(with_water(tap), each("", piped_dismissal))
@@ -2065,8 +2097,8 @@ test "a late pick is a conflict if someone has cleared the choice or dismissed i
 test "a late pick is applied if someone has only changed another answer" {
   is_list = each(false, true)
   with_piped_split(is_list, () => {
-    var ann = fetch_as("ann", 2, each(false, true))
-    put("bo", 1, "h1", with_water(written("piped", is_list)).replace("Amal", "Omar"))
+    var ann = fetch_as("ann", 2, is_numbered: each(false, true))
+    fetch_as("bo", 1).send(with_water(written("piped", is_list)).replace("Amal", "Omar"))
     ann.send(with_water(written("tap", is_list)))
     expect h1_in(2) == showing(with_water(written("tap", is_list)).replace("Amal", "Omar"))
   })
@@ -2075,9 +2107,9 @@ test "a late pick is applied if someone has only changed another answer" {
 test "a tablet can dismiss a choice and pick later, unless someone else had cleared it first" {
   is_list = each(false, true)
   with_piped_split(is_list, () => {
-    var ann = fetch_as("ann", 2, each(false, true))
+    var ann = fetch_as("ann", 2, is_numbered: each(false, true))
     is_late = each(false, true)
-    if is_late { put("bo", 1, "h1", no_water) }
+    if is_late { fetch_as("bo", 1).send(no_water) }
     ann.send(no_water, piped_dismissal)
 
     tap = written("tap", is_list)
@@ -2094,9 +2126,9 @@ test "a tablet can dismiss a choice and pick later, unless someone else had clea
 test "a late dismissal is a conflict if the choice has been settled or picked, unless it agrees" {
   is_list = each(false, true)
   with_piped_split(is_list, () => {
-    var ann = fetch_as("ann", 2, each(false, true))
+    var ann = fetch_as("ann", 2, is_numbered: each(false, true))
     standpipe = with_water(written("standpipe", is_list))
-    if each(false, true) { settle_piped(2, "standpipe") } else { put("bo", 2, "h1", standpipe) }
+    if each(false, true) { settle_piped(2, "standpipe") } else { fetch_as("bo", 2).send(standpipe) }
     if each(false, true) {
       ann.send(standpipe, piped_dismissal)
       expect fetch(2) == fetched("2@2", standpipe)
@@ -2113,8 +2145,8 @@ test "a late dismissal is a conflict if the choice has been settled or picked, u
 
 test "a late dismissal agrees with a clearing" {
   with_piped_split(each(false, true), () => {
-    var ann = fetch_as("ann", 2, each(false, true))
-    put("bo", 1, "h1", no_water)
+    var ann = fetch_as("ann", 2, is_numbered: each(false, true))
+    fetch_as("bo", 1).send(no_water)
     ann.send(no_water, piped_dismissal)
     expect h1_in(2) == showing(no_water)
   })
@@ -2122,9 +2154,9 @@ test "a late dismissal agrees with a clearing" {
 
 test "dismissing a choice that the tablet has picked already doesn't dispute a later edit" {
   with_piped_split(false, () => {
-    var ann = fetch_as("ann", 2, each(false, true))
+    var ann = fetch_as("ann", 2, is_numbered: each(false, true))
     ann.send(with_water("'tap'"))
-    put("bo", 2, "h1", with_water("'well'"))
+    fetch_as("bo", 2).send(with_water("'well'"))
     ann.send(with_water("'tap'"), piped_dismissal)
     expect h1_in(2) == showing(with_water("'well'"))
   })
@@ -2132,7 +2164,7 @@ test "dismissing a choice that the tablet has picked already doesn't dispute a l
 
 test "a settlement and a dismissal that race leave a blank, or else a conflict" {
   with_piped_split(false, () => {
-    var ann = fetch_as("ann", 2, each(false, true))
+    var ann = fetch_as("ann", 2, is_numbered: each(false, true))
     request = s1.replace("4@2", ann.base).replace(",'where':\{'village':'Kafr'}", "")
     (_, reply) = simulate(
       only: [],
@@ -2159,7 +2191,8 @@ fn with_anns_five(size: Int) -> Text {
 
 // Ann and Bob fetch h1. Bob sends this size, and Ann's 5 becomes a conflict.
 fn dispute_size(size: Int, is_numbered: Bool) {
-  var ann = fetch_as("ann", 2, is_numbered), bo = fetch_as("bo", 2, is_numbered)
+  var ann = fetch_as("ann", 2, is_numbered: is_numbered)
+  var bo = fetch_as("bo", 2, is_numbered: is_numbered)
   bo.send(sized(size))
   ann.send(sized(5))
   expect h1_in(2) == with_anns_five(size)
@@ -2169,13 +2202,14 @@ test "a late dismissal leaves a conflict that has been raised again" {
   with_piped_split(false, () => {
     is_numbered = each(false, true)
     dispute_size(6, is_numbered)
-    var cy = fetch_as("cy", 2, is_numbered), office = fetch_as("office", 2, is_numbered)
+    var cy = fetch_as("cy", 2, is_numbered: is_numbered)
+    var office = fetch_as("office", 2, is_numbered: is_numbered)
     if each(false, true) { office.send(sized(6), conflict_dismissal) }
     dispute_size(7, is_numbered)
     cy.send(sized(6), conflict_dismissal)
     expect h1_in(2) == with_anns_five(7)
 
-    cy = fetch_as("cy", 2, is_numbered)
+    cy = fetch_as("cy", 2, is_numbered: is_numbered)
     cy.send(sized(7), conflict_dismissal)
     expect h1_in(2) == showing(sized(7), piped_flag())
   })
@@ -2184,9 +2218,9 @@ test "a late dismissal leaves a conflict that has been raised again" {
 test "so it does if raising it again changed nothing that a tablet could see" {
   with_piped_split(false, () => {
     dispute_size(6, false)
-    var ann = fetch_as("ann", 2, each(false, true))
-    put("bo", 2, "h1", sized(7))
-    var cy = fetch_as("cy", 2, ann.is_numbered)
+    var ann = fetch_as("ann", 2, is_numbered: each(false, true))
+    fetch_as("bo", 2).send(sized(7))
+    var cy = fetch_as("cy", 2, is_numbered: ann.is_numbered)
     ann.send(sized(5))
     if each(false, true) {
       cy.send(sized(7), conflict_dismissal)
@@ -2200,7 +2234,7 @@ test "so it does if raising it again changed nothing that a tablet could see" {
 
 test "a conflict that a correction raised stays when a later send dismisses the choice in its way" {
   with_piped_split(false, () => {
-    var ann = fetch_as("ann", 2)
+    var ann = fetch_as("ann", 2, is_numbered: true)
     ann.send(with_water("'tap'"))
     ann.send(with_water("'well'"))
     anns_well = water_conflict(2, "'well'", "'well'")
@@ -2213,8 +2247,8 @@ test "a conflict that a correction raised stays when a later send dismisses the 
 
 test "a late answer is a conflict if the one that only looked blank has been cleared since" {
   with_piped_split(false, () => {
-    var ann = fetch_as("ann", 2, each(false, true))
-    var bo = fetch_as("bo", 1, ann.is_numbered)
+    var ann = fetch_as("ann", 2, is_numbered: each(false, true))
+    var bo = fetch_as("bo", 1, is_numbered: ann.is_numbered)
     bo.send(no_water)
     ann.send(with_water("'well'"))
     expect h1_in(each(1, 2)) == showing(no_water, water_conflict(2, "'well'", "'well'"))
@@ -2224,10 +2258,11 @@ test "a late answer is a conflict if the one that only looked blank has been cle
 test "raising a conflict again saves a version, so a settlement from before skips the record" {
   with_piped_split(false, () => {
     is_numbered = each(false, true)
-    var first = fetch_as("ann", 2, is_numbered), bo = fetch_as("bo", 2, is_numbered)
+    var first = fetch_as("ann", 2, is_numbered: is_numbered)
+    var bo = fetch_as("bo", 2, is_numbered: is_numbered)
     bo.send(household("Omar", 4))
-    var second = fetch_as("ann", 2, is_numbered)
-    bo = fetch_as("bo", 2, is_numbered)
+    var second = fetch_as("ann", 2, is_numbered: is_numbered)
+    bo = fetch_as("bo", 2, is_numbered: is_numbered)
     bo.send(household("Omar", 6))
     first.send(household("Amal", 5))
     disputed = with_anns_five(6).replace("Amal", "Omar")
@@ -2246,12 +2281,12 @@ fn settle_as_tap(as_of: Str, name: Str = "s1", given: Str = "piped") -> Text {
 
 test "a late dismissal that's a conflict still drops the ambiguous choices that are left" {
   with_piped_split(true, () => {
-    put("bo", 1, "h1", with_water("['piped','well']"))
+    fetch_as("bo", 1).send(with_water("['piped','well']"))
     _ = publish(3, [
       `{'step':'split_choice','question':'water','choice':'well','into':['open','covered']}`,
     ])
-    var ann = fetch_as("ann", 3, each(false, true))
-    var bo = fetch_as("bo", 3, ann.is_numbered)
+    var ann = fetch_as("ann", 3, is_numbered: each(false, true))
+    var bo = fetch_as("bo", 3, is_numbered: ann.is_numbered)
     bo.send(with_water("['tap']"))
     ann.send(no_water, piped_dismissal)
     expect h1_in(3) == showing(with_water("['tap']"), water_conflict(3, "[]", "[]"))
@@ -2261,9 +2296,9 @@ test "a late dismissal that's a conflict still drops the ambiguous choices that 
 
 test "only the first page's as_of skips a record that changed after its page was listed" {
   with_piped_split(false, () => {
-    put("cy", 1, "h2", `'water':'piped'`)
+    fetch_as("cy", 1, "h2").send(`'water':'piped'`)
     expect flagged(2, `'limit':1`) == [fetch(2), listed(2, water_counts(2, 0), "2@2", more: true)]
-    put("bo", 2, "h1", household("Omar", 4))
+    fetch_as("bo", 2).send(household("Omar", 4))
     expect flagged(2, `'limit':1,'after':'h1'`)
       == [fetch(2, "h2"), listed(2, water_counts(2, 0), "3@2")]
 
