@@ -205,7 +205,7 @@ fn with_survey(newest: Size, scenario: fn()) {
   with_server(() => {
     for edition in 1..=newest {
       expect publish(edition, [revisions[edition - 1]]) == published(edition)
-      _ = sync("cy", edition, [])  // to learn the edition's mark
+      _ = sync("cy", edition)  // to learn the edition's mark
     }
 
     scenario()
@@ -225,8 +225,60 @@ fn submission(id: Str, base: Str, answers: Str, send: Int? = none, dismiss: Str?
   object(members)
 }
 
-fn sync(device: Str, edition: Int, records: [Str]) -> List<Text> {
-  call(device, "\{'op':'sync','edition':{edition},'records':[{records.join(",")}]}")
+// `only` has the names that go between its brackets.
+fn sync(
+  device: Str,
+  edition: Int,
+  records: [Text] = [],
+  cursor: Str? = none,
+  limit: Int? = none,
+  only: Str? = none,
+) -> List<Text> {
+  var members: List<Text> = [
+    "'op':'sync'",
+    "'edition':{edition}",
+    "'records':[{records.join(",")}]",
+  ]
+  if cursor is some(text) { members.push("'cursor':'{text}'") }
+  if limit is some(count) { members.push("'limit':{count}") }
+  if only is some(names) { members.push("'only':[{names}]") }
+  call(device, object(members))
+}
+
+fn parsed(line: Str) -> json.Doc { json.parse(double_quoted(line)) }
+
+// A version, a cursor or an as_of of a reply that has just come, with the marks that it came with.
+fn stamp_in(line: Str, member: Str) -> Text { Marks.lengthen(parsed(line).at(member).text()) }
+
+fn cursor_in(replies: [Text]) -> Text { stamp_in(replies[replies.size - 1], "cursor") }
+
+// The ids of the records that come before a sync's or a listing's last reply.
+fn ids_in(replies: [Text]) -> List<Text> {
+  replies[..replies.size - 1].map(line => Text(parsed(line).at("id").text()))
+}
+
+// A tablet that only catches up, a record at a time. It keeps the last version that it got of each
+// record, and the last that it heard of each answer that it asked for by name.
+data Follower {
+  edition: Int,
+  cursor: Text,
+  versions: Map<Text, Text> = Map(),
+  heard: Map<(Text, Text), Text> = Map(),
+}
+
+// Returns whether there's more.
+fn Follower.pull(edit self, questions: List<Text>? = none) -> Bool {
+  only = questions.map(names => names.map(name => "'{name}'").join(","))
+  replies = sync("cy", @edition, cursor: @cursor, limit: 1, only: only)
+  for at, id in ids_in(replies) {
+    @versions[id] = stamp_in(replies[at], "version")
+    for question in questions else [] {
+      @heard[(id, question)] = parsed(replies[at]).at("answers").at(question).json()
+    }
+  }
+
+  @cursor = cursor_in(replies)
+  parsed(replies[replies.size - 1]).at("more").bool()
 }
 
 // Syncs one record, and returns the reply to that.
@@ -248,8 +300,9 @@ data Tablet { device: Text, edition: Int, id: Text, base: Text, is_numbered: Boo
 
 // If there's no such record, the tablet begins it.
 fn fetch_as(device: Str, edition: Int, id: Str = "h1", is_numbered: Bool = false) -> Tablet {
-  reply = replies_to("\{'op':'fetch','edition':{edition},'id':'{id}'}")[0]
-  Tablet { device, edition, id, base: reply.at("version").as_text() else "", is_numbered }
+  reply = fetch(edition, id)
+  base = if reply.contains("'unknown_record'") { "" } else { stamp_in(reply, "version") }
+  Tablet { device, edition, id, base, is_numbered }
 }
 
 fn Tablet.send(edit self, answers: Str, dismiss: Str = "") {
@@ -259,8 +312,14 @@ fn Tablet.send(edit self, answers: Str, dismiss: Str = "") {
     .starts_with(`{'reply':'merged'`)
 }
 
-fn fetch(edition: Int, id: Str = "h1") -> Text {
-  call("cy", "\{'op':'fetch','edition':{edition},'id':'{id}'}").join("\n")
+fn fetch_request(edition: Int, id: Str = "h1", only: Str? = none) -> Text {
+  var members: List<Text> = ["'op':'fetch'", "'edition':{edition}", "'id':'{id}'"]
+  if only is some(names) { members.push("'only':[{names}]") }
+  object(members)
+}
+
+fn fetch(edition: Int, id: Str = "h1", only: Str? = none) -> Text {
+  call("cy", fetch_request(edition, id, only)).join("\n")
 }
 
 fn record_line(reply: Str, id: Str, version: Str, answers: Str, flags: Str = "") -> Text {
@@ -332,7 +391,7 @@ test "a record that's refused changes nothing, and doesn't hold up the others" {
     expect fetch(2) == fetched("1@2", `'ages':[4]`)
     expect fetch(2, "h2") == refusal("unknown_record", "there is no record h2")
     expect fetch(3) == refusal("unknown_edition", "edition 3 is not published")
-    expect sync("bo", 3, []) == [refusal("unknown_edition", "edition 3 is not published")]
+    expect sync("bo", 3) == [refusal("unknown_edition", "edition 3 is not published")]
   })
 }
 
@@ -373,7 +432,7 @@ fn with_look_alikes(scenario: fn()) {
       `{'step':'make_list','question':'water'}`,
       `{'step':'split_choice','question':'water','choice':'piped','into':['tap','standpipe']}`,
     ])
-    _ = sync("cy", 1, [])  // to learn the edition's mark
+    _ = sync("cy", 1)  // to learn the edition's mark
     answers = `'age':[4,4,9],'water':['tap','standpipe']`
     expect submit("cy", 2, "", answers) == merged("1@2", answers)
     scenario()
@@ -487,10 +546,6 @@ test "an edition can't dismiss the flags of a question that has been reshaped si
 
 // ## Catching up
 
-fn pull(edition: Int, cursor: Str, limit: Int = 100) -> List<Text> {
-  call("cy", "\{'op':'sync','edition':{edition},'cursor':'{cursor}','limit':{limit}}")
-}
-
 fn synced(cursor: Str, more: Bool = false) -> Text {
   "\{'reply':'synced','cursor':'{cursor}','more':{more}}"
 }
@@ -499,25 +554,26 @@ fn blank_record(id: Str, version: Str) -> Text { record_line("record", id, versi
 
 fn add_blank_records(ids: [Str]) {
   records = ids.map(id => submission(id, "", ""))
-  _ = sync("ann", 1, records.map(record => record[..]))
+  _ = sync("ann", 1, records)
 }
 
 test "a tablet catches up in pages, and gets only the latest version of each record" {
   with_survey(1, () => {
-    expect sync("cy", 1, []) == [synced("0@1")]
+    expect sync("cy", 1) == [synced("0@1")]
     add_blank_records(["h1", "h2", "h3"])
-    expect pull(1, "0@1", limit: 0) == [synced("0/3@1", more: true)]
-    expect pull(1, "0@1", limit: 1) == [blank_record("h1", "1@1"), synced("1/3@1", more: true)]
+    expect sync("cy", 1, cursor: "0@1", limit: 0) == [synced("0/3@1", more: true)]
+    expect sync("cy", 1, cursor: "0@1", limit: 1)
+      == [blank_record("h1", "1@1"), synced("1/3@1", more: true)]
 
     _ = submit("ann", 1, "1@1", `'size':1`)
     _ = submit("ann", 1, "4@1", `'size':2`)
-    expect pull(1, "1/3@1", limit: 3) == [
+    expect sync("cy", 1, cursor: "1/3@1", limit: 3) == [
       blank_record("h2", "2@1"),
       blank_record("h3", "3@1"),
       fetched("5@1", `'size':2`),
       synced("5@1"),
     ]
-    expect pull(1, "5@1") == [synced("5@1")]
+    expect sync("cy", 1, cursor: "5@1") == [synced("5@1")]
   })
 }
 
@@ -532,7 +588,7 @@ test "a sync returns a tablet's own records once, and then the others" {
 test "a cursor from another edition or from the future starts again" {
   with_survey(2, () => {
     add_blank_records(["h1"])
-    expect pull(2, each("1@1", "2@2")) == [blank_record("h1", "1@2"), synced("1@2")]
+    expect sync("cy", 2, cursor: each("1@1", "2@2")) == [blank_record("h1", "1@2"), synced("1@2")]
   })
 }
 
@@ -540,11 +596,11 @@ test "a record that's edited during a sync isn't missed" {
   with_survey(1, () => {
     add_blank_records(["h1", "h2"])
     (first, _) = simulate(only: [], () => {
-      tasks.all(() => pull(1, "0@1"), () => submit("bo", 1, "1@1", `'size':1`))
+      tasks.all(() => sync("cy", 1, cursor: "0@1"), () => submit("bo", 1, "1@1", `'size':1`))
     })
 
-    cursor = json.parse(double_quoted(first[first.size - 1])).at("cursor").text()
-    lines = first + pull(1, cursor)
+    cursor = cursor_in(first)
+    lines = first + sync("cy", 1, cursor: cursor)
     expect lines.has(blank_record("h2", "2@1")) and lines.has(fetched("3@1", `'size':1`))
   })
 }
@@ -726,23 +782,9 @@ fn restore(backup: Backup) {
   start([])
 }
 
-// Returns a request's replies, with versions and cursors just as the server sent them.
-fn replies_to(request: Str) -> List<json.Doc> {
-  exchange([hello(token_of("cy")), request])[1..].map(line => json.parse(double_quoted(line)))
-}
-
-fn version_of(id: Str, edition: Int = 1) -> Text {
-  replies_to("\{'op':'fetch','edition':{edition},'id':'{id}'}")[0].at("version").text()
-}
-
-data Page { ids: List<Text>, cursor: Text }
-
-fn page_after(cursor: Str, edition: Int = 1, limit: Int = 100) -> Page {
-  replies = replies_to("\{'op':'sync','edition':{edition},'cursor':'{cursor}','limit':{limit}}")
-  Page {
-    ids: replies[..replies.size - 1].map(reply => copy reply.at("id").text()),
-    cursor: replies[replies.size - 1].at("cursor").text(),
-  }
+// The base that a tablet gets by fetching.
+fn version_of(id: Str, edition: Int = 1, only: Str? = none) -> Text {
+  stamp_in(fetch(edition, id, only), "version")
 }
 
 fn is_refused(reply: Str, reason: Str) -> Bool {
@@ -764,7 +806,7 @@ test "a base that a restore lost is refused, and a cursor that it lost starts ag
   with_amal(first => {
     backup = back_up()
     _ = submit("ann", 1, first, household("Amal", 5))
-    (anns, cursor) = (version_of("h1"), page_after("0@1").cursor)
+    (anns, cursor) = (version_of("h1"), cursor_in(sync("cy", 1)))
 
     restore(backup)
     expect submit("bo", 1, first, household("Omar", 4)) == merged("2@1", household("Omar", 4))
@@ -772,7 +814,7 @@ test "a base that a restore lost is refused, and a cursor that it lost starts ag
     add_blank_records(["h2", "h3"])
     expect is_refused(submit("ann", 1, anns, household("Amal", 5)), "bad_base")
     expect fetch(1) == fetched("2@1", household("Omar", 4))
-    expect page_after(cursor).ids == ["h1", "h2", "h3"]
+    expect ids_in(sync("cy", 1, cursor: cursor)) == ["h1", "h2", "h3"]
 
     restore(backup)
     expect submit("ann", 1, first, household("Amal", 9)) == merged("2@1", household("Amal", 9))
@@ -783,10 +825,11 @@ test "a base that a restore lost is refused, and a cursor that it lost starts ag
 test "an ordinary restart loses no base and no cursor" {
   with_amal(first => {
     _ = submit("ann", 1, first, household("Amal", 5))
-    (anns, cursor) = (version_of("h1"), page_after("0@1").cursor)
+    (anns, cursor) = (version_of("h1"), cursor_in(sync("cy", 1)))
     kill()
     start([])
-    expect page_after(cursor) == Page { ids: [], cursor }
+    page = sync("cy", 1, cursor: cursor)
+    expect outcomes(page) == ["synced"] and cursor_in(page) == cursor
     expect submit("ann", 1, anns, household("Amal", 6)) == merged("3@1", household("Amal", 6))
   })
 }
@@ -794,15 +837,16 @@ test "an ordinary restart loses no base and no cursor" {
 test "a cursor starts again if it passed over a record whose later version a restore lost" {
   with_amal(first => {
     add_blank_records(["h2", "h3"])
-    kept = page_after("0@1", limit: 2)
+    kept = cursor_in(sync("cy", 1, limit: 2))
     backup = back_up()
     _ = submit("ann", 1, first, household("Amal", 5))
-    lost = page_after("0@1", limit: 1)
-    expect lost.ids == ["h2"]
+    page = sync("cy", 1, limit: 1)
+    lost = cursor_in(page)
+    expect ids_in(page) == ["h2"]
 
     restore(backup)
-    expect page_after(lost.cursor).ids == ["h1", "h2", "h3"]
-    expect page_after(kept.cursor).ids == ["h3"]
+    expect ids_in(sync("cy", 1, cursor: lost)) == ["h1", "h2", "h3"]
+    expect ids_in(sync("cy", 1, cursor: kept)) == ["h3"]
   })
 }
 
@@ -811,18 +855,18 @@ test "a base and a cursor are lost with their edition, unless it's published aga
     backup = back_up()
     remove_size = `{'step':'remove_question','question':'size'}`
     expect publish(2, [remove_size]) == published(2)
-    (base, cursor) = (version_of("h1", 2), page_after("0@2", 2).cursor)
+    (base, cursor) = (version_of("h1", 2), cursor_in(sync("cy", 2)))
 
     restore(backup)
     expect publish(2, []) == published(2)
     expect is_refused(submit("ann", 2, base, `'head':'Amal'`), "bad_base")
     expect fetch(1) == fetched("1@1", household("Amal", 4))
-    expect page_after(cursor, 2).ids == ["h1"]
+    expect ids_in(sync("cy", 2, cursor: cursor)) == ["h1"]
 
     restore(backup)
     expect publish(2, [remove_size]) == published(2)
     expect submit("ann", 2, base, `'head':'Amal'`) == merged("1@2", `'head':'Amal'`)
-    expect page_after(cursor, 2).ids == []
+    expect ids_in(sync("cy", 2, cursor: cursor)) == []
   })
 }
 
@@ -852,33 +896,20 @@ fn Past.has(self, other: Past) -> Bool {
 }
 
 fn fetch_copy(id: Str, edition: Int, past: Past) -> Fetched {
-  reply = replies_to("\{'op':'fetch','edition':{edition},'id':'{id}'}")[0]
-  answers = reply.at("answers").entries().map(entry => "'{entry.name}':{entry.value.json()}")
+  reply = fetch(edition, id)
+  answers =
+    parsed(reply).at("answers").entries().map(entry => "'{entry.name}':{entry.value.json()}")
   last_write = past.writes.find_last_where(write => write.1 == id) else -1
   Fetched {
     id,
     edition,
-    version: reply.at("version").text(),
+    version: stamp_in(reply, "version"),
     answers: single_quoted(answers.join(",")),
     past: Past {
       writes: past.writes[..last_write + 1],
       revision: if edition == 2 { past.revision } else { none },
     },
   }
-}
-
-// A tablet that only catches up, a record at a time. It has a version of each record that it got.
-data Follower { edition: Int, cursor: Text, versions: Map<Text, Text> = Map() }
-
-// Returns whether there's more.
-fn Follower.pull(edit self) -> Bool {
-  replies = replies_to("\{'op':'sync','edition':{@edition},'cursor':'{@cursor}','limit':1}")
-  for reply in replies[..replies.size - 1] {
-    @versions[reply.at("id").text()] = reply.at("version").text()
-  }
-
-  @cursor = replies[replies.size - 1].at("cursor").text()
-  replies[replies.size - 1].at("more").bool()
 }
 
 const second_editions = ["", `{'step':'remove_question','question':'size'}`]
@@ -1072,7 +1103,7 @@ test "whatever fails, a confirmed send's number is kept" {
 fn outcomes(replies: [Text]) -> List<Text> {
   replies.map(line => {
     (head, message) = line.cut_text(",'message':")  // A message may have an apostrophe.
-    reply = json.parse(double_quoted(if message is none { head } else { head + "}" }))
+    reply = parsed(if message is none { head } else { head + "}" })
     names = ["reply", "id", "reason"].filter(name => reply.root().get(name) is not none)
     names.map(name => reply.at(name).json().replace(`"`, "")).join(" ")
   })
@@ -1198,7 +1229,7 @@ test "however records are spoiled, each gets its own reply, and the good ones ar
     replies = single_quoted(reply.bytes().utf8_lossy()).lines().map(line => copy line)
     expect outcomes(replies[1..]) == drawn.map(each => copy each.1) + ["record h1", "synced"]
     expect not reply.is_closed()
-    expect page_after("0@1").ids[1..]
+    expect ids_in(sync("cy", 1))[1..]
       == drawn.filter_map(each => each.1.strip_prefix("merged ").map(id => copy id))
   })
 }
@@ -1270,8 +1301,7 @@ test "a listing is in the byte order of its ids" {
       fetch_as("bo", 1, id).send(`'water':'piped'`)
     }
 
-    ids = replies_to(`{'op':'flagged','edition':2,'after':'H'}`)
-      .filter_map(reply => reply.at("id").as_text().map(id => copy id))
+    ids = ids_in(flagged(2, `'after':'H'`))
     expect ids == ["Z", "h1", "h1\u{0}", "h10", "h2", "h3", "é", "\u{ffee}", "😀"]
   })
 }
@@ -1332,17 +1362,13 @@ fn settled(count: Int, skipped: Str = "") -> Text {
   "\{'reply':'settled','count':{count},'skipped':[{skipped}]}"
 }
 
-fn everything() -> List<Text> { pull(1, "0@1", limit: 1_000) }
-
-fn flagged_ids(members: Str = "") -> List<Text> {
-  outcomes(flagged(2, members)).filter_map(line => line.strip_prefix("record ").map(id => copy id))
-}
+fn everything() -> List<Text> { sync("cy", 1, cursor: "0@1", limit: 1_000) }
 
 test "a settlement is an ordinary edit, and is only made once" {
   with_villages(() => {
     expect as_office(s1) == settled(2)
     expect fetch(2) == fetched("5@2", home("Kafr", "standpipe"))
-    expect pull(1, "4@1") == [
+    expect sync("cy", 1, cursor: "4@1") == [
       record_line("record", "h1", "5@1", home("Kafr", "piped")),
       record_line("record", "h2", "6@1", home("Kafr", "piped")),
       synced("6@1"),
@@ -1365,7 +1391,7 @@ test "a settlement skips the records that were begun or changed since the listin
     fetch_as("bo", 1, "h3").send(home("Kafr", "piped"))
     fetch_as("bo", 1, "h6").send(home("Tal", "piped"))
     expect as_office(s1) == settled(2, "'h3','h5'")
-    expect flagged_ids() == ["h3", "h5", "h6"]
+    expect ids_in(flagged(2)) == ["h3", "h5", "h6"]
 
     fetch_as("bo", 2, "h3").send(home("Kafr", "tap"))
     expect as_office(s1) == settled(2, "'h3','h5'")
@@ -1414,10 +1440,10 @@ test "a name is only used again for the same settlement, however it's written" {
 
 test "a listing that a restore lost can't be settled from, and nor can an outdated one" {
   with_villages(() => {
-    first = replies_to(`{'op':'flagged','edition':2,'limit':0}`)[0].at("as_of").text()
+    first = stamp_in(flagged(2, `'limit':0`)[0], "as_of")
     backup = back_up()
     fetch_as("bo", 1, "h4").send(home("Tal", "well"))
-    lost = replies_to(`{'op':'flagged','edition':2,'limit':0}`)[0].at("as_of").text()
+    lost = stamp_in(flagged(2, `'limit':0`)[0], "as_of")
 
     restore(backup)
     fetch_as("bo", 1, "h3").send(home("Deir", "piped"))
@@ -1517,7 +1543,7 @@ test "what's taken back can be settled again, and the first settlement then leav
     expect as_office(s1) == settled(2) and as_office(unsettle_s1) == unsettled(2)
     as_tap = s1.replace("standpipe", "tap")
     expect as_office(as_tap.replace("s1", "s2")) == settled(0, "'h1','h2'")
-    expect flagged_ids() == ["h1", "h2", "h3"]
+    expect ids_in(flagged(2)) == ["h1", "h2", "h3"]
     expect as_office(as_tap.replace("s1", "s3").replace("4@2", "8@2")) == settled(2)
     expect as_office(s1) == settled(2) and as_office(unsettle_s1) == unsettled(2)
     expect as_office(unsettle_s1.replace("s1", "s2")) == unsettled(0)
@@ -1563,7 +1589,7 @@ test "in a list, a value is only settled if it could itself mean the choice" {
 fn with_large_village(scenario: fn(Str)) {
   with_villages(() => {
     records = List.filled_by(118, n => submission("g{n}", "", home("Kafr", "piped")))
-    _ = sync("ann", 1, records.map(record => record[..]))
+    _ = sync("ann", 1, records)
     fetch_as("bo", 1, "h3").send(home("Kafr", "piped"))
     scenario(s1.replace("4@2", "122@2"))
   })
@@ -1670,37 +1696,24 @@ fn with_households(scenario: fn()) {
 
 fn piped_flag() -> Text { ambiguous("water", "piped", 2, `'standpipe','tap'`) }
 
-fn fetch_request(edition: Int, only: Str, id: Str = "h1") -> Text {
-  "\{'op':'fetch','edition':{edition},'id':'{id}','only':[{only}]}"
-}
-
 // Leaves the label out of each version and cursor.
-fn unlabeled(lines: [Text]) -> List<Text> {
-  lines.map(line => line.split('\'').map(part => part.cut('~').0).join("'"))
-}
+fn unlabeled(line: Str) -> Text { line.split('\'').map(part => part.cut('~').0).join("'") }
 
-fn fetch_only(edition: Int, only: Str, id: Str = "h1") -> Text {
-  unlabeled(call("ann", fetch_request(edition, only, id))).join("\n")
-}
-
-// The version of h1 that a tablet gets with these questions.
-fn base_with(only: Str, edition: Int = 1) -> Text {
-  replies_to(fetch_request(edition, only))[0].at("version").text()
-}
+fn all_unlabeled(lines: [Text]) -> List<Text> { lines.map(line => unlabeled(line)) }
 
 test "a fetch has only the answers and flags that it names, and the next has them all" {
   with_households(() => {
     replies = exchange([
       hello(token_of("ann")),
-      fetch_request(2, `'members','head'`),
-      fetch_request(2, `'head','members','head'`),
-      fetch_request(2, `'water'`),
-      fetch_request(2, ""),
+      fetch_request(2, only: `'members','head'`),
+      fetch_request(2, only: `'head','members','head'`),
+      fetch_request(2, only: `'water'`),
+      fetch_request(2, only: ""),
       `{'op':'fetch','edition':2,'id':'h1'}`,
     ])
 
     expect replies[1] == replies[2]
-    expect unlabeled(replies[2..].map(line => Marks.shorten(line))) == [
+    expect all_unlabeled(replies[2..].map(line => Marks.shorten(line))) == [
       fetched("1@2", `'head':'Amal','members':4`),
       fetched("1@2", "", piped_flag()),
       fetched("1@2", ""),
@@ -1711,19 +1724,19 @@ test "a fetch has only the answers and flags that it names, and the next has the
 
 test "an old edition names questions in its own words, and is told what's hidden in them" {
   with_households(() => {
-    expect fetch_only(1, `'phone'`, "h2")
+    expect unlabeled(fetch(1, "h2", only: `'phone'`))
       == record_line("record", "h2", "2@1", `'phone':'222'`, hidden_phone)
-    expect fetch_only(1, `'size'`, "h2") == blank_record("h2", "2@1")
+    expect unlabeled(fetch(1, "h2", only: `'size'`)) == blank_record("h2", "2@1")
   })
 }
 
 test "a listing matches by questions that it doesn't send, and can be settled from" {
   with_households(() => {
     replies = flagged(2, `'only':['head'],'where':{'members':4}` + each("", `,'question':'water'`))
-    expect unlabeled(replies)[0] == fetched("1@2", `'head':'Amal'`)
+    expect unlabeled(replies[0]) == fetched("1@2", `'head':'Amal'`)
     expect replies[1..] == [listed(1, water_counts(1, 0), "2@2")]
-    expect replies_to(`{'op':'flagged','edition':2,'only':['head']}`)[0].at("version").text()
-      == base_with(`'head'`, 2)
+    expect stamp_in(flagged(2, `'only':['head']`)[0], "version")
+      == version_of("h1", 2, only: `'head'`)
     expect as_office(
       `{'op':'settle','name':'s1','edition':2,'as_of':'2@2','question':'water','given':'piped','choice':'tap'}`
     ) == settled(1)
@@ -1750,44 +1763,36 @@ test "only has to be a list of names that the edition asks" {
   })
 }
 
-// Ann syncs in edition 1, with these members.
-fn sync_only(only: Str, members: Str) -> List<Text> {
-  call("ann", "\{'op':'sync','edition':1,'only':[{only}],{members}}")
-}
-
-fn cursor_in(replies: [Text]) -> Text {
-  json.parse(double_quoted(replies[replies.size - 1])).at("cursor").text()
-}
-
 test "a tablet catches up on some questions, and gets a record whose other answers changed" {
   with_households(() => {
-    first = sync_only(`'head'`, `'limit':1`)
-    expect unlabeled(first) == [fetched("1@1", `'head':'Amal'`), synced("1/2@1", more: true)]
-    second = sync_only(`'head'`, "'limit':1,'cursor':'{cursor_in(first)}'")
-    expect unlabeled(second) == [record_line("record", "h2", "2@1", `'head':'Omar'`), synced("2@1")]
+    first = sync("ann", 1, limit: 1, only: `'head'`)
+    expect all_unlabeled(first) == [fetched("1@1", `'head':'Amal'`), synced("1/2@1", more: true)]
+    second = sync("ann", 1, cursor: cursor_in(first), limit: 1, only: `'head'`)
+    expect all_unlabeled(second)
+      == [record_line("record", "h2", "2@1", `'head':'Omar'`), synced("2@1")]
 
     fetch_as("bo", 1).send(amal.replace("4", "5"))
-    expect unlabeled(sync_only(`'head'`, "'limit':1,'cursor':'{cursor_in(second)}'"))
+    expect all_unlabeled(sync("ann", 1, cursor: cursor_in(second), limit: 1, only: `'head'`))
       == [fetched("3@1", `'head':'Amal'`), synced("3@1")]
   })
 }
 
 test "a cursor goes on with fewer questions, and starts again with any other" {
   with_households(() => {
-    cursor = cursor_in(sync_only(`'head','size'`, `'limit':9`))
-    expect sync_only(each(`'size','head'`, `'size'`, ""), "'cursor':'{cursor}'").size == 1
-    expect sync_only(`'size'`, "'cursor':'{cursor_in(pull(1, "0@1"))}'").size == 1
+    cursor = cursor_in(sync("ann", 1, limit: 9, only: `'head','size'`))
+    expect sync("ann", 1, cursor: cursor, only: each(`'size','head'`, `'size'`, "")).size == 1
+    expect sync("ann", 1, cursor: cursor_in(sync("cy", 1, cursor: "0@1")), only: `'size'`).size == 1
 
-    expect outcomes(sync_only(`'size','phone'`, "'cursor':'{cursor}'"))
+    expect outcomes(sync("ann", 1, cursor: cursor, only: `'size','phone'`))
       == ["record h1", "record h2", "synced"]
-    expect pull(1, cursor) == pull(1, "0@1")
+    expect sync("cy", 1, cursor: cursor) == sync("cy", 1, cursor: "0@1")
   })
 }
 
 test "all of a sent record is saved, whatever the reply leaves out" {
   with_households(() => {
     sara = `'head':'Sara','size':2,'water':'piped'`
-    expect unlabeled(sync_only(`'head'`, "'limit':0,'records':[{submission("h3", "", sara)}]"))
+    expect all_unlabeled(sync("ann", 1, [submission("h3", "", sara)], limit: 0, only: `'head'`))
       == [record_line("merged", "h3", "3@1", `'head':'Sara'`), synced("0/3@1", more: true)]
     expect fetch(1, "h3") == record_line("record", "h3", "3@1", sara, piped_flag())
   })
@@ -1795,24 +1800,24 @@ test "all of a sent record is saved, whatever the reply leaves out" {
 
 test "it's a record's base that says what was left out, and not the only of its sync" {
   with_households(() => {
-    part = submission("h1", base_with(`'head'`), `'head':'Amina'`)
-    reply = sync_only(`'size','phone'`, "'records':[{part}]")[0]
-    expect unlabeled([reply]) == [merged("3@1", `'size':4,'phone':'111'`)]
+    part = submission("h1", version_of("h1", only: `'head'`), `'head':'Amina'`)
+    reply = sync("ann", 1, [part], only: `'size','phone'`)[0]
+    expect unlabeled(reply) == merged("3@1", `'size':4,'phone':'111'`)
 
-    base = json.parse(double_quoted(reply)).at("version").text()
-    _ = sync_only("", "'records':[{submission("h1", base, `'size':5`)}]")
+    base = stamp_in(reply, "version")
+    _ = sync("ann", 1, [submission("h1", base, `'size':5`)], only: "")
     expect fetch(1) == fetched("4@1", `'head':'Amina','size':5,'water':'piped'`, piped_flag())
 
-    _ = sync_only(`'head'`, "'records':[{submission("h1", "4@1", `'head':'Amina'`)}]")
+    _ = sync("ann", 1, [submission("h1", "4@1", `'head':'Amina'`)], only: `'head'`)
     expect fetch(1) == fetched("5@1", `'head':'Amina'`)
   })
 }
 
 test "a part can be returned, edited and cleared without erasing the rest" {
   with_households(() => {
-    base = base_with(`'head','size'`)
+    base = version_of("h1", only: `'head','size'`)
     expect submit("ann", 1, base, household("Amal", 4)) == merged("1@1", amal, piped_flag())
-    expect submit("ann", 1, base_with(""), "") == merged("1@1", amal, piped_flag())
+    expect submit("ann", 1, version_of("h1", only: ""), "") == merged("1@1", amal, piped_flag())
 
     edited = `'head':'Amina','phone':'111','water':'piped'`
     expect submit("ann", 1, base, `'head':'Amina','phone':null`)
@@ -1822,7 +1827,7 @@ test "a part can be returned, edited and cleared without erasing the rest" {
 
 test "an answer to a question that was left out fills a blank, but replaces nothing" {
   with_households(() => {
-    base = base_with(`'head'`)
+    base = version_of("h1", only: `'head'`)
     fetch_as("bo", 1).send(`'head':'Amal','size':4`)
     answers = `'head':'Amal','size':4,'phone':'7'`
     expect submit("ann", 1, base, `'head':'Amal','size':5,'phone':'7'`)
@@ -1830,7 +1835,7 @@ test "an answer to a question that was left out fills a blank, but replaces noth
     expect submit(
       "office",
       1,
-      base_with(`'head'`),
+      version_of("h1", only: `'head'`),
       `'head':'Amal'`,
       dismiss: dismissal("conflict", "size"),
     ) == merged("4@1", answers, size_conflict("ann", 5))
@@ -1839,7 +1844,7 @@ test "an answer to a question that was left out fills a blank, but replaces noth
 
 test "sends from two parts of one version don't take each other back, in any order" {
   with_households(() => {
-    (heads, sizes) = (base_with(`'head'`), base_with(`'size'`))
+    (heads, sizes) = (version_of("h1", only: `'head'`), version_of("h1", only: `'size'`))
     second = each(1, 2)
     _ = simulate(
       only: [],
@@ -1861,7 +1866,7 @@ test "a part is fetched though the disk is full, and its base works after a rest
   with_amal(_ => {
     backup = back_up()
     set_disk_fault(:full, optional: true)  // since nothing should be written
-    base = base_with(`'size'`)
+    base = version_of("h1", only: `'size'`)
     set_disk_fault(:ok)
     restore(backup)
     expect submit("ann", 1, base, `'size':5`) == merged("2@1", household("Amal", 5))
@@ -1880,14 +1885,14 @@ fn with_long_form(scenario: fn()) {
 
 test "whatever fails, a base that was given out for part of a long form works" {
   with_long_form(() => {
-    replies = simulate(() => call("ann", fetch_request(1, `'size'`)))
+    replies = simulate(() => call("ann", fetch_request(1, only: `'size'`)))
     power_loss()
     start([])
     if replies is [reply] and reply.ends_with("'flags':[]}") {
-      base = json.parse(double_quoted(reply)).at("version").text()
+      base = stamp_in(reply, "version")
       expect submit("ann", 1, base, `'size':5`) == merged("2@1", household("Amal", 5))
     } else {
-      expect fetch_only(1, `'size'`) == fetched("1@1", `'size':4`)
+      expect unlabeled(fetch(1, only: `'size'`)) == fetched("1@1", `'size':4`)
     }
   })
 }
@@ -1895,31 +1900,15 @@ test "whatever fails, a base that was given out for part of a long form works" {
 test "such a base is lost with a restore, until someone asks for the same questions again" {
   with_long_form(() => {
     backup = back_up()
-    base = base_with(`'size'`)
+    base = version_of("h1", only: `'size'`)
     restore(backup)
-    _ = base_with(`'head','size'`)
+    _ = version_of("h1", only: `'head','size'`)
     expect is_refused(submit("ann", 1, base, `'size':5`), "bad_base")
 
-    expect simulate(only: [], () => tasks.map_index(2, _ => base_with(`'size'`))) == [base, base]
+    expect simulate(only: [], () => tasks.map_index(2, _ => version_of("h1", only: `'size'`)))
+      == [base, base]
     expect submit("ann", 1, base, `'size':5`) == merged("2@1", household("Amal", 5))
   })
-}
-
-// A tablet that catches up a record at a time, and keeps the last that it heard of each answer.
-data Team { cursor: Text = "0@1", heard: Map<(Text, Text), Text> = Map() }
-
-// Returns whether there's more.
-fn Team.pull(edit self, questions: [Text]) -> Bool {
-  only = questions.map(question => "'{question}'").join(",")
-  replies = replies_to("\{'op':'sync','edition':1,'cursor':'{@cursor}','limit':1,'only':[{only}]}")
-  for reply in replies[..replies.size - 1] {
-    for question in questions {
-      @heard[(reply.at("id").text(), question)] = reply.at("answers").at(question).json()
-    }
-  }
-
-  @cursor = replies[replies.size - 1].at("cursor").text()
-  replies[replies.size - 1].at("more").bool()
 }
 
 fn draw_questions() -> List<Text> {
@@ -1931,7 +1920,7 @@ test "however a tablet's only changes, it catches up on each question that it as
   _run: u64,
 ) {
   with_long_form(() => {
-    var team = Team {}, questions = draw_questions()
+    var team = Follower { edition: 1, cursor: "0@1" }, questions = draw_questions()
     ids = ["h1", "h2", "h3"]
     for id in ids { fetch_as("bo", 1, id).send(household(id, 0)) }
     for step in 1..=20 {
@@ -1942,7 +1931,7 @@ test "however a tablet's only changes, it catches up on each question that it as
       if Sim.below(3) == 0 { questions = draw_questions() }
       if team.pull(questions) { continue }
       for id in ids {
-        answers = replies_to("\{'op':'fetch','edition':1,'id':'{id}'}")[0]
+        answers = parsed(fetch(1, id))
         expect questions.all(question => {
           team.heard.get((id, question)) == answers.at("answers").at(question).json()
         })
