@@ -338,6 +338,12 @@ fn refused(id: Str, reason: Str, message: Str) -> Text {
   "\{'reply':'refused','id':'{id}','reason':'{reason}','message':'{message}'}"
 }
 
+// `sent` and `answer` are JSON. The answer is just what was sent, unless it's given.
+fn conflict(question: Str, device: Str, edition: Int, sent: Str, answer: Str? = none) -> Text {
+  "\{'flag':'conflict','question':'{question}','device':'{device}','edition':{edition},"
+    + "'sent':{sent},'answer':{answer else sent}}"
+}
+
 const hidden_phone = `{'flag':'hidden','question':'phone','count':1}`
 
 test "an old tablet returns and edits a new record without erasing anything" {
@@ -361,7 +367,7 @@ test "a split flags the records that have the old choice, until someone picks a 
     expect submit("bo", 1, "", `'water':'piped'`) == merged("1@1", `'water':'piped'`)
     expect publish(2, [revisions[1]]) == published(2)
 
-    flag = `{'flag':'ambiguous','question':'water','given':['piped'],'edition':2,'could_be':['standpipe','tap']}`
+    flag = piped_flag()
     expect fetch(2) == fetched("1@2", "", flag)
     expect submit("ann", 2, "1@2", `'size':3`) == merged("2@2", `'size':3`, flag)
     expect submit("ann", 2, "2@2", `'size':3,'water':'tap'`)
@@ -410,7 +416,7 @@ test "tablets that edit one record at once lose nothing" {
       ((kept, device, edition, sent)) => fetched(
         "3@2",
         "'respondent':'Amina','size':{kept},'ages':[9]",
-        "\{'flag':'conflict','question':'size','device':'{device}','edition':{edition},'sent':{sent},'answer':{sent}}",
+        conflict("size", device, edition, "{sent}"),
       )
     )
 
@@ -441,11 +447,7 @@ fn with_look_alikes(scenario: fn()) {
 
 // The flags that edition 2 gets when a device's clearing of both answers wasn't applied.
 fn clearing_conflicts(device: Str) -> Text {
-  ["age", "water"]
-    .map(question => {
-      "\{'flag':'conflict','question':'{question}','device':'{device}','edition':1,'sent':null,'answer':[]}"
-    })
-    .join(",")
+  ["age", "water"].map(question => conflict(question, device, 1, "null", answer: "[]")).join(",")
 }
 
 const behind_the_cleared = `'age':[4,9],'water':['standpipe']`
@@ -472,8 +474,7 @@ test "a late clearing is a conflict if someone has given an answer that only loo
     _ = submit("ann", 1, "", `'water':'well'`)
     _ = submit("bo", 2, "1@2", `'water':'truck'`)
     _ = submit("ann", 1, "1@1", "")
-    flag =
-      `{'flag':'conflict','question':'water','device':'ann','edition':1,'sent':null,'answer':null}`
+    flag = conflict("water", "ann", 1, "null")
     expect fetch(2) == fetched("3@2", `'water':'truck'`, flag)
   })
 }
@@ -482,26 +483,24 @@ test "a late correction is a conflict if the wrong value has only moved out of s
   with_look_alikes(() => {
     _ = submit("bo", 2, "1@2", `'age':[9,4,4]`)
     _ = submit("ann", 1, "1@1", `'age':9,'water':'piped'`)
-    flag = `{'flag':'conflict','question':'age','device':'ann','edition':1,'sent':9,'answer':[9]}`
+    flag = conflict("age", "ann", 1, "9", answer: "[9]")
     expect fetch(2) == fetched("3@2", `'age':[9,4,4]`, flag)
   })
 }
 
 // ## Dismissing flags
 
-fn size_conflict(device: Str, sent: Int) -> Text {
-  "\{'flag':'conflict','question':'size','device':'{device}','edition':1,'sent':{sent},'answer':{sent}}"
-}
-
 test "a conflict stays until it's dismissed, and one that came later stays then" {
   with_survey(2, () => {
     _ = submit("ann", 1, "", `'size':1`)
-    expect submit("bo", 1, "", `'size':2`) == merged("2@1", `'size':1`, size_conflict("bo", 2))
-    expect submit("ann", 1, "2@1", `'size':3`) == merged("3@1", `'size':3`, size_conflict("bo", 2))
+    expect submit("bo", 1, "", `'size':2`)
+      == merged("2@1", `'size':1`, conflict("size", "bo", 1, "2"))
+    expect submit("ann", 1, "2@1", `'size':3`)
+      == merged("3@1", `'size':3`, conflict("size", "bo", 1, "2"))
 
     _ = submit("cy", 1, "1@1", `'size':4`)
     expect submit("office", 1, "3@1", `'size':2`, dismiss: dismissal("conflict", "size"))
-      == merged("5@1", `'size':2`, size_conflict("cy", 4))
+      == merged("5@1", `'size':2`, conflict("size", "cy", 1, "4"))
     expect submit("office", 2, "5@2", `'size':2`, dismiss: dismissal("conflict", "size"))
       == merged("6@2", `'size':2`)
   })
@@ -679,7 +678,7 @@ test "a dismissal that's sent again with another answer doesn't drop what has co
     _ = submit("bo", 1, "2@1", `'water':'piped'`)
     _ = submit("office", 2, "1@2", `'water':'well'`, dismiss: dismissal("ambiguous", "water"))
     expect fetch(1).contains(`'answers':{'water':'piped'},`)
-    expect fetch(1).contains(`'device':'office','edition':2,'sent':'well'`)
+    expect fetch(1).contains(conflict("water", "office", 2, "'well'"))
   })
 }
 
@@ -697,7 +696,7 @@ test "an answer that's taken back after a lost reply is flagged, once" {
     _ = submit("ann", 1, "", `'size':1`)
     _ = submit("ann", 1, "1@1", `'size':2,'phone':'7'`)
     expect submit("ann", 1, "1@1", `'size':1,'phone':'7'`)
-      == merged("3@1", `'size':2,'phone':'7'`, size_conflict("ann", 1))
+      == merged("3@1", `'size':2,'phone':'7'`, conflict("size", "ann", 1, "1"))
 
     _ = submit("office", 1, "3@1", `'size':2,'phone':'7'`, dismiss: dismissal("conflict", "size"))
     expect submit("ann", 1, "1@1", `'head':'Amina','size':1,'phone':'7'`)
@@ -708,8 +707,7 @@ test "an answer that's taken back after a lost reply is flagged, once" {
 test "so is one that's cleared from a new record" {
   with_survey(1, () => {
     _ = submit("ann", 1, "", `'head':'Amina','size':1`)
-    flag =
-      `{'flag':'conflict','question':'head','device':'ann','edition':1,'sent':null,'answer':null}`
+    flag = conflict("head", "ann", 1, "null")
     expect submit("ann", 1, "", `'size':1`) == merged("2@1", `'head':'Amina','size':1`, flag)
   })
 }
@@ -1017,7 +1015,7 @@ test "a correction is a conflict if someone else has changed that answer" {
     _ = submit("ann", 1, first, household("Amal", 5), send: 1)
     _ = submit("bo", 1, version_of("h1"), household("Amal", 7))
     expect submit("ann", 1, first, household("Omar", 6), send: 2)
-      == merged("4@1", household("Omar", 7), size_conflict("ann", 6))
+      == merged("4@1", household("Omar", 7), conflict("size", "ann", 1, "6"))
   })
 }
 
@@ -1080,7 +1078,7 @@ test "numbered sends that arrive at once leave the latest" {
       })
     })
 
-    expect fetch(1).ends_with("'answers':\{{household("Amal", 7)}},'flags':[]}")
+    expect h1_in(1) == showing(household("Amal", 7))
   })
 }
 
@@ -1352,11 +1350,35 @@ test "a listing describes one moment, whatever is saved while the caller reads i
 
 // ## Settling
 
-// It settles Kafr's piped water as standpipes, as of the listing that `with_villages` makes.
-const s1 = `{'op':'settle','name':'s1','edition':2,'as_of':'4@2','question':'water',`
-  + `'given':'piped','choice':'standpipe','where':{'village':'Kafr'}}`
+// A request to settle. `wanted` has the members of its `where`.
+data Settlement {
+  name: Text = "s1",
+  edition: Int = 2,
+  as_of: Text,
+  question: Text = "water",
+  given: Text = "piped",
+  choice: Text,
+  wanted: Text? = none,
+}
 
-fn as_office(request: Str) -> Text { call("office", request).join("\n") }
+fn Settlement.request(self) -> Text {
+  var members: List<Text> = [
+    "'op':'settle','name':'{@name}','edition':{@edition},'as_of':'{@as_of}'",
+    "'question':'{@question}','given':'{@given}','choice':'{@choice}'",
+  ]
+
+  if @wanted is some(values) { members.push("'where':\{{values}}") }
+  object(members)
+}
+
+fn settle(settlement: Settlement) -> Text { call("office", settlement.request()).join("\n") }
+
+fn unsettle_request(name: Str) -> Text { "\{'op':'unsettle','name':'{name}'}" }
+
+fn unsettle(name: Str) -> Text { call("office", unsettle_request(name)).join("\n") }
+
+// It settles Kafr's piped water as standpipes, as of the listing that `with_villages` makes.
+const s1 = Settlement { as_of: "4@2", choice: "standpipe", wanted: `'village':'Kafr'` }
 
 fn settled(count: Int, skipped: Str = "") -> Text {
   "\{'reply':'settled','count':{count},'skipped':[{skipped}]}"
@@ -1366,7 +1388,7 @@ fn everything() -> List<Text> { sync("cy", 1, cursor: "0@1", limit: 1_000) }
 
 test "a settlement is an ordinary edit, and is only made once" {
   with_villages(() => {
-    expect as_office(s1) == settled(2)
+    expect settle(s1) == settled(2)
     expect fetch(2) == fetched("5@2", home("Kafr", "standpipe"))
     expect sync("cy", 1, cursor: "4@1") == [
       record_line("record", "h1", "5@1", home("Kafr", "piped")),
@@ -1378,9 +1400,9 @@ test "a settlement is an ordinary edit, and is only made once" {
     before = everything()
     kill()
     start([])
-    expect as_office(s1) == settled(2)
-    expect reason_for("office", s1.replace("standpipe", "tap")) == "bad_settlement"
-    expect reason_for("ann", s1) == "forbidden"
+    expect settle(s1) == settled(2)
+    expect reason_for("office", Settlement { ..s1, choice: "tap" }.request()) == "bad_settlement"
+    expect reason_for("ann", s1.request()) == "forbidden"
     expect everything() == before
   })
 }
@@ -1390,51 +1412,51 @@ test "a settlement skips the records that were begun or changed since the listin
     fetch_as("ann", 1, "h5").send(home("Kafr", "piped"))
     fetch_as("bo", 1, "h3").send(home("Kafr", "piped"))
     fetch_as("bo", 1, "h6").send(home("Tal", "piped"))
-    expect as_office(s1) == settled(2, "'h3','h5'")
+    expect settle(s1) == settled(2, "'h3','h5'")
     expect ids_in(flagged(2)) == ["h3", "h5", "h6"]
 
     fetch_as("bo", 2, "h3").send(home("Kafr", "tap"))
-    expect as_office(s1) == settled(2, "'h3','h5'")
+    expect settle(s1) == settled(2, "'h3','h5'")
   })
 }
 
 test "a settlement that's refused changes nothing, and uses up no name" {
   with_villages(() => {
     before = everything()
-    for (part, other, reason) in [
-      ("'4@2'", "'4@1'", "bad_base"),
-      ("'4@2'", "'5@2'", "bad_base"),
-      ("'edition':2,'as_of':'4@2'", "'edition':1,'as_of':'4@1'", "outdated_edition"),
-      ("'edition':2", "'edition':3", "unknown_edition"),
-      ("'water'", "'source'", "bad_answer"),
-      ("'water'", "'village'", "bad_answer"),
-      ("'standpipe'", "'piped'", "bad_answer"),
-      ("'Kafr'", "['Kafr']", "bad_answer"),
+    for (settlement, reason) in [
+      (Settlement { ..s1, as_of: "4@1" }, "bad_base"),
+      (Settlement { ..s1, as_of: "5@2" }, "bad_base"),
+      (Settlement { ..s1, edition: 1, as_of: "4@1" }, "outdated_edition"),
+      (Settlement { ..s1, edition: 3 }, "unknown_edition"),
+      (Settlement { ..s1, question: "source" }, "bad_answer"),
+      (Settlement { ..s1, question: "village" }, "bad_answer"),
+      (Settlement { ..s1, choice: "piped" }, "bad_answer"),
+      (Settlement { ..s1, wanted: `'village':['Kafr']` }, "bad_answer"),
     ] {
-      expect reason_for("office", s1.replace(part, other)) == reason
+      expect reason_for("office", settlement.request()) == reason
     }
 
-    expect reason_for("ann", s1) == "forbidden"
+    expect reason_for("ann", s1.request()) == "forbidden"
     expect everything() == before
-    expect as_office(s1) == settled(2)
+    expect settle(s1) == settled(2)
   })
 }
 
 test "a name is only used again for the same settlement, however it's written" {
   with_villages(() => {
-    expect as_office(s1) == settled(2)
-    for (part, other) in [
-      ("'4@2'", "'3@2'"),
-      ("'edition':2", "'edition':3"),
-      ("'water'", "'source'"),
-      ("'piped'", "'well'"),
-      ("'Kafr'", "'Tal'"),
-      (",'where':\{'village':'Kafr'}", ""),
+    expect settle(s1) == settled(2)
+    for other in [
+      Settlement { ..s1, as_of: "3@2" },
+      Settlement { ..s1, edition: 3 },
+      Settlement { ..s1, question: "source" },
+      Settlement { ..s1, given: "well" },
+      Settlement { ..s1, wanted: `'village':'Tal'` },
+      Settlement { ..s1, wanted: none },
     ] {
-      expect reason_for("office", s1.replace(part, other)) == "bad_settlement"
+      expect reason_for("office", other.request()) == "bad_settlement"
     }
 
-    expect as_office(s1.replace("'Kafr'", ` 'K\u0061fr'`)) == settled(2)
+    expect settle(Settlement { ..s1, wanted: `'village': 'K\u0061fr'` }) == settled(2)
   })
 }
 
@@ -1447,20 +1469,18 @@ test "a listing that a restore lost can't be settled from, and nor can an outdat
 
     restore(backup)
     fetch_as("bo", 1, "h3").send(home("Deir", "piped"))
-    expect reason_for("office", s1.replace("4@2", lost)) == "bad_base"
-    expect reason_for("office", s1.replace("standpipe", "piped")) == "bad_answer"
-    expect reason_for("office", unsettle_s1) == "bad_settlement"
-    expect as_office(s1.replace("4@2", first)) == settled(2)
+    expect reason_for("office", Settlement { ..s1, as_of: lost }.request()) == "bad_base"
+    expect reason_for("office", Settlement { ..s1, choice: "piped" }.request()) == "bad_answer"
+    expect reason_for("office", unsettle_request("s1")) == "bad_settlement"
+    expect settle(Settlement { ..s1, as_of: first }) == settled(2)
 
     expect publish(3, []) == published(3)
-    expect reason_for("office", s1.replace("s1", "s2")) == "outdated_edition"
-    expect as_office(s1) == settled(2)
+    expect reason_for("office", Settlement { ..s1, name: "s2" }.request()) == "outdated_edition"
+    expect settle(s1) == settled(2)
   })
 }
 
 // ## Taking a settlement back
-
-const unsettle_s1 = `{'op':'unsettle','name':'s1'}`
 
 fn unsettled(count: Int, skipped: Str = "") -> Text {
   "\{'reply':'unsettled','count':{count},'skipped':[{skipped}]}"
@@ -1472,21 +1492,21 @@ fn ambiguous(question: Str, given: Str, edition: Int, could_be: Str) -> Text {
 
 test "a late edit conflicts with a settlement, which then isn't taken back from that record" {
   with_villages(() => {
-    expect as_office(s1) == settled(2)
+    expect settle(s1) == settled(2)
     _ = submit("ann", 1, "1@1", home("Kafr", "well"))
-    flag = `{'flag':'conflict','question':'water','device':'ann','edition':1,'sent':'well','answer':'well'}`
+    flag = conflict("water", "ann", 1, "'well'")
     in_conflict = fetched("7@2", home("Kafr", "standpipe"), flag)
     expect flagged(2, `'flag':'conflict'`) == [in_conflict, listed(1, water_counts(0, 1), "7@2")]
 
-    expect reason_for("ann", unsettle_s1) == "forbidden"
-    expect as_office(unsettle_s1) == unsettled(1, "'h1'")
+    expect reason_for("ann", unsettle_request("s1")) == "forbidden"
+    expect unsettle("s1") == unsettled(1, "'h1'")
     expect fetch(2) == in_conflict
   })
 }
 
 test "taking back keeps an edit that agreed, and edits of other answers, even after a revision" {
   with_villages(() => {
-    expect as_office(s1) == settled(2)
+    expect settle(s1) == settled(2)
     expect submit("ann", 2, "1@2", home("Kafr", "standpipe"), send: each(none, some(1)))
       == merged("5@2", home("Kafr", "standpipe"))
     fetch_as("bo", 2, "h2").send(home("Tal", "standpipe"))
@@ -1494,7 +1514,7 @@ test "taking back keeps an edit that agreed, and edits of other answers, even af
 
     kill()
     start([])
-    expect as_office(unsettle_s1) == unsettled(1, "'h1'")
+    expect unsettle("s1") == unsettled(1, "'h1'")
     expect fetch_each(3, ["h1", "h2"]) == [
       fetched("5@3", `'village':'Kafr','source':'standpipe'`),
       record_line(
@@ -1507,46 +1527,46 @@ test "taking back keeps an edit that agreed, and edits of other answers, even af
     ]
 
     before = everything()
-    expect as_office(s1) == settled(2)
-    expect as_office(unsettle_s1) == unsettled(1, "'h1'")
+    expect settle(s1) == settled(2)
+    expect unsettle("s1") == unsettled(1, "'h1'")
     expect everything() == before
   })
 }
 
 test "an answer that was changed back, or whose flag was dismissed, has been edited" {
   with_villages(() => {
-    expect as_office(s1) == settled(2)
-    late = water_conflict(2, "null", "null").replace("ann", "office")
+    expect settle(s1) == settled(2)
+    late = conflict("water", "office", 2, "null")
     (flag, version, flags) = each(("conflict", "5@2", Text("")), ("ambiguous", "7@2", late))
     expect submit("office", 2, "1@2", `'village':'Kafr'`, dismiss: dismissal(flag, "water"))
       == merged(version, home("Kafr", "standpipe"), flags)
     fetch_as("bo", 2, "h2").send(home("Kafr", "tap"))
     fetch_as("bo", 2, "h2").send(home("Kafr", "standpipe"))
-    expect as_office(unsettle_s1) == unsettled(0, "'h1','h2'")
+    expect unsettle("s1") == unsettled(0, "'h1','h2'")
   })
 }
 
 test "a retry, an unchanged copy and a refused record are no edits of a settled answer" {
   with_villages(() => {
     _ = submit("ann", 1, "", home("Kafr", "piped"), id: "h5", send: 1)
-    expect as_office(s1.replace("4@2", "5@2")) == settled(3)
+    expect settle(Settlement { ..s1, as_of: "5@2" }) == settled(3)
     _ = submit("ann", 1, "", home("Kafr", "piped"))
     _ = submit("bo", 2, "6@2", home("Kafr", "standpipe"))
     expect is_refused(submit("bo", 2, "6@2", home("x".repeat(256 << 10), "tap")), "too_large")
     _ = submit("ann", 1, "", home("Tal", "piped"), id: "h5", send: 2)
-    expect as_office(unsettle_s1) == unsettled(3)
+    expect unsettle("s1") == unsettled(3)
   })
 }
 
 test "what's taken back can be settled again, and the first settlement then leaves it alone" {
   with_villages(() => {
-    expect as_office(s1) == settled(2) and as_office(unsettle_s1) == unsettled(2)
-    as_tap = s1.replace("standpipe", "tap")
-    expect as_office(as_tap.replace("s1", "s2")) == settled(0, "'h1','h2'")
+    expect settle(s1) == settled(2) and unsettle("s1") == unsettled(2)
+    as_tap = Settlement { ..s1, choice: "tap" }
+    expect settle(Settlement { ..as_tap, name: "s2" }) == settled(0, "'h1','h2'")
     expect ids_in(flagged(2)) == ["h1", "h2", "h3"]
-    expect as_office(as_tap.replace("s1", "s3").replace("4@2", "8@2")) == settled(2)
-    expect as_office(s1) == settled(2) and as_office(unsettle_s1) == unsettled(2)
-    expect as_office(unsettle_s1.replace("s1", "s2")) == unsettled(0)
+    expect settle(Settlement { ..as_tap, name: "s3", as_of: "8@2" }) == settled(2)
+    expect settle(s1) == settled(2) and unsettle("s1") == unsettled(2)
+    expect unsettle("s2") == unsettled(0)
     expect fetch(2) == fetched("9@2", home("Kafr", "tap"))
   })
 }
@@ -1567,16 +1587,22 @@ test "in a list, a value is only settled if it could itself mean the choice" {
     fetch_as("ann", 3, "k3").send(`'fuel':['other']`)
     expect flagged(3).last() == listed(2, `'fuel':{'ambiguous':2,'conflict':0}`, "3@3")
 
-    expect as_office(
-      `{'op':'settle','name':'s1','edition':3,'as_of':'3@3','question':'fuel','given':'other','choice':'gas'}`
-    ) == settled(1)
+    as_gas = Settlement {
+      edition: 3,
+      as_of: "3@3",
+      question: "fuel",
+      given: "other",
+      choice: "gas",
+    }
+
+    expect settle(as_gas) == settled(1)
     expect fetch_each(3, ["k1", "k2", "k3"]) == [
       record_line("record", "k1", "4@3", `'fuel':['gas','wood']`),
       record_line("record", "k2", "2@3", "", ambiguous("fuel", "other", 3, `'dung','other'`)),
       record_line("record", "k3", "3@3", `'fuel':['other']`),
     ]
 
-    expect as_office(unsettle_s1) == unsettled(1)
+    expect unsettle("s1") == unsettled(1)
     flag = ambiguous("fuel", "other", 3, `'dung','gas','other'`)
     expect fetch(3, "k1") == record_line("record", "k1", "5@3", `'fuel':['wood']`, flag)
   })
@@ -1586,12 +1612,12 @@ test "in a list, a value is only settled if it could itself mean the choice" {
 
 // Kafr has 120 piped households, which take more than one batch. The scenario is given the request
 // that settles them. Since that was listed, h3 has moved there too.
-fn with_large_village(scenario: fn(Str)) {
+fn with_large_village(scenario: fn(Settlement)) {
   with_villages(() => {
     records = List.filled_by(118, n => submission("g{n}", "", home("Kafr", "piped")))
     _ = sync("ann", 1, records)
     fetch_as("bo", 1, "h3").send(home("Kafr", "piped"))
-    scenario(s1.replace("4@2", "122@2"))
+    scenario(Settlement { ..s1, as_of: "122@2" })
   })
 }
 
@@ -1603,9 +1629,9 @@ fn stands_at(total: Int, versions: Int) -> Bool {
 test "whatever fails, the same settlement finishes the job once, and reports all of it" {
   set_time_limit(120s)
   with_large_village(request => {
-    reply = simulate(() => as_office(request))
+    reply = simulate(() => settle(request))
     if reply.contains("'settled'") { expect reply == settled(120, "'h3'") and stands_at(1, 243) }
-    expect as_office(request) == settled(120, "'h3'")
+    expect settle(request) == settled(120, "'h3'")
     power_loss()
     start([])
     expect stands_at(1, 243)
@@ -1615,14 +1641,14 @@ test "whatever fails, the same settlement finishes the job once, and reports all
 test "and so does the same request to take one back" {
   set_time_limit(120s)
   with_large_village(request => {
-    _ = as_office(request)
+    _ = settle(request)
     fetch_as("bo", 2).send(home("Kafr", "tap"))
-    reply = simulate(() => as_office(unsettle_s1))
+    reply = simulate(() => unsettle("s1"))
     if reply.contains("'unsettled'") {
       expect reply == unsettled(119, "'h1'") and stands_at(120, 363)
     }
 
-    expect as_office(unsettle_s1) == unsettled(119, "'h1'")
+    expect unsettle("s1") == unsettled(119, "'h1'")
     power_loss()
     start([])
     expect stands_at(120, 363)
@@ -1635,7 +1661,7 @@ test "a settlement that's sent twice at once is made once, and loses no edit tha
     (replies, _) = simulate(
       only: [],
       () => tasks.all(
-        () => tasks.map_index(2, _ => as_office(request)),
+        () => tasks.map_index(2, _ => settle(request)),
         () => {
           if Sim.below(2) == 0 { _ = fetch(1) }  // Otherwise the edit nearly always comes first.
           submit("bo", 1, "1@1", home("Kafr", "well"))
@@ -1645,7 +1671,7 @@ test "a settlement that's sent twice at once is made once, and loses no edit tha
 
     expect replies[0] == replies[1]
     if replies[0] == settled(119, "'h3'") {
-      expect fetch(2).ends_with("'answers':\{{home("Kafr", "well")}},'flags':[]}")
+      expect h1_in(2) == showing(home("Kafr", "well"))
       expect stands_at(1, 243)
     } else {
       expect replies[0] == settled(120, "'h3'")
@@ -1656,17 +1682,17 @@ test "a settlement that's sent twice at once is made once, and loses no edit tha
 
 test "an edit that races the taking back of a settlement isn't erased" {
   with_villages(() => {
-    _ = as_office(s1)
+    _ = settle(s1)
     (replies, _) = simulate(
       only: [],
       () => tasks.all(
-        () => tasks.map_index(2, _ => as_office(unsettle_s1)),
+        () => tasks.map_index(2, _ => unsettle("s1")),
         () => submit("bo", 2, "1@2", home("Kafr", "standpipe")),
       ),
     )
 
     expect replies[0] == replies[1] and [unsettled(2), unsettled(1, "'h1'")].has(replies[0])
-    expect fetch(2).ends_with("'answers':\{{home("Kafr", "standpipe")}},'flags':[]}")
+    expect h1_in(2) == showing(home("Kafr", "standpipe"))
   })
 }
 
@@ -1737,9 +1763,7 @@ test "a listing matches by questions that it doesn't send, and can be settled fr
     expect replies[1..] == [listed(1, water_counts(1, 0), "2@2")]
     expect stamp_in(flagged(2, `'only':['head']`)[0], "version")
       == version_of("h1", 2, only: `'head'`)
-    expect as_office(
-      `{'op':'settle','name':'s1','edition':2,'as_of':'2@2','question':'water','given':'piped','choice':'tap'}`
-    ) == settled(1)
+    expect settle(Settlement { as_of: "2@2", choice: "tap" }) == settled(1)
   })
 }
 
@@ -1771,7 +1795,7 @@ test "a tablet catches up on some questions, and gets a record whose other answe
     expect all_unlabeled(second)
       == [record_line("record", "h2", "2@1", `'head':'Omar'`), synced("2@1")]
 
-    fetch_as("bo", 1).send(amal.replace("4", "5"))
+    fetch_as("bo", 1).send(`'head':'Amal','size':5,'phone':'111','water':'piped'`)
     expect all_unlabeled(sync("ann", 1, cursor: cursor_in(second), limit: 1, only: `'head'`))
       == [fetched("3@1", `'head':'Amal'`), synced("3@1")]
   })
@@ -1831,14 +1855,14 @@ test "an answer to a question that was left out fills a blank, but replaces noth
     fetch_as("bo", 1).send(`'head':'Amal','size':4`)
     answers = `'head':'Amal','size':4,'phone':'7'`
     expect submit("ann", 1, base, `'head':'Amal','size':5,'phone':'7'`)
-      == merged("4@1", answers, size_conflict("ann", 5))
+      == merged("4@1", answers, conflict("size", "ann", 1, "5"))
     expect submit(
       "office",
       1,
       version_of("h1", only: `'head'`),
       `'head':'Amal'`,
       dismiss: dismissal("conflict", "size"),
-    ) == merged("4@1", answers, size_conflict("ann", 5))
+    ) == merged("4@1", answers, conflict("size", "ann", 1, "5"))
   })
 }
 
@@ -1858,7 +1882,7 @@ test "sends from two parts of one version don't take each other back, in any ord
     edited = `'head':'Amina','size':5,'phone':'111','water':'piped'`
     expect fetch(1) == fetched("4@1", edited, piped_flag())
     expect submit("ann", 1, heads, `'head':'Amal'`, send: 4)
-      == merged("5@1", edited.replace("Amina", "Amal"), piped_flag())
+      == merged("5@1", `'head':'Amal','size':5,'phone':'111','water':'piped'`, piped_flag())
   })
 }
 
@@ -1964,7 +1988,7 @@ fn written(choice: Str, is_list: Bool) -> Text {
 
 const no_water = `'head':'Amal','size':4`
 
-fn with_water(water: Str) -> Text { "{no_water},'water':{water}" }
+fn with_water(water: Str, head: Str = "Amal") -> Text { "{household(head, 4)},'water':{water}" }
 
 const piped_dismissal = `{'flag':'ambiguous','question':'water'}`
 
@@ -2020,15 +2044,9 @@ test "a correction doesn't bring back a choice that the tablet has dismissed" {
   })
 }
 
-fn water_conflict(edition: Int, sent: Str, answer: Str) -> Text {
-  "\{'flag':'conflict','question':'water','device':'ann','edition':{edition},'sent':{sent},'answer':{answer}}"
-}
-
 fn settle_piped(edition: Int, choice: Str) {
   as_of = version_of("h1", edition)
-  expect as_office(
-    "\{'op':'settle','name':'s1','edition':{edition},'as_of':'{as_of}','question':'water','given':'piped','choice':'{choice}'}"
-  ) == settled(1)
+  expect settle(Settlement { edition, as_of, choice }) == settled(1)
 }
 
 const merge_into_shared =
@@ -2045,7 +2063,7 @@ test "unticking a box is a conflict if its value has become one that the tablet 
     }
 
     ann.send(with_water("[]"))
-    expect h1_in(3) == showing(with_water("['shared']"), water_conflict(1, "[]", "[]"))
+    expect h1_in(3) == showing(with_water("['shared']"), conflict("water", "ann", 1, "[]"))
     expect outcomes(flagged(3)) == ["record h1", "listed"]
   })
 }
@@ -2056,9 +2074,9 @@ test "so it is if a settlement has been taken back, but not if someone unticked 
     settle_piped(2, "standpipe")
     var ann = fetch_as("ann", 2, is_numbered: each(false, true))
     expected = if each(false, true) {
-      expect as_office(unsettle_s1) == unsettled(1)
-      conflict = water_conflict(2, "['well']", "['well']")
-      showing(with_water("['piped','well']"), "{piped_flag()},{conflict}")
+      expect unsettle("s1") == unsettled(1)
+      flag = conflict("water", "ann", 2, "['well']")
+      showing(with_water("['piped','well']"), "{piped_flag()},{flag}")
     } else {
       fetch_as("bo", 2).send(with_water("['well']"))
       showing(with_water("['well']"))
@@ -2079,7 +2097,7 @@ test "a late pick is a conflict if someone has cleared the choice or dismissed i
 
     tap = written("tap", is_list)
     ann.send(with_water(tap), each("", piped_dismissal))
-    expect h1_in(2) == showing(no_water, water_conflict(2, tap, tap))
+    expect h1_in(2) == showing(no_water, conflict("water", "ann", 2, tap))
   })
 }
 
@@ -2087,9 +2105,9 @@ test "a late pick is applied if someone has only changed another answer" {
   is_list = each(false, true)
   with_piped_split(is_list, () => {
     var ann = fetch_as("ann", 2, is_numbered: each(false, true))
-    fetch_as("bo", 1).send(with_water(written("piped", is_list)).replace("Amal", "Omar"))
+    fetch_as("bo", 1).send(with_water(written("piped", is_list), head: "Omar"))
     ann.send(with_water(written("tap", is_list)))
-    expect h1_in(2) == showing(with_water(written("tap", is_list)).replace("Amal", "Omar"))
+    expect h1_in(2) == showing(with_water(written("tap", is_list), head: "Omar"))
   })
 }
 
@@ -2105,7 +2123,7 @@ test "a tablet can dismiss a choice and pick later, unless someone else had clea
     ann.send(with_water(tap), each("", piped_dismissal))
     expect h1_in(2)
       == if is_late {
-        showing(no_water, water_conflict(2, tap, tap))
+        showing(no_water, conflict("water", "ann", 2, tap))
       } else {
         showing(with_water(tap))
       }
@@ -2127,7 +2145,7 @@ test "a late dismissal is a conflict if the choice has been settled or picked, u
     blank = if is_list { "[]" } else { "null" }
     for _ in 0..2 {
       ann.send(no_water, piped_dismissal)
-      expect fetch(2) == fetched("3@2", standpipe, water_conflict(2, blank, blank))
+      expect fetch(2) == fetched("3@2", standpipe, conflict("water", "ann", 2, blank))
     }
   })
 }
@@ -2154,15 +2172,15 @@ test "dismissing a choice that the tablet has picked already doesn't dispute a l
 test "a settlement and a dismissal that race leave a blank, or else a conflict" {
   with_piped_split(false, () => {
     var ann = fetch_as("ann", 2, is_numbered: each(false, true))
-    request = s1.replace("4@2", ann.base).replace(",'where':\{'village':'Kafr'}", "")
+    request = Settlement { as_of: ann.base, choice: "standpipe" }
     (_, reply) = simulate(
       only: [],
-      () => tasks.all(() => ann.send(no_water, piped_dismissal), () => as_office(request)),
+      () => tasks.all(() => ann.send(no_water, piped_dismissal), () => settle(request)),
     )
 
     expect h1_in(2)
       == if reply == settled(1) {
-        showing(with_water("'standpipe'"), water_conflict(2, "null", "null"))
+        showing(with_water("'standpipe'"), conflict("water", "ann", 2, "null"))
       } else {
         showing(no_water)
       }
@@ -2173,9 +2191,8 @@ const conflict_dismissal = `{'flag':'conflict','question':'size'}`
 
 fn sized(size: Int) -> Text { household("Amal", size) }
 
-fn with_anns_five(size: Int) -> Text {
-  conflict = size_conflict("ann", 5).replace("'edition':1", "'edition':2")
-  showing(sized(size), "{conflict},{piped_flag()}")
+fn with_anns_five(size: Int, head: Str = "Amal") -> Text {
+  showing(household(head, size), "{conflict("size", "ann", 2, "5")},{piped_flag()}")
 }
 
 // Ann and Bob fetch h1. Bob sends this size, and Ann's 5 becomes a conflict.
@@ -2226,7 +2243,7 @@ test "a conflict that a correction raised stays when a later send dismisses the 
     var ann = fetch_as("ann", 2, is_numbered: true)
     ann.send(with_water("'tap'"))
     ann.send(with_water("'well'"))
-    anns_well = water_conflict(2, "'well'", "'well'")
+    anns_well = conflict("water", "ann", 2, "'well'")
     expect h1_in(1) == showing(with_water("'piped'"), "{piped_flag()},{anns_well}")
 
     ann.send(with_water("'well'"), piped_dismissal)
@@ -2240,7 +2257,7 @@ test "a late answer is a conflict if the one that only looked blank has been cle
     var bo = fetch_as("bo", 1, is_numbered: ann.is_numbered)
     bo.send(no_water)
     ann.send(with_water("'well'"))
-    expect h1_in(each(1, 2)) == showing(no_water, water_conflict(2, "'well'", "'well'"))
+    expect h1_in(each(1, 2)) == showing(no_water, conflict("water", "ann", 2, "'well'"))
   })
 }
 
@@ -2254,18 +2271,14 @@ test "raising a conflict again saves a version, so a settlement from before skip
     bo = fetch_as("bo", 2, is_numbered: is_numbered)
     bo.send(household("Omar", 6))
     first.send(household("Amal", 5))
-    disputed = with_anns_five(6).replace("Amal", "Omar")
+    disputed = with_anns_five(6, head: "Omar")
     expect h1_in(2) == disputed
     expect flagged(2).last()?.ends_with("'as_of':'4@2'}") == true
 
     second.send(household("Omar", 5))
     expect h1_in(2) == disputed and fetch(2).contains("'version':'5@2'")
-    expect as_office(settle_as_tap("4@2")) == settled(0, "'h1'")
+    expect settle(Settlement { as_of: "4@2", choice: "tap" }) == settled(0, "'h1'")
   })
-}
-
-fn settle_as_tap(as_of: Str, name: Str = "s1", given: Str = "piped") -> Text {
-  "\{'op':'settle','name':'{name}','edition':2,'as_of':'{as_of}','question':'water','given':'{given}','choice':'tap'}"
 }
 
 test "a late dismissal that's a conflict still drops the ambiguous choices that are left" {
@@ -2278,8 +2291,8 @@ test "a late dismissal that's a conflict still drops the ambiguous choices that 
     var bo = fetch_as("bo", 3, is_numbered: ann.is_numbered)
     bo.send(with_water("['tap']"))
     ann.send(no_water, piped_dismissal)
-    expect h1_in(3) == showing(with_water("['tap']"), water_conflict(3, "[]", "[]"))
-    expect h1_in(1) == showing(with_water("['piped']"), water_conflict(3, "[]", "[]"))
+    expect h1_in(3) == showing(with_water("['tap']"), conflict("water", "ann", 3, "[]"))
+    expect h1_in(1) == showing(with_water("['piped']"), conflict("water", "ann", 3, "[]"))
   })
 }
 
@@ -2292,15 +2305,16 @@ test "only the first page's as_of skips a record that changed after its page was
       == [fetch(2, "h2"), listed(2, water_counts(2, 0), "3@2")]
 
     (as_of, reply) = each(("2@2", settled(1, "'h1'")), ("3@2", settled(2)))
-    expect as_office(settle_as_tap(as_of)) == reply
+    expect settle(Settlement { as_of, choice: "tap" }) == reply
   })
 }
 
 test "a settlement of a choice that nobody gave changes nothing, and uses up its name" {
   with_piped_split(false, () => {
     expect flagged(2).last() == listed(1, water_counts(1, 0), "1@2")
-    expect as_office(settle_as_tap("1@2", given: "pipd")) == settled(0)
-    expect reason_for("office", settle_as_tap("1@2")) == "bad_settlement"
-    expect as_office(settle_as_tap("1@2", name: "s2")) == settled(1)
+    expect settle(Settlement { as_of: "1@2", given: "pipd", choice: "tap" }) == settled(0)
+    expect reason_for("office", Settlement { as_of: "1@2", choice: "tap" }.request())
+      == "bad_settlement"
+    expect settle(Settlement { name: "s2", as_of: "1@2", choice: "tap" }) == settled(1)
   })
 }
