@@ -82,8 +82,30 @@ fn refusal(reason: Str, message: Str) -> Text {
   "\{'reply':'error','reason':'{reason}','message':'{message}'}"
 }
 
-const add_head = `{'step':'add_question','question':'head','kind':'text'}`
-const add_size = `{'step':'add_question','question':'size','kind':'integer'}`
+fn add_question(name: Str, kind: Str) -> Text {
+  "\{'step':'add_question','question':'{name}','kind':'{kind}'}"
+}
+
+// `choices` has the names that go between its brackets.
+fn add_choice_question(name: Str, choices: Str, is_list: Bool) -> Text {
+  "\{'step':'add_question','question':'{name}','kind':'choice','list':{is_list},'choices':[{choices}]}"
+}
+
+fn make_list(question: Str) -> Text { "\{'step':'make_list','question':'{question}'}" }
+
+fn remove_question(question: Str) -> Text { "\{'step':'remove_question','question':'{question}'}" }
+
+fn rename_question(question: Str, to: Str) -> Text {
+  "\{'step':'rename_question','question':'{question}','to':'{to}'}"
+}
+
+fn split(question: Str, choice: Str, first: Str, second: Str) -> Text {
+  "\{'step':'split_choice','question':'{question}','choice':'{choice}','into':['{first}','{second}']}"
+}
+
+const add_head = add_question("head", "text")
+const add_size = add_question("size", "integer")
+const split_piped = split("water", "piped", "tap", "standpipe")
 const publish_nothing = `{'op':'publish','edition':1,'steps':[]}`
 
 // ## Signing in
@@ -200,14 +222,31 @@ test "a line that isn't a request closes the connection, and the lines after it 
 
 // ## Syncing
 
+// Publishes an edition, which has to be accepted.
+fn revise(edition: Int, steps: [Str]) {
+  expect publish(edition, steps) == published(edition)
+  _ = sync("cy", edition, limit: 0)  // to learn the edition's mark
+}
+
 // Starts the server, and publishes the sample survey up to this edition.
 fn with_survey(newest: Size, scenario: fn()) {
   with_server(() => {
-    for edition in 1..=newest {
-      expect publish(edition, [revisions[edition - 1]]) == published(edition)
-      _ = sync("cy", edition)  // to learn the edition's mark
-    }
+    for edition in 1..=newest { revise(edition, [revisions[edition - 1]]) }
+    scenario()
+  })
+}
 
+// Starts the server with a shorter form, which has one edition, for tests that revise it
+// themselves.
+fn with_short_form(water_is_list: Bool, scenario: fn()) {
+  with_server(() => {
+    revise(1, [
+      add_head,
+      add_size,
+      add_question("phone", "text"),
+      add_question("village", "text"),
+      add_choice_question("water", `'piped','well'`, water_is_list),
+    ])
     scenario()
   })
 }
@@ -424,22 +463,12 @@ test "tablets that edit one record at once lose nothing" {
   })
 }
 
-// Edition 2 makes both questions lists, and splits piped. So edition 1 displays 4 and piped, and
+// Edition 2 makes size and water lists, and splits piped. So edition 1 displays 4 and piped, and
 // behind each is a value that would look just the same to it.
 fn with_look_alikes(scenario: fn()) {
-  with_server(() => {
-    _ = publish(1, [
-      add_head,
-      `{'step':'add_question','question':'age','kind':'integer'}`,
-      `{'step':'add_question','question':'water','kind':'choice','choices':['piped','well']}`,
-    ])
-    _ = publish(2, [
-      `{'step':'make_list','question':'age'}`,
-      `{'step':'make_list','question':'water'}`,
-      `{'step':'split_choice','question':'water','choice':'piped','into':['tap','standpipe']}`,
-    ])
-    _ = sync("cy", 1)  // to learn the edition's mark
-    answers = `'age':[4,4,9],'water':['tap','standpipe']`
+  with_short_form(false, () => {
+    revise(2, [make_list("size"), make_list("water"), split_piped])
+    answers = `'size':[4,4,9],'water':['tap','standpipe']`
     expect submit("cy", 2, "", answers) == merged("1@2", answers)
     scenario()
   })
@@ -447,10 +476,10 @@ fn with_look_alikes(scenario: fn()) {
 
 // The flags that edition 2 gets when a device's clearing of both answers wasn't applied.
 fn clearing_conflicts(device: Str) -> Text {
-  ["age", "water"].map(question => conflict(question, device, 1, "null", answer: "[]")).join(",")
+  ["size", "water"].map(question => conflict(question, device, 1, "null", answer: "[]")).join(",")
 }
 
-const behind_the_cleared = `'age':[4,9],'water':['standpipe']`
+const behind_the_cleared = `'size':[4,9],'water':['standpipe']`
 
 test "two old tablets that clear the same answers erase only what they were shown" {
   with_look_alikes(() => {
@@ -481,10 +510,10 @@ test "a late clearing is a conflict if someone has given an answer that only loo
 
 test "a late correction is a conflict if the wrong value has only moved out of sight" {
   with_look_alikes(() => {
-    _ = submit("bo", 2, "1@2", `'age':[9,4,4]`)
-    _ = submit("ann", 1, "1@1", `'age':9,'water':'piped'`)
-    flag = conflict("age", "ann", 1, "9", answer: "[9]")
-    expect fetch(2) == fetched("3@2", `'age':[9,4,4]`, flag)
+    _ = submit("bo", 2, "1@2", `'size':[9,4,4]`)
+    _ = submit("ann", 1, "1@1", `'size':9,'water':'piped'`)
+    flag = conflict("size", "ann", 1, "9", answer: "[9]")
+    expect fetch(2) == fetched("3@2", `'size':[9,4,4]`, flag)
   })
 }
 
@@ -791,10 +820,9 @@ fn is_refused(reply: Str, reason: Str) -> Bool {
 
 fn household(head: Str, size: Int) -> Text { "'head':'{head}','size':{size}" }
 
-// Edition 1 asks for a head and a size. The scenario is given the version at which h1 is Amal, 4.
+// The scenario is given the version at which h1 is Amal, 4.
 fn with_amal(scenario: fn(Str)) {
-  with_server(() => {
-    expect publish(1, [add_head, add_size]) == published(1)
+  with_short_form(false, () => {
     _ = submit("office", 1, "", household("Amal", 4))
     scenario(version_of("h1"))
   })
@@ -851,7 +879,7 @@ test "a cursor starts again if it passed over a record whose later version a res
 test "a base and a cursor are lost with their edition, unless it's published again as it was" {
   with_amal(_ => {
     backup = back_up()
-    remove_size = `{'step':'remove_question','question':'size'}`
+    remove_size = remove_question("size")
     expect publish(2, [remove_size]) == published(2)
     (base, cursor) = (version_of("h1", 2), cursor_in(sync("cy", 2)))
 
@@ -875,7 +903,7 @@ test "a base is refused as lost even if its answers don't fit the edition that r
     base = version_of("h1", 2)
 
     restore(backup)
-    expect publish(2, [`{'step':'remove_question','question':'size'}`]) == published(2)
+    expect publish(2, [remove_question("size")]) == published(2)
     expect is_refused(submit("ann", 2, base, household("Amal", 4)), "bad_base")
     expect is_refused(submit("ann", 2, version_of("h1", 2), household("Amal", 4)), "bad_answer")
   })
@@ -910,7 +938,7 @@ fn fetch_copy(id: Str, edition: Int, past: Past) -> Fetched {
   }
 }
 
-const second_editions = ["", `{'step':'remove_question','question':'size'}`]
+const second_editions: List<Text> = ["", remove_question("size")]
 
 test "through any restores, a version stands for what was fetched, and no record is missed" (
   _run: u64,
@@ -1021,7 +1049,7 @@ test "a correction is a conflict if someone else has changed that answer" {
 
 test "a correction doesn't replace a hidden value that moved up when the tablet cleared its own" {
   with_amal(_ => {
-    expect publish(2, [`{'step':'make_list','question':'size'}`]) == published(2)
+    expect publish(2, [make_list("size")]) == published(2)
     _ = submit("bo", 2, version_of("h1", 2), `'head':'Amal','size':[4,9]`)
     base = version_of("h1")
     _ = submit("ann", 1, base, household("Amal", 5), send: 1)
@@ -1238,18 +1266,12 @@ fn home(village: Str, water: Str) -> Text { "'village':'{village}','water':'{wat
 
 // Edition 2 has split piped, which h1, h2 and h3 have. Their versions are 1 to 4, in order.
 fn with_villages(scenario: fn()) {
-  with_server(() => {
-    _ = publish(1, [
-      `{'step':'add_question','question':'village','kind':'text'}`,
-      `{'step':'add_question','question':'water','kind':'choice','choices':['piped','well']}`,
-    ])
-    fetch_as("ann", 1).send(home("Kafr", "piped"))
+  with_short_form(false, () => {
+    fetch_as("ann", 1, "h1").send(home("Kafr", "piped"))
     fetch_as("ann", 1, "h2").send(home("Kafr", "piped"))
     fetch_as("ann", 1, "h3").send(home("Tal", "piped"))
     fetch_as("ann", 1, "h4").send(home("Kafr", "well"))
-    _ = publish(2, [
-      `{'step':'split_choice','question':'water','choice':'piped','into':['tap','standpipe']}`,
-    ])
+    revise(2, [split_piped])
     expect flagged(2, `'limit':0`) == [listed(3, water_counts(3, 0), more: true)]
     scenario()
   })
@@ -1340,7 +1362,7 @@ test "a listing describes one moment, whatever is saved while the caller reads i
     first = write_bytes("tablet", double_quoted(lines), 0s)
     wait(1s)
     fetch_as("bo", 2, "h2").send(home("Tal", "tap"))
-    expect publish(3, [`{'step':'remove_question','question':'water'}`]) == published(3)
+    expect publish(3, [remove_question("water")]) == published(3)
 
     all = concat([first.bytes(), write_bytes("tablet", "", 10s).bytes()])
     expect Marks.shorten(single_quoted(all.utf8_lossy())).lines()[1..].join("\n")
@@ -1510,7 +1532,7 @@ test "taking back keeps an edit that agreed, and edits of other answers, even af
     expect submit("ann", 2, "1@2", home("Kafr", "standpipe"), send: each(none, some(1)))
       == merged("5@2", home("Kafr", "standpipe"))
     fetch_as("bo", 2, "h2").send(home("Tal", "standpipe"))
-    _ = publish(3, [`{'step':'rename_question','question':'water','to':'source'}`])
+    revise(3, [rename_question("water", "source")])
 
     kill()
     start([])
@@ -1571,17 +1593,11 @@ test "what's taken back can be settled again, and the first settlement then leav
   })
 }
 
-fn split_other(into: Str) -> Text {
-  "\{'step':'split_choice','question':'fuel','choice':'other','into':['other','{into}']}"
-}
-
 test "in a list, a value is only settled if it could itself mean the choice" {
   with_server(() => {
-    _ = publish(1, [
-      `{'step':'add_question','question':'fuel','kind':'choice','list':true,'choices':['wood','other']}`,
-    ])
-    _ = publish(2, [split_other("gas")])
-    _ = publish(3, [split_other("dung")])
+    revise(1, [add_choice_question("fuel", `'wood','other'`, is_list: true)])
+    revise(2, [split("fuel", "other", "other", "gas")])
+    revise(3, [split("fuel", "other", "other", "dung")])
     fetch_as("ann", 1, "k1").send(`'fuel':['other','wood']`)
     fetch_as("ann", 2, "k2").send(`'fuel':['other']`)
     fetch_as("ann", 3, "k3").send(`'fuel':['other']`)
@@ -1702,19 +1718,9 @@ const amal = `'head':'Amal','size':4,'phone':'111','water':'piped'`
 
 // h1 was begun in edition 1, and then h2 in edition 2.
 fn with_households(scenario: fn()) {
-  with_server(() => {
-    _ = publish(1, [
-      add_head,
-      add_size,
-      `{'step':'add_question','question':'phone','kind':'text'}`,
-      `{'step':'add_question','question':'water','kind':'choice','choices':['piped','well']}`,
-    ])
-    _ = publish(2, [
-      `{'step':'rename_question','question':'size','to':'members'}`,
-      `{'step':'make_list','question':'phone'}`,
-      `{'step':'split_choice','question':'water','choice':'piped','into':['tap','standpipe']}`,
-    ])
-    fetch_as("cy", 1).send(amal)
+  with_short_form(false, () => {
+    revise(2, [rename_question("size", "members"), make_list("phone"), split_piped])
+    fetch_as("cy", 1, "h1").send(amal)
     fetch_as("cy", 2, "h2").send(`'head':'Omar','phone':['222','333'],'water':'well'`)
     scenario()
   })
@@ -1900,7 +1906,7 @@ test "a part is fetched though the disk is full, and its base works after a rest
 // h1 is Amal, 4. The form has so many questions before size that asking for it has to be saved.
 fn with_long_form(scenario: fn()) {
   with_server(() => {
-    others = List.filled_by(159, n => add_head.replace("head", "q{n}"))
+    others = List.filled_by(159, n => add_question("q{n}", "text"))
     expect publish(1, [add_head, others.join(","), add_size]) == published(1)
     fetch_as("cy", 1).send(household("Amal", 4))
     scenario()
@@ -1967,17 +1973,10 @@ test "however a tablet's only changes, it catches up on each question that it as
 // ## Corrections and late edits
 
 // h1 was begun in edition 1 as Amal, 4, piped, and edition 2 has split piped.
-fn with_piped_split(is_list: Bool, scenario: fn()) {
-  with_server(() => {
-    _ = publish(1, [
-      add_head,
-      add_size,
-      "\{'step':'add_question','question':'water','kind':'choice','list':{is_list},'choices':['piped','well']}",
-    ])
+fn with_ambiguous_water(is_list: Bool, scenario: fn()) {
+  with_short_form(is_list, () => {
     fetch_as("cy", 1).send(with_water(written("piped", is_list)))
-    _ = publish(2, [
-      `{'step':'split_choice','question':'water','choice':'piped','into':['tap','standpipe']}`,
-    ])
+    revise(2, [split_piped])
     scenario()
   })
 }
@@ -1998,7 +1997,7 @@ fn h1_in(edition: Int) -> Text { fetch(edition).cut_text("'answers':").1 else "n
 fn showing(answers: Str, flags: Str = "") -> Text { "\{{answers}},'flags':[{flags}]}" }
 
 test "undoing a mistaken pick brings the household's answer back, even after a kill" {
-  with_piped_split(false, () => {
+  with_ambiguous_water(false, () => {
     var ann = fetch_as("ann", 2, is_numbered: true)
     ann.send(with_water("'tap'"))
     kill()
@@ -2013,7 +2012,7 @@ test "undoing a mistaken pick brings the household's answer back, even after a k
 }
 
 test "so does ticking another box in its place" {
-  with_piped_split(true, () => {
+  with_ambiguous_water(true, () => {
     var ann = fetch_as("ann", 2, is_numbered: true)
     ann.send(with_water("['tap']"))
     ann.send(with_water("['well']"))
@@ -2022,7 +2021,7 @@ test "so does ticking another box in its place" {
 }
 
 test "an old tablet that changes an answer and changes it back leaves its detail" {
-  with_piped_split(false, () => {
+  with_ambiguous_water(false, () => {
     fetch_as("bo", 2).send(with_water("'tap'"))
     var ann = fetch_as("ann", 1, is_numbered: true)
     ann.send(with_water("'well'"))
@@ -2034,7 +2033,7 @@ test "an old tablet that changes an answer and changes it back leaves its detail
 }
 
 test "a correction doesn't bring back a choice that the tablet has dismissed" {
-  with_piped_split(false, () => {
+  with_ambiguous_water(false, () => {
     var ann = fetch_as("ann", 2, is_numbered: true)
     ann.send(with_water("'tap'"), each("", piped_dismissal))
     ann.send(with_water("'tap'"), piped_dismissal)
@@ -2053,7 +2052,7 @@ const merge_into_shared =
   `{'step':'merge_choices','question':'water','choices':['standpipe','well'],'into':'shared'}`
 
 test "unticking a box is a conflict if its value has become one that the tablet can't display" {
-  with_piped_split(true, () => {
+  with_ambiguous_water(true, () => {
     expect publish(3, [merge_into_shared]) == published(3)
     var ann = fetch_as("ann", 1, is_numbered: each(false, true))
     if each(false, true) {
@@ -2069,7 +2068,7 @@ test "unticking a box is a conflict if its value has become one that the tablet 
 }
 
 test "so it is if a settlement has been taken back, but not if someone unticked it too" {
-  with_piped_split(true, () => {
+  with_ambiguous_water(true, () => {
     fetch_as("bo", 1).send(with_water("['piped','well']"))
     settle_piped(2, "standpipe")
     var ann = fetch_as("ann", 2, is_numbered: each(false, true))
@@ -2089,7 +2088,7 @@ test "so it is if a settlement has been taken back, but not if someone unticked 
 
 test "a late pick is a conflict if someone has cleared the choice or dismissed it" {
   is_list = each(false, true)
-  with_piped_split(is_list, () => {
+  with_ambiguous_water(is_list, () => {
     var ann = fetch_as("ann", 2, is_numbered: each(false, true))
     (edition, dismiss) = each((1, ""), (2, piped_dismissal))
     var bo = fetch_as("bo", edition, is_numbered: ann.is_numbered)
@@ -2103,7 +2102,7 @@ test "a late pick is a conflict if someone has cleared the choice or dismissed i
 
 test "a late pick is applied if someone has only changed another answer" {
   is_list = each(false, true)
-  with_piped_split(is_list, () => {
+  with_ambiguous_water(is_list, () => {
     var ann = fetch_as("ann", 2, is_numbered: each(false, true))
     fetch_as("bo", 1).send(with_water(written("piped", is_list), head: "Omar"))
     ann.send(with_water(written("tap", is_list)))
@@ -2113,7 +2112,7 @@ test "a late pick is applied if someone has only changed another answer" {
 
 test "a tablet can dismiss a choice and pick later, unless someone else had cleared it first" {
   is_list = each(false, true)
-  with_piped_split(is_list, () => {
+  with_ambiguous_water(is_list, () => {
     var ann = fetch_as("ann", 2, is_numbered: each(false, true))
     is_late = each(false, true)
     if is_late { fetch_as("bo", 1).send(no_water) }
@@ -2132,7 +2131,7 @@ test "a tablet can dismiss a choice and pick later, unless someone else had clea
 
 test "a late dismissal is a conflict if the choice has been settled or picked, unless it agrees" {
   is_list = each(false, true)
-  with_piped_split(is_list, () => {
+  with_ambiguous_water(is_list, () => {
     var ann = fetch_as("ann", 2, is_numbered: each(false, true))
     standpipe = with_water(written("standpipe", is_list))
     if each(false, true) { settle_piped(2, "standpipe") } else { fetch_as("bo", 2).send(standpipe) }
@@ -2151,7 +2150,7 @@ test "a late dismissal is a conflict if the choice has been settled or picked, u
 }
 
 test "a late dismissal agrees with a clearing" {
-  with_piped_split(each(false, true), () => {
+  with_ambiguous_water(each(false, true), () => {
     var ann = fetch_as("ann", 2, is_numbered: each(false, true))
     fetch_as("bo", 1).send(no_water)
     ann.send(no_water, piped_dismissal)
@@ -2160,7 +2159,7 @@ test "a late dismissal agrees with a clearing" {
 }
 
 test "dismissing a choice that the tablet has picked already doesn't dispute a later edit" {
-  with_piped_split(false, () => {
+  with_ambiguous_water(false, () => {
     var ann = fetch_as("ann", 2, is_numbered: each(false, true))
     ann.send(with_water("'tap'"))
     fetch_as("bo", 2).send(with_water("'well'"))
@@ -2170,7 +2169,7 @@ test "dismissing a choice that the tablet has picked already doesn't dispute a l
 }
 
 test "a settlement and a dismissal that race leave a blank, or else a conflict" {
-  with_piped_split(false, () => {
+  with_ambiguous_water(false, () => {
     var ann = fetch_as("ann", 2, is_numbered: each(false, true))
     request = Settlement { as_of: ann.base, choice: "standpipe" }
     (_, reply) = simulate(
@@ -2205,7 +2204,7 @@ fn dispute_size(size: Int, is_numbered: Bool) {
 }
 
 test "a late dismissal leaves a conflict that has been raised again" {
-  with_piped_split(false, () => {
+  with_ambiguous_water(false, () => {
     is_numbered = each(false, true)
     dispute_size(6, is_numbered)
     var cy = fetch_as("cy", 2, is_numbered: is_numbered)
@@ -2222,7 +2221,7 @@ test "a late dismissal leaves a conflict that has been raised again" {
 }
 
 test "so it does if raising it again changed nothing that a tablet could see" {
-  with_piped_split(false, () => {
+  with_ambiguous_water(false, () => {
     dispute_size(6, false)
     var ann = fetch_as("ann", 2, is_numbered: each(false, true))
     fetch_as("bo", 2).send(sized(7))
@@ -2239,7 +2238,7 @@ test "so it does if raising it again changed nothing that a tablet could see" {
 }
 
 test "a conflict that a correction raised stays when a later send dismisses the choice in its way" {
-  with_piped_split(false, () => {
+  with_ambiguous_water(false, () => {
     var ann = fetch_as("ann", 2, is_numbered: true)
     ann.send(with_water("'tap'"))
     ann.send(with_water("'well'"))
@@ -2252,7 +2251,7 @@ test "a conflict that a correction raised stays when a later send dismisses the 
 }
 
 test "a late answer is a conflict if the one that only looked blank has been cleared since" {
-  with_piped_split(false, () => {
+  with_ambiguous_water(false, () => {
     var ann = fetch_as("ann", 2, is_numbered: each(false, true))
     var bo = fetch_as("bo", 1, is_numbered: ann.is_numbered)
     bo.send(no_water)
@@ -2262,7 +2261,7 @@ test "a late answer is a conflict if the one that only looked blank has been cle
 }
 
 test "raising a conflict again saves a version, so a settlement from before skips the record" {
-  with_piped_split(false, () => {
+  with_ambiguous_water(false, () => {
     is_numbered = each(false, true)
     var first = fetch_as("ann", 2, is_numbered: is_numbered)
     var bo = fetch_as("bo", 2, is_numbered: is_numbered)
@@ -2282,11 +2281,9 @@ test "raising a conflict again saves a version, so a settlement from before skip
 }
 
 test "a late dismissal that's a conflict still drops the ambiguous choices that are left" {
-  with_piped_split(true, () => {
+  with_ambiguous_water(true, () => {
     fetch_as("bo", 1).send(with_water("['piped','well']"))
-    _ = publish(3, [
-      `{'step':'split_choice','question':'water','choice':'well','into':['open','covered']}`,
-    ])
+    revise(3, [split("water", "well", "open", "covered")])
     var ann = fetch_as("ann", 3, is_numbered: each(false, true))
     var bo = fetch_as("bo", 3, is_numbered: ann.is_numbered)
     bo.send(with_water("['tap']"))
@@ -2297,7 +2294,7 @@ test "a late dismissal that's a conflict still drops the ambiguous choices that 
 }
 
 test "only the first page's as_of skips a record that changed after its page was listed" {
-  with_piped_split(false, () => {
+  with_ambiguous_water(false, () => {
     fetch_as("cy", 1, "h2").send(`'water':'piped'`)
     expect flagged(2, `'limit':1`) == [fetch(2), listed(2, water_counts(2, 0), "2@2", more: true)]
     fetch_as("bo", 2).send(household("Omar", 4))
@@ -2310,7 +2307,7 @@ test "only the first page's as_of skips a record that changed after its page was
 }
 
 test "a settlement of a choice that nobody gave changes nothing, and uses up its name" {
-  with_piped_split(false, () => {
+  with_ambiguous_water(false, () => {
     expect flagged(2).last() == listed(1, water_counts(1, 0), "1@2")
     expect settle(Settlement { as_of: "1@2", given: "pipd", choice: "tap" }) == settled(0)
     expect reason_for("office", Settlement { as_of: "1@2", choice: "tap" }.request())
