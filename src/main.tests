@@ -670,7 +670,7 @@ test "a late retry doesn't undo or dispute what others have done since" {
   })
 }
 
-test "nor does a retry that has one more answer filled in" {
+test "a retry that has one more answer filled in doesn't undo what others have done since" {
   with_survey(1, () => {
     _ = submit("ann", 1, "", `'size':1`)
     _ = submit("ann", 1, "1@1", `'size':2`)
@@ -681,7 +681,7 @@ test "nor does a retry that has one more answer filled in" {
   })
 }
 
-test "nor does a retry that lists its ticked boxes in another order" {
+test "a retry that lists its ticked boxes in another order doesn't undo someone's clearing" {
   with_survey(3, () => {
     _ = submit("ann", 3, "", `'water':['tap','lake']`)
     _ = submit("cy", 3, "1@3", "")
@@ -689,7 +689,7 @@ test "nor does a retry that lists its ticked boxes in another order" {
   })
 }
 
-test "nor does a retry that also dismisses a flag" {
+test "a retry that also dismisses a flag doesn't undo what others have done since" {
   with_survey(1, () => {
     _ = submit("ann", 1, "", `'size':1`)
     _ = submit("bo", 1, "", `'size':2`)
@@ -733,7 +733,7 @@ test "an answer that's taken back after a lost reply is flagged, once" {
   })
 }
 
-test "so is one that's cleared from a new record" {
+test "an answer that's cleared from a new record after a lost reply is flagged" {
   with_survey(1, () => {
     _ = submit("ann", 1, "", `'head':'Amina','size':1`)
     flag = conflict("head", "ann", 1, "null")
@@ -1084,7 +1084,7 @@ test "numbers are only compared among one device's sends from one base" {
   })
 }
 
-test "it takes an edit to settle whether the sends from a base are numbered" {
+test "it takes an edit to decide whether the sends from a base are numbered" {
   with_amal(first => {
     _ = submit("ann", 1, first, household("Amal", 4))
     expect submit("ann", 1, first, household("Amal", 5), send: 1)
@@ -1464,7 +1464,7 @@ test "a settlement that's refused changes nothing, and uses up no name" {
   })
 }
 
-test "a name is only used again for the same settlement, however it's written" {
+test "a settlement's name is only used again for the same settlement, however it's written" {
   with_villages(() => {
     expect settle(s1) == settled(2)
     for other in [
@@ -1555,7 +1555,7 @@ test "taking back keeps an edit that agreed, and edits of other answers, even af
   })
 }
 
-test "an answer that was changed back, or whose flag was dismissed, has been edited" {
+test "taking back skips an answer that was changed back, or whose flag was dismissed" {
   with_villages(() => {
     expect settle(s1) == settled(2)
     late = conflict("water", "office", 2, "null")
@@ -1642,7 +1642,7 @@ fn stands_at(total: Int, versions: Int) -> Bool {
   flagged(2, `'limit':0`) == [listed(total, water_counts(total, 0), "{versions}@2", more: true)]
 }
 
-test "whatever fails, the same settlement finishes the job once, and reports all of it" {
+test "whatever fails, resending a settlement finishes the job once, and reports all of it" {
   set_time_limit(120s)
   with_large_village(request => {
     reply = simulate(() => settle(request))
@@ -1654,7 +1654,7 @@ test "whatever fails, the same settlement finishes the job once, and reports all
   })
 }
 
-test "and so does the same request to take one back" {
+test "whatever fails, resending an unsettle finishes the job once, and reports all of it" {
   set_time_limit(120s)
   with_large_village(request => {
     _ = settle(request)
@@ -1819,7 +1819,7 @@ test "a cursor goes on with fewer questions, and starts again with any other" {
   })
 }
 
-test "all of a sent record is saved, whatever the reply leaves out" {
+test "all of a sent record is saved, whatever only leaves out of the reply" {
   with_households(() => {
     sara = `'head':'Sara','size':2,'water':'piped'`
     expect all_unlabeled(sync("ann", 1, [submission("h3", "", sara)], limit: 0, only: `'head'`))
@@ -1927,7 +1927,7 @@ test "whatever fails, a base that was given out for part of a long form works" {
   })
 }
 
-test "such a base is lost with a restore, until someone asks for the same questions again" {
+test "a restore loses a base for part of a long form, until someone asks for that part again" {
   with_long_form(() => {
     backup = back_up()
     base = version_of("h1", only: `'size'`)
@@ -1989,7 +1989,7 @@ const no_water = `'head':'Amal','size':4`
 
 fn with_water(water: Str, head: Str = "Amal") -> Text { "{household(head, 4)},'water':{water}" }
 
-const piped_dismissal = `{'flag':'ambiguous','question':'water'}`
+const piped_dismissal = dismissal("ambiguous", "water")
 
 // All that an edition is sent of h1 but its id and version.
 fn h1_in(edition: Int) -> Text { fetch(edition).cut_text("'answers':").1 else "no record" }
@@ -2011,7 +2011,7 @@ test "undoing a mistaken pick brings the household's answer back, even after a k
   })
 }
 
-test "so does ticking another box in its place" {
+test "ticking another box in place of a mistaken pick brings the household's answer back" {
   with_ambiguous_water(true, () => {
     var ann = fetch_as("ann", 2, is_numbered: true)
     ann.send(with_water("['tap']"))
@@ -2067,7 +2067,7 @@ test "unticking a box is a conflict if its value has become one that the tablet 
   })
 }
 
-test "so it is if a settlement has been taken back, but not if someone unticked it too" {
+test "unticking a settled box is a conflict if it's been unsettled, but not if it's been unticked" {
   with_ambiguous_water(true, () => {
     fetch_as("bo", 1).send(with_water("['piped','well']"))
     settle_piped(2, "standpipe")
@@ -2186,7 +2186,7 @@ test "a settlement and a dismissal that race leave a blank, or else a conflict" 
   })
 }
 
-const conflict_dismissal = `{'flag':'conflict','question':'size'}`
+const conflict_dismissal = dismissal("conflict", "size")
 
 fn sized(size: Int) -> Text { household("Amal", size) }
 
@@ -2220,7 +2220,7 @@ test "a late dismissal leaves a conflict that has been raised again" {
   })
 }
 
-test "so it does if raising it again changed nothing that a tablet could see" {
+test "a late dismissal leaves a conflict that was raised again with no change that it could see" {
   with_ambiguous_water(false, () => {
     dispute_size(6, false)
     var ann = fetch_as("ann", 2, is_numbered: each(false, true))
