@@ -1,114 +1,27 @@
 // These tests run the real main on a simulated network, disk and clock.
-import json
 import sim { one_of }
 import tasks
-import server/scenarios {
-  close, kill, main_host, power_loss, send_sigterm, set_disk_fault, start, wait, write_bytes,
-}
+import server/scenarios { kill, power_loss, set_disk_fault, start, wait, write_bytes }
 import ./samples { double_quoted, revisions, single_quoted }
-
-// The tests leave the marks out of versions and cursors, and write them as in "7@2". This notes the
-// marks in each reply, and puts the latest ones back into requests.
-shared port Marks = SeenMarks { shorten, lengthen }
-
-shared type SeenMarks { versions: Map<Text, Text> = Map(), editions: Map<Text, Text> = Map() }
-
-fn SeenMarks.shorten(edit self, reply: Str) -> Text {
-  with_stamps_changed(reply, (version, edition) => {
-    (number, edition_number) = (version.cut('.').0, edition.cut('.').0)
-    @versions[number] = version
-    @editions[edition_number] = edition
-    "{number}@{edition_number}"
-  })
+import ./scenes/client {
+  Follower, Marks, SeenMarks, Settlement, call, cursor_in, dismissal, exchange, fetch, fetch_as,
+  fetch_each, fetch_request, flagged, h1_in, hello, ids_in, is_refused, outcomes, parsed, publish,
+  publish_nothing, reason_for, settle, stamp_in, submission, submit, sync, token_of, unsettle,
+  unsettle_request, version_of,
 }
-
-fn SeenMarks.lengthen(self, request: Str) -> Text {
-  with_stamps_changed(request, (version, edition) => {
-    "{@versions.get(version) else version}@{@editions.get(edition) else edition}"
-  })
+import ./scenes/replies {
+  ambiguous, blank_record, conflict, fetched, hidden_phone, listed, merged, piped_flag, published,
+  record_line, refusal, refused, settled, showing, synced, unsettled, water_counts,
 }
-
-fn with_stamps_changed(line: Str, change: fn(Str, Str) -> Text) -> Text {
-  var parts = List<Text>()
-  for part in line.split('\'') {
-    var pieces = List<Text>()
-    for piece in part.split('/') {
-      numbers = piece.cut('~').0
-      (version, rest) = numbers.cut('@')
-      label = piece[numbers.size..]
-      pieces.push(if rest is some(edition) { change(version, edition) + label } else { copy piece })
-    }
-
-    parts.push(pieces.join("/"))
-  }
-
-  parts.join("'")
+import ./scenes/setups {
+  Backup, add_blank_records, add_choice_question, add_head, add_question, add_size, back_up,
+  behind_the_cleared, everything, home, household, make_list, no_water, piped_dismissal,
+  remove_question, rename_question, restore, revise, s1, settle_piped, split, split_piped,
+  stands_at, with_amal, with_ambiguous_water, with_large_village, with_look_alikes, with_server,
+  with_short_form, with_survey, with_villages, with_water, written,
 }
 
 with scenarios, Marks = SeenMarks {}
-
-fn token_of(device: Str) -> Text { "{device}-0123456789abcdef" }
-
-fn with_server(scenario: fn()) {
-  tokens = ["office", "ann", "bo", "cy"].map(device => "{device}:{token_of(device)}").join(",")
-  scenarios.run(main, settings: ["--listen", "127.0.0.1:8090", "TOKENS={tokens}"], scenario)
-}
-
-fn hello(token: Str) -> Text { "\{'op':'hello','token':'{token}'}" }
-
-// Sends lines on a new connection, and returns all the lines that come back. JSON is written with '
-// for ", as in samples.tests.
-fn exchange(lines: [Str]) -> List<Text> {
-  connection = "connection-{Random.below(1 << 60)}"
-  reply = write_bytes(connection, double_quoted(lines.join("\n") + "\n"), 10s)
-  close(connection)
-  single_quoted(reply.bytes().utf8_lossy()).lines().map(line => copy line)
-}
-
-// Signs in and sends one request. Returns the reply's lines, of which a fault may leave none.
-fn call(device: Str, request: Str) -> List<Text> {
-  lines = exchange([hello(token_of(device)), Marks.lengthen(request)])
-  lines[min(1, lines.size)..].map(line => Marks.shorten(line))
-}
-
-fn publish(edition: Int, steps: [Str], by: Str = "office") -> Text {
-  on_one_line = steps.join(",").replace("\n", "")
-  call(by, "\{'op':'publish','edition':{edition},'steps':[{on_one_line}]}").join("\n")
-}
-
-fn published(edition: Int) -> Text { "\{'reply':'published','edition':{edition}}" }
-
-fn refusal(reason: Str, message: Str) -> Text {
-  "\{'reply':'error','reason':'{reason}','message':'{message}'}"
-}
-
-fn add_question(name: Str, kind: Str) -> Text {
-  "\{'step':'add_question','question':'{name}','kind':'{kind}'}"
-}
-
-// `choices` has the names that go between its brackets.
-fn add_choice_question(name: Str, choices: Str, is_list: Bool) -> Text {
-  "\{'step':'add_question','question':'{name}','kind':'choice','list':{is_list},'choices':[{choices}]}"
-}
-
-fn make_list(question: Str) -> Text { "\{'step':'make_list','question':'{question}'}" }
-
-fn remove_question(question: Str) -> Text { "\{'step':'remove_question','question':'{question}'}" }
-
-fn rename_question(question: Str, to: Str) -> Text {
-  "\{'step':'rename_question','question':'{question}','to':'{to}'}"
-}
-
-fn split(question: Str, choice: Str, first: Str, second: Str) -> Text {
-  "\{'step':'split_choice','question':'{question}','choice':'{choice}','into':['{first}','{second}']}"
-}
-
-const add_head = add_question("head", "text")
-const add_size = add_question("size", "integer")
-const split_piped = split("water", "piped", "tap", "standpipe")
-const publish_nothing = `{'op':'publish','edition':1,'steps':[]}`
-
-// ## Signing in
 
 test "a device is welcomed by its name" {
   with_server(() => {
@@ -169,8 +82,6 @@ test "a tablet can't revise the form" {
   })
 }
 
-// ## Publishing
-
 test "editions are published in order, survive a power failure, and can't be replaced" {
   with_server(() => {
     expect publish(2, [add_head]) == refusal("wrong_edition", "the next edition is 1")
@@ -219,171 +130,6 @@ test "a line that isn't a request closes the connection, and the lines after it 
     expect publish(1, [add_head]) == published(1)
   })
 }
-
-// ## Syncing
-
-// Publishes an edition, which has to be accepted.
-fn revise(edition: Int, steps: [Str]) {
-  expect publish(edition, steps) == published(edition)
-  _ = sync("cy", edition, limit: 0)  // to learn the edition's mark
-}
-
-// Starts the server, and publishes the sample survey up to this edition.
-fn with_survey(newest: Size, scenario: fn()) {
-  with_server(() => {
-    for edition in 1..=newest { revise(edition, [revisions[edition - 1]]) }
-    scenario()
-  })
-}
-
-// Starts the server with a shorter form, which has one edition, for tests that revise it
-// themselves.
-fn with_short_form(water_is_list: Bool, scenario: fn()) {
-  with_server(() => {
-    revise(1, [
-      add_head,
-      add_size,
-      add_question("phone", "text"),
-      add_question("village", "text"),
-      add_choice_question("water", `'piped','well'`, water_is_list),
-    ])
-    scenario()
-  })
-}
-
-fn object(members: [Text]) -> Text { "\{{members.join(",")}}" }
-
-fn dismissal(flag: Str, question: Str) -> Text { "\{'flag':'{flag}','question':'{question}'}" }
-
-// The base is empty for a new record.
-fn submission(id: Str, base: Str, answers: Str, send: Int? = none, dismiss: Str? = none) -> Text {
-  var members: List<Text> = ["'id':'{id}'", "'answers':\{{answers}}"]
-  if not base.is_empty() { members.push("'base':'{base}'") }
-  if send is some(number) { members.push("'send':{number}") }
-  if dismiss is some(flags) { members.push("'dismiss':[{flags}]") }
-  object(members)
-}
-
-// `only` has the names that go between its brackets.
-fn sync(
-  device: Str,
-  edition: Int,
-  records: [Text] = [],
-  cursor: Str? = none,
-  limit: Int? = none,
-  only: Str? = none,
-) -> List<Text> {
-  var members: List<Text> = [
-    "'op':'sync'",
-    "'edition':{edition}",
-    "'records':[{records.join(",")}]",
-  ]
-  if cursor is some(text) { members.push("'cursor':'{text}'") }
-  if limit is some(count) { members.push("'limit':{count}") }
-  if only is some(names) { members.push("'only':[{names}]") }
-  call(device, object(members))
-}
-
-fn parsed(line: Str) -> json.Doc { json.parse(double_quoted(line)) }
-
-// A version, a cursor or an as_of of a reply that has just come, with the marks that it came with.
-fn stamp_in(line: Str, member: Str) -> Text { Marks.lengthen(parsed(line).at(member).text()) }
-
-fn cursor_in(replies: [Text]) -> Text { stamp_in(replies[replies.size - 1], "cursor") }
-
-// The ids of the records that come before a sync's or a listing's last reply.
-fn ids_in(replies: [Text]) -> List<Text> {
-  replies[..replies.size - 1].map(line => Text(parsed(line).at("id").text()))
-}
-
-// A tablet that only catches up, a record at a time. It keeps the last version that it got of each
-// record, and the last that it heard of each answer that it asked for by name.
-data Follower {
-  edition: Int,
-  cursor: Text,
-  versions: Map<Text, Text> = Map(),
-  heard: Map<(Text, Text), Text> = Map(),
-}
-
-// Returns whether there's more.
-fn Follower.pull(edit self, questions: List<Text>? = none) -> Bool {
-  only = questions.map(names => names.map(name => "'{name}'").join(","))
-  replies = sync("cy", @edition, cursor: @cursor, limit: 1, only: only)
-  for at, id in ids_in(replies) {
-    @versions[id] = stamp_in(replies[at], "version")
-    for question in questions else [] {
-      @heard[(id, question)] = parsed(replies[at]).at("answers").at(question).json()
-    }
-  }
-
-  @cursor = cursor_in(replies)
-  parsed(replies[replies.size - 1]).at("more").bool()
-}
-
-// Syncs one record, and returns the reply to that.
-fn submit(
-  device: Str,
-  edition: Int,
-  base: Str,
-  answers: Str,
-  id: Str = "h1",
-  send: Int? = none,
-  dismiss: Str? = none,
-) -> Text {
-  sync(device, edition, [submission(id, base, answers, send, dismiss)]).first() else "no reply"
-}
-
-// A tablet that does as it should: it submits each edit from the version that it fetched, with the
-// next number if it uses them. Each has to be answered as merged.
-data Tablet { device: Text, edition: Int, id: Text, base: Text, is_numbered: Bool, sends: Int = 0 }
-
-// If there's no such record, the tablet begins it.
-fn fetch_as(device: Str, edition: Int, id: Str = "h1", is_numbered: Bool = false) -> Tablet {
-  reply = fetch(edition, id)
-  base = if reply.contains("'unknown_record'") { "" } else { stamp_in(reply, "version") }
-  Tablet { device, edition, id, base, is_numbered }
-}
-
-fn Tablet.send(edit self, answers: Str, dismiss: Str = "") {
-  @sends += 1
-  send = if @is_numbered { some(@sends) } else { none }
-  expect submit(@device, @edition, @base, answers, @id, send, dismiss)
-    .starts_with(`{'reply':'merged'`)
-}
-
-fn fetch_request(edition: Int, id: Str = "h1", only: Str? = none) -> Text {
-  var members: List<Text> = ["'op':'fetch'", "'edition':{edition}", "'id':'{id}'"]
-  if only is some(names) { members.push("'only':[{names}]") }
-  object(members)
-}
-
-fn fetch(edition: Int, id: Str = "h1", only: Str? = none) -> Text {
-  call("cy", fetch_request(edition, id, only)).join("\n")
-}
-
-fn record_line(reply: Str, id: Str, version: Str, answers: Str, flags: Str = "") -> Text {
-  "\{'reply':'{reply}','id':'{id}','version':'{version}','answers':\{{answers}},'flags':[{flags}]}"
-}
-
-fn merged(version: Str, answers: Str, flags: Str = "") -> Text {
-  record_line("merged", "h1", version, answers, flags)
-}
-
-fn fetched(version: Str, answers: Str, flags: Str = "") -> Text {
-  record_line("record", "h1", version, answers, flags)
-}
-
-fn refused(id: Str, reason: Str, message: Str) -> Text {
-  "\{'reply':'refused','id':'{id}','reason':'{reason}','message':'{message}'}"
-}
-
-// `sent` and `answer` are JSON. The answer is just what was sent, unless it's given.
-fn conflict(question: Str, device: Str, edition: Int, sent: Str, answer: Str? = none) -> Text {
-  "\{'flag':'conflict','question':'{question}','device':'{device}','edition':{edition},"
-    + "'sent':{sent},'answer':{answer else sent}}"
-}
-
-const hidden_phone = `{'flag':'hidden','question':'phone','count':1}`
 
 test "an old tablet returns and edits a new record without erasing anything" {
   with_survey(2, () => {
@@ -463,23 +209,10 @@ test "tablets that edit one record at once lose nothing" {
   })
 }
 
-// Edition 2 makes size and water lists, and splits piped. So edition 1 displays 4 and piped, and
-// behind each is a value that would look just the same to it.
-fn with_look_alikes(scenario: fn()) {
-  with_short_form(false, () => {
-    revise(2, [make_list("size"), make_list("water"), split_piped])
-    answers = `'size':[4,4,9],'water':['tap','standpipe']`
-    expect submit("cy", 2, "", answers) == merged("1@2", answers)
-    scenario()
-  })
-}
-
 // The flags that edition 2 gets when a device's clearing of both answers wasn't applied.
 fn clearing_conflicts(device: Str) -> Text {
   ["size", "water"].map(question => conflict(question, device, 1, "null", answer: "[]")).join(",")
 }
-
-const behind_the_cleared = `'size':[4,9],'water':['standpipe']`
 
 test "two old tablets that clear the same answers erase only what they were shown" {
   with_look_alikes(() => {
@@ -516,8 +249,6 @@ test "a late correction is a conflict if the wrong value has only moved out of s
     expect fetch(2) == fetched("3@2", `'size':[9,4,4]`, flag)
   })
 }
-
-// ## Dismissing flags
 
 test "a conflict stays until it's dismissed, and one that came later stays then" {
   with_survey(2, () => {
@@ -570,19 +301,6 @@ test "an edition can't dismiss the flags of a question that has been reshaped si
     ) == refused("h1", "outdated_edition", message)
     expect fetch(2) == fetched("1@2", `'phone':['1','2'],'water':'truck'`)
   })
-}
-
-// ## Catching up
-
-fn synced(cursor: Str, more: Bool = false) -> Text {
-  "\{'reply':'synced','cursor':'{cursor}','more':{more}}"
-}
-
-fn blank_record(id: Str, version: Str) -> Text { record_line("record", id, version, "") }
-
-fn add_blank_records(ids: [Str]) {
-  records = ids.map(id => submission(id, "", ""))
-  _ = sync("ann", 1, records)
 }
 
 test "a tablet catches up in pages, and gets only the latest version of each record" {
@@ -646,8 +364,6 @@ test "a tablet's link may stall for minutes in the middle of a download" {
     expect Marks.shorten(single_quoted(rest.bytes().utf8_lossy())).ends_with(synced("3@1") + "\n")
   })
 }
-
-// ## Retries and failures
 
 test "an edit that's sent again isn't merged again" {
   with_survey(2, () => {
@@ -789,42 +505,6 @@ test "a record that would grow too large is refused, each time that it's sent" {
     }
 
     expect fetch(1) == fetched("1@1", `'size':1`)
-  })
-}
-
-// ## Restoring a backup
-
-type Backup = Map<Text, List<u8>>
-
-fn back_up() -> Backup {
-  send_sigterm()
-  backup = main_host().edit_disk(disk => copy disk.files)
-  start([])
-  backup
-}
-
-fn restore(backup: Backup) {
-  send_sigterm()
-  main_host().edit_disk(disk => { disk.files = backup })
-  start([])
-}
-
-// The base that a tablet gets by fetching.
-fn version_of(id: Str, edition: Int = 1, only: Str? = none) -> Text {
-  stamp_in(fetch(edition, id, only), "version")
-}
-
-fn is_refused(reply: Str, reason: Str) -> Bool {
-  reply.starts_with("\{'reply':'refused','id':'h1','reason':'{reason}'")
-}
-
-fn household(head: Str, size: Int) -> Text { "'head':'{head}','size':{size}" }
-
-// The scenario is given the version at which h1 is Amal, 4.
-fn with_amal(scenario: fn(Str)) {
-  with_short_form(false, () => {
-    _ = submit("office", 1, "", household("Amal", 4))
-    scenario(version_of("h1"))
   })
 }
 
@@ -995,8 +675,6 @@ test "through any restores, a version stands for what was fetched, and no record
   })
 }
 
-// ## Numbered sends
-
 test "a correction after a lost reply is applied, and a send's number survives a kill" {
   with_amal(first => {
     expect submit("ann", 1, first, household("Amal", 5), send: 1)
@@ -1120,18 +798,6 @@ test "whatever fails, a confirmed send's number is kept" {
       or (late == merged("2@1", household("Amal", 5)) and not reply.contains("'merged'"))
     expect submit("ann", 1, first, household("Amal", 4), send: 2)
       .ends_with("'answers':\{{household("Amal", 4)}},'flags':[]}")
-  })
-}
-
-// ## Records that can't be read
-
-// Each reply's kind, along with its id and its reason if it has them.
-fn outcomes(replies: [Text]) -> List<Text> {
-  replies.map(line => {
-    (head, message) = line.cut_text(",'message':")  // A message may have an apostrophe.
-    reply = parsed(if message is none { head } else { head + "}" })
-    names = ["reply", "id", "reason"].filter(name => reply.root().get(name) is not none)
-    names.map(name => reply.at(name).json().replace(`"`, "")).join(" ")
   })
 }
 
@@ -1260,40 +926,6 @@ test "however records are spoiled, each gets its own reply, and the good ones ar
   })
 }
 
-// ## Listing flagged records
-
-fn home(village: Str, water: Str) -> Text { "'village':'{village}','water':'{water}'" }
-
-// Edition 2 has split piped, which h1, h2 and h3 have. Their versions are 1 to 4, in order.
-fn with_villages(scenario: fn()) {
-  with_short_form(false, () => {
-    fetch_as("ann", 1, "h1").send(home("Kafr", "piped"))
-    fetch_as("ann", 1, "h2").send(home("Kafr", "piped"))
-    fetch_as("ann", 1, "h3").send(home("Tal", "piped"))
-    fetch_as("ann", 1, "h4").send(home("Kafr", "well"))
-    revise(2, [split_piped])
-    expect flagged(2, `'limit':0`) == [listed(3, water_counts(3, 0), more: true)]
-    scenario()
-  })
-}
-
-fn flagged(edition: Int, members: Str = "") -> List<Text> {
-  call(
-    "ann",
-    "\{'op':'flagged','edition':{edition}{if members.is_empty() { "" } else { "," }}{members}}",
-  )
-}
-
-fn listed(total: Int, counts: Str, as_of: Str = "4@2", more: Bool = false) -> Text {
-  "\{'reply':'listed','more':{more},'total':{total},'counts':\{{counts}},'as_of':'{as_of}'}"
-}
-
-fn water_counts(ambiguous: Int, conflict: Int) -> Text {
-  "'water':\{'ambiguous':{ambiguous},'conflict':{conflict}}"
-}
-
-fn fetch_each(edition: Int, ids: [Str]) -> List<Text> { ids.map(id => fetch(edition, id)) }
-
 test "flagged records are listed in pages, each with the counts of them all" {
   with_villages(() => {
     expect flagged(2, `'limit':2`)
@@ -1324,14 +956,6 @@ test "a listing is in the byte order of its ids" {
     ids = ids_in(flagged(2, `'after':'H'`))
     expect ids == ["Z", "h1", "h1\u{0}", "h10", "h2", "h3", "é", "\u{ffee}", "😀"]
   })
-}
-
-// Returns the reason for which a request is an error, once it's seen that the connection is open.
-fn reason_for(device: Str, request: Str) -> Text {
-  lines = [hello(token_of(device)), Marks.lengthen(request), `{'op':'form','edition':1}`]
-  replies = outcomes(exchange(lines.map(line => line[..])))
-  expect replies.size == 3 and replies[2] == "form"
-  replies[1].trim_prefix("error ")
 }
 
 test "a listing is refused if its edition has no such question or value" {
@@ -1369,44 +993,6 @@ test "a listing describes one moment, whatever is saved while the caller reads i
       == at_first.join("\n")
   })
 }
-
-// ## Settling
-
-// A request to settle. `wanted` has the members of its `where`.
-data Settlement {
-  name: Text = "s1",
-  edition: Int = 2,
-  as_of: Text,
-  question: Text = "water",
-  given: Text = "piped",
-  choice: Text,
-  wanted: Text? = none,
-}
-
-fn Settlement.request(self) -> Text {
-  var members: List<Text> = [
-    "'op':'settle','name':'{@name}','edition':{@edition},'as_of':'{@as_of}'",
-    "'question':'{@question}','given':'{@given}','choice':'{@choice}'",
-  ]
-
-  if @wanted is some(values) { members.push("'where':\{{values}}") }
-  object(members)
-}
-
-fn settle(settlement: Settlement) -> Text { call("office", settlement.request()).join("\n") }
-
-fn unsettle_request(name: Str) -> Text { "\{'op':'unsettle','name':'{name}'}" }
-
-fn unsettle(name: Str) -> Text { call("office", unsettle_request(name)).join("\n") }
-
-// It settles Kafr's piped water as standpipes, as of the listing that `with_villages` makes.
-const s1 = Settlement { as_of: "4@2", choice: "standpipe", wanted: `'village':'Kafr'` }
-
-fn settled(count: Int, skipped: Str = "") -> Text {
-  "\{'reply':'settled','count':{count},'skipped':[{skipped}]}"
-}
-
-fn everything() -> List<Text> { sync("cy", 1, cursor: "0@1", limit: 1_000) }
 
 test "a settlement is an ordinary edit, and is only made once" {
   with_villages(() => {
@@ -1500,16 +1086,6 @@ test "a listing that a restore lost can't be settled from, and nor can an outdat
     expect reason_for("office", Settlement { ..s1, name: "s2" }.request()) == "outdated_edition"
     expect settle(s1) == settled(2)
   })
-}
-
-// ## Taking a settlement back
-
-fn unsettled(count: Int, skipped: Str = "") -> Text {
-  "\{'reply':'unsettled','count':{count},'skipped':[{skipped}]}"
-}
-
-fn ambiguous(question: Str, given: Str, edition: Int, could_be: Str) -> Text {
-  "\{'flag':'ambiguous','question':'{question}','given':['{given}'],'edition':{edition},'could_be':[{could_be}]}"
 }
 
 test "a late edit conflicts with a settlement, which then isn't taken back from that record" {
@@ -1624,24 +1200,6 @@ test "in a list, a value is only settled if it could itself mean the choice" {
   })
 }
 
-// ## Settling through failures and races
-
-// Kafr has 120 piped households, which take more than one batch. The scenario is given the request
-// that settles them. Since that was listed, h3 has moved there too.
-fn with_large_village(scenario: fn(Settlement)) {
-  with_villages(() => {
-    records = List.filled_by(118, n => submission("g{n}", "", home("Kafr", "piped")))
-    _ = sync("ann", 1, records)
-    fetch_as("bo", 1, "h3").send(home("Kafr", "piped"))
-    scenario(Settlement { ..s1, as_of: "122@2" })
-  })
-}
-
-// Whether this many records are flagged, and this many versions have been saved.
-fn stands_at(total: Int, versions: Int) -> Bool {
-  flagged(2, `'limit':0`) == [listed(total, water_counts(total, 0), "{versions}@2", more: true)]
-}
-
 test "whatever fails, resending a settlement finishes the job once, and reports all of it" {
   set_time_limit(120s)
   with_large_village(request => {
@@ -1712,8 +1270,6 @@ test "an edit that races the taking back of a settlement isn't erased" {
   })
 }
 
-// ## Downloading only some questions
-
 const amal = `'head':'Amal','size':4,'phone':'111','water':'piped'`
 
 // h1 was begun in edition 1, and then h2 in edition 2.
@@ -1725,8 +1281,6 @@ fn with_households(scenario: fn()) {
     scenario()
   })
 }
-
-fn piped_flag() -> Text { ambiguous("water", "piped", 2, `'standpipe','tap'`) }
 
 // Leaves the label out of each version and cursor.
 fn unlabeled(line: Str) -> Text { line.split('\'').map(part => part.cut('~').0).join("'") }
@@ -1970,32 +1524,6 @@ test "however a tablet's only changes, it catches up on each question that it as
   })
 }
 
-// ## Corrections and late edits
-
-// h1 was begun in edition 1 as Amal, 4, piped, and edition 2 has split piped.
-fn with_ambiguous_water(is_list: Bool, scenario: fn()) {
-  with_short_form(is_list, () => {
-    fetch_as("cy", 1).send(with_water(written("piped", is_list)))
-    revise(2, [split_piped])
-    scenario()
-  })
-}
-
-fn written(choice: Str, is_list: Bool) -> Text {
-  if is_list { "['{choice}']" } else { "'{choice}'" }
-}
-
-const no_water = `'head':'Amal','size':4`
-
-fn with_water(water: Str, head: Str = "Amal") -> Text { "{household(head, 4)},'water':{water}" }
-
-const piped_dismissal = dismissal("ambiguous", "water")
-
-// All that an edition is sent of h1 but its id and version.
-fn h1_in(edition: Int) -> Text { fetch(edition).cut_text("'answers':").1 else "no record" }
-
-fn showing(answers: Str, flags: Str = "") -> Text { "\{{answers}},'flags':[{flags}]}" }
-
 test "undoing a mistaken pick brings the household's answer back, even after a kill" {
   with_ambiguous_water(false, () => {
     var ann = fetch_as("ann", 2, is_numbered: true)
@@ -2041,11 +1569,6 @@ test "a correction doesn't bring back a choice that the tablet has dismissed" {
     ann.send(no_water)
     expect h1_in(1) == showing(no_water)
   })
-}
-
-fn settle_piped(edition: Int, choice: Str) {
-  as_of = version_of("h1", edition)
-  expect settle(Settlement { edition, as_of, choice }) == settled(1)
 }
 
 const merge_into_shared =
