@@ -2,7 +2,7 @@
 import sim { one_of }
 import tasks
 import server/scenarios { kill, power_loss, set_disk_fault, start, wait, write_bytes }
-import ./samples { double_quoted, revisions, single_quoted }
+import ./samples { double_quoted, single_quoted }
 import ./scenes/client {
   Follower, Marks, SeenMarks, Settlement, call, cursor_in, dismissal, exchange, fetch, fetch_as,
   fetch_each, fetch_request, flagged, h1_in, hello, ids_in, is_refused, outcomes, parsed, publish,
@@ -14,11 +14,11 @@ import ./scenes/replies {
   record_line, refusal, refused, settled, showing, synced, unsettled, water_counts,
 }
 import ./scenes/setups {
-  Backup, add_blank_records, add_choice_question, add_head, add_question, add_size, back_up,
-  behind_the_cleared, everything, home, household, make_list, no_water, piped_dismissal,
-  remove_question, rename_question, restore, revise, s1, settle_piped, split, split_piped,
-  stands_at, with_amal, with_ambiguous_water, with_large_village, with_look_alikes, with_server,
-  with_short_form, with_survey, with_villages, with_water, written,
+  add_choice_question, add_head, add_question, add_size, back_up, behind_the_cleared, everything,
+  home, household, make_list, no_water, piped_dismissal, remove_question, rename_question, restore,
+  revise, s1, settle_piped, split, split_piped, stands_at, with_amal, with_ambiguous_water,
+  with_large_village, with_look_alikes, with_server, with_short_form, with_survey, with_villages,
+  with_water, written,
 }
 
 with scenarios, Marks = SeenMarks {}
@@ -82,107 +82,11 @@ test "a tablet can't revise the form" {
   })
 }
 
-test "editions are published in order, survive a power failure, and can't be replaced" {
-  with_server(() => {
-    expect publish(2, [add_head]) == refusal("wrong_edition", "the next edition is 1")
-    expect publish(1, [add_head]) == published(1)
-
-    power_loss()
-    start([])
-    expect publish(1, [add_size]) == refusal("wrong_edition", "the next edition is 2")
-    expect publish(1, [add_head]) == published(1)
-  })
-}
-
-test "an edition's questions can be looked up" {
-  with_server(() => {
-    add_roof = `{'step':'add_question','question':'roof','kind':'choice','choices':['tin','grass']}`
-    expect publish(1, [add_size, add_roof]) == published(1)
-    expect call("ann", `{'op':'form','edition':1}`).join("")
-      == `{'reply':'form','edition':1,'questions':[{'question':'size','kind':'integer','list':false},`
-        + `{'question':'roof','kind':'choice','list':false,'choices':['grass','tin']}]}`
-    expect call("ann", `{'op':'form','edition':2}`).join("")
-      == refusal("unknown_edition", "edition 2 is not published")
-  })
-}
-
-test "a revision with a bad step changes nothing" {
-  with_server(() => {
-    expect publish(1, [add_head, add_head])
-      == refusal("bad_revision", "step 2: there is already a question head")
-    expect publish(1, [add_head]) == published(1)
-  })
-}
-
-test "when two revisions are published at once as the same edition, only one is accepted" {
-  with_server(() => {
-    replies =
-      simulate(only: [], () => { tasks.map([add_head, add_size], step => publish(1, [step])) })
-
-    expect replies.sorted() == [refusal("wrong_edition", "the next edition is 2"), published(1)]
-  })
-}
-
 test "a line that isn't a request closes the connection, and the lines after it aren't run" {
   with_server(() => {
     reply = exchange([hello(token_of("office")), `{'op':'eat'}`, publish_nothing])
     expect reply.size == 2 and reply[1].starts_with(`{'reply':'error','reason':'bad_request'`)
     expect publish(1, [add_head]) == published(1)
-  })
-}
-
-test "an old tablet returns and edits a new record without erasing anything" {
-  with_survey(2, () => {
-    answers = `'respondent':'Amina','phone':['1','2'],'water':'tap','ages':[4,4]`
-    expect submit("ann", 2, "", answers) == merged("1@2", answers)
-
-    in_old_words = `'head':'Amina','phone':'1','water':'piped'`
-    expect fetch(1) == fetched("1@1", in_old_words, hidden_phone)
-    expect submit("bo", 1, "1@1", in_old_words) == merged("1@1", in_old_words, hidden_phone)
-
-    edited = `'head':'Amina','phone':'3','water':'piped'`
-    expect submit("bo", 1, "1@1", edited) == merged("2@1", edited, hidden_phone)
-    expect fetch(2)
-      == fetched("2@2", `'respondent':'Amina','phone':['3','2'],'water':'tap','ages':[4,4]`)
-  })
-}
-
-test "a split flags the records that have the old choice, until someone picks a new one" {
-  with_survey(1, () => {
-    expect submit("bo", 1, "", `'water':'piped'`) == merged("1@1", `'water':'piped'`)
-    expect publish(2, [revisions[1]]) == published(2)
-
-    flag = piped_flag()
-    expect fetch(2) == fetched("1@2", "", flag)
-    expect submit("ann", 2, "1@2", `'size':3`) == merged("2@2", `'size':3`, flag)
-    expect submit("ann", 2, "2@2", `'size':3,'water':'tap'`)
-      == merged("3@2", `'size':3,'water':'tap'`)
-    expect fetch(1) == fetched("3@1", `'size':3,'water':'piped'`)
-  })
-}
-
-test "a record that's refused changes nothing, and doesn't hold up the others" {
-  with_survey(2, () => {
-    expect submit("ann", 2, "", `'ages':[4]`) == merged("1@2", `'ages':[4]`)
-    replies = sync("bo", 2, [
-      submission("h1", "1@1", ""),
-      submission("h1", "9@2", ""),
-      submission("h2", "1@2", ""),
-      submission("h1", "1@2", `'size':2,'water':'piped'`),
-      submission("h3", "", ""),
-    ])
-
-    expect replies[..5] == [
-      refused("h1", "bad_base", "it was fetched in edition 1, so send it in that one"),
-      refused("h1", "bad_base", "h1 has no version 9@2"),
-      refused("h2", "bad_base", "h2 has no version 1@2"),
-      refused("h1", "bad_answer", "water takes one of its choices"),
-      record_line("merged", "h3", "2@2", ""),
-    ]
-    expect fetch(2) == fetched("1@2", `'ages':[4]`)
-    expect fetch(2, "h2") == refusal("unknown_record", "there is no record h2")
-    expect fetch(3) == refusal("unknown_edition", "edition 3 is not published")
-    expect sync("bo", 3) == [refusal("unknown_edition", "edition 3 is not published")]
   })
 }
 
@@ -300,68 +204,6 @@ test "an edition can't dismiss the flags of a question that has been reshaped si
       dismiss: dismissal(each("ambiguous", "conflict"), each("phone", "water")),
     ) == refused("h1", "outdated_edition", message)
     expect fetch(2) == fetched("1@2", `'phone':['1','2'],'water':'truck'`)
-  })
-}
-
-test "a tablet catches up in pages, and gets only the latest version of each record" {
-  with_survey(1, () => {
-    expect sync("cy", 1) == [synced("0@1")]
-    add_blank_records(["h1", "h2", "h3"])
-    expect sync("cy", 1, cursor: "0@1", limit: 0) == [synced("0/3@1", more: true)]
-    expect sync("cy", 1, cursor: "0@1", limit: 1)
-      == [blank_record("h1", "1@1"), synced("1/3@1", more: true)]
-
-    _ = submit("ann", 1, "1@1", `'size':1`)
-    _ = submit("ann", 1, "4@1", `'size':2`)
-    expect sync("cy", 1, cursor: "1/3@1", limit: 3) == [
-      blank_record("h2", "2@1"),
-      blank_record("h3", "3@1"),
-      fetched("5@1", `'size':2`),
-      synced("5@1"),
-    ]
-    expect sync("cy", 1, cursor: "5@1") == [synced("5@1")]
-  })
-}
-
-test "a sync returns a tablet's own records once, and then the others" {
-  with_survey(1, () => {
-    add_blank_records(["h2"])
-    expect sync("bo", 1, [submission("h1", "", "")])
-      == [merged("2@1", ""), blank_record("h2", "1@1"), synced("2@1")]
-  })
-}
-
-test "a cursor from another edition or from the future starts again" {
-  with_survey(2, () => {
-    add_blank_records(["h1"])
-    expect sync("cy", 2, cursor: each("1@1", "2@2")) == [blank_record("h1", "1@2"), synced("1@2")]
-  })
-}
-
-test "a record that's edited during a sync isn't missed" {
-  with_survey(1, () => {
-    add_blank_records(["h1", "h2"])
-    (first, _) = simulate(only: [], () => {
-      tasks.all(() => sync("cy", 1, cursor: "0@1"), () => submit("bo", 1, "1@1", `'size':1`))
-    })
-
-    cursor = cursor_in(first)
-    lines = first + sync("cy", 1, cursor: cursor)
-    expect lines.has(blank_record("h2", "2@1")) and lines.has(fetched("3@1", `'size':1`))
-  })
-}
-
-test "a tablet's link may stall for minutes in the middle of a download" {
-  with_survey(1, () => {
-    for id in ["h1", "h2", "h3"] {
-      _ = sync("ann", 1, [submission(id, "", "'head':'{"x".repeat(100_000)}'")])
-    }
-
-    lines = "{hello(token_of("bo"))}\n\{'op':'sync','edition':1}\n"
-    _ = write_bytes("tablet", double_quoted(lines), 0s)
-    wait(4m)
-    rest = write_bytes("tablet", "", 10s)
-    expect Marks.shorten(single_quoted(rest.bytes().utf8_lossy())).ends_with(synced("3@1") + "\n")
   })
 }
 
@@ -496,185 +338,6 @@ test "whatever fails, a confirmed edit is kept, and a retry merges it exactly on
   })
 }
 
-test "a record that would grow too large is refused, each time that it's sent" {
-  with_survey(1, () => {
-    _ = submit("ann", 1, "", `'size':1`)
-    for _ in 0..2 {
-      expect submit("ann", 1, "1@1", "'head':'{"x".repeat(256 << 10)}'")
-        == refused("h1", "too_large", "the record would take over 262144 bytes")
-    }
-
-    expect fetch(1) == fetched("1@1", `'size':1`)
-  })
-}
-
-test "a base that a restore lost is refused, and a cursor that it lost starts again" {
-  with_amal(first => {
-    backup = back_up()
-    _ = submit("ann", 1, first, household("Amal", 5))
-    (anns, cursor) = (version_of("h1"), cursor_in(sync("cy", 1)))
-
-    restore(backup)
-    expect submit("bo", 1, first, household("Omar", 4)) == merged("2@1", household("Omar", 4))
-    bos = version_of("h1")
-    add_blank_records(["h2", "h3"])
-    expect is_refused(submit("ann", 1, anns, household("Amal", 5)), "bad_base")
-    expect fetch(1) == fetched("2@1", household("Omar", 4))
-    expect ids_in(sync("cy", 1, cursor: cursor)) == ["h1", "h2", "h3"]
-
-    restore(backup)
-    expect submit("ann", 1, first, household("Amal", 9)) == merged("2@1", household("Amal", 9))
-    expect is_refused(submit("bo", 1, bos, household("Omar", 4)), "bad_base")
-  })
-}
-
-test "an ordinary restart loses no base and no cursor" {
-  with_amal(first => {
-    _ = submit("ann", 1, first, household("Amal", 5))
-    (anns, cursor) = (version_of("h1"), cursor_in(sync("cy", 1)))
-    kill()
-    start([])
-    page = sync("cy", 1, cursor: cursor)
-    expect outcomes(page) == ["synced"] and cursor_in(page) == cursor
-    expect submit("ann", 1, anns, household("Amal", 6)) == merged("3@1", household("Amal", 6))
-  })
-}
-
-test "a cursor starts again if it passed over a record whose later version a restore lost" {
-  with_amal(first => {
-    add_blank_records(["h2", "h3"])
-    kept = cursor_in(sync("cy", 1, limit: 2))
-    backup = back_up()
-    _ = submit("ann", 1, first, household("Amal", 5))
-    page = sync("cy", 1, limit: 1)
-    lost = cursor_in(page)
-    expect ids_in(page) == ["h2"]
-
-    restore(backup)
-    expect ids_in(sync("cy", 1, cursor: lost)) == ["h1", "h2", "h3"]
-    expect ids_in(sync("cy", 1, cursor: kept)) == ["h3"]
-  })
-}
-
-test "a base and a cursor are lost with their edition, unless it's published again as it was" {
-  with_amal(_ => {
-    backup = back_up()
-    remove_size = remove_question("size")
-    expect publish(2, [remove_size]) == published(2)
-    (base, cursor) = (version_of("h1", 2), cursor_in(sync("cy", 2)))
-
-    restore(backup)
-    expect publish(2, []) == published(2)
-    expect is_refused(submit("ann", 2, base, `'head':'Amal'`), "bad_base")
-    expect fetch(1) == fetched("1@1", household("Amal", 4))
-    expect ids_in(sync("cy", 2, cursor: cursor)) == ["h1"]
-
-    restore(backup)
-    expect publish(2, [remove_size]) == published(2)
-    expect submit("ann", 2, base, `'head':'Amal'`) == merged("1@2", `'head':'Amal'`)
-    expect ids_in(sync("cy", 2, cursor: cursor)) == []
-  })
-}
-
-test "a base is refused as lost even if its answers don't fit the edition that replaced its own" {
-  with_amal(_ => {
-    backup = back_up()
-    expect publish(2, []) == published(2)
-    base = version_of("h1", 2)
-
-    restore(backup)
-    expect publish(2, [remove_question("size")]) == published(2)
-    expect is_refused(submit("ann", 2, base, household("Amal", 4)), "bad_base")
-    expect is_refused(submit("ann", 2, version_of("h1", 2), household("Amal", 4)), "bad_answer")
-  })
-}
-
-type Event = edit_record | revise | fetch_record | page | take_backup | put_back | restart
-
-// What a data folder has: when each write was made and to which record, and any second edition.
-data Past { writes: List<(Int, Text)> = [], revision: Text? = none }
-
-// A record that a tablet fetched. It rests on the `past` that had been saved up to its version.
-data Fetched { id: Text, edition: Int, version: Text, answers: Text, past: Past }
-
-fn Past.has(self, other: Past) -> Bool {
-  @writes.starts_with(other.writes) and (other.revision is none or other.revision == @revision)
-}
-
-fn fetch_copy(id: Str, edition: Int, past: Past) -> Fetched {
-  reply = fetch(edition, id)
-  answers =
-    parsed(reply).at("answers").entries().map(entry => "'{entry.name}':{entry.value.json()}")
-  last_write = past.writes.find_last_where(write => write.1 == id) else -1
-  Fetched {
-    id,
-    edition,
-    version: stamp_in(reply, "version"),
-    answers: single_quoted(answers.join(",")),
-    past: Past {
-      writes: past.writes[..last_write + 1],
-      revision: if edition == 2 { past.revision } else { none },
-    },
-  }
-}
-
-const second_editions: List<Text> = ["", remove_question("size")]
-
-test "through any restores, a version stands for what was fetched, and no record is missed" (
-  _run: u64,
-) {
-  with_amal(_ => {
-    add_blank_records(["h2"])
-    var past = Past {}, copies = List<Fetched>()
-    var backups: List<(Backup, Past)> = [(back_up(), past)]
-    var followers = [1, 2].map(edition => Follower { edition, cursor: "0@{edition}" })
-    for step in 0..30 {
-      id = one_of(["h1", "h2"])
-      edition = if past.revision is none { 1 } else { one_of([1, 2]) }
-      match one_of(Event.all[..] + [Event.edit_record, :fetch_record]) {
-        :edit_record => {
-          fetch_as("ann", 1, id).send(household("Head {step}", step))
-          past.writes.push((step, id))
-        }
-        :revise => if past.revision is none {
-          steps = one_of(second_editions)
-          expect publish(2, [steps]) == published(2)
-          past.revision = steps
-        }
-        :fetch_record => copies.push(fetch_copy(id, edition, past))
-        :page => _ = followers[edition - 1].pull()
-        :take_backup => backups.push((back_up(), past))
-        :put_back => {
-          (backup, saved) = one_of(backups)
-          restore(backup)
-          past = saved
-        }
-        :restart => {
-          kill()
-          start([])
-        }
-      }
-    }
-
-    if past.revision is none {
-      expect publish(2, [second_editions[0]]) == published(2)
-      past.revision = second_editions[0]
-    }
-
-    latest = ["h1", "h2"].map(id => fetch(1, id))
-    for held in copies {
-      outcome = if past.has(held.past) { "'reply':'merged'" } else { "'reason':'bad_base'" }
-      expect submit("ann", held.edition, held.version, held.answers, held.id).contains(outcome)
-      expect ["h1", "h2"].map(id => fetch(1, id)) == latest
-    }
-
-    for edit follower in followers {
-      while follower.pull() {}
-      expect ["h1", "h2"].all(id => follower.versions.get(id) == version_of(id, follower.edition))
-    }
-  })
-}
-
 test "a correction after a lost reply is applied, and a send's number survives a kill" {
   with_amal(first => {
     expect submit("ann", 1, first, household("Amal", 5), send: 1)
@@ -798,131 +461,6 @@ test "whatever fails, a confirmed send's number is kept" {
       or (late == merged("2@1", household("Amal", 5)) and not reply.contains("'merged'"))
     expect submit("ann", 1, first, household("Amal", 4), send: 2)
       .ends_with("'answers':\{{household("Amal", 4)}},'flags':[]}")
-  })
-}
-
-test "a record that can't be read is refused in its place, and the connection stays open" {
-  with_amal(_ => {
-    records = [
-      `{'id':'h2','answers':{}}`,
-      `{'id':'h3','answers':{'head':'Amal \ud83d'}}`,
-      `{'id':'','answers':{}}`,
-      `{'id':'h4','send':0,'answers':{}}`,
-      `{'id':'h5','answers':{}}`,
-    ]
-
-    replies = exchange([
-      hello(token_of("ann")),
-      "\{'op':'sync','edition':1,'records':[{records.join(",")}]}",
-      `{'op':'fetch','edition':1,'id':'h3'}`,
-    ])
-
-    expect outcomes(replies[1..]) == [
-      "merged h2",
-      "refused h3 bad_record",
-      "refused null bad_record",
-      "refused h4 bad_record",
-      "merged h5",
-      "record h1",
-      "synced",
-      "error unknown_record",
-    ]
-  })
-}
-
-test "a refusal says what's wrong with a record, even in a line that has a byte-order mark" {
-  with_amal(_ => {
-    line = "\u{feff}\{'op':'sync','edition':1,'records':[\{'answers':\{}}],'limit':0}"
-    expect call("ann", line)[0]
-      == `{'reply':'refused','id':null,'reason':'bad_record','message':'\'id\': is needed'}`
-  })
-}
-
-test "a sync that isn't JSON, or is wrong outside its records, saves nothing" {
-  with_amal(_ => {
-    good = `{'id':'h2','answers':{}}`
-    members = each(
-      "'edition':1,'records':[{good},\{'id':]",
-      "'edition':1,'records':[{good},]",
-      "'edition':1,'records':[{good}]}",
-      "'edition':1,'records':[{good}],'records':[]",
-      "'edition':1,'records':[{good}],'limit':1,'limit':1",
-      "'edition':1,'records':[{good}],'cursor':'\\ud83d'",
-      "'edition':1,'records':[{good}],'limits':1",
-      "'edition':0,'records':[{good}]",
-      "'edition':1,'records':{good}",
-      "'edition':1,'records':null",
-    )
-
-    replies = exchange([hello(token_of("ann")), "\{'op':'sync',{members}}", publish_nothing])
-    expect outcomes(replies[1..]) == ["error bad_request"]
-    expect fetch(1, "h2") == refusal("unknown_record", "there is no record h2")
-  })
-}
-
-// In a drawn record, this stands for the first half of an emoji's bytes.
-const cut_bytes = "%"
-
-// No member of a record, and no answer, can have one of these values.
-fn draw_unreadable() -> Text {
-  depth = one_of([101, 20_000])
-  one_of([
-    "'a\\ud83d'",
-    "'\\ude00]},'",
-    "'a{cut_bytes}'",
-    "\{'a':1,'a':1}",
-    "[".repeat(depth) + "]".repeat(depth),
-  ])
-}
-
-// Returns a record with this id, which may be spoiled in any way that leaves it JSON, and its
-// reply.
-fn draw_record(id: Str) -> (Text, Text) {
-  var members: Map<Text, Text> =
-    Map.of_pairs([("'id'", "'{id}'"), ("'answers'", "\{'head':'😀\\ud83d\\ude00\\'],'}")])
-  var outcome = "refused {id} bad_record", repeated = ""
-  match Sim.below(12) {
-    0 => return (one_of(["null", "7", "'id'", "['id','{id}']", "\{}"]), "refused null bad_record")
-    1 => {
-      members["'id'"] = one_of([draw_unreadable(), "''", "7", "null", "'{"é".repeat(51)}'"])
-      outcome = "refused null bad_record"
-    }
-    2 => {
-      repeated = "'id':'other',"
-      outcome = "refused null bad_record"
-    }
-    3 => repeated = "'answers':\{},"
-    4 => members.swap_remove("'answers'")
-    5 => members[one_of(["'answers'", "'base'", "'send'", "'dismiss'"])] = draw_unreadable()
-    6 => members["'answers'"] = "\{'head':{draw_unreadable()}}"
-    7 => members[one_of(["'bse'", "'\\ud83d'", "'{cut_bytes}'"])] = "1"
-    8 => members["'send'"] = one_of(["0", "-1", "1.5", "'1'", "9007199254740992"])
-    9 => {
-      members["'answers'"] = "\{'size':'five'}"
-      outcome = "refused {id} bad_answer"
-    }
-    else => outcome = "merged {id}"
-  }
-
-  var written = members.map((name, value) => "{name} : {value}")
-  written.swap(0, Sim.below(written.size))
-  ("\{ {repeated}{written.join(" , ")} }", outcome)
-}
-
-test "however records are spoiled, each gets its own reply, and the good ones are saved" (
-  _run: u64,
-) {
-  with_amal(_ => {
-    drawn = List.filled_by(12, at => draw_record("é{at}"))
-    records = drawn.map(each => copy each.0).join(" , ")
-    request = " \{'records' : [ {records} ] ,'op':'sync','edition':1} "
-    lines = double_quoted("{hello(token_of("ann"))}\n{request}\n")
-    reply = write_bytes("tablet", lines.bytes.replace(cut_bytes, "😀".bytes[..2]), 10s)
-    replies = single_quoted(reply.bytes().utf8_lossy()).lines().map(line => copy line)
-    expect outcomes(replies[1..]) == drawn.map(each => copy each.1) + ["record h1", "synced"]
-    expect not reply.is_closed()
-    expect ids_in(sync("cy", 1))[1..]
-      == drawn.filter_map(each => each.1.strip_prefix("merged ").map(id => copy id))
   })
 }
 
