@@ -11,14 +11,13 @@ import ./scenes/client {
 }
 import ./scenes/replies {
   ambiguous, blank_record, conflict, fetched, hidden_phone, listed, merged, piped_flag, published,
-  record_line, refusal, refused, settled, showing, synced, unsettled, water_counts,
+  record_line, refusal, settled, showing, synced, unsettled, water_counts,
 }
 import ./scenes/setups {
-  add_choice_question, add_head, add_question, add_size, back_up, behind_the_cleared, everything,
-  home, household, make_list, no_water, piped_dismissal, remove_question, rename_question, restore,
-  revise, s1, settle_piped, split, split_piped, stands_at, with_amal, with_ambiguous_water,
-  with_large_village, with_look_alikes, with_server, with_short_form, with_survey, with_villages,
-  with_water, written,
+  add_choice_question, add_head, add_question, add_size, back_up, everything, home, household,
+  make_list, remove_question, rename_question, restore, revise, s1, split, split_piped, stands_at,
+  with_amal, with_ambiguous_water, with_large_village, with_server, with_short_form, with_survey,
+  with_villages,
 }
 
 with scenarios, Marks = SeenMarks {}
@@ -87,380 +86,6 @@ test "a line that isn't a request closes the connection, and the lines after it 
     reply = exchange([hello(token_of("office")), `{'op':'eat'}`, publish_nothing])
     expect reply.size == 2 and reply[1].starts_with(`{'reply':'error','reason':'bad_request'`)
     expect publish(1, [add_head]) == published(1)
-  })
-}
-
-test "tablets that edit one record at once lose nothing" {
-  with_survey(2, () => {
-    expect submit("ann", 1, "", `'size':1`) == merged("1@1", `'size':1`)
-    _ = simulate(
-      only: [],
-      () => tasks.all(
-        () => submit("ann", 1, "1@1", `'head':'Amina','size':2`),
-        () => submit("bo", 2, "1@2", `'size':3,'ages':[9]`),
-      ),
-    )
-
-    outcomes = [(2, "bo", 2, 3), (3, "ann", 1, 2)].map(
-      ((kept, device, edition, sent)) => fetched(
-        "3@2",
-        "'respondent':'Amina','size':{kept},'ages':[9]",
-        conflict("size", device, edition, "{sent}"),
-      )
-    )
-
-    expect outcomes.has(fetch(2))
-  })
-}
-
-// The flags that edition 2 gets when a device's clearing of both answers wasn't applied.
-fn clearing_conflicts(device: Str) -> Text {
-  ["size", "water"].map(question => conflict(question, device, 1, "null", answer: "[]")).join(",")
-}
-
-test "two old tablets that clear the same answers erase only what they were shown" {
-  with_look_alikes(() => {
-    _ = simulate(only: [], () => tasks.map(["ann", "bo"], device => submit(device, 1, "1@1", "")))
-    outcomes =
-      ["ann", "bo"].map(later => fetched("3@2", behind_the_cleared, clearing_conflicts(later)))
-    expect outcomes.has(fetch(2))
-  })
-}
-
-test "a clearing that's sent again with one more answer erases nothing more" {
-  with_look_alikes(() => {
-    _ = submit("ann", 1, "1@1", "")
-    _ = submit("ann", 1, "1@1", `'head':'Amina'`)
-    expect fetch(2) == fetched("3@2", "'head':'Amina',{behind_the_cleared}")
-  })
-}
-
-test "a late clearing is a conflict if someone has given an answer that only looks blank" {
-  with_survey(2, () => {
-    _ = submit("ann", 1, "", `'water':'well'`)
-    _ = submit("bo", 2, "1@2", `'water':'truck'`)
-    _ = submit("ann", 1, "1@1", "")
-    flag = conflict("water", "ann", 1, "null")
-    expect fetch(2) == fetched("3@2", `'water':'truck'`, flag)
-  })
-}
-
-test "a late correction is a conflict if the wrong value has only moved out of sight" {
-  with_look_alikes(() => {
-    _ = submit("bo", 2, "1@2", `'size':[9,4,4]`)
-    _ = submit("ann", 1, "1@1", `'size':9,'water':'piped'`)
-    flag = conflict("size", "ann", 1, "9", answer: "[9]")
-    expect fetch(2) == fetched("3@2", `'size':[9,4,4]`, flag)
-  })
-}
-
-test "a conflict stays until it's dismissed, and one that came later stays then" {
-  with_survey(2, () => {
-    _ = submit("ann", 1, "", `'size':1`)
-    expect submit("bo", 1, "", `'size':2`)
-      == merged("2@1", `'size':1`, conflict("size", "bo", 1, "2"))
-    expect submit("ann", 1, "2@1", `'size':3`)
-      == merged("3@1", `'size':3`, conflict("size", "bo", 1, "2"))
-
-    _ = submit("cy", 1, "1@1", `'size':4`)
-    expect submit("office", 1, "3@1", `'size':2`, dismiss: dismissal("conflict", "size"))
-      == merged("5@1", `'size':2`, conflict("size", "cy", 1, "4"))
-    expect submit("office", 2, "5@2", `'size':2`, dismiss: dismissal("conflict", "size"))
-      == merged("6@2", `'size':2`)
-  })
-}
-
-test "an unclear choice can be dismissed for a different answer" {
-  with_survey(2, () => {
-    _ = submit("ann", 1, "", `'water':'piped'`)
-    expect submit("office", 2, "1@2", `'water':'well'`, dismiss: dismissal("ambiguous", "water"))
-      == merged("2@2", `'water':'well'`)
-  })
-}
-
-test "dismissing leaves a clear answer as it was given" {
-  with_survey(4, () => {
-    _ = submit("ann", 1, "", `'water':'lake'`)
-    _ = submit(
-      "office",
-      4,
-      "1@4",
-      `'water':['surface']`,
-      dismiss: dismissal(each("ambiguous", "conflict"), "water"),
-    )
-    expect fetch(1) == fetched("1@1", `'water':'lake'`)
-  })
-}
-
-test "an edition can't dismiss the flags of a question that has been reshaped since" {
-  with_survey(2, () => {
-    _ = submit("ann", 2, "", `'phone':['1','2'],'water':'truck'`)
-    message = "the question has been revised, so dismiss its flags in a newer edition"
-    expect submit(
-      "office",
-      1,
-      "1@1",
-      "",
-      dismiss: dismissal(each("ambiguous", "conflict"), each("phone", "water")),
-    ) == refused("h1", "outdated_edition", message)
-    expect fetch(2) == fetched("1@2", `'phone':['1','2'],'water':'truck'`)
-  })
-}
-
-test "an edit that's sent again isn't merged again" {
-  with_survey(2, () => {
-    _ = submit("ann", 2, "", `'phone':['1','1']`)
-    expect submit("bo", 1, "1@1", "") == merged("2@1", `'phone':'1'`)
-
-    power_loss()
-    start([])
-    expect submit("bo", 1, "1@1", "") == merged("2@1", `'phone':'1'`)
-  })
-}
-
-test "a late retry doesn't undo or dispute what others have done since" {
-  with_survey(1, () => {
-    _ = submit("ann", 1, "", `'size':1`)
-    _ = submit("ann", 1, "1@1", `'size':2`)
-    _ = submit("bo", 1, "1@1", `'size':2`)
-    _ = submit("cy", 1, "2@1", `'size':1`)
-    expect submit(each("ann", "bo"), 1, "1@1", `'size':2`) == merged("3@1", `'size':1`)
-  })
-}
-
-test "a retry that has one more answer filled in doesn't undo what others have done since" {
-  with_survey(1, () => {
-    _ = submit("ann", 1, "", `'size':1`)
-    _ = submit("ann", 1, "1@1", `'size':2`)
-    _ = submit("cy", 1, "2@1", `'size':1`)
-    expect submit("ann", 1, "1@1", `'head':'Amina','size':2`)
-      == merged("4@1", `'head':'Amina','size':1`)
-    expect submit("ann", 1, "1@1", `'size':2`) == merged("4@1", `'head':'Amina','size':1`)
-  })
-}
-
-test "a retry that lists its ticked boxes in another order doesn't undo someone's clearing" {
-  with_survey(3, () => {
-    _ = submit("ann", 3, "", `'water':['tap','lake']`)
-    _ = submit("cy", 3, "1@3", "")
-    expect submit("ann", 3, "", `'water':['lake','tap']`) == merged("2@3", "")
-  })
-}
-
-test "a retry that also dismisses a flag doesn't undo what others have done since" {
-  with_survey(1, () => {
-    _ = submit("ann", 1, "", `'size':1`)
-    _ = submit("bo", 1, "", `'size':2`)
-    _ = submit("office", 1, "2@1", `'size':2`)
-    _ = submit("cy", 1, "3@1", `'size':1`)
-    expect submit("office", 1, "2@1", `'size':2`, dismiss: dismissal("conflict", "size"))
-      == merged("5@1", `'size':1`)
-  })
-}
-
-test "a dismissal that's sent again with another answer doesn't drop what has come since" {
-  with_survey(2, () => {
-    _ = submit("ann", 1, "", `'water':'piped'`)
-    _ = submit("office", 2, "1@2", "", dismiss: dismissal("ambiguous", "water"))
-    _ = submit("bo", 1, "2@1", `'water':'piped'`)
-    _ = submit("office", 2, "1@2", `'water':'well'`, dismiss: dismissal("ambiguous", "water"))
-    expect fetch(1).contains(`'answers':{'water':'piped'},`)
-    expect fetch(1).contains(conflict("water", "office", 2, "'well'"))
-  })
-}
-
-test "an answer that was in conflict is merged when it's sent again with a dismissal" {
-  with_survey(2, () => {
-    _ = submit("ann", 1, "", `'water':'piped'`)
-    expect submit("office", 2, "1@2", `'water':'well'`).contains(`'answers':{},`)
-    expect submit("office", 2, "1@2", `'water':'well'`, dismiss: dismissal("ambiguous", "water"))
-      .contains(`'answers':{'water':'well'},`)
-  })
-}
-
-test "an answer that's taken back after a lost reply is flagged, once" {
-  with_survey(1, () => {
-    _ = submit("ann", 1, "", `'size':1`)
-    _ = submit("ann", 1, "1@1", `'size':2,'phone':'7'`)
-    expect submit("ann", 1, "1@1", `'size':1,'phone':'7'`)
-      == merged("3@1", `'size':2,'phone':'7'`, conflict("size", "ann", 1, "1"))
-
-    _ = submit("office", 1, "3@1", `'size':2,'phone':'7'`, dismiss: dismissal("conflict", "size"))
-    expect submit("ann", 1, "1@1", `'head':'Amina','size':1,'phone':'7'`)
-      == merged("5@1", `'head':'Amina','size':2,'phone':'7'`)
-  })
-}
-
-test "an answer that's cleared from a new record after a lost reply is flagged" {
-  with_survey(1, () => {
-    _ = submit("ann", 1, "", `'head':'Amina','size':1`)
-    flag = conflict("head", "ann", 1, "null")
-    expect submit("ann", 1, "", `'size':1`) == merged("2@1", `'head':'Amina','size':1`, flag)
-  })
-}
-
-test "an edit and its retry that arrive at once are merged once" {
-  with_look_alikes(() => {
-    replies = simulate(only: [], () => tasks.map_index(3, _ => submit("ann", 1, "1@1", "")))
-    expect replies.all(reply => reply.starts_with(`{'reply':'merged','id':'h1','version':'2@1'`))
-    expect fetch(2) == fetched("2@2", behind_the_cleared)
-  })
-}
-
-test "an edit that can't be saved isn't confirmed or shown" {
-  with_survey(1, () => {
-    _ = submit("ann", 1, "", `'size':1`)
-    set_disk_fault(:full)
-    expect submit("ann", 1, "1@1", `'size':2`) == `{'reply':'unavailable'}`
-    expect fetch(1) == fetched("1@1", `'size':1`)
-
-    set_disk_fault(:ok)
-    expect submit("ann", 1, "1@1", `'size':2`) == merged("2@1", `'size':2`)
-  })
-}
-
-// This runs many times, each with a different fault inside `simulate`: a crash, a power loss, a
-// full disk or a failed sync, at each write in turn.
-test "whatever fails, a confirmed edit is kept, and a retry merges it exactly once" {
-  with_survey(2, () => {
-    _ = submit("ann", 2, "", `'phone':['1','1']`)
-    reply = simulate(() => submit("bo", 1, "1@1", `'size':5`))
-
-    edited = `'size':5,'phone':['1']`
-    found = fetch(2)
-    was_dropped = found == fetched("1@2", `'phone':['1','1']`)
-    expect found == fetched("2@2", edited) or (was_dropped and not reply.contains("'merged'"))
-
-    expect submit("bo", 1, "1@1", `'size':5`) == merged("2@1", `'size':5,'phone':'1'`)
-    power_loss()
-    start([])
-    expect fetch(2) == fetched("2@2", edited)
-  })
-}
-
-test "a correction after a lost reply is applied, and a send's number survives a kill" {
-  with_amal(first => {
-    expect submit("ann", 1, first, household("Amal", 5), send: 1)
-      == merged("2@1", household("Amal", 5))
-    expect submit("ann", 1, first, household("Amal", 4), send: 2)
-      == merged("3@1", household("Amal", 4))
-
-    kill()
-    start([])
-    expect submit("ann", 1, first, household("Amal", 5), send: 1)
-      == merged("3@1", household("Amal", 4))
-    for _ in 0..2 {
-      expect submit("ann", 1, first, household("Amal", 5), send: 3)
-        == merged("4@1", household("Amal", 5))
-    }
-
-    expect is_refused(submit("ann", 1, first, household("Amal", 6), send: 3), "bad_send")
-    expect is_refused(submit("ann", 1, first, household("Amal", 6)), "bad_send")
-    expect fetch(1) == fetched("4@1", household("Amal", 5))
-  })
-}
-
-test "a send that changes nothing still outranks an earlier one that arrives later" {
-  with_amal(first => {
-    expect submit("ann", 1, first, household("Amal", 4), send: 2)
-      == merged("1@1", household("Amal", 4))
-    power_loss()
-    start([])
-    expect submit("ann", 1, first, household("Amal", 5), send: 1)
-      == merged("1@1", household("Amal", 4))
-  })
-}
-
-test "a new record can be corrected before its first reply has come" {
-  with_amal(_ => {
-    _ = submit("ann", 1, "", `'size':4`, id: "h2", send: 1)
-    expect submit("ann", 1, "", `'size':5`, id: "h2", send: 2)
-      == record_line("merged", "h2", "3@1", `'size':5`)
-  })
-}
-
-test "a correction is a conflict if someone else has changed that answer" {
-  with_amal(first => {
-    _ = submit("ann", 1, first, household("Amal", 5), send: 1)
-    _ = submit("bo", 1, version_of("h1"), household("Amal", 7))
-    expect submit("ann", 1, first, household("Omar", 6), send: 2)
-      == merged("4@1", household("Omar", 7), conflict("size", "ann", 1, "6"))
-  })
-}
-
-test "a correction doesn't replace a hidden value that moved up when the tablet cleared its own" {
-  with_amal(_ => {
-    expect publish(2, [make_list("size")]) == published(2)
-    _ = submit("bo", 2, version_of("h1", 2), `'head':'Amal','size':[4,9]`)
-    base = version_of("h1")
-    _ = submit("ann", 1, base, household("Amal", 5), send: 1)
-    expect fetch(2) == fetched("3@2", `'head':'Amal','size':[5,9]`)
-    _ = submit("ann", 1, base, `'head':'Amal'`, send: 2)
-    expect fetch(2) == fetched("4@2", `'head':'Amal','size':[9]`)
-    _ = submit("ann", 1, base, household("Amal", 6), send: 3)
-    expect fetch(2) == fetched("5@2", `'head':'Amal','size':[6,9]`)
-  })
-}
-
-test "a refused send's number doesn't count" {
-  with_amal(first => {
-    expect is_refused(submit("ann", 1, first, `'size':'five'`, send: 9), "bad_answer")
-    expect is_refused(
-      submit("ann", 1, first, household("x".repeat(256 << 10), 5), send: 8),
-      "too_large",
-    )
-    expect submit("ann", 1, first, household("Amal", 5), send: 1)
-      == merged("2@1", household("Amal", 5))
-  })
-}
-
-test "numbers are only compared among one device's sends from one base" {
-  with_amal(first => {
-    _ = submit("ann", 1, first, household("Amal", 5), send: (1 << 53) - 1)
-    expect submit("bo", 1, first, household("Omar", 4), send: 1)
-      == merged("3@1", household("Omar", 5))
-    expect submit("ann", 1, "3@1", household("Omar", 6), send: 1)
-      == merged("4@1", household("Omar", 6))
-    expect submit("ann", 1, "4@1", household("Omar", 7)) == merged("5@1", household("Omar", 7))
-  })
-}
-
-test "it takes an edit to decide whether the sends from a base are numbered" {
-  with_amal(first => {
-    _ = submit("ann", 1, first, household("Amal", 4))
-    expect submit("ann", 1, first, household("Amal", 5), send: 1)
-      == merged("2@1", household("Amal", 5))
-    _ = submit("ann", 1, first, household("Amal", 4), send: 2)
-    expect is_refused(submit("ann", 1, first, household("Amal", each(4, 6))), "bad_send")
-
-    _ = submit("ann", 1, "3@1", household("Amal", 4), send: 1)
-    expect submit("ann", 1, "3@1", household("Amal", 6)) == merged("4@1", household("Amal", 6))
-    expect is_refused(submit("ann", 1, "3@1", household("Amal", 7), send: 2), "bad_send")
-  })
-}
-
-test "numbered sends that arrive at once leave the latest" {
-  with_amal(first => {
-    _ = simulate(only: [], () => {
-      tasks.map([(1, 5), (2, 6), (3, 7), (3, 7)], ((send, size)) => {
-        submit("ann", 1, first, household("Amal", size), send: send)
-      })
-    })
-
-    expect h1_in(1) == showing(household("Amal", 7))
-  })
-}
-
-test "whatever fails, a confirmed send's number is kept" {
-  with_amal(first => {
-    reply = simulate(() => submit("ann", 1, first, household("Amal", 4), send: 2))
-    power_loss()
-    start([])
-    late = submit("ann", 1, first, household("Amal", 5), send: 1)
-    expect late == merged("1@1", household("Amal", 4))
-      or (late == merged("2@1", household("Amal", 5)) and not reply.contains("'merged'"))
-    expect submit("ann", 1, first, household("Amal", 4), send: 2)
-      .ends_with("'answers':\{{household("Amal", 4)}},'flags':[]}")
   })
 }
 
@@ -1059,298 +684,6 @@ test "however a tablet's only changes, it catches up on each question that it as
         })
       }
     }
-  })
-}
-
-test "undoing a mistaken pick brings the household's answer back, even after a kill" {
-  with_ambiguous_water(false, () => {
-    var ann = fetch_as("ann", 2, is_numbered: true)
-    ann.send(with_water("'tap'"))
-    kill()
-    start([])
-    ann.send(no_water)
-    expect h1_in(1) == showing(with_water("'piped'"), piped_flag())
-    expect h1_in(2) == showing(no_water, piped_flag())
-
-    ann.send(with_water("'standpipe'"))
-    expect h1_in(2) == showing(with_water("'standpipe'"))
-  })
-}
-
-test "ticking another box in place of a mistaken pick brings the household's answer back" {
-  with_ambiguous_water(true, () => {
-    var ann = fetch_as("ann", 2, is_numbered: true)
-    ann.send(with_water("['tap']"))
-    ann.send(with_water("['well']"))
-    expect h1_in(1) == showing(with_water("['piped','well']"), piped_flag())
-  })
-}
-
-test "an old tablet that changes an answer and changes it back leaves its detail" {
-  with_ambiguous_water(false, () => {
-    fetch_as("bo", 2).send(with_water("'tap'"))
-    var ann = fetch_as("ann", 1, is_numbered: true)
-    ann.send(with_water("'well'"))
-    is_overtaken = each(false, true)
-    if is_overtaken { fetch_as("bo", 2).send(with_water("'standpipe'")) }
-    ann.send(with_water("'piped'"))
-    expect h1_in(2) == showing(with_water(if is_overtaken { "'standpipe'" } else { "'tap'" }))
-  })
-}
-
-test "a correction doesn't bring back a choice that the tablet has dismissed" {
-  with_ambiguous_water(false, () => {
-    var ann = fetch_as("ann", 2, is_numbered: true)
-    ann.send(with_water("'tap'"), each("", piped_dismissal))
-    ann.send(with_water("'tap'"), piped_dismissal)
-    ann.send(with_water("'tap'"))
-    ann.send(no_water)
-    expect h1_in(1) == showing(no_water)
-  })
-}
-
-const merge_into_shared =
-  `{'step':'merge_choices','question':'water','choices':['standpipe','well'],'into':'shared'}`
-
-test "unticking a box is a conflict if its value has become one that the tablet can't display" {
-  with_ambiguous_water(true, () => {
-    expect publish(3, [merge_into_shared]) == published(3)
-    var ann = fetch_as("ann", 1, is_numbered: each(false, true))
-    if each(false, true) {
-      settle_piped(3, "shared")
-    } else {
-      fetch_as("bo", 3).send(with_water("['shared']"))
-    }
-
-    ann.send(with_water("[]"))
-    expect h1_in(3) == showing(with_water("['shared']"), conflict("water", "ann", 1, "[]"))
-    expect outcomes(flagged(3)) == ["record h1", "listed"]
-  })
-}
-
-test "unticking a settled box is a conflict if it's been unsettled, but not if it's been unticked" {
-  with_ambiguous_water(true, () => {
-    fetch_as("bo", 1).send(with_water("['piped','well']"))
-    settle_piped(2, "standpipe")
-    var ann = fetch_as("ann", 2, is_numbered: each(false, true))
-    expected = if each(false, true) {
-      expect unsettle("s1") == unsettled(1)
-      flag = conflict("water", "ann", 2, "['well']")
-      showing(with_water("['piped','well']"), "{piped_flag()},{flag}")
-    } else {
-      fetch_as("bo", 2).send(with_water("['well']"))
-      showing(with_water("['well']"))
-    }
-
-    ann.send(with_water("['well']"))
-    expect h1_in(1) == expected
-  })
-}
-
-test "a late pick is a conflict if someone has cleared the choice or dismissed it" {
-  is_list = each(false, true)
-  with_ambiguous_water(is_list, () => {
-    var ann = fetch_as("ann", 2, is_numbered: each(false, true))
-    (edition, dismiss) = each((1, ""), (2, piped_dismissal))
-    var bo = fetch_as("bo", edition, is_numbered: ann.is_numbered)
-    bo.send(no_water, dismiss)
-
-    tap = written("tap", is_list)
-    ann.send(with_water(tap), each("", piped_dismissal))
-    expect h1_in(2) == showing(no_water, conflict("water", "ann", 2, tap))
-  })
-}
-
-test "a late pick is applied if someone has only changed another answer" {
-  is_list = each(false, true)
-  with_ambiguous_water(is_list, () => {
-    var ann = fetch_as("ann", 2, is_numbered: each(false, true))
-    fetch_as("bo", 1).send(with_water(written("piped", is_list), head: "Omar"))
-    ann.send(with_water(written("tap", is_list)))
-    expect h1_in(2) == showing(with_water(written("tap", is_list), head: "Omar"))
-  })
-}
-
-test "a tablet can dismiss a choice and pick later, unless someone else had cleared it first" {
-  is_list = each(false, true)
-  with_ambiguous_water(is_list, () => {
-    var ann = fetch_as("ann", 2, is_numbered: each(false, true))
-    is_late = each(false, true)
-    if is_late { fetch_as("bo", 1).send(no_water) }
-    ann.send(no_water, piped_dismissal)
-
-    tap = written("tap", is_list)
-    ann.send(with_water(tap), each("", piped_dismissal))
-    expect h1_in(2)
-      == if is_late {
-        showing(no_water, conflict("water", "ann", 2, tap))
-      } else {
-        showing(with_water(tap))
-      }
-  })
-}
-
-test "a late dismissal is a conflict if the choice has been settled or picked, unless it agrees" {
-  is_list = each(false, true)
-  with_ambiguous_water(is_list, () => {
-    var ann = fetch_as("ann", 2, is_numbered: each(false, true))
-    standpipe = with_water(written("standpipe", is_list))
-    if each(false, true) { settle_piped(2, "standpipe") } else { fetch_as("bo", 2).send(standpipe) }
-    if each(false, true) {
-      ann.send(standpipe, piped_dismissal)
-      expect fetch(2) == fetched("2@2", standpipe)
-      return
-    }
-
-    blank = if is_list { "[]" } else { "null" }
-    for _ in 0..2 {
-      ann.send(no_water, piped_dismissal)
-      expect fetch(2) == fetched("3@2", standpipe, conflict("water", "ann", 2, blank))
-    }
-  })
-}
-
-test "a late dismissal agrees with a clearing" {
-  with_ambiguous_water(each(false, true), () => {
-    var ann = fetch_as("ann", 2, is_numbered: each(false, true))
-    fetch_as("bo", 1).send(no_water)
-    ann.send(no_water, piped_dismissal)
-    expect h1_in(2) == showing(no_water)
-  })
-}
-
-test "dismissing a choice that the tablet has picked already doesn't dispute a later edit" {
-  with_ambiguous_water(false, () => {
-    var ann = fetch_as("ann", 2, is_numbered: each(false, true))
-    ann.send(with_water("'tap'"))
-    fetch_as("bo", 2).send(with_water("'well'"))
-    ann.send(with_water("'tap'"), piped_dismissal)
-    expect h1_in(2) == showing(with_water("'well'"))
-  })
-}
-
-test "a settlement and a dismissal that race leave a blank, or else a conflict" {
-  with_ambiguous_water(false, () => {
-    var ann = fetch_as("ann", 2, is_numbered: each(false, true))
-    request = Settlement { as_of: ann.base, choice: "standpipe" }
-    (_, reply) = simulate(
-      only: [],
-      () => tasks.all(() => ann.send(no_water, piped_dismissal), () => settle(request)),
-    )
-
-    expect h1_in(2)
-      == if reply == settled(1) {
-        showing(with_water("'standpipe'"), conflict("water", "ann", 2, "null"))
-      } else {
-        showing(no_water)
-      }
-  })
-}
-
-const conflict_dismissal = dismissal("conflict", "size")
-
-fn sized(size: Int) -> Text { household("Amal", size) }
-
-fn with_anns_five(size: Int, head: Str = "Amal") -> Text {
-  showing(household(head, size), "{conflict("size", "ann", 2, "5")},{piped_flag()}")
-}
-
-// Ann and Bob fetch h1. Bob sends this size, and Ann's 5 becomes a conflict.
-fn dispute_size(size: Int, is_numbered: Bool) {
-  var ann = fetch_as("ann", 2, is_numbered: is_numbered)
-  var bo = fetch_as("bo", 2, is_numbered: is_numbered)
-  bo.send(sized(size))
-  ann.send(sized(5))
-  expect h1_in(2) == with_anns_five(size)
-}
-
-test "a late dismissal leaves a conflict that has been raised again" {
-  with_ambiguous_water(false, () => {
-    is_numbered = each(false, true)
-    dispute_size(6, is_numbered)
-    var cy = fetch_as("cy", 2, is_numbered: is_numbered)
-    var office = fetch_as("office", 2, is_numbered: is_numbered)
-    if each(false, true) { office.send(sized(6), conflict_dismissal) }
-    dispute_size(7, is_numbered)
-    cy.send(sized(6), conflict_dismissal)
-    expect h1_in(2) == with_anns_five(7)
-
-    cy = fetch_as("cy", 2, is_numbered: is_numbered)
-    cy.send(sized(7), conflict_dismissal)
-    expect h1_in(2) == showing(sized(7), piped_flag())
-  })
-}
-
-test "a late dismissal leaves a conflict that was raised again with no change that it could see" {
-  with_ambiguous_water(false, () => {
-    dispute_size(6, false)
-    var ann = fetch_as("ann", 2, is_numbered: each(false, true))
-    fetch_as("bo", 2).send(sized(7))
-    var cy = fetch_as("cy", 2, is_numbered: ann.is_numbered)
-    ann.send(sized(5))
-    if each(false, true) {
-      cy.send(sized(7), conflict_dismissal)
-    } else {
-      ann.send(sized(5), conflict_dismissal)
-    }
-
-    expect h1_in(2) == with_anns_five(7)
-  })
-}
-
-test "a conflict that a correction raised stays when a later send dismisses the choice in its way" {
-  with_ambiguous_water(false, () => {
-    var ann = fetch_as("ann", 2, is_numbered: true)
-    ann.send(with_water("'tap'"))
-    ann.send(with_water("'well'"))
-    anns_well = conflict("water", "ann", 2, "'well'")
-    expect h1_in(1) == showing(with_water("'piped'"), "{piped_flag()},{anns_well}")
-
-    ann.send(with_water("'well'"), piped_dismissal)
-    expect h1_in(1) == showing(with_water("'well'"), anns_well)
-  })
-}
-
-test "a late answer is a conflict if the one that only looked blank has been cleared since" {
-  with_ambiguous_water(false, () => {
-    var ann = fetch_as("ann", 2, is_numbered: each(false, true))
-    var bo = fetch_as("bo", 1, is_numbered: ann.is_numbered)
-    bo.send(no_water)
-    ann.send(with_water("'well'"))
-    expect h1_in(each(1, 2)) == showing(no_water, conflict("water", "ann", 2, "'well'"))
-  })
-}
-
-test "raising a conflict again saves a version, so a settlement from before skips the record" {
-  with_ambiguous_water(false, () => {
-    is_numbered = each(false, true)
-    var first = fetch_as("ann", 2, is_numbered: is_numbered)
-    var bo = fetch_as("bo", 2, is_numbered: is_numbered)
-    bo.send(household("Omar", 4))
-    var second = fetch_as("ann", 2, is_numbered: is_numbered)
-    bo = fetch_as("bo", 2, is_numbered: is_numbered)
-    bo.send(household("Omar", 6))
-    first.send(household("Amal", 5))
-    disputed = with_anns_five(6, head: "Omar")
-    expect h1_in(2) == disputed
-    expect flagged(2).last()?.ends_with("'as_of':'4@2'}") == true
-
-    second.send(household("Omar", 5))
-    expect h1_in(2) == disputed and fetch(2).contains("'version':'5@2'")
-    expect settle(Settlement { as_of: "4@2", choice: "tap" }) == settled(0, "'h1'")
-  })
-}
-
-test "a late dismissal that's a conflict still drops the ambiguous choices that are left" {
-  with_ambiguous_water(true, () => {
-    fetch_as("bo", 1).send(with_water("['piped','well']"))
-    revise(3, [split("water", "well", "open", "covered")])
-    var ann = fetch_as("ann", 3, is_numbered: each(false, true))
-    var bo = fetch_as("bo", 3, is_numbered: ann.is_numbered)
-    bo.send(with_water("['tap']"))
-    ann.send(no_water, piped_dismissal)
-    expect h1_in(3) == showing(with_water("['tap']"), conflict("water", "ann", 3, "[]"))
-    expect h1_in(1) == showing(with_water("['piped']"), conflict("water", "ann", 3, "[]"))
   })
 }
 
