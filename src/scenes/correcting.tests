@@ -133,7 +133,7 @@ test "whatever fails, a confirmed send's number is kept" {
     expect late == merged("1@1", household("Amal", 4))
       or (late == merged("2@1", household("Amal", 5)) and not reply.contains("'merged'"))
     expect submit("ann", 1, first, household("Amal", 4), send: 2)
-      .ends_with("'answers':\{{household("Amal", 4)}},'flags':[]}")
+      .ends_with(showing(household("Amal", 4)))
   })
 }
 

@@ -147,6 +147,22 @@ pub const s1 = Settlement { as_of: "4@2", choice: "standpipe", wanted: `'village
 
 pub fn everything() -> List<Text> { sync("cy", 1, cursor: "0@1", limit: 1_000) }
 
+// Kafr has 120 piped households, which take more than one batch. The scenario is given the request
+// that settles them. Since that was listed, h3 has moved there too.
+pub fn with_large_village(scenario: fn(Settlement)) {
+  with_villages(() => {
+    records = List.filled_by(118, n => submission("g{n}", "", home("Kafr", "piped")))
+    _ = sync("ann", 1, records)
+    fetch_as("bo", 1, "h3").send(home("Kafr", "piped"))
+    scenario(Settlement { ..s1, as_of: "122@2" })
+  })
+}
+
+// Whether this many records are flagged, and this many versions have been saved.
+pub fn stands_at(total: Int, versions: Int) -> Bool {
+  flagged(2, `'limit':0`) == [listed(total, water_counts(total, 0), "{versions}@2", more: true)]
+}
+
 // ## Backups
 
 pub type Backup = Map<Text, List<u8>>
@@ -162,20 +178,4 @@ pub fn restore(backup: Backup) {
   send_sigterm()
   main_host().edit_disk(disk => { disk.files = backup })
   start([])
-}
-
-// Kafr has 120 piped households, which take more than one batch. The scenario is given the request
-// that settles them. Since that was listed, h3 has moved there too.
-pub fn with_large_village(scenario: fn(Settlement)) {
-  with_villages(() => {
-    records = List.filled_by(118, n => submission("g{n}", "", home("Kafr", "piped")))
-    _ = sync("ann", 1, records)
-    fetch_as("bo", 1, "h3").send(home("Kafr", "piped"))
-    scenario(Settlement { ..s1, as_of: "122@2" })
-  })
-}
-
-// Whether this many records are flagged, and this many versions have been saved.
-pub fn stands_at(total: Int, versions: Int) -> Bool {
-  flagged(2, `'limit':0`) == [listed(total, water_counts(total, 0), "{versions}@2", more: true)]
 }
