@@ -40,12 +40,11 @@ Where today's program falls short of one of these, README.md says so, under Know
     takes a settlement back.
 
 ## Other rules that a user would notice
-- Two tablets' changes to one list aren't blended, so the second is a conflict. The exception is a
-  known limit: a tablet's ticks are added to boxes that it can't display.
+- Two tablets' changes to one list aren't blended, and the second is a conflict, except as README.md
+  says under Known limits.
 - Repeats of one value in a list can't be told apart, and are only counted.
 - A dismissal that becomes a conflict still drops the base's ambiguous choices that are left.
 - Every device may read and edit every record, and has no quota, so any of them can fill the disk.
-- A revision resends no record. Old tablets see the flags that it causes when they next get each one.
 - Records can't be deleted.
 - A caller has a minute to sign in. It may then be silent or stop reading for five, and take 15 over
   one request.
@@ -67,8 +66,7 @@ Where today's program falls short of one of these, README.md says so, under Know
   that it has sent already isn't merged again, unless it now dismisses an unclear choice that's in
   that answer's way. Two tablets mustn't share a device's name.
 - Without numbers, an answer that's changed a second time, or back to the base's, may conflict with
-  the tablet's first edit. If the whole record is as it was fetched, or as it was sent before, it's
-  taken for a retry.
+  the tablet's first edit. A whole record that's as it was sent before is taken for a retry.
 - Once someone else has changed an answer, or the tablet has dismissed one of its unclear choices, a
   numbered correction brings back no detail that the sends before then replaced.
 - A correction that's a conflict leaves the tablet's earlier edits in place if they only added
@@ -82,7 +80,6 @@ Where today's program falls short of one of these, README.md says so, under Know
 - A record with two ids has no valid one. A repeated name, or bytes that aren't UTF-8 in a text, make
   just that record a `bad_record`.
 - A value in `where` is never a list or null, so there's no way to ask for a blank answer.
-- A settlement's `given` isn't checked, so one that nobody gave changes no record, and uses the name.
 - A settled value is kept beside a box that was ticked already, and the two are displayed as one. An
   edition that takes one answer still counts both.
 - A settlement's name is used for good, even once it's taken back. To settle again, list again and

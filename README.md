@@ -71,7 +71,7 @@ To retire a choice, merge it into another. If a new choice used to fall under `o
 
 ### Sending a record
 
-A record has an `id`, all its `answers` in the tablet's edition, and as its `base` the `version` that the tablet began editing from. A new record has no `base`. An answer that's null or left out is blank, unless `only` left it out of the base. The base has to have been fetched in the same edition, so a tablet sends its edits before it's upgraded. Its first sync afterwards starts again from the first record. Versions and cursors are texts of up to 100 bytes, which a tablet hands back just as it got them.
+A record has an `id`, all its `answers` in the tablet's edition, and as its `base` the `version` that the tablet began editing from. A new record has no `base`. An answer that's null or left out is blank, unless `only` left it out of the base. The base has to have been fetched in the same edition, so a tablet sends its edits before it moves to a newer one. Its first sync afterwards starts again from the first record. Versions and cursors are texts of up to 100 bytes, which a tablet hands back just as it got them.
 
 A record that can't be read, as with half an emoji in a text, is `refused` as `bad_record`, and the rest of the sync goes on. The reply's `id` is null if the record has no valid one, so match replies to records by their order. A line that isn't JSON, or is wrong outside its records, is a `bad_request`.
 
@@ -100,7 +100,7 @@ A send that changes nothing leaves the version alone, but its number counts. A r
 
 It lasts for one request, and doesn't change which records are returned or how `flagged` matches and counts. A name that the edition doesn't ask is a `bad_answer`, and none of that request's records is saved. Anything but a list of names, even null, is a `bad_request`.
 
-- **Edit and send such a copy as usual.** Its `version` says which questions it had, so the others are kept, whatever `only` the sync that sends it has. Keep each version with the answers that came with it: a version that was fetched without `only` stands for the whole record, and sending just some answers from it clears the rest.
+- **Edit and send such a copy as usual.** Its `version` says which questions it had, so the others are kept, whatever `only` the sync that sends it has. Keep each version with the answers that came with it, since one that was fetched without `only` stands for the whole record.
 - An answer to a question that was left out fills a blank, and is a conflict if a different one is there. Dismissing that question's flags drops nothing. A new record is saved whole.
 - Copies of one record that were fetched with different questions are different bases.
 - A cursor goes on with the same questions or fewer. It starts again from the first record if a sync asks for one that the cursor's own sync left out, so a tablet that switches back and forth should keep a cursor for each `only`.
@@ -138,7 +138,7 @@ The page is the first `limit` matches whose ids come after `after`, in byte orde
 
 ### Settling flags in bulk
 
-The office lists in the newest edition, and then sends `settle`, with that listing's `as_of` and a `name` of its choosing.
+The office lists in the newest edition, and then sends `settle`, with that listing's `as_of` and a `name` of its choosing. **After listing in pages, it settles with the first page's `as_of`.** A later page's would also settle records that changed after their own page was listed.
 
 ```json
 {"op":"settle","name":"s1","edition":2,"as_of":"4.5c1e07b9d3a48f26@2.9b40e6d17fa2c835","question":"water","given":"piped","choice":"standpipe","where":{"village":"Kafr"}}
@@ -175,10 +175,26 @@ Stop the server, put the data folder back, and start it. Bases, cursors and `as_
 
 A line may take 4 MiB, a stored record 256 KiB, the form with all its editions 2 MiB, and a name or an id 100 bytes. A sync or a listing returns up to `limit` records, which is 100 by default and at most 10,000. An integer has to be within ±(2^53 − 1).
 
-### Known limits
+## Known limits
 
-- **A false conflict on a question that `only` left out.** If a tablet sends such a question the answer that it already has, and a later send from the same base leaves it out again, that's flagged as a clearing. No value changes.
+An edit can be undone or passed over with no flag in these cases.
+
+- **An answer that was changed and changed back counts as unchanged.** So a late edit replaces it, and a correction takes back what its tablet did before.
+- **A correction can undo another tablet's agreeing edit.** If Bob and then Ann change 4 to 5, and Bob's next numbered send puts back 4, nothing shows that Ann said 5.
+- **A delayed send can land after a higher one from a newer base,** since numbers are only compared within one base.
+- **Without numbers, a tablet can't reliably correct itself.** Sending the record again as it was fetched is taken for a retry, and undoes nothing. Sending a list again with one more tick brings back an earlier tick that someone has since removed.
+- **Two people can resolve one conflict in opposite ways.** If one takes the conflict's value and the other keeps the stored one, the conflict's value stays, and neither is told.
+- **Answers that are sent with the wrong version do harm.** Just some answers, sent with a whole copy's version, clear the rest. An old whole copy, sent with a part's version, brings back what others have cleared, and its own clearings of the questions that were left out are ignored.
+
+These may also come as a surprise.
+
 - **Two lists can be blended.** If a tablet can't display the boxes that someone else has ticked, its own ticks are added to them with no conflict. That holds even if `only` left the question out of its copy.
+- **A question that `only` left out can get a false conflict.** If a tablet sends such a question the answer that it already has, and a later send from the same base leaves it out again, that's flagged as a clearing. No value changes.
+- **One tick can replace two old answers,** if each of them could mean that choice.
+- **Settling can blank an answer on the tablets that gave it.** That happens if the settled choice was merged from several of their edition's. Giving the old answer again is then a conflict.
+- **A revision resends no record.** Old tablets see the flags that it causes when they next get each one.
+- **A settlement's `given` isn't checked.** A misspelled one settles nothing, and uses up the name.
+- **An extreme form can make one record take minutes.** With 7,000 ticked choices merged into one, and that split into 80,000, a sync took up to two minutes. With 200 and 2,000, it took under 0.1 s.
 
 ## Upgrading the server
 

@@ -210,7 +210,8 @@ fn State.receive(self, device: Device, id: Name, base: Stamp?, sheet: Sheet) -> 
 // The record as the tablet got it. What `only` left out is blank, so the tablet can't have cleared
 // it.
 fn State.fetched(self, id: Name, base: Stamp, edition: Edition) -> Record {
-  // A tablet that has been upgraded would seem to have cleared all that it couldn't see before.
+  // A tablet that has moved to a newer edition would seem to have cleared all that it couldn't see
+  // before.
   if base.edition != edition {
     fail Refusal(:bad_base, "it was fetched in edition {base.edition}, so send it in that one")
   }

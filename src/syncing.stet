@@ -102,7 +102,7 @@ fn send_changes(
   send(edit connection, :synced(Synced { cursor: Cursor { position, as_of }, more }))
 }
 
-// An upgraded tablet needs every record again, in its new edition. So does one whose cursor was
+// A tablet that has moved to a new edition needs every record again. So does one whose cursor was
 // lost when a backup was restored, or that now asks for a question that it has been going without.
 fn start_of(request: Sync, selected: Selection) -> Version {
   cursor = request.cursor else return 0
