@@ -1,40 +1,47 @@
 # Mixed Version Form Sync
 
-A TCP server that syncs survey records among tablets that run different editions of a form. The office publishes each revision as a list of steps. A tablet calls with its edition and its edited records, and gets them back merged, in its own edition, with a flag for whatever has no clear translation.
+This server keeps a household survey's records in sync among field tablets, even when some of them have gone months without an update and still run an old edition of the form.
 
-Each choice is stored as it was given, along with its edition, and is translated when it's read. An edit is whatever differs from the version that the tablet fetched, so what a tablet can't see, it can't erase.
+The office publishes each revision of the form as a list of steps, such as renaming a question, splitting a choice or turning one answer into a list. A tablet calls over TCP with its edition and the records that it has edited. The server merges those edits with everyone else's, and returns the records in the tablet's own edition. It never erases an answer that the tablet couldn't display. Where an old choice could mean several new ones, or two people disagree, it flags the record for a person to decide.
+
+That works because each choice is stored as it was given, along with its edition, and is only translated when it's read. An edit is whatever differs from the version that the tablet fetched.
 
 ## Run it
 
-    stet build
-    TOKENS=office:change-this-office-token,ann:change-this-tablet-token tmp/main --listen 127.0.0.1:7400 --data data
+Build the server, and start it with a token for each device. It keeps the form and the records in the folder that `--data` names.
 
-`TOKENS` names each device. Give each one a name of its own, and a token made from 16 random bytes. Only the device named `office` may publish, settle or take a settlement back. The protocol isn't encrypted, so have tablets reach it through a VPN or a TLS tunnel.
+```bash
+stet build
+TOKENS=office:change-this-office-token,ann:change-this-tablet-token tmp/main --listen 127.0.0.1:7400 --data data
+```
 
-Then, in bash:
+Then run this in bash, in a second terminal. The office publishes two editions, of which the second lets a household have several phones, and splits piped water into tap and standpipe. It then begins a record in edition 2, and edits it as a tablet of edition 1 would.
 
 ```bash
 exec 3<>/dev/tcp/127.0.0.1/7400
-cat >&3 <<'END'
-{"op":"hello","token":"change-this-office-token"}
-{"op":"publish","edition":1,"steps":[{"step":"add_question","question":"phone","kind":"text"},{"step":"add_question","question":"water","kind":"choice","choices":["piped","well"]}]}
-{"op":"publish","edition":2,"steps":[{"step":"make_list","question":"phone"},{"step":"split_choice","question":"water","choice":"piped","into":["tap","standpipe"]}]}
-{"op":"sync","edition":2,"records":[{"id":"h1","answers":{"phone":["111","222"],"water":"well"}}]}
-{"op":"fetch","edition":1,"id":"h1"}
-END
-version=$(head -n 6 <&3 | tail -n 1 | cut -d '"' -f 12)
-cat >&3 <<END
-{"op":"sync","edition":1,"records":[{"id":"h1","base":"$version","answers":{"phone":"333","water":"piped"}}]}
-{"op":"fetch","edition":2,"id":"h1"}
-END
-head -n 3 <&3
+send() { echo "$1" >&3; }
+receive() { read -r reply <&3; echo "$reply"; }
+
+send '{"op":"hello","token":"change-this-office-token"}'; receive
+send '{"op":"publish","edition":1,"steps":[{"step":"add_question","question":"phone","kind":"text"},{"step":"add_question","question":"water","kind":"choice","choices":["piped","well"]}]}'; receive
+send '{"op":"publish","edition":2,"steps":[{"step":"make_list","question":"phone"},{"step":"split_choice","question":"water","choice":"piped","into":["tap","standpipe"]}]}'; receive
+send '{"op":"sync","edition":2,"records":[{"id":"h1","answers":{"phone":["111","222"],"water":"well"}}]}'; receive; receive
+
+send '{"op":"fetch","edition":1,"id":"h1"}'; receive
+version=$(echo "$reply" | cut -d '"' -f 12)
+send '{"op":"sync","edition":1,"records":[{"id":"h1","base":"'"$version"'","answers":{"phone":"333","water":"piped"}}]}'; receive; receive
+send '{"op":"fetch","edition":2,"id":"h1"}'; receive
 ```
 
-Edition 1 changed the one phone number that it could see, and gave a choice that has since been split. So the last reply still has the other number, and has a flag in place of a guess:
+Edition 1 changed the one phone number that it could see, and gave a choice that has since been split. So the last reply still has the other number, and has a flag in place of a guess. The digits in your `version` will differ.
 
 ```json
 {"reply":"record","id":"h1","version":"2.5c1e07b9d3a48f26@2.9b40e6d17fa2c835","answers":{"phone":["333","222"]},"flags":[{"flag":"ambiguous","question":"water","given":["piped"],"edition":2,"could_be":["standpipe","tap"]}]}
 ```
+
+For real use, give each device a name of its own in `TOKENS`, and a token made from 16 random bytes. Only the device named `office` may publish, settle or take a settlement back. The protocol isn't encrypted, so have tablets reach it through a VPN or a TLS tunnel.
+
+The rest of this page has [the protocol](#the-protocol), the [known limits](#known-limits), [upgrading the server](#upgrading-the-server) and [how each rule is checked](#what-is-proved-and-what-is-only-tested).
 
 ## The protocol
 
@@ -221,111 +228,41 @@ The earlier ones saved less, so work that spans an upgrade isn't always exact.
 
 All of this is only tested. And it's only proved that a record's latest version is its newest in a folder that today's program began. Nothing checks that in an older one, and the claims on which records a settlement changes or takes back rest on it.
 
-## What's proved
+## What is proved, and what is only tested
 
-**Translating and flagging** (choices.stet, lens.stet, view.stet)
+What's proved holds for every input, and `stet prove --thorough` checks it. What's tested has been tried on written and generated cases, by `stet test --thorough --scripts`. The numbers are those of the rules in NOTES.md.
 
-With `only`, these hold of the part of the record that was asked for.
+| Rule | Proved | Only tested |
+|-|-|-|
+| 1. An unchanged record alters nothing. | It counts as no edit, and with no number it saves nothing at all. Every answer that does differ counts as changed. | With a number, the stored record stays as it is. |
+| 2. An edit erases nothing unseen. | It leaves other questions and records alone, stores only what was there or was sent, and drops no more copies of a value than the tablet was shown. An unclear choice only goes if it's dismissed, or a newer edition picks one of its meanings. With no number, a question that `only` left out loses nothing. | With a number, a question that `only` left out loses nothing. |
+| 3. No guess is stored or shown. | A choice is only displayed if it has no other meaning. An old one that has several gets an `ambiguous` flag that offers them all, in the editions that ask the question. No displayed answer, `hidden` flag or `conflict` flag is left out. | A clear translation is found when there is one, and a list keeps its order. No flag or meaning is needless, and a flag's `count`, `sent` and `answer` are right. |
+| 4. Neither of two edits is lost. | An edit that differs from what's now displayed takes effect in full, or is kept as a conflict and changes no value. It keeps every value that its base didn't have and every conflict that it doesn't dismiss, and brings back nothing that others have removed. It's a conflict if a value that it removes may live on as something else. So is dismissing a choice, and picking none of its meanings, once that has given way to a value that the tablet didn't send. There's no conflict if the values are still its base's, unless a single answer only looked blank. | Edits that agree make no conflict. A tablet's own dismissal isn't taken for someone else's change. |
+| 5. A dismissal drops no later conflict. | It drops just the conflicts or unclear choices that were in its base, for its own question. A new conflict is marked with the version that's about to be saved. | A base never has a later version's conflict. |
+| 6. A confirmed edit is kept, and is applied once. | A record is only answered as `merged` once the store has reported it saved, and a refused one saves nothing. With no number, what's saved is just what the merge made, and a retry is no edit. No request alters a saved version or a revision's steps, removes a record, or forgets a merged edit. | An edit or a send's number survives a crash. |
+| 7. The latest numbered send wins. | A number that isn't higher saves nothing, and none is forgotten. An answer that's as it was in the highest send, with no new dismissal, is left alone. A changed one is merged as under rules 2 and 4, once the tablet's edits since anyone else's have been taken back, so going back loses nothing that was there. While nobody else changes an answer and none of its flags is dismissed, no send conflicts on it, unless a single answer only looked blank or `only` left it out. A numbered send never follows an unnumbered edit from its base. | The merge is given the right record and earlier sends, and its result is what's saved. It's merged in the same way along with a new dismissal or after a clearing, and a dismissed choice doesn't come back. Two sends are rightly told apart. An unnumbered send is refused after a numbered edit. |
+| 8. Syncing misses no record. | A changed record gets a higher version than any before, and the search for the next change skips none. The check that a cursor had all the questions now asked for never passes when one is missing. | Paging gets every record, and a cursor starts again when it should. |
+| 9. A version has one meaning. | A base is only accepted for its own record and edition, and only if its marks match those stored. A version's mark is 64 random bits, and an edition's is 64 bits of a hash of the form. | The marks tell a version or a cursor from one that a restore lost. |
+| 10. A bad record holds up no other. | Nothing is proved. | The whole rule is only tested. |
+| 11. A listing agrees with fetching. | It finds a flag just when the code that fetches would give one. A record matches by just the flags that were asked for, and only if it displays every value in `where`. | It goes by the terms that were sent, describes one moment, and has the right pages and counts. |
+| 12. `only` changes no answer or flag. | The part that's picked out has the stored answers and conflicts of just the named questions, and a send is compared with just those. A name that the edition doesn't ask is refused. | Each reply is made from that part, with the flags that it would otherwise have. A version names the questions that it came with, by 128 bits of a hash if the list is saved. |
+| 13. Settling and taking back erase no edit. | A settlement only changes a record that hasn't changed since `as_of` and meets `where`, and there just the ambiguous values that could mean its `choice`. Taking it back only restores the values that it replaced, and leaves an answer that anyone has edited since. | Both go by the terms that were sent, and reach every record that they should. |
+| 14. Both are safe to send again. | A refused settlement uses up no name, and a resent one doesn't start over. Once either job is finished, running it again changes nothing. | A job that was cut short is finished, and `count` and `skipped` are right. |
+| 15. Only the agency has access. | A connection doesn't touch the store until its token has been accepted. Only `office` gets the permission to publish, settle or take back. | A stranger's replies don't depend on the data. |
 
-- A choice is displayed only if the chain of revisions gives it no other meaning, and a translation that finds several meanings leaves none out. In its own edition, it reads as it was given.
-- A fetched record has an answer under the name of each question that its edition asks and can display a value for.
-- An old choice that could mean several in the caller's edition, or in the newest, gets an `ambiguous` flag that offers them all, provided that both that edition and the caller's ask the question.
-- For each question that the caller's edition asks, there's a `hidden` flag if it has no word or no room for a value, and a `conflict` flag that names the device of each edit that was kept as a conflict.
-
-**Merging** (merge.stet, edits.stet)
-
-- A record that comes back with the answers that were displayed, and dismisses nothing, counts as no edit. Every answer that differs from what was displayed counts as changed.
-- An edit leaves every question alone that it didn't change or dismiss a flag of, including those that its edition doesn't ask.
-- With no number, a tablet can't undo its own edit from the same base. Putting the answer back alters no value, and is a conflict if the edition now displays something else. It's ignored if the whole record could be a retry from before that edit.
-- A dismissal drops just the unclear choices or the conflicts that were in its base, and only for its own question.
-- Dismissing an ambiguous choice is a conflict if someone has changed that choice and a value has come that the tablet didn't send, unless the tablet picked one of its meanings.
-
-And of each changed answer, once its own dismissals are done:
-
-- It stores nothing but what was there already and what was sent.
-- It drops no more copies of a value than the tablet was shown when it fetched. If others have removed those since, a hidden one that looks the same doesn't go in their place.
-- It keeps every choice that has no clear translation, unless a newer edition picks one of its meanings. An edition that takes one answer keeps every other value of a list.
-- It keeps every conflict, and every stored value that its base didn't have. If it's a conflict itself, that's marked with the version that's about to be saved.
-- It doesn't add a value that others have removed since the fetch, or any meaning of one, and doesn't fill a single answer that they've cleared.
-- It's a conflict if a displayed value that it removes has gone already, and one that has come since could stand for it.
-- If it differs from what its edition now displays, it takes effect in full, removals included, or else it's kept as a conflict and no value changes.
-- If an edition that takes one answer displays it already, it's still a conflict unless the value that it replaced has gone. A clearing is also a conflict if someone has since given a value that the edition can't display.
-- It's never a conflict if the stored values are still those of its base, unless it's a single answer that only looked blank, because the edition couldn't display it.
-
-It's only tested that a base never has a later version's conflict, which is what keeps a dismissal from dropping one. So are that edits which agree make no conflict, that a tablet's own dismissal isn't taken for someone else's change, and what's done about an earlier release's conflicts.
-
-**Numbered sends** (footing.stet, sends.stet, state.stet)
-
-A numbered send is merged from the tablet's *footing*, which is its base along with its own edits that took effect. Those that it has made since anyone else last changed the answer are taken back first.
-
-- An answer is left alone if it's as it was in the highest send so far, and has no new dismissal.
-- A changed answer has the guarantees under Merging, with the footing as its base and the values that were there before those edits. If it's a conflict, values that those edits only added may stay. After a clearing that left hidden values and isn't taken back, the next value replaces nothing: it goes in front, or is a conflict.
-- Each send leaves the next to start from the same place, until someone else changes the answer or an ambiguous choice is dismissed. Sending what was displayed there loses nothing that was there.
-- A later send can only replace values that the tablet was shown or gave. A conflict, or an edit that someone had made already, doesn't make a value the tablet's own.
-- While nobody else changes an answer, and none of its flags is dismissed, no send conflicts on it. The exceptions are a single answer that only looked blank, and an answer that `only` left out.
-- A send that's refused, or whose number is no higher than one before, saves nothing. Any other's number is saved, and no request lowers it. The highest number is only accepted again for the same answers and dismissals.
-- A numbered send is never accepted from a base where its device has had an edit merged without one.
-
-The first five are proved of the merge itself. That it's given the right record and earlier sends, and that its result is what's saved, is only tested. So for a numbered send, it's only tested that an unchanged record stays as it is in the store.
-
-Also only tested are that an answer is merged from its footing when it has a new dismissal, follows such a clearing or was last sent to an earlier release, that a dismissed choice doesn't come back, telling whether two sends differ, and that a send with no number is refused after a numbered edit.
-
-**Downloading only some questions** (selection.stet, edits.stet, state.stet)
-
-- The part of a record that's picked out has the stored answers and conflicts of just the questions that were named, unaltered. A name that the edition doesn't ask is refused.
-- A send's edits are found by comparing it with just the questions that its base names.
-- A send with no number removes no value and no conflict from a question that was left out of its base, whatever it says or dismisses. For a numbered send, that's only tested.
-- The check that a cursor's questions include all those now asked for never passes when one is missing.
-
-Nothing proves that a question that was left out gains no conflict, and it can gain a false one, as Known limits says.
-
-Only tested are that each reply is made from the part that was picked out, with the very flags that it would otherwise have, that a version or a cursor names the questions that it came with, and when a cursor starts again. A saved list of questions is told from others by 128 bits of its hash.
-
-**Listing, settling and taking back** (view.stet, search.stet, settlement.stet, settling.stet, state.stet)
-
-- A listing finds an `ambiguous` or a `conflict` flag on an answer just when the code that fetches would give it one. A record matches by just those that were asked for, and only if it displays every value in `where`.
-- A settlement changes just the ambiguous values that were given as `given` and whose own flag offers `choice`, each in its place, in a record that meets `where`.
-- A new settlement is in the newest edition, and its `as_of` matches what's stored. A refused one uses up no name, and one that's sent again doesn't start over.
-- A settlement only changes a record that hasn't changed since `as_of`, and leaves its other answers and all its conflicts. It keeps a copy of the values that it replaced.
-- Once a send has edited a settled answer, or dismissed one of its flags, taking the settlement back leaves that answer alone. That holds even if the send saved no version.
-- Otherwise, taking back can only put the replaced values back. It leaves the other answers and all conflicts.
-- Once settling or taking back is finished, running it again changes nothing.
-
-It's only tested that a listing or a settlement goes by the `flag`, `question`, `given`, `choice` and `where` that were sent. So are a listing's pages and counts, that it describes one moment, that settling and taking back reach every record that they should, their `count` and `skipped`, and that a flag offers no meaning that the choice doesn't have.
-
-**Saving** (state.stet)
-
-Of a send with no number:
-
-- A stored record that comes back unchanged saves nothing at all, and nor does one that's refused.
-- Any other becomes just what the merge made of it.
-- The merge skips just the answers and dismissals that this device has already sent from that base, so a retry is no edit. An answer that displays as blank may be tried again, along with a new dismissal of an unclear choice.
-
-And with a number or without:
-
-- A send changes no other record.
-- A base is only accepted for its own record and edition, and only if its *marks* match those stored. A mark tells a version or an edition from another that had its number before a restore.
-- No request alters the steps of a published revision or a saved version, removes a record, or forgets a merged edit.
-- A record's latest version is its newest saved one, and a record that changes gets a higher version than any before. The search for the next change after a cursor skips no record.
-
-**Signing in and confirming** (access.stet, talk.stet, syncing.stet)
-
-- A connection neither reads nor changes the store until its token has been accepted, and only the device named `office` gets the permission to publish, settle or take a settlement back.
-- A record is answered with `merged` only after the store has reported the change as saved.
+The store also checks after every change that no revision, saved version, saved list of questions or settlement's terms were altered, no record was removed or left behind a cursor, and no merged edit or send's number was forgotten. It saves nothing if one was.
 
 ### Where the proofs stop
 
-- They take the form as they find it. Turning steps into a form is only tested. That includes which questions each edition asks, by what names and as lists or not, and that a revision leaves earlier editions as they were. Reading a request's answers and writing a reply's JSON are only tested too.
-- The claims on merging take "displayed" from the code that translates. That's proved never to guess, but it's only tested that it finds a clear translation when there is one, and that a list is displayed in order.
+- They take the form as they find it. Turning steps into a form is only tested, and so are reading a request's answers and writing a reply's JSON.
+- The claims on merging take "displayed" from the code that translates, so they rest on what's only tested under rule 3.
 - They hold for calls that return. That a valid request is accepted, and doesn't panic, is only tested.
-- A version's mark is 64 random bits, and an edition's is 64 bits of a hash of the form. That a restore therefore gives no base a second meaning is only tested, and so is all that it does to cursors.
 - They assume that the library's store and its check of tokens work as documented.
+- They don't rule out the [known limits](#known-limits), and say less of an [older data folder](#upgrading-the-server).
 
-## What's checked or tested
+### The tests
 
-After every change, the store also checks as it runs that no revision, saved version, saved list of questions or settlement's terms were altered, no record removed or left behind a cursor, and no merged edit or send's number forgotten. It saves nothing if one was.
-
-The rest is only tested. That includes a flag's `count`, `sent` and `answer`, that a record has no needless flags, paging through a sync, retries of edits that an earlier release merged, that a bad record holds up no other, and that a confirmed edit or number survives a crash.
+Each module's own tests are beside it. These cover more than one.
 
 | Tests | What they try |
 |-|-|
@@ -335,6 +272,6 @@ The rest is only tested. That includes a flag's `count`, `sent` and `answer`, th
 | src/clashes.tests | Generated late changes to choices that others have edited or settled, on forms that are split and merged in every edition |
 | src/disputes.tests | Generated conflicts and late dismissals, against a model of when each was raised |
 | src/histories.tests | Generated chains of revisions and edits to one question's choices |
-| src/main.tests | The whole server, with simulated races and faults, generated restores, changes of `only` and spoiled records, and that a stranger's replies don't depend on the data |
+| src/scenes/ and src/main.tests | The whole server, a subject to a file, with simulated races and faults, and generated restores, changes of `only` and spoiled records |
 | test/run.py | The built program, at its largest sizes and through a kill |
 | test/bulk.py | Downloading in part, listing, settling and taking back 20,000 records of 120 answers, with a kill in each job, and the heaviest records |
