@@ -126,24 +126,24 @@ fn Undo.with_edit(
 }
 
 // Moves the footing to where the tablet stands once its edit from `start` has `left` these values.
-fn Footing.follow(edit self, lens: Lens, start: Undo, sent: [Value], left: [Item]) {
-  @undo = Undo { ..start, left }
-
-  // After a conflict, or an edit that someone else had made already, no value is the tablet's own.
+fn Footing.follow(edit self, lens: Lens, take start: Undo, sent: [Value], left: [Item]) {
   if left == start.found {
+    // After a conflict, or an edit that someone else had made already, no value is the tablet's
+    // own.
     @answer.items = start.known
     @is_cleared = start.was_cleared
-    return
-  }
-
-  // A list keeps what others have removed too, so that a later send can be seen to clash with that.
-  @answer.items = if lens.is_list() {
-    rewritten(lens, start.known, sent) else panic("nothing is in a list's way")
+  } else if lens.is_list() {
+    // A list keeps what others have removed too, so that a later send can be seen to clash with
+    // that.
+    @answer.items = rewritten(lens, start.known, sent) else panic("nothing is in a list's way")
+    @is_cleared = false
   } else {
-    without_unseen(lens, left, surplus(start.found, over: start.known))
+    @answer.items = without_unseen(lens, left, surplus(start.found, over: start.known))
+    @is_cleared = sent.is_empty() and not left.is_empty()
   }
 
-  @is_cleared = not lens.is_list() and sent.is_empty() and not left.is_empty()
+  start.left = left
+  @undo = start
 }
 
 // What others have added mustn't pass for what the tablet was shown. But an edition that takes one
